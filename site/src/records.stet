@@ -1,0 +1,83 @@
+// The records as a researcher writes them, and what makes a row acceptable.
+import json { Json }
+import time
+import unicode
+
+pub type Kind = ranch | plant
+
+pub type Head = Int where 1 <= it <= 1_000_000, "must be a whole number from 1 to 1,000,000"
+pub type Herd = Int where 0 <= it <= 1_000_000, "must be a whole number from 0 to 1,000,000"
+
+// A ranch's own herd is all the cattle that no shipment brought: those that were there when the
+// records begin, and those born since. It's none if nobody has counted them.
+pub data Place {
+  name: Text,
+  kind: Kind = :ranch,
+  own_herd: Herd? = none,
+  cleared_on: time.Date? = none,
+}
+
+pub data Shipment { id: Text, date: time.Date, from: Text, to: Text, head: Head }
+pub data Records { places: List<Place> = [], shipments: List<Shipment> = [] }
+
+pub Kind is Json
+pub Place is Json
+pub Shipment is Json
+pub Records is Json
+
+pub data Refusal { reason: Text }
+
+fn refuse(reason: Str) -> never { fail Refusal { reason } }
+
+// Two spellings of a name that differ only in case or spacing have the same key.
+pub fn key_of(name: Str) -> Text { unicode.name_key(name).words().list().join(" ") }
+
+// Takes rows one at a time, and refuses any that doesn't fit with those before it.
+pub type Checker {
+  pub readonly records: Records = Records {},
+  positions: Map<Text, Size> = Map(),
+  ids: Set<Text> = Set(),
+}
+
+pub fn Checker.new() -> Checker { Checker {} }
+
+pub fn Checker.add_place(edit self, place: Place) {
+  key = key_of(place.name)
+  if key.is_empty() { refuse("A place needs a name.") }
+  if @positions.has(key) { refuse("There's already a place called {place.name}.") }
+  if place.kind == :plant and (place.own_herd is not none or place.cleared_on is not none) {
+    refuse("{place.name} is a plant, so it can't have a herd or a clearing date.")
+  }
+
+  @positions[key] = @records.places.size
+  @records.places.push(place)
+}
+
+// The shipment is stored with its places' own spellings of their names.
+pub fn Checker.add_shipment(edit self, shipment: Shipment) {
+  key = key_of(shipment.id)
+  if key.is_empty() { refuse("A shipment needs an ID.") }
+  if @ids.has(key) { refuse("There's already a shipment {shipment.id}.") }
+  from = copy @place_called(shipment.from)
+  to = copy @place_called(shipment.to)
+  if from.name == to.name { refuse("{shipment.id} can't go from {from.name} to itself.") }
+  if from.kind == :plant {
+    refuse("{shipment.id} can't leave {from.name}, which is a plant.")
+  }
+
+  @ids.add(key)
+  @records.shipments.push(Shipment { ..shipment, from: from.name, to: to.name })
+}
+
+fn Checker.place_called(self, name: Str) -> Place {
+  if name.is_blank() { refuse("A shipment needs a place at each end.") }
+  position = @positions.get(key_of(name)) else refuse("There's no place called {name}.")
+  @records.places[position]
+}
+
+pub fn Records.checked(self) -> Records {
+  var checker = Checker()
+  for place in @places { checker.add_place(place) }
+  for shipment in @shipments { checker.add_shipment(shipment) }
+  checker.records
+}
