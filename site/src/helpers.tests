@@ -1,8 +1,10 @@
 // Short ways to write records. A day is a day of January 2025.
 import time
+import ./ledger { Day, Ledger }
 import ./records { Head, Herd, Place, Records, Shipment }
 
 pub fn january(day: Int) -> time.Date { time.Date.of(2025, 1, day) else panic("not in January") }
+pub fn day(of_january: Int) -> Day { january(of_january).day_number() }
 
 pub fn ranch(name: Str, own_herd: Herd?) -> Place { Place { name, own_herd } }
 pub fn cleared(name: Str, day: Int) -> Place { Place { name, cleared_on: january(day) } }
@@ -16,4 +18,8 @@ pub fn records_of(places: [Place], rows: [(Int, Str, Str, Head)]) -> Records {
   }
 
   Records { places, shipments }
+}
+
+pub fn ledger_of(places: [Place], rows: [(Int, Str, Str, Head)]) -> Ledger {
+  Ledger(records_of(places, rows))
 }
