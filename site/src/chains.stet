@@ -1,0 +1,163 @@
+// A chain is a run of loads that could have carried an animal away from cleared land.
+import ./ledger { Ledger, Load }
+
+// Whether an animal could have come on this load and then left on the next.
+pub fn feeds(load: Load, next: Load) -> Bool { load.to == next.from and load.day <= next.day }
+
+// A chain counts only if it starts on a ranch that had been cleared, and runs in date order.
+spec fn ends_chain_within(ledger: Ledger, last: Int, hops: Int) -> Bool {
+  require 0 <= last < ledger.loads.size
+  decreases max(hops, 0)
+
+  load = ledger.loads[last]
+  if ledger.sites[load.from].cleared_on is some(cleared_on) and cleared_on <= load.day {
+    return true
+  }
+
+  hops > 0
+    and (any i, earlier in ledger.loads {
+      earlier.to == load.from and earlier.day <= load.day and ends_chain_within(ledger, i, hops - 1)
+    })
+}
+
+// An Int has 64 bits, but one in a spec record has no limit.
+spec data Length { hops: Int }
+
+pub spec fn ends_chain(ledger: Ledger, last: Int) -> Bool {
+  require 0 <= last < ledger.loads.size
+
+  any length: Length {
+    length.hops >= 0 and ends_chain_within(ledger, last, length.hops)
+  }
+}
+
+// Says for each load whether it's the end of some chain.
+pub fn find_chained(ledger: Ledger) -> List<Bool> {
+  claim result.size == ledger.loads.size
+  claim every i in 0..result.size { result[i] == ends_chain(ledger, i) }
+
+  var is_chained = ledger.loads.map(load => ledger.may_be_after_clearing(load.from, load.day))
+  prove every i in 0..is_chained.size { is_chained[i] == ends_chain_within(ledger, i, 0) }
+
+  // One pass finds nearly all of them, but the loads of a single day may be listed in any order.
+  loop {
+    invariant is_chained.size == ledger.loads.size
+    invariant marks_only_chains(ledger, is_chained) and marks_every_start(ledger, is_chained)
+
+    if not extend_chains(ledger, edit is_chained) { break }
+  }
+
+  proof closed_marks_have_every_chain(ledger, is_chained)
+  is_chained
+}
+
+// Marks each load that a marked one feeds, and returns false if there were none to add.
+fn extend_chains(ledger: Ledger, edit marks: List<Bool>) -> Bool {
+  proved require marks.size == ledger.loads.size and marks_only_chains(ledger, marks)
+  claim marks.size == ledger.loads.size and marks_only_chains(ledger, marks)
+  claim every i in 0..marks.size {
+    if (old marks)[i] { marks[i] }
+  }
+
+  claim result or is_closed(ledger, marks)
+
+  var has_grown = false
+  for at, load in ledger.loads {
+    invariant marks.size == ledger.loads.size and marks_only_chains(ledger, marks)
+    invariant every i in 0..marks.size {
+      if (old marks)[i] { marks[i] }
+    }
+
+    invariant has_grown or (every i in 0..at { marks[i] or not is_fed(ledger, marks, i) })
+
+    if marks[at] { continue }
+    feeder = marked_feeder(ledger.loads, marks, load) else continue
+    proof chain_goes_on(ledger, feeder, at)
+    marks[at] = true
+    has_grown = true
+  }
+
+  has_grown
+}
+
+fn marked_feeder(loads: [Load], marks: [Bool], next: Load) -> Size? {
+  require marks.size == loads.size
+  claim if result is some(i) { i < loads.size and marks[i] and feeds(loads[i], next) }
+  claim if result is none {
+    every i, load in loads { not (marks[i] and feeds(load, next)) }
+  }
+
+  for i, load in loads {
+    if marks[i] and feeds(load, next) { return i }
+  }
+
+  none
+}
+
+spec fn marks_only_chains(ledger: Ledger, marks: [Bool]) -> Bool {
+  require marks.size == ledger.loads.size
+
+  every i in 0..marks.size {
+    if marks[i] { ends_chain(ledger, i) }
+  }
+}
+
+spec fn marks_every_start(ledger: Ledger, marks: [Bool]) -> Bool {
+  require marks.size == ledger.loads.size
+
+  every i, load in ledger.loads {
+    if ledger.may_be_after_clearing(load.from, load.day) { marks[i] }
+  }
+}
+
+spec fn is_fed(ledger: Ledger, marks: [Bool], next: Int) -> Bool {
+  require marks.size == ledger.loads.size and 0 <= next < marks.size
+
+  any i, load in ledger.loads { marks[i] and feeds(load, ledger.loads[next]) }
+}
+
+spec fn is_closed(ledger: Ledger, marks: [Bool]) -> Bool {
+  require marks.size == ledger.loads.size
+
+  every i in 0..marks.size { marks[i] or not is_fed(ledger, marks, i) }
+}
+
+proof fn chain_goes_on(ledger: Ledger, last: Int, next: Int) {
+  require 0 <= last < ledger.loads.size and 0 <= next < ledger.loads.size
+  require ends_chain(ledger, last) and feeds(ledger.loads[last], ledger.loads[next])
+  claim ends_chain(ledger, next)
+
+  prove every length: Length {
+    if length.hops >= 0 and ends_chain_within(ledger, last, length.hops) {
+      ends_chain_within(ledger, next, Length { hops: length.hops + 1 }.hops)
+    }
+  }
+}
+
+proof fn closed_marks_have_every_chain(ledger: Ledger, marks: [Bool]) {
+  require marks.size == ledger.loads.size
+  require marks_every_start(ledger, marks) and is_closed(ledger, marks)
+  claim every i in 0..marks.size {
+    if ends_chain(ledger, i) { marks[i] }
+  }
+
+  prove every length: Length {
+    every i in 0..marks.size {
+      if ends_chain_within(ledger, i, length.hops) { marks[i] }
+    }
+  } by {
+    closed_marks_have_chains_within(ledger, marks, length.hops)
+  }
+}
+
+proof fn closed_marks_have_chains_within(ledger: Ledger, marks: [Bool], hops: Int) {
+  require marks.size == ledger.loads.size
+  require marks_every_start(ledger, marks) and is_closed(ledger, marks)
+  claim every i in 0..marks.size {
+    if ends_chain_within(ledger, i, hops) { marks[i] }
+  }
+
+  decreases max(hops, 0)
+
+  if hops > 0 { closed_marks_have_chains_within(ledger, marks, hops - 1) }
+}
