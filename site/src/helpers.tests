@@ -1,7 +1,7 @@
 // Short ways to write records. A day is a day of January 2025.
 import time
 import ./ledger { Day, Ledger }
-import ./records { Head, Herd, Place, Records, Shipment }
+import ./records { Herd, Place, Records, Shipment }
 
 pub fn january(day: Int) -> time.Date { time.Date.of(2025, 1, day) else panic("not in January") }
 pub fn day(of_january: Int) -> Day { january(of_january).day_number() }
@@ -11,7 +11,7 @@ pub fn cleared(name: Str, day: Int) -> Place { Place { name, cleared_on: january
 pub fn plant(name: Str) -> Place { Place { name, kind: :plant } }
 
 // Each shipment is its day, its two ends and its head count. Their IDs are S0, S1 and so on.
-pub fn records_of(places: [Place], rows: [(Int, Str, Str, Head)]) -> Records {
+pub fn records_of(places: [Place], rows: [(Int, Str, Str, Int)]) -> Records {
   var shipments = List<Shipment>()
   for i, (day, from, to, head) in rows {
     shipments.push(Shipment { id: "S{i}", date: january(day), from, to, head })
@@ -20,6 +20,6 @@ pub fn records_of(places: [Place], rows: [(Int, Str, Str, Head)]) -> Records {
   Records { places, shipments }
 }
 
-pub fn ledger_of(places: [Place], rows: [(Int, Str, Str, Head)]) -> Ledger {
+pub fn ledger_of(places: [Place], rows: [(Int, Str, Str, Int)]) -> Ledger {
   Ledger(records_of(places, rows))
 }

@@ -1,0 +1,150 @@
+// Works out the bounds for a load, or for all that a buyer took in.
+import ./bounds { Bounds }
+import ./ceiling { ceiling, marks_chains, weighted }
+import ./chains { ends_chain, find_chained }
+import ./histories { is_history }
+import ./ledger { Ledger }
+import ./stops { Timetable }
+import ./supply { Supply, find_supply }
+
+// A delivery is direct if it came straight from a cleared ranch.
+pub type Target = load(Size) | deliveries(Size) | direct(Size) | indirect(Size)
+
+pub data Finding { bounds: Bounds, grazed: Supply = Supply {}, others: Supply = Supply {} }
+
+// The supplies account for both bounds, unless loads went round in a circle within one day.
+pub fn Finding.is_explained(self) -> Bool {
+  @grazed.head() == @bounds.most and @others.head() == @bounds.head - @bounds.least
+}
+
+pub type Tracer {
+  pub readonly ledger: Ledger,
+  pub readonly is_chained: List<Bool>,
+  timetable: Timetable,
+}
+  claim marks_chains(@ledger, @is_chained)
+
+pub fn Tracer.new(ledger: Ledger) -> Tracer {
+  claim identical(result.ledger, ledger)
+
+  Tracer { ledger, is_chained: find_chained(ledger), timetable: Timetable(ledger) }
+}
+
+// The loads are judged together, so an animal that could be in any of them is only counted once.
+pub fn Tracer.find(self, target: Target) -> Finding {
+  spec loads = @ledger.loads
+  claim result.bounds.head == total_in(@ledger, target, loads.map(load => Int(load.head)))
+  claim every grazed: List<Int> {
+    if is_history(@ledger, grazed) {
+      result.bounds.least <= total_in(@ledger, target, grazed) <= result.bounds.most
+    }
+  }
+
+  // Nobody is accused who could be innocent, or cleared who could be linked.
+  claim every grazed: List<Int> {
+    if is_history(@ledger, grazed) {
+      result.bounds.link()
+        != (if total_in(@ledger, target, grazed) == 0 { :certain } else { :unlinked })
+    }
+  }
+
+  // No link is reported without a chain.
+  claim result.bounds.link() == :unlinked
+    or (any i in 0..loads.size { includes(@ledger, target, i) and ends_chain(@ledger, i) })
+
+  is_chosen = List.filled_by(@ledger.loads.size, i => includes(@ledger, target, i))
+  rough = @rough_bounds(target)
+  if rough.most == 0 { return Finding { bounds: rough } }
+
+  grazed_supply = find_supply(@ledger, @timetable, is_chosen, :grazed)
+  other_supply = find_supply(@ledger, @timetable, is_chosen, :other)
+  most = @signed_limit(target, 1, grazed_supply).clamp(0, rough.most)
+  least = (-@signed_limit(target, -1, other_supply)).clamp(0, most)
+  Finding { bounds: Bounds(least, most, rough.head), grazed: grazed_supply, others: other_supply }
+}
+
+fn includes(ledger: Ledger, target: Target, i: Size) -> Bool {
+  require i < ledger.loads.size
+
+  load = ledger.loads[i]
+  match target {
+    :load(position) => i == position
+    :deliveries(site) => load.to == site
+    :direct(site) => load.to == site and ledger.may_be_after_clearing(load.from, load.day)
+    :indirect(site) => load.to == site and not ledger.may_be_after_clearing(load.from, load.day)
+  }
+}
+
+// These bounds go by the chains alone, and ignore the size of each herd.
+fn Tracer.rough_bounds(self, target: Target) -> Bounds {
+  spec heads = @ledger.loads.map(load => Int(load.head))
+  claim result.least == 0 and result.head == total_in(@ledger, target, heads)
+  claim every grazed: List<Int> {
+    if is_history(@ledger, grazed) { 0 <= total_in(@ledger, target, grazed) <= result.most }
+  }
+
+  claim result.most == 0
+    or (any i in 0..heads.size { includes(@ledger, target, i) and @is_chained[i] })
+
+  var head = 0, most = 0
+  for at, load in @ledger.loads {
+    invariant 0 <= most <= head and head == total_in(@ledger, target, heads[..at])
+    invariant every grazed: List<Int> {
+      if is_history(@ledger, grazed) { 0 <= total_in(@ledger, target, grazed[..at]) <= most }
+    }
+
+    invariant most == 0 or (any i in 0..at { includes(@ledger, target, i) and @is_chained[i] })
+
+    if not includes(@ledger, target, at) { continue }
+    head += load.head
+    if @is_chained[at] { most += load.head }
+  }
+
+  Bounds(0, most, head)
+}
+
+// An upper limit on the grazed cattle in the target, or with a sign of -1, on minus that number.
+fn Tracer.signed_limit(self, target: Target, sign: Int, supply: Supply) -> Int {
+  proved require sign == 1 or sign == -1
+  claim every grazed: List<Int> {
+    if is_history(@ledger, grazed) { sign * total_in(@ledger, target, grazed) <= result }
+  }
+
+  goal =
+    List.filled_by(@ledger.loads.size, i => if includes(@ledger, target, i) { sign } else { 0 })
+  prove every grazed: List<Int> {
+    if grazed.size == goal.size {
+      weighted(goal, grazed) == sign * total_in(@ledger, target, grazed)
+    }
+  } by {
+    goal_counts_target(@ledger, target, sign, goal, grazed)
+  }
+
+  ceiling(@ledger, @is_chained, goal, supply.facts)
+}
+
+// Given a count for each load, this adds up those of the target's loads.
+pub spec fn total_in(ledger: Ledger, target: Target, counts: [Int]) -> Int {
+  require counts.size <= ledger.loads.size
+  decreases counts.size
+
+  if counts.is_empty() { return 0 }
+  last = counts.size - 1
+  total_in(ledger, target, counts[..last])
+    + (if includes(ledger, target, last) { counts[last] } else { 0 })
+}
+
+proof fn goal_counts_target(ledger: Ledger, target: Target, sign: Int, goal: [Int], counts: [Int]) {
+  require goal.size == counts.size <= ledger.loads.size and (sign == 1 or sign == -1)
+  require every i in 0..goal.size {
+    goal[i] == (if includes(ledger, target, i) { sign } else { 0 })
+  }
+
+  claim weighted(goal, counts) == sign * total_in(ledger, target, counts)
+  decreases goal.size
+
+  last = goal.size - 1
+  if last >= 0 {
+    goal_counts_target(ledger, target, sign, goal[..last], counts[..last])
+  }
+}
