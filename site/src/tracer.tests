@@ -1,5 +1,7 @@
+import random
 import ./helpers { cleared, ledger_of, plant, ranch }
-import ./records { Herd }
+import ./model { Ranch, Trip }
+import ./records { Herd, Records }
 
 const buyer = 4
 
@@ -56,3 +58,52 @@ test "direct and indirect deliveries are told apart" {
 }
 
 test "a buyer with no deliveries has no link" { expect span(0, [], :deliveries(buyer)) == (0, 0) }
+
+fn expect_to_match_model(records: Records) {
+  histories = model.all_histories(records)
+  is_exact = not model.has_round_trip_in_a_day(records)
+  tracer = Tracer(Ledger(records))
+  loads = tracer.ledger.loads
+  var questions =
+    List.filled_by(loads.size, i => (Target.load(i), loads.filter(it => it == loads[i])))
+  questions.push((:deliveries(buyer), loads.filter(load => load.to == buyer)))
+
+  for (target, chosen) in questions {
+    rows = chosen.filter_map(load => records.shipments.find_where(row => row.id == load.id))
+    counts = histories.map(history => rows.sum(row => history[row]))
+    finding = tracer.find(target)
+    expect counts.all(count => finding.bounds.least <= count <= finding.bounds.most)
+    if is_exact {
+      expect counts.min() == finding.bounds.least and counts.max() == finding.bounds.most
+      expect finding.bounds.most == 0 or finding.is_explained()
+    }
+  }
+}
+
+test "the bounds are the extremes of all that could have happened" (
+  ranches: [Ranch; 4],
+  trips: List<Trip>,
+) {
+  expect_to_match_model(model.small_world(ranches, trips))
+}
+
+// Generated worlds tend to be quiet. These are busy, with one cleared ranch and small herds.
+test "the bounds match the model in busy worlds" {
+  set_time_limit(120s)
+  var rng = random.new(7)
+  for _ in 0..1500 {
+    var ranches = [Ranch { own_herd: none, cleared_on: rng.below(3) }; 4]
+    for i in 1..4 {
+      ranches[i] = Ranch { own_herd: rng.below(4), cleared_on: none }
+    }
+
+    trips = List.filled_by(model.max_trips, _ => Trip {
+      day: rng.below(4),
+      from: rng.below(4),
+      step: rng.below(4),
+      head: rng.below(4),
+    })
+
+    expect_to_match_model(model.small_world(ranches, trips))
+  }
+}
