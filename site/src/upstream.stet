@@ -1,0 +1,68 @@
+// What lies further back than the end of a trail, and could still reach it in date order.
+import ./chains { feeds }
+import ./ledger { Day, Ledger }
+import ./trail { Trail }
+
+// A load that leads to the trail. `onward` is the next load on its shortest way there.
+pub data Lead { hops: Int, onward: Size? }
+
+// The leads are keyed by their loads' positions, with the nearest first.
+pub fn find_leads(ledger: Ledger, trail: Trail) -> Map<Size, Lead> {
+  var leads = Map<Size, Lead>(), waiting = Deque<Size>()
+  for i, load in ledger.loads {
+    if not trail.can_follow(load) { continue }
+    leads[i] = Lead { hops: 1, onward: none }
+    waiting.push_back(i)
+  }
+
+  while waiting.pop_front() is some(next) {
+    hops = (leads.get(next) else panic("it was added when it was queued")).hops + 1
+    for i, load in ledger.loads {
+      if not feeds(load, ledger.loads[next]) or leads.has(i) or trail.loads.has(load) { continue }
+      leads[i] = Lead { hops, onward: next }
+      waiting.push_back(i)
+    }
+  }
+
+  leads
+}
+
+// For each ranch that still matters, the last day on which cattle could leave it to join the trail.
+pub fn deadlines(ledger: Ledger, trail: Trail) -> Map<Size, Day> {
+  var days = Map<Size, Day>()
+  for i, _ in find_leads(ledger, trail) {
+    load = ledger.loads[i]
+    days[load.from] = max(load.day, days.get(load.from) else load.day)
+  }
+
+  for load in trail.loads { days[load.from] = load.day }
+  days
+}
+
+// A trail that ends at this load and keeps as much of the given one as it can. There's none if the
+// load can't reach the buyer in date order.
+pub fn route_to(ledger: Ledger, trail: Trail, position: Size) -> Trail? {
+  for kept in reverse 0..=trail.loads.size {
+    var route = trail.first_hops(kept)
+    leads = find_leads(ledger, route)
+    if not leads.has(position) { continue }
+
+    var way: List<Size> = [position]
+    while leads.get(way[0])?.onward is some(next) { way.insert(0, next) }
+    for i in way { _ = route.follow(ledger.loads[i]) }
+    return route
+  }
+
+  none
+}
+
+// Follows the loads with these IDs for as long as they make a trail, which an edit may have broken.
+pub fn retrace(ledger: Ledger, buyer: Size, ids: [Text]) -> Trail {
+  var trail = Trail(buyer)
+  for id in ids {
+    load = ledger.loads.first_where(it => it.id == id) else break
+    if not trail.follow(load) { break }
+  }
+
+  trail
+}
