@@ -27,7 +27,7 @@ pub Records is Json
 
 pub data Refusal { reason: Text }
 
-fn refuse(reason: Str) -> never { fail Refusal { reason } }
+pub fn refuse(reason: Str) -> never { fail Refusal { reason } }
 
 // Two spellings of a name that differ only in case or spacing have the same key.
 pub fn key_of(name: Str) -> Text { unicode.name_key(name).words().list().join(" ") }

@@ -1,0 +1,126 @@
+// The records as two CSV sheets, one of places and one of shipments.
+import csv
+import time
+import unicode
+import ./records { Checker, Head, Herd, Kind, Place, Records, Refusal, Shipment, refuse }
+
+pub table Sheet | title: Str  | header: Str {
+  places        | "Places"    | "name,kind,own_herd,cleared_on"
+  shipments     | "Shipments" | "id,date,from,to,head"
+}
+
+pub data Sheets { places: Text, shipments: Text }
+pub data Unreadable { problems: List<Text> }
+
+pub fn Sheets.new(records: Records) -> Sheets {
+  var places = writer(:places), shipments = writer(:shipments)
+  for place in records.places {
+    own_herd = place.own_herd.map(herd => "{herd}") else ""
+    cleared_on = place.cleared_on.map(date => "{date}") else ""
+    places.write_row([place.name, place.kind.name, own_herd, cleared_on])
+  }
+
+  for row in records.shipments {
+    shipments.write_row([row.id, "{row.date}", row.from, row.to, "{row.head}"])
+  }
+
+  Sheets { places: places.take_text(), shipments: shipments.take_text() }
+}
+
+fn writer(sheet: Sheet) -> csv.Writer {
+  var out = csv.Writer.for_people(',', line_ending: :lf)
+  for name in sheet.header.split(',') { out.write_cell(name) }
+  out
+}
+
+// One bad row refuses them all, since a shipment that's left out could change any bound.
+pub fn Sheets.records(self) -> Records {
+  var checker = Checker()
+  read_rows(:places, @places, edit checker)
+  read_rows(:shipments, @shipments, edit checker)
+  checker.records
+}
+
+// Tells which sheet a file is from its heading row.
+pub fn recognize(text: Str) -> Sheet? {
+  names = copy (open(text) catch _ { return none }).names
+  Sheet.all.first_where(sheet => sheet.header.split(',').list().count(name => names.has(name)) >= 2)
+}
+
+fn open(text: Str) -> csv.Reader {
+  var reader = csv.named_reader(text, csv.guess_separator(text))
+  reader.rename_columns(name => name.trim().lower_ascii().replace(" ", "_"))
+  reader
+}
+
+fn read_rows(sheet: Sheet, text: Str, edit checker: Checker) {
+  if text.is_blank() { return }
+  var problems = List<Text>()
+  {
+    var reader = open(text)
+    check_heading(sheet, reader.names)
+    while reader.next() {
+      add_row(sheet, reader, edit checker) catch e {
+        problems.push("{sheet.title}, row {reader.row_number}: {e.reason}")
+      }
+    }
+  } catch csv.ParseError(e) {
+    problems.push("{sheet.title}, {e}")
+  }
+
+  if not problems.is_empty() { fail Unreadable { problems } }
+}
+
+// Every column is needed. If a misspelled cleared_on were taken as blank, it would hide every link.
+fn check_heading(sheet: Sheet, names: [Text]) {
+  missing = sheet.header.split(',').list().filter(name => not names.has(name))
+  if missing.is_empty() { return }
+  fail Unreadable { problems: ["{sheet.title}: The first row needs to name {missing.join(", ")}."] }
+}
+
+fn add_row(sheet: Sheet, row: csv.Reader, edit checker: Checker) {
+  if row.row.all(text => text.is_blank()) { return }
+  match sheet {
+    :places => checker.add_place(read_place(row))
+    :shipments => checker.add_shipment(read_shipment(row))
+  }
+}
+
+fn read_place(row: csv.Reader) -> Place {
+  (herd, date) = (cell(row, "own_herd"), cell(row, "cleared_on"))
+  Place {
+    name: cell(row, "name"),
+    kind: Kind.from_name(cell(row, "kind").lower_ascii())
+      else refuse("The kind must be ranch or plant."),
+    own_herd: if herd.is_empty() { none } else { read_herd(herd) },
+    cleared_on: if date.is_empty() { none } else { read_date(date) },
+  }
+}
+
+fn read_shipment(row: csv.Reader) -> Shipment {
+  Shipment {
+    id: cell(row, "id"),
+    date: read_date(cell(row, "date")),
+    from: cell(row, "from"),
+    to: cell(row, "to"),
+    head: read_head(cell(row, "head")),
+  }
+}
+
+fn cell(row: csv.Reader, column: Str) -> Text {
+  csv.unescape_formula(unicode.trim(row.get(column) else panic("the heading was checked")))
+}
+
+fn read_date(text: Str) -> time.Date {
+  time.Date.parse(text) else refuse("“{text}” isn't a date such as 2025-03-31.")
+}
+
+pub fn read_head(text: Str) -> Head {
+  if text.to_int() is some(number) and Head.of(number) is some(head) { return head }
+  refuse("The head count must be a whole number from 1 to 1000000.")
+}
+
+pub fn read_herd(text: Str) -> Herd {
+  if text.to_int() is some(number) and Herd.of(number) is some(herd) { return herd }
+  refuse("The own herd must be blank, or a whole number from 0 to 1000000.")
+}
