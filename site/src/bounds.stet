@@ -21,3 +21,8 @@ pub fn Bounds.link(self) -> Link {
 
   if @least > 0 { :certain } else if @most > 0 { :possible } else { :unlinked }
 }
+
+// As in "40–130", or just "40" if the number is known.
+pub fn Bounds.span(self) -> Text {
+  if @least == @most { @most.with_commas() } else { "{@least.with_commas()}–{@most.with_commas()}" }
+}
