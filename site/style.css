@@ -41,3 +41,10 @@ main { padding-block: 0.5rem 3rem; }
   letter-spacing: 0.05em;
   text-transform: uppercase;
 }
+
+.surface {
+  border: 1px solid var(--border);
+  border-radius: var(--radius);
+  background: var(--card);
+  overflow-wrap: anywhere;
+}

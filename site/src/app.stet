@@ -1,11 +1,11 @@
-import ./views/buyer_cards { BuyerCards }
+import ./explorer
+import ./views/trace { Trace }
 
 view Page() {
   <div>
     <Masthead/>
     <main>
-      <h2 class="eyebrow">"How many of each buyer's cattle grazed on cleared land?"</h2>
-      <BuyerCards/>
+      if explorer.trail is some(trail) { <Trace trail={trail}/> }
     </main>
   </div>
 }

@@ -8,3 +8,6 @@ pub live records = sample_records()
 pub live ledger = Ledger(@records)
 pub live tracer = Tracer(@ledger)
 pub live buyers = rank_buyers(@tracer)
+pub live load_bounds = List.filled_by(@ledger.loads.size, i => @tracer.find(:load(i)).bounds)
+
+pub fn name_of(site: Size) -> Text { @ledger.sites[site].name }

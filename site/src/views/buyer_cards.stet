@@ -1,15 +1,19 @@
 import ../buyers { Buyer }
+import ../explorer
+import ../trail { Trail }
 import ../workspace
 import ./marks { LinkBadge, RangeBar }
 
-pub view BuyerCards() {
+pub view BuyerCards(chosen: Size) {
   <div class="buyers" role="group" aria-label="Buyers">
-    for buyer in workspace.buyers { <BuyerCard buyer={buyer}/> }
+    for buyer in workspace.buyers {
+      <BuyerCard buyer={buyer} is_chosen={buyer.site == chosen}/>
+    }
   </div>
 }
 
-view BuyerCard(buyer: Buyer) {
-  <button class="plain buyer">
+view BuyerCard(buyer: Buyer, is_chosen: Bool) {
+  <button class="plain buyer" aria-pressed={is_chosen} on.click={explorer.show(Trail(buyer.site))}>
     <span class="heading">
       <span class="name">{buyer.name}</span><LinkBadge bounds={buyer.total}/>
     </span>

@@ -1,0 +1,12 @@
+import time
+import zone
+import ./ledger { Day }
+
+pub fn date_of(day: Day) -> time.Date { time.Date.from_day_number(day) }
+
+pub fn format_day(pattern: Str, day: Day) -> Text {
+  zone.format(pattern, date_of(day).start_of_day())
+}
+
+// As in "3 Jul 2025".
+pub fn day_text(day: Day) -> Text { format_day("%-d %b %Y", day) }

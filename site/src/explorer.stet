@@ -1,0 +1,24 @@
+// Where the researcher has got to. It's kept by names, since an edit changes positions.
+import ./trail { Trail }
+import ./upstream { retrace, route_to }
+import ./workspace
+
+var buyer_name = ""
+var followed_ids = List<Text>()
+
+live buyer =
+  workspace.buyers.first_where(it => it.name == @buyer_name) else workspace.buyers.first()
+
+// There's no trail if the records have no plant.
+pub live trail = @buyer.map(it => retrace(workspace.ledger, it.site, @followed_ids))
+
+pub fn show(route: Trail) {
+  @buyer_name = workspace.ledger.sites[route.buyer].name
+  @followed_ids = route.loads.map(load => load.id)
+}
+
+pub fn go_to(position: Size) {
+  if @trail is some(current) and route_to(workspace.ledger, current, position) is some(route) {
+    show(route)
+  }
+}

@@ -1,0 +1,86 @@
+// What's known about the end of the trail, and where it can go next.
+import ../calendar { day_text }
+import ../explorer
+import ../reasons { Reason, buyer_reasons, load_reasons, verdict }
+import ../bounds { Bounds }
+import ../trail { Trail }
+import ../workspace { name_of }
+import ./marks { LinkBadge, RangeBar }
+
+pub view FindingPanel(trail: Trail) {
+  <aside class="surface finding" aria-label="Finding" tabindex="-1">
+    if trail.loads.last() is some(load) and workspace.ledger.loads.find(load) is some(position) {
+      finding = workspace.tracer.find(:load(position))
+      <Summary
+        label="{load.id} · {day_text(load.day)}"
+        title="{name_of(load.from)} → {name_of(load.to)}"
+        bounds={finding.bounds}
+      />
+      <Steps trail={trail}/>
+      <Reasons reasons={load_reasons(workspace.tracer, position, finding)}/>
+    } else if workspace.ledger.arrivals(trail.buyer).is_empty() {
+      <section><p>"No shipment to {name_of(trail.buyer)} is recorded yet."</p></section>
+    } else {
+      finding = workspace.tracer.find(:deliveries(trail.buyer))
+      <Summary label="All deliveries" title={name_of(trail.buyer)} bounds={finding.bounds}/>
+      <Steps trail={trail}/>
+      <Reasons reasons={buyer_reasons(workspace.tracer, trail.buyer, finding)}/>
+    }
+  </aside>
+}
+
+view Summary(label: Str, title: Str, bounds: Bounds) {
+  <section class="summary">
+    <header><span class="eyebrow">{label}</span><LinkBadge bounds={bounds}/></header>
+    <h2>{title}</h2>
+    <p class="verdict">{verdict(bounds)}</p>
+  </section>
+}
+
+view Steps(trail: Trail) {
+  live arrivals = workspace.ledger.arrivals(trail.here())
+  live in_time = @arrivals.filter(i => trail.can_follow(workspace.ledger.loads[i]))
+  live too_late =
+    @arrivals.filter(i => trail.deadline() is some(day) and workspace.ledger.loads[i].day > day)
+
+  <section>
+    <h3 class="eyebrow">"Step back: who supplied {name_of(trail.here())}?"</h3>
+    for position in @in_time { <Step position={position}/> }
+    if @in_time.is_empty() {
+      <p class="muted">"The trail ends here. No other shipment had arrived by then."</p>
+    }
+
+    if trail.loads.is_empty() and @in_time.size > 1 {
+      <small class="muted">
+        "The total can be tighter than the sum of these, since an animal is only delivered once."
+      </small>
+    }
+
+    for position in @too_late {
+      load = workspace.ledger.loads[position]
+      <small class="muted too-late">
+        "Too late to matter: {load.head.with_commas()} head from {name_of(load.from)} on {day_text(load.day)}"
+      </small>
+    }
+  </section>
+}
+
+view Step(position: Size) {
+  load = workspace.ledger.loads[position]
+  bounds = workspace.load_bounds[position]
+
+  <button class="plain step" on.click={explorer.go_to(position)}>
+    <span><strong>{name_of(load.from)}</strong><small>" {day_text(load.day)}"</small></span>
+    <LinkBadge bounds={bounds}/>
+    <RangeBar bounds={bounds}/>
+    <small class="count">"{bounds.span()} of {bounds.head.with_commas()}"</small>
+  </button>
+}
+
+view Reasons(reasons: [Reason]) {
+  <section>
+    for reason in reasons {
+      <div><h3 class="eyebrow">{reason.question}</h3><p class="reason">{reason.answer}</p></div>
+    }
+  </section>
+}

@@ -1,0 +1,45 @@
+import icons { Icon }
+import ../calendar { day_text }
+import ../explorer
+import ../trail { Trail }
+import ../workspace { name_of }
+import ./buyer_cards { BuyerCards }
+import ./finding_panel { FindingPanel }
+
+pub view Trace(trail: Trail) {
+  <section class="stack ranking">
+    <h2 class="eyebrow">"How many of each buyer's cattle grazed on cleared land?"</h2>
+    <BuyerCards chosen={trail.buyer}/>
+  </section>
+  <div class="trace">
+    <section class="surface" aria-label="Timeline">
+      <Hops trail={trail}/>
+    </section>
+    <FindingPanel trail={trail}/>
+  </div>
+}
+
+view Hops(trail: Trail) {
+  <ol class="hops" aria-label="Your trail">
+    <Hop trail={trail.first_hops(0)} is_current={trail.loads.is_empty()}/>
+    for count in 1..=trail.loads.size {
+      <Hop trail={trail.first_hops(count)} is_current={count == trail.loads.size}/>
+    }
+
+    if trail.loads.is_empty() {
+      <li class="muted">
+        <Icon name={icons.arrow_left}/>"Choose a shipment to step back along it."
+      </li>
+    }
+  </ol>
+}
+
+view Hop(trail: Trail, is_current: Bool) {
+  <li>
+    if not trail.loads.is_empty() { <Icon name={icons.arrow_left}/> }
+    <button class="plain hop" aria-current={is_current} on.click={explorer.show(trail)}>
+      <strong>{name_of(trail.here())}</strong>
+      <small>{trail.deadline().map(day => "up to {day_text(day)}") else "all dates"}</small>
+    </button>
+  </li>
+}
