@@ -5,6 +5,8 @@
 :root {
   --font-heading: Charter, "Bitstream Charter", Cambria, "Noto Serif", "Liberation Serif", serif;
   --paper: light-dark(#f6f2e8, #141613);
+  --canopy: light-dark(#7fb287, #3f7550);
+  --soil: light-dark(#e8a071, #8f4a26);
 
   /* A certain link is red and solid, and a possible one is amber and broken, so color isn't needed. */
   --certain: light-dark(#b5351b, #ff8a6b);
@@ -48,3 +50,6 @@ main { padding-block: 0.5rem 3rem; }
   background: var(--card);
   overflow-wrap: anywhere;
 }
+
+.surface.padded { padding: 1rem; }
+.screen { margin: 0; padding: 1rem 0 0; }

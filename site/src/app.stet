@@ -1,12 +1,39 @@
+import widgets/tabs
+import widgets/tooltips
 import ./explorer
+import ./views/record_tables { PlaceTable, ShipmentTable }
 import ./views/trace { Trace }
+
+table Screen | title: Str {
+  trace      | "Trace"
+  shipments  | "Shipments"
+  places     | "Places"
+}
+
+var screen = Screen.trace
 
 view Page() {
   <div>
     <Masthead/>
     <main>
-      if explorer.trail is some(trail) { <Trace trail={trail}/> }
+      <tabs.Tabs
+        id="screens"
+        aria-label="Screens"
+        items={Screen.all}
+        selected={@screen}
+        on.select={@screen = value}
+      >
+        view label(item) { {item.title} }
+      </tabs.Tabs>
+      <tabs.Panel id="screens" class="screen">
+        match @screen {
+          :trace => if explorer.trail is some(trail) { <Trace trail={trail}/> }
+          :shipments => <div class="surface padded"><ShipmentTable/></div>
+          :places => <div class="surface padded"><PlaceTable/></div>
+        }
+      </tabs.Panel>
     </main>
+    <tooltips.Tooltips/>
   </div>
 }
 

@@ -26,3 +26,6 @@ pub fn Bounds.link(self) -> Link {
 pub fn Bounds.span(self) -> Text {
   if @least == @most { @most.with_commas() } else { "{@least.with_commas()}–{@most.with_commas()}" }
 }
+
+// As in "40–130 of 130".
+pub fn Bounds.share(self) -> Text { "{@span()} of {@head.with_commas()}" }

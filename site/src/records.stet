@@ -1,4 +1,5 @@
 // The records as a researcher writes them, and what makes a row acceptable.
+import fields
 import json { Json }
 import time
 import unicode
@@ -22,6 +23,7 @@ pub data Records { places: List<Place> = [], shipments: List<Shipment> = [] }
 
 pub Kind is Json
 pub Place is Json
+pub Place is fields.Fields
 pub Shipment is Json
 pub Records is Json
 

@@ -10,6 +10,7 @@ const top = 26
 const lane_height = 45
 const heading_height = 20
 const label_width = 92
+const label_rise = 25
 const arrow_spacing = 8
 
 pub data Lane { key site: Size, hops: Int, y: Int, begins_group: Bool }
@@ -96,7 +97,7 @@ fn lay_arrow(
   )
 
   // The label goes in the first free gap between lanes, counting from where the load left.
-  gaps = crossed[..crossed.size - 1].map(lane => lane.y + 20)
+  gaps = crossed[1..].map(lane => lane.y - label_rise)
   free =
     gaps.filter(y => not earlier.any(other => other.label_y == y and x - other.x < label_width))
   Arrow {

@@ -39,6 +39,18 @@ pub fn deadlines(ledger: Ledger, trail: Trail) -> Map<Size, Day> {
   days
 }
 
+// A load is on the trail, leads to it, reaches the buyer only by another way, or can't reach it.
+pub type Standing = followed | leading | aside | too_late
+
+pub fn standings(ledger: Ledger, trail: Trail) -> List<Standing> {
+  to_trail = find_leads(ledger, trail)
+  to_buyer = find_leads(ledger, Trail(trail.buyer))
+  List.filled_by(ledger.loads.size, i => {
+    if trail.loads.has(ledger.loads[i]) { return Standing.followed }
+    if to_trail.has(i) { :leading } else if to_buyer.has(i) { :aside } else { :too_late }
+  })
+}
+
 // A trail that ends at this load and keeps as much of the given one as it can. There's none if the
 // load can't reach the buyer in date order.
 pub fn route_to(ledger: Ledger, trail: Trail, position: Size) -> Trail? {

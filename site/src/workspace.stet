@@ -1,4 +1,5 @@
 // The records that are open, and what follows from them.
+import ./bounds { Bounds }
 import ./buyers { rank_buyers }
 import ./ledger { Ledger }
 import ./sample { sample_records }
@@ -11,3 +12,7 @@ pub live buyers = rank_buyers(@tracer)
 pub live load_bounds = List.filled_by(@ledger.loads.size, i => @tracer.find(:load(i)).bounds)
 
 pub fn name_of(site: Size) -> Text { @ledger.sites[site].name }
+
+pub fn bounds_of(id: Str) -> Bounds? {
+  @ledger.loads.find_where(load => load.id == id).map(position => @load_bounds[position])
+}

@@ -1,5 +1,6 @@
 .finding { outline: none; }
 section { display: grid; gap: 0.5rem; padding: 0.85rem 1rem; }
+section > * { margin: 0; }
 section + section { border-top: 1px solid var(--border); }
 header { display: flex; align-items: center; justify-content: space-between; gap: 0.5rem; }
 h2 { font: 600 1.35rem/1.15 var(--font-heading); }

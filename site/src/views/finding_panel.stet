@@ -73,7 +73,7 @@ view Step(position: Size) {
     <span><strong>{name_of(load.from)}</strong><small>" {day_text(load.day)}"</small></span>
     <LinkBadge bounds={bounds}/>
     <RangeBar bounds={bounds}/>
-    <small class="count">"{bounds.span()} of {bounds.head.with_commas()}"</small>
+    <small class="count">{bounds.share()}</small>
   </button>
 }
 

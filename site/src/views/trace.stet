@@ -4,6 +4,7 @@ import ../explorer
 import ../trail { Trail }
 import ../workspace { name_of }
 import ./buyer_cards { BuyerCards }
+import ./chart { Chart }
 import ./finding_panel { FindingPanel }
 
 pub view Trace(trail: Trail) {
@@ -14,6 +15,7 @@ pub view Trace(trail: Trail) {
   <div class="trace">
     <section class="surface" aria-label="Timeline">
       <Hops trail={trail}/>
+      <Chart trail={trail}/>
     </section>
     <FindingPanel trail={trail}/>
   </div>

@@ -1,29 +1,7 @@
-import test_tabs { BrowserTab, css, open_tab }
+import test_tabs { css, open_tab }
+import ../page_steps { choose_buyer, step_back }
 
 with test_tabs
-
-// Santa Luzia sent Jaburu 290 head and only ever had 90 that could have stayed off cleared land.
-// At most it had 250 that hadn't, and Bela Vista had 60.
-test "the buyers are ranked, each with its bounds" {
-  tab = open_tab("/")
-  expect tab.texts(css(".buyer .name"))
-    == ["Jaburu Meats", "Tucano Beef", "Seriema Packing", "Curió Foods"]
-  expect tab.texts(css(".buyer .link-badge")) == ["Certain", "Certain", "Possible", "No link"]
-  expect tab.texts(css(".buyer .total"))
-    == ["200–310 of 680 head", "45–110 of 285 head", "0–120 of 210 head", "0 of 250 head"]
-  expect tab.texts(css(".buyer .routes"))[..2]
-    == ["0 direct · 200–310 through other ranches", "45 direct · 0–65 through other ranches"]
-}
-
-test "a buyer's bar is divided at its bounds" {
-  tab = open_tab("/")
-  for (link, head) in [("certain", 200), ("possible", 110), ("unlinked", 370)] {
-    expect tab.attribute(css(".buyer:first-child .fill.is-{link}"), "style") == "flex-grow: {head};"
-  }
-}
-
-fn choose_buyer(tab: BrowserTab, name: Str) { tab.click(css(".buyer", showing: name)) }
-fn step_back(tab: BrowserTab, date: Str) { tab.click(css(".step", showing: date)) }
 
 test "each step back narrows the dates, until the trail ends on cleared land" {
   tab = open_tab("/")

@@ -1,0 +1,6 @@
+// Steps that the page tests share.
+import test_tabs { BrowserTab, css, role }
+
+pub fn choose_buyer(tab: BrowserTab, name: Str) { tab.click(css(".buyer", showing: name)) }
+pub fn step_back(tab: BrowserTab, date: Str) { tab.click(css(".step", showing: date)) }
+pub fn open_screen(tab: BrowserTab, title: Str) { tab.click(role(:tab, title)) }

@@ -1,0 +1,57 @@
+// The timeline of a buyer's supply. Dates that no longer matter fade as the trail goes back.
+import extra/zoomable { Zoomable }
+import ../timeline { Timeline }
+import ../trail { Trail }
+import ../upstream { deadlines, standings }
+import ../workspace { name_of }
+import ./chart_arrow { ArrowLabel, ChartArrow }
+import ./chart_lane { ChartLane, Scenery }
+
+pub view Chart(trail: Trail) {
+  live layout = Timeline(workspace.ledger, trail)
+  live last_days = deadlines(workspace.ledger, trail)
+  live load_standings = standings(workspace.ledger, trail)
+
+  <Zoomable label="Shipments that lead to {name_of(trail.buyer)}" key={trail.buyer}>
+    <svg class="chart" viewBox="0 0 1000 {@layout.height()}">
+      <Scenery/>
+      for tick in @layout.axis.ticks() {
+        x = @layout.axis.x(tick.day)
+        <line class="tick" x1={x} x2={x} y1="8" y2={@layout.height() - 24}/>
+        <text class="tick-label" x={x + 5} y="19">{tick.label}</text>
+      }
+
+      for lane in @layout.lanes {
+        <ChartLane lane={lane} scale={@layout.axis} deadline={@last_days.get(lane.site)}/>
+      }
+
+      for arrow in @layout.arrows {
+        <ChartArrow arrow={arrow} standing={@load_standings[arrow.position]}/>
+      }
+
+      // The labels come last, so that no arrow crosses one.
+      for arrow in @layout.arrows {
+        <ArrowLabel arrow={arrow} standing={@load_standings[arrow.position]}/>
+      }
+    </svg>
+  </Zoomable>
+  if @layout.hidden_lanes > 0 {
+    <p class="muted crowded">
+      "There's no room for {@layout.hidden_lanes.with_noun("more ranch", "more ranches")}. "
+      "The bounds take in every ranch, and stepping back brings others into view."
+    </p>
+  }
+
+  <Legend/>
+}
+
+view Legend() {
+  <ul class="legend" aria-label="Legend">
+    <li><span class="stroke is-certain"></span>"Certain"</li>
+    <li><span class="stroke is-possible"></span>"Possible"</li>
+    <li><span class="stroke is-unlinked"></span>"No link"</li>
+    <li><span class="land"></span>"Forest standing"</li>
+    <li><span class="land cleared"></span>"Cleared"</li>
+    <li><span class="land faded"></span>"Dates that can't matter"</li>
+  </ul>
+}

@@ -1,0 +1,47 @@
+import test_tabs { css, open_tab }
+import ../page_steps { choose_buyer }
+
+with test_tabs
+
+test "the timeline has the buyer's suppliers, and each load's bounds" {
+  tab = open_tab("/")
+  choose_buyer(tab, "Tucano Beef")
+  expect tab.texts(css(".lane-name")) == [
+    "Tucano Beef", "Pedra Lisa", "Terra Nova", "Ipê Roxo", "Fim da Linha", "Lagoa Seca",
+    "Morro Alto",
+  ]
+  expect tab.attribute(css(".arrow.too_late"), "data-load") == "S17"
+  expect tab.texts(css(".arrow-label.is-certain"))
+    == ["35 of 35", "30 of 30", "30 of 30", "45 of 45"]
+  expect tab.texts(css(".arrow-label.is-possible")) == ["0–65 of 140"]
+  expect tab.texts(css(".arrow-label.is-unlinked")) == ["too late", "0 of 100"]
+}
+
+test "clicking a load takes the trail to it, unless it came too late" {
+  tab = open_tab("/")
+  tab.click(css("[data-load=S07] text"))
+  expect tab.texts(css(".arrow-label.followed")) == ["120–150 of 150", "40–130 of 130"]
+  expect tab.texts(css(".arrow-label.leading")) == ["160 of 160"]
+  expect tab.texts(css("[data-load=S22] text")) == ["too late"]
+  tab.click(css("[data-load=S22] text"))
+  expect tab.texts(css(".hop strong")) == ["Jaburu Meats", "Santa Luzia", "Três Irmãos"]
+}
+
+// The scale has 326 days in 735 units, and starts with 20 January at 210.
+test "arrows, clearings and veils are drawn at their dates and between their lanes" {
+  tab = open_tab("/")
+  tab.set_reduced_motion(true)
+  tab.click(css("[data-load=S07] text"))
+  expect tab.attribute(css(".arrow[data-load=S07]"), "transform") == "translate(446 0)"
+  expect tab.attribute(css("[data-site='Fim da Linha'] .stumps"), "x") == "275"
+  for (ranch, x) in [
+    ("Santa Luzia", 579), ("Três Irmãos", 446), ("Fim da Linha", 324), ("Palmeiral", 170),
+  ] {
+    expect tab.attribute(css("[data-site='{ranch}'] .veil"), "style") == "translate: {x}px;"
+  }
+
+  start = tab.bounding_box(css("[data-load=S07] circle"))
+  expect start.overlaps(tab.bounding_box(css("[data-site='Três Irmãos'] .forest")))
+  land = tab.bounding_box(css("[data-site='Santa Luzia'] .forest"))
+  expect (tab.bounding_box(css("[data-load=S07] .tip")).y - land.y - land.height).abs() < 1.0
+}

@@ -1,0 +1,66 @@
+// One load on the timeline. It's thicker for more head, and clicking it takes the trail there.
+import ../calendar { day_text }
+import ../explorer
+import ../reasons { verdict }
+import ../timeline { Arrow }
+import ../upstream { Standing }
+import ../workspace { name_of }
+
+const tip_length = 9
+const land_height = 18
+
+pub view ChartArrow(arrow: Arrow, standing: Standing) {
+  head = workspace.ledger.loads[arrow.position].head
+
+  // An arrow stops at the near edge of the land that it goes to.
+  goes_up = arrow.to_y < arrow.from_y
+  tip_y = if goes_up { arrow.to_y } else { arrow.to_y - land_height }
+  neck_y = if goes_up { tip_y + tip_length } else { tip_y - tip_length }
+  shaft = "M0 {arrow.from_y}Q{arrow.bow} {(arrow.from_y + neck_y) / 2} 0 {neck_y}"
+
+  <Mark class="arrow" arrow={arrow} standing={standing}>
+    <path class="halo" d={shaft}/>
+    <path class="shaft" d={shaft} stroke-width={(F64(head).sqrt() / 2.8).clamp(1.5, 6.0)}/>
+    <circle class="end" cy={arrow.from_y} r="4"/>
+    <path class="end tip" d="M0 {tip_y}L-6 {neck_y}H6z"/>
+  </Mark>
+}
+
+pub view ArrowLabel(arrow: Arrow, standing: Standing) {
+  y = arrow.label_y else return
+  text = if standing == :too_late {
+    "too late"
+  } else {
+    workspace.load_bounds[arrow.position].share()
+  }
+
+  half_width = text.char_count() * 3 + 5
+
+  <Mark class="arrow-label" arrow={arrow} standing={standing}>
+    <rect class="pill" x={-half_width} y={y - 8} width={half_width * 2} height="16" rx="8"/>
+    <text y={y + 4}>{text}</text>
+  </Mark>
+}
+
+// This is a shortcut for the pointer. The finding panel has a button for each step.
+view Mark(arrow: Arrow, standing: Standing, children: view(), ...g) {
+  load = workspace.ledger.loads[arrow.position]
+  bounds = workspace.load_bounds[arrow.position]
+  about = if standing == :too_late {
+    "It came too late to reach this buyer."
+  } else {
+    verdict(bounds)
+  }
+
+  <g
+    role="presentation"
+    class="mark is-{bounds.link().name} {standing.name}"
+    data-load={load.id}
+    data-tip="{load.id}: {name_of(load.from)} → {name_of(load.to)}, {day_text(load.day)}. {about}"
+    transform="translate({arrow.x} 0)"
+    on.click={explorer.go_to(arrow.position)}
+    ...
+  >
+    children()
+  </g>
+}

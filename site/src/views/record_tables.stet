@@ -1,0 +1,55 @@
+import extra/data_table { DataTable, column }
+import ../calendar { day_text }
+import ../report { report_rows }
+import ../workspace
+import ./marks { LinkBadge }
+
+pub view ShipmentTable() {
+  live columns = [
+    column("id", "ID"),
+    column("date", "Date"),
+    column("from", "From", filter: true),
+    column("to", "To", filter: true),
+    column("head", "Head", numeric: true),
+    column("least", "Grazed, at least", numeric: true),
+    column("most", "Grazed, at most", numeric: true),
+    column("link", "Link", filter: true),
+  ]
+
+  live rows = report_rows(workspace.ledger, workspace.load_bounds)
+  live table = data_table.table(@rows, row => row.id, @columns, default_sort: "date")
+
+  <DataTable table={@table} label="Shipments" empty="There are no shipments yet.">
+    view cell(row, field) {
+      match field {
+        "date" => "{day_text(row.date.day_number())}"
+        "link" => if workspace.bounds_of(row.id) is some(bounds) { <LinkBadge bounds={bounds}/> }
+        else => "{@table.cell_text(row, field)}"
+      }
+    }
+  </DataTable>
+}
+
+pub view PlaceTable() {
+  live columns = [
+    column("name", "Name"),
+    column("kind", "Kind", filter: true),
+    column("cleared_on", "Cleared on"),
+    column("own_herd", "Own herd", numeric: true),
+  ]
+
+  live table =
+    data_table.table(workspace.records.places, place => place.name, @columns, default_sort: "name")
+
+  <DataTable table={@table} label="Places" empty="There are no ranches or plants yet.">
+    view cell(place, field) {
+      match field {
+        "cleared_on" => if place.cleared_on is some(date) { "{day_text(date.day_number())}" }
+        "own_herd" if place.kind == :ranch and place.own_herd is none => <span class="muted">
+          "unknown"
+        </span>
+        else => "{@table.cell_text(place, field)}"
+      }
+    }
+  </DataTable>
+}

@@ -1,0 +1,16 @@
+import test_tabs { css, open_tab }
+import ../page_steps { open_screen }
+
+with test_tabs
+
+test "the tables have each shipment with its bounds, and each place" {
+  tab = open_tab("/")
+  open_screen(tab, "Shipments")
+  rows = tab.texts(css("tbody tr"))
+  expect rows[0] == "S01 20 Jan 2025 Fim da Linha Água Fria 50 0 0 No link"
+  expect rows[6] == "S07 5 May 2025 Três Irmãos Santa Luzia 150 120 150 Certain"
+  expect rows[17] == "S18 9 Aug 2025 Ponte Velha Bela Vista 110 0 60 Possible"
+  open_screen(tab, "Places")
+  expect tab.texts(css("tr", showing: "Terra Nova")) == ["Terra Nova Ranch 20 May 2025 260"]
+  expect tab.texts(css("tr", showing: "Ponte Velha")) == ["Ponte Velha Ranch unknown"]
+}
