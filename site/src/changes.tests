@@ -1,0 +1,31 @@
+import ./helpers { plant, ranch, records_of }
+
+fn example() -> Records {
+  records_of(
+    [ranch("A", 5), ranch("B", 5), plant("P")],
+    [(1, "A", "B", 3), (2, "B", "P", 3), (3, "A", "P", 1)],
+  )
+}
+
+fn routes(change: Change) -> Text {
+  records = changed(example(), change) catch e { return e.reason }
+  records.shipments.map(shipment => "{shipment.from}{shipment.to}").join(" ")
+}
+
+test "a place's shipments follow it when it's renamed, and go when it's removed" {
+  expect routes(:put_place(ranch("Z", 5), "B")) == "AZ ZP AP"
+  expect routes(:remove_place("B")) == "AP"
+}
+
+test "a change that would spoil the records is refused" {
+  expect routes(:put_place(ranch("A", 5), "B")) == "There's already a place called A."
+  expect routes(:put_place(plant("B"), "B")) == "S1 can't leave B, which is a plant."
+  expect routes(:put_place(ranch("Z", 5), "Z")) == "Z has been deleted."
+  expect routes(:put_shipment(example().shipments[0], "S9")) == "S9 has been deleted."
+}
+
+test "a new shipment is offered an ID that's free" {
+  var records = example()
+  records.shipments[0].id = "s04"
+  expect unused_id(records) == "S05"
+}
