@@ -1,6 +1,8 @@
 import widgets/tabs
+import widgets/toasts
 import widgets/tooltips
 import ./explorer
+import ./views/editor { Editor }
 import ./views/record_tables { PlaceTable, ShipmentTable }
 import ./views/trace { Trace }
 
@@ -33,6 +35,8 @@ view Page() {
         }
       </tabs.Panel>
     </main>
+    <Editor/>
+    <toasts.ToastList/>
     <tooltips.Tooltips/>
   </div>
 }

@@ -4,3 +4,8 @@ import test_tabs { BrowserTab, css, role }
 pub fn choose_buyer(tab: BrowserTab, name: Str) { tab.click(css(".buyer", showing: name)) }
 pub fn step_back(tab: BrowserTab, date: Str) { tab.click(css(".step", showing: date)) }
 pub fn open_screen(tab: BrowserTab, title: Str) { tab.click(role(:tab, title)) }
+
+pub fn buyer_totals(tab: BrowserTab) -> List<Text> {
+  open_screen(tab, "Trace")
+  tab.texts(css(".buyer .total"))
+}

@@ -1,11 +1,13 @@
 // The records that are open, and what follows from them.
 import ./bounds { Bounds }
 import ./buyers { rank_buyers }
+import ./changes { Change, changed }
 import ./ledger { Ledger }
 import ./sample { sample_records }
 import ./tracer { Tracer }
 
-pub live records = sample_records()
+pub var records = sample_records()
+
 pub live ledger = Ledger(@records)
 pub live tracer = Tracer(@ledger)
 pub live buyers = rank_buyers(@tracer)
@@ -16,3 +18,5 @@ pub fn name_of(site: Size) -> Text { @ledger.sites[site].name }
 pub fn bounds_of(id: Str) -> Bounds? {
   @ledger.loads.find_where(load => load.id == id).map(position => @load_bounds[position])
 }
+
+pub fn apply(change: Change) { @records = changed(@records, change) }

@@ -1,10 +1,12 @@
 // What's known about the end of the trail, and where it can go next.
+import ../bounds { Bounds }
 import ../calendar { day_text }
 import ../explorer
+import ../ledger { Load }
 import ../reasons { Reason, buyer_reasons, load_reasons, verdict }
-import ../bounds { Bounds }
 import ../trail { Trail }
 import ../workspace { name_of }
+import ./editor { edit_place, edit_shipment }
 import ./marks { LinkBadge, RangeBar }
 
 pub view FindingPanel(trail: Trail) {
@@ -18,6 +20,7 @@ pub view FindingPanel(trail: Trail) {
       />
       <Steps trail={trail}/>
       <Reasons reasons={load_reasons(workspace.tracer, position, finding)}/>
+      <WhatIf load={load}/>
     } else if workspace.ledger.arrivals(trail.buyer).is_empty() {
       <section><p>"No shipment to {name_of(trail.buyer)} is recorded yet."</p></section>
     } else {
@@ -82,5 +85,15 @@ view Reasons(reasons: [Reason]) {
     for reason in reasons {
       <div><h3 class="eyebrow">{reason.question}</h3><p class="reason">{reason.answer}</p></div>
     }
+  </section>
+}
+
+view WhatIf(load: Load) {
+  <section>
+    <h3 class="eyebrow">"What if the records were different?"</h3>
+    <div class="row">
+      <button class="small" on.click={edit_place(name_of(load.from))}>"Edit the ranch"</button>
+      <button class="small" on.click={edit_shipment(load.id)}>"Edit the shipment"</button>
+    </div>
   </section>
 }

@@ -1,0 +1,179 @@
+// The dialog in which a place or a shipment is added, changed or deleted.
+import icons { Icon }
+import text_search
+import time
+import unicode
+import widgets/combobox
+import widgets/dialog
+import widgets/toasts
+import ../changes { Change, unused_id }
+import ../records { Kind, Place, Shipment, refuse }
+import ../sheets { read_head, read_herd }
+import ../workspace
+
+// Each case holds the row as it was when the dialog opened, or none for a new row.
+type Subject = place(Place?) | shipment(Shipment?)
+
+var subject: Subject? = none
+var problem = ""
+
+pub fn edit_place(name: Str?) {
+  @subject = :place(workspace.records.places.first_where(place => place.name == name))
+}
+
+pub fn edit_shipment(id: Str?) {
+  @subject = :shipment(workspace.records.shipments.first_where(shipment => shipment.id == id))
+}
+
+fn close() {
+  @subject = none
+  @problem = ""
+}
+
+fn finish(change: Change, notice: Str) {
+  workspace.apply(change)
+  toasts.show(notice)
+  close()
+}
+
+pub view Editor() {
+  match @subject {
+    some(:place(place)) => <PlaceForm original={place}/>
+    some(:shipment(shipment)) => <ShipmentForm original={shipment}/>
+    none => {}
+  }
+}
+
+view PlaceForm(original: Place?) {
+  var name: Text = original?.name else ""
+  var kind = original?.kind else Kind.ranch
+  var own_herd = (original?.own_herd).map(herd => "{herd}") else ""
+  var cleared_on: time.Date? = original?.cleared_on
+
+  fn save() {
+    var place = Place { name: unicode.trim(@name), kind: @kind }
+    if @kind == :ranch {
+      place.cleared_on = @cleared_on
+      if not @own_herd.is_blank() { place.own_herd = read_herd(@own_herd.trim()) }
+    }
+
+    finish(:put_place(place, original?.name), "Saved {place.name}.")
+  }
+
+  fn delete() {
+    place = original else return
+    count = workspace.records.shipments.count(it => it.from == place.name or it.to == place.name)
+    finish(
+      :remove_place(place.name),
+      "Deleted {place.name} and {count.with_noun("shipment", "shipments")}.",
+    )
+  }
+
+  <Frame
+    title={original.map(place => "Edit {place.name}") else "New place"}
+    can_delete={original is not none}
+    on.save={save() catch e { @problem = e.reason }}
+    on.delete={delete() catch e { @problem = e.reason }}
+  >
+    <label>"Name" <input value={edit @name}/></label>
+    <label>
+      "Kind of place"
+      <select value={edit @kind}>
+        <option value="ranch">"Ranch"</option>
+        <option value="plant">"Meatpacking plant"</option>
+      </select>
+    </label>
+    if @kind == :ranch {
+      <label>
+        "Own herd" <input id="own-herd" inputmode="numeric" value={edit @own_herd}/>
+        <small>
+          "The cattle that were there at the start, plus all those born since. Leave it blank if nobody knows."
+        </small>
+      </label>
+      <label>
+        "Cleared on" <input id="cleared-on" type="date" value={edit @cleared_on}/>
+        <small>"Leave it blank if no forest was cleared."</small>
+      </label>
+    }
+  </Frame>
+}
+
+view ShipmentForm(original: Shipment?) {
+  var id: Text = original?.id else unused_id(workspace.records)
+  var date: time.Date? = original?.date
+  var from: Text = original?.from else ""
+  var to: Text = original?.to else ""
+  var head = original.map(shipment => "{shipment.head}") else ""
+
+  fn save() {
+    shipment = Shipment {
+      id: unicode.trim(@id),
+      date: @date else refuse("A shipment needs a date."),
+      from: @from,
+      to: @to,
+      head: read_head(@head.trim()),
+    }
+
+    finish(:put_shipment(shipment, original?.id), "Saved {shipment.id}.")
+  }
+
+  fn delete() {
+    shipment = original else return
+    finish(:remove_shipment(shipment.id), "Deleted {shipment.id}.")
+  }
+
+  <Frame
+    title={original.map(shipment => "Edit {shipment.id}") else "New shipment"}
+    can_delete={original is not none}
+    on.save={save() catch e { @problem = e.reason }}
+    on.delete={delete() catch e { @problem = e.reason }}
+  >
+    <label>"Shipment ID" <input value={edit @id}/></label>
+    <label>"Shipped on" <input type="date" value={edit @date}/></label>
+    <PlacePicker label="Sent from" name={edit @from} kinds={[Kind.ranch]}/>
+    <PlacePicker label="Sent to" name={edit @to} kinds={Kind.all}/>
+    <label>"Head count" <input inputmode="numeric" value={edit @head}/></label>
+  </Frame>
+}
+
+view PlacePicker(label: Str, edit name: Text, kinds: [Kind]) {
+  live matches = workspace.records.places
+    .filter(place => kinds.has(place.kind) and text_search.contains(place.name, @name))
+    .map(place => place.name)
+
+  <label>
+    {label}
+    <combobox.Combobox
+      aria-label={label}
+      text={@name}
+      options={@matches}
+      on.input={@name = value}
+      on.pick={@name = value}
+    >
+      view row(option) { {option} }
+    </combobox.Combobox>
+  </label>
+}
+
+view Frame(title: Str, can_delete: Bool, on.save, on.delete, children: view()) {
+  <dialog.Dialog aria-label={title} on.close={close()}>
+    <form on.submit={on.save()}>
+      <h2>{title}</h2>
+      children()
+      if not @problem.is_empty() { <p class="alert danger" role="alert">{@problem}</p> }
+      <footer>
+        if can_delete {
+          <button type="button" class="danger apart" on.click={on.delete()}>"Delete"</button>
+        }
+        <button type="button" on.click={close()}>"Cancel"</button>
+        <button class="primary">"Save"</button>
+      </footer>
+    </form>
+  </dialog.Dialog>
+}
+
+pub view EditButton(what: Str, ...button) {
+  <button class="ghost icon small" aria-label="Edit {what}" data-tip="Edit {what}" ...>
+    <Icon name={icons.pencil}/>
+  </button>
+}

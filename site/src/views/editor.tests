@@ -1,0 +1,80 @@
+import test_tabs { css, open_tab }
+import ../page_steps { buyer_totals, open_screen, step_back }
+
+with test_tabs
+
+test "forgetting a herd's size turns a certain link into a possible one" {
+  tab = open_tab("/")
+  step_back(tab, "3 Jul")
+  tab.click("Edit the ranch")
+  expect tab.value(css("#own-herd")) == "40"
+  tab.type(css("#own-herd"), "")
+  tab.click("Save")
+  expect tab.texts(css(".summary .link-badge")) == ["Possible"]
+  expect tab.texts(css(".hop strong")) == ["Jaburu Meats", "Santa Luzia"]
+  expect buyer_totals(tab)[1] == "0–310 of 680 head"
+}
+
+test "a clearing date counts only the loads that left after it" {
+  tab = open_tab("/")
+  open_screen(tab, "Places")
+  tab.click("Edit Palmeiral")
+  tab.type(css("#cleared-on"), "2025-06-01")
+  tab.click("Save")
+  expect buyer_totals(tab)[0] == "320–430 of 680 head"
+}
+
+test "moving a shipment too late takes it off the trail" {
+  tab = open_tab("/")
+  step_back(tab, "3 Jul")
+  step_back(tab, "5 May")
+  tab.click("Edit the shipment")
+  tab.type("Shipped on", "2025-07-04")
+  tab.click("Save")
+  expect tab.texts(css(".hop strong")) == ["Jaburu Meats", "Santa Luzia"]
+  expect tab.texts(css(".summary .link-badge")) == ["No link"]
+}
+
+test "a new shipment is refused until it's right" {
+  tab = open_tab("/")
+  open_screen(tab, "Shipments")
+  tab.click("Add a shipment")
+  for (complaint, field, text) in [
+    ("A shipment needs a date.", "Shipped on", "2025-12-01"),
+    ("The head count must be a whole number from 1 to 1000000.", "Head count", "5"),
+    ("A shipment needs a place at each end.", "Sent from", "terra nova"),
+    ("A shipment needs a place at each end.", "Sent to", "Atlantis"),
+    ("There's no place called Atlantis.", "Sent to", "Jaburu Meats"),
+  ] {
+    tab.click("Save")
+    expect tab.texts(css("dialog .alert")) == [complaint]
+    tab.type(field, text)
+  }
+
+  tab.click("Save")
+  expect buyer_totals(tab)[0] == "205–315 of 685 head"
+}
+
+test "a form that's abandoned changes nothing, and leaves nothing in the next" {
+  tab = open_tab("/")
+  open_screen(tab, "Places")
+  tab.click("Edit Santa Luzia")
+  tab.type(css("#own-herd"), "lots")
+  tab.click("Save")
+  expect tab.count(css("dialog .alert")) == 1
+  tab.press("escape")
+  tab.click("Add a place")
+  expect tab.value(css("#own-herd")) == "" and tab.count(css("dialog .alert")) == 0
+  tab.click("Cancel")
+  expect buyer_totals(tab)[0] == "200–310 of 680 head"
+}
+
+test "deleting the ranch that the trail is at goes back to the buyer" {
+  tab = open_tab("/")
+  step_back(tab, "3 Jul")
+  tab.click("Edit the ranch")
+  tab.click("Delete")
+  expect tab.is_visible("Deleted Santa Luzia and 5 shipments.")
+  expect tab.texts(css(".hop strong")) == ["Jaburu Meats"]
+  expect buyer_totals(tab)[2] == "0–60 of 390 head"
+}
