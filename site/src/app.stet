@@ -1,10 +1,14 @@
+import widgets/shortcuts
 import widgets/tabs
 import widgets/toasts
 import widgets/tooltips
 import ./explorer
 import ./views/editor { Editor }
 import ./views/record_tables { PlaceTable, ShipmentTable }
+import ./views/toolbar { Toolbar }
 import ./views/trace { Trace }
+import ./views/warnings { Warnings }
+import ./workspace
 
 table Screen | title: Str {
   trace      | "Trace"
@@ -12,10 +16,25 @@ table Screen | title: Str {
   places     | "Places"
 }
 
+type Command = undo | redo
+
+const commands = [
+  shortcuts.Command { id: Command.undo, label: "Undo", keys: "mod+z" },
+  shortcuts.Command { id: Command.redo, label: "Redo", keys: "mod+shift+z" },
+]
+
 var screen = Screen.trace
+var listener = shortcuts.Listener()
+
+fn run(command: Command) {
+  match command {
+    :undo => workspace.undo_change()
+    :redo => workspace.redo_change()
+  }
+}
 
 view Page() {
-  <div>
+  <div on.keydown={if @listener.press(event, commands) is some(command) { run(command) }}>
     <Masthead/>
     <main>
       <tabs.Tabs
@@ -28,6 +47,7 @@ view Page() {
         view label(item) { {item.title} }
       </tabs.Tabs>
       <tabs.Panel id="screens" class="screen">
+        <Warnings/>
         match @screen {
           :trace => if explorer.trail is some(trail) { <Trace trail={trail}/> }
           :shipments => <div class="surface padded"><ShipmentTable/></div>
@@ -47,5 +67,6 @@ view Masthead() {
       <h1>"The Ranch Before the Ranch"</h1>
       <p>"Follow cattle backward, from the meatpacking plant to the cleared forest."</p>
     </hgroup>
+    <Toolbar/>
   </header>
 }

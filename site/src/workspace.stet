@@ -1,13 +1,30 @@
 // The records that are open, and what follows from them.
+import json
+import storage
+import extra/undo
 import ./bounds { Bounds }
 import ./buyers { rank_buyers }
 import ./changes { Change, changed }
 import ./ledger { Ledger }
+import ./records { Records }
 import ./sample { sample_records }
 import ./tracer { Tracer }
 
-pub var records = sample_records()
+var history = undo.History<Records>.new(max_steps: 100)
 
+// Undo would erase what another tab has saved, so the history ends there.
+live saved = storage.slot(
+  "ranch-records",
+  sample_records(),
+  from_text: read_saved,
+  on.outside_change: @history.clear(),
+)
+
+pub live can_undo = @history.can_undo()
+pub live can_redo = @history.can_redo()
+pub live is_save_unreadable = @saved.is_unreadable
+
+pub live records = @saved.value
 pub live ledger = Ledger(@records)
 pub live tracer = Tracer(@ledger)
 pub live buyers = rank_buyers(@tracer)
@@ -19,4 +36,22 @@ pub fn bounds_of(id: Str) -> Bounds? {
   @ledger.loads.find_where(load => load.id == id).map(position => @load_bounds[position])
 }
 
-pub fn apply(change: Change) { @records = changed(@records, change) }
+pub fn apply(change: Change) {
+  next = changed(@records, change)
+  if next != @records { @history.record(@records) }
+  @saved.set(next)
+}
+
+pub fn undo_change() {
+  var current = copy @records
+  if @history.undo(edit current) { @saved.set(current) }
+}
+
+pub fn redo_change() {
+  var current = copy @records
+  if @history.redo(edit current) { @saved.set(current) }
+}
+
+fn read_saved(text: Str) -> Records? {
+  (try json.try_decode<Records>(text)).checked() catch _ { return none }
+}

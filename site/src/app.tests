@@ -1,0 +1,44 @@
+import test_tabs { BrowserTab, css, open_tab }
+import ./page_steps { buyer_totals, open_screen }
+
+with test_tabs
+
+const before = "200–310 of 680 head"
+const after = "200–310 of 590 head"
+
+fn delete_a_delivery(tab: BrowserTab) {
+  open_screen(tab, "Shipments")
+  tab.click("Edit S06")
+  tab.click("Delete")
+}
+
+test "a change can be undone and redone, and outlasts a reload" {
+  tab = open_tab("/")
+  expect tab.is_disabled("Undo") and tab.is_disabled("Redo")
+  delete_a_delivery(tab)
+  expect buyer_totals(tab)[0] == after
+  tab.click("Undo")
+  expect buyer_totals(tab)[0] == before
+  tab.press("ctrl+shift+z")
+  tab.reload()
+  expect buyer_totals(tab)[0] == after
+}
+
+test "Undo can't erase another tab's change" {
+  (first, second) = (open_tab("/"), open_tab("/"))
+  delete_a_delivery(first)
+  expect buyer_totals(second)[0] == after
+  open_screen(second, "Shipments")
+  second.click("Edit S01")
+  second.click("Delete")
+  expect first.is_disabled("Undo")
+}
+
+test "saved records that make no sense are set aside, with a warning" {
+  tab = open_tab("/")
+  shipment = `{"id":"S1","date":"2025-01-01","from":"A","to":"B","head":1}`
+  tab.store(:local, "ranch-records", `{"places":[],"shipments":[` + shipment + `]}`)
+  tab.reload()
+  expect tab.has_text(css(".alert"), "couldn't be read")
+  expect buyer_totals(tab)[0] == before
+}
