@@ -31,11 +31,11 @@ main { padding-block: 0.5rem 3rem; }
   gap: 0.75rem 2rem;
   padding-block: 1rem;
   background: #16301f;
-  color: #f6f2e8;
 }
 
+.masthead > hgroup, .masthead > .row { background: none; color: #f6f2e8; }
 .masthead h1 { font: 600 clamp(1.5rem, 4vw, 1.9rem)/1.15 var(--font-heading); }
-.masthead p { color: #bccdbb; }
+.masthead hgroup p { color: #bccdbb; }
 
 .eyebrow {
   color: var(--muted-foreground);
@@ -45,6 +45,7 @@ main { padding-block: 0.5rem 3rem; }
 }
 
 .surface {
+  --background: var(--card);
   border: 1px solid var(--border);
   border-radius: var(--radius);
   background: var(--card);
@@ -53,3 +54,4 @@ main { padding-block: 0.5rem 3rem; }
 
 .surface.padded { padding: 1rem; }
 .screen { margin: 0; padding: 1rem 0 0; }
+footer .apart { align-self: center; margin-inline-end: auto; }

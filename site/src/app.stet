@@ -3,7 +3,7 @@ import widgets/tabs
 import widgets/toasts
 import widgets/tooltips
 import ./explorer
-import ./views/editor { Editor }
+import ./views/editor { Editor, edit_place }
 import ./views/record_tables { PlaceTable, ShipmentTable }
 import ./views/toolbar { Toolbar }
 import ./views/trace { Trace }
@@ -49,7 +49,11 @@ view Page() {
       <tabs.Panel id="screens" class="screen">
         <Warnings/>
         match @screen {
-          :trace => if explorer.trail is some(trail) { <Trace trail={trail}/> }
+          :trace => if explorer.trail is some(trail) {
+            <Trace trail={trail}/>
+          } else {
+            <NothingToTrace/>
+          }
           :shipments => <div class="surface padded"><ShipmentTable/></div>
           :places => <div class="surface padded"><PlaceTable/></div>
         }
@@ -62,11 +66,19 @@ view Page() {
 }
 
 view Masthead() {
-  <header class="masthead dark">
+  <header class="masthead">
     <hgroup>
       <h1>"The Ranch Before the Ranch"</h1>
       <p>"Follow cattle backward, from the meatpacking plant to the cleared forest."</p>
     </hgroup>
     <Toolbar/>
   </header>
+}
+
+view NothingToTrace() {
+  <div class="surface empty">
+    <h2>"There's no plant to trace from"</h2>
+    <p>"Load your records, or add a meatpacking plant and the ranches that supply it."</p>
+    <button on.click={edit_place(none)}>"Add a place"</button>
+  </div>
 }

@@ -1,4 +1,5 @@
 // Every shipment beside what was found about it, for a table or a file.
+import csv
 import fields
 import time
 import ./bounds { Bounds }
@@ -32,4 +33,15 @@ pub fn report_rows(ledger: Ledger, bounds: [Bounds]) -> List<ReportRow> {
       link: bounds[i].link().label,
     }
   })
+}
+
+pub fn report_csv(rows: [ReportRow]) -> Text {
+  var out = csv.Writer.for_people(',', line_ending: :lf)
+  out.write_row(["id", "date", "from", "to", "head", "grazed_at_least", "grazed_at_most", "link"])
+  for row in rows {
+    ReportRow { id, date, from, to, head, least, most, link } = row
+    out.write_row([id, "{date}", from, to, "{head}", "{least}", "{most}", link])
+  }
+
+  out.take_text()
 }

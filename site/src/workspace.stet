@@ -42,6 +42,10 @@ pub fn apply(change: Change) {
   @saved.set(next)
 }
 
+pub fn replace_all(checked: Records) {
+  apply(:replace_all(checked)) catch _ { panic("these records were checked") }
+}
+
 pub fn undo_change() {
   var current = copy @records
   if @history.undo(edit current) { @saved.set(current) }

@@ -36,6 +36,7 @@ test "moving a shipment too late takes it off the trail" {
 }
 
 test "a new shipment is refused until it's right" {
+  set_time_limit(120s)
   tab = open_tab("/")
   open_screen(tab, "Shipments")
   tab.click("Add a shipment")

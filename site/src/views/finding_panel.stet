@@ -21,8 +21,6 @@ pub view FindingPanel(trail: Trail) {
       <Steps trail={trail}/>
       <Reasons reasons={load_reasons(workspace.tracer, position, finding)}/>
       <WhatIf load={load}/>
-    } else if workspace.ledger.arrivals(trail.buyer).is_empty() {
-      <section><p>"No shipment to {name_of(trail.buyer)} is recorded yet."</p></section>
     } else {
       finding = workspace.tracer.find(:deliveries(trail.buyer))
       <Summary label="All deliveries" title={name_of(trail.buyer)} bounds={finding.bounds}/>

@@ -1,8 +1,18 @@
+import browser
 import icons { Icon }
+import widgets/menus { Menu, MenuItem }
+import widgets/toasts
+import ../records { Records }
+import ../report { report_csv, report_rows }
+import ../sample { sample_records }
+import ../sheets { Sheets }
 import ../workspace
+import ./loader { Loader }
 
 pub view Toolbar() {
-  <div class="row">
+  var is_loading = false
+
+  <div class="row dark">
     <button
       class="ghost icon"
       aria-label="Undo"
@@ -21,5 +31,38 @@ pub view Toolbar() {
     >
       <Icon name={icons.redo_2}/>
     </button>
+    <button class="primary" on.click={@is_loading = true}>
+      <Icon name={icons.upload}/>"Load records"
+    </button>
+    <MoreMenu/>
   </div>
+  if @is_loading { <Loader on.close={@is_loading = false}/> }
+}
+
+view MoreMenu() {
+  <Menu class="ghost">
+    view label() { "More" <Icon name={icons.chevron_down}/> }
+    <MenuItem on.click={download_findings()}>"Download findings"</MenuItem>
+    <MenuItem on.click={download("places.csv", Sheets(workspace.records).places)}>
+      "Download places"
+    </MenuItem>
+    <MenuItem on.click={download("shipments.csv", Sheets(workspace.records).shipments)}>
+      "Download shipments"
+    </MenuItem>
+    <hr/>
+    <MenuItem on.click={start_over(sample_records())}>"Go back to the sample"</MenuItem>
+    <MenuItem on.click={start_over(Records {})}>"Start with no records"</MenuItem>
+  </Menu>
+}
+
+fn download_findings() {
+  download("findings.csv", report_csv(report_rows(workspace.ledger, workspace.load_bounds)))
+}
+
+// Excel needs the byte-order mark, or it garbles the accents.
+fn download(name: Str, text: Str) { Files.download(File(["\u{feff}{text}"], name)) }
+
+fn start_over(records: Records) {
+  workspace.replace_all(records)
+  toasts.show("The records were replaced. You can undo that until you leave the page.")
 }

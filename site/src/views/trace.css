@@ -1,11 +1,10 @@
-.ranking { --gap: 0.5rem; }
+.ranking { --gap: 0.5rem; margin-bottom: 0.75rem; }
 
 .trace {
   display: grid;
   grid-template-columns: minmax(0, 1fr) 23rem;
   align-items: start;
   gap: 0.75rem;
-  margin-top: 0.75rem;
 }
 
 @media (max-width: 62rem) {

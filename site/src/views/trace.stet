@@ -5,6 +5,7 @@ import ../trail { Trail }
 import ../workspace { name_of }
 import ./buyer_cards { BuyerCards }
 import ./chart { Chart }
+import ./editor { edit_place, edit_shipment }
 import ./finding_panel { FindingPanel }
 
 pub view Trace(trail: Trail) {
@@ -12,6 +13,17 @@ pub view Trace(trail: Trail) {
     <h2 class="eyebrow">"How many of each buyer's cattle grazed on cleared land?"</h2>
     <BuyerCards chosen={trail.buyer}/>
   </section>
+  if workspace.ledger.arrivals(trail.buyer).is_empty() {
+    <div class="surface empty">
+      <p>"No shipment to {name_of(trail.buyer)} is recorded yet."</p>
+      <div class="row">
+        <button on.click={edit_place(none)}>"Add a ranch"</button>
+        <button on.click={edit_shipment(none)}>"Add a shipment"</button>
+      </div>
+    </div>
+    return
+  }
+
   <div class="trace">
     <section class="surface" aria-label="Timeline">
       <Hops trail={trail}/>

@@ -1,0 +1,93 @@
+// The dialog that loads records from CSV. It starts with the open records, which show the format.
+import uploads
+import widgets/dialog
+import widgets/toasts
+import ../sheets { Sheet, Sheets, recognize }
+import ../workspace
+
+const max_problems = 5
+
+pub view Loader(on.close) {
+  var draft = Sheets(workspace.records)
+  var files_read = Map<Sheet, Text>()
+  var problems = List<Text>()
+
+  action read_files(files: List<File>) {
+    queue if running
+
+    @problems = []
+    for file in files {
+      name = Files.name(file)
+      if await Files.read_text(file) is some(text) {
+        take_file(name, text)
+      } else {
+        @problems.push("{name} couldn't be read. Save it as CSV in UTF-8.")
+      }
+    }
+  }
+
+  fn take_file(name: Str, text: Str) {
+    sheet = recognize(text) else {
+      @problems.push("{name} doesn't begin with the heading row of either sheet.")
+      return
+    }
+
+    if sheet == :places { @draft.places = text } else { @draft.shipments = text }
+    @files_read[sheet] = name
+  }
+
+  fn load() {
+    records = @draft.records() catch e {
+      @problems = e.problems
+      return
+    }
+
+    workspace.replace_all(records)
+    places = records.places.size.with_noun("place", "places")
+    toasts.show("Loaded {places} and {records.shipments.size.with_noun("shipment", "shipments")}.")
+    on.close()
+  }
+
+  <dialog.AlertDialog class="loader" aria-label="Load your own records" on.close={on.close()}>
+    <form on.submit={load()}>
+      <h2>"Load your own records"</h2>
+      <uploads.DropZone class="row drop" on.files={read_files(value)}>
+        <uploads.FileButton accept=".csv,.tsv,.txt" on.files={read_files(value)}>
+          "Choose CSV files"
+        </uploads.FileButton>
+        <span class="muted">"or drop them here, or paste from a spreadsheet below."</span>
+      </uploads.DropZone>
+      <div class="columns">
+        <SheetField sheet={:places} text={edit @draft.places} file={@files_read.get(:places)}/>
+        <SheetField
+          sheet={:shipments}
+          text={edit @draft.shipments}
+          file={@files_read.get(:shipments)}
+        />
+      </div>
+      if not @problems.is_empty() { <Problems problems={@problems}/> }
+      <footer>
+        <small class="muted apart">"These replace the open records. You can undo that."</small>
+        <button type="button" on.click={on.close()}>"Cancel"</button>
+        <button class="primary" disabled={read_files.running}>"Load"</button>
+      </footer>
+    </form>
+  </dialog.AlertDialog>
+}
+
+view SheetField(sheet: Sheet, edit text: Text, file: Str?) {
+  <label>
+    <span>
+      {sheet.title} if file is some(name) { <span class="success">" from {name}"</span> }
+    </span>
+    <textarea aria-label="{sheet.title} sheet" spellcheck="false" value={edit @text}></textarea>
+    <small>"Columns: {sheet.header.replace(",", ", ")}"</small>
+  </label>
+}
+
+view Problems(problems: [Text]) {
+  <div class="alert danger problems" role="alert">
+    for i, problem in problems[..min(problems.size, max_problems)] key i { <p>{problem}</p> }
+    if problems.size > max_problems { <p>"And {problems.size - max_problems} more."</p> }
+  </div>
+}

@@ -1,0 +1,47 @@
+import test_tabs { css, open_tab }
+import ../page_steps { buyer_totals, step_back }
+
+with test_tabs
+
+const places = "name,kind,own_herd,cleared_on\nX,ranch,,2020-01-01\nA,ranch,10,\nP,plant,,\n"
+const shipments = "id,date,from,to,head\n2,2024-03-01,A,P,35\n1,2024-02-01,X,A,30\n"
+
+test "two dropped files replace the records, even in the middle of a trail" {
+  tab = open_tab("/")
+  step_back(tab, "3 Jul")
+  tab.click("Load records")
+  tab.add_file("a.csv", "text/csv", shipments.bytes)
+  tab.add_file("b.csv", "text/csv", places.bytes)
+  tab.drop_files(css(".drop"), ["a.csv", "b.csv"])
+  tab.click("Load")
+  expect tab.is_visible("Loaded 3 places and 2 shipments.")
+  expect buyer_totals(tab) == ["25–30 of 35 head"]
+  expect tab.texts(css(".hop strong")) == ["P"]
+  tab.click("Undo")
+  expect buyer_totals(tab).size == 4
+}
+
+test "a bad row loads nothing, and the text stays to be mended" {
+  tab = open_tab("/")
+  tab.click("Load records")
+  tab.type("Places sheet", places)
+  tab.type("Shipments sheet", shipments + "3,soon,A,P,1")
+  tab.click("Load")
+  expect tab.texts(css(".problems p"))
+    == ["Shipments, row 4: “soon” isn't a date such as 2025-03-31."]
+  expect tab.value("Places sheet") == places
+  tab.click("Cancel")
+  expect buyer_totals(tab).size == 4
+}
+
+test "a file that's neither sheet is turned away" {
+  tab = open_tab("/")
+  tab.click("Load records")
+  tab.add_file("notes.txt", "text/plain", "Buy milk".bytes)
+  tab.add_file("herd.xlsx", "application/zip", [255, 254, 128])
+  tab.drop_files(css(".drop"), ["notes.txt", "herd.xlsx"])
+  expect tab.texts(css(".problems p")) == [
+    "notes.txt doesn't begin with the heading row of either sheet.",
+    "herd.xlsx couldn't be read. Save it as CSV in UTF-8.",
+  ]
+}
