@@ -1,4 +1,5 @@
 // How many of some cattle had grazed on cleared land, and what we may call that link.
+import fields
 
 pub type Bounds { pub readonly least: Int, pub readonly most: Int, pub readonly head: Int }
   claim 0 <= @least <= @most <= @head
@@ -14,6 +15,8 @@ pub table Link | label: Str {
   possible     | "Possible"
   unlinked     | "No link"
 }
+
+pub Link is fields.Fields
 
 pub fn Bounds.link(self) -> Link {
   claim (result == :certain) == (every count in @least..=@most { count > 0 })

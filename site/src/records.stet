@@ -4,6 +4,9 @@ import json { Json }
 import time
 import unicode
 
+// The work grows with the square of the shipments, and more than this would freeze the page.
+pub const max_rows = 2000
+
 pub type Kind = ranch | plant
 
 pub type Head = Int where 1 <= it <= 1_000_000, "must be a whole number from 1 to 1,000,000"
@@ -44,6 +47,7 @@ pub type Checker {
 pub fn Checker.new() -> Checker { Checker {} }
 
 pub fn Checker.add_place(edit self, place: Place) {
+  if @records.places.size == max_rows { refuse("There can be at most {max_rows} places.") }
   key = key_of(place.name)
   if key.is_empty() { refuse("A place needs a name.") }
   if @positions.has(key) { refuse("There's already a place called {place.name}.") }
@@ -57,6 +61,7 @@ pub fn Checker.add_place(edit self, place: Place) {
 
 // The shipment is stored with its places' own spellings of their names.
 pub fn Checker.add_shipment(edit self, shipment: Shipment) {
+  if @records.shipments.size == max_rows { refuse("There can be at most {max_rows} shipments.") }
   key = key_of(shipment.id)
   if key.is_empty() { refuse("A shipment needs an ID.") }
   if @ids.has(key) { refuse("There's already a shipment {shipment.id}.") }

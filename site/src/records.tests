@@ -35,3 +35,14 @@ test "each place has a name of its own, and a plant has no pasture" {
   expect refusal(records_of([Place { ..plant("P"), cleared_on: january(1) }], []))
     == "P is a plant, so it can't have a herd or a clearing date."
 }
+
+test "there's room for 2,000 shipments" {
+  var records = one_shipment("São José", "Plant")
+  for i in 1..2000 {
+    records.shipments.push(Shipment { ..records.shipments[0], id: "S{i}" })
+  }
+
+  expect refusal(records) == "accepted"
+  records.shipments.push(Shipment { ..records.shipments[0], id: "one more" })
+  expect refusal(records) == "There can be at most 2000 shipments."
+}

@@ -2,9 +2,9 @@
 import csv
 import fields
 import time
-import ./bounds { Bounds }
+import ./bounds { Link }
 import ./calendar { date_of }
-import ./ledger { Ledger }
+import ./tracer { Tracer }
 
 pub data ReportRow {
   id: Text,
@@ -14,25 +14,24 @@ pub data ReportRow {
   head: Int,
   least: Int,
   most: Int,
-  link: Text,
+  link: Link,
 }
 
 pub ReportRow is fields.Fields
 
-pub fn report_rows(ledger: Ledger, bounds: [Bounds]) -> List<ReportRow> {
-  List.filled_by(ledger.loads.size, i => {
-    load = ledger.loads[i]
-    ReportRow {
-      id: load.id,
-      date: date_of(load.day),
-      from: ledger.sites[load.from].name,
-      to: ledger.sites[load.to].name,
-      head: load.head,
-      least: bounds[i].least,
-      most: bounds[i].most,
-      link: bounds[i].link().label,
-    }
-  })
+pub fn report_row(tracer: Tracer, position: Size) -> ReportRow {
+  load = tracer.ledger.loads[position]
+  bounds = tracer.find(:load(position)).bounds
+  ReportRow {
+    id: load.id,
+    date: date_of(load.day),
+    from: tracer.ledger.sites[load.from].name,
+    to: tracer.ledger.sites[load.to].name,
+    head: load.head,
+    least: bounds.least,
+    most: bounds.most,
+    link: bounds.link(),
+  }
 }
 
 pub fn report_csv(rows: [ReportRow]) -> Text {
@@ -40,7 +39,7 @@ pub fn report_csv(rows: [ReportRow]) -> Text {
   out.write_row(["id", "date", "from", "to", "head", "grazed_at_least", "grazed_at_most", "link"])
   for row in rows {
     ReportRow { id, date, from, to, head, least, most, link } = row
-    out.write_row([id, "{date}", from, to, "{head}", "{least}", "{most}", link])
+    out.write_row([id, "{date}", from, to, "{head}", "{least}", "{most}", link.label])
   }
 
   out.take_text()

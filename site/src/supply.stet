@@ -3,7 +3,7 @@
 import graph
 import ./ceiling { Cattle, Fact }
 import ./ledger { Ledger }
-import ./stops { Stop, Timetable }
+import ./stops { Leg, Stop, Timetable }
 
 pub data Origin { key site: Size, head: Int }
 
@@ -24,9 +24,14 @@ pub fn find_supply(
   is_chosen: [Bool],
   cattle: Cattle,
 ) -> Supply {
-  ways = rides(ledger, timetable, is_chosen, cattle) + stays(ledger, timetable, cattle)
+  // Nothing that happened after the day of the last chosen load can matter.
+  last = is_chosen.find_last_where(it => it) else return Supply {}
+  in_time =
+    timetable.stops[..timetable.stops.partition_point(it => it.day <= ledger.loads[last].day)]
+
+  ways = rides(ledger, in_time, timetable.legs, is_chosen, cattle) + stays(ledger, in_time, cattle)
   flow = flow_from_goal(ways, timetable.stops.size)
-  Supply { origins: origins(ways, flow), facts: bottlenecks(timetable.stops, flow, cattle) }
+  Supply { origins: origins(ways, flow), facts: bottlenecks(in_time, flow, cattle) }
 }
 
 // Once a ranch is cleared it makes grazed cattle and passes on no others, so what it has received
@@ -38,12 +43,19 @@ fn passes_on(ledger: Ledger, stop: Stop, cattle: Cattle) -> Bool {
   }
 }
 
-fn rides(ledger: Ledger, timetable: Timetable, is_chosen: [Bool], cattle: Cattle) -> List<Way> {
+fn rides(
+  ledger: Ledger,
+  stops: [Stop],
+  legs: [Leg],
+  is_chosen: [Bool],
+  cattle: Cattle,
+) -> List<Way> {
   var ways = List<Way>()
   for i, load in ledger.loads {
-    leg = timetable.legs[i]
+    leg = legs[i]
+    start = stops.get(leg.from) else break
     to: Point = if is_chosen[i] { :goal } else { :stop(leg.to) }
-    if passes_on(ledger, timetable.stops[leg.from], cattle) {
+    if passes_on(ledger, start, cattle) {
       ways.push(Way { from: :stop(leg.from), to, limit: load.head })
     } else if cattle == :grazed {
       ways.push(Way { from: :origin(load.from), to, limit: load.head })
@@ -53,9 +65,9 @@ fn rides(ledger: Ledger, timetable: Timetable, is_chosen: [Bool], cattle: Cattle
   ways
 }
 
-fn stays(ledger: Ledger, timetable: Timetable, cattle: Cattle) -> List<Way> {
+fn stays(ledger: Ledger, stops: [Stop], cattle: Cattle) -> List<Way> {
   var ways = List<Way>()
-  for i, stop in timetable.stops {
+  for i, stop in stops {
     if not passes_on(ledger, stop, cattle) { continue }
     if stop.is_first and cattle == :other {
       ways.push(Way {

@@ -7,8 +7,11 @@ import ./buyers { rank_buyers }
 import ./changes { Change, changed }
 import ./ledger { Ledger }
 import ./records { Records }
+import ./report { ReportRow, report_row }
 import ./sample { sample_records }
 import ./tracer { Tracer }
+
+const rows_between_pauses = 40
 
 var history = undo.History<Records>.new(max_steps: 100)
 
@@ -28,12 +31,22 @@ pub live records = @saved.value
 pub live ledger = Ledger(@records)
 pub live tracer = Tracer(@ledger)
 pub live buyers = rank_buyers(@tracer)
-pub live load_bounds = List.filled_by(@ledger.loads.size, i => @tracer.find(:load(i)).bounds)
 
 pub fn name_of(site: Size) -> Text { @ledger.sites[site].name }
 
-pub fn bounds_of(id: Str) -> Bounds? {
-  @ledger.loads.find_where(load => load.id == id).map(position => @load_bounds[position])
+// Each load takes a search of its own, so a view only asks about those that it shows.
+pub fn bounds_of(position: Size) -> Bounds { @tracer.find(:load(position)).bounds }
+
+// This can take seconds, so it pauses now and then to let the page answer.
+pub fn full_report() -> List<ReportRow> {
+  snapshot = copy @tracer
+  var rows = List<ReportRow>()
+  for position in 0..snapshot.ledger.loads.size {
+    rows.push(report_row(snapshot, position))
+    if rows.size % rows_between_pauses == 0 { await sleep(1ms) }
+  }
+
+  rows
 }
 
 pub fn apply(change: Change) {

@@ -15,7 +15,7 @@ pub view BuyerCards(chosen: Size) {
 view BuyerCard(buyer: Buyer, is_chosen: Bool) {
   <button class="plain buyer" aria-pressed={is_chosen} on.click={explorer.show(Trail(buyer.site))}>
     <span class="heading">
-      <span class="name">{buyer.name}</span><LinkBadge bounds={buyer.total}/>
+      <span class="name">{buyer.name}</span><LinkBadge link={buyer.total.link()}/>
     </span>
     <span class="total">
       <strong>{buyer.total.span()}</strong>" of {buyer.total.head.with_commas()} head"

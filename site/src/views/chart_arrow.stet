@@ -1,4 +1,5 @@
 // One load on the timeline. It's thicker for more head, and clicking it takes the trail there.
+import ../bounds { Bounds }
 import ../calendar { day_text }
 import ../explorer
 import ../reasons { verdict }
@@ -10,6 +11,9 @@ const tip_length = 9
 const land_height = 18
 
 pub view ChartArrow(arrow: Arrow, standing: Standing) {
+  live position = arrow.position
+  live bounds = workspace.bounds_of(@position)
+
   head = workspace.ledger.loads[arrow.position].head
 
   // An arrow stops at the near edge of the land that it goes to.
@@ -18,7 +22,7 @@ pub view ChartArrow(arrow: Arrow, standing: Standing) {
   neck_y = if goes_up { tip_y + tip_length } else { tip_y - tip_length }
   shaft = "M0 {arrow.from_y}Q{arrow.bow} {(arrow.from_y + neck_y) / 2} 0 {neck_y}"
 
-  <Mark class="arrow" arrow={arrow} standing={standing}>
+  <Mark class="arrow" arrow={arrow} bounds={@bounds} standing={standing}>
     <path class="halo" d={shaft}/>
     <path class="shaft" d={shaft} stroke-width={(F64(head).sqrt() / 2.8).clamp(1.5, 6.0)}/>
     <circle class="end" cy={arrow.from_y} r="4"/>
@@ -28,24 +32,20 @@ pub view ChartArrow(arrow: Arrow, standing: Standing) {
 
 pub view ArrowLabel(arrow: Arrow, standing: Standing) {
   y = arrow.label_y else return
-  text = if standing == :too_late {
-    "too late"
-  } else {
-    workspace.load_bounds[arrow.position].share()
-  }
+  bounds = workspace.bounds_of(arrow.position)
+  text = if standing == :too_late { "too late" } else { bounds.share() }
 
   half_width = text.char_count() * 3 + 5
 
-  <Mark class="arrow-label" arrow={arrow} standing={standing}>
+  <Mark class="arrow-label" arrow={arrow} bounds={bounds} standing={standing}>
     <rect class="pill" x={-half_width} y={y - 8} width={half_width * 2} height="16" rx="8"/>
     <text y={y + 4}>{text}</text>
   </Mark>
 }
 
 // This is a shortcut for the pointer. The finding panel has a button for each step.
-view Mark(arrow: Arrow, standing: Standing, children: view(), ...g) {
+view Mark(arrow: Arrow, bounds: Bounds, standing: Standing, children: view(), ...g) {
   load = workspace.ledger.loads[arrow.position]
-  bounds = workspace.load_bounds[arrow.position]
   about = if standing == :too_late {
     "It came too late to reach this buyer."
   } else {

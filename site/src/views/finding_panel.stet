@@ -32,7 +32,7 @@ pub view FindingPanel(trail: Trail) {
 
 view Summary(label: Str, title: Str, bounds: Bounds) {
   <section class="summary">
-    <header><span class="eyebrow">{label}</span><LinkBadge bounds={bounds}/></header>
+    <header><span class="eyebrow">{label}</span><LinkBadge link={bounds.link()}/></header>
     <h2>{title}</h2>
     <p class="verdict">{verdict(bounds)}</p>
   </section>
@@ -68,11 +68,11 @@ view Steps(trail: Trail) {
 
 view Step(position: Size) {
   load = workspace.ledger.loads[position]
-  bounds = workspace.load_bounds[position]
+  bounds = workspace.bounds_of(position)
 
   <button class="plain step" on.click={explorer.go_to(position)}>
     <span><strong>{name_of(load.from)}</strong><small>" {day_text(load.day)}"</small></span>
-    <LinkBadge bounds={bounds}/>
+    <LinkBadge link={bounds.link()}/>
     <RangeBar bounds={bounds}/>
     <small class="count">{bounds.share()}</small>
   </button>

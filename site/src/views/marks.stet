@@ -1,8 +1,8 @@
 // The small marks that show bounds in the same way wherever they appear.
-import ../bounds { Bounds }
+import ../bounds { Bounds, Link }
 
-pub view LinkBadge(bounds: Bounds) {
-  <span class="link-badge is-{bounds.link().name}">{bounds.link().label}</span>
+pub view LinkBadge(link: Link) {
+  <span class="link-badge is-{link.name}">{link.label}</span>
 }
 
 // The bar is solid as far as the lower bound, and hatched from there to the upper one.

@@ -1,6 +1,7 @@
-import extra/data_table { DataTable, column }
+import extra/data_table { DataTable, FilterOption, column }
+import ../bounds { Link }
 import ../calendar { day_text }
-import ../report { report_rows }
+import ../report { ReportRow }
 import ../workspace
 import ./editor { EditButton, edit_place, edit_shipment }
 import ./marks { LinkBadge }
@@ -14,12 +15,22 @@ pub view ShipmentTable() {
     column("head", "Head", numeric: true),
     column("least", "Grazed, at least", numeric: true),
     column("most", "Grazed, at most", numeric: true),
-    column("link", "Link", filter: true),
+    column("link", "Link", filter: true, options: Link.all.map(link => FilterOption {
+      value: link.name,
+      label: link.label,
+    })),
     data_table.actions_column("Edit"),
   ]
 
-  live rows = report_rows(workspace.ledger, workspace.load_bounds)
+  var rows: List<ReportRow>? = none
   live table = data_table.table(@rows, row => row.id, @columns, default_sort: "date")
+
+  task work_out_rows {
+    restart on workspace.records
+
+    @rows = none
+    @rows = await workspace.full_report()
+  }
 
   <DataTable table={@table} label="Shipments" empty="There are no shipments yet.">
     view buttons() {
@@ -28,7 +39,7 @@ pub view ShipmentTable() {
     view cell(row, field) {
       match field {
         "date" => "{day_text(row.date.day_number())}"
-        "link" => if workspace.bounds_of(row.id) is some(bounds) { <LinkBadge bounds={bounds}/> }
+        "link" => <LinkBadge link={row.link}/>
         "actions" => <EditButton what={row.id} on.click={edit_shipment(row.id)}/>
         else => "{@table.cell_text(row, field)}"
       }

@@ -14,3 +14,13 @@ test "the tables have each shipment with its bounds, and each place" {
   expect tab.texts(css("tr", showing: "Terra Nova")) == ["Terra Nova Ranch 20 May 2025 260"]
   expect tab.texts(css("tr", showing: "Ponte Velha")) == ["Ponte Velha Ranch unknown"]
 }
+
+test "the table follows an edit" {
+  tab = open_tab("/")
+  open_screen(tab, "Shipments")
+  tab.click("Edit S07")
+  tab.type("Head count", "140")
+  tab.click("Save")
+  expect tab.texts(css("tbody tr"))[6]
+    == "S07 5 May 2025 Três Irmãos Santa Luzia 140 110 140 Certain"
+}

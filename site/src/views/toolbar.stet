@@ -3,7 +3,7 @@ import icons { Icon }
 import widgets/menus { Menu, MenuItem }
 import widgets/toasts
 import ../records { Records }
-import ../report { report_csv, report_rows }
+import ../report { report_csv }
 import ../sample { sample_records }
 import ../sheets { Sheets }
 import ../workspace
@@ -13,6 +13,7 @@ pub view Toolbar() {
   var is_loading = false
 
   <div class="row dark">
+    if download_findings.running { <span role="status">"Working out the findings…"</span> }
     <button
       class="ghost icon"
       aria-label="Undo"
@@ -55,8 +56,10 @@ view MoreMenu() {
   </Menu>
 }
 
-fn download_findings() {
-  download("findings.csv", report_csv(report_rows(workspace.ledger, workspace.load_bounds)))
+action download_findings() {
+  skip if running
+
+  download("findings.csv", report_csv(await workspace.full_report()))
 }
 
 // Excel needs the byte-order mark, or it garbles the accents.
