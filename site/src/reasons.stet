@@ -107,7 +107,13 @@ fn upper_reason(ledger: Ledger, finding: Finding) -> Reason {
   }
 }
 
+const max_listed = 4
+
 fn listed(items: [Text]) -> Text {
+  if items.size > max_listed {
+    return "{items[..max_listed - 1].join(", ")} and the rest elsewhere"
+  }
+
   last = items.last() else return ""
   if items.size == 1 { last } else { "{items[..items.size - 1].join(", ")} and {last}" }
 }

@@ -31,3 +31,6 @@ test "a ranch with no other cattle is explained" {
 test "bounds that a round trip has widened say so" {
   expect last_answers([(6, "X", "B", 1), (7, "B", "A", 5), (7, "A", "B", 5)]) == [round_trip]
 }
+
+expect listed(["a", "b", "c", "d"]) == "a, b, c and d"
+expect listed(["a", "b", "c", "d", "e"]) == "a, b, c and the rest elsewhere"

@@ -4,7 +4,8 @@ import ./ledger { Ledger }
 import ./trail { Trail }
 import ./upstream { find_leads }
 
-pub const max_lanes = 30
+const max_lanes = 30
+const max_arrows = 100
 
 const top = 26
 const lane_height = 45
@@ -18,30 +19,37 @@ pub data Lane { key site: Size, hops: Int, y: Int, begins_group: Bool }
 // An arrow bows aside if it would hide another, and has no label if there's no room for one.
 pub data Arrow { key position: Size, x: Int, from_y: Int, to_y: Int, bow: Int, label_y: Int? }
 
-pub data Timeline { axis: Axis, lanes: List<Lane>, arrows: List<Arrow>, hidden_lanes: Int }
+// How far the arrow has bowed aside at a height. Its shaft is a parabola.
+pub fn Arrow.offset_at(self, y: Int) -> Int {
+  2 * @bow * (y - @from_y) * (@to_y - y) / (@to_y - @from_y).pow(2)
+}
 
-pub fn Timeline.new(ledger: Ledger, trail: Trail) -> Timeline {
+pub data Timeline { axis: Axis, lanes: List<Lane>, arrows: List<Arrow>, hidden_loads: Int }
+
+pub fn Timeline.new(ledger: Ledger, is_chained: [Bool], trail: Trail) -> Timeline {
   scale = Axis(ledger)
   in_time = hops_from_buyer(ledger, trail.buyer)
 
-  // A ranch whose cattle came too late is drawn too, to show why it doesn't count.
-  var hops = copy in_time
-  for load in ledger.loads {
-    if in_time.get(load.to) is some(count) and not hops.has(load.from) {
-      hops[load.from] = count + 1
-    }
+  // A load that came too late is drawn too, to show why it doesn't count.
+  var hops = copy in_time, received = List<Size>()
+  for position, load in ledger.loads {
+    count = in_time.get(load.to) else continue
+    received.push(position)
+    if not hops.has(load.from) { hops[load.from] = count + 1 }
   }
 
-  lanes = lay_lanes(hops, sites_to_show(ledger, trail, hops.keys()))
+  (sites, positions) =
+    what_fits(ledger, trail.buyer, by_interest(ledger, is_chained, trail) + received)
+  lanes = lay_lanes(hops, sites)
   var arrows = List<Arrow>()
-  for position, load in ledger.loads {
-    if not in_time.has(load.to) { continue }
-    from = lanes.find_where(lane => lane.site == load.from) else continue
-    to = lanes.find_where(lane => lane.site == load.to) else continue
+  for position in received.filter(it => positions.has(it)) {
+    load = ledger.loads[position]
+    from = lanes.find_where(lane => lane.site == load.from) else panic("it has a lane")
+    to = lanes.find_where(lane => lane.site == load.to) else panic("it has a lane")
     arrows.push(lay_arrow(position, scale.x(load.day), lanes, from, to, arrows))
   }
 
-  Timeline { axis: scale, lanes, arrows, hidden_lanes: hops.size - lanes.size }
+  Timeline { axis: scale, lanes, arrows, hidden_loads: received.size - arrows.size }
 }
 
 pub fn Timeline.height(self) -> Int { (@lanes.last()?.y else top) + lane_height }
@@ -57,15 +65,27 @@ fn hops_from_buyer(ledger: Ledger, buyer: Size) -> Map<Size, Int> {
   hops
 }
 
-// If there are too many to draw, the trail comes first, and then what's nearest to its end.
-fn sites_to_show(ledger: Ledger, trail: Trail, sites: [Size]) -> Set<Size> {
-  further_back = find_leads(ledger, trail).keys().map(position => ledger.loads[position].from)
-  var shown = Set.of([trail.buyer])
-  for site in trail.loads.map(load => load.from) + further_back + sites {
-    if shown.size < max_lanes { shown.add(site) }
+// The trail comes first, and then what leads to it, starting with the chains from cleared land.
+// The rest of the buyer's supply comes last. Each load is listed after one that it feeds.
+fn by_interest(ledger: Ledger, is_chained: [Bool], trail: Trail) -> List<Size> {
+  trail.loads.filter_map(load => ledger.loads.find(load))
+    + find_leads(ledger, trail).keys().sorted_by(position => not is_chained[position])
+    + find_leads(ledger, Trail(trail.buyer)).keys()
+}
+
+// Returns the sites and the loads that there's room to draw.
+fn what_fits(ledger: Ledger, buyer: Size, wanted: [Size]) -> (Set<Size>, Set<Size>) {
+  var sites = Set.of([buyer]), positions = Set<Size>()
+  for position in wanted {
+    if positions.size == max_arrows { break }
+    load = ledger.loads[position]
+    if sites.has(load.to) and (sites.has(load.from) or sites.size < max_lanes) {
+      sites.add(load.from)
+      positions.add(position)
+    }
   }
 
-  shown
+  (sites, positions)
 }
 
 fn lay_lanes(hops: Map<Size, Int>, shown: Set<Size>) -> List<Lane> {

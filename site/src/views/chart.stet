@@ -8,9 +8,16 @@ import ./chart_arrow { ArrowLabel, ChartArrow }
 import ./chart_lane { ChartLane, Scenery }
 
 pub view Chart(trail: Trail) {
-  live layout = Timeline(workspace.ledger, trail)
+  live layout = Timeline(workspace.ledger, workspace.tracer.is_chained, trail)
   live last_days = deadlines(workspace.ledger, trail)
   live load_standings = standings(workspace.ledger, trail)
+
+  if @layout.hidden_loads > 0 {
+    <p class="muted crowded">
+      "There's no room for {@layout.hidden_loads.with_noun("more shipment", "more shipments")}. "
+      "The bounds count them all, and stepping back brings others into view."
+    </p>
+  }
 
   <Zoomable label="Shipments that lead to {name_of(trail.buyer)}" key={trail.buyer}>
     <svg class="chart" viewBox="0 0 1000 {@layout.height()}">
@@ -35,13 +42,6 @@ pub view Chart(trail: Trail) {
       }
     </svg>
   </Zoomable>
-  if @layout.hidden_lanes > 0 {
-    <p class="muted crowded">
-      "There's no room for {@layout.hidden_lanes.with_noun("more ranch", "more ranches")}. "
-      "The bounds take in every ranch, and stepping back brings others into view."
-    </p>
-  }
-
   <Legend/>
 }
 

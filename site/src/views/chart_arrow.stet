@@ -32,14 +32,15 @@ pub view ChartArrow(arrow: Arrow, standing: Standing) {
 
 pub view ArrowLabel(arrow: Arrow, standing: Standing) {
   y = arrow.label_y else return
+  x = arrow.offset_at(y)
   bounds = workspace.bounds_of(arrow.position)
   text = if standing == :too_late { "too late" } else { bounds.share() }
 
   half_width = text.char_count() * 3 + 5
 
   <Mark class="arrow-label" arrow={arrow} bounds={bounds} standing={standing}>
-    <rect class="pill" x={-half_width} y={y - 8} width={half_width * 2} height="16" rx="8"/>
-    <text y={y + 4}>{text}</text>
+    <rect class="pill" x={x - half_width} y={y - 8} width={half_width * 2} height="16" rx="8"/>
+    <text x={x} y={y + 4}>{text}</text>
   </Mark>
 }
 

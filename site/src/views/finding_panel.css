@@ -6,7 +6,11 @@ header { display: flex; align-items: center; justify-content: space-between; gap
 h2 { font: 600 1.35rem/1.15 var(--font-heading); }
 .reason { margin-top: 0.15rem; }
 
+.steps { max-height: 23rem; margin: -3px; padding: 3px; overflow-y: auto; }
+.step + .step { margin-top: 0.4rem; }
+
 .step {
+  width: 100%;
   display: grid;
   grid-template-columns: 1fr minmax(5.5rem, auto);
   align-items: center;

@@ -46,7 +46,9 @@ view Steps(trail: Trail) {
 
   <section>
     <h3 class="eyebrow">"Step back: who supplied {name_of(trail.here())}?"</h3>
-    for position in @in_time { <Step position={position}/> }
+    <div class="steps" key={trail}>
+      for position in @in_time row_height 64 { <Step position={position}/> }
+    </div>
     if @in_time.is_empty() {
       <p class="muted">"The trail ends here. No other shipment had arrived by then."</p>
     }
