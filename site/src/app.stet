@@ -4,6 +4,7 @@ import widgets/toasts
 import widgets/tooltips
 import ./explorer
 import ./views/editor { Editor, edit_place }
+import ./views/method { Method }
 import ./views/record_tables { PlaceTable, ShipmentTable }
 import ./views/toolbar { Toolbar }
 import ./views/trace { Trace }
@@ -14,6 +15,7 @@ table Screen | title: Str {
   trace      | "Trace"
   shipments  | "Shipments"
   places     | "Places"
+  method     | "How it works"
 }
 
 type Command = undo | redo
@@ -56,6 +58,7 @@ view Page() {
           }
           :shipments => <div class="surface padded"><ShipmentTable/></div>
           :places => <div class="surface padded"><PlaceTable/></div>
+          :method => <Method/>
         }
       </tabs.Panel>
     </main>

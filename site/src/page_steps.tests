@@ -9,3 +9,8 @@ pub fn buyer_totals(tab: BrowserTab) -> List<Text> {
   open_screen(tab, "Trace")
   tab.texts(css(".buyer .total"))
 }
+
+// How many animals are drawn as certain, as possible and as unlinked.
+pub fn herd_marks(tab: BrowserTab) -> List<Int> {
+  ["certain", "possible", "unlinked"].map(link => tab.count(css(".herd .is-{link}")))
+}

@@ -7,7 +7,7 @@ import ../reasons { Reason, buyer_reasons, load_reasons, verdict }
 import ../trail { Trail }
 import ../workspace { name_of }
 import ./editor { edit_place, edit_shipment }
-import ./marks { LinkBadge, RangeBar }
+import ./marks { Herd, LinkBadge, RangeBar }
 
 pub view FindingPanel(trail: Trail) {
   <aside class="surface finding" aria-label="Finding" tabindex="-1">
@@ -35,6 +35,7 @@ view Summary(label: Str, title: Str, bounds: Bounds) {
     <header><span class="eyebrow">{label}</span><LinkBadge link={bounds.link()}/></header>
     <h2>{title}</h2>
     <p class="verdict">{verdict(bounds)}</p>
+    <Herd bounds={bounds}/>
   </section>
 }
 

@@ -1,5 +1,5 @@
 import test_tabs { css, open_tab }
-import ../page_steps { choose_buyer, step_back }
+import ../page_steps { choose_buyer, herd_marks, step_back }
 
 with test_tabs
 
@@ -18,6 +18,7 @@ test "each step back narrows the dates, until the trail ends on cleared land" {
       + "30 raised at Três Irmãos and 20 raised at Ipê Roxo.",
     "That many could have come from cleared land in time: for example, 130 from Fim da Linha.",
   ]
+  expect herd_marks(tab) == [40, 90, 0]
   expect tab.texts(css(".step strong")) == ["Ipê Roxo", "Três Irmãos"]
   expect tab.texts(css(".too-late"))
     == ["Too late to matter: 100 head from Três Irmãos on 30 Aug 2025"]

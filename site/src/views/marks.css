@@ -23,3 +23,17 @@
 .fill.is-possible {
   background: repeating-linear-gradient(120deg, var(--tone) 0 3px, transparent 3px 5px);
 }
+
+.herd { display: grid; grid-template-columns: repeat(auto-fill, 5px); gap: 1px; }
+.herd span { aspect-ratio: 1; border-radius: 50%; background: var(--tone); }
+.herd .is-unlinked { opacity: 0.35; }
+.herd.faces { grid-template-columns: repeat(auto-fill, var(--face-size, 15px)); }
+
+/* This is a steer's head, with its horns and ears. */
+.faces span {
+  border-radius: 0;
+  clip-path: polygon(
+    12% 2%, 24% 20%, 38% 24%, 62% 24%, 76% 20%, 88% 2%, 86% 26%, 73% 37%, 98% 44%, 88% 56%, 73% 54%,
+    65% 78%, 67% 90%, 59% 98%, 41% 98%, 33% 90%, 35% 78%, 27% 54%, 12% 56%, 2% 44%, 27% 37%, 14% 26%
+  );
+}

@@ -13,3 +13,21 @@ pub view RangeBar(bounds: Bounds) {
     <span class="fill is-unlinked" style.flex-grow="{bounds.head - bounds.most}"></span>
   </span>
 }
+
+const max_faces = 200
+const max_dots = 800
+
+// There's a mark for each animal, so nothing is rounded. A herd that's too large for that gets a
+// bar.
+pub view Herd(bounds: Bounds) {
+  if bounds.head > max_dots {
+    <RangeBar bounds={bounds}/>
+    return
+  }
+
+  <div class="herd" class.faces={bounds.head <= max_faces} aria-hidden="true">
+    for _ in 0..bounds.least { <span class="is-certain"></span> }
+    for _ in bounds.least..bounds.most { <span class="is-possible"></span> }
+    for _ in bounds.most..bounds.head { <span class="is-unlinked"></span> }
+  </div>
+}
