@@ -11,6 +11,7 @@
 .buyer {
   display: grid;
   grid-template-columns: minmax(0, 1fr);
+  align-content: start;
   gap: 0.35rem;
   max-width: 28rem;
   padding: 0.75rem 1rem;
@@ -27,3 +28,5 @@
 .name { overflow: hidden; font-weight: 600; text-overflow: ellipsis; white-space: nowrap; }
 .total, .routes { color: var(--muted-foreground); }
 .total strong { color: var(--foreground); font: 600 1.45rem/1.1 var(--font-heading); }
+.routes { display: flex; flex-wrap: wrap; justify-content: space-between; gap: 0 0.5rem; }
+.route { color: var(--tone-text); }

@@ -3,6 +3,7 @@ import ../explorer
 import ../trail { Trail }
 import ../workspace
 import ./marks { LinkBadge, RangeBar }
+import ../bounds
 
 pub view BuyerCards(chosen: Size) {
   <div class="buyers" role="group" aria-label="Buyers">
@@ -22,7 +23,17 @@ view BuyerCard(buyer: Buyer, is_chosen: Bool) {
     </span>
     <RangeBar bounds={buyer.total}/>
     <small class="routes">
-      "{buyer.direct.span()} direct · {buyer.indirect.span()} through other ranches"
+      <Route name="Direct" bounds={buyer.direct}/>" "
+      <Route name="Indirect" bounds={buyer.indirect}/>
     </small>
   </button>
+}
+
+// Each route has its own label, so that a certain direct link doesn't lend certainty to the rest.
+view Route(name: Str, bounds: bounds.Bounds) {
+  link = bounds.link()
+
+  <span class="route is-{link.name}">
+    if link == :unlinked { "{name}: none" } else { "{name}: {link.name}, {bounds.span()}" }
+  </span>
 }

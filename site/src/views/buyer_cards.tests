@@ -11,8 +11,12 @@ test "the buyers are ranked, each with its bounds" {
   expect tab.texts(css(".buyer .link-badge")) == ["Certain", "Certain", "Possible", "No link"]
   expect tab.texts(css(".buyer .total"))
     == ["200–310 of 680 head", "45–110 of 285 head", "0–120 of 210 head", "0 of 250 head"]
-  expect tab.texts(css(".buyer .routes"))[..2]
-    == ["0 direct · 200–310 through other ranches", "45 direct · 0–65 through other ranches"]
+  expect tab.texts(css(".buyer .route"))[..4] == [
+    "Direct: none",
+    "Indirect: certain, 200–310",
+    "Direct: certain, 45",
+    "Indirect: possible, 0–65",
+  ]
 }
 
 test "a buyer's bar is divided at its bounds" {

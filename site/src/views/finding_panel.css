@@ -24,3 +24,5 @@ h2 { font: 600 1.35rem/1.15 var(--font-heading); }
 .step:hover { border-color: var(--primary-text); background: var(--paper); }
 .step small { color: var(--muted-foreground); }
 .step :global(.link-badge), .count { justify-self: end; }
+
+.other-traffic { display: grid; max-height: 8rem; overflow-y: auto; }

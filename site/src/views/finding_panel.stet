@@ -42,8 +42,6 @@ view Summary(label: Str, title: Str, bounds: Bounds) {
 view Steps(trail: Trail) {
   live arrivals = workspace.ledger.arrivals(trail.here())
   live in_time = @arrivals.filter(i => trail.can_follow(workspace.ledger.loads[i]))
-  live too_late =
-    @arrivals.filter(i => trail.deadline() is some(day) and workspace.ledger.loads[i].day > day)
 
   <section>
     <h3 class="eyebrow">"Step back: who supplied {name_of(trail.here())}?"</h3>
@@ -54,19 +52,31 @@ view Steps(trail: Trail) {
       <p class="muted">"The trail ends here. No other shipment had arrived by then."</p>
     }
 
-    if trail.loads.is_empty() and @in_time.size > 1 {
+    if trail.loads.is_empty() and @in_time.count(i => workspace.tracer.is_chained[i]) > 1 {
       <small class="muted">
         "The total can be tighter than the sum of these, since an animal is only delivered once."
       </small>
     }
 
-    for position in @too_late {
-      load = workspace.ledger.loads[position]
-      <small class="muted too-late">
-        "Too late to matter: {load.head.with_commas()} head from {name_of(load.from)} on {day_text(load.day)}"
-      </small>
-    }
+    if trail.loads.last() is some(last) { <OtherTraffic last={last}/> }
   </section>
+}
+
+// These can't be stepped along, but they show why the bounds aren't higher.
+view OtherTraffic(last: Load) {
+  <div class="other-traffic muted">
+    for load in workspace.ledger.loads key load.id {
+      if load.from == last.from and load.day < last.day {
+        <small class="gone">
+          "Already gone: {load.head.with_commas()} to {name_of(load.to)}, {day_text(load.day)}"
+        </small>
+      } else if load.to == last.from and load.day > last.day {
+        <small class="too-late">
+          "Too late: {load.head.with_commas()} from {name_of(load.from)}, {day_text(load.day)}"
+        </small>
+      }
+    }
+  </div>
 }
 
 view Step(position: Size) {

@@ -20,8 +20,7 @@ test "each step back narrows the dates, until the trail ends on cleared land" {
   ]
   expect herd_marks(tab) == [40, 90, 0]
   expect tab.texts(css(".step strong")) == ["Ipê Roxo", "Três Irmãos"]
-  expect tab.texts(css(".too-late"))
-    == ["Too late to matter: 100 head from Três Irmãos on 30 Aug 2025"]
+  expect tab.texts(css(".too-late")) == ["Too late: 100 from Três Irmãos, 30 Aug 2025"]
 
   step_back(tab, "5 May")
   step_back(tab, "12 Mar")
@@ -50,6 +49,7 @@ test "a load with no link says whether the dates or the head counts rule it out"
   choose_buyer(tab, "Curió Foods")
   step_back(tab, "27 Oct")
   expect tab.has_text(css(".reason"), "the head counts rule it out")
+  expect tab.texts(css(".gone")) == ["Already gone: 30 to Pedra Lisa, 12 Jul 2025"]
   step_back(tab, "1 Aug")
   expect tab.has_text(css(".reason"), "No chain of shipments")
 }
