@@ -18,7 +18,7 @@
 .is-possible { --tone: var(--possible); --tone-text: light-dark(#875700, #f0b440); }
 .is-unlinked { --tone: var(--unlinked); --tone-text: var(--muted-foreground); }
 
-body { background: var(--paper); }
+html, body { background: var(--paper); }
 
 .masthead, main { padding-inline: max(clamp(1rem, 3vw, 2rem), 50% - 45rem); }
 main { padding-block: 0.5rem 3rem; }

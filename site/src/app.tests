@@ -42,3 +42,14 @@ test "saved records that make no sense are set aside, with a warning" {
   expect tab.has_text(css(".alert"), "couldn't be read")
   expect buyer_totals(tab)[0] == before
 }
+
+test "every screen fits a phone, where the timeline is drawn narrower" {
+  set_time_limit(120s)
+  tab = open_tab("/")
+  tab.resize(390, 800)
+  expect tab.attribute(css(".arrow[data-load=S30]"), "transform") == "translate(422 0)"
+  for title in ["Trace", "Shipments", "Places", "How it works"] {
+    open_screen(tab, title)
+    expect not tab.overflows_horizontally(css("html"))
+  }
+}

@@ -11,7 +11,7 @@ test "the ticks suit the length of the records" {
   expect labels(1500) == "Jan 2025, Jul, Jan 2026, Jul, Jan 2027, Jul, Jan 2028, Jul, Jan 2029"
 }
 
-test "a mistyped year doesn't crowd the scale" (a: time.Date, b: time.Date) {
-  axis = Axis { first: min(a, b).day_number(), last: max(a, b).day_number() }
-  expect 1 <= axis.ticks().size <= max_ticks
+test "a mistyped year doesn't crowd the scale" (a: time.Date, b: time.Date, frame: Frame) {
+  axis = Axis { first: min(a, b).day_number(), last: max(a, b).day_number(), frame }
+  expect 1 <= axis.ticks().size <= frame.max_ticks
 }

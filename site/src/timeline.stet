@@ -1,5 +1,5 @@
 // Lays out a buyer's supply, with a lane for each site and an arrow for each load.
-import ./axis { Axis }
+import ./axis { Axis, Frame }
 import ./ledger { Ledger }
 import ./trail { Trail }
 import ./upstream { find_leads }
@@ -8,6 +8,7 @@ const max_lanes = 30
 const max_arrows = 100
 
 const top = 26
+const bottom = 56  // This leaves room for the zoom buttons.
 const lane_height = 45
 const heading_height = 20
 const label_width = 92
@@ -26,8 +27,13 @@ pub fn Arrow.offset_at(self, y: Int) -> Int {
 
 pub data Timeline { axis: Axis, lanes: List<Lane>, arrows: List<Arrow>, hidden_loads: Int }
 
-pub fn Timeline.new(ledger: Ledger, is_chained: [Bool], trail: Trail) -> Timeline {
-  scale = Axis(ledger)
+pub fn Timeline.new(
+  ledger: Ledger,
+  is_chained: [Bool],
+  trail: Trail,
+  frame: Frame = :wide,
+) -> Timeline {
+  scale = Axis(ledger, frame)
   in_time = hops_from_buyer(ledger, trail.buyer)
 
   // A load that came too late is drawn too, to show why it doesn't count.
@@ -52,7 +58,7 @@ pub fn Timeline.new(ledger: Ledger, is_chained: [Bool], trail: Trail) -> Timelin
   Timeline { axis: scale, lanes, arrows, hidden_loads: received.size - arrows.size }
 }
 
-pub fn Timeline.height(self) -> Int { (@lanes.last()?.y else top) + lane_height }
+pub fn Timeline.height(self) -> Int { (@lanes.last()?.y else top) + bottom }
 
 fn hops_from_buyer(ledger: Ledger, buyer: Size) -> Map<Size, Int> {
   var hops = Map<Size, Int>()

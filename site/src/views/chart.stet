@@ -1,5 +1,6 @@
 // The timeline of a buyer's supply. Dates that no longer matter fade as the trail goes back.
 import extra/zoomable { Zoomable }
+import ../axis { Frame }
 import ../timeline { Timeline }
 import ../trail { Trail }
 import ../upstream { deadlines, standings }
@@ -7,8 +8,21 @@ import ../workspace { name_of }
 import ./chart_arrow { ArrowLabel, ChartArrow }
 import ./chart_lane { ChartLane, Scenery }
 
+var frame = frame_for_window()
+
+task follow_window {
+  loop {
+    await Window.wait_for(["resize"])
+    @frame = frame_for_window()
+  }
+}
+
+fn frame_for_window() -> Frame {
+  if Window.size().0 < 640 { :narrow } else { :wide }
+}
+
 pub view Chart(trail: Trail) {
-  live layout = Timeline(workspace.ledger, workspace.tracer.is_chained, trail)
+  live layout = Timeline(workspace.ledger, workspace.tracer.is_chained, trail, @frame)
   live last_days = deadlines(workspace.ledger, trail)
   live load_standings = standings(workspace.ledger, trail)
 
@@ -20,11 +34,11 @@ pub view Chart(trail: Trail) {
   }
 
   <Zoomable label="Shipments that lead to {name_of(trail.buyer)}" key={trail.buyer}>
-    <svg class="chart" viewBox="0 0 1000 {@layout.height()}">
+    <svg class="chart" viewBox="0 0 {@frame.width} {@layout.height()}">
       <Scenery/>
       for tick in @layout.axis.ticks() {
         x = @layout.axis.x(tick.day)
-        <line class="tick" x1={x} x2={x} y1="8" y2={@layout.height() - 24}/>
+        <line class="tick" x1={x} x2={x} y1="8" y2={@layout.height() - 44}/>
         <text class="tick-label" x={x + 5} y="19">{tick.label}</text>
       }
 

@@ -8,25 +8,21 @@ import ../upstream { Standing }
 import ../workspace { name_of }
 
 const tip_length = 9
-const land_height = 18
 
 pub view ChartArrow(arrow: Arrow, standing: Standing) {
+  // The bounds follow the position alone, so they aren't worked out again when the arrow moves.
   live position = arrow.position
   live bounds = workspace.bounds_of(@position)
 
   head = workspace.ledger.loads[arrow.position].head
-
-  // An arrow stops at the near edge of the land that it goes to.
-  goes_up = arrow.to_y < arrow.from_y
-  tip_y = if goes_up { arrow.to_y } else { arrow.to_y - land_height }
-  neck_y = if goes_up { tip_y + tip_length } else { tip_y - tip_length }
+  neck_y = arrow.to_y + (if arrow.to_y < arrow.from_y { tip_length } else { -tip_length })
   shaft = "M0 {arrow.from_y}Q{arrow.bow} {(arrow.from_y + neck_y) / 2} 0 {neck_y}"
 
   <Mark class="arrow" arrow={arrow} bounds={@bounds} standing={standing}>
     <path class="halo" d={shaft}/>
     <path class="shaft" d={shaft} stroke-width={(F64(head).sqrt() / 2.8).clamp(1.5, 6.0)}/>
     <circle class="end" cy={arrow.from_y} r="4"/>
-    <path class="end tip" d="M0 {tip_y}L-6 {neck_y}H6z"/>
+    <path class="end tip" d="M0 {arrow.to_y}L-6 {neck_y}H6z"/>
   </Mark>
 }
 

@@ -1,15 +1,16 @@
 // One site on the timeline. A ranch is a strip of forest, which turns to stumps on its clearing
 // day.
-import ../axis { Axis, left, right }
+import ../axis { Axis }
 import ../calendar { day_text }
 import ../ledger { Day, Site }
 import ../timeline { Lane }
 import ../workspace
 
-const longest_name = 20
+const longest_name = 18
 
 pub view ChartLane(lane: Lane, scale: Axis, deadline: Day?) {
   site = workspace.ledger.sites[lane.site]
+  (left, right) = (scale.frame.left, scale.frame.right)
 
   <g
     class="lane"
@@ -25,20 +26,15 @@ pub view ChartLane(lane: Lane, scale: Axis, deadline: Day?) {
     if site.kind == :plant {
       <rect class="plant" x={left} y="-18" width={right - left} height="18" rx="3"/>
     } else {
-      <Land cleared_x={site.cleared_on.map(day => scale.x(day)) else right}/>
-      <Veil from_x={deadline.map(day => scale.x(day)) else left}/>
+      cleared_x = site.cleared_on.map(day => scale.x(day)) else right
+      <rect class="forest" x={left} y="-18" width={cleared_x - left} height="18"/>
+      <rect class="stumps" x={cleared_x} y="-18" width={right - cleared_x} height="18"/>
+
+      // The veil slides, and runs off the chart's edge, so that the dates can be seen to narrow.
+      veil_x = deadline.map(day => scale.x(day)) else left
+      <rect class="veil" style.translate="{veil_x}px" y="-19" width={right - left} height="20"/>
     }
   </g>
-}
-
-view Land(cleared_x: Int) {
-  <rect class="forest" x={left} y="-18" width={cleared_x - left} height="18"/>
-  <rect class="stumps" x={cleared_x} y="-18" width={right - cleared_x} height="18"/>
-}
-
-// The veil slides, and runs off the edge of the chart, so that the dates can be seen to narrow.
-view Veil(from_x: Int) {
-  <rect class="veil" style.translate="{from_x}px" y="-19" width={right - left} height="20"/>
 }
 
 pub view Scenery() {

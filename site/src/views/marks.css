@@ -26,6 +26,7 @@
 
 .herd { display: grid; grid-template-columns: repeat(auto-fill, 5px); gap: 1px; }
 .herd span { aspect-ratio: 1; border-radius: 50%; background: var(--tone); }
+.herd .is-possible { opacity: 0.7; }
 .herd .is-unlinked { opacity: 0.35; }
 .herd.faces { grid-template-columns: repeat(auto-fill, var(--face-size, 15px)); }
 
