@@ -3,7 +3,7 @@ import ../explorer
 import ../trail { Trail }
 import ../workspace
 import ./marks { LinkBadge, RangeBar }
-import ../bounds
+import ../bounds { Bounds }
 
 pub view BuyerCards(chosen: Size) {
   <div class="buyers" role="group" aria-label="Buyers">
@@ -30,7 +30,7 @@ view BuyerCard(buyer: Buyer, is_chosen: Bool) {
 }
 
 // Each route has its own label, so that a certain direct link doesn't lend certainty to the rest.
-view Route(name: Str, bounds: bounds.Bounds) {
+view Route(name: Str, bounds: Bounds) {
   link = bounds.link()
 
   <span class="route is-{link.name}">

@@ -1,6 +1,5 @@
 .loader { width: 56rem; max-width: calc(100vw - 2rem); }
 .drop { padding: 1rem; border: 1.5px dashed var(--border); border-radius: var(--radius); }
-.drop:global(.dropping) { border-color: var(--primary-text); }
 .columns { --gap: 1rem; }
 .problems { display: block; }
 .problems p { margin: 0; }

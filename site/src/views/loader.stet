@@ -49,29 +49,31 @@ pub view Loader(on.close) {
   }
 
   <dialog.AlertDialog class="loader" aria-label="Load your own records" on.close={on.close()}>
-    <form on.submit={load()}>
-      <h2>"Load your own records"</h2>
-      <uploads.DropZone class="row drop" on.files={read_files(value)}>
-        <uploads.FileButton accept=".csv,.tsv,.txt" on.files={read_files(value)}>
-          "Choose CSV files"
-        </uploads.FileButton>
-        <span class="muted">"or drop them here, or paste from a spreadsheet below."</span>
-      </uploads.DropZone>
-      <div class="columns">
-        <SheetField sheet={:places} text={edit @draft.places} file={@files_read.get(:places)}/>
-        <SheetField
-          sheet={:shipments}
-          text={edit @draft.shipments}
-          file={@files_read.get(:shipments)}
-        />
-      </div>
-      if not @problems.is_empty() { <Problems problems={@problems}/> }
-      <footer>
-        <small class="muted apart">"These replace the open records. You can undo that."</small>
-        <button type="button" on.click={on.close()}>"Cancel"</button>
-        <button class="primary" disabled={read_files.running}>"Load"</button>
-      </footer>
-    </form>
+    <uploads.DropZone on.files={read_files(value)}>
+      <form on.submit={load()}>
+        <h2>"Load your own records"</h2>
+        <div class="row drop">
+          <uploads.FileButton accept=".csv,.tsv,.txt" on.files={read_files(value)}>
+            "Choose CSV files"
+          </uploads.FileButton>
+          <span class="muted">"or drop them here, or paste from a spreadsheet below."</span>
+        </div>
+        <div class="columns">
+          <SheetField sheet={:places} text={edit @draft.places} file={@files_read.get(:places)}/>
+          <SheetField
+            sheet={:shipments}
+            text={edit @draft.shipments}
+            file={@files_read.get(:shipments)}
+          />
+        </div>
+        if not @problems.is_empty() { <Problems problems={@problems}/> }
+        <footer>
+          <small class="muted apart">"These replace the open records. You can undo that."</small>
+          <button type="button" on.click={on.close()}>"Cancel"</button>
+          <button class="primary" disabled={read_files.running}>"Load"</button>
+        </footer>
+      </form>
+    </uploads.DropZone>
   </dialog.AlertDialog>
 }
 

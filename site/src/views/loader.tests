@@ -12,7 +12,7 @@ test "two dropped files replace the records, even in the middle of a trail" {
   tab.click("Load records")
   tab.add_file("a.csv", "text/csv", shipments.bytes)
   tab.add_file("b.csv", "text/csv", places.bytes)
-  tab.drop_files(css(".drop"), ["a.csv", "b.csv"])
+  tab.drop_files("Places sheet", ["a.csv", "b.csv"])
   tab.click("Load")
   expect tab.is_visible("Loaded 3 places and 2 shipments.")
   expect buyer_totals(tab) == ["25–30 of 35 head"]
