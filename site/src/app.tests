@@ -53,3 +53,8 @@ test "every screen fits a phone, where the timeline is drawn narrower" {
     expect not tab.overflows_horizontally(css("html"))
   }
 }
+
+test "clicking and typing at random breaks nothing" {
+  set_time_limit(240s)
+  open_tab("/").run_random_steps(80)
+}
