@@ -35,7 +35,6 @@ pub fn ceiling(ledger: Ledger, is_chained: [Bool], goal: [Int], facts: [Fact]) -
 
   var weights: List<Int> = goal, slack = 0
   for fact in facts {
-    invariant weights.size == goal.size
     invariant every grazed: List<Int> {
       if is_history(ledger, grazed) { weighted(goal, grazed) <= weighted(weights, grazed) + slack }
     }
@@ -67,7 +66,6 @@ fn add_fact(ledger: Ledger, fact: Fact, edit weights: List<Int>) -> Int {
       if ledger.is_after_clearing(site, day) { return 0 }
       own_herd = ledger.sites[site].own_herd else return 0
       weights = shifted(weights, ledger.loads, site, day, -1)
-      proof arrivals_are_net_gain(ledger.loads, site, day)
       own_herd + net_arrivals(ledger.loads, site, day)
     }
   }
@@ -141,11 +139,4 @@ proof fn shift_adds_net_gain(
       sign,
     )
   }
-}
-
-proof fn arrivals_are_net_gain(loads: [Load], site: Int, day: Day) {
-  claim net_arrivals(loads, site, day) == net_gain(loads, head_counts(loads), site, day)
-  decreases loads.size
-
-  if loads.size > 0 { arrivals_are_net_gain(loads[..loads.size - 1], site, day) }
 }

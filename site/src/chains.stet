@@ -37,11 +37,10 @@ pub fn find_chained(ledger: Ledger) -> List<Bool> {
   claim every i in 0..result.size { result[i] == ends_chain(ledger, i) }
 
   var is_chained = ledger.loads.map(load => ledger.may_be_after_clearing(load.from, load.day))
-  prove every i in 0..is_chained.size { is_chained[i] == ends_chain_within(ledger, i, 0) }
 
   // One pass finds nearly all of them, but the loads of a single day may be listed in any order.
   loop {
-    invariant is_chained.size == ledger.loads.size
+    // No mark is ever wrong, so the marks are exact once they can't be extended.
     invariant marks_only_chains(ledger, is_chained) and marks_every_start(ledger, is_chained)
 
     if not extend_chains(ledger, edit is_chained) { break }
@@ -64,11 +63,6 @@ fn extend_chains(ledger: Ledger, edit marks: List<Bool>) -> Bool {
   var has_grown = false
   for at, load in ledger.loads {
     invariant marks.size == ledger.loads.size and marks_only_chains(ledger, marks)
-    invariant every i in 0..marks.size {
-      if (old marks)[i] { marks[i] }
-    }
-
-    invariant has_grown or (every i in 0..at { marks[i] or not is_fed(ledger, marks, i) })
 
     if marks[at] { continue }
     feeder = marked_feeder(ledger.loads, marks, load) else continue

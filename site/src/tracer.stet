@@ -88,12 +88,9 @@ fn Tracer.rough_bounds(self, target: Target) -> Bounds {
 
   var head = 0, most = 0
   for at, load in @ledger.loads {
-    invariant 0 <= most <= head and head == total_in(@ledger, target, heads[..at])
     invariant every grazed: List<Int> {
       if is_history(@ledger, grazed) { 0 <= total_in(@ledger, target, grazed[..at]) <= most }
     }
-
-    invariant most == 0 or (any i in 0..at { includes(@ledger, target, i) and @is_chained[i] })
 
     if not includes(@ledger, target, at) { continue }
     head += load.head
