@@ -45,3 +45,20 @@ test "arrows, clearings and veils are drawn at their dates and between their lan
   land = tab.bounding_box(css("[data-site='Santa Luzia'] .forest"))
   expect (tab.bounding_box(css("[data-load=S07] .tip")).y - land.y - land.height).abs() < 1.0
 }
+
+test "the timeline's captions, tips and months come from the records" {
+  tab = open_tab("/")
+  expect tab.texts(css(".lane .group")) == ["Direct suppliers", "The ranch before", "3 hops back"]
+  for (ranch, detail) in [
+    ("Santa Luzia", "own herd of 40"),
+    ("Ponte Velha", "herd size unknown"),
+    ("Terra Nova", "cleared 20 May 2025"),
+  ] {
+    expect tab.texts(css("[data-site='{ranch}'] .detail")) == [detail]
+  }
+
+  expect tab.attribute(css(".tick-label", text: "May"), "x") == "442"
+  expect tab.attribute(css(".arrow[data-load=S23]"), "data-tip")
+    == "S23: Bela Vista → Jaburu Meats, 8 Oct 2025. "
+      + "Up to 60 of these 180 head could have grazed on cleared land, but perhaps none did."
+}

@@ -53,3 +53,11 @@ test "a load with no link says whether the dates or the head counts rule it out"
   step_back(tab, "1 Aug")
   expect tab.has_text(css(".reason"), "No chain of shipments")
 }
+
+test "a buyer's finding takes in its direct and its indirect supply" {
+  tab = open_tab("/")
+  choose_buyer(tab, "Tucano Beef")
+  expect tab.texts(css(".verdict"))
+    == ["At least 45 of these 285 head grazed on cleared land, and up to 110 could have."]
+  expect herd_marks(tab) == [45, 65, 175]
+}
