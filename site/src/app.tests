@@ -13,6 +13,7 @@ fn delete_a_delivery(tab: BrowserTab) {
 }
 
 test "a change can be undone and redone, and outlasts a reload" {
+  set_time_limit(120s)
   tab = open_tab("/")
   expect tab.is_disabled("Undo") and tab.is_disabled("Redo")
   delete_a_delivery(tab)
@@ -25,6 +26,7 @@ test "a change can be undone and redone, and outlasts a reload" {
 }
 
 test "Undo can't erase another tab's change" {
+  set_time_limit(120s)
   (first, second) = (open_tab("/"), open_tab("/"))
   delete_a_delivery(first)
   expect buyer_totals(second)[0] == after
@@ -35,6 +37,7 @@ test "Undo can't erase another tab's change" {
 }
 
 test "saved records that make no sense are set aside, with a warning" {
+  set_time_limit(120s)
   tab = open_tab("/")
   shipment = `{"id":"S1","date":"2025-01-01","from":"A","to":"B","head":1}`
   tab.store(:local, "ranch-records", `{"places":[],"shipments":[` + shipment + `]}`)

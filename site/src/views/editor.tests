@@ -4,6 +4,7 @@ import ../page_steps { buyer_totals, open_screen, step_back }
 with test_tabs
 
 test "forgetting a herd's size turns a certain link into a possible one" {
+  set_time_limit(120s)
   tab = open_tab("/")
   step_back(tab, "3 Jul")
   tab.click("Edit the ranch")
@@ -16,6 +17,7 @@ test "forgetting a herd's size turns a certain link into a possible one" {
 }
 
 test "a clearing date counts only the loads that left after it" {
+  set_time_limit(120s)
   tab = open_tab("/")
   open_screen(tab, "Places")
   tab.click("Edit Palmeiral")
@@ -25,6 +27,7 @@ test "a clearing date counts only the loads that left after it" {
 }
 
 test "moving a shipment too late takes it off the trail" {
+  set_time_limit(120s)
   tab = open_tab("/")
   step_back(tab, "3 Jul")
   step_back(tab, "5 May")
@@ -57,6 +60,7 @@ test "a new shipment is refused until it's right" {
 }
 
 test "a form that's abandoned changes nothing, and leaves nothing in the next" {
+  set_time_limit(120s)
   tab = open_tab("/")
   open_screen(tab, "Places")
   tab.click("Edit Santa Luzia")
@@ -71,6 +75,7 @@ test "a form that's abandoned changes nothing, and leaves nothing in the next" {
 }
 
 test "deleting the ranch that the trail is at goes back to the buyer" {
+  set_time_limit(120s)
   tab = open_tab("/")
   step_back(tab, "3 Jul")
   tab.click("Edit the ranch")

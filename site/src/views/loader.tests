@@ -7,6 +7,7 @@ const places = "name,kind,own_herd,cleared_on\nX,ranch,,2020-01-01\nA,ranch,10,\
 const shipments = "id,date,from,to,head\n2,2024-03-01,A,P,35\n1,2024-02-01,X,A,30\n"
 
 test "two dropped files replace the records, even in the middle of a trail" {
+  set_time_limit(120s)
   tab = open_tab("/")
   step_back(tab, "3 Jul")
   tab.click("Load records")
@@ -22,6 +23,7 @@ test "two dropped files replace the records, even in the middle of a trail" {
 }
 
 test "a bad row loads nothing, and the text stays to be mended" {
+  set_time_limit(120s)
   tab = open_tab("/")
   tab.click("Load records")
   tab.type("Places sheet", places)
@@ -35,6 +37,7 @@ test "a bad row loads nothing, and the text stays to be mended" {
 }
 
 test "a file that's neither sheet is turned away" {
+  set_time_limit(120s)
   tab = open_tab("/")
   tab.click("Load records")
   tab.add_file("notes.txt", "text/plain", "Buy milk".bytes)

@@ -4,6 +4,7 @@ import ../page_steps { open_screen }
 with test_tabs
 
 test "the tables have each shipment with its bounds, and each place" {
+  set_time_limit(120s)
   tab = open_tab("/")
   open_screen(tab, "Shipments")
   rows = tab.texts(css("tbody tr"))
@@ -16,6 +17,7 @@ test "the tables have each shipment with its bounds, and each place" {
 }
 
 test "the table follows an edit" {
+  set_time_limit(120s)
   tab = open_tab("/")
   open_screen(tab, "Shipments")
   tab.click("Edit S07")

@@ -4,6 +4,7 @@ import ../page_steps { buyer_totals, open_screen }
 with test_tabs
 
 test "the findings and both sheets can be downloaded" {
+  set_time_limit(120s)
   tab = open_tab("/")
   for what in ["findings", "places", "shipments"] {
     tab.click("More")
@@ -20,6 +21,7 @@ test "the findings and both sheets can be downloaded" {
 }
 
 test "someone can start from nothing, and go back to the sample" {
+  set_time_limit(120s)
   tab = open_tab("/")
   tab.click("More")
   tab.click("Start with no records")

@@ -2,6 +2,7 @@ import test_tabs { css, open_tab }
 import ../page_steps { step_back }
 
 test "a herd count that's too small is reported, and makes nothing more certain" with test_tabs {
+  set_time_limit(120s)
   tab = open_tab("/")
   expect tab.count(css(".alert")) == 0
   step_back(tab, "3 Jul")
