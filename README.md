@@ -34,7 +34,8 @@ shipments, a step took about a second and the table of all their bounds about te
   the cattle that were there at the start, plus all those born since. If it's blank, the ranch could
   have filled any truck with its own.
 - **What if the counts don't add up?** A ranch that has shipped more than it had by the end of some
-  day is reported, and its herd is treated as unknown.
+  day is reported, and its herd is treated as unknown. Only each day's balance is checked, so two
+  empty ranches that swap cattle on one day aren't noticed.
 - **What about the same day?** Either order is allowed for. Cattle can leave on the day that they
   arrive, and leaving on the clearing day makes a link possible, but doesn't make it certain.
 - **How much of a ranch is cleared?** All of it, from one date onward.
