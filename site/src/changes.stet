@@ -1,5 +1,5 @@
 // The ways in which a researcher can change the records.
-import ./records { Place, Records, Shipment, refuse }
+import ./records { Place, Records, Shipment, is_well_formed, refuse }
 
 // `replacing` has the old name or ID of a row that's being edited, and is none for a new row.
 pub type Change =
@@ -11,6 +11,8 @@ pub type Change =
 
 // Fails with a Refusal if the records would no longer make sense.
 pub fn changed(take records: Records, change: Change) -> Records {
+  claim if succeeds { is_well_formed(result) }
+
   match change {
     :put_place(place, none) => records.places.push(place)
     :put_place(place, some(name)) => replace_place(edit records, name, place)

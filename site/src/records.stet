@@ -37,12 +37,37 @@ pub fn refuse(reason: Str) -> never { fail Refusal { reason } }
 // Two spellings of a name that differ only in case or spacing have the same key.
 pub fn key_of(name: Str) -> Text { unicode.name_key(name).words().list().join(" ") }
 
+// Each name means one place, and each shipment goes from a ranch to some other place.
+pub spec fn is_well_formed(records: Records) -> Bool {
+  places = records.places
+  (every later in 0..places.size {
+    every earlier in 0..later { places[earlier].name != places[later].name }
+  })
+    and (every shipment in records.shipments {
+      shipment.from != shipment.to
+        and (any place in places { place.name == shipment.from and place.kind == :ranch })
+        and (any place in places { place.name == shipment.to })
+    })
+}
+
+// Two rows say the same if they differ only in how the places' names are spelled.
+spec fn says_the_same(a: Shipment, b: Shipment) -> Bool {
+  (a.id, a.date, a.head) == (b.id, b.date, b.head)
+    and key_of(a.from) == key_of(b.from)
+    and key_of(a.to) == key_of(b.to)
+}
+
 // Takes rows one at a time, and refuses any that doesn't fit with those before it.
 pub type Checker {
   pub readonly records: Records = Records {},
   positions: Map<Text, Size> = Map(),
   ids: Set<Text> = Set(),
 }
+  claim is_well_formed(@records)
+  claim every place in @records.places { @positions.has(key_of(place.name)) }
+  claim every key, position in @positions {
+    position < @records.places.size and key_of(@records.places[position].name) == key
+  }
 
 pub fn Checker.new() -> Checker { Checker {} }
 
@@ -83,6 +108,17 @@ fn Checker.place_called(self, name: Str) -> Place {
 }
 
 pub fn Records.checked(self) -> Records {
+  claim if succeeds { is_well_formed(result) }
+
+  // No row is lost, added or altered.
+  claim if succeeds {
+    result.places == @places and result.shipments.size == @shipments.size
+  }
+
+  claim if succeeds {
+    every i, shipment in @shipments { says_the_same(result.shipments[i], shipment) }
+  }
+
   var checker = Checker()
   for place in @places { checker.add_place(place) }
   for shipment in @shipments { checker.add_shipment(shipment) }

@@ -2,7 +2,9 @@
 import csv
 import time
 import unicode
-import ./records { Checker, Head, Herd, Kind, Place, Records, Refusal, Shipment, refuse }
+import ./records {
+  Checker, Head, Herd, Kind, Place, Records, Refusal, Shipment, is_well_formed, refuse,
+}
 
 pub table Sheet | title: Str  | header: Str {
   places        | "Places"    | "name,kind,own_herd,cleared_on"
@@ -35,6 +37,8 @@ fn writer(sheet: Sheet) -> csv.Writer {
 
 // One bad row refuses them all, since a shipment that's left out could change any bound.
 pub fn Sheets.records(self) -> Records {
+  claim if succeeds { is_well_formed(result) }
+
   var checker = Checker()
   read_rows(:places, @places, edit checker)
   read_rows(:shipments, @shipments, edit checker)
