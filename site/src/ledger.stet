@@ -1,6 +1,9 @@
 // The records in the form that the rules work on. Places and shipments are known by their
 // positions, dates are day numbers, and shipments are in date order.
-import ./records { Head, Herd, Kind, Records }
+import ./records { Head, Herd, Kind, Place, Records, is_well_formed }
+import ./rows { Row, is_miscounted, net_shipped, outflow, shipment_row }
+
+part proofs/ledger
 
 pub type Day = Int
 
@@ -16,9 +19,38 @@ pub type Ledger {
   pub readonly loads: List<Load>,
   pub readonly shortfalls: List<Shortfall>,
 } where loads.all(load => load.from < sites.size and load.to < sites.size)
+  claim is_in_date_order(@loads)
 
 // The records must have been checked.
 pub fn Ledger.new(records: Records) -> Ledger {
+  // The sites are the places, in the same order.
+  claim result.sites.size == records.places.size
+  claim every i, place in records.places {
+    site = result.sites[i]
+    (site.name, site.kind) == (place.name, place.kind)
+      and site.cleared_on == place.cleared_on.map(date => Int(date.day_number()))
+  }
+
+  // The loads are the shipments, each once.
+  claim are_the_shipments(records, result.loads)
+
+  // A herd count is dropped if the shipments contradict it, and is otherwise kept.
+  claim if is_well_formed(records) {
+    every i, place in records.places {
+      result.sites[i].own_herd
+        == (if is_miscounted(records, place) { none } else { place.own_herd })
+    }
+  }
+
+  // Each dropped count is reported, with the first day that it fell short, and by how much.
+  claim every i, place in records.places {
+    result.shortfalls.any(it => it.site == i) == (result.sites[i].own_herd != place.own_herd)
+  }
+
+  claim if is_well_formed(records) {
+    every it in result.shortfalls { is_true_to(records, it) }
+  }
+
   var sites = records.places.map(place => Site {
     name: place.name,
     kind: place.kind,
@@ -28,40 +60,101 @@ pub fn Ledger.new(records: Records) -> Ledger {
 
   loads = loads_by_day(records)
   shortfalls = find_shortfalls(sites, loads)
+  prove every i, place in records.places {
+    every day: Day {
+      if is_well_formed(records) {
+        net_shipped(records, place.name, day) == -balance(loads, i, day)
+      }
+    }
+  } by {
+    balance_matches_records(records, loads, i, day)
+  }
+
+  spec counted = sites
 
   // A count that's too low would make a possible link look certain, so it isn't used.
-  for shortfall in shortfalls { sites[shortfall.site].own_herd = none }
+  for at, shortfall in shortfalls {
+    invariant every i, site in counted {
+      sites[i].own_herd
+        == (if shortfalls[..at].any(it => it.site == i) { none } else { site.own_herd })
+    }
+
+    sites[shortfall.site].own_herd = none
+  }
+
   Ledger { sites, loads, shortfalls }
 }
 
 fn loads_by_day(records: Records) -> List<Load> {
-  var positions = Map<Text, Size>()
-  for position, place in records.places { positions[place.name] = position }
+  claim is_in_date_order(result) and are_the_shipments(records, result)
 
-  records.shipments.sorted_by(shipment => shipment.date).map(shipment => Load {
+  var positions = Map<Text, Size>()
+  for position, place in records.places {
+    invariant every name, site in positions {
+      site < records.places.size and records.places[site].name == name
+    }
+
+    positions[place.name] = position
+  }
+
+  by_date = records.shipments.sorted_by(shipment => shipment.date)
+  loads = by_date.map(shipment => Load {
     id: shipment.id,
     day: shipment.date.day_number(),
     from: positions.get(shipment.from) else panic("the records were checked"),
     to: positions.get(shipment.to) else panic("the records were checked"),
     head: shipment.head,
   })
+
+  prove identical(loads.map(load => load_row(records.places, load)), by_date.map(shipment_row))
+  proof permutation_map(by_date, records.shipments, shipment_row)
+  loads
 }
 
 fn find_shortfalls(sites: [Site], loads: [Load]) -> List<Shortfall> {
+  proved require is_in_date_order(loads)
+  claim every it in result {
+    it.site < sites.size
+      and sites[it.site].own_herd is some(herd)
+      and is_first_shortfall(loads, herd, it)
+  }
+
+  claim every i, site in sites {
+    result.any(it => it.site == i)
+      or (if site.own_herd is some(herd) { never_runs_short(loads, i, herd) })
+  }
+
   var found = List<Shortfall>()
   for position, site in sites {
     own_herd = site.own_herd else continue
-    traffic = loads.filter(load => load.from == position or load.to == position)
-    for load in traffic {
-      left = own_herd + net_arrivals(traffic, position, load.day)
-      if left < 0 {
-        found.push(Shortfall { site: position, day: load.day, head: -left })
-        break
-      }
-    }
+    if first_shortfall(loads, position, own_herd) is some(shortfall) { found.push(shortfall) }
   }
 
   found
+}
+
+fn first_shortfall(loads: [Load], site: Size, own_herd: Herd) -> Shortfall? {
+  proved require is_in_date_order(loads)
+  claim if result is some(it) { it.site == site and is_first_shortfall(loads, own_herd, it) }
+  claim if result is none { never_runs_short(loads, site, own_herd) }
+
+  traffic = loads.filter(load => load.from == site or load.to == site)
+  prove every day: Day { balance(traffic, site, day) == balance(loads, site, day) }
+  prove is_in_date_order(traffic)
+  prove every day: Day {
+    balance(traffic, site, day) == 0 or any load in traffic {
+      load.day <= day and balance(traffic, site, load.day) == balance(traffic, site, day)
+    }
+  } by {
+    quiet_days_change_nothing(traffic, site, day)
+  }
+
+  for load in traffic {
+    left = own_herd + net_arrivals(traffic, site, load.day)
+    if left < 0 { return Shortfall { site, day: load.day, head: -left } }
+  }
+
+  none
 }
 
 // This is 1 if the load has reached the site by the end of the day, and -1 if it has left it.
@@ -71,6 +164,8 @@ pub fn Load.direction(self, site: Int, day: Day) -> Int {
 
 // How many more cattle have come to a site than have left it, by the end of a day.
 pub fn net_arrivals(loads: [Load], site: Int, day: Day) -> Int {
+  claim result == balance(loads, site, day)
+
   loads.sum(load => load.direction(site, day) * load.head)
 }
 
@@ -92,4 +187,38 @@ pub fn Ledger.arrivals(self, site: Size) -> List<Size> {
   }
 
   found
+}
+
+spec fn is_in_date_order(loads: [Load]) -> Bool {
+  every later in 0..loads.size {
+    every earlier in 0..later { loads[earlier].day <= loads[later].day }
+  }
+}
+
+spec fn are_the_shipments(records: Records, loads: [Load]) -> Bool {
+  places = records.places
+  loads.all(load => load.from < places.size and load.to < places.size)
+    and is_permutation(
+      loads.map(load => load_row(places, load)),
+      records.shipments.map(shipment_row),
+    )
+}
+
+spec fn load_row(places: [Place], load: Load) -> Row {
+  Load { id, day, from, to, head } = load
+  Row { id, day, from: name_at(places, from), to: name_at(places, to), head }
+}
+
+spec fn name_at(places: [Place], site: Size) -> Str {
+  if site < places.size { places[site].name } else { "" }
+}
+
+spec fn is_true_to(records: Records, shortfall: Shortfall) -> Bool {
+  place = records.places.get(shortfall.site) else return false
+  herd = place.own_herd else return false
+  shortfall.head > 0
+    and net_shipped(records, place.name, shortfall.day) == herd + shortfall.head
+    and (every day: Day {
+      if day < shortfall.day { net_shipped(records, place.name, day) <= herd }
+    })
 }
