@@ -116,7 +116,7 @@ spec fn is_closed(ledger: Ledger, marks: [Bool]) -> Bool {
   every i in 0..marks.size { marks[i] or not is_fed(ledger, marks, i) }
 }
 
-proof fn chain_goes_on(ledger: Ledger, last: Int, next: Int) {
+pub proof fn chain_goes_on(ledger: Ledger, last: Int, next: Int) {
   require 0 <= last < ledger.loads.size and 0 <= next < ledger.loads.size
   require ends_chain(ledger, last) and feeds(ledger.loads[last], ledger.loads[next])
   claim ends_chain(ledger, next)

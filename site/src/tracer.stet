@@ -1,4 +1,5 @@
 // Works out the bounds for a load, or for all that a buyer took in.
+import ./animals { Animal, could_have_happened, grazed_counts, what_happened_is_a_history }
 import ./bounds { Bounds }
 import ./ceiling { ceiling, marks_chains, weighted }
 import ./chains { ends_chain, find_chained }
@@ -38,6 +39,16 @@ pub fn Tracer.find(self, target: Target) -> Finding {
     if is_history(@ledger, grazed) {
       result.bounds.least <= total_in(@ledger, target, grazed) <= result.bounds.most
     }
+  }
+
+  // That covers whatever the animals really did.
+  claim every animals: List<Animal> {
+    if could_have_happened(@ledger, animals) {
+      really_grazed = total_in(@ledger, target, grazed_counts(@ledger, animals))
+      result.bounds.least <= really_grazed <= result.bounds.most
+    }
+  } by {
+    what_happened_is_a_history(@ledger, animals)
   }
 
   // Nobody is accused who could be innocent, or cleared who could be linked.
