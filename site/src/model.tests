@@ -1,5 +1,6 @@
 // A slow and obvious model of the brief. It plays the records out in every way that they could have
 // happened: each order of a day's events, and each choice of cattle for each truck.
+import random
 import ./helpers { january, plant, records_of }
 import ./records { Place, Records }
 
@@ -7,12 +8,14 @@ type RanchNumber = Int where 0 <= it <= 3
 type Few = Int where 0 <= it <= 3
 
 pub data Ranch { own_herd: Few?, cleared_on: Few? }
-pub data Trip { day: Few, from: RanchNumber, step: RanchNumber, head: Few }
 
-const names: List<Text> = ["A", "B", "C", "D", "P"]
+// A trip that ends at a plant goes to P, unless it's for Q.
+pub data Trip { day: Few, from: RanchNumber, step: RanchNumber, head: Few, is_for_q: Bool = false }
+
+const names: List<Text> = ["A", "B", "C", "D", "P", "Q"]
 pub const max_trips = 7
 
-// Four ranches and a plant trade over four days, so that ties and round trips are common.
+// Four ranches and two plants trade over four days, so that ties and round trips are common.
 pub fn small_world(ranches: [Ranch; 4], trips: [Trip]) -> Records {
   places = List.filled_by(4, i => Place {
     name: names[i],
@@ -22,12 +25,35 @@ pub fn small_world(ranches: [Ranch; 4], trips: [Trip]) -> Records {
 
   var rows = List<(Int, Str, Str, Int)>()
   for trip in trips[..min(trips.size, max_trips)] {
-    rows.push(
-      (trip.day + 2, names[trip.from], names[(trip.from + 1 + trip.step) % 5], trip.head + 1)
-    )
+    var to = (trip.from + 1 + trip.step) % 5
+    if names[to] == "P" and trip.is_for_q { to += 1 }
+    rows.push((trip.day + 2, names[trip.from], names[to], trip.head + 1))
   }
 
-  records_of(places + [plant("P")], rows)
+  records_of(places + [plant("P"), plant("Q")], rows)
+}
+
+// Cattle only move from A toward D and the plants, so long chains are common and nothing goes
+// round. A is cleared, and B may be. The last three trips are deliveries.
+pub fn downhill_world(edit rng: random.Rng) -> Records {
+  var ranches = [Ranch { own_herd: none, cleared_on: rng.below(2) }; 4]
+  for i in 1..4 {
+    is_cleared = i == 1 and rng.below(2) == 0
+    ranches[i] = Ranch { own_herd: rng.below(3), cleared_on: if is_cleared { rng.below(4) } else { none } }
+  }
+
+  var trips = List<Trip>()
+  for _ in 0..max_trips - 3 {
+    from = rng.below(3)
+    trips.push(Trip { day: rng.below(3), from, step: rng.below(3 - from), head: rng.below(4) })
+  }
+
+  for is_for_q in [false, true, rng.below(2) == 0] {
+    from = rng.below(4)
+    trips.push(Trip { day: 2 + rng.below(2), from, step: 3 - from, head: rng.below(4), is_for_q })
+  }
+
+  small_world(ranches, trips)
 }
 
 data Pasture { grazed: Int = 0, others: Int, is_cleared: Bool = false }

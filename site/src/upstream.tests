@@ -41,8 +41,9 @@ test "every route ends at its load, and no hop on it widens any ranch's dates" (
   trips: List<Trip>,
 ) {
   ledger = Ledger(model.small_world(ranches, trips))
-  for position, _ in find_leads(ledger, Trail(4)) {
-    route = route_to(ledger, Trail(4), position) else panic("a lead has a route")
+  start = Trail(each(4, 5))
+  for position, _ in find_leads(ledger, start) {
+    route = route_to(ledger, start, position) else panic("a lead has a route")
     expect route.loads.last() == ledger.loads[position]
     for hops in 0..route.loads.size {
       before = deadlines(ledger, route.first_hops(hops))

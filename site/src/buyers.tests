@@ -1,0 +1,92 @@
+import random
+import ./helpers { cleared, ledger_of, plant, ranch }
+import ./ledger { Ledger }
+import ./model { Ranch, Trip }
+import ./records { Records, Shipment }
+
+fn cards(ledger: Ledger) -> List<Text> {
+  rank_buyers(Tracer(ledger))
+    .map(it => "{it.name}: {it.direct.share()} + {it.indirect.share()} = {it.total.share()}")
+}
+
+test "either of two buyers could have had a supplier's grazed cattle, so neither is certain" {
+  ledger = ledger_of(
+    [cleared("X", 5), ranch("A", 10), plant("P"), plant("Q")],
+    [(6, "X", "A", 10), (7, "A", "P", 10), (8, "A", "Q", 10)],
+  )
+
+  expect cards(ledger)
+    == ["P: 0 of 0 + 0–10 of 10 = 0–10 of 10", "Q: 0 of 0 + 0–10 of 10 = 0–10 of 10"]
+}
+
+test "a ranch's deliveries are direct from its clearing day on" {
+  ledger = ledger_of(
+    [cleared("X", 5), plant("P")],
+    [(4, "X", "P", 1), (5, "X", "P", 10), (6, "X", "P", 100)],
+  )
+  expect cards(ledger) == ["P: 100–110 of 110 + 0 of 1 = 100–110 of 111"]
+}
+
+test "a small certain link ranks above a large possible one" {
+  ledger = ledger_of(
+    [cleared("X", 5), plant("P"), plant("Q"), plant("R")],
+    [(5, "X", "P", 8), (5, "X", "Q", 9), (6, "X", "R", 1)],
+  )
+
+  expect rank_buyers(Tracer(ledger)).map(buyer => buyer.name) == ["R", "Q", "P"]
+}
+
+fn is_direct(records: Records, shipment: Shipment) -> Bool {
+  records.places.any(
+    place => place.name == shipment.from
+      and place.cleared_on is some(date)
+      and date <= shipment.date
+  )
+}
+
+// Returns the buyers, once each figure on their cards has been compared with the model.
+fn checked_buyers(records: Records) -> List<Buyer> {
+  histories = model.all_histories(records)
+  buyers = rank_buyers(Tracer(Ledger(records)))
+  expect buyers.map(buyer => buyer.name).sorted() == ["P", "Q"]
+
+  shipments = records.shipments
+  for buyer in buyers {
+    all = List.filled_by(shipments.size, row => row).filter(row => shipments[row].to == buyer.name)
+    direct = all.filter(row => is_direct(records, shipments[row]))
+    indirect = all.filter(row => not direct.has(row))
+    for (bounds, rows) in [(buyer.total, all), (buyer.direct, direct), (buyer.indirect, indirect)] {
+      counts = histories.map(history => rows.sum(row => history[row]))
+      expect bounds.head == rows.sum(row => shipments[row].head)
+      expect counts.all(count => bounds.least <= count <= bounds.most)
+      if not model.has_round_trip_in_a_day(records) {
+        expect counts.min() == bounds.least and counts.max() == bounds.most
+      }
+    }
+  }
+
+  buyers
+}
+
+test "each buyer's total, direct and indirect bounds are the model's extremes" (
+  ranches: [Ranch; 4],
+  trips: List<Trip>,
+) {
+  _ = checked_buyers(model.small_world(ranches, trips))
+}
+
+test "the cards match the model where two buyers share their suppliers" {
+  set_time_limit(120s)
+  var rng = random.new(11), both_linked = 0, labels = Set<Text>()
+  for _ in 0..5000 {
+    buyers = checked_buyers(model.downhill_world(edit rng))
+    if buyers.all(buyer => buyer.indirect.most > 0) { both_linked += 1 }
+    for buyer in buyers {
+      labels.add("{buyer.direct.link().name} {buyer.indirect.link().name}")
+    }
+  }
+
+  // These worlds would show little if they seldom linked both buyers, or missed a pair of labels.
+  expect both_linked >= 500
+  expect labels.size == 9
+}
