@@ -33,13 +33,33 @@ pub fn small_world(ranches: [Ranch; 4], trips: [Trip]) -> Records {
   records_of(places + [plant("P"), plant("Q")], rows)
 }
 
+// Generated worlds tend to be quiet. These are busy, with one cleared ranch and small herds.
+pub fn busy_world(edit rng: random.Rng) -> Records {
+  var ranches = [Ranch { own_herd: none, cleared_on: rng.below(3) }; 4]
+  for i in 1..4 {
+    ranches[i] = Ranch { own_herd: rng.below(4), cleared_on: none }
+  }
+
+  trips = List.filled_by(max_trips, _ => Trip {
+    day: rng.below(4),
+    from: rng.below(4),
+    step: rng.below(4),
+    head: rng.below(4),
+  })
+
+  small_world(ranches, trips)
+}
+
 // Cattle only move from A toward D and the plants, so long chains are common and nothing goes
 // round. A is cleared, and B may be. The last three trips are deliveries.
 pub fn downhill_world(edit rng: random.Rng) -> Records {
   var ranches = [Ranch { own_herd: none, cleared_on: rng.below(2) }; 4]
   for i in 1..4 {
     is_cleared = i == 1 and rng.below(2) == 0
-    ranches[i] = Ranch { own_herd: rng.below(3), cleared_on: if is_cleared { rng.below(4) } else { none } }
+    ranches[i] = Ranch {
+      own_herd: rng.below(3),
+      cleared_on: if is_cleared { rng.below(4) } else { none },
+    }
   }
 
   var trips = List<Trip>()
@@ -56,27 +76,49 @@ pub fn downhill_world(edit rng: random.Rng) -> Records {
   small_world(ranches, trips)
 }
 
-data Pasture { grazed: Int = 0, others: Int, is_cleared: Bool = false }
+// Some cattle, counted by where they're from. For those that have grazed on cleared land, that's
+// the last cleared ranch that they left, and for the others it's the ranch that raised them.
+pub data Lot { grazed_at: [Int; 4] = [0; 4], raised_at: [Int; 4] = [0; 4] }
 
-// `carried` has the grazed cattle in each shipment that has been made so far.
-data World { pastures: List<Pasture>, carried: List<Int?> }
+pub fn Lot.add(edit self, other: Lot, times: Int = 1) {
+  for ranch in 0..4 {
+    @grazed_at[ranch] += times * other.grazed_at[ranch]
+    @raised_at[ranch] += times * other.raised_at[ranch]
+  }
+}
+
+fn Lot.head(self) -> Int { @grazed_at.sum() + @raised_at.sum() }
+
+data Pasture { cattle: Lot = Lot {}, is_cleared: Bool = false }
+
+// `carried` has the cattle in each shipment that has been made so far.
+data World { pastures: List<Pasture>, carried: List<Lot?> }
 
 // Each history gives the grazed cattle in each shipment.
 pub fn all_histories(records: Records) -> List<List<Int>> {
-  start = World {
-    pastures: records.places.map(place => Pasture { others: believed_herd(records, place) }),
+  all_plays(records).map(play => play.map(lot => lot.grazed_at.sum()))
+}
+
+// Each play gives all the cattle in each shipment.
+pub fn all_plays(records: Records) -> List<List<Lot>> {
+  var start = World {
+    pastures: List.filled(records.places.size, Pasture {}),
     carried: List.filled(records.shipments.size, none),
   }
 
-  var seen = Set.of([start]), waiting: List<World> = [start], histories = List<List<Int>>()
+  for ranch in 0..4 {
+    start.pastures[ranch].cattle.raised_at[ranch] = believed_herd(records, records.places[ranch])
+  }
+
+  var seen = Set.of([start]), waiting: List<World> = [start], plays = List<List<Lot>>()
   while waiting.pop() is some(world) {
-    if not world.carried.has(none) { histories.push(world.carried.filter_map(count => count)) }
+    if not world.carried.has(none) { plays.push(world.carried.filter_map(lot => lot)) }
     for next in next_worlds(records, world) {
       if seen.add(next) { waiting.push(next) }
     }
   }
 
-  histories
+  plays
 }
 
 fn believed_herd(records: Records, place: Place) -> Int {
@@ -118,20 +160,41 @@ fn loadings(records: Records, world: World, i: Int) -> List<World> {
   to = names.find(shipment.to) else panic("it's a small world")
   source = world.pastures[from]
   var worlds = List<World>()
-  for grazed in 0..=shipment.head {
-    others = shipment.head - grazed
-    if grazed > source.grazed or others > source.others { continue }
-    carried = if source.is_cleared { shipment.head } else { grazed }
+  for picked in picks(source.cattle, shipment.head) {
+    var carried = picked
+    if source.is_cleared {
+      carried = Lot {}
+      carried.grazed_at[from] = shipment.head
+    }
+
     var next = copy world
-    next.pastures[from].grazed -= grazed
-    next.pastures[from].others -= others
-    next.pastures[to].grazed += carried
-    next.pastures[to].others += shipment.head - carried
+    next.pastures[from].cattle.add(picked, times: -1)
+    next.pastures[to].cattle.add(carried)
     next.carried[i] = carried
     worlds.push(next)
   }
 
   worlds
+}
+
+// Every way to choose so many head from a lot.
+fn picks(from: Lot, head: Int) -> List<Lot> {
+  var lots: List<Lot> = [Lot {}]
+  for ranch in 0..4 {
+    for lot in replace(edit lots, []) {
+      room = head - lot.head()
+      for grazed in 0..=min(room, from.grazed_at[ranch]) {
+        for raised in 0..=min(room - grazed, from.raised_at[ranch]) {
+          var more = lot
+          more.grazed_at[ranch] = grazed
+          more.raised_at[ranch] = raised
+          lots.push(more)
+        }
+      }
+    }
+  }
+
+  lots.filter(lot => lot.head() == head)
 }
 
 pub fn has_round_trip_in_a_day(records: Records) -> Bool {

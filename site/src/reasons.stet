@@ -23,18 +23,14 @@ pub fn load_reasons(tracer: Tracer, position: Size, finding: Finding) -> List<Re
   var reasons = List<Reason>()
   if clearing_reason(tracer.ledger, load) is some(reason) { reasons.push(reason) }
   if not tracer.ledger.is_after_clearing(load.from, load.day) {
-    reasons.append(count_reasons(tracer.ledger, finding, tracer.is_chained[position]))
+    reasons.append(count_reasons(tracer, [position], finding))
   }
 
   reasons
 }
 
 pub fn buyer_reasons(tracer: Tracer, buyer: Size, finding: Finding) -> List<Reason> {
-  count_reasons(
-    tracer.ledger,
-    finding,
-    tracer.ledger.arrivals(buyer).any(i => tracer.is_chained[i]),
-  )
+  count_reasons(tracer, tracer.ledger.arrivals(buyer), finding)
 }
 
 fn clearing_reason(ledger: Ledger, load: Load) -> Reason? {
@@ -63,33 +59,49 @@ const emptied = "The dates make a chain, but the head counts rule it out. "
 const round_trip = "Cattle went round between ranches within one day, in an unknown order. "
   + "So these bounds may be wider than they need to be."
 
-fn count_reasons(ledger: Ledger, finding: Finding, has_chain: Bool) -> List<Reason> {
+fn count_reasons(tracer: Tracer, positions: [Size], finding: Finding) -> List<Reason> {
   if finding.bounds.most == 0 {
+    has_chain = positions.any(i => tracer.is_chained[i])
     return [Reason { question: "Why none?", answer: if has_chain { emptied } else { no_chain } }]
   }
 
-  if not finding.is_explained() {
-    return [Reason { question: "Why so wide?", answer: round_trip }]
+  if positions.any(i => tracer.is_after_round_trip[i]) or not finding.is_explained() {
+    return round_trip_reasons(finding.bounds)
   }
 
-  [lower_reason(ledger, finding), upper_reason(ledger, finding)]
+  [lower_reason(tracer.ledger, finding), upper_reason(tracer.ledger, finding)]
+}
+
+// The search lets each load of a circle feed the next, though one of them had to go first. So its
+// examples may be impossible, and only the bounds can be relied on.
+fn round_trip_reasons(bounds: Bounds) -> List<Reason> {
+  var reasons = List<Reason>()
+  if bounds.least > 0 { reasons.push(certain_reason(bounds, "")) }
+  if bounds.least < bounds.most {
+    reasons.push(Reason { question: "Why so wide?", answer: round_trip })
+  }
+
+  reasons
 }
 
 fn lower_reason(ledger: Ledger, finding: Finding) -> Reason {
-  others = finding.others.head().with_commas()
-  example = listed(finding.others.origins.map(origin => raised_at(ledger, origin)))
-  if finding.bounds.least == 0 {
-    answer = "All {others} could have stayed off cleared land: for example, {example}."
-    return Reason { question: "Why perhaps none?", answer }
+  example = ": for example, {listed(finding.others.origins.map(it => raised_at(ledger, it)))}"
+  if finding.bounds.least > 0 { return certain_reason(finding.bounds, example) }
+  Reason {
+    question: "Why perhaps none?",
+    answer: "All {finding.bounds.head.with_commas()} could have stayed off cleared land{example}.",
   }
+}
 
-  answer = if finding.others.origins.is_empty() {
+fn certain_reason(bounds: Bounds, example: Str) -> Reason {
+  others = bounds.head - bounds.least
+  answer: Text = if others == 0 {
     "No cattle that had stayed off cleared land were there to be shipped."
   } else {
-    "No more than {others} could have stayed off cleared land: for example, {example}."
+    "No more than {others.with_commas()} could have stayed off cleared land{example}."
   }
 
-  Reason { question: "Why at least {finding.bounds.least.with_commas()}?", answer }
+  Reason { question: "Why at least {bounds.least.with_commas()}?", answer }
 }
 
 fn raised_at(ledger: Ledger, origin: Origin) -> Text {

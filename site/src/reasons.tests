@@ -1,4 +1,7 @@
+import random
 import ./helpers { cleared, ledger_of, ranch }
+import ./model { Lot, Ranch, Trip }
+import ./records { Place, Records }
 
 fn last_answers(rows: [(Int, Str, Str, Int)]) -> List<Text> {
   tracer = Tracer(ledger_of([cleared("X", 5), ranch("A", 0), ranch("B", 9)], rows))
@@ -32,5 +35,109 @@ test "bounds that a round trip has widened say so" {
   expect last_answers([(6, "X", "B", 1), (7, "B", "A", 5), (7, "A", "B", 5)]) == [round_trip]
 }
 
+// X is empty, so B's truck had to go first. The page once gave "1 from X" as an example for it.
+test "no example has cattle leave on a truck that had to go before they came" {
+  tracer = Tracer(
+    ledger_of(
+      [Place { ..cleared("X", 5), own_herd: 0 }, ranch("B", 9)],
+      [(7, "X", "B", 1), (7, "B", "X", 1)],
+    )
+  )
+  expect load_reasons(tracer, 1, tracer.find(:load(1))).map(reason => reason.answer) == [round_trip]
+}
+
+test "after a round trip, a certain link is still explained, but with no example" {
+  swap = [(6, "X", "B", 4), (7, "B", "A", 5), (7, "A", "B", 5)]
+  limit = "No more than 9 could have stayed off cleared land."
+  expect last_answers(swap + [(8, "B", "A", 11)]) == [limit, round_trip]
+  expect last_answers(swap + [(8, "B", "A", 13)]) == [limit]
+}
+
 expect listed(["a", "b", "c", "d"]) == "a, b, c and d"
 expect listed(["a", "b", "c", "d", "e"]) == "a, b, c and the rest elsewhere"
+
+// Reads "for example, 2 from A and 1 from C" as [2, 0, 1, 0], where `link` is "from".
+fn named_in(answer: Str, link: Str) -> [Int; 4]? {
+  example = try answer.cut_text("for example, ").1
+  var counts = [0; 4]
+  for ranch, name in ["A", "B", "C", "D"] {
+    (before, some(_)) = example.cut_text(" {link} {name}") else continue
+    counts[ranch] = before.split(' ').list().last()?.to_int() else panic("a number comes first")
+  }
+
+  if counts.sum() > 0 { counts } else { none }
+}
+
+// Each of `outcomes` is all the cattle that the shipments held, in one play.
+fn expect_true_examples(records: Records, reasons: [Reason], outcomes: [Lot]) {
+  for reason in reasons {
+    if named_in(reason.answer, "from") is some(named) {
+      expect outcomes.any(lot => lot.grazed_at == named)
+      expect outcomes.all(lot => lot.grazed_at.sum() <= named.sum())
+      expect reason.question == "Why up to {named.sum()}?"
+    } else if named_in(reason.answer, "raised at") is some(named) {
+      expect outcomes.any(lot => lot.raised_at == named)
+      expect outcomes.all(lot => lot.raised_at.sum() <= named.sum())
+      expect reason.answer.contains(" {named.sum()} could have stayed off")
+    } else {
+      expect not reason.answer.contains("for example")
+      expect reason.answer != round_trip or model.has_round_trip_in_a_day(records)
+    }
+  }
+}
+
+fn outcomes(plays: [List<Lot>], is_chosen: [Bool]) -> List<Lot> {
+  plays.map(play => {
+    var all = Lot {}
+    for row, lot in play {
+      if is_chosen[row] { all.add(lot) }
+    }
+
+    all
+  })
+}
+
+fn expect_true_reasons(records: Records) {
+  plays = model.all_plays(records)
+
+  // If empty ranches swap cattle, nothing could have happened, and there's nothing to compare with.
+  if plays.is_empty() and model.has_round_trip_in_a_day(records) { return }
+  tracer = Tracer(Ledger(records))
+  for position, load in tracer.ledger.loads {
+    reasons = load_reasons(tracer, position, tracer.find(:load(position)))
+    expect_true_examples(
+      records,
+      reasons,
+      outcomes(plays, records.shipments.map(it => it.id == load.id)),
+    )
+  }
+
+  for site, place in records.places {
+    if place.kind != :plant { continue }
+    reasons = buyer_reasons(tracer, site, tracer.find(:deliveries(site)))
+    expect_true_examples(
+      records,
+      reasons,
+      outcomes(plays, records.shipments.map(it => it.to == place.name)),
+    )
+  }
+}
+
+test "the ranches that an example names could all have supplied that many at once" (
+  ranches: [Ranch; 4],
+  trips: List<Trip>,
+) {
+  expect_true_reasons(model.small_world(ranches, trips))
+}
+
+test "the examples are true of long chains" {
+  set_time_limit(120s)
+  var rng = random.new(13)
+  for _ in 0..2000 { expect_true_reasons(model.downhill_world(edit rng)) }
+}
+
+test "the examples are true of busy worlds" {
+  set_time_limit(120s)
+  var rng = random.new(17)
+  for _ in 0..2000 { expect_true_reasons(model.busy_world(edit rng)) }
+}

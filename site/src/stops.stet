@@ -44,3 +44,26 @@ fn Timetable.stop_for(edit self, ledger: Ledger, site: Size, day: Day) -> Size {
   @latest[site] = position
   position
 }
+
+// Says for each load whether it's on a circle of one day's loads, or could have cattle from one.
+// It takes away the stops that nothing leads to, until only the circles and what follows are left.
+pub fn Timetable.after_round_trips(self) -> List<Bool> {
+  var onward = List.filled(@stops.size, List<Size>())
+  for leg in @legs { onward[leg.from].push(leg.to) }
+  for i, stop in @stops {
+    if stop.next is some(next) { onward[i].push(next) }
+  }
+
+  var ways_in = @stops.map(stop => if stop.is_first { 0 } else { 1 })
+  for leg in @legs { ways_in[leg.to] += 1 }
+
+  var free = List.filled_by(@stops.size, i => i).filter(i => ways_in[i] == 0)
+  while free.pop() is some(i) {
+    for next in onward[i] {
+      ways_in[next] -= 1
+      if ways_in[next] == 0 { free.push(next) }
+    }
+  }
+
+  @legs.map(leg => ways_in[leg.from] > 0)
+}

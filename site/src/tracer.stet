@@ -21,6 +21,7 @@ pub fn Finding.is_explained(self) -> Bool {
 pub type Tracer {
   pub readonly ledger: Ledger,
   pub readonly is_chained: List<Bool>,
+  pub readonly is_after_round_trip: List<Bool>,
   timetable: Timetable,
 }
   claim marks_chains(@ledger, @is_chained)
@@ -28,7 +29,9 @@ pub type Tracer {
 pub fn Tracer.new(ledger: Ledger) -> Tracer {
   claim identical(result.ledger, ledger)
 
-  Tracer { ledger, is_chained: find_chained(ledger), timetable: Timetable(ledger) }
+  timetable = Timetable(ledger)
+  is_after_round_trip = timetable.after_round_trips()
+  Tracer { ledger, is_chained: find_chained(ledger), is_after_round_trip, timetable }
 }
 
 // The loads are judged together, so an animal that could be in any of them is only counted once.

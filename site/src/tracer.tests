@@ -87,23 +87,8 @@ test "the bounds are the extremes of all that could have happened" (
   expect_to_match_model(model.small_world(ranches, trips))
 }
 
-// Generated worlds tend to be quiet. These are busy, with one cleared ranch and small herds.
 test "the bounds match the model in busy worlds" {
   set_time_limit(120s)
   var rng = random.new(7)
-  for _ in 0..1500 {
-    var ranches = [Ranch { own_herd: none, cleared_on: rng.below(3) }; 4]
-    for i in 1..4 {
-      ranches[i] = Ranch { own_herd: rng.below(4), cleared_on: none }
-    }
-
-    trips = List.filled_by(model.max_trips, _ => Trip {
-      day: rng.below(4),
-      from: rng.below(4),
-      step: rng.below(4),
-      head: rng.below(4),
-    })
-
-    expect_to_match_model(model.small_world(ranches, trips))
-  }
+  for _ in 0..1500 { expect_to_match_model(model.busy_world(edit rng)) }
 }
