@@ -4,7 +4,9 @@ import fields
 import time
 import ./bounds { Link }
 import ./calendar { date_of }
-import ./tracer { Tracer }
+import ./chains { ends_chain }
+import ./histories { head_counts, is_history }
+import ./tracer { Tracer, a_load_is_its_own_total }
 
 pub data ReportRow {
   id: Text,
@@ -20,6 +22,20 @@ pub data ReportRow {
 pub ReportRow is fields.Fields
 
 pub fn report_row(tracer: Tracer, position: Size) -> ReportRow {
+  require position < tracer.ledger.loads.size
+  spec shipped = tracer.ledger.loads[position]
+  claim result.id == shipped.id and 0 <= result.least <= result.most <= result.head == shipped.head
+  claim result.link == :unlinked or ends_chain(tracer.ledger, position)
+  claim every grazed: List<Int> {
+    if is_history(tracer.ledger, grazed) {
+      result.least <= grazed[position] <= result.most
+        and result.link != (if grazed[position] == 0 { :certain } else { :unlinked })
+    }
+  } by {
+    a_load_is_its_own_total(tracer.ledger, position, grazed)
+  }
+
+  proof a_load_is_its_own_total(tracer.ledger, position, head_counts(tracer.ledger.loads))
   load = tracer.ledger.loads[position]
   bounds = tracer.find(:load(position)).bounds
   ReportRow {

@@ -3,7 +3,7 @@ import ./animals { Animal, could_have_happened, grazed_counts, what_happened_is_
 import ./bounds { Bounds }
 import ./ceiling { ceiling, marks_chains, weighted }
 import ./chains { ends_chain, find_chained }
-import ./histories { is_history }
+import ./histories { head_counts, is_history }
 import ./ledger { Ledger }
 import ./stops { Timetable }
 import ./supply { Supply, find_supply }
@@ -64,7 +64,7 @@ pub fn Tracer.find(self, target: Target) -> Finding {
 
   // No link is reported without a chain.
   claim result.bounds.link() == :unlinked
-    or (any i in 0..loads.size { includes(@ledger, target, i) and ends_chain(@ledger, i) })
+    or (any i in 0..loads.size { is_part_of(@ledger, target, i) and ends_chain(@ledger, i) })
 
   is_chosen = List.filled_by(@ledger.loads.size, i => includes(@ledger, target, i))
   rough = @rough_bounds(target)
@@ -79,6 +79,7 @@ pub fn Tracer.find(self, target: Target) -> Finding {
 
 fn includes(ledger: Ledger, target: Target, i: Size) -> Bool {
   require i < ledger.loads.size
+  claim result == is_part_of(ledger, target, i)
 
   load = ledger.loads[i]
   match target {
@@ -98,7 +99,7 @@ fn Tracer.rough_bounds(self, target: Target) -> Bounds {
   }
 
   claim result.most == 0
-    or (any i in 0..heads.size { includes(@ledger, target, i) and @is_chained[i] })
+    or (any i in 0..heads.size { is_part_of(@ledger, target, i) and @is_chained[i] })
 
   var head = 0, most = 0
   for at, load in @ledger.loads {
@@ -134,6 +135,30 @@ fn Tracer.signed_limit(self, target: Target, sign: Int, supply: Supply) -> Int {
   ceiling(@ledger, @is_chained, goal, supply.facts)
 }
 
+// The claims use this and not `includes`, so that a slip there can't change what they mean.
+spec fn is_part_of(ledger: Ledger, target: Target, i: Int) -> Bool {
+  require 0 <= i < ledger.loads.size
+
+  load = ledger.loads[i]
+  is_direct = ledger.sites[load.from].cleared_on is some(cleared_on) and cleared_on <= load.day
+  match target {
+    :load(position) => i == position
+    :deliveries(site) => load.to == site
+    :direct(site) => load.to == site and is_direct
+    :indirect(site) => load.to == site and not is_direct
+  }
+}
+
+// The bounds are about all of the target's cattle, and no history falls outside them.
+pub spec fn are_bounds_of(ledger: Ledger, target: Target, bounds: Bounds) -> Bool {
+  bounds.head == total_in(ledger, target, head_counts(ledger.loads))
+    and (every grazed: List<Int> {
+      if is_history(ledger, grazed) {
+        bounds.least <= total_in(ledger, target, grazed) <= bounds.most
+      }
+    })
+}
+
 // Given a count for each load, this adds up those of the target's loads.
 pub spec fn total_in(ledger: Ledger, target: Target, counts: [Int]) -> Int {
   require counts.size <= ledger.loads.size
@@ -142,13 +167,13 @@ pub spec fn total_in(ledger: Ledger, target: Target, counts: [Int]) -> Int {
   if counts.is_empty() { return 0 }
   last = counts.size - 1
   total_in(ledger, target, counts[..last])
-    + (if includes(ledger, target, last) { counts[last] } else { 0 })
+    + (if is_part_of(ledger, target, last) { counts[last] } else { 0 })
 }
 
 proof fn goal_counts_target(ledger: Ledger, target: Target, sign: Int, goal: [Int], counts: [Int]) {
   require goal.size == counts.size <= ledger.loads.size and (sign == 1 or sign == -1)
   require every i in 0..goal.size {
-    goal[i] == (if includes(ledger, target, i) { sign } else { 0 })
+    goal[i] == (if is_part_of(ledger, target, i) { sign } else { 0 })
   }
 
   claim weighted(goal, counts) == sign * total_in(ledger, target, counts)
@@ -158,4 +183,16 @@ proof fn goal_counts_target(ledger: Ledger, target: Target, sign: Int, goal: [In
   if last >= 0 {
     goal_counts_target(ledger, target, sign, goal[..last], counts[..last])
   }
+}
+
+pub proof fn a_load_is_its_own_total(ledger: Ledger, position: Size, counts: [Int]) {
+  require counts.size <= ledger.loads.size
+  claim total_in(ledger, :load(position), counts) == (counts.get(position) else 0)
+}
+
+// Each delivery is counted under just one of a buyer's two labels.
+pub proof fn routes_add_up(ledger: Ledger, buyer: Size, counts: [Int]) {
+  require counts.size <= ledger.loads.size
+  claim total_in(ledger, :deliveries(buyer), counts)
+    == total_in(ledger, :direct(buyer), counts) + total_in(ledger, :indirect(buyer), counts)
 }
