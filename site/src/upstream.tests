@@ -1,4 +1,6 @@
+import random
 import ./helpers { day, ledger_of, plant, ranch }
+import ./ledger { Load }
 import ./model { Ranch, Trip }
 
 const buyer = 3
@@ -52,4 +54,51 @@ test "every route ends at its load, and no hop on it widens any ranch's dates" (
       }
     }
   }
+}
+
+// Every way of stepping back from a buyer, the empty one included. No load is taken twice.
+fn all_walks(ledger: Ledger, plant: Size) -> List<List<Load>> {
+  var walks = List<List<Load>>(), waiting: List<List<Load>> = [[]]
+  while waiting.pop() is some(walk) {
+    for load in ledger.loads {
+      is_in_time = walk.all(nearer => nearer != load and load.day <= nearer.day)
+      if is_in_time and load.to == (walk.last()?.from else plant) { waiting.push(walk + [load]) }
+    }
+
+    walks.push(walk)
+  }
+
+  walks
+}
+
+fn expect_to_match_walks(ledger: Ledger, plant: Size) {
+  walks = all_walks(ledger, plant)
+  for walk in walks {
+    trail = retrace(ledger, plant, walk.map(load => load.id))
+    expect trail.loads == walk
+
+    further = walks.filter(it => it.size > walk.size and it[..walk.size] == walk)
+    leading = ledger.loads.filter(load => further.any(it => it[walk.size..].has(load)))
+    for i, standing in standings(ledger, trail) {
+      load = ledger.loads[i]
+      expect (standing == :followed) == walk.has(load)
+      expect (standing == :leading) == leading.has(load)
+      expect (standing == :too_late) == not walks.any(it => it.has(load))
+    }
+
+    // A ranch on the trail matters until the trail left it, and any other while a load can join it.
+    for site in 0..ledger.sites.size {
+      last_chance = leading.filter(load => load.from == site).max_by(load => load.day)
+      decisive = walk.last_where(load => load.from == site) else last_chance
+      expect deadlines(ledger, trail).get(site) == decisive?.day
+    }
+  }
+}
+
+test "the dates and loads that still matter are those of the walks that go further back" (
+  seed: u64,
+) {
+  var rng = random.new(seed)
+  expect_to_match_walks(Ledger(model.busy_world(edit rng)), 4)
+  expect_to_match_walks(Ledger(model.downhill_world(edit rng)), 5)
 }
