@@ -31,8 +31,6 @@ pub fn report_row(tracer: Tracer, position: Size) -> ReportRow {
       result.least <= grazed[position] <= result.most
         and result.link != (if grazed[position] == 0 { :certain } else { :unlinked })
     }
-  } by {
-    a_load_is_its_own_total(tracer.ledger, position, grazed)
   }
 
   proof a_load_is_its_own_total(tracer.ledger, position, head_counts(tracer.ledger.loads))

@@ -2,6 +2,7 @@
 // together.
 part of animals
 
+// These are `fits_load`'s rules for one ride.
 spec fn is_fair_ride(ledger: Ledger, ride: Ride) -> Bool {
   load = ledger.loads.get(ride.load) else return false
   if ride.has_grazed { return ends_chain(ledger, ride.load) }
@@ -12,8 +13,6 @@ proof fn ride_is_fair(ledger: Ledger, raised_at: Size, rides: [Ride], hop: Int) 
   require is_journey(ledger, raised_at, rides) and 0 <= hop < rides.size
   claim is_fair_ride(ledger, rides[hop])
   decreases hop
-
-  prove can_ride(ledger, raised_at, rides, hop)
 
   if hop > 0 and rides[hop - 1].has_grazed {
     ride_is_fair(ledger, raised_at, rides, hop - 1)
@@ -30,8 +29,6 @@ proof fn animals_fit_load(ledger: Ledger, animals: [Animal], i: Int) {
   } by {
     ride_is_fair(ledger, animal.raised_at, animal.rides, hop)
   }
-
-  prove every ride in all_rides(animals) { is_fair_ride(ledger, ride) }
 }
 
 // This is 1 if the ride brought an animal to the site by that day, and -1 if it took one away.
@@ -57,6 +54,7 @@ spec fn rides_fit_herd(ledger: Ledger, rides: [Ride], raised: Int, site: Int, da
     and raised + net_riders(ledger.loads, rides, false, site, day) >= 0
 }
 
+// The site's forest was still standing when that day began.
 spec fn is_standing(ledger: Ledger, site: Int, day: Int) -> Bool {
   0 <= site < ledger.sites.size
     and if ledger.sites[site].cleared_on is some(cleared_on) { cleared_on >= day }
@@ -89,7 +87,6 @@ proof fn journey_fits_herd(
 
   if hops > 0 {
     journey_fits_herd(ledger, raised_at, rides, hops - 1, site, day)
-    prove can_ride(ledger, raised_at, rides, hops - 1)
   }
 }
 
@@ -109,7 +106,6 @@ proof fn journeys_fit_herd(ledger: Ledger, animals: [Animal], site: Int, day: In
     rest = animals[..animals.size - 1]
     journeys_fit_herd(ledger, rest, site, day)
     journey_fits_herd(ledger, last.raised_at, last.rides, last.rides.size, site, day)
-    prove all_rides(animals) == all_rides(rest) + last.rides
   }
 }
 

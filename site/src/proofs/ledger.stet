@@ -50,7 +50,6 @@ proof fn balance_matches_records(records: Records, loads: [Load], site: Size, da
   name = records.places[site].name
   listed = loads.map(load => load_row(records.places, load))
   written = records.shipments.map(shipment_row)
-  permutation_all(listed, written, row => row.from != row.to)
   permutation_sum(listed, written, row => outflow(row, name, day))
   prove every load in loads {
     outflow(load_row(records.places, load), name, day) == -inflow(load, site, day)
