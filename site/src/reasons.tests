@@ -1,5 +1,5 @@
 import random
-import ./helpers { cleared, ledger_of, ranch }
+import ./helpers { cleared, ledger_of, plant, ranch }
 import ./model { Lot, Ranch, Trip }
 import ./records { Place, Records }
 
@@ -51,6 +51,18 @@ test "after a round trip, a certain link is still explained, but with no example
   limit = "No more than 9 could have stayed off cleared land."
   expect last_answers(swap + [(8, "B", "A", 11)]) == [limit, round_trip]
   expect last_answers(swap + [(8, "B", "A", 13)]) == [limit]
+}
+
+test "a buyer gets no example if even one of its deliveries follows a round trip" {
+  tracer = Tracer(
+    ledger_of(
+      [cleared("X", 5), ranch("A", 0), ranch("B", 9), plant("P")],
+      [(4, "X", "P", 1), (6, "X", "B", 1), (7, "B", "A", 5), (7, "A", "B", 5), (8, "B", "P", 1)],
+    )
+  )
+
+  reasons = buyer_reasons(tracer, 3, tracer.find(:deliveries(3)))
+  expect reasons.map(reason => reason.answer) == [round_trip]
 }
 
 expect listed(["a", "b", "c", "d"]) == "a, b, c and d"
