@@ -34,39 +34,60 @@ shipments, a step took about a second and the table of all their bounds about te
   the cattle that were there at the start, plus all those born since. If it's blank, the ranch could
   have filled any truck with its own.
 - **What if the counts don't add up?** A ranch that has shipped more than it had by the end of some
-  day is reported, and its herd is treated as unknown. Only each day's balance is checked, so two
-  empty ranches that swap cattle on one day aren't noticed.
+  day is reported, and its herd is treated as unknown. Each ranch's balance is checked by itself, so
+  two empty ranches that swap cattle on one day aren't noticed. Both counts are then trusted, though
+  one is too low, and a count that's too low can make a link look certain.
 - **What about the same day?** Either order is allowed for. Cattle can leave on the day that they
   arrive, and leaving on the clearing day makes a link possible, but doesn't make it certain.
+  Where cattle went round between ranches within one day, the bounds from there on are explained
+  without examples, since the search's example might fit no order of the trucks.
 - **How much of a ranch is cleared?** All of it, from one date onward.
 - **Are the records complete?** That's taken on trust. "No link" means none in these records.
 
 ## The rules, and how they're checked
 
-A *history* is one way in which the trucks could have been loaded. site/src/histories.stet defines
-it, and the proofs about bounds are only as right as that short file.
+The proofs are only as right as two short files. site/src/rows.stet says what the records say, and
+site/src/animals.stet says what *could have happened*, one animal at a time. The proofs about bounds
+go by way of *histories*, which only count heads, and all that could have happened is proved to be
+one.
 
-**Proved:**
+**Proved,** for every call that returns:
 
+- Records that are read from CSV or edited have no two places of one name, and each shipment goes
+  from a ranch to another known place. Checking them changes nothing but the spelling of names.
+- The bounds are worked out from the records' own places and clearing dates, and from their
+  shipments, each once and in date order.
+- A herd count is dropped exactly when the ranch had shipped more than it had by the end of some
+  day. Each one that's dropped is listed, with the first such day and the number that was missing.
 - A link is reported only if there's a chain whose shipments run in date order, and whose first left
   a ranch on or after its clearing day.
 - Bounds are whole animals, the lower is never above the upper, and neither exceeds the shipment.
-- In every history, the number that grazed on cleared land is within the bounds. That holds for a
-  shipment, and for a buyer's deliveries taken together.
-- A possible link is never labeled as certain: a link is certain only if every history has such an
-  animal, and is ruled out only if none has.
+- Whatever could have happened, the number that grazed on cleared land is within the bounds. That
+  holds for a shipment's row, and for a buyer's total, direct and indirect deliveries.
+- A possible link is never labeled as certain: a link is certain only if all that could have
+  happened has such an animal, and is ruled out only if none of it has. This supposes that the
+  records are complete, and that no herd count that's kept is too low.
+- Each plant is ranked once, with its own figures, by its lower bound and then its upper.
 - A trail is connected and in date order, so a hop never widens its dates.
 
 **Only tested:**
 
-- That the bounds are tight, since the proofs would allow looser ones. On over a thousand small
-  worlds they equal the extremes of a separate model, which plays out every loading of every truck.
-  Where cattle go round between ranches within one day they may be wider, and only their safety is
-  tested.
-- What feeds the proved code: reading, checking, editing and saving the records, finding counts that
-  don't add up, and picking the shipments that are a buyer's direct or indirect supply.
-- The date windows of the ranches beyond the trail, the ranking and the explanations.
+- That animals.stet leaves out nothing real. It has to accept random seasons in which every animal
+  is watched. Their records go through CSV, and must raise no warning and give bounds that hold the
+  true counts.
+- That the bounds are tight, since the proofs would allow looser ones, and even calling no link
+  certain. On thousands of small worlds they equal the extremes of a separate model, which plays out
+  every loading of every truck. That covers shipments, and all three figures of two buyers that
+  share suppliers. Where cattle go round within one day, only the bounds' safety is tested.
+- The explanations. In those worlds, the ranches that an example names could all have supplied that
+  many at once.
+- The date windows of the ranches beyond the trail, against a list of every way to step back.
+- Reading CSV, editing and saving the records, which spellings count as one name, and that good
+  records are accepted.
 - All that the page draws and says. Page tests compare it with answers that were worked out by hand.
+
+**Checked as it runs:** that a shipment's places are found, and the sums and indexes that aren't
+proved safe. If one of those failed, there would be no answer, and not a wrong one.
 
 ## The code
 
@@ -75,7 +96,8 @@ The rules are in site/src, and the views are in site/src/views.
 | Files | Job |
 |-|-|
 | records, sheets, changes, ledger | The records, their CSV and their edits |
-| chains, histories | What counts as a chain, and as a history |
+| rows, animals, histories | What the claims are judged by. Their longer proofs are in site/src/proofs |
+| chains | What counts as a chain, and finding them |
 | stops, supply | A maximum flow that finds the herds that limit a shipment. It isn't proved |
 | ceiling, tracer, bounds | Proved bounds, which are true whatever that search proposes |
 | trail, upstream | Stepping back |
