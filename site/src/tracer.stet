@@ -149,9 +149,11 @@ spec fn is_part_of(ledger: Ledger, target: Target, i: Int) -> Bool {
   }
 }
 
-// The bounds are about all of the target's cattle, and no history falls outside them.
+// The bounds are about all the target's cattle, a link has a chain, and no history is outside them.
 pub spec fn are_bounds_of(ledger: Ledger, target: Target, bounds: Bounds) -> Bool {
   bounds.head == total_in(ledger, target, head_counts(ledger.loads))
+    and (bounds.most == 0
+      or any i in 0..ledger.loads.size { is_part_of(ledger, target, i) and ends_chain(ledger, i) })
     and (every grazed: List<Int> {
       if is_history(ledger, grazed) {
         bounds.least <= total_in(ledger, target, grazed) <= bounds.most
