@@ -1,4 +1,6 @@
+import json
 import test_tabs { css, open_tab }
+import ../helpers { cleared, plant, ranch, records_of }
 import ../page_steps { step_back }
 
 test "a herd count that's too small is reported, and makes nothing more certain" with test_tabs {
@@ -14,4 +16,19 @@ test "a herd count that's too small is reported, and makes nothing more certain"
   expect tab.texts(css(".shortfalls li"))
     == ["Santa Luzia had shipped 15 head more than it had by 5 Nov 2025."]
   expect tab.texts(css(".summary .link-badge")) == ["Possible"]
+}
+
+// One of the two must have had ten head. If it was A, then those may be the ten that P bought.
+test "a swap between empty ranches is reported, and makes no link certain" with test_tabs {
+  set_time_limit(120s)
+  records = records_of(
+    [cleared("X", 5), ranch("A", 0), ranch("B", 0), plant("P")],
+    [(1, "A", "B", 10), (1, "B", "A", 10), (6, "X", "A", 10), (7, "A", "P", 10)],
+  )
+
+  tab = open_tab("/")
+  tab.store(:local, "ranch-records", json.encode(records))
+  expect tab.texts(css(".buyer .link-badge")) == ["Possible"]
+  expect tab.texts(css(".alert strong")) == ["The head counts don't add up at 2 ranches."]
+  expect tab.texts(css(".shortfalls button")) == ["A", "B"]
 }
