@@ -1,4 +1,6 @@
+import random
 import ./helpers { cleared, day, ledger_of, plant, ranch }
+import ./model
 
 test "loads are in date order, however the records were written" {
   ledger = ledger_of([ranch("A", 9), plant("P")], [(7, "A", "P", 1), (2, "A", "P", 1)])
@@ -26,4 +28,30 @@ test "the clearing day itself may be after the clearing, but isn't surely so" {
   ledger = ledger_of([cleared("A", 5)], [])
   expect [4, 5, 6].map(n => ledger.may_be_after_clearing(0, day(n))) == [false, true, true]
   expect [4, 5, 6].map(n => ledger.is_after_clearing(0, day(n))) == [false, false, true]
+}
+
+fn expect_to_trust_just_what_fits(records: Records) {
+  var trusted = copy records
+  for i, site in Ledger(records).sites { trusted.places[i].own_herd = site.own_herd }
+  expect model.can_be_shipped(trusted)
+  if model.can_be_shipped(records) {
+    expect trusted == records
+    return
+  }
+
+  // If one wrong count would explain it all, then that count mustn't be among those that are kept.
+  for i, place in trusted.places {
+    var recounted = copy records
+    recounted.places[i].own_herd = none
+    expect place.own_herd is none or not model.can_be_shipped(recounted)
+  }
+}
+
+test "the counts that are kept could fill every truck, and counts that could are all kept" {
+  set_time_limit(120s)
+  var rng = random.new(19)
+  for _ in 0..3000 {
+    expect_to_trust_just_what_fits(model.circling_world(edit rng))
+    expect_to_trust_just_what_fits(model.busy_world(edit rng))
+  }
 }

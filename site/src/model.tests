@@ -2,7 +2,7 @@
 // happened: each order of a day's events, and each choice of cattle for each truck.
 import random
 import ./helpers { january, plant, records_of }
-import ./records { Place, Records }
+import ./records { Place, Records, Shipment }
 
 type RanchNumber = Int where 0 <= it <= 3
 type Few = Int where 0 <= it <= 3
@@ -14,6 +14,7 @@ pub data Trip { day: Few, from: RanchNumber, step: RanchNumber, head: Few, is_fo
 
 const names: List<Text> = ["A", "B", "C", "D", "P", "Q"]
 pub const max_trips = 7
+const plenty = 99
 
 // Four ranches and two plants trade over four days, so that ties and round trips are common.
 pub fn small_world(ranches: [Ranch; 4], trips: [Trip]) -> Records {
@@ -76,6 +77,25 @@ pub fn downhill_world(edit rng: random.Rng) -> Records {
   small_world(ranches, trips)
 }
 
+// Cattle go round in circles of two or three ranches, on one of two days. The circles may overlap.
+pub fn circling_world(edit rng: random.Rng) -> Records {
+  var ranches = [Ranch { own_herd: none, cleared_on: none }; 4]
+  for i in rng.below(2)..4 { ranches[i].own_herd = rng.below(3) }
+
+  var trips = List<Trip>(), ring: List<Int> = [0, 1, 2, 3]
+  while trips.size + 3 <= max_trips {
+    rng.shuffle(edit ring)
+    (size, day, head) = (2 + rng.below(2), rng.below(2), rng.below(3))
+    for i, from in ring[..size] {
+      step = (ring[(i + 1) % size] - from + 4) % 5
+      trips.push(Trip { day, from, step, head: head + rng.below(2) })
+    }
+  }
+
+  rng.shuffle(edit trips)
+  small_world(ranches, trips)
+}
+
 // Some cattle, counted by where they're from. For those that have grazed on cleared land, that's
 // the last cleared ranch that they left, and for the others it's the ranch that raised them.
 pub data Lot { grazed_at: [Int; 4] = [0; 4], raised_at: [Int; 4] = [0; 4] }
@@ -122,7 +142,6 @@ pub fn all_plays(records: Records) -> List<List<Lot>> {
 }
 
 fn believed_herd(records: Records, place: Place) -> Int {
-  plenty = 99
   own_herd = place.own_herd else return plenty
   for shipment in records.shipments {
     so_far = records.shipments.filter(other => other.date <= shipment.date)
@@ -205,4 +224,24 @@ pub fn has_round_trip_in_a_day(records: Records) -> Bool {
   }
 
   not left.is_empty()
+}
+
+// Whether the trucks could go in some order, by date, with none taking more than its ranch has.
+pub fn can_be_shipped(records: Records) -> Bool {
+  can_finish(Map.of(records.places, it => (it.name, Int(it.own_herd else plenty))), records.shipments)
+}
+
+fn can_finish(herds: Map<Text, Int>, waiting: [Shipment]) -> Bool {
+  for next in waiting {
+    var after = copy herds
+    after.get_or_insert(next.from, 0) -= next.head
+    after.get_or_insert(next.to, 0) += next.head
+    if after.all((_, herd) => herd >= 0)
+      and waiting.all(it => it.date >= next.date)
+      and can_finish(after, waiting.filter(it => it != next)) {
+      return true
+    }
+  }
+
+  waiting.is_empty()
 }
