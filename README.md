@@ -34,9 +34,10 @@ shipments, a step took about a second and the table of all their bounds about te
   the cattle that were there at the start, plus all those born since. If it's blank, the ranch could
   have filled any truck with its own.
 - **What if the counts don't add up?** A ranch that has shipped more than it had by the end of some
-  day is reported, and its herd is treated as unknown. Each ranch's balance is checked by itself, so
-  two empty ranches that swap cattle on one day aren't noticed. Both counts are then trusted, though
-  one is too low, and a count that's too low can make a link look certain.
+  day is reported, and its herd is treated as unknown. So is every ranch in a circle of one day's
+  shipments, unless an order is found in which their herds could fill the trucks. Every order is
+  tried for up to ten trucks. In a larger circle the search may give up, and drop good counts.
+  A count that's too low, but that no shipment contradicts, can still make a link look certain.
 - **What about the same day?** Either order is allowed for. Cattle can leave on the day that they
   arrive, and leaving on the clearing day makes a link possible, but doesn't make it certain.
   Where cattle went round between ranches within one day, the bounds from there on are explained
@@ -57,8 +58,9 @@ one.
   from a ranch to another known place. Checking them changes nothing but the spelling of names.
 - The bounds are worked out from the records' own places and clearing dates, and from their
   shipments, each once and in date order.
-- A herd count is dropped exactly when the ranch had shipped more than it had by the end of some
-  day. Each one that's dropped is listed, with the first such day and the number that was missing.
+- A ranch is listed as short exactly when it had shipped more than it had by the end of some day,
+  with the first such day and the number that was missing. Its count is dropped if it's listed so,
+  or in a circle, and is otherwise kept. Finding those circles is only tested.
 - A link is reported only if there's a chain whose shipments run in date order, and whose first left
   a ranch on or after its clearing day.
 - Bounds are whole animals, the lower is never above the upper, and neither exceeds the shipment.
@@ -75,6 +77,8 @@ one.
 - That animals.stet leaves out nothing real. It has to accept random seasons in which every animal
   is watched. Their records go through CSV, and must raise no warning and give bounds that hold the
   true counts.
+- That the counts that are kept could fill every truck in some order. Otherwise nothing could have
+  happened, and the proofs about bounds would say nothing. In small worlds, every order is tried.
 - That the bounds are tight, since the proofs would allow looser ones, and even calling no link
   certain. On thousands of small worlds they equal the extremes of a separate model, which plays out
   every loading of every truck. That covers shipments, and all three figures of two buyers that

@@ -1,5 +1,6 @@
 // The records in the form that the rules work on. Places and shipments are known by their
 // positions, dates are day numbers, and shipments are in date order.
+import ./circles { Gridlock, find_gridlocks }
 import ./records { Head, Herd, Kind, Place, Records, is_well_formed }
 import ./rows { Row, is_miscounted, net_shipped, outflow, shipment_row }
 
@@ -7,7 +8,7 @@ part proofs/ledger
 
 pub type Day = Int
 
-// `own_herd` is none if the herd wasn't counted, or if the shipments show that the count is wrong.
+// `own_herd` is none if the herd wasn't counted, or if the shipments put the count in doubt.
 pub data Site { name: Text, kind: Kind, own_herd: Herd?, cleared_on: Day? }
 pub data Load { id: Text, day: Day, from: Size, to: Size, head: Head }
 
@@ -18,6 +19,7 @@ pub type Ledger {
   pub readonly sites: List<Site>,
   pub readonly loads: List<Load>,
   pub readonly shortfalls: List<Shortfall>,
+  pub readonly gridlocks: List<Gridlock>,
 } where loads.all(load => load.from < sites.size and load.to < sites.size)
   claim is_in_date_order(@loads)
 
@@ -34,17 +36,18 @@ pub fn Ledger.new(records: Records) -> Ledger {
   // The loads are the shipments, each once.
   claim are_the_shipments(records, result.loads)
 
-  // A herd count is dropped if the shipments contradict it, and is otherwise kept.
-  claim if is_well_formed(records) {
-    every i, place in records.places {
-      result.sites[i].own_herd
-        == (if is_miscounted(records, place) { none } else { place.own_herd })
-    }
+  // A herd count is dropped if it's reported, and is otherwise kept.
+  claim every i, place in records.places {
+    is_reported =
+      result.shortfalls.any(it => it.site == i) or result.gridlocks.any(it => it.sites.has(i))
+    result.sites[i].own_herd == (if is_reported { none } else { place.own_herd })
   }
 
-  // Each dropped count is reported, with the first day that it fell short, and by how much.
-  claim every i, place in records.places {
-    result.shortfalls.any(it => it.site == i) == (result.sites[i].own_herd != place.own_herd)
+  // Each ranch that fell short is reported, with the first day that it did, and by how much.
+  claim if is_well_formed(records) {
+    every i, place in records.places {
+      result.shortfalls.any(it => it.site == i) == is_miscounted(records, place)
+    }
   }
 
   claim if is_well_formed(records) {
@@ -82,7 +85,12 @@ pub fn Ledger.new(records: Records) -> Ledger {
     sites[shortfall.site].own_herd = none
   }
 
-  Ledger { sites, loads, shortfalls }
+  gridlocks = find_gridlocks(sites, loads)
+  for i in 0..sites.size {
+    if gridlocks.any(it => it.sites.has(i)) { sites[i].own_herd = none }
+  }
+
+  Ledger { sites, loads, shortfalls, gridlocks }
 }
 
 fn loads_by_day(records: Records) -> List<Load> {

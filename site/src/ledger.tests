@@ -31,8 +31,7 @@ test "the clearing day itself may be after the clearing, but isn't surely so" {
 }
 
 fn expect_to_trust_just_what_fits(records: Records) {
-  var trusted = copy records
-  for i, site in Ledger(records).sites { trusted.places[i].own_herd = site.own_herd }
+  trusted = model.as_trusted(records)
   expect model.can_be_shipped(trusted)
   if model.can_be_shipped(records) {
     expect trusted == records

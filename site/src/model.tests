@@ -2,6 +2,7 @@
 // happened: each order of a day's events, and each choice of cattle for each truck.
 import random
 import ./helpers { january, plant, records_of }
+import ./ledger { Ledger }
 import ./records { Place, Records, Shipment }
 
 type RanchNumber = Int where 0 <= it <= 3
@@ -119,8 +120,22 @@ pub fn all_histories(records: Records) -> List<List<Int>> {
   all_plays(records).map(play => play.map(lot => lot.grazed_at.sum()))
 }
 
-// Each play gives all the cattle in each shipment.
+// Each play gives all the cattle in each shipment. Any bounds would fit records that have no play,
+// so those are played without the counts that the ledger drops. ledger.tests checks which they are.
 pub fn all_plays(records: Records) -> List<List<Lot>> {
+  var plays = play_out(records)
+  if plays.is_empty() { plays = play_out(as_trusted(records)) }
+  expect not plays.is_empty()
+  plays
+}
+
+pub fn as_trusted(records: Records) -> Records {
+  var trusted = copy records
+  for i, site in Ledger(records).sites { trusted.places[i].own_herd = site.own_herd }
+  trusted
+}
+
+fn play_out(records: Records) -> List<List<Lot>> {
   var start = World {
     pastures: List.filled(records.places.size, Pasture {}),
     carried: List.filled(records.shipments.size, none),
@@ -228,7 +243,10 @@ pub fn has_round_trip_in_a_day(records: Records) -> Bool {
 
 // Whether the trucks could go in some order, by date, with none taking more than its ranch has.
 pub fn can_be_shipped(records: Records) -> Bool {
-  can_finish(Map.of(records.places, it => (it.name, Int(it.own_herd else plenty))), records.shipments)
+  can_finish(
+    Map.of(records.places, it => (it.name, Int(it.own_herd else plenty))),
+    records.shipments,
+  )
 }
 
 fn can_finish(herds: Map<Text, Int>, waiting: [Shipment]) -> Bool {
@@ -237,8 +255,8 @@ fn can_finish(herds: Map<Text, Int>, waiting: [Shipment]) -> Bool {
     after.get_or_insert(next.from, 0) -= next.head
     after.get_or_insert(next.to, 0) += next.head
     if after.all((_, herd) => herd >= 0)
-      and waiting.all(it => it.date >= next.date)
-      and can_finish(after, waiting.filter(it => it != next)) {
+        and waiting.all(it => it.date >= next.date)
+        and can_finish(after, waiting.filter(it => it != next)) {
       return true
     }
   }

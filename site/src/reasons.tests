@@ -111,9 +111,6 @@ fn outcomes(plays: [List<Lot>], is_chosen: [Bool]) -> List<Lot> {
 
 fn expect_true_reasons(records: Records) {
   plays = model.all_plays(records)
-
-  // If empty ranches swap cattle, nothing could have happened, and there's nothing to compare with.
-  if plays.is_empty() and model.has_round_trip_in_a_day(records) { return }
   tracer = Tracer(Ledger(records))
   for position, load in tracer.ledger.loads {
     reasons = load_reasons(tracer, position, tracer.find(:load(position)))

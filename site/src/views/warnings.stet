@@ -1,4 +1,5 @@
 import ../calendar { day_text }
+import ../circles { Gridlock }
 import ../ledger { Shortfall }
 import ../workspace { name_of }
 import ./editor { edit_place }
@@ -10,28 +11,41 @@ pub view Warnings() {
     </p>
   }
 
-  if not workspace.ledger.shortfalls.is_empty() {
-    <Shortfalls shortfalls={workspace.ledger.shortfalls}/>
-  }
+  <Miscounts shortfalls={workspace.ledger.shortfalls} gridlocks={workspace.ledger.gridlocks}/>
 }
 
-view Shortfalls(shortfalls: [Shortfall]) {
+view Miscounts(shortfalls: [Shortfall], gridlocks: [Gridlock]) {
+  ranches = Set.of(shortfalls.map(it => it.site) + gridlocks.flat_map(it => it.sites)).size
+
+  if ranches == 0 { return }
+
   <div class="alert warning">
-    <strong>
-      "The head counts don't add up at {shortfalls.size.with_noun("ranch", "ranches")}."
-    </strong>
+    <strong>"The head counts don't add up at {ranches.with_noun("ranch", "ranches")}."</strong>
     <p>
       "Such a herd is treated as being of unknown size. "
       "If a shipment is missing from the records, a link may be missing too."
     </p>
     <ul class="shortfalls">
       for shortfall in shortfalls key shortfall.site {
-        name = name_of(shortfall.site)
         <li>
-          <button class="link" on.click={edit_place(name)}>{name}</button>
+          <RanchButton name={name_of(shortfall.site)}/>
           " had shipped {shortfall.head.with_commas()} head more than it had by {day_text(shortfall.day)}."
+        </li>
+      }
+      for i, gridlock in gridlocks key i {
+        <li>
+          for at, site in gridlock.sites key site {
+            if at == gridlock.sites.size - 1 { " and " } else if at > 0 { ", " }
+            <RanchButton name={name_of(site)}/>
+          }
+          " sent cattle round in a circle on {day_text(gridlock.day)}, "
+          "and no order of the trucks was found that their herds could have filled."
         </li>
       }
     </ul>
   </div>
+}
+
+view RanchButton(name: Str) {
+  <button class="link" on.click={edit_place(name)}>{name}</button>
 }

@@ -31,4 +31,10 @@ test "a swap between empty ranches is reported, and makes no link certain" with 
   expect tab.texts(css(".buyer .link-badge")) == ["Possible"]
   expect tab.texts(css(".alert strong")) == ["The head counts don't add up at 2 ranches."]
   expect tab.texts(css(".shortfalls button")) == ["A", "B"]
+  expect tab.has_text(css(".shortfalls"), "A and B sent cattle round in a circle on 1 Jan 2025,")
+
+  tab.click(css(".shortfalls button", text: "B"))
+  tab.type(css("#own-herd"), "10")
+  tab.click("Save")
+  expect tab.count(css(".alert")) == 0 and tab.texts(css(".buyer .link-badge")) == ["Certain"]
 }
