@@ -1,4 +1,7 @@
+import json
 import test_tabs { BrowserTab, css, open_tab, role }
+import ../helpers { cleared, plant, records_of }
+import ../records { Place }
 
 with test_tabs
 
@@ -24,4 +27,17 @@ test "a buyer's bar is divided at its bounds" {
   for (link, head) in [("certain", 200), ("possible", 110), ("unlinked", 370)] {
     expect tab.attribute(css(".buyer:first-child .fill.is-{link}"), "style") == "flex-grow: {head};"
   }
+}
+
+// All ten grazed at X. If they left A before it was cleared that day, then P's link is indirect.
+test "a delivery on its ranch's clearing day isn't called certainly direct" {
+  records = records_of(
+    [cleared("X", 1), Place { ..cleared("A", 5), own_herd: 0 }, plant("P")],
+    [(3, "X", "A", 10), (5, "A", "P", 10)],
+  )
+
+  tab = open_tab("/")
+  tab.store(:local, "ranch-records", json.encode(records))
+  expect tab.texts(css(".buyer .route"))
+    == ["Direct: none", "Indirect: none", "Direct or indirect: certain, 10"]
 }
