@@ -20,6 +20,20 @@ pub fn rank_buyers(tracer: Tracer) -> List<Buyer> {
       and are_bounds_of(ledger, :indirect(buyer.site), buyer.indirect)
   }
 
+  // A buyer is only said to be certainly linked by a route if some delivery surely came by it.
+  claim every buyer in result {
+    buyer.direct.link() != :certain or any load in ledger.loads {
+      load.to == buyer.site and ledger.sites[load.from].cleared_on is some(day) and day < load.day
+    }
+  }
+
+  claim every buyer in result {
+    buyer.indirect.link() != :certain or any load in ledger.loads {
+      load.to == buyer.site
+        and (if ledger.sites[load.from].cleared_on is some(day) { load.day < day })
+    }
+  }
+
   claim every i in 1..result.size {
     (above, below) = (result[i - 1].total, result[i].total)
     above.least > below.least or above.least == below.least and above.most >= below.most
