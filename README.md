@@ -40,6 +40,7 @@ shipments, a step took about a second and the table of all their bounds about te
   A count that's too low, but that no shipment contradicts, can still make a link look certain.
 - **What about the same day?** Either order is allowed for. Cattle can leave on the day that they
   arrive, and leaving on the clearing day makes a link possible, but doesn't make it certain.
+  A buyer's card counts such a delivery on a line of its own, "Direct or indirect".
   Where cattle went round between ranches within one day, the bounds from there on are explained
   without examples, since the search's example might fit no order of the trucks.
 - **How much of a ranch is cleared?** All of it, from one date onward.
@@ -65,10 +66,12 @@ one.
   a ranch on or after its clearing day.
 - Bounds are whole animals, the lower is never above the upper, and neither exceeds the shipment.
 - Whatever could have happened, the number that grazed on cleared land is within the bounds. That
-  holds for a shipment's row, and for a buyer's total, direct and indirect deliveries.
+  holds for a shipment's row, and for each figure on a buyer's card.
 - A possible link is never labeled as certain: a link is certain only if all that could have
   happened has such an animal, and is ruled out only if none of it has. This supposes that the
   records are complete, and that no herd count that's kept is too low.
+- A direct link is certain only if a delivery left a ranch after its clearing day, and an indirect
+  one only if a delivery left a ranch whose forest stood all that day.
 - Each plant is ranked once, with its own figures, by its lower bound and then its upper.
 - A trail is connected and in date order, so a hop never widens its dates.
 
@@ -81,7 +84,7 @@ one.
   happened, and the proofs about bounds would say nothing. In small worlds, every order is tried.
 - That the bounds are tight, since the proofs would allow looser ones, and even calling no link
   certain. On thousands of small worlds they equal the extremes of a separate model, which plays out
-  every loading of every truck. That covers shipments, and all three figures of two buyers that
+  every loading of every truck. That covers shipments, and all the figures of two buyers that
   share suppliers. Where cattle go round within one day, only the bounds' safety is tested.
 - The explanations. In those worlds, the ranches that an example names could all have supplied that
   many at once.

@@ -2,7 +2,14 @@
 import ./bounds { Bounds }
 import ./tracer { Tracer, are_bounds_of }
 
-pub data Buyer { key site: Size, name: Text, total: Bounds, direct: Bounds, indirect: Bounds }
+pub data Buyer {
+  key site: Size,
+  name: Text,
+  total: Bounds,
+  direct: Bounds,
+  indirect: Bounds,
+  either: Bounds,
+}
 
 pub fn rank_buyers(tracer: Tracer) -> List<Buyer> {
   spec ledger = tracer.ledger
@@ -18,6 +25,7 @@ pub fn rank_buyers(tracer: Tracer) -> List<Buyer> {
       and are_bounds_of(ledger, :deliveries(buyer.site), buyer.total)
       and are_bounds_of(ledger, :direct(buyer.site), buyer.direct)
       and are_bounds_of(ledger, :indirect(buyer.site), buyer.indirect)
+      and are_bounds_of(ledger, :either(buyer.site), buyer.either)
   }
 
   // A buyer is only said to be certainly linked by a route if some delivery surely came by it.
@@ -53,6 +61,7 @@ pub fn rank_buyers(tracer: Tracer) -> List<Buyer> {
       total: tracer.find(:deliveries(site)).bounds,
       direct: tracer.find(:direct(site)).bounds,
       indirect: tracer.find(:indirect(site)).bounds,
+      either: tracer.find(:either(site)).bounds,
     })
   }
 

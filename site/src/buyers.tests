@@ -19,12 +19,13 @@ test "either of two buyers could have had a supplier's grazed cattle, so neither
     == ["P: 0 of 0 + 0–10 of 10 = 0–10 of 10", "Q: 0 of 0 + 0–10 of 10 = 0–10 of 10"]
 }
 
-test "a ranch's deliveries are direct from its clearing day on" {
+test "a ranch's deliveries are direct after its clearing day, and could be either on it" {
   ledger = ledger_of(
     [cleared("X", 5), plant("P")],
     [(4, "X", "P", 1), (5, "X", "P", 10), (6, "X", "P", 100)],
   )
-  expect cards(ledger) == ["P: 100–110 of 110 + 0 of 1 = 100–110 of 111"]
+  expect cards(ledger) == ["P: 100 of 100 + 0 of 1 = 100–110 of 111"]
+  expect rank_buyers(Tracer(ledger))[0].either.share() == "0–10 of 10"
 }
 
 test "a small certain link ranks above a large possible one" {
@@ -36,12 +37,9 @@ test "a small certain link ranks above a large possible one" {
   expect rank_buyers(Tracer(ledger)).map(buyer => buyer.name) == ["R", "Q", "P"]
 }
 
-fn is_direct(records: Records, shipment: Shipment) -> Bool {
-  records.places.any(
-    place => place.name == shipment.from
-      and place.cleared_on is some(date)
-      and date <= shipment.date
-  )
+fn days_since_clearing(records: Records, shipment: Shipment) -> Int? {
+  cleared_on = try records.places.first_where(place => place.name == shipment.from)?.cleared_on
+  shipment.date.day_number() - cleared_on.day_number()
 }
 
 // Returns the buyers, once each figure on their cards has been compared with the model.
@@ -53,9 +51,15 @@ fn checked_buyers(records: Records) -> List<Buyer> {
   shipments = records.shipments
   for buyer in buyers {
     all = List.filled_by(shipments.size, row => row).filter(row => shipments[row].to == buyer.name)
-    direct = all.filter(row => is_direct(records, shipments[row]))
-    indirect = all.filter(row => not direct.has(row))
-    for (bounds, rows) in [(buyer.total, all), (buyer.direct, direct), (buyer.indirect, indirect)] {
+    direct = all.filter(row => days_since_clearing(records, shipments[row]) is some(n) and n > 0)
+    either = all.filter(row => days_since_clearing(records, shipments[row]) == 0)
+    indirect = all.filter(row => not direct.has(row) and not either.has(row))
+    for (bounds, rows) in [
+      (buyer.total, all),
+      (buyer.direct, direct),
+      (buyer.indirect, indirect),
+      (buyer.either, either),
+    ] {
       counts = histories.map(history => rows.sum(row => history[row]))
       expect bounds.head == rows.sum(row => shipments[row].head)
       expect counts.all(count => bounds.least <= count <= bounds.most)
@@ -77,16 +81,18 @@ test "each buyer's total, direct and indirect bounds are the model's extremes" (
 
 test "the cards match the model where two buyers share their suppliers" {
   set_time_limit(120s)
-  var rng = random.new(11), both_linked = 0, labels = Set<Text>()
+  var rng = random.new(11), both_linked = 0, labels = Set<Text>(), either_labels = Set<Text>()
   for _ in 0..5000 {
     buyers = checked_buyers(model.downhill_world(edit rng))
     if buyers.all(buyer => buyer.indirect.most > 0) { both_linked += 1 }
     for buyer in buyers {
       labels.add("{buyer.direct.link().name} {buyer.indirect.link().name}")
+      either_labels.add(buyer.either.link().name)
     }
   }
 
   // These worlds would show little if they seldom linked both buyers, or missed a pair of labels.
+  // A direct link is never just possible, which leaves six pairs.
   expect both_linked >= 500
-  expect labels.size == 9
+  expect labels.size == 6 and either_labels.size == 3
 }

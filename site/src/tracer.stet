@@ -8,8 +8,9 @@ import ./ledger { Ledger }
 import ./stops { Timetable }
 import ./supply { Supply, find_supply }
 
-// A delivery is direct if it came straight from a cleared ranch.
-pub type Target = load(Size) | deliveries(Size) | direct(Size) | indirect(Size)
+// A delivery is direct if it came straight from a cleared ranch. One that left on the clearing day
+// could be either.
+pub type Target = load(Size) | deliveries(Size) | direct(Size) | indirect(Size) | either(Size)
 
 pub data Finding { bounds: Bounds, grazed: Supply = Supply {}, others: Supply = Supply {} }
 
@@ -66,6 +67,8 @@ pub fn Tracer.find(self, target: Target) -> Finding {
   claim result.bounds.link() == :unlinked
     or (any i in 0..loads.size { is_part_of(@ledger, target, i) and ends_chain(@ledger, i) })
 
+  claim are_bounds_of(@ledger, target, result.bounds)
+
   is_chosen = List.filled_by(@ledger.loads.size, i => includes(@ledger, target, i))
   rough = @rough_bounds(target)
   if rough.most == 0 { return Finding { bounds: rough } }
@@ -85,8 +88,9 @@ fn includes(ledger: Ledger, target: Target, i: Size) -> Bool {
   match target {
     :load(position) => i == position
     :deliveries(site) => load.to == site
-    :direct(site) => load.to == site and ledger.may_be_after_clearing(load.from, load.day)
+    :direct(site) => load.to == site and ledger.is_after_clearing(load.from, load.day)
     :indirect(site) => load.to == site and not ledger.may_be_after_clearing(load.from, load.day)
+    :either(site) => load.to == site and ledger.sites[load.from].cleared_on == load.day
   }
 }
 
@@ -140,12 +144,13 @@ spec fn is_part_of(ledger: Ledger, target: Target, i: Int) -> Bool {
   require 0 <= i < ledger.loads.size
 
   load = ledger.loads[i]
-  is_direct = ledger.sites[load.from].cleared_on is some(cleared_on) and cleared_on <= load.day
+  cleared_on = ledger.sites[load.from].cleared_on
   match target {
     :load(position) => i == position
     :deliveries(site) => load.to == site
-    :direct(site) => load.to == site and is_direct
-    :indirect(site) => load.to == site and not is_direct
+    :direct(site) => load.to == site and cleared_on is some(day) and day < load.day
+    :indirect(site) => load.to == site and not (cleared_on is some(day) and day <= load.day)
+    :either(site) => load.to == site and cleared_on is some(day) and day == load.day
   }
 }
 
@@ -192,9 +197,11 @@ pub proof fn a_load_is_its_own_total(ledger: Ledger, position: Size, counts: [In
   claim total_in(ledger, :load(position), counts) == (counts.get(position) else 0)
 }
 
-// Each delivery is counted under just one of a buyer's two labels.
+// Each delivery is counted under just one of a buyer's three labels.
 pub proof fn routes_add_up(ledger: Ledger, buyer: Size, counts: [Int]) {
   require counts.size <= ledger.loads.size
   claim total_in(ledger, :deliveries(buyer), counts)
-    == total_in(ledger, :direct(buyer), counts) + total_in(ledger, :indirect(buyer), counts)
+    == total_in(ledger, :direct(buyer), counts)
+      + total_in(ledger, :indirect(buyer), counts)
+      + total_in(ledger, :either(buyer), counts)
 }

@@ -24,7 +24,8 @@ view BuyerCard(buyer: Buyer, is_chosen: Bool) {
     <RangeBar bounds={buyer.total}/>
     <small class="routes">
       <Route name="Direct" bounds={buyer.direct}/>" "
-      <Route name="Indirect" bounds={buyer.indirect}/>
+      <Route name="Indirect" bounds={buyer.indirect}/>" "
+      if buyer.either.head > 0 { <Route name="Direct or indirect" bounds={buyer.either}/> }
     </small>
   </button>
 }
