@@ -1,5 +1,8 @@
+import json
 import test_tabs { BrowserTab, css, open_tab }
+import ./helpers { plant }
 import ./page_steps { buyer_totals, open_screen }
+import ./sample { sample_records }
 
 with test_tabs
 
@@ -34,6 +37,41 @@ test "Undo can't erase another tab's change" {
   second.click("Edit S01")
   second.click("Delete")
   expect first.is_disabled("Undo")
+}
+
+test "a form that was left open can't erase another tab's change to its row" {
+  set_time_limit(120s)
+  (first, second) = (open_tab("/"), open_tab("/"))
+  for tab in [first, second] {
+    open_screen(tab, "Places")
+    tab.click("Edit Palmeiral")
+  }
+
+  second.type(css("#cleared-on"), "2025-06-01")
+  second.click("Save")
+  first.type(css("#own-herd"), "210")
+  first.click("Save")
+  expect buyer_totals(second)[0] == "320–430 of 680 head"
+  expect first.has_text(
+    css("dialog .alert"),
+    "Palmeiral has been changed or deleted in another tab.",
+  )
+  expect first.value(css("#own-herd")) == "210"
+}
+
+test "no step erases a change that this tab hasn't heard of yet" {
+  set_time_limit(120s)
+  step = each("Save", "Undo", "Redo")
+  tab = open_tab("/")
+  delete_a_delivery(tab)
+  if step == "Save" { tab.click("Edit S01") } else if step == "Redo" { tab.click("Undo") }
+
+  var theirs = sample_records()
+  theirs.places.push(plant("Their plant"))
+  tab.store(:local, "ranch-records", json.encode(theirs), is_heard: false)
+  tab.click(step)
+  tab.reload()
+  expect buyer_totals(tab).size == 5
 }
 
 test "saved records that make no sense are set aside, with a warning" {
