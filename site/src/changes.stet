@@ -1,11 +1,12 @@
 // The ways in which a researcher can change the records.
 import ./records { Place, Records, Shipment, is_well_formed, refuse }
 
-// `replacing` has the old name or ID of a row that's being edited, and is none for a new row.
+// `replacing` is the row as the researcher saw it when she began to edit, and is none for a new
+// row.
 pub type Change =
-  | put_place(place: Place, replacing: Text?)
+  | put_place(place: Place, replacing: Place?)
   | remove_place(name: Text)
-  | put_shipment(shipment: Shipment, replacing: Text?)
+  | put_shipment(shipment: Shipment, replacing: Shipment?)
   | remove_shipment(id: Text)
   | replace_all(Records)
 
@@ -13,17 +14,29 @@ pub type Change =
 pub fn changed(take records: Records, change: Change) -> Records {
   claim if succeeds { is_well_formed(result) }
 
+  // She loses no row except those that she gave up.
+  claim if succeeds {
+    every place in old records.places { result.places.has(place) or gives_up_place(change, place) }
+  }
+
+  claim if succeeds {
+    every row in old records.shipments {
+      result.shipments.any(it => (it.id, it.date, it.head) == (row.id, row.date, row.head))
+        or gives_up_shipment(change, row)
+    }
+  }
+
   match change {
     :put_place(place, none) => records.places.push(place)
-    :put_place(place, some(name)) => replace_place(edit records, name, place)
+    :put_place(place, some(seen)) => replace_place(edit records, seen.name, place)
     :remove_place(name) => {
       records.places.retain(place => place.name != name)
       records.shipments.retain(shipment => shipment.from != name and shipment.to != name)
     }
     :put_shipment(shipment, none) => records.shipments.push(shipment)
-    :put_shipment(shipment, some(id)) => {
-      position =
-        records.shipments.find_where(it => it.id == id) else refuse("{id} has been deleted.")
+    :put_shipment(shipment, some(seen)) => {
+      position = records.shipments.find_where(it => it.id == seen.id)
+        else refuse("{seen.id} has been deleted.")
       records.shipments[position] = shipment
     }
     :remove_shipment(id) => records.shipments.retain(shipment => shipment.id != id)
@@ -31,6 +44,25 @@ pub fn changed(take records: Records, change: Change) -> Records {
   }
 
   records.checked()
+}
+
+spec fn gives_up_place(change: Change, place: Place) -> Bool {
+  match change {
+    :put_place(_, replacing) => replacing == place
+    :remove_place(name) => place.name == name
+    :put_shipment(_, _) | :remove_shipment(_) => false
+    :replace_all(_) => true
+  }
+}
+
+spec fn gives_up_shipment(change: Change, shipment: Shipment) -> Bool {
+  match change {
+    :put_place(_, _) => false
+    :remove_place(name) => shipment.from == name or shipment.to == name
+    :put_shipment(_, replacing) => replacing == shipment
+    :remove_shipment(id) => shipment.id == id
+    :replace_all(_) => true
+  }
 }
 
 fn replace_place(edit records: Records, name: Str, place: Place) {

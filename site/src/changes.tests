@@ -13,15 +13,18 @@ fn routes(change: Change) -> Text {
 }
 
 test "a place's shipments follow it when it's renamed, and go when it's removed" {
-  expect routes(:put_place(ranch("Z", 5), "B")) == "AZ ZP AP"
+  expect routes(:put_place(ranch("Z", 5), ranch("B", 5))) == "AZ ZP AP"
   expect routes(:remove_place("B")) == "AP"
 }
 
 test "a change that would spoil the records is refused" {
-  expect routes(:put_place(ranch("A", 5), "B")) == "There's already a place called A."
-  expect routes(:put_place(plant("B"), "B")) == "S1 can't leave B, which is a plant."
-  expect routes(:put_place(ranch("Z", 5), "Z")) == "Z has been deleted."
-  expect routes(:put_shipment(example().shipments[0], "S9")) == "S9 has been deleted."
+  expect routes(:put_place(ranch("A", 5), ranch("B", 5))) == "There's already a place called A."
+  expect routes(:put_place(plant("B"), ranch("B", 5))) == "S1 can't leave B, which is a plant."
+  expect routes(:put_place(ranch("Z", 5), ranch("Z", 5))) == "Z has been deleted."
+  expect routes(:put_shipment(example().shipments[0], Shipment {
+    ..example().shipments[0],
+    id: "S9",
+  })) == "S9 has been deleted."
 }
 
 test "a new shipment is offered an ID that's free" {

@@ -57,7 +57,7 @@ view PlaceForm(original: Place?) {
       if not @own_herd.is_blank() { place.own_herd = read_herd(@own_herd.trim()) }
     }
 
-    finish(:put_place(place, original?.name), "Saved {place.name}.")
+    finish(:put_place(place, original), "Saved {place.name}.")
   }
 
   fn delete() {
@@ -114,7 +114,7 @@ view ShipmentForm(original: Shipment?) {
       head: read_head(@head.trim()),
     }
 
-    finish(:put_shipment(shipment, original?.id), "Saved {shipment.id}.")
+    finish(:put_shipment(shipment, original), "Saved {shipment.id}.")
   }
 
   fn delete() {
