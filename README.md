@@ -16,7 +16,8 @@ experimental.
 - **Trace.** Choose a buyer, and step back along a shipment, in the list or on the timeline. At each
   hop, the dates that can no longer matter fade. The panel says why the bounds are what they are.
 - **Shipments** and **Places** list the records. Edit one and the bounds follow. The records are
-  kept in the browser. Undo works until you leave the page, or another tab changes them.
+  kept in the browser. Undo works until you leave the page, or another tab changes them. A form
+  can't be saved if another tab has changed its row meanwhile.
 - **Load records** takes two CSV sheets, as files or pasted text. One bad row loads nothing.
   **More** downloads the sheets and the findings.
 
@@ -57,6 +58,9 @@ one.
 
 - Records that are read from CSV or edited have no two places of one name, and each shipment goes
   from a ranch to another known place. Checking them changes nothing but the spelling of names.
+- An edit keeps every place, and every shipment's ID, date and head count, apart from the rows that
+  it deletes or replaces. A form only replaces a row that's still as it was when the form opened.
+  That shipments keep their two ends is only tested.
 - The bounds are worked out from the records' own places and clearing dates, and from their
   shipments, each once and in date order.
 - A ranch is listed as short exactly when it had shipped more than it had by the end of some day,

@@ -74,6 +74,20 @@ test "no step erases a change that this tab hasn't heard of yet" {
   expect buyer_totals(tab).size == 5
 }
 
+test "with no room to save, the page says so, and keeps each change while it's open" {
+  set_time_limit(120s)
+  tab = open_tab("/")
+  tab.store(:local, "ranch-records", json.encode(sample_records()))
+  tab.set_storage_full(true)
+  delete_a_delivery(tab)
+  expect tab.screen().contains("Your changes couldn't be saved on this device.")
+  tab.click("Edit S01")
+  tab.click("Delete")
+  expect buyer_totals(tab)[0] == after
+  tab.click("Undo")
+  expect buyer_totals(tab)[0] == after
+}
+
 test "saved records that make no sense are set aside, with a warning" {
   set_time_limit(120s)
   tab = open_tab("/")

@@ -28,15 +28,14 @@ pub fn changed(take records: Records, change: Change) -> Records {
 
   match change {
     :put_place(place, none) => records.places.push(place)
-    :put_place(place, some(seen)) => replace_place(edit records, seen.name, place)
+    :put_place(place, some(seen)) => replace_place(edit records, seen, place)
     :remove_place(name) => {
       records.places.retain(place => place.name != name)
       records.shipments.retain(shipment => shipment.from != name and shipment.to != name)
     }
     :put_shipment(shipment, none) => records.shipments.push(shipment)
     :put_shipment(shipment, some(seen)) => {
-      position = records.shipments.find_where(it => it.id == seen.id)
-        else refuse("{seen.id} has been deleted.")
+      position = records.shipments.find(seen) else refuse_as_stale(seen.id)
       records.shipments[position] = shipment
     }
     :remove_shipment(id) => records.shipments.retain(shipment => shipment.id != id)
@@ -65,14 +64,17 @@ spec fn gives_up_shipment(change: Change, shipment: Shipment) -> Bool {
   }
 }
 
-fn replace_place(edit records: Records, name: Str, place: Place) {
-  position =
-    records.places.find_where(it => it.name == name) else refuse("{name} has been deleted.")
+fn replace_place(edit records: Records, seen: Place, place: Place) {
+  position = records.places.find(seen) else refuse_as_stale(seen.name)
   records.places[position] = place
   for edit shipment in records.shipments {
-    if shipment.from == name { shipment.from = place.name }
-    if shipment.to == name { shipment.to = place.name }
+    if shipment.from == seen.name { shipment.from = place.name }
+    if shipment.to == seen.name { shipment.to = place.name }
   }
+}
+
+fn refuse_as_stale(what: Str) -> never {
+  refuse("{what} has been changed or deleted in another tab. Cancel, and look at it again.")
 }
 
 pub fn unused_id(records: Records) -> Text {

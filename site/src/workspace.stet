@@ -49,7 +49,9 @@ pub fn full_report() -> List<ReportRow> {
   rows
 }
 
+// Each change reads the records again first, since word of another tab's save may be on its way.
 pub fn apply(change: Change) {
+  @saved.read_again()
   next = changed(@records, change)
   if next != @records { @history.record(@records) }
   @saved.set(next)
@@ -60,11 +62,13 @@ pub fn replace_all(checked: Records) {
 }
 
 pub fn undo_change() {
+  @saved.read_again()
   var current = copy @records
   if @history.undo(edit current) { @saved.set(current) }
 }
 
 pub fn redo_change() {
+  @saved.read_again()
   var current = copy @records
   if @history.redo(edit current) { @saved.set(current) }
 }
