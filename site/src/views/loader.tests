@@ -48,3 +48,15 @@ test "a file that's neither sheet is turned away" {
     "herd.xlsx couldn't be read. Save it as CSV in UTF-8.",
   ]
 }
+
+test "a second file of shipments doesn't silently take the place of the first" {
+  set_time_limit(120s)
+  tab = open_tab("/")
+  tab.click("Load records")
+  tab.add_file("2024.csv", "text/csv", shipments.bytes)
+  tab.add_file("2025.csv", "text/csv", "id,date,from,to,head\n3,2025-03-01,A,P,5\n".bytes)
+  tab.drop_files(css(".drop"), ["2024.csv", "2025.csv"])
+  expect tab.texts(css(".problems p"))
+    == ["2025.csv was left out, since 2024.csv is the same sheet. Put their rows in one file."]
+  expect tab.value("Shipments sheet") == shipments
+}
