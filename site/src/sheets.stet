@@ -45,8 +45,28 @@ pub fn Sheets.records(self) -> Records {
   checker.records
 }
 
+pub data TextFile { name: Text, text: Text }
+pub data SortedFiles { used: Map<Sheet, TextFile> = Map(), problems: List<Text> = [] }
+
+pub fn sort_files(files: [TextFile]) -> SortedFiles {
+  // No file is left out without a word.
+  claim result.used.size + result.problems.size == files.size
+
+  var sorted = SortedFiles {}
+  for file in files {
+    sheet = recognize(file.text) else {
+      sorted.problems.push("{file.name} doesn't begin with the heading row of either sheet.")
+      continue
+    }
+
+    sorted.used[sheet] = file
+  }
+
+  sorted
+}
+
 // Tells which sheet a file is from its heading row.
-pub fn recognize(text: Str) -> Sheet? {
+fn recognize(text: Str) -> Sheet? {
   names = copy (open(text) catch _ { return none }).names
   Sheet.all.first_where(sheet => sheet.header.split(',').list().count(name => names.has(name)) >= 2)
 }

@@ -2,7 +2,7 @@
 import uploads
 import widgets/dialog
 import widgets/toasts
-import ../sheets { Sheet, Sheets, recognize }
+import ../sheets { Sheet, Sheets, TextFile, sort_files }
 import ../workspace
 
 const max_problems = 5
@@ -15,25 +15,22 @@ pub view Loader(on.close) {
   action read_files(files: List<File>) {
     queue if running
 
-    @problems = []
+    var readable = List<TextFile>(), unreadable = List<Text>()
     for file in files {
       name = Files.name(file)
       if await Files.read_text(file) is some(text) {
-        take_file(name, text)
+        readable.push(TextFile { name, text })
       } else {
-        @problems.push("{name} couldn't be read. Save it as CSV in UTF-8.")
+        unreadable.push("{name} couldn't be read. Save it as CSV in UTF-8.")
       }
     }
-  }
 
-  fn take_file(name: Str, text: Str) {
-    sheet = recognize(text) else {
-      @problems.push("{name} doesn't begin with the heading row of either sheet.")
-      return
+    sorted = sort_files(readable)
+    @problems = sorted.problems + unreadable
+    for sheet, file in sorted.used {
+      if sheet == :places { @draft.places = file.text } else { @draft.shipments = file.text }
+      @files_read[sheet] = file.name
     }
-
-    if sheet == :places { @draft.places = text } else { @draft.shipments = text }
-    @files_read[sheet] = name
   }
 
   fn load() {
