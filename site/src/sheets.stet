@@ -59,7 +59,12 @@ pub fn sort_files(files: [TextFile]) -> SortedFiles {
       continue
     }
 
-    sorted.used[sheet] = file
+    if sorted.used.get(sheet) is some(first) {
+      reason = "{file.name} was left out, since {first.name} is the same sheet."
+      sorted.problems.push("{reason} Put their rows in one file.")
+    } else {
+      sorted.used[sheet] = file
+    }
   }
 
   sorted
