@@ -84,3 +84,16 @@ test "deleting the ranch that the trail is at goes back to the buyer" {
   expect tab.texts(css(".hop strong")) == ["Jaburu Meats"]
   expect buyer_totals(tab)[2] == "0–60 of 390 head"
 }
+
+test "a stray click beside a form doesn't throw away what was typed" {
+  set_time_limit(120s)
+  (button, field) = each(("Add a shipment", "Head count"), ("Load records", "Places sheet"))
+  tab = open_tab("/")
+  open_screen(tab, "Shipments")
+  tab.click(button)
+  tab.type(field, "140")
+  tab.point_at(css("dialog"), -40.0, 10.0)
+  tab.pointer_down()
+  tab.pointer_up()
+  expect tab.count(css("dialog")) == 1 and tab.value(field) == "140"
+}
