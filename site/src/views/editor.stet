@@ -156,7 +156,7 @@ view PlacePicker(label: Str, edit name: Text, kinds: [Kind]) {
 }
 
 view Frame(title: Str, can_delete: Bool, on.save, on.delete, children: view()) {
-  <dialog.Dialog aria-label={title} on.close={close()}>
+  <dialog.AlertDialog aria-label={title} on.close={close()}>
     <form on.submit={on.save()}>
       <h2>{title}</h2>
       children()
@@ -169,7 +169,7 @@ view Frame(title: Str, can_delete: Bool, on.save, on.delete, children: view()) {
         <button class="primary">"Save"</button>
       </footer>
     </form>
-  </dialog.Dialog>
+  </dialog.AlertDialog>
 }
 
 pub view EditButton(what: Str, ...button) {
