@@ -47,3 +47,7 @@ test "a file is known by its heading" {
   expect recognize("ID;Date;From;To;Head\n") == :shipments
   expect recognize("Dear diary") is none and recognize("") is none
 }
+
+test "shipments that note a driver's name and a kind of cattle are still shipments" {
+  expect recognize("id,date,from,to,head,name,kind\n") == :shipments
+}
