@@ -51,3 +51,19 @@ test "a file is known by its heading" {
 test "shipments that note a driver's name and a kind of cattle are still shipments" {
   expect recognize("id,date,from,to,head,name,kind\n") == :shipments
 }
+
+test "a file that can only be read as one sheet is known as that, whatever else it has" {
+  columns = Sheet.all.flat_map(sheet => sheet.header.split(',').list())
+  chosen = each(1..512)
+  var names = List<Text>()
+  for i, name in columns {
+    if (chosen >> i) % 2 == 1 { names.push(name) }
+  }
+
+  heading = names.join(",")
+  is_places = problems(heading, "").is_empty()
+  is_shipments = problems("", heading).is_empty()
+  if is_places != is_shipments {
+    expect recognize(heading) == (if is_places { Sheet.places } else { Sheet.shipments })
+  }
+}
