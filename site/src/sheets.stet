@@ -73,7 +73,13 @@ pub fn sort_files(files: [TextFile]) -> SortedFiles {
 // Tells which sheet a file is from its heading row.
 fn recognize(text: Str) -> Sheet? {
   names = copy (open(text) catch _ { return none }).names
-  Sheet.all.first_where(sheet => sheet.header.split(',').list().count(name => names.has(name)) >= 2)
+  Sheet.all
+    .filter(sheet => sheet.header.split(',').list().count(name => names.has(name)) >= 2)
+    .min_by(sheet => missing_columns(sheet, names).size)
+}
+
+fn missing_columns(sheet: Sheet, names: [Text]) -> List<Text> {
+  sheet.header.split(',').list().filter(name => not names.has(name)).map(name => "{name}")
 }
 
 fn open(text: Str) -> csv.Reader {
@@ -102,7 +108,7 @@ fn read_rows(sheet: Sheet, text: Str, edit checker: Checker) {
 
 // Every column is needed. If a misspelled cleared_on were taken as blank, it would hide every link.
 fn check_heading(sheet: Sheet, names: [Text]) {
-  missing = sheet.header.split(',').list().filter(name => not names.has(name))
+  missing = missing_columns(sheet, names)
   if missing.is_empty() { return }
   fail Unreadable { problems: ["{sheet.title}: The first row needs to name {missing.join(", ")}."] }
 }
