@@ -67,3 +67,9 @@ test "a file that can only be read as one sheet is known as that, whatever else 
     expect recognize(heading) == (if is_places { Sheet.places } else { Sheet.shipments })
   }
 }
+
+test "a name with line breaks and other separators in it can be loaded again" {
+  name = each("a\t\n\t\n\ta", "Lot 1;\nLot 2;\nLot 3; east")
+  records = records_of([ranch(name, none), plant("P")], [(4, name, "P", 12)])
+  expect Sheets(records).records() == records
+}
