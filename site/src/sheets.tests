@@ -18,6 +18,26 @@ test "what's written reads back the same" {
   expect Sheets(records).records() == records
 }
 
+test "any rows that are accepted can be downloaded, and load again unchanged" (
+  typed: Place,
+  shipment: Shipment,
+) {
+  place = Place { ..typed, name: unicode.trim(typed.name), kind: :ranch }
+  records = Records {
+    places: [place, plant("The plant")],
+    shipments: [
+      Shipment { ..shipment, id: unicode.trim(shipment.id), from: place.name, to: "The plant" },
+    ],
+  }
+
+  _ = records.checked() catch _ {
+    expect Sheets(records).records() fails Unreadable { .. }
+    return
+  }
+
+  expect Sheets(records).records() == records
+}
+
 test "a spreadsheet's own habits are accepted" {
   places = "\u{feff}Kind;Name;Cleared on;Own herd;Notes\r\nRanch; X ;2025-01-03;;hi\r\n;;;;\r\n"
   expect Sheets { places, shipments: "" }.records().places == [cleared("X", 3)]
