@@ -83,7 +83,9 @@ fn missing_columns(sheet: Sheet, names: [Text]) -> List<Text> {
 }
 
 fn open(text: Str) -> csv.Reader {
-  var reader = csv.named_reader(text, csv.guess_separator(text))
+  // Odd names can mislead the guess, and the page's own headings need none.
+  is_ours = Sheet.all.any(sheet => text.cut('\n').0.contains(sheet.header))
+  var reader = csv.named_reader(text, if is_ours { ',' } else { csv.guess_separator(text) })
   reader.rename_columns(name => name.trim().lower_ascii().replace(" ", "_"))
   reader
 }
