@@ -25,6 +25,9 @@ pub fn report_row(tracer: Tracer, position: Size) -> ReportRow {
   require position < tracer.ledger.loads.size
   spec shipped = tracer.ledger.loads[position]
   claim result.id == shipped.id and 0 <= result.least <= result.most <= result.head == shipped.head
+  claim result.from == tracer.ledger.sites[shipped.from].name
+    and result.to == tracer.ledger.sites[shipped.to].name
+    and result.date.day_number() == shipped.day
   claim result.link == :unlinked or ends_chain(tracer.ledger, position)
   claim every grazed: List<Int> {
     if is_history(tracer.ledger, grazed) {
