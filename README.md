@@ -97,8 +97,9 @@ one.
   records are accepted.
 - All that the page draws and says. Page tests compare it with answers that were worked out by hand.
 
-**Checked as it runs:** that a shipment's places are found, and the sums and indexes that aren't
-proved safe. If one of those failed, there would be no answer, and not a wrong one.
+**Checked as it runs:** that a shipment's places are found, that an example adds up to its bound,
+and the sums and indexes that aren't proved safe. If one of those failed, there would be no answer,
+and not a wrong one.
 
 ## The code
 

@@ -126,6 +126,14 @@ test "true records, loaded in any order, raise no warning and get bounds that ho
   }
 }
 
+test "in a whole season, only a round trip leaves a bound unexplained" (seed: u64) {
+  tracer = Tracer(Ledger(random_season(seed).records))
+  for position, is_after_round_trip in tracer.is_after_round_trip {
+    finding = tracer.find(:load(position))
+    expect is_after_round_trip or finding.bounds.most == 0 or finding.is_explained()
+  }
+}
+
 test "the seasons have links of every kind, and not just on loads from cleared ranches" {
   var links = Set<Text>()
   for seed in 0..10 {

@@ -65,10 +65,9 @@ fn count_reasons(tracer: Tracer, positions: [Size], finding: Finding) -> List<Re
     return [Reason { question: "Why none?", answer: if has_chain { emptied } else { no_chain } }]
   }
 
-  if positions.any(i => tracer.is_after_round_trip[i]) or not finding.is_explained() {
-    return round_trip_reasons(finding.bounds)
-  }
+  if positions.any(i => tracer.is_after_round_trip[i]) { return round_trip_reasons(finding.bounds) }
 
+  if not finding.is_explained() { panic("without a round trip, the search finds both bounds") }
   [lower_reason(tracer.ledger, finding), upper_reason(tracer.ledger, finding)]
 }
 
