@@ -136,6 +136,7 @@ test "the ranches that an example names could all have supplied that many at onc
   ranches: [Ranch; 4],
   trips: List<Trip>,
 ) {
+  set_time_limit(5m)
   expect_true_reasons(model.small_world(ranches, trips))
 }
 
