@@ -18,8 +18,8 @@ experimental.
 - **Shipments** and **Places** list the records. Edit one and the bounds follow. The records are
   kept in the browser. Undo works until you leave the page, or another tab changes them. A form
   can't be saved if another tab has changed its row meanwhile.
-- **Load records** takes two CSV sheets, as files or pasted text. One bad row loads nothing.
-  **More** downloads the sheets and the findings.
+- **Load records** takes two CSV sheets, as one file each or as pasted text. One bad row loads
+  nothing. **More** downloads the sheets and the findings.
 
       name,kind,own_herd,cleared_on          id,date,from,to,head
       Fim da Linha,ranch,400,2025-02-18      S1,2025-03-12,Fim da Linha,Santa Luzia,160
@@ -27,7 +27,24 @@ experimental.
       Jaburu Meats,plant,,
 
 It takes up to 2,000 places and 2,000 shipments, of up to a million head each. With 2,000 tangled
-shipments, a step took about a second and the table of all their bounds about ten.
+shipments, a step took about a second and the table of all their bounds about ten. Very long chains
+are much slower: one of 2,000 hops took 8 to 16 seconds to open, and 1,000 plants behind 1,000 hops
+took 85.
+
+## Questions for the owner
+
+- **Are wide bounds good enough after a round trip?** Say that A has only ten cattle, all from
+  cleared land, and sends them to an empty ranch and gets them back on one day. That first shipment
+  is shown as possible, 0–10, though all ten certainly grazed. A link that no order of the trucks
+  allows can be shown as possible too. Exact bounds would take a search through every order.
+- **Should the downloaded findings carry the warnings?** The page says when counts don't add up, and
+  that a link may then be missing. The file says just "No link".
+- **Is the browser a safe enough home for the records?** Replacing them all asks for no
+  confirmation, and can't be undone after a reload. Escape or a reload discards an open form, and a
+  browser that's killed can lose its last minute. The page could ask first, or keep earlier copies.
+- **Should names that only look alike be one ranch?** A no-break space or an invisible character
+  makes a different name. If both are listed as places, no chain runs from one to the other. Merging
+  them would make such saved records unreadable.
 
 ## What the brief left open
 
@@ -76,6 +93,8 @@ one.
   records are complete, and that no herd count that's kept is too low.
 - A direct link is certain only if a delivery left a ranch after its clearing day, and an indirect
   one only if a delivery left a ranch whose forest stood all that day.
+- When text files are chosen together, there are as many complaints as files that weren't used.
+  Which sheet a file is taken for is only tested.
 - Each plant is ranked once, with its own figures, by its lower bound and then its upper.
 - A trail is connected and in date order, so a hop never widens its dates.
 
@@ -108,6 +127,7 @@ The rules are in site/src, and the views are in site/src/views.
 | Files | Job |
 |-|-|
 | records, sheets, changes, ledger | The records, their CSV and their edits |
+| circles | Whether a day's trucks can go round in some order. It isn't proved |
 | rows, animals, histories | What the claims are judged by. Their longer proofs are in site/src/proofs |
 | chains | What counts as a chain, and finding them |
 | stops, supply | A maximum flow that finds the herds that limit a shipment. It isn't proved |

@@ -4,7 +4,7 @@ import json { Json }
 import time
 import unicode
 
-// The work grows with the square of the shipments, and more than this would freeze the page.
+// The work grows at least with the square of the shipments, so more would freeze the page.
 pub const max_rows = 2000
 
 pub type Kind = ranch | plant
