@@ -76,8 +76,8 @@ one.
 - Records that are read from CSV or edited have no two places of one name, and each shipment goes
   from a ranch to another known place. Checking them changes nothing but the spelling of names.
 - An edit keeps every place, and every shipment's ID, date and head count, apart from the rows that
-  it deletes or replaces. A form only replaces a row that's still as it was when the form opened.
-  That shipments keep their two ends is only tested.
+  it deletes, or was told to replace just as they stand. That a form passes its row as it was when
+  it opened, and that shipments keep their two ends, is only tested.
 - The bounds are worked out from the records' own places and clearing dates, and from their
   shipments, each once and in date order.
 - A ranch is listed as short exactly when it had shipped more than it had by the end of some day,
