@@ -17,7 +17,8 @@ experimental.
   hop, the dates that can no longer matter fade. The panel says why the bounds are what they are.
 - **Shipments** and **Places** list the records. Edit one and the bounds follow. The records are
   kept in the browser. Undo works until you leave the page, or another tab changes them. A form
-  can't be saved if another tab has changed its row meanwhile.
+  can't be saved if another tab has changed its row meanwhile. Escape or a reload discards an open
+  form. No earlier copies are kept, and a browser that's killed can lose its last minute.
 - **Load records** takes two CSV sheets, as one file each or as pasted text. One bad row loads
   nothing. **More** downloads the sheets and the findings.
 
@@ -31,21 +32,6 @@ shipments, a step took about a second and the table of all their bounds about te
 are much slower: one of 2,000 hops took 8 to 16 seconds to open, and 1,000 plants behind 1,000 hops
 took 85.
 
-## Questions for the owner
-
-- **Are wide bounds good enough after a round trip?** Say that A has only ten cattle, all from
-  cleared land, and sends them to an empty ranch and gets them back on one day. That first shipment
-  is shown as possible, 0–10, though all ten certainly grazed. A link that no order of the trucks
-  allows can be shown as possible too. Exact bounds would take a search through every order.
-- **Should the downloaded findings carry the warnings?** The page says when counts don't add up, and
-  that a link may then be missing. The file says just "No link".
-- **Is the browser a safe enough home for the records?** Replacing them all asks for no
-  confirmation, and can't be undone after a reload. Escape or a reload discards an open form, and a
-  browser that's killed can lose its last minute. The page could ask first, or keep earlier copies.
-- **Should names that only look alike be one ranch?** A no-break space or an invisible character
-  makes a different name. If both are listed as places, no chain runs from one to the other. Merging
-  them would make such saved records unreadable.
-
 ## What the brief left open
 
 - **How large is a herd?** An indirect lower bound needs that, so a ranch may state its *own herd*:
@@ -55,12 +41,14 @@ took 85.
   day is reported, and its herd is treated as unknown. So is every ranch in a circle of one day's
   shipments, unless an order is found in which their herds could fill the trucks. Every order is
   tried for up to ten trucks. In a larger circle the search may give up, and drop good counts.
-  A count that's too low, but that no shipment contradicts, can still make a link look certain.
+  A count that nothing contradicts is trusted, so one that's too low can make a link look certain.
 - **What about the same day?** Either order is allowed for. Cattle can leave on the day that they
   arrive, and leaving on the clearing day makes a link possible, but doesn't make it certain.
   A buyer's card counts such a delivery on a line of its own, "Direct or indirect".
   Where cattle went round between ranches within one day, the bounds from there on are explained
-  without examples, since the search's example might fit no order of the trucks.
+  without examples, since the search's example might fit no order of the trucks. Those bounds are
+  safe, but can be wide. Ten grazed cattle that go to an empty ranch and back may be shown as
+  possible, 0–10, and so may a link that no order of the trucks allows.
 - **How much of a ranch is cleared?** All of it, from one date onward.
 - **Are the records complete?** That's taken on trust. "No link" means none in these records.
 
