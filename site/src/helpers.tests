@@ -10,6 +10,10 @@ pub fn ranch(name: Str, own_herd: Herd?) -> Place { Place { name, own_herd } }
 pub fn cleared(name: Str, day: Int) -> Place { Place { name, cleared_on: january(day) } }
 pub fn plant(name: Str) -> Place { Place { name, kind: :plant } }
 
+pub fn shipment_on(date: Str, id: Str, from: Str, to: Str, head: Int) -> Shipment {
+  Shipment { id, date: time.Date.parse(date) else panic("not a date"), from, to, head }
+}
+
 // Each shipment is its day, its two ends and its head count. Their IDs are S0, S1 and so on.
 pub fn records_of(places: [Place], rows: [(Int, Str, Str, Int)]) -> Records {
   var shipments = List<Shipment>()

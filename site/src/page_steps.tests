@@ -1,5 +1,20 @@
 // Steps that the page tests share.
-import test_tabs { BrowserTab, css, role }
+import json
+import test_tabs { BrowserTab, css, open_tab, role }
+import ./records { Records }
+
+// Opens the page as it would be on a later visit, with these records saved.
+pub fn open_saved(records: Records) -> BrowserTab {
+  tab = open_tab("/")
+  tab.store(:local, "ranch-records", json.encode(records))
+  tab.reload()
+  tab
+}
+
+pub fn choose_from_menu(tab: BrowserTab, item: Str) {
+  tab.click("More")
+  tab.click(item)
+}
 
 pub fn choose_buyer(tab: BrowserTab, name: Str) { tab.click(css(".buyer", showing: name)) }
 pub fn step_back(tab: BrowserTab, date: Str) { tab.click(css(".step", showing: date)) }

@@ -1,5 +1,6 @@
 import test_tabs { css, open_tab }
-import ../page_steps { buyer_totals, open_screen }
+import ../helpers { plant, ranch, shipment_on }
+import ../page_steps { buyer_totals, choose_from_menu, open_saved, open_screen }
 
 with test_tabs
 
@@ -37,4 +38,31 @@ test "someone can start from nothing, and go back to the sample" {
   tab.click("More")
   tab.click("Go back to the sample")
   expect buyer_totals(tab).size == 4 and tab.count(css(".tick")) == 11
+}
+
+// A has 15 head, and ships 200.
+fn miscounted(last_date: Str = "2024-03-01") -> Records {
+  Records {
+    places: [ranch("A", 10), ranch("B", 20), ranch("C", 50), plant("P")],
+    shipments: [
+      shipment_on("2024-01-15", "S1", "B", "P", 20),
+      shipment_on("2024-01-20", "S2", "C", "A", 5),
+      shipment_on("2024-02-01", "S3", "A", "B", 200),
+      shipment_on(last_date, "S4", "B", "P", 200),
+    ],
+  }
+}
+
+test "the findings warn of a miscounted ranch behind a shipment" {
+  set_time_limit(120s)
+  last_date = each("2024-03-01", "2024-02-01")
+  tab = open_saved(miscounted(last_date))
+  choose_from_menu(tab, "Download findings")
+  expect tab.downloads()[0].body.utf8_lossy().lines() == [
+    "id,date,from,to,head,grazed_at_least,grazed_at_most,link,warning",
+    "S1,2024-01-15,B,P,20,0,0,No link,",
+    "S2,2024-01-20,C,A,5,0,0,No link,",
+    "S3,2024-02-01,A,B,200,0,0,No link,Counts don't add up at A",
+    "S4,{last_date},B,P,200,0,0,No link,Counts don't add up at A",
+  ]
 }
