@@ -27,6 +27,10 @@ experimental.
       Santa Luzia,ranch,40,                  S2,2025-07-03,Santa Luzia,Jaburu Meats,130
       Jaburu Meats,plant,,
 
+- **The findings** end with a column `warning`, which names the reported ranches that lie behind a
+  shipment: its sender, and any from which shipments lead to it in date order, cleared or not. They
+  come in the order of the places, three at most: `Counts don't add up at A; B; C; and 2 more`.
+
 It takes up to 2,000 places and 2,000 shipments, of up to a million head each. With 2,000 tangled
 shipments, a step took about a second and the table of all their bounds about ten. Very long chains
 are much slower: one of 2,000 hops took 8 to 16 seconds to open, and 1,000 plants behind 1,000 hops
@@ -71,6 +75,8 @@ one.
 - A ranch is listed as short exactly when it had shipped more than it had by the end of some day,
   with the first such day and the number that was missing. Its count is dropped if it's listed so,
   or in a circle, and is otherwise kept. Finding those circles is only tested.
+- A row of the findings has a warning exactly when a reported ranch lies behind it. The warning's
+  words and names, and writing the file, are only tested.
 - A link is reported only if there's a chain whose shipments run in date order, and whose first left
   a ranch on or after its clearing day.
 - Bounds are whole animals, the lower is never above the upper, and neither exceeds the shipment.
@@ -118,6 +124,7 @@ The rules are in site/src, and the views are in site/src/views.
 | circles | Whether a day's trucks can go round in some order. It isn't proved |
 | rows, animals, histories | What the claims are judged by. Their longer proofs are in site/src/proofs |
 | chains | What counts as a chain, and finding them |
+| behind | Which ranches lie behind a shipment, for its warning |
 | stops, supply | A maximum flow that finds the herds that limit a shipment. It isn't proved |
 | ceiling, tracer, bounds | Proved bounds, which are true whatever that search proposes |
 | trail, upstream | Stepping back |

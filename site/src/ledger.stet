@@ -187,6 +187,17 @@ pub fn Ledger.may_be_after_clearing(self, site: Size, day: Day) -> Bool {
   @sites[site].cleared_on is some(cleared_on) and cleared_on <= day
 }
 
+// The ranches whose counts don't add up: those that fell short, and those in a stuck circle.
+pub spec fn Ledger.reports(self, site: Size) -> Bool {
+  @shortfalls.any(it => it.site == site) or @gridlocks.any(it => it.sites.has(site))
+}
+
+pub fn Ledger.reported_sites(self) -> Set<Size> {
+  claim every site: Size { result.has(site) == @reports(site) }
+
+  Set.of(@shortfalls.map(it => it.site) + @gridlocks.flat_map(it => it.sites))
+}
+
 // The positions of the loads that a site received, in date order.
 pub fn Ledger.arrivals(self, site: Size) -> List<Size> {
   var found = List<Size>()

@@ -7,7 +7,7 @@ import ./records { Records, Shipment }
 // Each shipment's warning by its ID, as it's read back from the file.
 fn warnings(records: Records) -> Map<Text, Text> {
   tracer = Tracer(Ledger(records))
-  file = report_csv(List.filled_by(records.shipments.size, i => report_row(tracer, i)))
+  file = report_csv(List.filled_by(records.shipments.size, i => file_row(tracer, i)))
   var reader = csv.named_reader(file, ','), found = Map<Text, Text>()
   while reader.next() {
     found[reader.get("id") else panic("no ID")] = reader.get("warning") else panic("no warning")

@@ -7,7 +7,7 @@ import ./buyers { rank_buyers }
 import ./changes { Change, changed }
 import ./ledger { Ledger }
 import ./records { Records }
-import ./report { ReportRow, report_row }
+import ./report { FileRow, ReportRow, file_row, report_row }
 import ./sample { sample_records }
 import ./tracer { Tracer }
 
@@ -37,12 +37,15 @@ pub fn name_of(site: Size) -> Text { @ledger.sites[site].name }
 // Each load takes a search of its own, so a view only asks about those that it shows.
 pub fn bounds_of(position: Size) -> Bounds { @tracer.find(:load(position)).bounds }
 
+pub fn full_report() -> List<ReportRow> { await for_each_load(report_row) }
+pub fn file_rows() -> List<FileRow> { await for_each_load(file_row) }
+
 // This can take seconds, so it pauses now and then to let the page answer.
-pub fn full_report() -> List<ReportRow> {
+fn for_each_load<Row: Owned>(make_row: fn(Tracer, Size) -> Row) -> List<Row> {
   snapshot = copy @tracer
-  var rows = List<ReportRow>()
+  var rows = List<Row>()
   for position in 0..snapshot.ledger.loads.size {
-    rows.push(report_row(snapshot, position))
+    rows.push(make_row(snapshot, position))
     if rows.size % rows_between_pauses == 0 { await sleep(1ms) }
   }
 

@@ -59,7 +59,7 @@ view MoreMenu() {
 action download_findings() {
   skip if running
 
-  download("findings.csv", report_csv(await workspace.full_report()))
+  download("findings.csv", report_csv(await workspace.file_rows()))
 }
 
 // Excel needs the byte-order mark, or it garbles the accents.

@@ -1,6 +1,5 @@
 import ../calendar { day_text }
-import ../circles { Gridlock }
-import ../ledger { Shortfall }
+import ../ledger { Ledger }
 import ../workspace { name_of }
 import ./editor { edit_place }
 
@@ -11,11 +10,11 @@ pub view Warnings() {
     </p>
   }
 
-  <Miscounts shortfalls={workspace.ledger.shortfalls} gridlocks={workspace.ledger.gridlocks}/>
+  <Miscounts ledger={workspace.ledger}/>
 }
 
-view Miscounts(shortfalls: [Shortfall], gridlocks: [Gridlock]) {
-  ranches = Set.of(shortfalls.map(it => it.site) + gridlocks.flat_map(it => it.sites)).size
+view Miscounts(ledger: Ledger) {
+  ranches = ledger.reported_sites().size
 
   if ranches == 0 { return }
 
@@ -26,13 +25,13 @@ view Miscounts(shortfalls: [Shortfall], gridlocks: [Gridlock]) {
       "If a shipment is missing from the records, a link may be missing too."
     </p>
     <ul class="shortfalls">
-      for shortfall in shortfalls key shortfall.site {
+      for shortfall in ledger.shortfalls key shortfall.site {
         <li>
           <RanchButton name={name_of(shortfall.site)}/>
           " had shipped {shortfall.head.with_commas()} head more than it had by {day_text(shortfall.day)}."
         </li>
       }
-      for i, gridlock in gridlocks key i {
+      for i, gridlock in ledger.gridlocks key i {
         <li>
           for at, site in gridlock.sites key site {
             if at == gridlock.sites.size - 1 { " and " } else if at > 0 { ", " }
