@@ -1,4 +1,4 @@
-import test_tabs { css, open_tab }
+import test_tabs { BrowserTab, css, open_tab }
 import ../page_steps { buyer_totals, step_back }
 
 with test_tabs
@@ -59,4 +59,46 @@ test "a second file of shipments doesn't silently take the place of the first" {
   expect tab.texts(css(".problems p"))
     == ["2025.csv was left out, since 2024.csv is the same sheet. Put their rows in one file."]
   expect tab.value("Shipments sheet") == shipments
+}
+
+const odd_spellings: List<Text> = [
+  "Santa\u{a0}Luzia",
+  "Santa\u{202f}Luzia",
+  "Santa Luzia\u{200b}",
+  "\u{200e}Santa Luzia",
+  "Santa Lu\u{ad}zia",
+]
+
+const three_places =
+  "name,kind,own_herd,cleared_on\nX,ranch,,2024-01-10\nSanta Luzia,ranch,,\nP,plant,,\n"
+
+fn load_chain(tab: BrowserTab, places_sheet: Str, spelling: Str) {
+  tab.click("Load records")
+  tab.type("Places sheet", places_sheet)
+  tab.type(
+    "Shipments sheet",
+    "id,date,from,to,head\nS1,2024-02-01,X,Santa Luzia,30\nS2,2024-03-01,{spelling},P,30",
+  )
+  tab.click("Load")
+}
+
+test "a name that looks the same is the same ranch" {
+  set_time_limit(120s)
+  tab = open_tab("/")
+  load_chain(tab, three_places, odd_spellings[each(0..5)])
+  expect tab.texts(css(".problems p")) == []
+  expect buyer_totals(tab) == ["0–30 of 30 head"]
+  expect tab.texts(css(".buyer .link-badge")) == ["Possible"]
+}
+
+test "two places that look the same load nothing" {
+  set_time_limit(120s)
+  tab = open_tab("/")
+  for spelling in odd_spellings {
+    load_chain(tab, "{three_places}{spelling},ranch,,", spelling)
+    expect tab.screen().contains("Places, row 5: There's already a place called")
+    tab.click("Cancel")
+  }
+
+  expect buyer_totals(tab).size == 4
 }
