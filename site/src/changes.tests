@@ -1,4 +1,4 @@
-import ./helpers { plant, ranch, records_of }
+import ./helpers { look_alikes, plant, ranch, records_of }
 
 fn example() -> Records {
   records_of(
@@ -36,6 +36,8 @@ test "a change that would spoil the records is refused" {
 
 test "a new shipment is offered an ID that's free" {
   var records = example()
-  records.shipments[0].id = "s04"
-  expect unused_id(records) == "S05"
+  for spelling in look_alikes("s04") {
+    records.shipments[0].id = spelling
+    expect unused_id(records) == "S05"
+  }
 }

@@ -1,5 +1,6 @@
 // Short ways to write records. A day is a day of January 2025.
 import time
+import unicode
 import ./ledger { Day, Ledger }
 import ./records { Herd, Place, Records, Shipment }
 
@@ -26,4 +27,27 @@ pub fn records_of(places: [Place], rows: [(Int, Str, Str, Int)]) -> Records {
 
 pub fn ledger_of(places: [Place], rows: [(Int, Str, Str, Int)]) -> Ledger {
   Ledger(records_of(places, rows))
+}
+
+// The spellings of a name with each kind of space, and with each character that prints nothing.
+pub fn look_alikes(name: Str) -> List<Text> {
+  spaces = characters_with("White_Space")
+  var spellings = spaces.map(space => name.replace(" ", "{space}"))
+  for unseen in characters_with("Default_Ignorable_Code_Point") + characters_with("Cc") {
+    if spaces.has(unseen) { continue }
+
+    // It goes at both ends and in every gap, even that between a letter and its accent.
+    spellings.push("{unseen}" + unicode.nfd(name).char_list().map(c => "{c}{unseen}").join(""))
+  }
+
+  spellings
+}
+
+fn characters_with(property: Str) -> List<Char> {
+  var found = List<Char>()
+  for range in (unicode.property_ranges(property) else panic("no such property")).chunks(2) {
+    for code in range[0]..=range[1] { found.push(Char(code)) }
+  }
+
+  found
 }

@@ -1,4 +1,4 @@
-import ./helpers { january, plant, ranch, records_of }
+import ./helpers { january, look_alikes, plant, ranch, records_of }
 
 fn refusal(records: Records) -> Text {
   _ = records.checked() catch e { return e.reason }
@@ -45,4 +45,30 @@ test "there's room for 2,000 shipments" {
   expect refusal(records) == "accepted"
   records.shipments.push(Shipment { ..records.shipments[0], id: "one more" })
   expect refusal(records) == "There can be at most 2000 shipments."
+}
+
+test "whatever looks the same is the same, as a shipment's end, a place's name or an ID" {
+  for spelling in look_alikes("São José") {
+    expect one_shipment(spelling, "Plant").checked() == one_shipment("São José", "Plant")
+    expect refusal(one_shipment("São José", spelling)) == "S0 can't go from São José to itself."
+    expect refusal(records_of([plant("São José"), plant(spelling)], []))
+      == "There's already a place called {spelling}."
+
+    var records = one_shipment("São José", "Plant")
+    records.shipments[0].id = "São José"
+    records.shipments.push(Shipment { ..records.shipments[0], id: spelling })
+    expect refusal(records) == "There's already a shipment {spelling}."
+  }
+}
+
+test "a name that shows nothing is no name" {
+  for spelling in look_alikes(" ") {
+    expect refusal(records_of([plant(spelling)], [])) == "A place needs a name."
+    expect refusal(one_shipment(spelling, "Plant")) == "A shipment needs a place at each end."
+  }
+}
+
+test "accents and gaps still tell names apart" {
+  names = ["São José", "Sao Jose", "São João", "Sao Joao", "São\u{200b}João", "Lote 2", "Lote ²"]
+  expect refusal(records_of(names.map(plant), [])) == "accepted"
 }
