@@ -30,6 +30,11 @@ experimental.
 - **The findings** end with a column `warning`, which names the reported ranches that lie behind a
   shipment: its sender, and any from which shipments lead to it in date order, cleared or not. They
   come in the order of the places, three at most: `Counts don't add up at A; B; C; and 2 more`.
+- **Names and IDs** are the same if they differ only in case, in spaces of any kind, or in characters
+  that print nothing: control characters, and those that Unicode calls ignorable. Accents count.
+  If saved records have such twins, the later gets " (2)" or the next free number, and a place keeps
+  its shipments. A name that shows nothing gets a number too. The page lists what it renamed, until
+  the records are next saved.
 
 It takes up to 2,000 places and 2,000 shipments, of up to a million head each. With 2,000 tangled
 shipments, a step took about a second and the table of all their bounds about ten. Very long chains
@@ -67,6 +72,9 @@ one.
 
 - Records that are read from CSV or edited have no two places of one name, and each shipment goes
   from a ranch to another known place. Checking them changes nothing but the spelling of names.
+- If saved records open, then every row is kept, nothing changes but names and IDs, and each place
+  keeps the shipments that had its exact name. That they do open, with the right names and the same
+  bounds, is only tested.
 - An edit keeps every place, and every shipment's ID, date and head count, apart from the rows that
   it deletes, or was told to replace just as they stand. That a form passes its row as it was when
   it opened, and that shipments keep their two ends, is only tested.

@@ -1,5 +1,5 @@
 // The ways in which a researcher can change the records.
-import ./records { Place, Records, Shipment, is_well_formed, refuse }
+import ./records { Place, Records, Shipment, has_no_twins, is_well_formed, key_of, refuse }
 
 // `replacing` is the row as the researcher saw it when she began to edit, and is none for a new
 // row.
@@ -12,7 +12,7 @@ pub type Change =
 
 // Fails with a Refusal if the records would no longer make sense.
 pub fn changed(take records: Records, change: Change) -> Records {
-  claim if succeeds { is_well_formed(result) }
+  claim if succeeds { is_well_formed(result) and has_no_twins(result.places) }
 
   // She loses no row except those that she gave up.
   claim if succeeds {
@@ -78,10 +78,11 @@ fn refuse_as_stale(what: Str) -> never {
 }
 
 pub fn unused_id(records: Records) -> Text {
+  taken = Set.of(records.shipments.map(shipment => key_of(shipment.id)))
   var number = records.shipments.size + 1
   loop {
     id = "S{number.zero_pad(2)}"
-    if not records.shipments.any(shipment => shipment.id.equals_no_case_ascii(id)) { return id }
+    if not taken.has(key_of(id)) { return id }
     number += 1
   }
 }

@@ -1,8 +1,11 @@
 // Short ways to write records. A day is a day of January 2025.
 import time
 import unicode
+import ./bounds { Bounds }
+import ./buyers { rank_buyers }
 import ./ledger { Day, Ledger }
 import ./records { Herd, Place, Records, Shipment }
+import ./tracer { Tracer }
 
 pub fn january(day: Int) -> time.Date { time.Date.of(2025, 1, day) else panic("not in January") }
 pub fn day(of_january: Int) -> Day { january(of_january).day_number() }
@@ -27,6 +30,13 @@ pub fn records_of(places: [Place], rows: [(Int, Str, Str, Int)]) -> Records {
 
 pub fn ledger_of(places: [Place], rows: [(Int, Str, Str, Int)]) -> Ledger {
   Ledger(records_of(places, rows))
+}
+
+// The bounds of each shipment, and then each figure on the buyers' cards.
+pub fn all_bounds(records: Records) -> List<Bounds> {
+  tracer = Tracer(Ledger(records))
+  List.filled_by(records.shipments.size, i => tracer.find(:load(i)).bounds)
+    + rank_buyers(tracer).flat_map(it => [it.total, it.direct, it.indirect, it.either])
 }
 
 // The spellings of a name with each kind of space, and with each character that prints nothing.

@@ -97,6 +97,19 @@ pub fn circling_world(edit rng: random.Rng) -> Records {
   small_world(ranches, trips)
 }
 
+// The same world, with other names for its places and other IDs for its shipments, by position.
+pub fn relabeled(take records: Records, new_names: [Text], ids: [Text]) -> Records {
+  for i in 0..records.shipments.size {
+    edit shipment = records.shipments[i]
+    shipment.id = ids[i]
+    shipment.from = new_names[names.find(shipment.from) else panic("it's a small world")]
+    shipment.to = new_names[names.find(shipment.to) else panic("it's a small world")]
+  }
+
+  for i in 0..records.places.size { records.places[i].name = new_names[i] }
+  records
+}
+
 // Some cattle, counted by where they're from. For those that have grazed on cleared land, that's
 // the last cleared ranch that they left, and for the others it's the ranch that raised them.
 pub data Lot { grazed_at: [Int; 4] = [0; 4], raised_at: [Int; 4] = [0; 4] }

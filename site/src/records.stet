@@ -34,8 +34,23 @@ pub data Refusal { reason: Text }
 
 pub fn refuse(reason: Str) -> never { fail Refusal { reason } }
 
-// Two spellings of a name that differ only in case or spacing have the same key.
-pub fn key_of(name: Str) -> Text { unicode.name_key(name).words().list().join(" ") }
+// Two spellings have the same key if they differ only in case, in spacing or in what can't be seen.
+pub fn key_of(name: Str) -> Text { unicode.name_key(as_seen(name)).words().list().join(" ") }
+
+// Makes each kind of space a plain one, and leaves out the characters that print nothing.
+pub fn as_seen(text: Str) -> Text {
+  var seen = ""
+  for char in text.chars {
+    if char.is_space() { seen.push(' ') } else if not prints_nothing(char) { seen.push_char(char) }
+  }
+
+  seen
+}
+
+fn prints_nothing(char: Char) -> Bool {
+  is_control = char is '\u{0}'..='\u{1f}' | '\u{7f}'..='\u{9f}'
+  is_control or unicode.is_default_ignorable(char)
+}
 
 // Each name means one place, and each shipment goes from a ranch to some other place.
 pub spec fn is_well_formed(records: Records) -> Bool {
@@ -48,6 +63,13 @@ pub spec fn is_well_formed(records: Records) -> Bool {
         and (any place in places { place.name == shipment.from and place.kind == :ranch })
         and (any place in places { place.name == shipment.to })
     })
+}
+
+// No two places have names that look the same.
+pub spec fn has_no_twins(places: [Place]) -> Bool {
+  every later in 0..places.size {
+    every earlier in 0..later { key_of(places[earlier].name) != key_of(places[later].name) }
+  }
 }
 
 // Two rows say the same if they differ only in how the places' names are spelled.
@@ -63,7 +85,7 @@ pub type Checker {
   positions: Map<Text, Size> = Map(),
   ids: Set<Text> = Set(),
 }
-  claim is_well_formed(@records)
+  claim is_well_formed(@records) and has_no_twins(@records.places)
   claim every place in @records.places { @positions.has(key_of(place.name)) }
   claim every key, position in @positions {
     position < @records.places.size and key_of(@records.places[position].name) == key
@@ -102,13 +124,14 @@ pub fn Checker.add_shipment(edit self, shipment: Shipment) {
 }
 
 fn Checker.place_called(self, name: Str) -> Place {
-  if name.is_blank() { refuse("A shipment needs a place at each end.") }
-  position = @positions.get(key_of(name)) else refuse("There's no place called {name}.")
+  key = key_of(name)
+  if key.is_empty() { refuse("A shipment needs a place at each end.") }
+  position = @positions.get(key) else refuse("There's no place called {name}.")
   @records.places[position]
 }
 
 pub fn Records.checked(self) -> Records {
-  claim if succeeds { is_well_formed(result) }
+  claim if succeeds { is_well_formed(result) and has_no_twins(result.places) }
 
   // No row is lost, added or altered.
   claim if succeeds {

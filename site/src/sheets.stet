@@ -3,7 +3,8 @@ import csv
 import time
 import unicode
 import ./records {
-  Checker, Head, Herd, Kind, Place, Records, Refusal, Shipment, is_well_formed, refuse,
+  Checker, Head, Herd, Kind, Place, Records, Refusal, Shipment, has_no_twins, is_well_formed,
+  refuse,
 }
 
 pub table Sheet | title: Str  | header: Str {
@@ -37,7 +38,7 @@ fn writer(sheet: Sheet) -> csv.Writer {
 
 // One bad row refuses them all, since a shipment that's left out could change any bound.
 pub fn Sheets.records(self) -> Records {
-  claim if succeeds { is_well_formed(result) }
+  claim if succeeds { is_well_formed(result) and has_no_twins(result.places) }
 
   var checker = Checker()
   read_rows(:places, @places, edit checker)

@@ -10,6 +10,7 @@ import ./records { Records }
 import ./report { FileRow, ReportRow, file_row, report_row }
 import ./sample { sample_records }
 import ./tracer { Tracer }
+import ./twins { tell_twins_apart }
 
 const rows_between_pauses = 40
 
@@ -27,7 +28,10 @@ pub live can_undo = @history.can_undo()
 pub live can_redo = @history.can_redo()
 pub live is_save_unreadable = @saved.is_unreadable
 
-pub live records = @saved.value
+// Twins stay in the saved records until the next change, so until then the page says what it
+// renamed.
+pub live opened = tell_twins_apart(@saved.value) catch _ { panic("these records were checked") }
+pub live records = @opened.records
 pub live ledger = Ledger(@records)
 pub live tracer = Tracer(@ledger)
 pub live buyers = rank_buyers(@tracer)
@@ -77,5 +81,7 @@ pub fn redo_change() {
 }
 
 fn read_saved(text: Str) -> Records? {
-  (try json.try_decode<Records>(text)).checked() catch _ { return none }
+  found = try json.try_decode<Records>(text)
+  _ = tell_twins_apart(found) catch _ { return none }
+  found
 }

@@ -73,12 +73,11 @@ const three_places =
   "name,kind,own_herd,cleared_on\nX,ranch,,2024-01-10\nSanta Luzia,ranch,,\nP,plant,,\n"
 
 fn load_chain(tab: BrowserTab, places_sheet: Str, spelling: Str) {
+  chain = "id,date,from,to,head\nS1,2024-02-01,X,Santa Luzia,30\nS2,2024-03-01,{spelling},P,30"
+  tab.add_file("places.csv", "text/csv", places_sheet.bytes)
+  tab.add_file("shipments.csv", "text/csv", chain.bytes)
   tab.click("Load records")
-  tab.type("Places sheet", places_sheet)
-  tab.type(
-    "Shipments sheet",
-    "id,date,from,to,head\nS1,2024-02-01,X,Santa Luzia,30\nS2,2024-03-01,{spelling},P,30",
-  )
+  tab.drop_files(css(".drop"), ["places.csv", "shipments.csv"])
   tab.click("Load")
 }
 
@@ -93,12 +92,10 @@ test "a name that looks the same is the same ranch" {
 
 test "two places that look the same load nothing" {
   set_time_limit(120s)
+  spelling = odd_spellings[each(0..5)]
   tab = open_tab("/")
-  for spelling in odd_spellings {
-    load_chain(tab, "{three_places}{spelling},ranch,,", spelling)
-    expect tab.screen().contains("Places, row 5: There's already a place called")
-    tab.click("Cancel")
-  }
-
+  load_chain(tab, "{three_places}{spelling},ranch,,", spelling)
+  expect tab.screen().contains("Places, row 5: There's already a place called")
+  tab.click("Cancel")
   expect buyer_totals(tab).size == 4
 }

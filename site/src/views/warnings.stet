@@ -1,5 +1,6 @@
 import ../calendar { day_text }
 import ../ledger { Ledger }
+import ../twins { Renaming }
 import ../workspace { name_of }
 import ./editor { edit_place }
 
@@ -10,7 +11,31 @@ pub view Warnings() {
     </p>
   }
 
+  <Renamings
+    places={workspace.opened.renamed_places}
+    shipments={workspace.opened.renamed_shipments}
+  />
   <Miscounts ledger={workspace.ledger}/>
+}
+
+view Renamings(places: [Renaming], shipments: [Renaming]) {
+  if places.is_empty() and shipments.is_empty() { return }
+
+  <div class="alert warning">
+    <strong>
+      "Some names in your saved records couldn't be told apart, so they've been numbered."
+    </strong>
+    <p>
+      "Each place has kept its shipments, and no bound has changed. "
+      "If two of them are really one ranch, a link may be missing."
+    </p>
+    <ul class="renamings">
+      for it in places key it.after { <li>"A place called “{it.before}” is now “{it.after}”."</li> }
+      for it in shipments key it.after {
+        <li>"A shipment called “{it.before}” is now “{it.after}”."</li>
+      }
+    </ul>
+  </div>
 }
 
 view Miscounts(ledger: Ledger) {

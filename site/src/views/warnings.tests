@@ -1,7 +1,9 @@
 import json
 import test_tabs { css, open_tab }
-import ../helpers { cleared, plant, ranch, records_of }
-import ../page_steps { step_back }
+import time
+import ../helpers { cleared, plant, ranch, records_of, shipment_on }
+import ../page_steps { buyer_totals, choose_from_menu, open_saved, open_screen, step_back }
+import ../records { Place, Records }
 
 test "a herd count that's too small is reported, and makes nothing more certain" with test_tabs {
   set_time_limit(120s)
@@ -37,4 +39,54 @@ test "a swap between empty ranches is reported, and makes no link certain" with 
   tab.type(css("#own-herd"), "10")
   tab.click("Save")
   expect tab.count(css(".alert")) == 0 and tab.texts(css(".buyer .link-badge")) == ["Certain"]
+}
+
+test "twins that were saved open as two places, and the page says what it renamed" with test_tabs {
+  set_time_limit(120s)
+  twin = "Santa\u{a0}Luzia"
+  tab = open_saved(Records {
+    places: [
+      Place { name: "X", cleared_on: time.Date.of(2024, 1, 10) },
+      ranch("Santa Luzia", none),
+      plant("P"),
+      ranch(twin, none),
+    ],
+    shipments: [
+      shipment_on("2024-02-01", "S1", "X", "Santa Luzia", 30),
+      shipment_on("2024-03-01", "S2", twin, "P", 30),
+    ],
+  })
+
+  expect tab.texts(css(".renamings li"))
+    == ["A place called “Santa Luzia” is now “Santa Luzia (2)”."]
+  expect buyer_totals(tab) == ["0 of 30 head"]
+    and tab.texts(css(".buyer .link-badge")) == ["No link"]
+
+  open_screen(tab, "Shipments")
+  tab.click("Edit S2")
+  tab.type("Head count", "25")
+  tab.click("Save")
+  tab.reload()
+  expect tab.count(css(".alert")) == 0
+
+  for sheet in ["places", "shipments"] { choose_from_menu(tab, "Download {sheet}") }
+  for file in tab.downloads() { tab.add_file(file.name, "text/csv", file.body) }
+  tab.click("Load records")
+  tab.drop_files(css(".drop"), ["places.csv", "shipments.csv"])
+  tab.click("Load")
+  expect tab.is_visible("Loaded 4 places and 2 shipments.")
+  open_screen(tab, "Shipments")
+  expect tab.texts(css("tbody tr")) == [
+    "S1 1 Feb 2024 X Santa Luzia 30 30 30 Certain",
+    "S2 1 Mar 2024 Santa Luzia (2) P 25 0 0 No link",
+  ]
+}
+
+test "shipments that were saved with twin IDs are both kept" with test_tabs {
+  set_time_limit(120s)
+  var records = records_of([cleared("X", 5), plant("P")], [(1, "X", "P", 10), (6, "X", "P", 30)])
+  records.shipments[1].id = "S\u{ad}0"
+  tab = open_saved(records)
+  expect tab.texts(css(".renamings li")) == ["A shipment called “S\u{ad}0” is now “S\u{ad}0 (2)”."]
+  expect buyer_totals(tab) == ["30 of 40 head"]
 }
