@@ -1,5 +1,6 @@
 import test_tabs { css, open_tab }
-import ../page_steps { open_screen }
+import ../helpers { plant, ranch, records_of }
+import ../page_steps { open_saved, open_screen }
 
 with test_tabs
 
@@ -25,4 +26,26 @@ test "the table follows an edit" {
   tab.click("Save")
   expect tab.texts(css("tbody tr"))[6]
     == "S07 5 May 2025 Três Irmãos Santa Luzia 140 110 140 Certain"
+}
+
+test "a search finds a name that looks like what was typed" {
+  set_time_limit(120s)
+  odd = "\u{200e}Bo\u{200b}a\u{a0}Vis\u{ad}t\u{2060}a"
+  (name, typed) = each(("Boa Vista", odd), (odd, "Boa Vista"))
+  var records = records_of(
+    [ranch("A", none), ranch(name, none), plant("P")],
+    [(1, "A", name, 1), (2, name, "P", 1), (3, "A", "P", 1), (4, "A", "P", 1)],
+  )
+
+  records.shipments[2].id = name
+  tab = open_saved(records)
+  for (screen, count) in [("Places", 1), ("Shipments", 3)] {
+    open_screen(tab, screen)
+    tab.type(css("input[type=search]"), typed)
+    expect tab.count(css("tbody button.icon")) == count
+  }
+
+  tab.click("Add a shipment")
+  tab.type("Sent from", typed)
+  expect tab.count(css("[role=option]")) == 1
 }
