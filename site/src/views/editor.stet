@@ -7,7 +7,7 @@ import widgets/combobox
 import widgets/dialog
 import widgets/toasts
 import ../changes { Change, unused_id }
-import ../records { Kind, Place, Shipment, refuse }
+import ../records { Kind, Place, Shipment, as_seen, refuse }
 import ../sheets { read_head, read_herd }
 import ../workspace
 
@@ -138,7 +138,7 @@ view ShipmentForm(original: Shipment?) {
 
 view PlacePicker(label: Str, edit name: Text, kinds: [Kind]) {
   live matches = workspace.records.places
-    .filter(place => kinds.has(place.kind) and text_search.contains(place.name, @name))
+    .filter(place => kinds.has(place.kind) and text_search.contains(as_seen(place.name), as_seen(@name)))
     .map(place => place.name)
 
   <label>

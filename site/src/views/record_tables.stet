@@ -1,47 +1,75 @@
-import extra/data_table { DataTable, FilterOption, column }
+import fields
+import extra/data_table { DataTable, FilterOption, Query, column }
 import ../bounds { Link }
 import ../calendar { day_text }
+import ../records { Place, as_seen }
 import ../report { ReportRow }
 import ../workspace
 import ./editor { EditButton, edit_place, edit_shipment }
 import ./marks { LinkBadge }
 
+// The table's search takes notice of characters that print nothing. So it's given the names as
+// they're seen, both in each row and in the query.
+data Listed<T> { row: T, seen: T }
+
+Listed<T: fields.Fields> is fields.Fields
+
+fn listed_shipment(row: ReportRow) -> Listed<ReportRow> {
+  seen = ReportRow { ..row, id: as_seen(row.id), from: as_seen(row.from), to: as_seen(row.to) }
+  Listed { row, seen }
+}
+
+fn listed_place(row: Place) -> Listed<Place> {
+  Listed { row, seen: Place { ..row, name: as_seen(row.name) } }
+}
+
+fn seen_query(query: Query) -> Query { Query { ..query, search: as_seen(query.search) } }
+
 pub view ShipmentTable() {
   live columns = [
-    column("id", "ID"),
-    column("date", "Date"),
-    column("from", "From", filter: true),
-    column("to", "To", filter: true),
-    column("head", "Head", numeric: true),
-    column("least", "Grazed, at least", numeric: true),
-    column("most", "Grazed, at most", numeric: true),
-    column("link", "Link", filter: true, options: Link.all.map(link => FilterOption {
+    column("row.id", "ID", also_shows: ["seen.id"]),
+    column("row.date", "Date"),
+    column("row.from", "From", filter: true, also_shows: ["seen.from"]),
+    column("row.to", "To", filter: true, also_shows: ["seen.to"]),
+    column("row.head", "Head", numeric: true),
+    column("row.least", "Grazed, at least", numeric: true),
+    column("row.most", "Grazed, at most", numeric: true),
+    column("row.link", "Link", filter: true, options: Link.all.map(link => FilterOption {
       value: link.name,
       label: link.label,
     })),
     data_table.actions_column("Edit"),
   ]
 
-  var rows: List<ReportRow>? = none
-  live table = data_table.table(@rows, row => row.id, @columns, default_sort: "date")
+  var rows: List<Listed<ReportRow>>? = none
+  var query = Query {}
+  live table = data_table.table(
+    @rows,
+    it => it.row.id,
+    @columns,
+    @query,
+    default_sort: "row.date",
+    on.query: @query = seen_query(value),
+  )
 
   task work_out_rows {
     restart on workspace.records
 
     @rows = none
-    @rows = await workspace.full_report()
+    @rows = (await workspace.full_report()).map(listed_shipment)
   }
 
   <DataTable table={@table} label="Shipments" empty="There are no shipments yet.">
     view buttons() {
       <button on.click={edit_shipment(none)}>"Add a shipment"</button>
     }
-    view cell(row, field) {
+    view cell(listed, field) {
+      row = listed.row
       match field {
-        "date" => "{day_text(row.date.day_number())}"
-        "link" => <LinkBadge link={row.link}/>
+        "row.date" => "{day_text(row.date.day_number())}"
+        "row.link" => <LinkBadge link={row.link}/>
         "actions" => <EditButton what={row.id} on.click={edit_shipment(row.id)}/>
-        else => "{@table.cell_text(row, field)}"
+        else => "{@table.cell_text(listed, field)}"
       }
     }
   </DataTable>
@@ -49,26 +77,35 @@ pub view ShipmentTable() {
 
 pub view PlaceTable() {
   live columns = [
-    column("name", "Name"),
-    column("kind", "Kind", filter: true),
-    column("cleared_on", "Cleared on"),
-    column("own_herd", "Own herd", numeric: true),
+    column("row.name", "Name", also_shows: ["seen.name"]),
+    column("row.kind", "Kind", filter: true),
+    column("row.cleared_on", "Cleared on"),
+    column("row.own_herd", "Own herd", numeric: true),
     data_table.actions_column("Edit"),
   ]
 
-  live table =
-    data_table.table(workspace.records.places, place => place.name, @columns, default_sort: "name")
+  var query = Query {}
+  live rows = workspace.records.places.map(listed_place)
+  live table = data_table.table(
+    @rows,
+    it => it.row.name,
+    @columns,
+    @query,
+    default_sort: "row.name",
+    on.query: @query = seen_query(value),
+  )
 
   <DataTable table={@table} label="Places" empty="There are no ranches or plants yet.">
     view buttons() { <button on.click={edit_place(none)}>"Add a place"</button> }
-    view cell(place, field) {
+    view cell(listed, field) {
+      place = listed.row
       match field {
-        "cleared_on" => if place.cleared_on is some(date) { "{day_text(date.day_number())}" }
-        "own_herd" if place.kind == :ranch and place.own_herd is none => <span class="muted">
+        "row.cleared_on" => if place.cleared_on is some(date) { "{day_text(date.day_number())}" }
+        "row.own_herd" if place.kind == :ranch and place.own_herd is none => <span class="muted">
           "unknown"
         </span>
         "actions" => <EditButton what={place.name} on.click={edit_place(place.name)}/>
-        else => "{@table.cell_text(place, field)}"
+        else => "{@table.cell_text(listed, field)}"
       }
     }
   </DataTable>

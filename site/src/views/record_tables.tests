@@ -49,3 +49,14 @@ test "a search finds a name that looks like what was typed" {
   tab.type("Sent from", typed)
   expect tab.count(css("[role=option]")) == 1
 }
+
+test "the shipments can be searched, sorted and filtered at once" {
+  set_time_limit(120s)
+  tab = open_tab("/")
+  open_screen(tab, "Shipments")
+  tab.type(css("input[type=search]"), "santa luzia")
+  tab.click("Head")
+  tab.click("Filter by To")
+  tab.click(css("label", showing: "Santa Luzia"))
+  expect tab.texts(css("tbody td:nth-child(5)")) == ["20", "100", "150"]
+}
