@@ -138,7 +138,9 @@ view ShipmentForm(original: Shipment?) {
 
 view PlacePicker(label: Str, edit name: Text, kinds: [Kind]) {
   live matches = workspace.records.places
-    .filter(place => kinds.has(place.kind) and text_search.contains(as_seen(place.name), as_seen(@name)))
+    .filter(
+      place => kinds.has(place.kind) and text_search.contains(as_seen(place.name), as_seen(@name))
+    )
     .map(place => place.name)
 
   <label>

@@ -11,6 +11,9 @@ test "two dropped files replace the records, even in the middle of a trail" {
   tab = open_tab("/")
   step_back(tab, "3 Jul")
   tab.click("Load records")
+  expect tab.is_visible(
+    "These replace the open records. You can undo that until you leave the page."
+  )
   tab.add_file("a.csv", "text/csv", shipments.bytes)
   tab.add_file("b.csv", "text/csv", places.bytes)
   tab.drop_files("Places sheet", ["a.csv", "b.csv"])

@@ -1,3 +1,4 @@
+import json
 import test_tabs { css, open_tab }
 import ../helpers { plant, ranch, shipment_on }
 import ../page_steps { buyer_totals, choose_from_menu, open_saved, open_screen }
@@ -65,4 +66,25 @@ test "the findings warn of a miscounted ranch behind a shipment" {
     "S3,2024-02-01,A,B,200,0,0,No link,Counts don't add up at A",
     "S4,{last_date},B,P,200,0,0,No link,Counts don't add up at A",
   ]
+}
+
+test "starting over asks first, and a no changes nothing" {
+  set_time_limit(120s)
+  (item, buyers) = each(("Start with no records", 0), ("Go back to the sample", 4))
+  tab = open_saved(miscounted())
+  for answer in ["Cancel", "escape"] {
+    choose_from_menu(tab, item)
+    expect tab.has_text(css("dialog"), "Remove 4 places and 4 shipments?")
+    expect tab.is_focused("Cancel")
+    if answer == "Cancel" { tab.click(answer) } else { tab.press(answer) }
+    expect tab.count(css("dialog")) == 0 and tab.is_disabled("Undo")
+  }
+
+  tab.reload()
+  expect buyer_totals(tab) == ["0 of 220 head"]
+  choose_from_menu(tab, item)
+  tab.click("Remove")
+  expect buyer_totals(tab).size == buyers
+  tab.click("Undo")
+  expect tab.stored(:local, "ranch-records") == json.encode(miscounted())
 }
