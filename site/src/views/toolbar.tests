@@ -1,5 +1,5 @@
 import json
-import test_tabs { css, open_tab }
+import test_tabs { css, open_tab, role }
 import ../helpers { plant, ranch, shipment_on }
 import ../page_steps { buyer_totals, choose_from_menu, open_saved, open_screen }
 
@@ -87,4 +87,40 @@ test "starting over asks first, and a no changes nothing" {
   expect buyer_totals(tab).size == buyers
   tab.click("Undo")
   expect tab.stored(:local, "ranch-records") == json.encode(miscounted())
+}
+
+// These are the least work that she could have done.
+fn own_records() -> List<Records> {
+  var recounted = sample_records(), reshipped = sample_records()
+  recounted.places[4].own_herd = 401
+  reshipped.shipments[29].head += 1
+  [Records { places: [plant("P")] }, recounted, reshipped]
+}
+
+test "no item of the menu loses her work at one click, even work from another tab" {
+  set_time_limit(240s)
+  saved = json.encode(own_records()[each(0..3)])
+  tab = open_tab("/")
+  tab.click("More")
+  items = tab.texts(role(:menuitem))
+  expect items.size >= 5
+  for item in items {
+    tab.store(:local, "ranch-records", json.encode(Records {}))
+    tab.reload()
+    tab.store(:local, "ranch-records", saved, is_heard: false)
+    choose_from_menu(tab, item)
+    expect tab.stored(:local, "ranch-records") == saved
+  }
+}
+
+test "a yes doesn't cover what another tab has saved since the question" {
+  set_time_limit(120s)
+  theirs = json.encode(Records { places: [plant("Their plant")] })
+  tab = open_saved(miscounted())
+  choose_from_menu(tab, "Start with no records")
+  tab.store(:local, "ranch-records", theirs, is_heard: each(true, false))
+  tab.click("Remove")
+  expect tab.has_text(css("dialog"), "Remove 1 place and 0 shipments?")
+  tab.click("Cancel")
+  expect tab.stored(:local, "ranch-records") == theirs
 }
