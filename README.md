@@ -27,6 +27,8 @@ experimental.
       Santa Luzia,ranch,40,                  S2,2025-07-03,Santa Luzia,Jaburu Meats,130
       Jaburu Meats,plant,,
 
+- **Start with no records** and **Go back to the sample** ask first, unless the records are empty or
+  the unchanged sample. They ask again if another tab changes the records meanwhile.
 - **The findings** end with a column `warning`, which names the reported ranches that lie behind a
   shipment: its sender, and any from which shipments lead to it in date order, cleared or not. They
   come in the order of the places, three at most: `Counts don't add up at A; B; C; and 2 more`.

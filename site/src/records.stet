@@ -30,6 +30,12 @@ pub Place is fields.Fields
 pub Shipment is Json
 pub Records is Json
 
+// As in "1 place and 2 shipments".
+pub fn Records.size_text(self) -> Text {
+  places = @places.size.with_noun("place", "places")
+  "{places} and {@shipments.size.with_noun("shipment", "shipments")}"
+}
+
 pub data Refusal { reason: Text }
 
 pub fn refuse(reason: Str) -> never { fail Refusal { reason } }

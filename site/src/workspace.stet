@@ -56,6 +56,12 @@ fn for_each_load<Row: Owned>(make_row: fn(Tracer, Size) -> Row) -> List<Row> {
   rows
 }
 
+// This includes any save by another tab that hasn't been heard of yet.
+pub fn newest_records() -> Records {
+  @saved.read_again()
+  @records
+}
+
 // Each change reads the records again first, since word of another tab's save may be on its way.
 pub fn apply(change: Change) {
   @saved.read_again()

@@ -40,8 +40,7 @@ pub view Loader(on.close) {
     }
 
     workspace.replace_all(records)
-    places = records.places.size.with_noun("place", "places")
-    toasts.show("Loaded {places} and {records.shipments.size.with_noun("shipment", "shipments")}.")
+    toasts.show("Loaded {records.size_text()}.")
     on.close()
   }
 
@@ -65,7 +64,9 @@ pub view Loader(on.close) {
         </div>
         if not @problems.is_empty() { <Problems problems={@problems}/> }
         <footer>
-          <small class="muted apart">"These replace the open records. You can undo that."</small>
+          <small class="muted apart">
+            "These replace the open records. You can undo that until you leave the page."
+          </small>
           <button type="button" on.click={on.close()}>"Cancel"</button>
           <button class="primary" disabled={read_files.running}>"Load"</button>
         </footer>

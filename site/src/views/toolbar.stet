@@ -1,5 +1,6 @@
 import browser
 import icons { Icon }
+import widgets/dialog
 import widgets/menus { Menu, MenuItem }
 import widgets/toasts
 import ../records { Records }
@@ -65,7 +66,26 @@ action download_findings() {
 // Excel needs the byte-order mark, or it garbles the accents.
 fn download(name: Str, text: Str) { Files.download(File(["\u{feff}{text}"], name)) }
 
-fn start_over(records: Records) {
+action start_over(records: Records) {
+  skip if running
+
+  // She's asked again if another tab changes the records while she's making up her mind.
+  loop {
+    at_stake = workspace.newest_records()
+    if at_stake == Records {} or at_stake == sample_records() { break }
+    if not await agrees_to_lose(at_stake) { return }
+    if workspace.newest_records() == at_stake { break }
+  }
+
   workspace.replace_all(records)
   toasts.show("The records were replaced. You can undo that until you leave the page.")
+}
+
+fn agrees_to_lose(records: Records) -> Bool {
+  await dialog.confirm(
+    "Remove {records.size_text()}?",
+    detail: "You can undo that until you leave the page. To keep them, download both sheets first.",
+    accept: "Remove",
+    is_destructive: true,
+  )
 }

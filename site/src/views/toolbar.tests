@@ -38,6 +38,7 @@ test "someone can start from nothing, and go back to the sample" {
   expect tab.count(css(".tick")) == 0
   tab.click("More")
   tab.click("Go back to the sample")
+  tab.click("Remove")
   expect buyer_totals(tab).size == 4 and tab.count(css(".tick")) == 11
 }
 
@@ -87,6 +88,17 @@ test "starting over asks first, and a no changes nothing" {
   expect buyer_totals(tab).size == buyers
   tab.click("Undo")
   expect tab.stored(:local, "ranch-records") == json.encode(miscounted())
+}
+
+test "nothing is asked about the unchanged sample, or about no records" {
+  set_time_limit(120s)
+  clear = ("Start with no records", 0)
+  restore = ("Go back to the sample", 4)
+  tab = open_tab("/")
+  for (item, buyers) in [clear, clear, restore, restore, clear] {
+    choose_from_menu(tab, item)
+    expect tab.count(css("dialog")) == 0 and buyer_totals(tab).size == buyers
+  }
 }
 
 // These are the least work that she could have done.
