@@ -1,6 +1,7 @@
-import test_tabs { css, open_tab }
-import ../helpers { plant, ranch, records_of }
+import test_tabs { BrowserTab, css, open_tab, wait }
+import ../helpers { plant, ranch, records_of, shipment_on }
 import ../page_steps { open_saved, open_screen }
+import ../records { Records }
 
 with test_tabs
 
@@ -59,4 +60,32 @@ test "the shipments can be searched, sorted and filtered at once" {
   tab.click("Filter by To")
   tab.click(css("label", showing: "Santa Luzia"))
   expect tab.texts(css("tbody td:nth-child(5)")) == ["20", "100", "150"]
+}
+
+fn open_table(size: Int) -> BrowserTab {
+  tab = open_saved(Records {
+    places: [ranch("X", none), plant("P")],
+    shipments: List.filled_by(
+      size,
+      i => shipment_on("2024-02-01", "S{(i + 1).zero_pad(2)}", "X", "P", 1),
+    ),
+  })
+
+  open_screen(tab, "Shipments")
+  wait(1s)
+  tab
+}
+
+fn save_edit(tab: BrowserTab, what: Str, field: Str, text: Str) {
+  tab.click("Edit {what}")
+  tab.type(field, text)
+  tab.click("Save")
+}
+
+test "the focus comes back to a row of a long table" {
+  set_time_limit(120s)
+  tab = open_table(90)
+  save_edit(tab, "S07", "Head count", "2")
+  wait(1s)
+  expect tab.is_focused("Edit S07")
 }
