@@ -89,3 +89,50 @@ test "the focus comes back to a row of a long table" {
   wait(1s)
   expect tab.is_focused("Edit S07")
 }
+
+test "the focus follows a saved row at any size, whatever was changed" {
+  set_time_limit(240s)
+  tab = open_table(each(39, 40, 90))
+  for (id, field, text, new_id) in [
+    ("S01", "Head count", "1", "S01"),
+    ("S02", "Head count", "2", "S02"),
+    ("S20", "Shipped on", "2024-01-01", "S20"),
+    ("S20", "Shipped on", "2024-02-01", "S20"),
+    ("S04", "Shipment ID", `"Nº" 4]`, `"Nº" 4]`),
+  ] {
+    save_edit(tab, id, field, text)
+    wait(1s)
+    expect tab.is_focused("Edit {new_id}")
+  }
+
+  tab.press_in("Next page", "enter")
+  save_edit(tab, "S30", "Head count", "2")
+  wait(1s)
+  expect tab.is_focused("Edit S30")
+
+  open_screen(tab, "Places")
+  save_edit(tab, "X", "Name", "A")
+  expect tab.is_focused("Edit A")
+}
+
+test "the focus stays where she has moved it while the table was getting ready" {
+  set_time_limit(120s)
+  target = css(each("input[type=search]", "[aria-label=Undo]"))
+  tab = open_table(90)
+  save_edit(tab, "S07", "Head count", "2")
+  expect not tab.is_visible("Edit S07")
+  tab.focus(target)
+  wait(1s)
+  expect tab.is_visible("Edit S07") and tab.is_focused(target)
+}
+
+test "a row that has left the page doesn't take the focus when it's next shown" {
+  set_time_limit(120s)
+  tab = open_table(40)
+  save_edit(tab, "S07", "Shipped on", "2024-03-01")
+  wait(1s)
+  expect not tab.is_visible("Edit S07")
+  tab.press_in("Next page", "enter")
+  wait(1s)
+  expect tab.is_visible("Edit S07") and not tab.is_focused("Edit S07")
+}
