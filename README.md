@@ -19,6 +19,8 @@ experimental.
   kept in the browser. Undo works until you leave the page, or another tab changes them. A form
   can't be saved if another tab has changed its row meanwhile. Escape or a reload discards an open
   form. No earlier copies are kept, and a browser that's killed can lose its last minute.
+  After Save, the focus returns to the row's Edit button once the table is ready, if the row is
+  still shown and you haven't moved the focus elsewhere.
 - **Load records** takes two CSV sheets, as one file each or as pasted text. One bad row loads
   nothing. **More** downloads the sheets and the findings.
 

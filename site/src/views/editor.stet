@@ -1,4 +1,5 @@
 // The dialog in which a place or a shipment is added, changed or deleted.
+import browser { document }
 import icons { Icon }
 import text_search
 import time
@@ -16,6 +17,7 @@ type Subject = place(Place?) | shipment(Shipment?)
 
 var subject: Subject? = none
 var problem = ""
+var saved_as: Text? = none
 
 pub fn edit_place(name: Str?) {
   @subject = :place(workspace.records.places.first_where(place => place.name == name))
@@ -23,6 +25,13 @@ pub fn edit_place(name: Str?) {
 
 pub fn edit_shipment(id: Str?) {
   @subject = :shipment(workspace.records.shipments.first_where(shipment => shipment.id == id))
+}
+
+// Waits for the open form to close, and gives its row's name or ID if it was saved.
+pub fn wait_for_save() -> Text? {
+  @saved_as = none
+  await until @subject is none
+  @saved_as
 }
 
 fn close() {
@@ -58,6 +67,7 @@ view PlaceForm(original: Place?) {
     }
 
     finish(:put_place(place, original), "Saved {place.name}.")
+    @saved_as = place.name
   }
 
   fn delete() {
@@ -115,6 +125,7 @@ view ShipmentForm(original: Shipment?) {
     }
 
     finish(:put_shipment(shipment, original), "Saved {shipment.id}.")
+    @saved_as = shipment.id
   }
 
   fn delete() {
@@ -175,7 +186,18 @@ view Frame(title: Str, can_delete: Bool, on.save, on.delete, children: view()) {
 }
 
 pub view EditButton(what: Str, ...button) {
-  <button class="ghost icon small" aria-label="Edit {what}" data-tip="Edit {what}" ...>
+  <button class="ghost icon small" aria-label={edit_label(what)} data-tip={edit_label(what)} ...>
     <Icon name={icons.pencil}/>
   </button>
 }
+
+// Does nothing if no table shows that row. Window.focus won't act for a button that has gone, as
+// the one that opened the form may have.
+pub fn focus_edit_button(what: Str) {
+  await next_draw()
+  for button in document.query_selector_all("tbody button") {
+    if button.get_attribute("aria-label") == edit_label(what) { button.focus() }
+  }
+}
+
+fn edit_label(what: Str) -> Text { "Edit {what}" }

@@ -1,3 +1,4 @@
+import browser { document }
 import fields
 import extra/data_table { DataTable, FilterOption, Query, column }
 import ../bounds { Link }
@@ -5,7 +6,7 @@ import ../calendar { day_text }
 import ../records { Place, as_seen }
 import ../report { ReportRow }
 import ../workspace
-import ./editor { EditButton, edit_place, edit_shipment }
+import ./editor { EditButton, edit_place, edit_shipment, focus_edit_button, wait_for_save }
 import ./marks { LinkBadge }
 
 // The table's search takes notice of characters that print nothing. So it's given the names as
@@ -59,6 +60,18 @@ pub view ShipmentTable() {
     @rows = (await workspace.full_report()).map(listed_shipment)
   }
 
+  // The dialog can't give the focus back, since a save takes the rows away for a while.
+  action edit_row(id: Text) {
+    restart if running
+
+    edit_shipment(id)
+    saved_id = await wait_for_save() else return
+    await next_draw()
+    left_at = document.active_element
+    await until not @table.is_busy
+    if document.active_element == left_at { await focus_edit_button(saved_id) }
+  }
+
   <DataTable table={@table} label="Shipments" empty="There are no shipments yet.">
     view buttons() {
       <button on.click={edit_shipment(none)}>"Add a shipment"</button>
@@ -68,7 +81,7 @@ pub view ShipmentTable() {
       match field {
         "row.date" => "{day_text(row.date.day_number())}"
         "row.link" => <LinkBadge link={row.link}/>
-        "actions" => <EditButton what={row.id} on.click={edit_shipment(row.id)}/>
+        "actions" => <EditButton what={row.id} on.click={edit_row(row.id)}/>
         else => "{@table.cell_text(listed, field)}"
       }
     }
@@ -95,6 +108,15 @@ pub view PlaceTable() {
     on.query: @query = seen_query(value),
   )
 
+  // The dialog can't give the focus back to a renamed place, whose row is a new one.
+  action edit_row(name: Text) {
+    restart if running
+
+    edit_place(name)
+    saved_name = await wait_for_save() else return
+    await focus_edit_button(saved_name)
+  }
+
   <DataTable table={@table} label="Places" empty="There are no ranches or plants yet.">
     view buttons() { <button on.click={edit_place(none)}>"Add a place"</button> }
     view cell(listed, field) {
@@ -104,7 +126,7 @@ pub view PlaceTable() {
         "row.own_herd" if place.kind == :ranch and place.own_herd is none => <span class="muted">
           "unknown"
         </span>
-        "actions" => <EditButton what={place.name} on.click={edit_place(place.name)}/>
+        "actions" => <EditButton what={place.name} on.click={edit_row(place.name)}/>
         else => "{@table.cell_text(listed, field)}"
       }
     }
