@@ -79,9 +79,10 @@ one.
 - If saved records open, then every row is kept, nothing changes but names and IDs, and each place
   keeps the shipments that had its exact name. That they do open, with the right names and the same
   bounds, is only tested.
-- An edit keeps every place, and every shipment's ID, date and head count, apart from the rows that
-  it deletes, or was told to replace just as they stand. That a form passes its row as it was when
-  it opened, and that shipments keep their two ends, is only tested.
+- An edit keeps every place, and every shipment's ID, date, head count and two ends, apart from the
+  rows that it deletes, or was told to replace just as they stand. A renamed place keeps its own
+  shipments, and gets no other's. The only new shipments are those written, with the ends that they
+  were given. That a form passes the right rows, and that a renaming changes no bound, is only tested.
 - The bounds are worked out from the records' own places and clearing dates, and from their
   shipments, each once and in date order.
 - A ranch is listed as short exactly when it had shipped more than it had by the end of some day,

@@ -1,5 +1,7 @@
 // The ways in which a researcher can change the records.
-import ./records { Place, Records, Shipment, has_no_twins, is_well_formed, key_of, refuse }
+import ./records {
+  Place, Records, Shipment, has_no_twins, is_well_formed, key_of, refuse, says_the_same,
+}
 
 // `replacing` is the row as the researcher saw it when she began to edit, and is none for a new
 // row.
@@ -14,15 +16,28 @@ pub type Change =
 pub fn changed(take records: Records, change: Change) -> Records {
   claim if succeeds { is_well_formed(result) and has_no_twins(result.places) }
 
-  // She loses no row except those that she gave up.
+  // She loses no row except those that she gave up, and a shipment keeps both its ends.
   claim if succeeds {
     every place in old records.places { result.places.has(place) or gives_up_place(change, place) }
   }
 
   claim if succeeds {
     every row in old records.shipments {
-      result.shipments.any(it => (it.id, it.date, it.head) == (row.id, row.date, row.head))
-        or gives_up_shipment(change, row)
+      result.shipments.any(it => is_kept_as(change, row, it)) or gives_up_shipment(change, row)
+    }
+  }
+
+  // What she has just written is there, and nothing else is new.
+  claim if succeeds {
+    every written in written_shipments(change) {
+      result.shipments.any(it => says_the_same(it, written))
+    }
+  }
+
+  claim if succeeds {
+    every row in result.shipments {
+      (any written in written_shipments(change) { says_the_same(row, written) })
+        or (any kept in old records.shipments { is_kept_as(change, kept, row) })
     }
   }
 
@@ -43,6 +58,27 @@ pub fn changed(take records: Records, change: Change) -> Records {
   }
 
   records.checked()
+}
+
+spec fn is_kept_as(change: Change, before: Shipment, after: Shipment) -> Bool {
+  (after.id, after.date, after.head) == (before.id, before.date, before.head)
+    and is_same_place(change, before.from, after.from)
+    and is_same_place(change, before.to, after.to)
+}
+
+spec fn is_same_place(change: Change, before: Str, after: Str) -> Bool {
+  match change {
+    :put_place(place, some(seen)) if seen.name == before => key_of(after) == key_of(place.name)
+    else => key_of(after) == key_of(before)
+  }
+}
+
+spec fn written_shipments(change: Change) -> [Shipment] {
+  match change {
+    :put_shipment(shipment, _) => [shipment]
+    :replace_all(others) => others.shipments
+    :put_place(_, _) | :remove_place(_) | :remove_shipment(_) => []
+  }
 }
 
 spec fn gives_up_place(change: Change, place: Place) -> Bool {

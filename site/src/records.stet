@@ -79,7 +79,7 @@ pub spec fn has_no_twins(places: [Place]) -> Bool {
 }
 
 // Two rows say the same if they differ only in how the places' names are spelled.
-spec fn says_the_same(a: Shipment, b: Shipment) -> Bool {
+pub spec fn says_the_same(a: Shipment, b: Shipment) -> Bool {
   (a.id, a.date, a.head) == (b.id, b.date, b.head)
     and key_of(a.from) == key_of(b.from)
     and key_of(a.to) == key_of(b.to)
