@@ -42,35 +42,61 @@ pub fn find_behind(ledger: Ledger, last: Size) -> List<Bool> {
   var exits: List<Size?> = List.filled(ledger.sites.size, none)
   exits[ledger.loads[last].from] = last
 
-  // One pass finds nearly all of them, but the loads of a single day may be listed in any order.
-  loop {
+  arrivals = arrivals_by_site(ledger)
+  var waiting: List<Size> = [last]
+  while waiting.pop() is some(next) {
     invariant are_exits(ledger, exits, last) and is_in_time(ledger, exits, last)
+    invariant every i in waiting { i < ledger.loads.size and leads_to(ledger, i, last) }
+    invariant every exit in exits {
+      if exit is some(i) { waiting.has(i) or has_feeders_in_time(ledger, exits, i) }
+    }
 
-    if not extend_exits(ledger, edit exits, last) { break }
+    waiting += add_exits(ledger, edit exits, arrivals[ledger.loads[next].from], next, last)
   }
 
   proof closed_exits_have_every_lead(ledger, exits, last)
   exits.map(exit => exit is not none)
 }
 
-// Returns false if no site got a new exit, or a later one.
-fn extend_exits(ledger: Ledger, edit exits: List<Size?>, last: Size) -> Bool {
-  proved require last < ledger.loads.size
-  proved require are_exits(ledger, exits, last) and is_in_time(ledger, exits, last)
-  claim are_exits(ledger, exits, last) and is_in_time(ledger, exits, last)
-  claim result or is_closed(ledger, exits)
+// Returns the arrivals that have become exits by feeding the next load.
+fn add_exits(
+  ledger: Ledger,
+  edit exits: List<Size?>,
+  arrivals: [Size],
+  next: Size,
+  last: Size,
+) -> List<Size> {
+  proved require next < ledger.loads.size and leads_to(ledger, next, last)
+  proved require are_exits(ledger, exits, last)
+  proved require has_arrivals(ledger, arrivals, ledger.loads[next].from)
+  claim are_exits(ledger, exits, last) and has_feeders_in_time(ledger, exits, next)
+  claim has_gained(ledger, old exits, exits, result, last)
 
-  var has_grown = false
-  for at, load in reverse ledger.loads {
-    invariant are_exits(ledger, exits, last) and is_in_time(ledger, exits, last)
+  var added = List<Size>()
+  for done, at in arrivals {
+    invariant are_exits(ledger, exits, last) and has_gained(ledger, old exits, exits, added, last)
+    invariant every i, load in ledger.loads {
+      if arrivals[..done].has(i) and feeds(load, ledger.loads[next]) {
+        is_in_time(ledger, exits, i)
+      }
+    }
 
-    next = exits[load.to] else continue
+    load = ledger.loads[at]
     if not feeds(load, ledger.loads[next]) { continue }
     if exits[load.from] is some(known) and load.day <= ledger.loads[known].day { continue }
     proof lead_goes_back(ledger, at, next, last)
     exits[load.from] = at
-    has_grown = true
+    added.push(at)
   }
 
-  has_grown
+  added
+}
+
+// The latest come first, so that an exit seldom has to be replaced.
+fn arrivals_by_site(ledger: Ledger) -> List<List<Size>> {
+  claim every site, arrivals in result { has_arrivals(ledger, arrivals, site) }
+
+  var found = List.filled(ledger.sites.size, List<Size>())
+  for at, load in reverse ledger.loads { found[load.to].push(at) }
+  found
 }

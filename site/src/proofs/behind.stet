@@ -24,6 +24,33 @@ spec fn is_in_time(ledger: Ledger, exits: [Size?], i: Int) -> Bool {
   can_leave(ledger, exits, ledger.loads[i].from, ledger.loads[i].day)
 }
 
+spec fn has_feeders_in_time(ledger: Ledger, exits: [Size?], next: Size) -> Bool {
+  next < ledger.loads.size
+    and (every i, load in ledger.loads {
+      if feeds(load, ledger.loads[next]) { is_in_time(ledger, exits, i) }
+    })
+}
+
+spec fn has_arrivals(ledger: Ledger, arrivals: [Size], site: Int) -> Bool {
+  every i, load in ledger.loads { load.to != site or arrivals.has(i) }
+}
+
+// No exit has got earlier, and the new ones are among the added loads, which all lead to the last.
+spec fn has_gained(
+  ledger: Ledger,
+  before: [Size?],
+  after: [Size?],
+  added: [Size],
+  last: Int,
+) -> Bool {
+  before.size == after.size
+    and (every i in 0..ledger.loads.size {
+      is_in_time(ledger, after, i) or not is_in_time(ledger, before, i)
+    })
+    and (every site, exit in after { exit == before[site] or exit is some(i) and added.has(i) })
+    and (every i in added { i < ledger.loads.size and leads_to(ledger, i, last) })
+}
+
 spec fn is_closed(ledger: Ledger, exits: [Size?]) -> Bool {
   every i, load in ledger.loads {
     if can_leave(ledger, exits, load.to, load.day) { is_in_time(ledger, exits, i) }
