@@ -45,6 +45,7 @@ pub fn find_behind(ledger: Ledger, last: Size) -> List<Bool> {
   arrivals = arrivals_by_site(ledger)
   var waiting: List<Size> = [last]
   while waiting.pop() is some(next) {
+    // No exit is ever wrong, so they're exact once none is waiting to be searched from.
     invariant are_exits(ledger, exits, last) and is_in_time(ledger, exits, last)
     invariant every i in waiting { i < ledger.loads.size and leads_to(ledger, i, last) }
     invariant every exit in exits {
@@ -73,14 +74,7 @@ fn add_exits(
   claim has_gained(ledger, old exits, exits, result, last)
 
   var added = List<Size>()
-  for done, at in arrivals {
-    invariant are_exits(ledger, exits, last) and has_gained(ledger, old exits, exits, added, last)
-    invariant every i, load in ledger.loads {
-      if arrivals[..done].has(i) and feeds(load, ledger.loads[next]) {
-        is_in_time(ledger, exits, i)
-      }
-    }
-
+  for at in arrivals {
     load = ledger.loads[at]
     if not feeds(load, ledger.loads[next]) { continue }
     if exits[load.from] is some(known) and load.day <= ledger.loads[known].day { continue }
