@@ -34,11 +34,11 @@ experimental.
 - **The findings** end with a column `warning`, which names the reported ranches that lie behind a
   shipment: its sender, and any from which shipments lead to it in date order, cleared or not. They
   come in the order of the places, three at most: `Counts don't add up at A; B; C; and 2 more`.
-- **Names and IDs** are the same if they differ only in case, in spaces of any kind, or in characters
-  that print nothing: control characters, and those that Unicode calls ignorable. Accents count.
-  If saved records have such twins, the later gets " (2)" or the next free number, and a place keeps
-  its shipments. A name that shows nothing gets a number too. The page lists what it renamed, until
-  the records are next saved.
+- **Names and IDs** are the same if they differ only in case, in the kind or width of a space, or in
+  characters that print nothing: controls, and those that Unicode calls ignorable. Accents count,
+  except in a search. If saved records have such twins, the later gets " (2)" or the next free
+  number, and a place keeps its shipments. A saved name that shows nothing gets a number too. The
+  page lists what it renamed, until the records are next saved. A sheet with twins loads nothing.
 
 It takes up to 2,000 places and 2,000 shipments, of up to a million head each. With 2,000 tangled
 shipments, a step took about a second and the table of all their bounds about ten. Very long chains
@@ -82,7 +82,8 @@ one.
 - An edit keeps every place, and every shipment's ID, date, head count and two ends, apart from the
   rows that it deletes, or was told to replace just as they stand. A renamed place keeps its own
   shipments, and gets no other's. The only new shipments are those written, with the ends that they
-  were given. That a form passes the right rows, and that a renaming changes no bound, is only tested.
+  were given. That a form passes the right rows, and that a renaming changes no bound, is only
+  tested.
 - The bounds are worked out from the records' own places and clearing dates, and from their
   shipments, each once and in date order.
 - A ranch is listed as short exactly when it had shipped more than it had by the end of some day,
@@ -134,6 +135,7 @@ The rules are in site/src, and the views are in site/src/views.
 | Files | Job |
 |-|-|
 | records, sheets, changes, ledger | The records, their CSV and their edits |
+| twins | Opening saved records whose names look the same |
 | circles | Whether a day's trucks can go round in some order. It isn't proved |
 | rows, animals, histories | What the claims are judged by. Their longer proofs are in site/src/proofs |
 | chains | What counts as a chain, and finding them |
