@@ -15,6 +15,11 @@ experimental.
 
 - **Trace.** Choose a buyer, and step back along a shipment, in the list or on the timeline. At each
   hop, the dates that can no longer matter fade. The panel says why the bounds are what they are.
+  A hop gives the dates on which its cattle could have arrived, and other arrivals are "too early"
+  or "too late". The list gives its count, and goes by lower bound, then upper, then date.
+- **A timeline** that would need over 30 places or 100 shipments draws only the trail and the first
+  six of that list, each linked one with a chain back to a cleared ranch as far as there's room. It
+  says what it left out.
 - **Shipments** and **Places** list the records. Edit one and the bounds follow. The records are
   kept in the browser. Undo works until you leave the page, or another tab changes them. A form
   can't be saved if another tab has changed its row meanwhile. Escape or a reload discards an open
@@ -44,6 +49,23 @@ It takes up to 2,000 places and 2,000 shipments, of up to a million head each. W
 shipments, a step took about a second and the table of all their bounds about ten. Very long chains
 are much slower: one of 2,000 hops took 8 to 16 seconds to open, and 1,000 plants behind 1,000 hops
 took 85.
+
+## Stays
+
+- A ranch may give a **shortest stay**, a **longest stay** or both, in whole days from 0 to 3,650.
+  A blank is no limit. They're in its form, and in the places sheet's optional last columns,
+  `shortest_stay` and `longest_stay`. A shortest above the longest, or a stay on a plant, is refused.
+- An animal that came by shipment can leave only that many days later, both ends included, or else
+  never. Each visit counts separately. A ranch's own animals may first leave at any time. A chain,
+  a step back and the findings' warning all obey the stays.
+- A ranch is **short** if its shipments up to the end of some day can't all be filled from its own
+  herd and from arrivals within their stays, each used once. Stays can also make a circle of one
+  day's trucks stuck. A reported ranch loses both its herd count and its stays, though its record
+  keeps them. A wrong stay that nothing contradicts can hide a link, or make one look certain.
+- An upper bound is at most the number of grazed animals that could be brought there together,
+  keeping the stays and overloading no truck. A lower bound is at least the head count less the
+  others that could be brought likewise from the own herds. Stays that get no ranch reported never
+  widen a bound. An explanation never names a source that the stays rule out.
 
 ## What the brief left open
 
