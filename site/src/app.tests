@@ -98,6 +98,16 @@ test "saved records that make no sense are set aside, with a warning" {
   expect buyer_totals(tab)[0] == before
 }
 
+test "records that were saved before there were stays still open" {
+  set_time_limit(120s)
+  tab = open_tab("/")
+  places = `{"name":"X","kind":"ranch","own_herd":null,"cleared_on":"2023-01-01"},{"name":"P","kind":"plant"}`
+  shipment = `{"id":"S1","date":"2025-01-01","from":"X","to":"P","head":7}`
+  tab.store(:local, "ranch-records", `{"places":[` + places + `],"shipments":[` + shipment + `]}`)
+  tab.reload()
+  expect tab.count(css(".alert")) == 0 and buyer_totals(tab) == ["7 of 7 head"]
+}
+
 test "every screen fits a phone, where the timeline is drawn narrower" {
   set_time_limit(120s)
   tab = open_tab("/")

@@ -4,7 +4,7 @@ import unicode
 import ./bounds { Bounds }
 import ./buyers { rank_buyers }
 import ./ledger { Day, Ledger }
-import ./records { Herd, Place, Records, Shipment }
+import ./records { Days, Herd, Place, Records, Shipment }
 import ./tracer { Tracer }
 
 pub fn january(day: Int) -> time.Date { time.Date.of(2025, 1, day) else panic("not in January") }
@@ -13,6 +13,10 @@ pub fn day(of_january: Int) -> Day { january(of_january).day_number() }
 pub fn ranch(name: Str, own_herd: Herd?) -> Place { Place { name, own_herd } }
 pub fn cleared(name: Str, day: Int) -> Place { Place { name, cleared_on: january(day) } }
 pub fn plant(name: Str) -> Place { Place { name, kind: :plant } }
+
+pub fn staying(place: Place, shortest_stay: Days?, longest_stay: Days?) -> Place {
+  Place { ..place, shortest_stay, longest_stay }
+}
 
 pub fn shipment_on(date: Str, id: Str, from: Str, to: Str, head: Int) -> Shipment {
   Shipment { id, date: time.Date.parse(date) else panic("not a date"), from, to, head }

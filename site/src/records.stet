@@ -11,14 +11,18 @@ pub type Kind = ranch | plant
 
 pub type Head = Int where 1 <= it <= 1_000_000, "must be a whole number from 1 to 1,000,000"
 pub type Herd = Int where 0 <= it <= 1_000_000, "must be a whole number from 0 to 1,000,000"
+pub type Days = Int where 0 <= it <= 3650, "must be a whole number from 0 to 3,650"
 
 // A ranch's own herd is all the cattle that no shipment brought: those that were there when the
 // records begin, and those born since. It's none if nobody has counted them.
+// Its stays say how long after arriving an animal can be shipped on, and are none for no limit.
 pub data Place {
   name: Text,
   kind: Kind = :ranch,
   own_herd: Herd? = none,
   cleared_on: time.Date? = none,
+  shortest_stay: Days? = none,
+  longest_stay: Days? = none,
 }
 
 pub data Shipment { id: Text, date: time.Date, from: Text, to: Text, head: Head }
@@ -58,12 +62,22 @@ fn prints_nothing(char: Char) -> Bool {
   is_control or unicode.is_default_ignorable(char)
 }
 
+// Only a ranch has stays, and its shortest isn't above its longest.
+spec fn has_sound_stays(place: Place) -> Bool {
+  match (place.shortest_stay, place.longest_stay) {
+    (none, none) => true
+    (some(shortest), some(longest)) => place.kind == :ranch and shortest <= longest
+    else => place.kind == :ranch
+  }
+}
+
 // Each name means one place, and each shipment goes from a ranch to some other place.
 pub spec fn is_well_formed(records: Records) -> Bool {
   places = records.places
   (every later in 0..places.size {
     every earlier in 0..later { places[earlier].name != places[later].name }
   })
+    and (every place in places { has_sound_stays(place) })
     and (every shipment in records.shipments {
       shipment.from != shipment.to
         and (any place in places { place.name == shipment.from and place.kind == :ranch })
@@ -108,8 +122,21 @@ pub fn Checker.add_place(edit self, place: Place) {
     refuse("{place.name} is a plant, so it can't have a herd or a clearing date.")
   }
 
+  check_stays(place)
   @positions[key] = @records.places.size
   @records.places.push(place)
+}
+
+fn check_stays(place: Place) {
+  if place.kind == :plant and (place.shortest_stay is not none or place.longest_stay is not none) {
+    refuse("{place.name} is a plant, so it can't have a stay.")
+  }
+
+  if place.shortest_stay is some(shortest)
+      and place.longest_stay is some(longest)
+      and shortest > longest {
+    refuse("The shortest stay can't be above the longest.")
+  }
 }
 
 // The shipment is stored with its places' own spellings of their names.

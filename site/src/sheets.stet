@@ -3,13 +3,13 @@ import csv
 import time
 import unicode
 import ./records {
-  Checker, Head, Herd, Kind, Place, Records, Refusal, Shipment, has_no_twins, is_well_formed,
+  Checker, Days, Head, Herd, Kind, Place, Records, Refusal, Shipment, has_no_twins, is_well_formed,
   refuse,
 }
 
-pub table Sheet | title: Str  | header: Str {
-  places        | "Places"    | "name,kind,own_herd,cleared_on"
-  shipments     | "Shipments" | "id,date,from,to,head"
+pub table Sheet | title: Str  | header: Str                     | optional: Str {
+  places        | "Places"    | "name,kind,own_herd,cleared_on" | "shortest_stay longest_stay"
+  shipments     | "Shipments" | "id,date,from,to,head"          | ""
 }
 
 pub data Sheets { places: Text, shipments: Text }
@@ -20,7 +20,9 @@ pub fn Sheets.new(records: Records) -> Sheets {
   for place in records.places {
     own_herd = place.own_herd.map(herd => "{herd}") else ""
     cleared_on = place.cleared_on.map(date => "{date}") else ""
-    places.write_row([place.name, place.kind.name, own_herd, cleared_on])
+    shortest = place.shortest_stay.map(days => "{days}") else ""
+    longest = place.longest_stay.map(days => "{days}") else ""
+    places.write_row([place.name, place.kind.name, own_herd, cleared_on, shortest, longest])
   }
 
   for row in records.shipments {
@@ -33,6 +35,7 @@ pub fn Sheets.new(records: Records) -> Sheets {
 fn writer(sheet: Sheet) -> csv.Writer {
   var out = csv.Writer.for_people(',', line_ending: :lf)
   for name in sheet.header.split(',') { out.write_cell(name) }
+  for name in sheet.optional.words() { out.write_cell(name) }
   out
 }
 
@@ -109,7 +112,8 @@ fn read_rows(sheet: Sheet, text: Str, edit checker: Checker) {
   if not problems.is_empty() { fail Unreadable { problems } }
 }
 
-// Every column is needed. If a misspelled cleared_on were taken as blank, it would hide every link.
+// Only the stays may be left out. If a misspelled cleared_on were taken as blank, it would hide
+// every link.
 fn check_heading(sheet: Sheet, names: [Text]) {
   missing = missing_columns(sheet, names)
   if missing.is_empty() { return }
@@ -132,6 +136,8 @@ fn read_place(row: csv.Reader) -> Place {
       else refuse("The kind must be ranch or plant."),
     own_herd: if herd.is_empty() { none } else { read_herd(herd) },
     cleared_on: if date.is_empty() { none } else { read_date(date) },
+    shortest_stay: read_stay("shortest", row.get("shortest_stay") else ""),
+    longest_stay: read_stay("longest", row.get("longest_stay") else ""),
   }
 }
 
@@ -161,4 +167,11 @@ pub fn read_head(text: Str) -> Head {
 pub fn read_herd(text: Str) -> Herd {
   if text.to_int() is some(number) and Herd.of(number) is some(herd) { return herd }
   refuse("The own herd must be blank, or a whole number from 0 to 1000000.")
+}
+
+pub fn read_stay(which: Str, typed: Str) -> Days? {
+  text = unicode.trim(typed)
+  if text.is_empty() { return none }
+  if text.to_int() is some(number) and Days.of(number) is some(days) { return days }
+  refuse("The {which} stay must be blank, or a whole number of days from 0 to 3650.")
 }

@@ -1,4 +1,4 @@
-import ./helpers { cleared, plant, ranch, records_of }
+import ./helpers { cleared, plant, ranch, records_of, staying }
 import ./sample { sample_records }
 
 const two_places = "name,kind,own_herd,cleared_on\nA,ranch,,\nP,plant,,\n"
@@ -92,4 +92,37 @@ test "a name with line breaks and other separators in it can be loaded again" {
   name = each("a\t\n\t\n\ta", "Lot 1;\nLot 2;\nLot 3; east")
   records = records_of([ranch(name, none), plant("P")], [(4, name, "P", 12)])
   expect Sheets(records).records() == records
+}
+
+const with_stays = "name,kind,own_herd,cleared_on,shortest_stay,longest_stay"
+
+fn only_place(places: Str) -> Place { Sheets { places, shipments: "" }.records().places[0] }
+
+test "a sheet may have both stays, either or neither" {
+  (older, f) = (Sheet.places.header, ranch("F", none))
+  expect only_place("{with_stays}\nF,ranch,,,0,0") == staying(f, 0, 0)
+  expect only_place("{with_stays}\nF,ranch,,,3650, 3650 ") == staying(f, 3650, 3650)
+  expect only_place("{with_stays}\nF,ranch,,, ,") == f
+  expect only_place("{older},shortest_stay\nF,ranch,,,30") == staying(f, 30, none)
+  expect only_place("{older},Longest stay\nF,ranch,,,90") == staying(f, none, 90)
+  expect only_place("{older}\nF,ranch,,") == f
+}
+
+test "the stays are the last columns of the download" {
+  records = Records { places: [staying(ranch("F", 5), 60, 120), plant("P")] }
+  expect Sheets(records).places.lines() == [with_stays, "F,ranch,5,,60,120", "P,plant,,,,"]
+}
+
+test "a bad stay loads nothing, and its row is named" {
+  no_number = "stay must be blank, or a whole number of days from 0 to 3650."
+  for (row, reason) in [
+    ("F,ranch,,,-1,", "The shortest {no_number}"),
+    ("F,ranch,,,1.5,", "The shortest {no_number}"),
+    ("F,ranch,,,,3651", "The longest {no_number}"),
+    ("F,ranch,,,91,90", "The shortest stay can't be above the longest."),
+    ("P,plant,,,0,", "P is a plant, so it can't have a stay."),
+    ("P,plant,,,,5", "P is a plant, so it can't have a stay."),
+  ] {
+    expect problems("{with_stays}\nA,ranch,,,,\n{row}", "") == ["Places, row 3: {reason}"]
+  }
 }

@@ -9,7 +9,7 @@ import widgets/dialog
 import widgets/toasts
 import ../changes { Change, unused_id }
 import ../records { Kind, Place, Shipment, as_seen, refuse }
-import ../sheets { read_head, read_herd }
+import ../sheets { read_head, read_herd, read_stay }
 import ../workspace
 
 // Each case holds the row as it was when the dialog opened, or none for a new row.
@@ -58,12 +58,16 @@ view PlaceForm(original: Place?) {
   var kind = original?.kind else Kind.ranch
   var own_herd = (original?.own_herd).map(herd => "{herd}") else ""
   var cleared_on: time.Date? = original?.cleared_on
+  var shortest_stay = (original?.shortest_stay).map(days => "{days}") else ""
+  var longest_stay = (original?.longest_stay).map(days => "{days}") else ""
 
   fn save() {
     var place = Place { name: unicode.trim(@name), kind: @kind }
     if @kind == :ranch {
       place.cleared_on = @cleared_on
       if not @own_herd.is_blank() { place.own_herd = read_herd(@own_herd.trim()) }
+      place.shortest_stay = read_stay("shortest", @shortest_stay)
+      place.longest_stay = read_stay("longest", @longest_stay)
     }
 
     finish(:put_place(place, original), "Saved {place.name}.")
@@ -104,6 +108,19 @@ view PlaceForm(original: Place?) {
         "Cleared on" <input id="cleared-on" type="date" value={edit @cleared_on}/>
         <small>"Leave it blank if no forest was cleared."</small>
       </label>
+      <div class="stays">
+        <label>
+          "Shortest stay"
+          <input inputmode="numeric" aria-describedby="stay-hint" value={edit @shortest_stay}/>
+        </label>
+        <label>
+          "Longest stay"
+          <input inputmode="numeric" aria-describedby="stay-hint" value={edit @longest_stay}/>
+        </label>
+        <small id="stay-hint" class="muted">
+          "The days from an animal's arrival until it's shipped on. A blank means no limit."
+        </small>
+      </div>
     }
   </Frame>
 }

@@ -97,3 +97,27 @@ test "a stray click beside a form doesn't throw away what was typed" {
   tab.pointer_up()
   expect tab.count(css("dialog")) == 1 and tab.value(field) == "140"
 }
+
+test "a ranch's form refuses bad stays, and good ones reach the table" {
+  set_time_limit(120s)
+  tab = open_tab("/")
+  open_screen(tab, "Places")
+  tab.click("Edit Buriti")
+  for (shortest, longest, complaint) in [
+    ("91", "90", "The shortest stay can't be above the longest."),
+    ("-1", "", "The shortest stay must be blank, or"),
+    ("", "1.5", "The longest stay must be blank, or"),
+    ("0", "3651", "The longest stay must be blank, or"),
+  ] {
+    tab.type("Shortest stay", shortest)
+    tab.type("Longest stay", longest)
+    tab.click("Save")
+    expect tab.has_text(css("dialog .alert"), complaint)
+  }
+
+  tab.type("Longest stay", "365")
+  tab.click("Save")
+  expect tab.texts(css("tr", showing: "Buriti")) == ["Buriti Ranch 90 0 365"]
+  tab.click("Edit Buriti")
+  expect tab.value("Shortest stay") == "0" and tab.value("Longest stay") == "365"
+}

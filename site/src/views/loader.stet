@@ -81,7 +81,10 @@ view SheetField(sheet: Sheet, edit text: Text, file: Str?) {
       {sheet.title} if file is some(name) { <span class="success">" from {name}"</span> }
     </span>
     <textarea aria-label="{sheet.title} sheet" spellcheck="false" value={edit @text}></textarea>
-    <small>"Columns: {sheet.header.replace(",", ", ")}"</small>
+    <small>
+      "Columns: {sheet.header.replace(",", ", ")}"
+      if not sheet.optional.is_empty() { ". Optional: {sheet.optional.replace(" ", ", ")}" }
+    </small>
   </label>
 }
 

@@ -94,6 +94,8 @@ pub view PlaceTable() {
     column("row.kind", "Kind", filter: true),
     column("row.cleared_on", "Cleared on"),
     column("row.own_herd", "Own herd", numeric: true),
+    column("row.shortest_stay", "Shortest stay (days)", numeric: true),
+    column("row.longest_stay", "Longest stay (days)", numeric: true),
     data_table.actions_column("Edit"),
   ]
 

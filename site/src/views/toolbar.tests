@@ -18,7 +18,7 @@ test "the findings and both sheets can be downloaded" {
   expect files.map(lines => lines.size) == [31, 19, 31]
   expect files[0][14] == "S14,2025-07-03,Santa Luzia,Jaburu Meats,130,40,130,Certain,"
   expect files[0][23] == "S23,2025-10-08,Bela Vista,Jaburu Meats,180,0,60,Possible,"
-  expect files[1][5] == "Fim da Linha,ranch,400,2025-02-18"
+  expect files[1][5] == "Fim da Linha,ranch,400,2025-02-18,,"
   expect files[2][1] == "S01,2025-01-20,Fim da Linha,Água Fria,50"
 }
 
