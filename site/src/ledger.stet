@@ -2,17 +2,21 @@
 // positions, dates are day numbers, and shipments are in date order.
 import ./circles { Gridlock, find_gridlocks }
 import ./records { Head, Herd, Kind, Place, Records, is_well_formed }
-import ./rows { Row, is_miscounted, net_shipped, outflow, shipment_row }
+import ./rows { Row, is_miscounted, outflow, shipment_row, stated_stay, uncovered }
+import ./stays { Stay, stay_at }
+import ./stock { first_shortfall, is_first_shortfall, never_runs_short }
 
 part proofs/ledger
 
 pub type Day = Int
 
-// `own_herd` is none if the herd wasn't counted, or if the shipments put the count in doubt.
-pub data Site { name: Text, kind: Kind, own_herd: Herd?, cleared_on: Day? }
+// `own_herd` is none if the herd wasn't counted, or if the shipments put the count in doubt. In
+// that case the stay is dropped too.
+pub data Site { name: Text, kind: Kind, own_herd: Herd?, cleared_on: Day?, stay: Stay }
 pub data Load { id: Text, day: Day, from: Size, to: Size, head: Head }
 
-// The first day by which a ranch had shipped more cattle than the records gave it.
+// The first day by which a ranch had shipped more cattle than the records gave it, within its
+// stays, and the fewest head that were missing.
 pub data Shortfall { site: Size, day: Day, head: Int }
 
 pub type Ledger {
@@ -36,11 +40,12 @@ pub fn Ledger.new(records: Records) -> Ledger {
   // The loads are the shipments, each once.
   claim are_the_shipments(records, result.loads)
 
-  // A herd count is dropped if it's reported, and is otherwise kept.
+  // A ranch's herd count and stays are dropped if it's reported, and are otherwise kept.
   claim every i, place in records.places {
     is_reported =
       result.shortfalls.any(it => it.site == i) or result.gridlocks.any(it => it.sites.has(i))
     result.sites[i].own_herd == (if is_reported { none } else { place.own_herd })
+      and result.sites[i].stay == (if is_reported { Stay {} } else { stated_stay(place) })
   }
 
   // Each ranch that fell short is reported, with the first day that it did, and by how much.
@@ -59,38 +64,36 @@ pub fn Ledger.new(records: Records) -> Ledger {
     kind: place.kind,
     own_herd: place.own_herd,
     cleared_on: place.cleared_on.map(date => Int(date.day_number())),
+    stay: stay_at(place),
   })
 
   loads = loads_by_day(records)
   shortfalls = find_shortfalls(sites, loads)
-  prove every i, place in records.places {
-    every day: Day {
-      if is_well_formed(records) {
-        net_shipped(records, place.name, day) == -balance(loads, i, day)
-      }
-    }
-  } by {
-    balance_matches_records(records, loads, i, day)
-  }
-
   spec counted = sites
 
-  // A count that's too low would make a possible link look certain, so it isn't used.
   for at, shortfall in shortfalls {
     invariant every i, site in counted {
       sites[i].own_herd
-        == (if shortfalls[..at].any(it => it.site == i) { none } else { site.own_herd })
+          == (if shortfalls[..at].any(it => it.site == i) { none } else { site.own_herd })
+        and sites[i].stay
+          == (if shortfalls[..at].any(it => it.site == i) { Stay {} } else { site.stay })
     }
 
-    sites[shortfall.site].own_herd = none
+    sites[shortfall.site].distrust()
   }
 
   gridlocks = find_gridlocks(sites, loads)
   for i in 0..sites.size {
-    if gridlocks.any(it => it.sites.has(i)) { sites[i].own_herd = none }
+    if gridlocks.any(it => it.sites.has(i)) { sites[i].distrust() }
   }
 
   Ledger { sites, loads, shortfalls, gridlocks }
+}
+
+// Either could be what's wrong, and could make a possible link look certain, so neither is used.
+fn Site.distrust(edit self) {
+  @own_herd = none
+  @stay = Stay {}
 }
 
 fn loads_by_day(records: Records) -> List<Load> {
@@ -124,45 +127,23 @@ fn find_shortfalls(sites: [Site], loads: [Load]) -> List<Shortfall> {
   claim every it in result {
     it.site < sites.size
       and sites[it.site].own_herd is some(herd)
-      and is_first_shortfall(loads, herd, it)
+      and is_first_shortfall(loads, sites[it.site].stay, herd, it)
   }
 
   claim every i, site in sites {
     result.any(it => it.site == i)
-      or (if site.own_herd is some(herd) { never_runs_short(loads, i, herd) })
+      or (if site.own_herd is some(herd) { never_runs_short(loads, i, site.stay, herd) })
   }
 
   var found = List<Shortfall>()
   for position, site in sites {
     own_herd = site.own_herd else continue
-    if first_shortfall(loads, position, own_herd) is some(shortfall) { found.push(shortfall) }
+    if first_shortfall(loads, position, site.stay, own_herd) is some(shortfall) {
+      found.push(shortfall)
+    }
   }
 
   found
-}
-
-fn first_shortfall(loads: [Load], site: Size, own_herd: Herd) -> Shortfall? {
-  proved require is_in_date_order(loads)
-  claim if result is some(it) { it.site == site and is_first_shortfall(loads, own_herd, it) }
-  claim if result is none { never_runs_short(loads, site, own_herd) }
-
-  traffic = loads.filter(load => load.from == site or load.to == site)
-  prove every day: Day { balance(traffic, site, day) == balance(loads, site, day) }
-  prove is_in_date_order(traffic)
-  prove every day: Day {
-    balance(traffic, site, day) == 0 or any load in traffic {
-      load.day <= day and balance(traffic, site, load.day) == balance(traffic, site, day)
-    }
-  } by {
-    quiet_days_change_nothing(traffic, site, day)
-  }
-
-  for load in traffic {
-    left = own_herd + net_arrivals(traffic, site, load.day)
-    if left < 0 { return Shortfall { site, day: load.day, head: -left } }
-  }
-
-  none
 }
 
 // This is 1 if the load has reached the site by the end of the day, and -1 if it has left it.
@@ -208,7 +189,7 @@ pub fn Ledger.arrivals(self, site: Size) -> List<Size> {
   found
 }
 
-spec fn is_in_date_order(loads: [Load]) -> Bool {
+pub spec fn is_in_date_order(loads: [Load]) -> Bool {
   every later in 0..loads.size {
     every earlier in 0..later { loads[earlier].day <= loads[later].day }
   }
@@ -236,8 +217,15 @@ spec fn is_true_to(records: Records, shortfall: Shortfall) -> Bool {
   place = records.places.get(shortfall.site) else return false
   herd = place.own_herd else return false
   shortfall.head > 0
-    and net_shipped(records, place.name, shortfall.day) == herd + shortfall.head
-    and (every day: Day {
-      if day < shortfall.day { net_shipped(records, place.name, day) <= herd }
+    and (any days: List<Int> {
+      uncovered(records, place, days, shortfall.day) == herd + shortfall.head
+    })
+    and (every days: List<Int> {
+      uncovered(records, place, days, shortfall.day) <= herd + shortfall.head
+    })
+    and (every days: List<Int> {
+      every day: Day {
+        if day < shortfall.day { uncovered(records, place, days, day) <= herd }
+      }
     })
 }

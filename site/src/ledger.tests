@@ -1,6 +1,9 @@
 import random
-import ./helpers { cleared, day, ledger_of, plant, ranch }
+import ./calendar { day_text }
+import ./cases { fattener, homecoming }
+import ./helpers { cleared, day, ledger_of, plant, ranch, records_of }
 import ./model
+import ./records { Shipment }
 
 test "loads are in date order, however the records were written" {
   ledger = ledger_of([ranch("A", 9), plant("P")], [(7, "A", "P", 1), (2, "A", "P", 1)])
@@ -53,4 +56,90 @@ test "the counts that are kept could fill every truck, and counts that could are
     expect_to_trust_just_what_fits(model.circling_world(edit rng))
     expect_to_trust_just_what_fits(model.busy_world(edit rng))
   }
+}
+
+fn shortfalls_in(records: Records) -> List<Text> {
+  Ledger(records).shortfalls
+    .map(it => "{records.places[it.site].name}: {it.head} by {day_text(it.day)}")
+}
+
+test "only arrivals within their stays can fill a truck, and each visit counts separately" {
+  expect shortfalls_in(fattener(45)) == [] and shortfalls_in(homecoming("07-31")) == []
+  expect shortfalls_in(fattener(46)) == ["F: 1 by 1 Jul 2024"]
+  expect shortfalls_in(homecoming("08-01")) == ["A: 10 by 1 Aug 2024"]
+  expect [45, 46].map(head => Ledger(fattener(head)).sites[2].stay.is_given()) == [true, false]
+}
+
+// Tries every animal for each seat. A seat is the shipment that it's on, and an animal is the one
+// that brought it, or none if it's the ranch's own.
+fn finds_animal(
+  place: Place,
+  seat: Shipment,
+  animals: [Shipment?],
+  edit seats: List<Shipment?>,
+  edit tried: Set<Size>,
+) -> Bool {
+  for i, animal in animals {
+    if animal is some(arrival) and not model.is_within_stay(place, arrival.date, seat.date) {
+      continue
+    }
+
+    if not tried.add(i) { continue }
+    given_up = copy seats[i]
+    if given_up is some(other) and not finds_animal(place, other, animals, edit seats, edit tried) {
+      continue
+    }
+
+    seats[i] = seat
+    return true
+  }
+
+  false
+}
+
+fn expected_shortfall(records: Records, site: Size) -> Shortfall? {
+  place = records.places[site]
+  var animals: List<Shipment?> = List.filled(try place.own_herd, none)
+  for it in records.shipments {
+    if it.to == place.name { animals.grow_by(it.head, it) }
+  }
+
+  for date in records.shipments.map(it => it.date).sorted() {
+    var seats: List<Shipment?> = List.filled(animals.size, none), missing = 0
+    for it in records.shipments {
+      if it.from != place.name or it.date > date { continue }
+      for _ in 0..it.head {
+        var tried = Set<Size>()
+        if not finds_animal(place, it, animals, edit seats, edit tried) { missing += 1 }
+      }
+    }
+
+    if missing > 0 {
+      return Shortfall { site, day: date.day_number(), head: missing }
+    }
+  }
+
+  none
+}
+
+test "a ranch is short by the seats that the best choice of animals leaves empty" {
+  set_time_limit(120s)
+  var rng = random.new(23), short = 0
+  for _ in 0..1000 {
+    var rows = List<(Int, Str, Str, Int)>()
+    for _ in 0..7 { rows.push((1 + rng.below(10), "B", "A", 1 + rng.below(4))) }
+    for _ in 0..5 { rows.push((3 + rng.below(10), "A", "B", 1 + rng.below(3))) }
+    var place = ranch("A", rng.below(5))
+    if rng.below(3) > 0 { place.shortest_stay = rng.below(4) }
+    if rng.below(3) > 0 {
+      place.longest_stay = (place.shortest_stay else 0) + rng.below(4)
+    }
+
+    records = records_of([place, ranch("B", none)], rows)
+    expected = expected_shortfall(records, 0)
+    expect Ledger(records).shortfalls.first() == expected
+    if expected is not none { short += 1 }
+  }
+
+  expect 250 < short < 750
 }

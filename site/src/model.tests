@@ -1,6 +1,7 @@
 // A slow and obvious model of the brief. It plays the records out in every way that they could have
 // happened: each order of a day's events, and each choice of cattle for each truck.
 import random
+import time
 import ./helpers { january, plant, records_of }
 import ./ledger { Ledger }
 import ./records { Place, Records, Shipment }
@@ -95,6 +96,31 @@ pub fn circling_world(edit rng: random.Rng) -> Records {
 
   rng.shuffle(edit trips)
   small_world(ranches, trips)
+}
+
+// The same world, in which most ranches have stays, of up to two days.
+pub fn with_stays(take records: Records, edit rng: random.Rng) -> Records {
+  for i in 0..4 {
+    edit place = records.places[i]
+    if rng.below(3) == 0 { place.shortest_stay = rng.below(3) }
+    if rng.below(2) == 0 {
+      place.longest_stay = max(rng.below(3), place.shortest_stay else 0)
+    }
+  }
+
+  records
+}
+
+// One world of each kind, with stays.
+pub fn staying_worlds(edit rng: random.Rng) -> List<Records> {
+  worlds: List<Records> = [busy_world(edit rng), downhill_world(edit rng), circling_world(edit rng)]
+  worlds.map(world => with_stays(world, edit rng))
+}
+
+pub fn is_within_stay(place: Place, arrived: time.Date, left: time.Date) -> Bool {
+  days = left.day_number() - arrived.day_number()
+  days >= (place.shortest_stay else 0)
+    and not (place.longest_stay is some(longest) and days > longest)
 }
 
 // The same world, with other names for its places and other IDs for its shipments, by position.

@@ -1,5 +1,6 @@
 import ../calendar { day_text }
-import ../ledger { Ledger }
+import ../ledger { Ledger, Shortfall }
+import ../stays { Stay, stay_at }
 import ../twins { Renaming }
 import ../workspace { name_of }
 import ./editor { edit_place }
@@ -47,13 +48,14 @@ view Miscounts(ledger: Ledger) {
     <strong>"The head counts don't add up at {ranches.with_noun("ranch", "ranches")}."</strong>
     <p>
       "Such a herd is treated as being of unknown size. "
+      if has_stays(ledger.reported_sites().keys()) { "Its ranch's stays aren't used either. " }
       "If a shipment is missing from the records, a link may be missing too."
     </p>
     <ul class="shortfalls">
       for shortfall in ledger.shortfalls key shortfall.site {
         <li>
           <RanchButton name={name_of(shortfall.site)}/>
-          " had shipped {shortfall.head.with_commas()} head more than it had by {day_text(shortfall.day)}."
+          " {shortfall_text(shortfall)}"
         </li>
       }
       for i, gridlock in ledger.gridlocks key i {
@@ -63,12 +65,25 @@ view Miscounts(ledger: Ledger) {
             <RanchButton name={name_of(site)}/>
           }
           " sent cattle round in a circle on {day_text(gridlock.day)}, "
-          "and no order of the trucks was found that their herds could have filled."
+          "and no order of the trucks was found that their herds could have filled"
+          if has_stays(gridlock.sites) { " within their stays." } else { "." }
         </li>
       }
     </ul>
   </div>
 }
+
+fn shortfall_text(shortfall: Shortfall) -> Text {
+  (head, day) = (shortfall.head.with_commas(), day_text(shortfall.day))
+  match recorded_stay(shortfall.site).span() {
+    some(span) => "was {head} head short by {day}, given its stays of {span}."
+    none => "had shipped {head} head more than it had by {day}."
+  }
+}
+
+// The ledger has dropped a reported ranch's stays, so they're read from its record.
+fn recorded_stay(site: Size) -> Stay { stay_at(workspace.records.places[site]) }
+fn has_stays(sites: [Size]) -> Bool { sites.any(site => recorded_stay(site).is_given()) }
 
 view RanchButton(name: Str) {
   <button class="link" on.click={edit_place(name)}>{name}</button>

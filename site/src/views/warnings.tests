@@ -1,6 +1,7 @@
 import json
 import test_tabs { css, open_tab }
 import time
+import ../cases { fattener }
 import ../helpers { cleared, plant, ranch, records_of, shipment_on }
 import ../page_steps { buyer_totals, choose_from_menu, open_saved, open_screen, step_back }
 import ../records { Place, Records }
@@ -89,4 +90,24 @@ test "shipments that were saved with twin IDs are both kept" with test_tabs {
   tab = open_saved(records)
   expect tab.texts(css(".renamings li")) == ["A shipment called “S\u{ad}0” is now “S\u{ad}0 (2)”."]
   expect buyer_totals(tab) == ["30 of 40 head"]
+}
+
+test "a ranch that its stays leave short is reported, and its record keeps them" with test_tabs {
+  set_time_limit(120s)
+  tab = open_saved(fattener(46))
+  expect tab.texts(css(".shortfalls li"))
+    == ["F was 1 head short by 1 Jul 2024, given its stays of 60 to 120 days."]
+  expect tab.has_text(css(".alert"), "Its ranch's stays aren't used either.")
+  expect buyer_totals(tab) == ["0–40 of 46 head"]
+  step_back(tab, "1 Jul")
+  expect tab.count(css(".step")) == 3
+
+  for what in ["findings", "places"] { choose_from_menu(tab, "Download {what}") }
+  files = tab.downloads().map(file => file.body.utf8_lossy())
+  expect files[0].lines().filter(line => line.contains("Counts"))
+    == ["S4,2024-07-01,F,P,46,0,40,Possible,Counts don't add up at F"]
+  expect files[1].lines()[3] == "F,ranch,5,,60,120"
+  tab.click("Edit the ranch")
+  expect tab.value(css("#own-herd")) == "5"
+  expect tab.value("Shortest stay") == "60" and tab.value("Longest stay") == "120"
 }

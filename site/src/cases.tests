@@ -1,0 +1,37 @@
+// Records with stays that several tests use. Their shipments are in 2024, a leap year.
+import time
+import ./helpers { plant, ranch, shipment_on, staying }
+import ./records { Days, Place, Records }
+
+pub fn long_cleared(name: Str) -> Place { Place { name, cleared_on: time.Date.of(2023, 1, 1) } }
+
+// The plant P and the cleared ranch X come first among the places. The IDs are S1, S2 and so on.
+pub fn in_2024(ranches: [Place], rows: [(Str, Str, Str, Int)]) -> Records {
+  var records = Records { places: [plant("P"), long_cleared("X")] + ranches }
+  for i, (date, from, to, head) in rows {
+    records.shipments.push(shipment_on("2024-{date}", "S{i + 1}", from, to, head))
+  }
+
+  records
+}
+
+// Of F's three arrivals, the first is too early for its delivery and the last too late.
+pub fn fattener(delivered: Int) -> Records {
+  in_2024(
+    [staying(ranch("F", 5), 60, 120), ranch("C", none)],
+    [
+      ("01-01", "C", "F", 50),
+      ("04-01", "X", "F", 40),
+      ("06-20", "C", "F", 50),
+      ("07-01", "F", "P", delivered),
+    ],
+  )
+}
+
+// A's whole herd goes to X, and comes back on 1 July.
+pub fn homecoming(delivered_on: Str) -> Records {
+  in_2024(
+    [staying(ranch("A", 10), 20, 30)],
+    [("01-01", "A", "X", 10), ("07-01", "X", "A", 10), (delivered_on, "A", "P", 10)],
+  )
+}

@@ -1,0 +1,71 @@
+// Whether one ranch could have filled its trucks. It does best to send the arrivals that have
+// waited longest, and to keep its own herd for last, since only those can leave at any time.
+import ./ledger { Day, Load, Shortfall, is_in_date_order }
+import ./records { Herd }
+import ./rows { keeps_stay }
+import ./stays { Stay }
+
+part proofs/stock
+
+// All that left a ranch on one day. Of the cattle that it had ever received, the first `ready` had
+// been there long enough, but the first `overstayed` too long.
+pub data Departure { day: Day, head: Int, overstayed: Int, ready: Int }
+
+// How many of its own a ranch has sent, and how many arrivals it has sent or can no longer send.
+data Used { own: Int = 0, arrivals: Int = 0 }
+
+fn Used.fill(edit self, departure: Departure) {
+  wanted = max(@arrivals, departure.overstayed) + departure.head
+  @arrivals = min(wanted, departure.ready)
+  @own += wanted - @arrivals
+}
+
+// The smallest own herd that would do.
+pub fn own_needed(departures: [Departure]) -> Int {
+  var used = Used {}
+  for departure in departures { used.fill(departure) }
+  used.own
+}
+
+pub fn first_shortfall(loads: [Load], site: Size, stay: Stay, own_herd: Herd) -> Shortfall? {
+  proved require is_in_date_order(loads)
+  claim if result is some(it) {
+    it.site == site and is_first_shortfall(loads, stay, own_herd, it)
+  }
+
+  claim if result is none { never_runs_short(loads, site, stay, own_herd) }
+
+  var used = Used {}
+  for departure in departures_from(loads, site, stay) {
+    used.fill(departure)
+    if used.own > own_herd {
+      return Shortfall { site, day: departure.day, head: used.own - own_herd }
+    }
+  }
+
+  none
+}
+
+pub fn departures_from(loads: [Load], site: Size, stay: Stay) -> List<Departure> {
+  sent = loads.filter(load => load.from == site)
+  received = loads.filter(load => load.to == site)
+  days_of(sent).map(day => Departure {
+    day,
+    head: head_by(sent, day) - head_by(sent, day - 1),
+    overstayed: stay.first_arrival(day).map(first => head_by(received, first - 1)) else 0,
+    ready: head_by(received, stay.last_arrival(day)),
+  })
+}
+
+fn days_of(loads: [Load]) -> List<Day> {
+  var days = List<Day>()
+  for load in loads {
+    if days.last() != load.day { days.push(load.day) }
+  }
+
+  days
+}
+
+pub fn head_by(loads: [Load], day: Day) -> Int {
+  loads.sum(load => if load.day <= day { load.head } else { 0 })
+}
