@@ -1,5 +1,6 @@
 import random
-import ./helpers { day, ledger_of, ranch }
+import ./helpers { day, ledger_of, ranch, staying }
+import ./records { Place }
 
 test "only the ranches of the circle that's stuck lose their counts" {
   ledger = ledger_of(
@@ -19,6 +20,32 @@ test "an order is found even if the first truck that could go has to wait" {
   )
 
   expect ledger.gridlocks.is_empty()
+}
+
+// A and B swap ten head on the first day.
+fn is_stuck(a: Place, b: Place, later: [(Int, Str, Str, Int)]) -> Bool {
+  ledger = ledger_of([a, b, ranch("C", 0)], [(1, "A", "B", 10), (1, "B", "A", 10)] + later)
+  expect ledger.shortfalls.is_empty()
+  for site in ledger.reported_sites() { expect not ledger.sites[site].stay.is_given() }
+  not ledger.gridlocks.is_empty()
+}
+
+test "own cattle that start a circle come back as arrivals, and their stay runs out" {
+  a = staying(ranch("A", 10), none, 5)
+  expect not is_stuck(a, ranch("B", 0), [(6, "A", "C", 10)])
+  expect is_stuck(a, ranch("B", 0), [(7, "A", "C", 1)])
+  expect not is_stuck(a, ranch("B", 10), [(7, "A", "C", 10)])
+}
+
+test "a ranch's own herd can start only one of two circles, so it's spared if it can be" {
+  a = staying(ranch("A", 10), none, 5)
+  second = [(9, "A", "C", 10), (9, "C", "A", 10)]
+  expect is_stuck(a, ranch("B", 0), second)
+  expect not is_stuck(a, ranch("B", 10), second)
+}
+
+test "a ranch with a shortest stay sends its trucks first" {
+  expect not is_stuck(staying(ranch("A", 10), 1, none), ranch("B", 0), [])
 }
 
 const names = List.filled_by(30, i => "R{i}")

@@ -18,6 +18,10 @@ pub fn staying(place: Place, shortest_stay: Days?, longest_stay: Days?) -> Place
   Place { ..place, shortest_stay, longest_stay }
 }
 
+pub fn without_stays(records: Records) -> Records {
+  Records { ..records, places: records.places.map(place => staying(place, none, none)) }
+}
+
 pub fn shipment_on(date: Str, id: Str, from: Str, to: Str, head: Int) -> Shipment {
   Shipment { id, date: time.Date.parse(date) else panic("not a date"), from, to, head }
 }

@@ -1,7 +1,7 @@
 import random
 import ./calendar { day_text }
 import ./cases { fattener, homecoming }
-import ./helpers { cleared, day, ledger_of, plant, ranch, records_of }
+import ./helpers { cleared, day, ledger_of, plant, ranch, records_of, without_stays }
 import ./model
 import ./records { Shipment }
 
@@ -56,6 +56,29 @@ test "the counts that are kept could fill every truck, and counts that could are
     expect_to_trust_just_what_fits(model.circling_world(edit rng))
     expect_to_trust_just_what_fits(model.busy_world(edit rng))
   }
+}
+
+test "with stays, what's kept could fill every truck, and only a second circle is wrongly reported" {
+  set_time_limit(120s)
+  var rng = random.new(29), stuck_by_stays = 0, wrongly_reported = 0
+  for _ in 0..2000 {
+    for records in model.staying_worlds(edit rng) {
+      trusted = model.as_trusted(records)
+      expect model.can_be_shipped(trusted)
+      if trusted == records { continue }
+      ledger = Ledger(records)
+      if model.can_be_shipped(records) {
+        expect ledger.shortfalls.is_empty()
+        earlier = records.shipments.filter(it => it.date.day_number() < ledger.gridlocks[0].day)
+        expect model.has_round_trip_in_a_day(Records { ..records, shipments: earlier })
+        wrongly_reported += 1
+      } else if ledger.shortfalls.is_empty() and model.can_be_shipped(without_stays(records)) {
+        stuck_by_stays += 1
+      }
+    }
+  }
+
+  expect stuck_by_stays >= 20 and wrongly_reported <= 20
 }
 
 fn shortfalls_in(records: Records) -> List<Text> {

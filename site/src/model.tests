@@ -98,6 +98,24 @@ pub fn circling_world(edit rng: random.Rng) -> Records {
   small_world(ranches, trips)
 }
 
+// Three even swaps, on any days, and then a delivery. Their balances are right, so all depends on who
+// goes first. A is cleared.
+fn swapping_world(edit rng: random.Rng) -> Records {
+  var ranches = [Ranch { own_herd: 1, cleared_on: rng.below(4) }; 4]
+  for i in 1..4 { ranches[i] = Ranch { own_herd: min(rng.below(4), 1), cleared_on: none } }
+
+  var trips = List<Trip>()
+  for _ in 0..3 {
+    (day, from, head) = (rng.below(4), rng.below(2), rng.below(2))
+    trips.push(Trip { day, from, step: 0, head })
+    trips.push(Trip { day, from: from + 1, step: 3, head })
+  }
+
+  trips.push(Trip { day: 3, from: 1, step: 2, head: 0 })
+  rng.shuffle(edit trips)
+  small_world(ranches, trips)
+}
+
 // The same world, in which most ranches have stays, of up to two days.
 pub fn with_stays(take records: Records, edit rng: random.Rng) -> Records {
   for i in 0..4 {
@@ -113,7 +131,7 @@ pub fn with_stays(take records: Records, edit rng: random.Rng) -> Records {
 
 // One world of each kind, with stays.
 pub fn staying_worlds(edit rng: random.Rng) -> List<Records> {
-  worlds: List<Records> = [busy_world(edit rng), downhill_world(edit rng), circling_world(edit rng)]
+  worlds: List<Records> = [busy_world(edit rng), downhill_world(edit rng), circling_world(edit rng), swapping_world(edit rng)]
   worlds.map(world => with_stays(world, edit rng))
 }
 
@@ -170,7 +188,12 @@ pub fn all_plays(records: Records) -> List<List<Lot>> {
 
 pub fn as_trusted(records: Records) -> Records {
   var trusted = copy records
-  for i, site in Ledger(records).sites { trusted.places[i].own_herd = site.own_herd }
+  for i, site in Ledger(records).sites {
+    trusted.places[i].own_herd = site.own_herd
+    trusted.places[i].shortest_stay = site.stay.shortest
+    trusted.places[i].longest_stay = site.stay.longest
+  }
+
   trusted
 }
 
@@ -280,25 +303,63 @@ pub fn has_round_trip_in_a_day(records: Records) -> Bool {
   not left.is_empty()
 }
 
-// Whether the trucks could go in some order, by date, with none taking more than its ranch has.
+// Whether the trucks could go in some order, by date, with none taking more than its ranch has
+// ready.
 pub fn can_be_shipped(records: Records) -> Bool {
-  can_finish(
-    Map.of(records.places, it => (it.name, Int(it.own_herd else plenty))),
-    records.shipments,
-  )
+  var herds = Map<Pen, Int>(), seen = Set<(List<Int>, List<Shipment>)>()
+  for it in records.places { herds[Pen { place: it.name }] = it.own_herd else plenty }
+  for it in records.shipments { _ = herds.get_or_insert(pen_for(records, it), 0) }
+  can_finish(records, herds, records.shipments, edit seen)
 }
 
-fn can_finish(herds: Map<Text, Int>, waiting: [Shipment]) -> Bool {
+fn can_finish(
+  records: Records,
+  herds: Map<Pen, Int>,
+  waiting: [Shipment],
+  edit seen: Set<(List<Int>, List<Shipment>)>,
+) -> Bool {
+  if not seen.add((herds.values(), waiting)) { return false }
   for next in waiting {
-    var after = copy herds
-    after.get_or_insert(next.from, 0) -= next.head
-    after.get_or_insert(next.to, 0) += next.head
-    if after.all((_, herd) => herd >= 0)
-        and waiting.all(it => it.date >= next.date)
-        and can_finish(after, waiting.filter(it => it != next)) {
-      return true
+    if waiting.any(it => it.date < next.date) { continue }
+    pens = herds.keys().filter(pen => can_load(records, pen, next))
+    for split in splits(pens.map(pen => herds.get(pen) else 0), next.head) {
+      var after = copy herds
+      for i, pen in pens { after.get_or_insert(pen, 0) -= split[i] }
+      after.get_or_insert(pen_for(records, next), 0) += next.head
+      if can_finish(records, after, waiting.filter(it => it != next), edit seen) { return true }
     }
   }
 
   waiting.is_empty()
+}
+
+// A ranch with stays keeps each day's arrivals apart. Any other puts them in with its own herd.
+data Pen { place: Text, arrived: time.Date? = none }
+
+pub fn place_called(records: Records, name: Str) -> Place {
+  records.places.first_where(place => place.name == name) else panic("no such place")
+}
+
+fn pen_for(records: Records, shipment: Shipment) -> Pen {
+  place = place_called(records, shipment.to)
+  has_stays = place.shortest_stay is not none or place.longest_stay is not none
+  Pen { place: place.name, arrived: if has_stays { shipment.date } else { none } }
+}
+
+fn can_load(records: Records, pen: Pen, shipment: Shipment) -> Bool {
+  if pen.place != shipment.from { return false }
+  arrived = pen.arrived else return true
+  is_within_stay(place_called(records, pen.place), arrived, shipment.date)
+}
+
+// Every way to take so many head from pens of these sizes.
+fn splits(sizes: [Int], head: Int) -> List<List<Int>> {
+  var found: List<List<Int>> = [[]]
+  for size in sizes {
+    for taken in replace(edit found, []) {
+      for more in 0..=min(size, head - taken.sum()) { found.push(taken + [more]) }
+    }
+  }
+
+  found.filter(taken => taken.sum() == head)
 }

@@ -66,6 +66,6 @@ fn days_of(loads: [Load]) -> List<Day> {
   days
 }
 
-pub fn head_by(loads: [Load], day: Day) -> Int {
+fn head_by(loads: [Load], day: Day) -> Int {
   loads.sum(load => if load.day <= day { load.head } else { 0 })
 }
