@@ -3,6 +3,7 @@
 import ./chains { chain_goes_on, ends_chain }
 import ./histories { fits_herd, fits_load, head_counts, is_history, net_gain }
 import ./ledger { Ledger, Load }
+import ./rows { keeps_stay }
 
 part proofs/animals
 
@@ -28,8 +29,9 @@ spec fn is_journey(ledger: Ledger, raised_at: Size, rides: [Ride]) -> Bool {
     and (every hop in 0..rides.size { can_ride(ledger, raised_at, rides, hop) })
 }
 
-// An animal leaves from where it is, no earlier than it came. It has grazed if it had already, or
-// if that ranch was cleared before it left. On the clearing day itself, either may have come first.
+// An animal leaves from where it is, and within the stay there if it came by shipment. It has
+// grazed if it had already, or if that ranch was cleared before it left. On the clearing day
+// itself, either may have come first.
 spec fn can_ride(ledger: Ledger, raised_at: Size, rides: [Ride], hop: Int) -> Bool {
   require 0 <= hop < rides.size and every ride in rides { ride.load < ledger.loads.size }
 
@@ -38,7 +40,7 @@ spec fn can_ride(ledger: Ledger, raised_at: Size, rides: [Ride], hop: Int) -> Bo
     load.from == raised_at
   } else {
     last = ledger.loads[rides[hop - 1].load]
-    load.from == last.to and load.day >= last.day
+    load.from == last.to and keeps_stay(ledger.sites[load.from].stay, last.day, load.day)
   }
 
   if not is_there { return false }

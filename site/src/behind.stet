@@ -1,6 +1,6 @@
 // The ranches that lie behind a load are its sender, and any from which loads lead to it in date
-// order, cleared or not.
-import ./chains { feeds }
+// order and within the stays, cleared or not.
+import ./chains { can_feed, feeds }
 import ./ledger { Ledger }
 
 part proofs/behind
@@ -28,7 +28,7 @@ spec fn leads_within(ledger: Ledger, first: Int, last: Int, hops: Int) -> Bool {
   load = ledger.loads[first]
   hops > 0
     and (any i, next in ledger.loads {
-      load.to == next.from and load.day <= next.day and leads_within(ledger, i, last, hops - 1)
+      can_feed(ledger, load, next) and leads_within(ledger, i, last, hops - 1)
     })
 }
 
@@ -38,59 +38,54 @@ pub fn find_behind(ledger: Ledger, last: Size) -> List<Bool> {
   claim result.size == ledger.sites.size
   claim every site in 0..result.size { result[site] == lies_behind(ledger, site, last) }
 
-  // A site's exit is the latest load from it that's known to lead to the last.
-  var exits: List<Size?> = List.filled(ledger.sites.size, none)
-  exits[ledger.loads[last].from] = last
+  var leads = List.filled(ledger.loads.size, false)
+  leads[last] = true
 
-  arrivals = arrivals_by_site(ledger)
+  var unmarked = arrivals_by_site(ledger, ledger.loads[last].day)
   var waiting: List<Size> = [last]
   while waiting.pop() is some(next) {
-    // No exit is ever wrong, so they're exact once none is waiting to be searched from.
-    invariant are_exits(ledger, exits, last) and is_in_time(ledger, exits, last)
-    invariant every i in waiting { i < ledger.loads.size and leads_to(ledger, i, last) }
-    invariant every exit in exits {
-      if exit is some(i) { waiting.has(i) or has_feeders_in_time(ledger, exits, i) }
-    }
+    // No mark is ever wrong, so they're exact once none is waiting to be searched from.
+    invariant marks_only_leads(ledger, leads, last) and leads[last]
 
-    waiting += add_exits(ledger, edit exits, arrivals[ledger.loads[next].from], next, last)
+    waiting += mark_feeders(ledger, edit leads, edit unmarked[ledger.loads[next].from], next)
   }
 
-  proof closed_exits_have_every_lead(ledger, exits, last)
-  exits.map(exit => exit is not none)
+  senders(ledger, leads)
 }
 
-// Returns the arrivals that have become exits by feeding the next load.
-fn add_exits(
+// Marks the arrivals that feed the next load, and moves them from their list to the result.
+fn mark_feeders(
   ledger: Ledger,
-  edit exits: List<Size?>,
-  arrivals: [Size],
+  edit marks: List<Bool>,
+  edit arrivals: List<Size>,
   next: Size,
-  last: Size,
 ) -> List<Size> {
-  proved require next < ledger.loads.size and leads_to(ledger, next, last)
-  proved require are_exits(ledger, exits, last)
-  proved require has_arrivals(ledger, arrivals, ledger.loads[next].from)
-  claim are_exits(ledger, exits, last) and has_feeders_in_time(ledger, exits, next)
-  claim has_gained(ledger, old exits, exits, result, last)
-
   var added = List<Size>()
   for at in arrivals {
-    load = ledger.loads[at]
-    if not feeds(load, ledger.loads[next]) { continue }
-    if exits[load.from] is some(known) and load.day <= ledger.loads[known].day { continue }
-    proof lead_goes_back(ledger, at, next, last)
-    exits[load.from] = at
-    added.push(at)
+    if feeds(ledger, ledger.loads[at], ledger.loads[next]) {
+      marks[at] = true
+      added.push(at)
+    }
   }
 
+  if not added.is_empty() { arrivals.retain(at => not marks[at]) }
   added
 }
 
-// The latest come first, so that an exit seldom has to be replaced.
-fn arrivals_by_site(ledger: Ledger) -> List<List<Size>> {
-  claim every site, arrivals in result { has_arrivals(ledger, arrivals, site) }
-
+fn arrivals_by_site(ledger: Ledger, by_day: Int) -> List<List<Size>> {
   var found = List.filled(ledger.sites.size, List<Size>())
-  for at, load in reverse ledger.loads { found[load.to].push(at) }
+  for at, load in ledger.loads {
+    if load.day <= by_day { found[load.to].push(at) }
+  }
+
+  found
+}
+
+fn senders(ledger: Ledger, marks: [Bool]) -> List<Bool> {
+  var found = List.filled(ledger.sites.size, false)
+  for at, load in ledger.loads {
+    if marks[at] { found[load.from] = true }
+  }
+
   found
 }

@@ -15,6 +15,17 @@ pub fn in_2024(ranches: [Place], rows: [(Str, Str, Str, Int)]) -> Records {
   records
 }
 
+// F delivers 29, 30, 90 and 91 days after cattle came from X.
+pub fn four_deliveries(shortest: Days?, longest: Days?) -> Records {
+  in_2024(
+    [staying(ranch("F", none), shortest, longest)],
+    [
+      ("03-01", "X", "F", 40), ("03-30", "F", "P", 10), ("03-31", "F", "P", 10),
+      ("05-30", "F", "P", 10), ("05-31", "F", "P", 10),
+    ],
+  )
+}
+
 // Of F's three arrivals, the first is too early for its delivery and the last too late.
 pub fn fattener(delivered: Int) -> Records {
   in_2024(

@@ -1,10 +1,22 @@
 // A chain is a run of loads that could have carried an animal away from cleared land.
 import ./ledger { Ledger, Load }
+import ./rows { keeps_stay }
 
 // Whether an animal could have come on this load and then left on the next.
-pub fn feeds(load: Load, next: Load) -> Bool { load.to == next.from and load.day <= next.day }
+pub spec fn can_feed(ledger: Ledger, load: Load, next: Load) -> Bool {
+  load.to == next.from
+    and ledger.sites.get(next.from) is some(ranch)
+    and keeps_stay(ranch.stay, load.day, next.day)
+}
 
-// A chain counts only if it starts on a ranch that had been cleared, and runs in date order.
+pub fn feeds(ledger: Ledger, load: Load, next: Load) -> Bool {
+  claim result == can_feed(ledger, load, next)
+
+  load.to == next.from and ledger.sites[next.from].stay.timing(load.day, next.day) == :in_time
+}
+
+// A chain counts only if it starts on a ranch that had been cleared, runs in date order and
+// keeps every stay.
 spec fn ends_chain_within(ledger: Ledger, last: Int, hops: Int) -> Bool {
   require 0 <= last < ledger.loads.size
   decreases max(hops, 0)
@@ -16,7 +28,7 @@ spec fn ends_chain_within(ledger: Ledger, last: Int, hops: Int) -> Bool {
 
   hops > 0
     and (any i, earlier in ledger.loads {
-      earlier.to == load.from and earlier.day <= load.day and ends_chain_within(ledger, i, hops - 1)
+      can_feed(ledger, earlier, load) and ends_chain_within(ledger, i, hops - 1)
     })
 }
 
@@ -65,7 +77,7 @@ fn extend_chains(ledger: Ledger, edit marks: List<Bool>) -> Bool {
     invariant marks.size == ledger.loads.size and marks_only_chains(ledger, marks)
 
     if marks[at] { continue }
-    feeder = marked_feeder(ledger.loads, marks, load) else continue
+    feeder = marked_feeder(ledger, marks, load) else continue
     proof chain_goes_on(ledger, feeder, at)
     marks[at] = true
     has_grown = true
@@ -74,15 +86,18 @@ fn extend_chains(ledger: Ledger, edit marks: List<Bool>) -> Bool {
   has_grown
 }
 
-fn marked_feeder(loads: [Load], marks: [Bool], next: Load) -> Size? {
-  require marks.size == loads.size
-  claim if result is some(i) { i < loads.size and marks[i] and feeds(loads[i], next) }
-  claim if result is none {
-    every i, load in loads { not (marks[i] and feeds(load, next)) }
+fn marked_feeder(ledger: Ledger, marks: [Bool], next: Load) -> Size? {
+  require marks.size == ledger.loads.size
+  claim if result is some(i) {
+    i < marks.size and marks[i] and can_feed(ledger, ledger.loads[i], next)
   }
 
-  for i, load in loads {
-    if marks[i] and feeds(load, next) { return i }
+  claim if result is none {
+    every i, load in ledger.loads { not (marks[i] and can_feed(ledger, load, next)) }
+  }
+
+  for i, load in ledger.loads {
+    if marks[i] and feeds(ledger, load, next) { return i }
   }
 
   none
@@ -107,7 +122,7 @@ spec fn marks_every_start(ledger: Ledger, marks: [Bool]) -> Bool {
 spec fn is_fed(ledger: Ledger, marks: [Bool], next: Int) -> Bool {
   require marks.size == ledger.loads.size and 0 <= next < marks.size
 
-  any i, load in ledger.loads { marks[i] and feeds(load, ledger.loads[next]) }
+  any i, load in ledger.loads { marks[i] and can_feed(ledger, load, ledger.loads[next]) }
 }
 
 spec fn is_closed(ledger: Ledger, marks: [Bool]) -> Bool {
@@ -118,7 +133,7 @@ spec fn is_closed(ledger: Ledger, marks: [Bool]) -> Bool {
 
 pub proof fn chain_goes_on(ledger: Ledger, last: Int, next: Int) {
   require 0 <= last < ledger.loads.size and 0 <= next < ledger.loads.size
-  require ends_chain(ledger, last) and feeds(ledger.loads[last], ledger.loads[next])
+  require ends_chain(ledger, last) and can_feed(ledger, ledger.loads[last], ledger.loads[next])
   claim ends_chain(ledger, next)
 
   prove every length: Length {

@@ -1,3 +1,4 @@
+import ./cases { four_deliveries }
 import ./helpers { cleared, ledger_of, plant, ranch }
 
 // The IDs of the chained loads, where X was cleared on day 5.
@@ -30,4 +31,8 @@ test "one day's loads make a chain however they're listed" {
 
 test "a round trip doesn't start a chain by itself" {
   expect chained([(6, "A", "B"), (6, "B", "A")]).is_empty()
+}
+
+test "a chain keeps each stay, both of whose ends count" {
+  expect find_chained(Ledger(four_deliveries(30, 90))) == [true, false, true, true, false]
 }

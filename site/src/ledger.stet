@@ -168,6 +168,8 @@ pub fn Ledger.may_be_after_clearing(self, site: Size, day: Day) -> Bool {
   @sites[site].cleared_on is some(cleared_on) and cleared_on <= day
 }
 
+pub fn Ledger.has_stays(self) -> Bool { @sites.any(site => site.stay.is_given()) }
+
 // The ranches whose counts don't add up: those that fell short, and those in a stuck circle.
 pub spec fn Ledger.reports(self, site: Size) -> Bool {
   @shortfalls.any(it => it.site == site) or @gridlocks.any(it => it.sites.has(site))

@@ -98,11 +98,13 @@ pub fn circling_world(edit rng: random.Rng) -> Records {
   small_world(ranches, trips)
 }
 
-// Three even swaps, on any days, and then a delivery. Their balances are right, so all depends on who
-// goes first. A is cleared.
+// Three even swaps, on any days, and then a delivery. Their balances are right, so all depends on
+// who goes first. A is cleared.
 fn swapping_world(edit rng: random.Rng) -> Records {
   var ranches = [Ranch { own_herd: 1, cleared_on: rng.below(4) }; 4]
-  for i in 1..4 { ranches[i] = Ranch { own_herd: min(rng.below(4), 1), cleared_on: none } }
+  for i in 1..4 {
+    ranches[i] = Ranch { own_herd: min(rng.below(4), 1), cleared_on: none }
+  }
 
   var trips = List<Trip>()
   for _ in 0..3 {
@@ -131,7 +133,12 @@ pub fn with_stays(take records: Records, edit rng: random.Rng) -> Records {
 
 // One world of each kind, with stays.
 pub fn staying_worlds(edit rng: random.Rng) -> List<Records> {
-  worlds: List<Records> = [busy_world(edit rng), downhill_world(edit rng), circling_world(edit rng), swapping_world(edit rng)]
+  worlds: List<Records> = [
+    busy_world(edit rng),
+    downhill_world(edit rng),
+    circling_world(edit rng),
+    swapping_world(edit rng),
+  ]
   worlds.map(world => with_stays(world, edit rng))
 }
 

@@ -56,19 +56,36 @@ const no_chain = "No chain of shipments leads here from cleared land in date ord
 const emptied = "The dates make a chain, but the head counts rule it out. "
   + "Every animal from cleared land had already been shipped elsewhere."
 
+const no_chain_in_stays =
+  "No chain of shipments leads here from cleared land in date order and within the stays."
+
+const emptied_in_stays = "The dates make a chain, but the head counts rule it out. "
+  + "Every animal from cleared land had already been shipped elsewhere, or couldn't keep a stay."
+
 const round_trip = "Cattle went round between ranches within one day, in an unknown order. "
   + "So these bounds may be wider than they need to be."
 
 fn count_reasons(tracer: Tracer, positions: [Size], finding: Finding) -> List<Reason> {
   if finding.bounds.most == 0 {
     has_chain = positions.any(i => tracer.is_chained[i])
-    return [Reason { question: "Why none?", answer: if has_chain { emptied } else { no_chain } }]
+    return [
+      Reason { question: "Why none?", answer: why_none(has_chain, tracer.ledger.has_stays()) },
+    ]
   }
 
   if positions.any(i => tracer.is_after_round_trip[i]) { return round_trip_reasons(finding.bounds) }
 
+  // The search doesn't know the stays, so its examples might break them.
+  if tracer.ledger.has_stays() { return [] }
   if not finding.is_explained() { panic("without a round trip, the search finds both bounds") }
   [lower_reason(tracer.ledger, finding), upper_reason(tracer.ledger, finding)]
+}
+
+table why_none(has_chain: Bool, has_stays: Bool) -> Str {
+  false | false => no_chain
+  false | true  => no_chain_in_stays
+  true  | false => emptied
+  true  | true  => emptied_in_stays
 }
 
 // The search lets each load of a circle feed the next, though one of them had to go first. So its

@@ -1,5 +1,6 @@
 import random
-import ./helpers { plant, ranch, shipment_on }
+import ./cases { in_2024 }
+import ./helpers { plant, ranch, shipment_on, staying }
 import ./ledger { Ledger }
 import ./model { Ranch, Trip }
 import ./records { Records, Shipment }
@@ -36,19 +37,32 @@ test "a warning names three ranches at most, in the order of the places" {
     )
 }
 
+test "a reported ranch lies behind a shipment only by a chain that keeps the stays" {
+  records = in_2024(
+    [ranch("A", 10), staying(ranch("F", none), none, 60)],
+    [("01-01", "A", "F", 200), ("03-01", "F", "P", 20), ("03-02", "F", "P", 20)],
+  )
+
+  expect warnings(records).values() == ["Counts don't add up at A", "Counts don't add up at A", ""]
+}
+
 // The rule, worked out slowly from the rows.
 fn expected_warning(records: Records, last: Shipment) -> Text {
+  kept = model.as_trusted(records)
   var leading: List<Shipment> = [last]
   for _ in records.shipments {
     leading = records.shipments.filter(it => {
-      it == last or leading.any(next => it.to == next.from and it.date <= next.date)
+      place = model.place_called(kept, it.to)
+      it == last
+        or leading.any(
+          next => it.to == next.from and model.is_within_stay(place, it.date, next.date)
+        )
     })
   }
 
   // The ranches that are reported are those whose counts are dropped.
-  trusted = model.as_trusted(records).places
   names = records.places
-    .filter(place => not trusted.has(place) and leading.any(it => it.from == place.name))
+    .filter(place => not kept.places.has(place) and leading.any(it => it.from == place.name))
     .map(place => place.name)
 
   match names {
@@ -64,13 +78,15 @@ test "each row warns of just the reported ranches that lie behind it" (
   seed: u64,
 ) {
   var rng = random.new(seed)
-  for records in [
+  for world in [
     model.small_world(ranches, trips),
     model.busy_world(edit rng),
     model.downhill_world(edit rng),
     model.circling_world(edit rng),
   ] {
-    expect warnings(records)
-      == Map.of(records.shipments, it => (it.id, expected_warning(records, it)))
+    for records in [world, model.with_stays(world, edit rng)] {
+      expect warnings(records)
+        == Map.of(records.shipments, it => (it.id, expected_warning(records, it)))
+    }
   }
 }

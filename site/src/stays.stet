@@ -1,6 +1,7 @@
 // How many days after arriving at a ranch an animal can be shipped on.
 import ./ledger { Day }
 import ./records { Days, Place }
+import ./rows { keeps_stay }
 
 pub data Stay { shortest: Days? = none, longest: Days? = none }
 
@@ -13,6 +14,17 @@ pub fn Stay.is_given(self) -> Bool { @shortest is not none or @longest is not no
 // The two ends of the dates on which cattle that leave on a day could have arrived.
 pub fn Stay.first_arrival(self, left: Day) -> Day? { left - (try @longest) }
 pub fn Stay.last_arrival(self, left: Day) -> Day { left - (@shortest else 0) }
+
+pub type Timing = too_early | in_time | too_late
+
+// Judges an arrival by a day on which cattle left.
+pub fn Stay.timing(self, arrived: Day, left: Day) -> Timing {
+  claim (result == :in_time) == keeps_stay(self, arrived, left)
+  claim (result == :too_early) == (@longest is some(longest) and left - arrived > longest)
+
+  if arrived > @last_arrival(left) { return :too_late }
+  if @first_arrival(left) is some(first) and arrived < first { :too_early } else { :in_time }
+}
 
 // As in "30 to 90 days".
 pub fn Stay.span(self) -> Text? {

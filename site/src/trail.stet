@@ -1,6 +1,6 @@
 // The path that a researcher has taken backward from a buyer.
-import ./chains { feeds }
-import ./ledger { Day, Load }
+import ./chains { can_feed, feeds }
+import ./ledger { Day, Ledger, Load }
 
 // The first load is the one that reached the buyer, and each of the rest is one hop further back.
 pub type Trail { pub readonly buyer: Size, pub readonly loads: List<Load> }
@@ -18,20 +18,20 @@ pub fn Trail.here(self) -> Size { @loads.last()?.from else @buyer }
 // The last day that could matter here. At the buyer, every day does.
 pub fn Trail.deadline(self) -> Day? { @loads.last()?.day }
 
-pub fn Trail.can_follow(self, load: Load) -> Bool {
+pub fn Trail.can_follow(self, ledger: Ledger, load: Load) -> Bool {
   last = @loads.last() else return load.to == @buyer
-  feeds(load, last) and not @loads.has(load)
+  feeds(ledger, load, last) and not @loads.has(load)
 }
 
-pub fn Trail.follow(edit self, load: Load) -> Bool {
-  spec is_in_time = if old @deadline() is some(deadline) { load.day <= deadline }
+pub fn Trail.follow(edit self, ledger: Ledger, load: Load) -> Bool {
+  spec is_in_time = if (old @loads).last() is some(last) { can_feed(ledger, load, last) }
   claim result == (load.to == old @here() and is_in_time and not old @loads.has(load))
   claim if result { @loads == old @loads + [load] } else { identical(self, old self) }
 
   // A hop never widens the dates that could matter.
   claim if old @deadline() is some(before) { @deadline() is some(after) and after <= before }
 
-  if not @can_follow(load) { return false }
+  if not @can_follow(ledger, load) { return false }
   @loads.push(load)
   true
 }

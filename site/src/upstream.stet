@@ -1,4 +1,5 @@
-// What lies further back than the end of a trail, and could still reach it in date order.
+// What lies further back than the end of a trail, and could still reach it in date order and within
+// the stays.
 import ./chains { feeds }
 import ./ledger { Day, Ledger }
 import ./trail { Trail }
@@ -10,7 +11,7 @@ pub data Lead { hops: Int, onward: Size? }
 pub fn find_leads(ledger: Ledger, trail: Trail) -> Map<Size, Lead> {
   var leads = Map<Size, Lead>(), waiting = Deque<Size>()
   for i, load in ledger.loads {
-    if not trail.can_follow(load) { continue }
+    if not trail.can_follow(ledger, load) { continue }
     leads[i] = Lead { hops: 1, onward: none }
     waiting.push_back(i)
   }
@@ -18,7 +19,10 @@ pub fn find_leads(ledger: Ledger, trail: Trail) -> Map<Size, Lead> {
   while waiting.pop_front() is some(next) {
     hops = (leads.get(next) else panic("it was added when it was queued")).hops + 1
     for i, load in ledger.loads {
-      if not feeds(load, ledger.loads[next]) or leads.has(i) or trail.loads.has(load) { continue }
+      if not feeds(ledger, load, ledger.loads[next]) or leads.has(i) or trail.loads.has(load) {
+        continue
+      }
+
       leads[i] = Lead { hops, onward: next }
       waiting.push_back(i)
     }
@@ -52,7 +56,7 @@ pub fn standings(ledger: Ledger, trail: Trail) -> List<Standing> {
 }
 
 // A trail that ends at this load and keeps as much of the given one as it can. There's none if the
-// load can't reach the buyer in date order.
+// load can't reach the buyer.
 pub fn route_to(ledger: Ledger, trail: Trail, position: Size) -> Trail? {
   for kept in reverse 0..=trail.loads.size {
     var route = trail.first_hops(kept)
@@ -61,7 +65,7 @@ pub fn route_to(ledger: Ledger, trail: Trail, position: Size) -> Trail? {
 
     var way: List<Size> = [position]
     while leads.get(way[0])?.onward is some(next) { way.insert(0, next) }
-    for i in way { _ = route.follow(ledger.loads[i]) }
+    for i in way { _ = route.follow(ledger, ledger.loads[i]) }
     return route
   }
 
@@ -73,7 +77,7 @@ pub fn retrace(ledger: Ledger, buyer: Size, ids: [Text]) -> Trail {
   var trail = Trail(buyer)
   for id in ids {
     load = ledger.loads.first_where(it => it.id == id) else break
-    if not trail.follow(load) { break }
+    if not trail.follow(ledger, load) { break }
   }
 
   trail

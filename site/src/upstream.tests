@@ -62,6 +62,7 @@ fn all_walks(ledger: Ledger, plant: Size) -> List<List<Load>> {
   while waiting.pop() is some(walk) {
     for load in ledger.loads {
       is_in_time = walk.all(nearer => nearer != load and load.day <= nearer.day)
+      if walk.last() is some(next) and breaks_stay(ledger, load, next) { continue }
       if is_in_time and load.to == (walk.last()?.from else plant) { waiting.push(walk + [load]) }
     }
 
@@ -69,6 +70,11 @@ fn all_walks(ledger: Ledger, plant: Size) -> List<List<Load>> {
   }
 
   walks
+}
+
+fn breaks_stay(ledger: Ledger, load: Load, next: Load) -> Bool {
+  (stay, days) = (ledger.sites[load.to].stay, next.day - load.day)
+  days < (stay.shortest else 0) or stay.longest is some(longest) and days > longest
 }
 
 fn expect_to_match_walks(ledger: Ledger, plant: Size) {
@@ -101,4 +107,5 @@ test "the dates and loads that still matter are those of the walks that go furth
   var rng = random.new(seed)
   expect_to_match_walks(Ledger(model.busy_world(edit rng)), 4)
   expect_to_match_walks(Ledger(model.downhill_world(edit rng)), 5)
+  for records in model.staying_worlds(edit rng) { expect_to_match_walks(Ledger(records), 4) }
 }

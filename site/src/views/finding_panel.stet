@@ -41,7 +41,8 @@ view Summary(label: Str, title: Str, bounds: Bounds) {
 
 view Steps(trail: Trail) {
   live arrivals = workspace.ledger.arrivals(trail.here())
-  live in_time = @arrivals.filter(i => trail.can_follow(workspace.ledger.loads[i]))
+  live in_time =
+    @arrivals.filter(i => trail.can_follow(workspace.ledger, workspace.ledger.loads[i]))
 
   <section>
     <h3 class="eyebrow">"Step back: who supplied {name_of(trail.here())}?"</h3>
