@@ -24,9 +24,13 @@ pub spec fn could_have_happened(ledger: Ledger, animals: [Animal]) -> Bool {
     })
 }
 
+// Each ride is possible, and no truck is ridden twice.
 spec fn is_journey(ledger: Ledger, raised_at: Size, rides: [Ride]) -> Bool {
   (every ride in rides { ride.load < ledger.loads.size })
     and (every hop in 0..rides.size { can_ride(ledger, raised_at, rides, hop) })
+    and (every later in 0..rides.size {
+      every earlier in 0..later { rides[earlier].load != rides[later].load }
+    })
 }
 
 // An animal leaves from where it is, and within the stay there if it came by shipment. It has

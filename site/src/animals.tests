@@ -1,6 +1,6 @@
 import random
 import ./buyers { rank_buyers }
-import ./helpers { cleared, january, ledger_of, plant, ranch }
+import ./helpers { cleared, january, ledger_of, plant, ranch, staying }
 import ./records { Records, Shipment }
 import ./report { report_row }
 import ./sheets { Sheets }
@@ -29,6 +29,17 @@ test "only on the clearing day is it open whether an animal had grazed" {
   ledger = one_in_one_out(day, 7)
   claim could_have_happened(ledger, [animal(0, [(0, true), (1, true)])]) == (day >= 5)
   claim could_have_happened(ledger, [animal(0, [(0, false), (1, false)])]) == (day <= 5)
+}
+
+test "an animal that came by shipment keeps the stay, and one that was raised there needn't" {
+  day = each(7..=11)
+  ledger = ledger_of(
+    [cleared("X", 5), staying(ranch("A", 1), 2, 4), plant("P")],
+    [(6, "X", "A", 1), (day, "A", "P", 1)],
+  )
+
+  claim could_have_happened(ledger, [animal(0, [(0, true), (1, true)])]) == (8 <= day <= 10)
+  claim could_have_happened(ledger, [animal(0, [(0, true)]), animal(1, [(1, false)])])
 }
 
 // A season in which every animal is watched, with the records that a clerk would have kept of it.
@@ -95,6 +106,30 @@ fn Season.ship(edit self, from: Size, to: Size, edit rng: random.Rng) {
   })
 }
 
+// Gives most ranches the tightest stays that their animals really kept.
+fn with_true_stays(take season: Season, seed: u64) -> Season {
+  var rng = random.new(seed), visits = Map<Text, List<Int>>()
+  for it in season.animals {
+    trips = it.rides.map(ride => season.records.shipments[ride.load])
+    for hop in 1..trips.size {
+      days = trips[hop].date.day_number() - trips[hop - 1].date.day_number()
+      visits.get_or_insert(trips[hop].from, []).push(days)
+    }
+  }
+
+  for edit place in season.records.places {
+    days = visits.get(place.name) else continue
+    if rng.below(4) > 0 { place.shortest_stay = days.min() }
+    if rng.below(4) > 0 { place.longest_stay = days.max() }
+  }
+
+  season
+}
+
+fn either_season(seed: u64) -> Season {
+  if each(false, true) { with_true_stays(random_season(seed), seed) } else { random_season(seed) }
+}
+
 fn Season.grazed_in(self, is_chosen: fn(Shipment) -> Bool) -> Int {
   @animals.sum(
     it => it.rides.count(ride => ride.has_grazed and is_chosen(@records.shipments[ride.load]))
@@ -102,14 +137,14 @@ fn Season.grazed_in(self, is_chosen: fn(Shipment) -> Bool) -> Int {
 }
 
 test "what really happened could have happened" (seed: u64) {
-  season = random_season(seed)
+  season = either_season(seed)
   claim could_have_happened(Ledger(season.records), season.animals)
 }
 
 test "true records, loaded in any order, raise no warning and get bounds that hold the truth" (
   seed: u64,
 ) {
-  season = random_season(seed)
+  season = either_season(seed)
   var records = copy season.records, rng = random.new(seed)
   rng.shuffle(edit records.places)
   rng.shuffle(edit records.shipments)

@@ -50,7 +50,7 @@ pub fn find_behind(ledger: Ledger, last: Size) -> List<Bool> {
     waiting += mark_feeders(ledger, edit leads, edit unmarked[ledger.loads[next].from], next)
   }
 
-  senders(ledger, leads)
+  ledger.senders(leads)
 }
 
 // Marks the arrivals that feed the next load, and moves them from their list to the result.
@@ -76,15 +76,6 @@ fn arrivals_by_site(ledger: Ledger, by_day: Int) -> List<List<Size>> {
   var found = List.filled(ledger.sites.size, List<Size>())
   for at, load in ledger.loads {
     if load.day <= by_day { found[load.to].push(at) }
-  }
-
-  found
-}
-
-fn senders(ledger: Ledger, marks: [Bool]) -> List<Bool> {
-  var found = List.filled(ledger.sites.size, false)
-  for at, load in ledger.loads {
-    if marks[at] { found[load.from] = true }
   }
 
   found

@@ -191,6 +191,22 @@ pub fn Ledger.arrivals(self, site: Size) -> List<Size> {
   found
 }
 
+// Says for each site whether it sent one of the marked loads.
+pub fn Ledger.senders(self, marks: [Bool]) -> List<Bool> {
+  require marks.size == @loads.size
+  claim result.size == @sites.size
+  claim every site in 0..@sites.size {
+    result[site] == (any i, load in @loads { marks[i] and load.from == site })
+  }
+
+  var found = List.filled(@sites.size, false)
+  for at, load in @loads {
+    if marks[at] { found[load.from] = true }
+  }
+
+  found
+}
+
 pub spec fn is_in_date_order(loads: [Load]) -> Bool {
   every later in 0..loads.size {
     every earlier in 0..later { loads[earlier].day <= loads[later].day }

@@ -174,10 +174,8 @@ pub fn Lot.add(edit self, other: Lot, times: Int = 1) {
 
 fn Lot.head(self) -> Int { @grazed_at.sum() + @raised_at.sum() }
 
-data Pasture { cattle: Lot = Lot {}, is_cleared: Bool = false }
-
 // `carried` has the cattle in each shipment that has been made so far.
-data World { pastures: List<Pasture>, carried: List<Lot?> }
+data World { pens: List<(Pen, Lot)>, is_cleared: List<Bool>, carried: List<Lot?> }
 
 // Each history gives the grazed cattle in each shipment.
 pub fn all_histories(records: Records) -> List<List<Int>> {
@@ -187,7 +185,8 @@ pub fn all_histories(records: Records) -> List<List<Int>> {
 // Each play gives all the cattle in each shipment. Any bounds would fit records that have no play,
 // so those are played without the counts that the ledger drops. ledger.tests checks which they are.
 pub fn all_plays(records: Records) -> List<List<Lot>> {
-  var plays = play_out(records)
+  var plays =
+    play_out(Records { ..records, places: records.places.map(it => believed(records, it)) })
   if plays.is_empty() { plays = play_out(as_trusted(records)) }
   expect not plays.is_empty()
   plays
@@ -206,12 +205,19 @@ pub fn as_trusted(records: Records) -> Records {
 
 fn play_out(records: Records) -> List<List<Lot>> {
   var start = World {
-    pastures: List.filled(records.places.size, Pasture {}),
+    pens: [],
+    is_cleared: List.filled(records.places.size, false),
     carried: List.filled(records.shipments.size, none),
   }
 
   for ranch in 0..4 {
-    start.pastures[ranch].cattle.raised_at[ranch] = believed_herd(records, records.places[ranch])
+    var own = Lot {}
+    own.raised_at[ranch] = records.places[ranch].own_herd else plenty
+    start.pens.push((Pen { place: names[ranch] }, own))
+  }
+
+  for pen in records.shipments.map(it => pen_for(records, it)) {
+    if not start.pens.any(it => it.0 == pen) { start.pens.push((pen, Lot {})) }
   }
 
   var seen = Set.of([start]), waiting: List<World> = [start], plays = List<List<Lot>>()
@@ -225,16 +231,19 @@ fn play_out(records: Records) -> List<List<Lot>> {
   plays
 }
 
-fn believed_herd(records: Records, place: Place) -> Int {
-  own_herd = place.own_herd else return plenty
+// A ranch that sent more than it ever had is reported, whatever its stays.
+fn believed(records: Records, place: Place) -> Place {
+  own_herd = place.own_herd else return place
   for shipment in records.shipments {
     so_far = records.shipments.filter(other => other.date <= shipment.date)
     sent = so_far.sum(other => if other.from == place.name { other.head } else { 0 })
     received = so_far.sum(other => if other.to == place.name { other.head } else { 0 })
-    if sent > own_herd + received { return plenty }
+    if sent > own_herd + received {
+      return Place { name: place.name, cleared_on: place.cleared_on }
+    }
   }
 
-  own_herd
+  place
 }
 
 fn next_worlds(records: Records, world: World) -> List<World> {
@@ -242,9 +251,9 @@ fn next_worlds(records: Records, world: World) -> List<World> {
   today = pending.map(i => records.shipments[i].date).min() else return []
   var worlds = List<World>()
   for i, place in records.places {
-    if place.cleared_on is some(date) and date <= today and not world.pastures[i].is_cleared {
+    if place.cleared_on is some(date) and date <= today and not world.is_cleared[i] {
       var next = copy world
-      next.pastures[i].is_cleared = true
+      next.is_cleared[i] = true
       if date < today { return [next] }
       worlds.push(next)
     }
@@ -260,24 +269,44 @@ fn next_worlds(records: Records, world: World) -> List<World> {
 fn loadings(records: Records, world: World, i: Int) -> List<World> {
   shipment = records.shipments[i]
   from = names.find(shipment.from) else panic("it's a small world")
-  to = names.find(shipment.to) else panic("it's a small world")
-  source = world.pastures[from]
+  to = world.pens.find_where(it => it.0 == pen_for(records, shipment)) else panic("it has a pen")
+  sizes =
+    world.pens.map(((pen, lot)) => if can_load(records, pen, shipment) { lot.head() } else { 0 })
   var worlds = List<World>()
-  for picked in picks(source.cattle, shipment.head) {
-    var carried = picked
-    if source.is_cleared {
-      carried = Lot {}
-      carried.grazed_at[from] = shipment.head
-    }
+  for split in splits(sizes, shipment.head) {
+    for (emptied, picked) in picks_from_pens(world, split) {
+      var carried = picked
+      if world.is_cleared[from] {
+        carried = Lot {}
+        carried.grazed_at[from] = shipment.head
+      }
 
-    var next = copy world
-    next.pastures[from].cattle.add(picked, times: -1)
-    next.pastures[to].cattle.add(carried)
-    next.carried[i] = carried
-    worlds.push(next)
+      var next = copy emptied
+      next.pens[to].1.add(carried)
+      next.carried[i] = carried
+      worlds.push(next)
+    }
   }
 
   worlds
+}
+
+// Every way to take so many head from each pen, with what it leaves.
+fn picks_from_pens(world: World, split: [Int]) -> List<(World, Lot)> {
+  var ways: List<(World, Lot)> = [(world, Lot {})]
+  for pen, head in split {
+    if head == 0 { continue }
+    for way in replace(edit ways, []) {
+      for picked in picks(world.pens[pen].1, head) {
+        var more = copy way
+        more.0.pens[pen].1.add(picked, times: -1)
+        more.1.add(picked)
+        ways.push(more)
+      }
+    }
+  }
+
+  ways
 }
 
 // Every way to choose so many head from a lot.
@@ -369,4 +398,47 @@ fn splits(sizes: [Int], head: Int) -> List<List<Int>> {
   }
 
   found.filter(taken => taken.sum() == head)
+}
+
+// The most grazed cattle, or the most others, that could be brought to these shipments together,
+// keeping the stays and overloading no truck. It lists every journey, and tries each number of
+// animals on each.
+pub fn most_brought(records: Records, rows: [Size], is_grazed: Bool) -> Int {
+  shipments = records.shipments
+  var journeys = List<List<Size>>(), waiting: List<List<Size>> = rows.map(row => [row])
+  while waiting.pop() is some(journey) {
+    first = shipments[journey[0]]
+    site = names.find(first.from) else panic("it's a small world")
+    place = records.places[site]
+    if is_grazed and place.cleared_on is some(date) and date <= first.date {
+      journeys.push(journey)
+      continue
+    }
+
+    if not is_grazed {
+      if place.cleared_on is some(date) and date < first.date { continue }
+      journeys.push(journey + [shipments.size + site])
+    }
+
+    for row, it in shipments {
+      if it.to == first.from
+          and is_within_stay(place, it.date, first.date)
+          and not journey.has(row) {
+        waiting.push([row] + journey)
+      }
+    }
+  }
+
+  herds = records.places.map(place => Int(place.own_herd else plenty))
+  most_on(journeys, shipments.map(it => Int(it.head)) + herds)
+}
+
+// Each journey lists the trucks and the herd whose room it takes up.
+fn most_on(journeys: [List<Size>], room: [Int]) -> Int {
+  journey = journeys.first() else return 0
+  without = most_on(journeys[1..], room)
+  if journey.any(i => room[i] == 0) { return without }
+  var left: List<Int> = room
+  for i in journey { left[i] -= 1 }
+  max(without, 1 + most_on(journeys, left))
 }

@@ -1,5 +1,6 @@
 // Finds how many cattle of one kind could have reached some loads, as a maximum flow through the
 // stops. The narrowest part of that flow names the facts that give ceiling.stet its best limit.
+// It takes no notice of the stays, which are left to transfers.stet.
 import graph
 import ./ceiling { Cattle, Fact }
 import ./ledger { Ledger }
@@ -29,7 +30,7 @@ pub fn find_supply(
   in_time =
     timetable.stops[..timetable.stops.partition_point(it => it.day <= ledger.loads[last].day)]
 
-  ways = rides(ledger, in_time, timetable.legs, is_chosen, cattle) + stays(ledger, in_time, cattle)
+  ways = rides(ledger, in_time, timetable.legs, is_chosen, cattle) + waits(ledger, in_time, cattle)
   flow = flow_from_goal(ways, timetable.stops.size)
   Supply { origins: origins(ways, flow), facts: bottlenecks(in_time, flow, cattle) }
 }
@@ -65,7 +66,7 @@ fn rides(
   ways
 }
 
-fn stays(ledger: Ledger, stops: [Stop], cattle: Cattle) -> List<Way> {
+fn waits(ledger: Ledger, stops: [Stop], cattle: Cattle) -> List<Way> {
   var ways = List<Way>()
   for i, stop in stops {
     if not passes_on(ledger, stop, cattle) { continue }
@@ -105,11 +106,19 @@ fn flow_from_goal(ways: [Way], stop_count: Size) -> graph.Flow {
 }
 
 fn origins(ways: [Way], flow: graph.Flow) -> List<Origin> {
-  var totals = Map<Size, Int>()
+  var shares = List<Origin>()
   for i, way in ways {
-    if way.from is :origin(site) and flow.edge_flows[i] > 0 {
-      totals.get_or_insert(site, 0) += flow.edge_flows[i]
-    }
+    if way.from is :origin(site) { shares.push(Origin { site, head: flow.edge_flows[i] }) }
+  }
+
+  by_site(shares)
+}
+
+// Adds up each site's shares, and puts the largest first.
+pub fn by_site(shares: [Origin]) -> List<Origin> {
+  var totals = Map<Size, Int>()
+  for share in shares {
+    if share.head > 0 { totals.get_or_insert(share.site, 0) += share.head }
   }
 
   totals.map((site, head) => Origin { site, head }).sorted_by(origin => -origin.head)

@@ -1,12 +1,14 @@
 // Works out the bounds for a load, or for all that a buyer took in.
 import ./animals { Animal, could_have_happened, grazed_counts, what_happened_is_a_history }
 import ./bounds { Bounds }
-import ./ceiling { ceiling, marks_chains, weighted }
+import ./ceiling { Cattle, ceiling, marks_chains, weighted }
 import ./chains { ends_chain, find_chained }
+import ./fences { fence_limit }
 import ./histories { head_counts, is_history }
 import ./ledger { Ledger }
 import ./stops { Timetable }
 import ./supply { Supply, find_supply }
+import ./transfers { Transfers }
 
 // A delivery is direct if it came straight from a cleared ranch. One that left on the clearing day
 // could be either.
@@ -24,6 +26,7 @@ pub type Tracer {
   pub readonly is_chained: List<Bool>,
   pub readonly is_after_round_trip: List<Bool>,
   timetable: Timetable,
+  transfers: Transfers?,
 }
   claim marks_chains(@ledger, @is_chained)
 
@@ -32,7 +35,8 @@ pub fn Tracer.new(ledger: Ledger) -> Tracer {
 
   timetable = Timetable(ledger)
   is_after_round_trip = timetable.after_round_trips()
-  Tracer { ledger, is_chained: find_chained(ledger), is_after_round_trip, timetable }
+  transfers: Transfers? = if ledger.has_stays() { Transfers(ledger) } else { none }
+  Tracer { ledger, is_chained: find_chained(ledger), is_after_round_trip, timetable, transfers }
 }
 
 // The loads are judged together, so an animal that could be in any of them is only counted once.
@@ -75,9 +79,25 @@ pub fn Tracer.find(self, target: Target) -> Finding {
 
   grazed_supply = find_supply(@ledger, @timetable, is_chosen, :grazed)
   other_supply = find_supply(@ledger, @timetable, is_chosen, :other)
-  most = @signed_limit(target, 1, grazed_supply).clamp(0, rough.most)
-  least = (-@signed_limit(target, -1, other_supply)).clamp(0, most)
-  Finding { bounds: Bounds(least, most, rough.head), grazed: grazed_supply, others: other_supply }
+  var most = @signed_limit(target, 1, grazed_supply)
+  var least = -@signed_limit(target, -1, other_supply)
+
+  // The stays give limits of their own, and the tighter is taken, so they can never widen a bound.
+  if @transfers is some(transfers) {
+    if @limit_by_stays(transfers, is_chosen, :grazed) is some(limit) { most = min(most, limit) }
+    if @limit_by_stays(transfers, is_chosen, :other) is some(limit) {
+      least = max(least, rough.head - limit)
+    }
+  }
+
+  most = most.clamp(0, rough.most)
+  bounds = Bounds(least.clamp(0, most), most, rough.head)
+  Finding { bounds, grazed: grazed_supply, others: other_supply }
+}
+
+fn Tracer.limit_by_stays(self, transfers: Transfers, is_chosen: [Bool], cattle: Cattle) -> Int? {
+  haul = transfers.find_haul(@ledger, @is_chained, is_chosen, cattle)
+  fence_limit(@ledger, @is_chained, is_chosen, haul.has_room, cattle)
 }
 
 fn includes(ledger: Ledger, target: Target, i: Size) -> Bool {

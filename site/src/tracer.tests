@@ -1,5 +1,6 @@
 import random
-import ./helpers { cleared, ledger_of, plant, ranch }
+import ./cases { fattener, four_deliveries, homecoming, in_2024 }
+import ./helpers { all_bounds, cleared, ledger_of, plant, ranch, staying, without_stays }
 import ./model { Ranch, Trip }
 import ./records { Herd, Records }
 
@@ -91,4 +92,115 @@ test "the bounds match the model in busy worlds" {
   set_time_limit(120s)
   var rng = random.new(7)
   for _ in 0..1500 { expect_to_match_model(model.busy_world(edit rng)) }
+}
+
+fn total(records: Records) -> Text {
+  bounds = Tracer(Ledger(records)).find(:deliveries(0)).bounds
+  "{bounds.link().label}, {bounds.share()}"
+}
+
+fn spans(records: Records) -> List<Text> {
+  all_bounds(records)[..records.shipments.size].map(bounds => bounds.span())
+}
+
+test "a delivery is linked only within the stays, both of whose ends count" {
+  expect spans(four_deliveries(30, 90)) == ["40", "0", "0–10", "0–10", "0"]
+  expect total(four_deliveries(30, 90)) == "Possible, 0–20 of 40"
+  expect total(four_deliveries(30, none)) == "Possible, 0–30 of 40"
+  expect total(four_deliveries(none, 90)) == "Possible, 0–30 of 40"
+  expect total(four_deliveries(none, none)) == "Possible, 0–40 of 40"
+}
+
+test "stays that rule out the other cattle make a link certain, unless they're contradicted" {
+  expect total(fattener(30)) == "Certain, 25–30 of 30"
+  expect total(without_stays(fattener(30))) == "Possible, 0–30 of 30"
+  expect total(fattener(45)) == "Certain, 40 of 45"
+  expect total(fattener(46)) == "Possible, 0–40 of 46"
+}
+
+test "cattle that could keep their stays by either of two ways are counted once" {
+  records = in_2024(
+    [staying(ranch("R", none), 100, 200), staying(ranch("F", none), 30, 120)],
+    [
+      ("01-01", "X", "R", 20), ("05-01", "R", "F", 60), ("06-01", "X", "R", 100),
+      ("07-01", "R", "F", 60), ("08-10", "F", "P", 50), ("08-20", "F", "P", 50),
+    ],
+  )
+
+  expect spans(records) == ["20", "0–20", "100", "0–20", "0–20", "0–20"]
+  expect total(records) == "Possible, 0–20 of 100"
+  expect total(without_stays(records)) == "Possible, 0–80 of 100"
+}
+
+test "own cattle that have left are gone, and come back as arrivals" {
+  expect total(homecoming("07-31")) == "Certain, 10 of 10"
+  expect total(homecoming("08-01")) == "Possible, 0–10 of 10"
+}
+
+fn all_targets(records: Records) -> List<Target> {
+  var targets = List.filled_by(records.shipments.size, i => Target.load(i))
+  for site in [4, 5] {
+    targets += [:deliveries(site), :direct(site), :indirect(site), :either(site)]
+  }
+
+  targets
+}
+
+fn bounds_by_target(records: Records) -> List<Bounds> {
+  tracer = Tracer(Ledger(records))
+  all_targets(records).map(target => tracer.find(target).bounds)
+}
+
+fn expect_to_keep_stays(records: Records) {
+  kept = model.as_trusted(records)
+  histories = model.all_histories(kept)
+  tracer = Tracer(Ledger(records))
+  loads = tracer.ledger.loads
+  for target in all_targets(records) {
+    rows: List<Size> = List
+      .filled_by(loads.size, i => i)
+      .filter(i => includes(tracer.ledger, target, i))
+      .filter_map(i => records.shipments.find_where(row => row.id == loads[i].id))
+    bounds = tracer.find(target).bounds
+    expect histories.all(history => bounds.least <= rows.sum(row => history[row]) <= bounds.most)
+    if not tracer.ledger.has_stays() { continue }
+    expect bounds.most <= model.most_brought(kept, rows, true)
+    expect bounds.least >= bounds.head - model.most_brought(kept, rows, false)
+  }
+}
+
+test "with stays, the bounds hold all that could have happened, and no more than could be brought" {
+  set_time_limit(240s)
+  var rng = random.new(31)
+  for _ in 0..300 {
+    for records in model.staying_worlds(edit rng) { expect_to_keep_stays(records) }
+  }
+}
+
+test "that's so wherever the clearings are" (ranches: [Ranch; 4], trips: List<Trip>, seed: u64) {
+  set_time_limit(5m)
+  var rng = random.new(seed)
+  expect_to_keep_stays(model.with_stays(model.small_world(ranches, trips), edit rng))
+}
+
+test "no stay widens a bound, alone or with others, unless it gets a ranch reported" {
+  set_time_limit(120s)
+  var rng = random.new(37), narrowed = 0
+  for _ in 0..1000 {
+    for records in model.staying_worlds(edit rng) {
+      var looser = copy records
+      edit place = looser.places[rng.below(4)]
+      if rng.below(2) == 0 { place.shortest_stay = none } else { place.longest_stay = none }
+
+      for before in [looser, without_stays(records)] {
+        reported = Ledger(before).reported_sites()
+        if not Ledger(records).reported_sites().keys().all(site => reported.has(site)) { continue }
+        (wide, narrow) = (bounds_by_target(before), bounds_by_target(records))
+        for i, it in narrow { expect wide[i].least <= it.least and it.most <= wide[i].most }
+        if wide != narrow { narrowed += 1 }
+      }
+    }
+  }
+
+  expect narrowed >= 100
 }

@@ -1,0 +1,94 @@
+// Limits that follow from the stays.
+//
+// Put a fence round any loads. An animal on one of them was raised by one of their senders, or came
+// in by a gate: a load outside that feeds one inside. So the gates and those herds limit what's
+// there. The limit is true wherever the fence is put, so the search that chooses it needs no proof.
+import ./ceiling { Cattle, marks_chains }
+import ./chains { can_feed, feeds }
+import ./histories { Fence, head_counts, is_history, marked_total }
+import ./ledger { Ledger }
+
+// The most cattle of one kind that the chosen loads can have had, if this fence sets a limit.
+pub fn fence_limit(
+  ledger: Ledger,
+  is_chained: [Bool],
+  is_chosen: [Bool],
+  is_inside: [Bool],
+  cattle: Cattle,
+) -> Int? {
+  proved require marks_chains(ledger, is_chained)
+  require is_chosen.size == ledger.loads.size and is_inside.size == ledger.loads.size
+  claim every grazed: List<Int> {
+    if result is some(limit) and is_history(ledger, grazed) {
+      match cattle {
+        :grazed => marked_total(is_chosen, grazed) <= limit
+        :other => marked_total(is_chosen, head_counts(ledger.loads))
+            - marked_total(is_chosen, grazed)
+          <= limit
+      }
+    }
+  }
+
+  if not share_no_animal(ledger, is_chosen) { return none }
+  fence = Fence {
+    is_chosen,
+    is_inside,
+    is_gate: find_gates(ledger, is_chosen, is_inside),
+    is_sender: ledger.senders(is_inside),
+  }
+
+  match cattle {
+    :grazed => most_grazed(ledger, is_chained, fence)
+    :other => most_others(ledger, fence)
+  }
+}
+
+fn share_no_animal(ledger: Ledger, is_chosen: [Bool]) -> Bool {
+  if is_chosen.find(true) == is_chosen.find_last_where(it => it) { return true }
+  sends = ledger.senders(List.filled(ledger.loads.size, true))
+  for i, load in ledger.loads {
+    if is_chosen[i] and sends[load.to] { return false }
+  }
+
+  true
+}
+
+fn find_gates(ledger: Ledger, is_chosen: [Bool], is_inside: [Bool]) -> List<Bool> {
+  var exits = Map<Size, List<Size>>()
+  for i, load in ledger.loads {
+    if is_inside[i] { exits.get_or_insert(load.from, []).push(i) }
+  }
+
+  List.filled_by(ledger.loads.size, i => {
+    load = ledger.loads[i]
+    not is_inside[i]
+      and (is_chosen[i]
+        or exits.get(load.to) is some(onward)
+          and onward.any(next => feeds(ledger, load, ledger.loads[next])))
+  })
+}
+
+fn most_grazed(ledger: Ledger, is_chained: [Bool], fence: Fence) -> Int? {
+  var total = 0
+  for i, load in ledger.loads {
+    if fence.is_inside[i] and ledger.may_be_after_clearing(load.from, load.day) { return none }
+    if fence.is_gate[i] and is_chained[i] { total += load.head }
+  }
+
+  total
+}
+
+fn most_others(ledger: Ledger, fence: Fence) -> Int? {
+  var raised = 0, brought = 0
+  for i, site in ledger.sites {
+    if fence.is_sender[i] { raised += try site.own_herd }
+  }
+
+  for i, load in ledger.loads {
+    if fence.is_gate[i] and not ledger.is_after_clearing(load.from, load.day) {
+      brought += load.head
+    }
+  }
+
+  raised + brought
+}
