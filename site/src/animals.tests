@@ -1,6 +1,6 @@
 import random
 import ./buyers { rank_buyers }
-import ./helpers { cleared, january, ledger_of, plant, ranch, staying }
+import ./helpers { cleared, is_explained, january, ledger_of, plant, ranch, staying }
 import ./records { Records, Shipment }
 import ./report { report_row }
 import ./sheets { Sheets }
@@ -165,7 +165,7 @@ test "in a whole season, only a round trip leaves a bound unexplained" (seed: u6
   tracer = Tracer(Ledger(random_season(seed).records))
   for position, is_after_round_trip in tracer.is_after_round_trip {
     finding = tracer.find(:load(position))
-    expect is_after_round_trip or finding.bounds.most == 0 or finding.is_explained()
+    expect is_after_round_trip or finding.bounds.most == 0 or is_explained(tracer.ledger, finding)
   }
 }
 

@@ -3,9 +3,10 @@ import time
 import unicode
 import ./bounds { Bounds }
 import ./buyers { rank_buyers }
+import ./examples { find_example }
 import ./ledger { Day, Ledger }
 import ./records { Days, Herd, Place, Records, Shipment }
-import ./tracer { Tracer }
+import ./tracer { Finding, Tracer }
 
 pub fn january(day: Int) -> time.Date { time.Date.of(2025, 1, day) else panic("not in January") }
 pub fn day(of_january: Int) -> Day { january(of_january).day_number() }
@@ -45,6 +46,11 @@ pub fn all_bounds(records: Records) -> List<Bounds> {
   tracer = Tracer(Ledger(records))
   List.filled_by(records.shipments.size, i => tracer.find(:load(i)).bounds)
     + rank_buyers(tracer).flat_map(it => [it.total, it.direct, it.indirect, it.either])
+}
+
+pub fn is_explained(ledger: Ledger, finding: Finding) -> Bool {
+  find_example(ledger, finding, :grazed)?.head() == finding.bounds.most
+    and find_example(ledger, finding, :other)?.head() == finding.bounds.head - finding.bounds.least
 }
 
 // The spellings of a name with each kind of space, and with each character that prints nothing.

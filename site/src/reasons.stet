@@ -1,6 +1,8 @@
 // Puts a finding into words.
 import ./bounds { Bounds }
 import ./calendar { day_text }
+import ./ceiling { Cattle }
+import ./examples { find_example }
 import ./ledger { Ledger, Load }
 import ./supply { Origin }
 import ./tracer { Finding, Tracer }
@@ -62,6 +64,8 @@ const no_chain_in_stays =
 const emptied_in_stays = "The dates make a chain, but the head counts rule it out. "
   + "Every animal from cleared land had already been shipped elsewhere, or couldn't keep a stay."
 
+const no_example = "No example was found that also fills every other truck, so this bound may be wider than it needs to be."
+
 const round_trip = "Cattle went round between ranches within one day, in an unknown order. "
   + "So these bounds may be wider than they need to be."
 
@@ -75,9 +79,6 @@ fn count_reasons(tracer: Tracer, positions: [Size], finding: Finding) -> List<Re
 
   if positions.any(i => tracer.is_after_round_trip[i]) { return round_trip_reasons(finding.bounds) }
 
-  // The search doesn't know the stays, so its examples might break them.
-  if tracer.ledger.has_stays() { return [] }
-  if not finding.is_explained() { panic("without a round trip, the search finds both bounds") }
   [lower_reason(tracer.ledger, finding), upper_reason(tracer.ledger, finding)]
 }
 
@@ -100,12 +101,27 @@ fn round_trip_reasons(bounds: Bounds) -> List<Reason> {
   reasons
 }
 
+// With stays, a bound may be wider than any example that's found.
+fn origins_of(ledger: Ledger, finding: Finding, cattle: Cattle) -> List<Origin>? {
+  example = find_example(ledger, finding, cattle)
+  if example is none and not ledger.has_stays() {
+    panic("without stays or a round trip, the search finds both bounds")
+  }
+
+  example?.origins
+}
+
 fn lower_reason(ledger: Ledger, finding: Finding) -> Reason {
-  example = ": for example, {listed(finding.others.origins.map(it => raised_at(ledger, it)))}"
-  if finding.bounds.least > 0 { return certain_reason(finding.bounds, example) }
+  origins = origins_of(ledger, finding, :other)
+  example = origins.map(all => ": for example, {listed(all.map(it => raised_at(ledger, it)))}")
+  if finding.bounds.least > 0 { return certain_reason(finding.bounds, example else "") }
+  head = finding.bounds.head.with_commas()
   Reason {
     question: "Why perhaps none?",
-    answer: "All {finding.bounds.head.with_commas()} could have stayed off cleared land{example}.",
+    answer: match example {
+      some(text) => "All {head} could have stayed off cleared land{text}."
+      none => "The stays and the trucks leave room for all {head} to have kept off cleared land. {no_example}"
+    },
   }
 }
 
@@ -127,10 +143,15 @@ fn raised_at(ledger: Ledger, origin: Origin) -> Text {
 }
 
 fn upper_reason(ledger: Ledger, finding: Finding) -> Reason {
-  origins = finding.grazed.origins
+  question: Text = "Why up to {finding.bounds.most.with_commas()}?"
+  origins = origins_of(ledger, finding, :grazed) else return Reason {
+    question,
+    answer: "The stays and the head counts allow no more. {no_example}",
+  }
+
   example = listed(origins.map(it => "{it.head.with_commas()} from {ledger.sites[it.site].name}"))
   Reason {
-    question: "Why up to {finding.bounds.most.with_commas()}?",
+    question,
     answer: "That many could have come from cleared land in time: for example, {example}.",
   }
 }

@@ -1,5 +1,6 @@
 import random
-import ./helpers { cleared, ledger_of, plant, ranch }
+import ./cases { fattener, in_2024, long_cleared }
+import ./helpers { cleared, is_explained, ledger_of, plant, ranch, staying }
 import ./model { Lot, Ranch, Trip }
 import ./records { Place, Records }
 
@@ -150,4 +151,52 @@ test "the examples are true of busy worlds" {
   set_time_limit(120s)
   var rng = random.new(17)
   for _ in 0..2000 { expect_true_reasons(model.busy_world(edit rng)) }
+}
+
+fn delivery_answers(records: Records) -> List<Text> {
+  tracer = Tracer(Ledger(records))
+  buyer_reasons(tracer, 0, tracer.find(:deliveries(0))).map(reason => reason.answer)
+}
+
+test "an example leaves out the cattle that came too early or too late" {
+  expect delivery_answers(fattener(30)) == [
+    "No more than 5 could have stayed off cleared land: for example, 5 raised at F.",
+    "That many could have come from cleared land in time: for example, 30 from X.",
+  ]
+}
+
+// Only the first lot has stayed long enough to go to B, so P's must be the second.
+test "an example never names cattle that the stays needed for another truck" {
+  (first, second) = each(("X", "Y"), ("Y", "X"))
+  records = in_2024(
+    [long_cleared("Y"), staying(ranch("A", 0), 10, 30), ranch("B", none)],
+    [
+      ("01-01", first, "A", 10),
+      ("01-09", second, "A", 10),
+      ("01-13", "A", "B", 10),
+      ("01-26", "A", "P", 10),
+    ],
+  )
+
+  expect not delivery_answers(records).any(answer => answer.contains("from {first}"))
+}
+
+test "the examples are true of worlds with stays, and most bounds have one" {
+  set_time_limit(240s)
+  var rng = random.new(41), linked = 0, explained = 0
+  for _ in 0..1000 {
+    records = model.as_trusted(model.with_stays(model.downhill_world(edit rng), edit rng))
+    expect_true_reasons(records)
+
+    tracer = Tracer(Ledger(records))
+    finding = tracer.find(:indirect(4))
+    if finding.bounds.most == 0 { continue }
+    linked += 1
+    if is_explained(tracer.ledger, finding) { explained += 1 }
+  }
+
+  expect linked >= 100 and explained * 10 >= linked * 9
+  for _ in 0..200 {
+    for records in model.staying_worlds(edit rng) { expect_true_reasons(model.as_trusted(records)) }
+  }
 }

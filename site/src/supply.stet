@@ -8,8 +8,11 @@ import ./stops { Leg, Stop, Timetable }
 
 pub data Origin { key site: Size, head: Int }
 
-// `origins` is one way in which the most could have come. There may be others.
-pub data Supply { origins: List<Origin> = [], facts: List<Fact> = [] }
+// The cattle that a supply puts on one load. Their way ends there if it's one of the chosen.
+pub data Party { load: Size, head: Int, is_chosen: Bool }
+
+// `origins` and `parties` are one way in which the most could have come. There may be others.
+pub data Supply { origins: List<Origin> = [], parties: List<Party> = [], facts: List<Fact> = [] }
 
 pub fn Supply.head(self) -> Int { @origins.sum(origin => origin.head) }
 
@@ -17,7 +20,7 @@ pub fn Supply.head(self) -> Int { @origins.sum(origin => origin.head) }
 type Point = origin(site: Size) | stop(Size) | goal
 
 // A way with no limit is a herd that wasn't counted.
-data Way { from: Point, to: Point, limit: Int? }
+data Way { from: Point, to: Point, limit: Int?, load: Size? = none }
 
 pub fn find_supply(
   ledger: Ledger,
@@ -32,7 +35,11 @@ pub fn find_supply(
 
   ways = rides(ledger, in_time, timetable.legs, is_chosen, cattle) + waits(ledger, in_time, cattle)
   flow = flow_from_goal(ways, timetable.stops.size)
-  Supply { origins: origins(ways, flow), facts: bottlenecks(in_time, flow, cattle) }
+  Supply {
+    origins: origins(ways, flow),
+    parties: parties(ways, flow),
+    facts: bottlenecks(in_time, flow, cattle),
+  }
 }
 
 // Once a ranch is cleared it makes grazed cattle and passes on no others, so what it has received
@@ -57,9 +64,9 @@ fn rides(
     start = stops.get(leg.from) else break
     to: Point = if is_chosen[i] { :goal } else { :stop(leg.to) }
     if passes_on(ledger, start, cattle) {
-      ways.push(Way { from: :stop(leg.from), to, limit: load.head })
+      ways.push(Way { from: :stop(leg.from), to, limit: load.head, load: i })
     } else if cattle == :grazed {
-      ways.push(Way { from: :origin(load.from), to, limit: load.head })
+      ways.push(Way { from: :origin(load.from), to, limit: load.head, load: i })
     }
   }
 
@@ -112,6 +119,17 @@ fn origins(ways: [Way], flow: graph.Flow) -> List<Origin> {
   }
 
   by_site(shares)
+}
+
+fn parties(ways: [Way], flow: graph.Flow) -> List<Party> {
+  var found = List<Party>()
+  for i, way in ways {
+    if way.load is some(load) and flow.edge_flows[i] > 0 {
+      found.push(Party { load, head: flow.edge_flows[i], is_chosen: way.to == :goal })
+    }
+  }
+
+  found
 }
 
 // Adds up each site's shares, and puts the largest first.

@@ -1,7 +1,7 @@
 // Works out the bounds for a load, or for all that a buyer took in.
 import ./animals { Animal, could_have_happened, grazed_counts, what_happened_is_a_history }
 import ./bounds { Bounds }
-import ./ceiling { Cattle, ceiling, marks_chains, weighted }
+import ./ceiling { ceiling, marks_chains, weighted }
 import ./chains { ends_chain, find_chained }
 import ./fences { fence_limit }
 import ./histories { head_counts, is_history }
@@ -14,12 +14,8 @@ import ./transfers { Transfers }
 // could be either.
 pub type Target = load(Size) | deliveries(Size) | direct(Size) | indirect(Size) | either(Size)
 
-pub data Finding { bounds: Bounds, grazed: Supply = Supply {}, others: Supply = Supply {} }
-
-// The supplies account for both bounds, unless loads went round in a circle within one day.
-pub fn Finding.is_explained(self) -> Bool {
-  @grazed.head() == @bounds.most and @others.head() == @bounds.head - @bounds.least
-}
+// Each search gives a supply of each kind: first the one by head counts, and then any by the stays.
+pub data Finding { bounds: Bounds, grazed: List<Supply> = [], others: List<Supply> = [] }
 
 pub type Tracer {
   pub readonly ledger: Ledger,
@@ -82,22 +78,26 @@ pub fn Tracer.find(self, target: Target) -> Finding {
   var most = @signed_limit(target, 1, grazed_supply)
   var least = -@signed_limit(target, -1, other_supply)
 
+  var grazed: List<Supply> = [grazed_supply], others: List<Supply> = [other_supply]
+
   // The stays give limits of their own, and the tighter is taken, so they can never widen a bound.
   if @transfers is some(transfers) {
-    if @limit_by_stays(transfers, is_chosen, :grazed) is some(limit) { most = min(most, limit) }
-    if @limit_by_stays(transfers, is_chosen, :other) is some(limit) {
+    grazed_haul = transfers.find_haul(@ledger, @is_chained, is_chosen, :grazed)
+    other_haul = transfers.find_haul(@ledger, @is_chained, is_chosen, :other)
+    if fence_limit(@ledger, @is_chained, is_chosen, grazed_haul.has_room, :grazed) is some(limit) {
+      most = min(most, limit)
+    }
+
+    if fence_limit(@ledger, @is_chained, is_chosen, other_haul.has_room, :other) is some(limit) {
       least = max(least, rough.head - limit)
     }
+
+    grazed.push(grazed_haul.supply)
+    others.push(other_haul.supply)
   }
 
   most = most.clamp(0, rough.most)
-  bounds = Bounds(least.clamp(0, most), most, rough.head)
-  Finding { bounds, grazed: grazed_supply, others: other_supply }
-}
-
-fn Tracer.limit_by_stays(self, transfers: Transfers, is_chosen: [Bool], cattle: Cattle) -> Int? {
-  haul = transfers.find_haul(@ledger, @is_chained, is_chosen, cattle)
-  fence_limit(@ledger, @is_chained, is_chosen, haul.has_room, cattle)
+  Finding { bounds: Bounds(least.clamp(0, most), most, rough.head), grazed, others }
 }
 
 fn includes(ledger: Ledger, target: Target, i: Size) -> Bool {

@@ -1,6 +1,8 @@
 import random
 import ./cases { fattener, four_deliveries, homecoming, in_2024 }
-import ./helpers { all_bounds, cleared, ledger_of, plant, ranch, staying, without_stays }
+import ./helpers {
+  all_bounds, cleared, is_explained, ledger_of, plant, ranch, staying, without_stays,
+}
 import ./model { Ranch, Trip }
 import ./records { Herd, Records }
 
@@ -76,7 +78,7 @@ fn expect_to_match_model(records: Records) {
     expect counts.all(count => finding.bounds.least <= count <= finding.bounds.most)
     if is_exact {
       expect counts.min() == finding.bounds.least and counts.max() == finding.bounds.most
-      expect finding.bounds.most == 0 or finding.is_explained()
+      expect finding.bounds.most == 0 or is_explained(tracer.ledger, finding)
     }
   }
 }

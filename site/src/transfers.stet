@@ -5,7 +5,7 @@
 import graph
 import ./ceiling { Cattle }
 import ./ledger { Ledger }
-import ./supply { Origin, Supply, by_site }
+import ./supply { Origin, Party, Supply, by_site }
 
 // Sorted by where and when they arrived, the loads that feed any one make a run. A busy ranch would
 // have a million such pairs, so the runs are made up of pens. With n loads, pen n + k holds
@@ -158,11 +158,16 @@ fn Search.greatest_haul(self, load_count: Size) -> Haul {
   network = graph.Network.from_edges(@node_count, @edges) else panic("every node was counted")
   flow = network.max_flow(goal, origin, @limits)
 
-  var has_room = List.filled(load_count, false)
+  var has_room = List.filled(load_count, false), parties = List<Party>()
   for truck in @trucks {
-    has_room[truck.load] = flow.is_source_side[@edges[truck.edge].1]
+    (destination, ramp) = @edges[truck.edge]
+    has_room[truck.load] = flow.is_source_side[ramp]
+    head = flow.edge_flows[truck.edge]
+    if head > 0 {
+      parties.push(Party { load: truck.load, head, is_chosen: destination == goal })
+    }
   }
 
   shares = @sources.map(it => Origin { site: it.site, head: flow.edge_flows[it.edge] })
-  Haul { supply: Supply { origins: by_site(shares) }, has_room }
+  Haul { supply: Supply { origins: by_site(shares), parties }, has_room }
 }
