@@ -1,7 +1,8 @@
 import json
 import test_tabs { BrowserTab, css, open_tab }
+import ./cases { four_deliveries }
 import ./helpers { plant }
-import ./page_steps { buyer_totals, open_screen }
+import ./page_steps { buyer_totals, choose_from_menu, open_saved, open_screen }
 import ./sample { sample_records }
 
 with test_tabs
@@ -26,6 +27,29 @@ test "a change can be undone and redone, and outlasts a reload" {
   tab.press("ctrl+shift+z")
   tab.reload()
   expect buyer_totals(tab)[0] == after
+}
+
+test "a changed stay can be undone and redone, and outlasts a reload and a download" {
+  set_time_limit(120s)
+  tab = open_saved(four_deliveries(30, 90))
+  open_screen(tab, "Places")
+  tab.click("Edit F")
+  tab.type("Longest stay", "91")
+  for (button, most) in [("Save", 30), ("Undo", 20), ("Redo", 30)] {
+    tab.click(button)
+    expect buyer_totals(tab) == ["0–{most} of 40 head"]
+  }
+
+  tab.reload()
+  expect buyer_totals(tab) == ["0–30 of 40 head"]
+  for sheet in ["places", "shipments"] { choose_from_menu(tab, "Download {sheet}") }
+  for file in tab.downloads() { tab.add_file(file.name, "text/csv", file.body) }
+  choose_from_menu(tab, "Start with no records")
+  tab.click("Remove")
+  tab.click("Load records")
+  tab.drop_files(css(".drop"), ["places.csv", "shipments.csv"])
+  tab.click("Load")
+  expect buyer_totals(tab) == ["0–30 of 40 head"]
 }
 
 test "Undo can't erase another tab's change" {

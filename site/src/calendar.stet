@@ -8,5 +8,7 @@ pub fn format_day(pattern: Str, day: Day) -> Text {
   zone.format(pattern, date_of(day).start_of_day())
 }
 
-// As in "3 Jul 2025".
-pub fn day_text(day: Day) -> Text { format_day("%-d %b %Y", day) }
+// As in "3 Jul 2025". From a mistyped year, a stay can reach back past the calendar's start.
+pub fn day_text(day: Day) -> Text {
+  if time.DayNumber.of(day) is none { "before the year 0" } else { format_day("%-d %b %Y", day) }
+}

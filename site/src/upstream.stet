@@ -43,15 +43,54 @@ pub fn deadlines(ledger: Ledger, trail: Trail) -> Map<Size, Day> {
   days
 }
 
+// Cattle that came to a ranch after one day and before another can't join the trail. They were too
+// late for one load that does, if there was one, and too early for the next.
+pub data Gap { after: Day?, key before: Day }
+
+// The gaps before each ranch's deadline. Only a longest stay makes any.
+pub fn gaps(ledger: Ledger, trail: Trail) -> Map<Size, List<Gap>> {
+  leads = find_leads(ledger, trail)
+  var found = Map<Size, List<Gap>>(), last_exits = Map<Size, Day>()
+  for i, load in ledger.loads {
+    before = ledger.sites[load.from].stay.first_arrival(load.day) else continue
+    if not leads.has(i) and trail.loads.last_where(it => it.from == load.from) != load { continue }
+    after = copy last_exits.get(load.from)
+    if not (after is some(day) and day + 1 >= before) {
+      found.get_or_insert(load.from, []).push(Gap { after, before })
+    }
+
+    last_exits[load.from] = load.day
+  }
+
+  found
+}
+
 // A load is on the trail, leads to it, reaches the buyer only by another way, or can't reach it.
-pub type Standing = followed | leading | aside | too_late
+pub table Standing | fault: Str? {
+  followed         | none
+  leading          | none
+  aside            | none
+  too_early        | "too early"
+  too_late         | "too late"
+}
 
 pub fn standings(ledger: Ledger, trail: Trail) -> List<Standing> {
-  to_trail = find_leads(ledger, trail)
-  to_buyer = find_leads(ledger, Trail(trail.buyer))
+  start = Trail(trail.buyer)
+  (to_trail, to_buyer) = (find_leads(ledger, trail), find_leads(ledger, start))
+  (for_trail, for_buyer) = (deadlines(ledger, trail), deadlines(ledger, start))
   List.filled_by(ledger.loads.size, i => {
-    if trail.loads.has(ledger.loads[i]) { return Standing.followed }
-    if to_trail.has(i) { :leading } else if to_buyer.has(i) { :aside } else { :too_late }
+    load = ledger.loads[i]
+    if trail.loads.has(load) { return Standing.followed }
+    if to_trail.has(i) { return :leading }
+    if to_buyer.has(i) { return :aside }
+
+    // One that fell between two of a ranch's loads is judged by the last that still matters.
+    left = for_trail.get(load.to) else for_buyer.get(load.to) else return :too_late
+    if ledger.sites[load.to].stay.timing(load.day, left) == :too_early {
+      :too_early
+    } else {
+      :too_late
+    }
   })
 }
 

@@ -89,7 +89,13 @@ fn expect_to_match_walks(ledger: Ledger, plant: Size) {
       load = ledger.loads[i]
       expect (standing == :followed) == walk.has(load)
       expect (standing == :leading) == leading.has(load)
-      expect (standing == :too_late) == not walks.any(it => it.has(load))
+      expect (standing is :too_early | :too_late) == not walks.any(it => it.has(load))
+      if standing.fault is not none and walk.last_where(it => it.from == load.to) is some(next) {
+        overstayed = ledger.sites[load.to].stay.longest is some(days) and next.day - load.day > days
+        expect (standing == :too_early) == overstayed
+      }
+
+      expect standing != :too_early or ledger.sites[load.to].stay.longest is not none
     }
 
     // A ranch on the trail matters until the trail left it, and any other while a load can join it.
@@ -97,6 +103,16 @@ fn expect_to_match_walks(ledger: Ledger, plant: Size) {
       last_chance = leading.filter(load => load.from == site).max_by(load => load.day)
       decisive = walk.last_where(load => load.from == site) else last_chance
       expect deadlines(ledger, trail).get(site) == decisive?.day
+
+      // Before then, a day matters if cattle that were there could still leave by such a load.
+      last = decisive else continue
+      exits = leading.filter(load => load.from == site) + [last]
+      found = gaps(ledger, trail).get(site) else []
+      for today in day(1) - 3..=last.day {
+        longest = ledger.sites[site].stay.longest else 99
+        matters = exits.any(load => 0 <= load.day - today <= longest)
+        expect matters != found.any(gap => (gap.after else 0) < today < gap.before)
+      }
     }
   }
 }

@@ -20,3 +20,4 @@
 .land { width: 1.5rem; height: 0.7rem; border-radius: 2px; background: var(--canopy); }
 .land.cleared { background: var(--soil); }
 .land.faded { opacity: 0.2; }
+.land.waiting { opacity: 0.5; }

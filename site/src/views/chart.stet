@@ -3,7 +3,7 @@ import extra/zoomable { Zoomable }
 import ../axis { Frame }
 import ../timeline { Timeline }
 import ../trail { Trail }
-import ../upstream { deadlines, standings }
+import ../upstream { deadlines, gaps, standings }
 import ../workspace { name_of }
 import ./chart_arrow { ArrowLabel, ChartArrow }
 import ./chart_lane { ChartLane, Scenery }
@@ -24,6 +24,7 @@ fn frame_for_window() -> Frame {
 pub view Chart(trail: Trail) {
   live layout = Timeline(workspace.ledger, workspace.tracer.is_chained, trail, @frame)
   live last_days = deadlines(workspace.ledger, trail)
+  live ranch_gaps = gaps(workspace.ledger, trail)
   live load_standings = standings(workspace.ledger, trail)
 
   if @layout.hidden_loads > 0 {
@@ -43,7 +44,12 @@ pub view Chart(trail: Trail) {
       }
 
       for lane in @layout.lanes {
-        <ChartLane lane={lane} scale={@layout.axis} deadline={@last_days.get(lane.site)}/>
+        <ChartLane
+          lane={lane}
+          scale={@layout.axis}
+          deadline={@last_days.get(lane.site)}
+          gaps={@ranch_gaps.get(lane.site) else []}
+        />
       }
 
       for arrow in @layout.arrows {
@@ -56,16 +62,23 @@ pub view Chart(trail: Trail) {
       }
     </svg>
   </Zoomable>
-  <Legend/>
+  <Legend
+    has_waits={@layout.lanes.any(
+      lane => workspace.ledger.sites[lane.site].stay.shortest is some(days) and days > 0
+    )}
+  />
 }
 
-view Legend() {
+view Legend(has_waits: Bool) {
   <ul class="legend" aria-label="Legend">
     <li><span class="stroke is-certain"></span>"Certain"</li>
     <li><span class="stroke is-possible"></span>"Possible"</li>
     <li><span class="stroke is-unlinked"></span>"No link"</li>
     <li><span class="land"></span>"Forest standing"</li>
     <li><span class="land cleared"></span>"Cleared"</li>
+    if has_waits {
+      <li><span class="land waiting"></span>"Too late to arrive"</li>
+    }
     <li><span class="land faded"></span>"Dates that can't matter"</li>
   </ul>
 }

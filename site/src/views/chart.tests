@@ -1,5 +1,6 @@
 import test_tabs { css, open_tab }
-import ../page_steps { choose_buyer }
+import ../cases { fattener }
+import ../page_steps { choose_buyer, open_saved, step_back }
 
 with test_tabs
 
@@ -61,4 +62,19 @@ test "the timeline's captions, tips and months come from the records" {
   expect tab.attribute(css(".arrow[data-load=S23]"), "data-tip")
     == "S23: Bela Vista → Jaburu Meats, 8 Oct 2025. "
       + "Up to 60 of these 180 head could have grazed on cleared land, but perhaps none did."
+}
+
+// The scale has 182 days in 735 units, and starts with 1 January at 210.
+test "the timeline shows a ranch's stays, and fades what they rule out" {
+  set_time_limit(120s)
+  tab = open_saved(fattener(30))
+  step_back(tab, "1 Jul")
+  expect tab.texts(css(".lane .stay")) == ["stays 60 to 120 days"]
+  expect tab.texts(css(".arrow-label")) == ["too early", "40 of 40", "too late", "25–30 of 30"]
+  expect tab.texts(css(".is-past .lane-name")) == ["C"]
+  expect ["x", "width"].map(name => tab.attribute(css(".gap"), name) else "") == ["170", "290"]
+  expect ["x", "width"].map(name => tab.attribute(css(".wait"), name) else "") == ["702", "243"]
+
+  for id in ["S1", "S3"] { tab.click(css("[data-load={id}] text")) }
+  expect tab.texts(css(".hop strong")) == ["P", "F"]
 }

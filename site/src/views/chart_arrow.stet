@@ -30,7 +30,7 @@ pub view ArrowLabel(arrow: Arrow, standing: Standing) {
   y = arrow.label_y else return
   x = arrow.offset_at(y)
   bounds = workspace.bounds_of(arrow.position)
-  text = if standing == :too_late { "too late" } else { bounds.share() }
+  text = standing.fault.map(fault => "{fault}") else bounds.share()
 
   half_width = text.char_count() * 3 + 5
 
@@ -43,8 +43,8 @@ pub view ArrowLabel(arrow: Arrow, standing: Standing) {
 // This is a shortcut for the pointer. The finding panel has a button for each step.
 view Mark(arrow: Arrow, bounds: Bounds, standing: Standing, children: view(), ...g) {
   load = workspace.ledger.loads[arrow.position]
-  about = if standing == :too_late {
-    "It came too late to reach this buyer."
+  about = if standing.fault is some(fault) {
+    "It came {fault} to reach this buyer."
   } else {
     verdict(bounds)
   }
@@ -52,6 +52,7 @@ view Mark(arrow: Arrow, bounds: Bounds, standing: Standing, children: view(), ..
   <g
     role="presentation"
     class="mark is-{bounds.link().name} {standing.name}"
+    class.missed={standing.fault is not none}
     data-load={load.id}
     data-tip="{load.id}: {name_of(load.from)} → {name_of(load.to)}, {day_text(load.day)}. {about}"
     transform="translate({arrow.x} 0)"

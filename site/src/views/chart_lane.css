@@ -8,6 +8,7 @@
 
 .lane-name { fill: var(--foreground); font-size: 13.5px; font-weight: 600; }
 .detail, .is-past .lane-name { fill: var(--muted-foreground); font-weight: 400; }
+.stay { fill: var(--muted-foreground); font-size: 11px; }
 
 .plant { fill: light-dark(#16301f, #bccdbb); }
 .forest { fill: url(#forest); }
@@ -18,7 +19,8 @@
 .soil { fill: var(--soil); }
 .stump { fill: light-dark(#5a3420, #d2a684); }
 
-.veil { fill: var(--card); opacity: 0.82; }
+.veil, .gap { fill: var(--card); opacity: 0.82; }
+.wait { fill: var(--card); opacity: 0.5; }
 
 @media (prefers-reduced-motion: no-preference) {
   .veil { transition: translate 0.5s ease-out; }

@@ -4,11 +4,12 @@ import ../axis { Axis }
 import ../calendar { day_text }
 import ../ledger { Day, Site }
 import ../timeline { Lane }
+import ../upstream { Gap }
 import ../workspace
 
 const longest_name = 18
 
-pub view ChartLane(lane: Lane, scale: Axis, deadline: Day?) {
+pub view ChartLane(lane: Lane, scale: Axis, deadline: Day?, gaps: [Gap]) {
   site = workspace.ledger.sites[lane.site]
   (left, right) = (scale.frame.left, scale.frame.right)
 
@@ -23,12 +24,24 @@ pub view ChartLane(lane: Lane, scale: Axis, deadline: Day?) {
     }
     <text class="lane-name" x="16" y="-7" data-tip={site.name}>{shortened(site.name)}</text>
     <text class="detail" x="16" y="8">{detail(site)}</text>
+    if site.stay.span() is some(span) { <text class="stay" x="16" y="21">"stays {span}"</text> }
     if site.kind == :plant {
       <rect class="plant" x={left} y="-18" width={right - left} height="18" rx="3"/>
     } else {
       cleared_x = site.cleared_on.map(day => scale.x(day)) else right
       <rect class="forest" x={left} y="-18" width={cleared_x - left} height="18"/>
       <rect class="stumps" x={cleared_x} y="-18" width={right - cleared_x} height="18"/>
+
+      for gap in gaps {
+        start = gap.after.map(day => scale.x(day)) else left
+        <rect class="gap" x={start} y="-19" width={scale.x(gap.before) - start} height="20"/>
+      }
+
+      // It's too late to arrive on these days, but a clearing would still count.
+      if deadline is some(day) and site.stay.last_arrival(day) < day {
+        start = scale.x(site.stay.last_arrival(day))
+        <rect class="wait" x={start} y="-19" width={scale.x(day) - start} height="20"/>
+      }
 
       // The veil slides, and runs off the chart's edge, so that the dates can be seen to narrow.
       veil_x = deadline.map(day => scale.x(day)) else left

@@ -50,7 +50,11 @@ view Steps(trail: Trail) {
       for position in @in_time row_height 64 { <Step position={position}/> }
     </div>
     if @in_time.is_empty() {
-      <p class="muted">"The trail ends here. No other shipment had arrived by then."</p>
+      has_start = workspace.ledger.sites[trail.here()].stay.longest is not none
+      <p class="muted">
+        "The trail ends here. No other shipment "
+        if has_start { "arrived on those dates." } else { "had arrived by then." }
+      </p>
     }
 
     if trail.loads.is_empty() and @in_time.count(i => workspace.tracer.is_chained[i]) > 1 {
@@ -65,16 +69,21 @@ view Steps(trail: Trail) {
 
 // These can't be stepped along, but they show why the bounds aren't higher.
 view OtherTraffic(last: Load) {
+  stay = workspace.ledger.sites[last.from].stay
+
   <div class="other-traffic muted">
     for load in workspace.ledger.loads key load.id {
       if load.from == last.from and load.day < last.day {
         <small class="gone">
           "Already gone: {load.head.with_commas()} to {name_of(load.to)}, {day_text(load.day)}"
         </small>
-      } else if load.to == last.from and load.day > last.day {
-        <small class="too-late">
-          "Too late: {load.head.with_commas()} from {name_of(load.from)}, {day_text(load.day)}"
-        </small>
+      } else if load.to == last.from {
+        arrival = "{load.head.with_commas()} from {name_of(load.from)}, {day_text(load.day)}"
+        match stay.timing(load.day, last.day) {
+          :too_early => <small class="too-early">"Too early: {arrival}"</small>
+          :too_late => <small class="too-late">"Too late: {arrival}"</small>
+          :in_time => {}
+        }
       }
     }
   </div>

@@ -1,5 +1,8 @@
 import test_tabs { css, open_tab }
-import ../page_steps { choose_buyer, herd_marks, step_back }
+import ../cases { fattener, four_deliveries }
+import ../helpers { plant, ranch, shipment_on, staying }
+import ../records { Records }
+import ../page_steps { choose_buyer, herd_marks, open_saved, step_back }
 
 with test_tabs
 
@@ -60,4 +63,33 @@ test "a buyer's finding takes in its direct and its indirect supply" {
   expect tab.texts(css(".verdict"))
     == ["At least 45 of these 285 head grazed on cleared land, and up to 110 could have."]
   expect herd_marks(tab) == [45, 65, 175]
+}
+
+test "a hop has both ends of its dates, and only arrivals between them can be followed" {
+  set_time_limit(120s)
+  tab = open_saved(fattener(30))
+  step_back(tab, "1 Jul")
+  expect tab.texts(css(".hop small")) == ["all dates", "3 Mar 2024 to 2 May 2024"]
+  expect tab.texts(css(".too-early")) == ["Too early: 50 from C, 1 Jan 2024"]
+  expect tab.texts(css(".too-late")) == ["Too late: 50 from C, 20 Jun 2024"]
+  expect tab.texts(css(".step strong")) == ["X"]
+}
+
+test "a delivery that the stays rule out says so" {
+  set_time_limit(120s)
+  tab = open_saved(four_deliveries(30, 90))
+  step_back(tab, "31 May")
+  expect tab.has_text(css(".reason"), "in date order and within the stays.")
+  expect tab.is_visible("The trail ends here. No other shipment arrived on those dates.")
+}
+
+test "a stay may reach back before the first year" {
+  set_time_limit(120s)
+  tab = open_saved(Records {
+    places: [staying(ranch("F", none), none, 3650), plant("P")],
+    shipments: [shipment_on("0001-01-01", "S1", "F", "P", 1)],
+  })
+
+  step_back(tab, "1 Jan")
+  expect tab.texts(css(".hop small")) == ["all dates", "before the year 0 to 1 Jan 0001"]
 }

@@ -60,7 +60,7 @@ view Labels() {
     <dt><LinkBadge link={:possible}/></dt>
     <dd>"A chain leads here from cleared land, but other cattle could have filled the trucks."</dd>
     <dt><LinkBadge link={:unlinked}/></dt>
-    <dd>"The dates or the head counts rule out every recorded chain."</dd>
+    <dd>"The dates, the stays or the head counts rule out every recorded chain."</dd>
   </dl>
 }
 
@@ -78,6 +78,27 @@ view Rules() {
     </li>
     <li>"A ranch whose herd size is unknown could have filled any truck with its own cattle."</li>
   </ul>
+  <h2>"Stays"</h2>
+  <ul>
+    <li>
+      "A ranch may have a shortest stay, a longest stay or both. An animal that came by shipment can leave only "
+      "that many days later, both ends included, or else is never shipped again. Each visit counts separately, "
+      "and a ranch's own animals may first leave at any time."
+    </li>
+    <li>
+      "If a ranch's trucks can't be filled within its stays, it's reported, and neither its stays nor its herd count is used."
+    </li>
+    <li>
+      "With stays, a bound may be wider than it needs to be. So a link that's shown as possible might "
+      "really be certain, or ruled out."
+    </li>
+  </ul>
+  <p>
+    <strong>
+      "A wrong stay that nothing contradicts can hide a link, or make one look certain."
+    </strong>
+    " If you aren't sure of one, leave it blank."
+  </p>
   <h2>"What's taken on trust"</h2>
   <p>
     "The page takes it that every shipment and clearing is recorded, and that no herd is larger than stated. "

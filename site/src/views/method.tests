@@ -13,3 +13,11 @@ test "the experiment goes from certain to possible to no link" with test_tabs {
   tab.click("It sold before it bought")
   expect tab.texts(css(".verdict .link-badge")) == ["No link"] and herd_marks(tab) == [0, 0, 50]
 }
+
+test "the page warns of what a wrong stay can do" with test_tabs {
+  tab = open_tab("/")
+  open_screen(tab, "How it works")
+  expect tab.is_visible(
+    "A wrong stay that nothing contradicts can hide a link, or make one look certain."
+  )
+}

@@ -53,7 +53,14 @@ view Hop(trail: Trail, is_current: Bool) {
     if not trail.loads.is_empty() { <Icon name={icons.arrow_left}/> }
     <button class="plain hop" aria-current={is_current} on.click={explorer.show(trail)}>
       <strong>{name_of(trail.here())}</strong>
-      <small>{trail.deadline().map(day => "up to {day_text(day)}") else "all dates"}</small>
+      <small>{arrival_dates(trail)}</small>
     </button>
   </li>
+}
+
+fn arrival_dates(trail: Trail) -> Text {
+  left = trail.deadline() else return "all dates"
+  stay = workspace.ledger.sites[trail.here()].stay
+  last = day_text(stay.last_arrival(left))
+  stay.first_arrival(left).map(first => "{day_text(first)} to {last}") else "up to {last}"
 }
