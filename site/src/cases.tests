@@ -46,3 +46,11 @@ pub fn homecoming(delivered_on: Str) -> Records {
     [("01-01", "A", "X", 10), ("07-01", "X", "A", 10), (delivered_on, "A", "P", 10)],
   )
 }
+
+// P has 150 possible links, and then a certain one.
+pub fn busy_buyer() -> Records {
+  names = List.filled_by(150, i => "R{i + 1}")
+  var rows: List<(Str, Str, Str, Int)> = [("02-01", "Y", "F", 30), ("12-01", "F", "P", 30)]
+  for name in names { rows += [("02-01", "X", name, 5), ("03-01", name, "P", 10)] }
+  in_2024([long_cleared("Y"), ranch("F", 0)] + names.map(name => ranch(name, none)), rows)
+}

@@ -4,12 +4,13 @@ import ../calendar { day_text }
 import ../explorer
 import ../ledger { Load }
 import ../reasons { Reason, buyer_reasons, load_reasons, verdict }
+import ../steps { Step }
 import ../trail { Trail }
 import ../workspace { name_of }
 import ./editor { edit_place, edit_shipment }
 import ./marks { Herd, LinkBadge, RangeBar }
 
-pub view FindingPanel(trail: Trail) {
+pub view FindingPanel(trail: Trail, steps: [Step]) {
   <aside class="surface finding" aria-label="Finding" tabindex="-1">
     if trail.loads.last() is some(load) and workspace.ledger.loads.find(load) is some(position) {
       finding = workspace.tracer.find(:load(position))
@@ -18,13 +19,13 @@ pub view FindingPanel(trail: Trail) {
         title="{name_of(load.from)} → {name_of(load.to)}"
         bounds={finding.bounds}
       />
-      <Steps trail={trail}/>
+      <Steps trail={trail} steps={steps}/>
       <Reasons reasons={load_reasons(workspace.tracer, position, finding)}/>
       <WhatIf load={load}/>
     } else {
       finding = workspace.tracer.find(:deliveries(trail.buyer))
       <Summary label="All deliveries" title={name_of(trail.buyer)} bounds={finding.bounds}/>
-      <Steps trail={trail}/>
+      <Steps trail={trail} steps={steps}/>
       <Reasons reasons={buyer_reasons(workspace.tracer, trail.buyer, finding)}/>
     }
   </aside>
@@ -39,17 +40,23 @@ view Summary(label: Str, title: Str, bounds: Bounds) {
   </section>
 }
 
-view Steps(trail: Trail) {
-  live arrivals = workspace.ledger.arrivals(trail.here())
-  live in_time =
-    @arrivals.filter(i => trail.can_follow(workspace.ledger, workspace.ledger.loads[i]))
-
+view Steps(trail: Trail, steps: [Step]) {
   <section>
     <h3 class="eyebrow">"Step back: who supplied {name_of(trail.here())}?"</h3>
+    if not steps.is_empty() {
+      <small class="muted step-count">
+        if trail.loads.is_empty() {
+          {steps.size.with_noun("delivery", "deliveries")}
+        } else {
+          {steps.size.with_noun("arrival", "arrivals")}
+        }
+        if steps.size > 1 { ", the most surely linked first" }
+      </small>
+    }
     <div class="steps" key={trail}>
-      for position in @in_time row_height 64 { <Step position={position}/> }
+      for step in steps row_height 64 { <StepButton step={step}/> }
     </div>
-    if @in_time.is_empty() {
+    if steps.is_empty() {
       has_start = workspace.ledger.sites[trail.here()].stay.longest is not none
       <p class="muted">
         "The trail ends here. No other shipment "
@@ -57,7 +64,7 @@ view Steps(trail: Trail) {
       </p>
     }
 
-    if trail.loads.is_empty() and @in_time.count(i => workspace.tracer.is_chained[i]) > 1 {
+    if trail.loads.is_empty() and steps.count(it => workspace.tracer.is_chained[it.position]) > 1 {
       <small class="muted">
         "The total can be tighter than the sum of these, since an animal is only delivered once."
       </small>
@@ -89,9 +96,9 @@ view OtherTraffic(last: Load) {
   </div>
 }
 
-view Step(position: Size) {
+view StepButton(step: Step) {
+  Step { position, bounds } = step
   load = workspace.ledger.loads[position]
-  bounds = workspace.bounds_of(position)
 
   <button class="plain step" on.click={explorer.go_to(position)}>
     <span><strong>{name_of(load.from)}</strong><small>" {day_text(load.day)}"</small></span>

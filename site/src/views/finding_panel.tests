@@ -1,5 +1,5 @@
 import test_tabs { css, open_tab }
-import ../cases { fattener, four_deliveries }
+import ../cases { busy_buyer, fattener, four_deliveries }
 import ../helpers { plant, ranch, shipment_on, staying }
 import ../records { Records }
 import ../page_steps { choose_buyer, herd_marks, open_saved, step_back }
@@ -9,9 +9,9 @@ with test_tabs
 test "each step back narrows the dates, until the trail ends on cleared land" {
   tab = open_tab("/")
   expect tab.texts(css(".step .count"))
-    == ["0 of 90", "40–130 of 130", "0–60 of 180", "70–160 of 160", "0 of 120"]
+    == ["70–160 of 160", "40–130 of 130", "0–60 of 180", "0 of 90", "0 of 120"]
   expect tab.texts(css(".step .link-badge"))
-    == ["No link", "Certain", "Possible", "Certain", "No link"]
+    == ["Certain", "Certain", "Possible", "No link", "No link"]
 
   step_back(tab, "3 Jul")
   expect tab.texts(css(".verdict"))
@@ -22,7 +22,8 @@ test "each step back narrows the dates, until the trail ends on cleared land" {
     "That many could have come from cleared land in time: for example, 130 from Fim da Linha.",
   ]
   expect herd_marks(tab) == [40, 90, 0]
-  expect tab.texts(css(".step strong")) == ["Ipê Roxo", "Três Irmãos"]
+  expect tab.texts(css(".step strong")) == ["Três Irmãos", "Ipê Roxo"]
+  expect tab.texts(css(".step-count")) == ["2 arrivals, the most surely linked first"]
   expect tab.texts(css(".too-late")) == ["Too late: 100 from Três Irmãos, 30 Aug 2025"]
 
   step_back(tab, "5 May")
@@ -92,4 +93,13 @@ test "a stay may reach back before the first year" {
 
   step_back(tab, "1 Jan")
   expect tab.texts(css(".hop small")) == ["all dates", "before the year 0 to 1 Jan 0001"]
+}
+
+test "a busy buyer's list gives its count, and starts with the certain link" {
+  set_time_limit(120s)
+  tab = open_saved(busy_buyer())
+  expect tab.texts(css(".buyer .total")) == ["30–780 of 1,530 head"]
+  expect tab.texts(css(".buyer .link-badge")) == ["Certain"]
+  expect tab.texts(css(".step-count")) == ["151 deliveries, the most surely linked first"]
+  expect tab.texts(css(".step strong"))[..3] == ["F", "R1", "R2"]
 }

@@ -1,6 +1,7 @@
 import icons { Icon }
 import ../calendar { day_text }
 import ../explorer
+import ../steps { rank_steps }
 import ../trail { Trail }
 import ../workspace { name_of }
 import ./buyer_cards { BuyerCards }
@@ -9,6 +10,8 @@ import ./editor { edit_place, edit_shipment }
 import ./finding_panel { FindingPanel }
 
 pub view Trace(trail: Trail) {
+  live steps = rank_steps(workspace.tracer, trail)
+
   <section class="stack ranking">
     <h2 class="eyebrow">"How many of each buyer's cattle grazed on cleared land?"</h2>
     <BuyerCards chosen={trail.buyer}/>
@@ -29,7 +32,7 @@ pub view Trace(trail: Trail) {
       <Hops trail={trail}/>
       <Chart trail={trail}/>
     </section>
-    <FindingPanel trail={trail}/>
+    <FindingPanel trail={trail} steps={@steps}/>
   </div>
 }
 
