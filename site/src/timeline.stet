@@ -1,11 +1,16 @@
 // Lays out a buyer's supply, with a lane for each site and an arrow for each load.
 import ./axis { Axis, Frame }
+import ./chains { feeds }
+import ./examples { find_example }
 import ./ledger { Ledger }
+import ./steps { Step }
+import ./tracer { Tracer }
 import ./trail { Trail }
 import ./upstream { find_leads }
 
 const max_lanes = 30
 const max_arrows = 100
+const max_crowded_steps = 6  // The list shows about so many before it scrolls.
 
 const top = 26
 const bottom = 56  // This leaves room for the zoom buttons.
@@ -25,14 +30,16 @@ pub fn Arrow.offset_at(self, y: Int) -> Int {
   2 * @bow * (y - @from_y) * (@to_y - y) / (@to_y - @from_y).pow(2)
 }
 
-pub data Timeline { axis: Axis, lanes: List<Lane>, arrows: List<Arrow>, hidden_loads: Int }
+pub data Timeline {
+  axis: Axis,
+  lanes: List<Lane>,
+  arrows: List<Arrow>,
+  hidden_loads: Int,
+  hidden_sites: Int,
+}
 
-pub fn Timeline.new(
-  ledger: Ledger,
-  is_chained: [Bool],
-  trail: Trail,
-  frame: Frame = :wide,
-) -> Timeline {
+pub fn Timeline.new(tracer: Tracer, trail: Trail, steps: [Step], frame: Frame = :wide) -> Timeline {
+  ledger = tracer.ledger
   scale = Axis(ledger, frame)
   in_time = hops_from_buyer(ledger, trail.buyer)
 
@@ -44,8 +51,13 @@ pub fn Timeline.new(
     if not hops.has(load.from) { hops[load.from] = count + 1 }
   }
 
-  (sites, positions) =
-    what_fits(ledger, trail.buyer, by_interest(ledger, is_chained, trail) + received)
+  is_crowded = hops.size > max_lanes or received.size > max_arrows
+  (sites, positions) = if is_crowded {
+    first_few(tracer, trail, steps)
+  } else {
+    (Set.of(hops.keys()), Set.of(received))
+  }
+
   lanes = lay_lanes(hops, sites)
   var arrows = List<Arrow>()
   for position in received.filter(it => positions.has(it)) {
@@ -55,7 +67,13 @@ pub fn Timeline.new(
     arrows.push(lay_arrow(position, scale.x(load.day), lanes, from, to, arrows))
   }
 
-  Timeline { axis: scale, lanes, arrows, hidden_loads: received.size - arrows.size }
+  Timeline {
+    axis: scale,
+    lanes,
+    arrows,
+    hidden_loads: received.size - arrows.size,
+    hidden_sites: hops.size - lanes.size,
+  }
 }
 
 pub fn Timeline.height(self) -> Int { (@lanes.last()?.y else top) + bottom }
@@ -71,12 +89,55 @@ fn hops_from_buyer(ledger: Ledger, buyer: Size) -> Map<Size, Int> {
   hops
 }
 
-// The trail comes first, and then what leads to it, starting with the chains from cleared land.
-// The rest of the buyer's supply comes last. Each load is listed after one that it feeds.
-fn by_interest(ledger: Ledger, is_chained: [Bool], trail: Trail) -> List<Size> {
-  trail.loads.filter_map(load => ledger.loads.find(load))
-    + find_leads(ledger, trail).keys().sorted_by(position => not is_chained[position])
-    + find_leads(ledger, Trail(trail.buyer)).keys()
+// Room goes to the trail, then to the first steps back, and then to their chains. A chain that
+// would be cut short waits until the others have had their turn.
+fn first_few(tracer: Tracer, trail: Trail, steps: [Step]) -> (Set<Size>, Set<Size>) {
+  ledger = tracer.ledger
+  first = steps[..min(steps.size, max_crowded_steps)]
+  var wanted: List<Size> =
+    trail.loads.filter_map(load => ledger.loads.find(load)) + first.map(step => step.position)
+  var cut_short = List<Size>()
+  for step in first {
+    if step.bounds.link() == :unlinked { continue }
+    chain = chain_behind(tracer, step.position)
+    drawn = what_fits(ledger, trail.buyer, copy wanted + chain).1
+    if chain.all(position => drawn.has(position)) { wanted += chain } else { cut_short += chain }
+  }
+
+  what_fits(ledger, trail.buyer, wanted + cut_short)
+}
+
+// The shortest chain from a linked load back to cleared land. It keeps to the loads of the bound's
+// example if there is one, since the head counts may rule out others.
+fn chain_behind(tracer: Tracer, last: Size) -> List<Size> {
+  ledger = tracer.ledger
+  if not tracer.is_after_round_trip[last]
+      and find_example(ledger, tracer.find(:load(last)), :grazed) is some(example) {
+    return shortest_chain(ledger, last, example.parties.map(party => party.load))
+  }
+
+  shortest_chain(ledger, last, List.filled_by(ledger.loads.size, i => Size(i)))
+}
+
+fn shortest_chain(ledger: Ledger, last: Size, among: [Size]) -> List<Size> {
+  var onward = Map<Size, Size>(), waiting = Deque<Size>()
+  waiting.push_back(last)
+  while waiting.pop_front() is some(next) {
+    load = ledger.loads[next]
+    if ledger.may_be_after_clearing(load.from, load.day) {
+      var chain: List<Size> = [next]
+      while onward.get(chain[0]) is some(nearer) { chain.insert(0, nearer) }
+      return chain
+    }
+
+    for i in among {
+      if i == last or not feeds(ledger, ledger.loads[i], load) or onward.has(i) { continue }
+      onward[i] = next
+      waiting.push_back(i)
+    }
+  }
+
+  panic("a linked load has a chain")
 }
 
 // Returns the sites and the loads that there's room to draw.

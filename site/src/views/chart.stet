@@ -1,6 +1,7 @@
 // The timeline of a buyer's supply. Dates that no longer matter fade as the trail goes back.
 import extra/zoomable { Zoomable }
 import ../axis { Frame }
+import ../steps { Step }
 import ../timeline { Timeline }
 import ../trail { Trail }
 import ../upstream { deadlines, gaps, standings }
@@ -21,16 +22,22 @@ fn frame_for_window() -> Frame {
   if Window.size().0 < 640 { :narrow } else { :wide }
 }
 
-pub view Chart(trail: Trail) {
-  live layout = Timeline(workspace.ledger, workspace.tracer.is_chained, trail, @frame)
+pub view Chart(trail: Trail, steps: [Step]) {
+  live layout = Timeline(workspace.tracer, trail, steps, @frame)
   live last_days = deadlines(workspace.ledger, trail)
   live ranch_gaps = gaps(workspace.ledger, trail)
   live load_standings = standings(workspace.ledger, trail)
 
   if @layout.hidden_loads > 0 {
+    drawn = steps.count(step => @layout.arrows.any(arrow => arrow.position == step.position))
     <p class="muted crowded">
-      "There's no room for {@layout.hidden_loads.with_noun("more shipment", "more shipments")}. "
-      "The bounds count them all, and stepping back brings others into view."
+      "There's no room for everything"
+      if drawn < steps.size {
+        ", so only {drawn} of the {steps.size.with_commas()} in the list are drawn"
+      }
+      ". The timeline leaves out {@layout.hidden_loads.with_noun("shipment", "shipments")}"
+      if @layout.hidden_sites > 0 { " and {@layout.hidden_sites.with_noun("ranch", "ranches")}" }
+      ". The bounds count them all, and stepping back brings others into view."
     </p>
   }
 

@@ -1,5 +1,5 @@
 import test_tabs { css, open_tab }
-import ../cases { fattener }
+import ../cases { busy_buyer, fattener }
 import ../page_steps { choose_buyer, open_saved, step_back }
 
 with test_tabs
@@ -77,4 +77,20 @@ test "the timeline shows a ranch's stays, and fades what they rule out" {
 
   for id in ["S1", "S3"] { tab.click(css("[data-load={id}] text")) }
   expect tab.texts(css(".hop strong")) == ["P", "F"]
+}
+
+test "a busy buyer's timeline has the first few deliveries, each with its chain" {
+  set_time_limit(120s)
+  tab = open_saved(busy_buyer())
+  expect tab.texts(css(".lane-name")) == ["P", "R1", "R2", "R3", "R4", "R5", "F", "X", "Y"]
+  expect tab.count(css(".arrow")) == 12
+  for id in ["S1", "S2"] {
+    expect tab.texts(css("[data-load={id}] text")) == ["30 of 30"]
+  }
+
+  expect tab.texts(css(".crowded")) == [
+    "There's no room for everything, so only 6 of the 151 in the list are drawn. "
+      + "The timeline leaves out 290 shipments and 145 ranches. "
+      + "The bounds count them all, and stepping back brings others into view.",
+  ]
 }

@@ -30,7 +30,7 @@ pub view Trace(trail: Trail) {
   <div class="trace">
     <section class="surface" aria-label="Timeline">
       <Hops trail={trail}/>
-      <Chart trail={trail}/>
+      <Chart trail={trail} steps={@steps}/>
     </section>
     <FindingPanel trail={trail} steps={@steps}/>
   </div>
