@@ -53,5 +53,6 @@ main { padding-block: 0.5rem 3rem; }
 }
 
 .surface.padded { padding: 1rem; }
+.surface :is(th, td):first-child { padding-inline-start: 0.75rem; }
 .screen { margin: 0; padding: 1rem 0 0; }
 footer .apart { align-self: center; margin-inline-end: auto; }

@@ -136,3 +136,12 @@ test "a row that has left the page doesn't take the focus when it's next shown" 
   wait(1s)
   expect tab.is_visible("Edit S07") and not tab.is_focused("Edit S07")
 }
+
+test "the first column doesn't touch the table's edge" {
+  set_time_limit(120s)
+  tab = open_tab("/")
+  for screen in ["Shipments", "Places"] {
+    open_screen(tab, screen)
+    expect tab.bounding_box(css("th:first-child button")).x > tab.bounding_box(css("table")).x + 2.0
+  }
+}
