@@ -2,10 +2,10 @@
 // the other what filled the rest of each truck, so either may name a source that's ruled out.
 import ./ceiling { Cattle }
 import ./circles { find_gridlocks }
+import ./flows { Supply }
 import ./ledger { Ledger, Load, Site }
 import ./stays { Stay }
 import ./stock { departures_from, own_needed }
-import ./supply { Supply }
 import ./tracer { Finding }
 
 // After a round trip, even this example may fit no order of the trucks.

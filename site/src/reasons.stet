@@ -3,8 +3,8 @@ import ./bounds { Bounds }
 import ./calendar { day_text }
 import ./ceiling { Cattle }
 import ./examples { find_example }
+import ./flows { Origin }
 import ./ledger { Ledger, Load }
-import ./supply { Origin }
 import ./tracer { Finding, Tracer }
 
 pub data Reason { key question: Text, answer: Text }

@@ -1,3 +1,4 @@
+import ./flows { Origin }
 import ./helpers { cleared, ledger_of, plant, ranch }
 
 test "the supply names where the most cattle of each kind could have come from" {
@@ -7,8 +8,8 @@ test "the supply names where the most cattle of each kind could have come from" 
   )
 
   last_load = [false, false, false, true]
-  grazed = find_supply(ledger, Timetable(ledger), last_load, :grazed)
+  grazed = stop_network(ledger, Timetable(ledger), :grazed).find_supply(last_load)
   expect grazed.origins == [Origin { site: 1, head: 30 }, Origin { site: 0, head: 20 }]
-  others = find_supply(ledger, Timetable(ledger), last_load, :other)
+  others = stop_network(ledger, Timetable(ledger), :other).find_supply(last_load)
   expect others.origins == [Origin { site: 2, head: 10 }, Origin { site: 3, head: 5 }]
 }

@@ -1,20 +1,21 @@
 // Works out the bounds for a load, or for all that a buyer took in.
 import ./animals { Animal, could_have_happened, grazed_counts, what_happened_is_a_history }
 import ./bounds { Bounds }
-import ./ceiling { ceiling, marks_chains, weighted }
+import ./ceiling { Cattle, Fact, ceiling, marks_chains, weighted }
 import ./chains { ends_chain, find_chained }
 import ./fences { fence_limit }
+import ./flows { Network, Supply }
 import ./histories { head_counts, is_history }
 import ./ledger { Ledger }
 import ./stops { Timetable }
-import ./supply { Supply, find_supply }
-import ./transfers { Transfers }
+import ./supply { bottlenecks, stop_network }
+import ./transfers { loads_with_room, transfer_network }
 
 // A delivery is direct if it came straight from a cleared ranch. One that left on the clearing day
 // could be either.
 pub type Target = load(Size) | deliveries(Size) | direct(Size) | indirect(Size) | either(Size)
 
-// Each search gives a supply of each kind: first the one by head counts, and then any by the stays.
+// There's a supply from each of the tracer's networks.
 pub data Finding { bounds: Bounds, grazed: List<Supply> = [], others: List<Supply> = [] }
 
 pub type Tracer {
@@ -22,7 +23,8 @@ pub type Tracer {
   pub readonly is_chained: List<Bool>,
   pub readonly is_after_round_trip: List<Bool>,
   timetable: Timetable,
-  transfers: Transfers?,
+  grazed_networks: List<Network>,
+  other_networks: List<Network>,
 }
   claim marks_chains(@ledger, @is_chained)
 
@@ -31,8 +33,22 @@ pub fn Tracer.new(ledger: Ledger) -> Tracer {
 
   timetable = Timetable(ledger)
   is_after_round_trip = timetable.after_round_trips()
-  transfers: Transfers? = if ledger.has_stays() { Transfers(ledger) } else { none }
-  Tracer { ledger, is_chained: find_chained(ledger), is_after_round_trip, timetable, transfers }
+  is_chained = find_chained(ledger)
+  grazed_networks = networks(ledger, timetable, is_chained, :grazed)
+  other_networks = networks(ledger, timetable, is_chained, :other)
+  Tracer { ledger, is_chained, is_after_round_trip, timetable, grazed_networks, other_networks }
+}
+
+// The first goes by the head counts. If there are any stays, a second goes by those.
+fn networks(
+  ledger: Ledger,
+  timetable: Timetable,
+  is_chained: [Bool],
+  cattle: Cattle,
+) -> List<Network> {
+  var found: List<Network> = [stop_network(ledger, timetable, cattle)]
+  if ledger.has_stays() { found.push(transfer_network(ledger, is_chained, cattle)) }
+  found
 }
 
 // The loads are judged together, so an animal that could be in any of them is only counted once.
@@ -73,31 +89,24 @@ pub fn Tracer.find(self, target: Target) -> Finding {
   rough = @rough_bounds(target)
   if rough.most == 0 { return Finding { bounds: rough } }
 
-  grazed_supply = find_supply(@ledger, @timetable, is_chosen, :grazed)
-  other_supply = find_supply(@ledger, @timetable, is_chosen, :other)
-  var most = @signed_limit(target, 1, grazed_supply)
-  var least = -@signed_limit(target, -1, other_supply)
-
-  var grazed: List<Supply> = [grazed_supply], others: List<Supply> = [other_supply]
+  grazed = @grazed_networks.map(network => network.find_supply(is_chosen))
+  others = @other_networks.map(network => network.find_supply(is_chosen))
+  var most = @signed_limit(target, 1, bottlenecks(@timetable.stops, grazed[0], :grazed))
+  var least = -@signed_limit(target, -1, bottlenecks(@timetable.stops, others[0], :other))
 
   // The stays give limits of their own, and the tighter is taken, so they can never widen a bound.
-  if @transfers is some(transfers) {
-    grazed_haul = transfers.find_haul(@ledger, @is_chained, is_chosen, :grazed)
-    other_haul = transfers.find_haul(@ledger, @is_chained, is_chosen, :other)
-    if fence_limit(@ledger, @is_chained, is_chosen, grazed_haul.has_room, :grazed) is some(limit) {
-      most = min(most, limit)
-    }
-
-    if fence_limit(@ledger, @is_chained, is_chosen, other_haul.has_room, :other) is some(limit) {
-      least = max(least, rough.head - limit)
-    }
-
-    grazed.push(grazed_haul.supply)
-    others.push(other_haul.supply)
+  if @limit_by_stays(is_chosen, grazed, :grazed) is some(limit) { most = min(most, limit) }
+  if @limit_by_stays(is_chosen, others, :other) is some(limit) {
+    least = max(least, rough.head - limit)
   }
 
   most = most.clamp(0, rough.most)
   Finding { bounds: Bounds(least.clamp(0, most), most, rough.head), grazed, others }
+}
+
+fn Tracer.limit_by_stays(self, is_chosen: [Bool], supplies: [Supply], cattle: Cattle) -> Int? {
+  supply = try supplies.get(1)
+  fence_limit(@ledger, @is_chained, is_chosen, loads_with_room(@ledger, supply), cattle)
 }
 
 fn includes(ledger: Ledger, target: Target, i: Size) -> Bool {
@@ -140,7 +149,7 @@ fn Tracer.rough_bounds(self, target: Target) -> Bounds {
 }
 
 // An upper limit on the grazed cattle in the target, or with a sign of -1, on minus that number.
-fn Tracer.signed_limit(self, target: Target, sign: Int, supply: Supply) -> Int {
+fn Tracer.signed_limit(self, target: Target, sign: Int, facts: [Fact]) -> Int {
   proved require sign == 1 or sign == -1
   claim every grazed: List<Int> {
     if is_history(@ledger, grazed) { sign * total_in(@ledger, target, grazed) <= result }
@@ -156,7 +165,7 @@ fn Tracer.signed_limit(self, target: Target, sign: Int, supply: Supply) -> Int {
     goal_counts_target(@ledger, target, sign, goal, grazed)
   }
 
-  ceiling(@ledger, @is_chained, goal, supply.facts)
+  ceiling(@ledger, @is_chained, goal, facts)
 }
 
 // The claims use this and not `includes`, so that a slip there can't change what they mean.

@@ -1,33 +1,77 @@
-// Finds how many cattle of one kind could be brought to some loads together, keeping the stays and
-// overloading no truck. It's a maximum flow from load to load, whose narrowest part gives
-// fences.stet its best fence. Unlike supply.stet, it doesn't ask what filled the rest of each
-// truck.
-import graph
+// The ways in which cattle of one kind could be brought from load to load, keeping the stays and
+// overloading no truck. The narrowest part of a flow along them gives fences.stet its best fence.
+// Unlike supply.stet, this doesn't ask what filled the rest of each truck.
 import ./ceiling { Cattle }
-import ./ledger { Ledger }
-import ./supply { Origin, Party, Supply, by_site }
+import ./flows { Network, Supply, Way }
+import ./ledger { Ledger, Load }
 
-// Sorted by where and when they arrived, the loads that feed any one make a run. A busy ranch would
-// have a million such pairs, so the runs are made up of pens. With n loads, pen n + k holds
-// `arrivals[k]`, and each pen p below n holds pens 2p and 2p + 1.
-pub type Transfers { arrivals: List<Size>, feeding_pens: List<List<Size>> }
+// With n loads, node i is the ramp where load i is put on its truck. Then come 2n pens, and last
+// each site's own herd.
+//
+// A busy ranch can have a million pairs of loads of which one feeds the other, so they're joined by
+// pens. Pen n + k holds the kth arrival, in order of place and then date, and each pen p below n
+// holds pens 2p and 2p + 1. A load's feeders are a run of the arrivals, so a few pens hold just
+// those.
+pub fn transfer_network(ledger: Ledger, is_chained: [Bool], cattle: Cattle) -> Network {
+  count = ledger.loads.size
+  (first_pen, first_herd) = (count, 3 * count)
+  arrivals = List.filled_by(count, i => Size(i)).sorted_by(i => ledger.loads[i].to)
+  var ways = List<Way>()
+  for rank, i in arrivals {
+    load = ledger.loads[i]
+    (can_carry, is_origin) = match cattle {
+      :grazed => (is_chained[i], ledger.may_be_after_clearing(load.from, load.day))
+      :other => (
+        not ledger.is_after_clearing(load.from, load.day),
+        ledger.sites[load.from].own_herd is none,
+      )
+    }
 
-pub fn Transfers.new(ledger: Ledger) -> Transfers {
+    if not can_carry { continue }
+    ways.push(Way {
+      from: if is_origin { :origin(load.from) } else { :node(i) },
+      to: first_pen + count + rank,
+      limit: load.head,
+      load: i,
+    })
+
+    if is_origin { continue }
+    for pen in feeding_pens(ledger, arrivals, load) {
+      ways.push(Way { from: :node(first_pen + pen), to: i })
+    }
+
+    if cattle == :other {
+      ways.push(Way { from: :node(first_herd + load.from), to: i })
+    }
+  }
+
+  for pen in 2..2 * count {
+    ways.push(Way { from: :node(first_pen + pen), to: first_pen + pen / 2 })
+  }
+
+  for i, site in ledger.sites {
+    if cattle == :other {
+      ways.push(Way { from: :origin(i), to: first_herd + i, limit: site.own_herd })
+    }
+  }
+
+  Network(first_herd + ledger.sites.size, ways)
+}
+
+// Says for each load whether more cattle could get from its ramp to the chosen loads.
+pub fn loads_with_room(ledger: Ledger, supply: Supply) -> [Bool] {
+  supply.has_room[..ledger.loads.size]
+}
+
+fn feeding_pens(ledger: Ledger, arrivals: [Size], load: Load) -> List<Size> {
   loads = ledger.loads
-  arrivals = List.filled_by(loads.size, i => Size(i)).sorted_by(i => loads[i].to)
-  feeding_pens = loads.map(load => {
-    stay = ledger.sites[load.from].stay
-    first_day = stay.first_arrival(load.day) else loads[0].day
-    last_day = stay.last_arrival(load.day)
-    pens_holding(
-      loads.size
-        + arrivals.partition_point(i => (loads[i].to, loads[i].day) < (load.from, first_day)),
-      loads.size
-        + arrivals.partition_point(i => (loads[i].to, loads[i].day) <= (load.from, last_day)),
-    )
-  })
-
-  Transfers { arrivals, feeding_pens }
+  stay = ledger.sites[load.from].stay
+  first = (load.from, stay.first_arrival(load.day) else loads[0].day)
+  last = (load.from, stay.last_arrival(load.day))
+  pens_holding(
+    loads.size + arrivals.partition_point(i => (loads[i].to, loads[i].day) < first),
+    loads.size + arrivals.partition_point(i => (loads[i].to, loads[i].day) <= last),
+  )
 }
 
 fn pens_holding(take start: Size, take end: Size) -> List<Size> {
@@ -40,134 +84,4 @@ fn pens_holding(take start: Size, take end: Size) -> List<Size> {
   }
 
   pens
-}
-
-// A load has room if more cattle could get from its sender to the chosen loads by way of it.
-pub data Haul { supply: Supply, has_room: List<Bool> }
-
-pub fn Transfers.find_haul(
-  self,
-  ledger: Ledger,
-  is_chained: [Bool],
-  is_chosen: [Bool],
-  cattle: Cattle,
-) -> Haul {
-  var search = Search { cattle, pens: List.filled(2 * ledger.loads.size, none) }
-  for i in 0..ledger.loads.size {
-    if is_chosen[i] {
-      search.add_truck(ledger, is_chained, goal, i, @feeding_pens[i])
-    }
-  }
-
-  while search.waiting.pop() is some((pen, node)) {
-    if pen < @arrivals.size {
-      search.add_pen(node, 2 * pen)
-      search.add_pen(node, 2 * pen + 1)
-    } else {
-      i = @arrivals[pen - @arrivals.size]
-      if not is_chosen[i] {
-        search.add_truck(ledger, is_chained, node, i, @feeding_pens[i])
-      }
-    }
-  }
-
-  search.greatest_haul(ledger.loads.size)
-}
-
-const goal = 0
-const origin = 1
-
-// All the loads together have no more than two billion head.
-const plenty = u32.max_value()
-
-// The network is built backward from the goal, so it only has what leads there. `pens` and `herds`
-// give their nodes, and `sources` gives the site of each edge into the origin.
-data Search {
-  cattle: Cattle,
-  pens: List<Size?>,
-  herds: Map<Size, Size> = Map(),
-  waiting: List<(Size, Size)> = [],
-  node_count: Size = 2,
-  edges: List<(Int, Int)> = [],
-  limits: List<u32> = [],
-  trucks: List<Truck> = [],
-  sources: List<Source> = [],
-}
-
-data Truck { load: Size, edge: Size }
-data Source { site: Size, edge: Size }
-
-fn Search.add_truck(
-  edit self,
-  ledger: Ledger,
-  is_chained: [Bool],
-  destination: Size,
-  position: Size,
-  feeding_pens: [Size],
-) {
-  load = ledger.loads[position]
-  own_herd = ledger.sites[load.from].own_herd
-  (can_carry, is_source) = match @cattle {
-    :grazed => (is_chained[position], ledger.may_be_after_clearing(load.from, load.day))
-    :other => (not ledger.is_after_clearing(load.from, load.day), own_herd is none)
-  }
-
-  if not can_carry { return }
-  @trucks.push(Truck { load: position, edge: @edges.size })
-  if is_source {
-    @add_source(destination, load.from, load.head)
-    return
-  }
-
-  ramp = @add_node()
-  @add_edge(destination, ramp, u32(load.head))
-  for pen in feeding_pens { @add_pen(ramp, pen) }
-  if @cattle == :other and own_herd is some(head) { @add_herd(ramp, load.from, head) }
-}
-
-fn Search.add_pen(edit self, destination: Size, pen: Size) {
-  node = copy @pens[pen] else @add_node()
-  if @pens[pen] is none { @waiting.push((pen, node)) }
-  @pens[pen] = node
-  @add_edge(destination, node, plenty)
-}
-
-fn Search.add_herd(edit self, destination: Size, site: Size, head: Int) {
-  node = copy @herds.get(site) else @add_node()
-  if not @herds.has(site) { @add_source(node, site, head) }
-  @herds[site] = node
-  @add_edge(destination, node, plenty)
-}
-
-fn Search.add_source(edit self, destination: Size, site: Size, head: Int) {
-  @sources.push(Source { site, edge: @edges.size })
-  @add_edge(destination, origin, u32(head))
-}
-
-fn Search.add_node(edit self) -> Size {
-  @node_count += 1
-  @node_count - 1
-}
-
-fn Search.add_edge(edit self, destination: Size, from: Size, limit: u32) {
-  @edges.push((destination, from))
-  @limits.push(limit)
-}
-
-fn Search.greatest_haul(self, load_count: Size) -> Haul {
-  network = graph.Network.from_edges(@node_count, @edges) else panic("every node was counted")
-  flow = network.max_flow(goal, origin, @limits)
-
-  var has_room = List.filled(load_count, false), parties = List<Party>()
-  for truck in @trucks {
-    (destination, ramp) = @edges[truck.edge]
-    has_room[truck.load] = flow.is_source_side[ramp]
-    head = flow.edge_flows[truck.edge]
-    if head > 0 {
-      parties.push(Party { load: truck.load, head, is_chosen: destination == goal })
-    }
-  }
-
-  shares = @sources.map(it => Origin { site: it.site, head: flow.edge_flows[it.edge] })
-  Haul { supply: Supply { origins: by_site(shares), parties }, has_room }
 }
