@@ -4,9 +4,10 @@
 // in by a gate: a load outside that feeds one inside. So the gates and those herds limit what's
 // there. The limit is true wherever the fence is put, so the search that chooses it needs no proof.
 import ./ceiling { Cattle, marks_chains }
-import ./chains { can_feed, feeds }
+import ./chains { can_feed }
 import ./histories { Fence, head_counts, is_history, marked_total }
-import ./ledger { Ledger }
+import ./ledger { Day, Ledger }
+import ./stays { Stay }
 
 // The most cattle of one kind that the chosen loads can have had, if this fence sets a limit.
 pub fn fence_limit(
@@ -54,18 +55,30 @@ fn share_no_animal(ledger: Ledger, is_chosen: [Bool]) -> Bool {
 }
 
 fn find_gates(ledger: Ledger, is_chosen: [Bool], is_inside: [Bool]) -> List<Bool> {
-  var exits = Map<Size, List<Size>>()
-  for i, load in ledger.loads {
-    if is_inside[i] { exits.get_or_insert(load.from, []).push(i) }
-  }
-
+  exits = exit_days(ledger, is_inside)
   List.filled_by(ledger.loads.size, i => {
     load = ledger.loads[i]
     not is_inside[i]
       and (is_chosen[i]
-        or exits.get(load.to) is some(onward)
-          and onward.any(next => feeds(ledger, load, ledger.loads[next])))
+        or exits.get(load.to) is some(days)
+          and can_leave(ledger.sites[load.to].stay, load.day, days))
   })
+}
+
+// For each site, the days on which the marked loads left it, in order.
+fn exit_days(ledger: Ledger, marks: [Bool]) -> Map<Size, List<Day>> {
+  var exits = Map<Size, List<Day>>()
+  for at, load in ledger.loads {
+    if marks[at] { exits.get_or_insert(load.from, []).push(load.day) }
+  }
+
+  exits
+}
+
+// If an arrival can leave on any of these days, it can on the first that isn't too soon.
+fn can_leave(stay: Stay, arrived: Day, days: [Day]) -> Bool {
+  first = days.partition_point(day => day < arrived + (stay.shortest else 0))
+  first < days.size and stay.timing(arrived, days[first]) == :in_time
 }
 
 fn most_grazed(ledger: Ledger, is_chained: [Bool], fence: Fence) -> Int? {

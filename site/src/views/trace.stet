@@ -1,7 +1,6 @@
 import icons { Icon }
 import ../calendar { day_text }
 import ../explorer
-import ../steps { rank_steps }
 import ../trail { Trail }
 import ../workspace { name_of }
 import ./buyer_cards { BuyerCards }
@@ -10,8 +9,6 @@ import ./editor { edit_place, edit_shipment }
 import ./finding_panel { FindingPanel }
 
 pub view Trace(trail: Trail) {
-  live steps = rank_steps(workspace.tracer, trail)
-
   <section class="stack ranking">
     <h2 class="eyebrow">"How many of each buyer's cattle grazed on cleared land?"</h2>
     <BuyerCards chosen={trail.buyer}/>
@@ -30,9 +27,9 @@ pub view Trace(trail: Trail) {
   <div class="trace">
     <section class="surface" aria-label="Timeline">
       <Hops trail={trail}/>
-      <Chart trail={trail} steps={@steps}/>
+      <Chart trail={trail} steps={explorer.steps}/>
     </section>
-    <FindingPanel trail={trail} steps={@steps}/>
+    <FindingPanel trail={trail} steps={explorer.steps}/>
   </div>
 }
 
