@@ -1,11 +1,15 @@
 // What could really have happened, told one animal at a time. This is the brief's own meaning, with
 // no balances or chains in it. Nothing in this file runs on the page.
-import ./chains { chain_goes_on, ends_chain }
-import ./histories { fits_herd, fits_load, head_counts, is_history, net_gain }
+import ./chains { can_feed, chain_goes_on, ends_chain }
+import ./histories {
+  Fence, are_apart, are_counted, fits_fence, fits_fences, fits_herd, fits_load, head_counts,
+  herd_counts, is_all_forest, is_closed, is_history, marked_total, net_gain,
+}
 import ./ledger { Ledger, Load }
 import ./rows { keeps_stay }
 
 part proofs/animals
+part proofs/fenced_animals
 
 // `has_grazed` says whether the animal had been on cleared land by the time that it was loaded.
 pub data Ride { load: Size, has_grazed: Bool }
@@ -79,4 +83,6 @@ pub proof fn what_happened_is_a_history(ledger: Ledger, animals: [Animal]) {
   } by {
     animals_fit_herd(ledger, animals, site, day)
   }
+
+  animals_fit_fences(ledger, animals)
 }

@@ -46,33 +46,53 @@ pub fn find_behind(ledger: Ledger, last: Size) -> List<Bool> {
   while waiting.pop() is some(next) {
     // No mark is ever wrong, so they're exact once none is waiting to be searched from.
     invariant marks_only_leads(ledger, leads, last) and leads[last]
+    invariant has_unmarked(ledger, leads, unmarked, ledger.loads[last].day)
+    invariant every i in waiting { i < leads.size and leads[i] }
+    invariant every i in 0..leads.size {
+      if leads[i] { waiting.has(i) or has_feeders_marked(ledger, leads, i) }
+    }
 
-    waiting += mark_feeders(ledger, edit leads, edit unmarked[ledger.loads[next].from], next)
+    waiting += mark_feeders(ledger, edit leads, edit unmarked, next, last)
   }
 
+  proof closed_marks_have_every_lead(ledger, leads, last)
   ledger.senders(leads)
 }
 
-// Marks the arrivals that feed the next load, and moves them from their list to the result.
+// Marks the loads that feed the next, and moves them from the unmarked to the result.
 fn mark_feeders(
   ledger: Ledger,
   edit marks: List<Bool>,
-  edit arrivals: List<Size>,
+  edit unmarked: List<List<Size>>,
   next: Size,
+  last: Size,
 ) -> List<Size> {
-  var added = List<Size>()
-  for at in arrivals {
-    if feeds(ledger, ledger.loads[at], ledger.loads[next]) {
-      marks[at] = true
-      added.push(at)
-    }
+  proved require last < ledger.loads.size and marks_only_leads(ledger, marks, last)
+  proved require next < marks.size and marks[next]
+  proved require has_unmarked(ledger, marks, unmarked, ledger.loads[last].day)
+  claim marks_only_leads(ledger, marks, last) and has_feeders_marked(ledger, marks, next)
+  claim has_unmarked(ledger, marks, unmarked, ledger.loads[last].day)
+  claim every i in result { i < marks.size }
+  claim every i in 0..marks.size { marks[i] == ((old marks)[i] or result.has(i)) }
+
+  load = ledger.loads[next]
+  feeders = unmarked[load.from].filter(i => feeds(ledger, ledger.loads[i], load))
+  for at, feeder in feeders {
+    invariant marks_only_leads(ledger, marks, last)
+    invariant every i in 0..marks.size { marks[i] == ((old marks)[i] or feeders[..at].has(i)) }
+
+    proof lead_goes_back(ledger, feeder, next, last)
+    marks[feeder] = true
   }
 
-  if not added.is_empty() { arrivals.retain(at => not marks[at]) }
-  added
+  if not feeders.is_empty() { unmarked[load.from].retain(i => not marks[i]) }
+  feeders
 }
 
 fn arrivals_by_site(ledger: Ledger, by_day: Int) -> List<List<Size>> {
+  claim result.size == ledger.sites.size
+  claim every i, load in ledger.loads { load.day > by_day or result[load.to].has(i) }
+
   var found = List.filled(ledger.sites.size, List<Size>())
   for at, load in ledger.loads {
     if load.day <= by_day { found[load.to].push(at) }

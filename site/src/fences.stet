@@ -5,8 +5,12 @@
 // there. The limit is true wherever the fence is put, so the search that chooses it needs no proof.
 import ./ceiling { Cattle, marks_chains }
 import ./chains { can_feed }
-import ./histories { Fence, head_counts, is_history, marked_total }
+import ./histories {
+  Fence, are_apart, are_counted, fits_fence, fits_fences, head_counts, herd_counts, is_all_forest,
+  is_closed, is_history, marked_total,
+}
 import ./ledger { Day, Ledger }
+import ./rows { keeps_stay }
 import ./stays { Stay }
 
 // The most cattle of one kind that the chosen loads can have had, if this fence sets a limit.
@@ -38,6 +42,13 @@ pub fn fence_limit(
     is_sender: ledger.senders(is_inside),
   }
 
+  prove is_closed(ledger, fence)
+  prove every grazed: List<Int> {
+    if is_history(ledger, grazed) { fits_fence(ledger, grazed, fence) }
+  } by {
+    unfold fits_fences(ledger, grazed)
+  }
+
   match cattle {
     :grazed => most_grazed(ledger, is_chained, fence)
     :other => most_others(ledger, fence)
@@ -45,6 +56,9 @@ pub fn fence_limit(
 }
 
 fn share_no_animal(ledger: Ledger, is_chosen: [Bool]) -> Bool {
+  proved require is_chosen.size == ledger.loads.size
+  claim if result { are_apart(ledger, is_chosen) }
+
   if is_chosen.find(true) == is_chosen.find_last_where(it => it) { return true }
   sends = ledger.senders(List.filled(ledger.loads.size, true))
   for i, load in ledger.loads {
@@ -55,6 +69,18 @@ fn share_no_animal(ledger: Ledger, is_chosen: [Bool]) -> Bool {
 }
 
 fn find_gates(ledger: Ledger, is_chosen: [Bool], is_inside: [Bool]) -> List<Bool> {
+  proved require is_chosen.size == ledger.loads.size and is_inside.size == ledger.loads.size
+  claim result.size == ledger.loads.size
+  claim every i in 0..result.size {
+    if is_chosen[i] { is_inside[i] or result[i] }
+  }
+
+  claim every i, load in ledger.loads {
+    every j, next in ledger.loads {
+      if is_inside[j] and can_feed(ledger, load, next) { is_inside[i] or result[i] }
+    }
+  }
+
   exits = exit_days(ledger, is_inside)
   List.filled_by(ledger.loads.size, i => {
     load = ledger.loads[i]
@@ -67,8 +93,18 @@ fn find_gates(ledger: Ledger, is_chosen: [Bool], is_inside: [Bool]) -> List<Bool
 
 // For each site, the days on which the marked loads left it, in order.
 fn exit_days(ledger: Ledger, marks: [Bool]) -> Map<Size, List<Day>> {
+  proved require marks.size == ledger.loads.size
+  claim every _, days in result { is_in_order(days) }
+  claim every i, load in ledger.loads {
+    if marks[i] { result.get(load.from) is some(days) and days.has(load.day) }
+  }
+
   var exits = Map<Size, List<Day>>()
   for at, load in ledger.loads {
+    invariant every _, days in exits {
+      is_in_order(days) and every day in days { at > 0 and day <= ledger.loads[at - 1].day }
+    }
+
     if marks[at] { exits.get_or_insert(load.from, []).push(load.day) }
   }
 
@@ -77,13 +113,34 @@ fn exit_days(ledger: Ledger, marks: [Bool]) -> Map<Size, List<Day>> {
 
 // If an arrival can leave on any of these days, it can on the first that isn't too soon.
 fn can_leave(stay: Stay, arrived: Day, days: [Day]) -> Bool {
+  proved require is_in_order(days)
+  claim result == (any day in days { keeps_stay(stay, arrived, day) })
+
   first = days.partition_point(day => day < arrived + (stay.shortest else 0))
   first < days.size and stay.timing(arrived, days[first]) == :in_time
 }
 
+spec fn is_in_order(days: [Int]) -> Bool {
+  every later in 0..days.size {
+    every earlier in 0..later { days[earlier] <= days[later] }
+  }
+}
+
 fn most_grazed(ledger: Ledger, is_chained: [Bool], fence: Fence) -> Int? {
+  proved require marks_chains(ledger, is_chained) and is_closed(ledger, fence)
+  claim result is none or is_all_forest(ledger, fence.is_inside)
+  claim every grazed: List<Int> {
+    if result is some(limit) and is_history(ledger, grazed) {
+      marked_total(fence.is_gate, grazed) <= limit
+    }
+  }
+
   var total = 0
   for i, load in ledger.loads {
+    invariant every grazed: List<Int> {
+      if is_history(ledger, grazed) { marked_total(fence.is_gate, grazed[..i]) <= total }
+    }
+
     if fence.is_inside[i] and ledger.may_be_after_clearing(load.from, load.day) { return none }
     if fence.is_gate[i] and is_chained[i] { total += load.head }
   }
@@ -92,12 +149,33 @@ fn most_grazed(ledger: Ledger, is_chained: [Bool], fence: Fence) -> Int? {
 }
 
 fn most_others(ledger: Ledger, fence: Fence) -> Int? {
+  proved require is_closed(ledger, fence)
+  spec heads = head_counts(ledger.loads)
+  claim result is none or are_counted(ledger, fence.is_sender)
+  claim every grazed: List<Int> {
+    if result is some(limit) and is_history(ledger, grazed) {
+      marked_total(fence.is_sender, herd_counts(ledger))
+          + marked_total(fence.is_gate, heads)
+          - marked_total(fence.is_gate, grazed)
+        <= limit
+    }
+  }
+
   var raised = 0, brought = 0
   for i, site in ledger.sites {
+    invariant raised == marked_total(fence.is_sender, herd_counts(ledger)[..i])
+
     if fence.is_sender[i] { raised += try site.own_herd }
   }
 
   for i, load in ledger.loads {
+    invariant every grazed: List<Int> {
+      if is_history(ledger, grazed) {
+        marked_total(fence.is_gate, heads[..i]) - marked_total(fence.is_gate, grazed[..i])
+          <= brought
+      }
+    }
+
     if fence.is_gate[i] and not ledger.is_after_clearing(load.from, load.day) {
       brought += load.head
     }

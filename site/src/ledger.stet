@@ -4,7 +4,7 @@ import ./circles { Gridlock, find_gridlocks }
 import ./records { Head, Herd, Kind, Place, Records, is_well_formed }
 import ./rows { Row, is_miscounted, outflow, shipment_row, stated_stay, uncovered }
 import ./stays { Stay, stay_at }
-import ./stock { first_shortfall, is_first_shortfall, never_runs_short }
+import ./stock { excess, first_shortfall, is_first_shortfall, never_runs_short, ready_on, sent_on }
 
 part proofs/ledger
 
@@ -69,6 +69,12 @@ pub fn Ledger.new(records: Records) -> Ledger {
 
   loads = loads_by_day(records)
   shortfalls = find_shortfalls(sites, loads)
+  prove every i in 0..records.places.size {
+    if is_well_formed(records) { has_same_excess(records, loads, i) }
+  } by {
+    excesses_match_records(records, loads, i)
+  }
+
   spec counted = sites
 
   for at, shortfall in shortfalls {

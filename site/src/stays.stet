@@ -11,6 +11,8 @@ pub fn stay_at(place: Place) -> Stay {
 
 pub fn Stay.is_given(self) -> Bool { @shortest is not none or @longest is not none }
 
+pub fn Stay.is_sound(self) -> Bool { @longest is none or (@shortest else 0) <= (@longest else 0) }
+
 // The two ends of the dates on which cattle that leave on a day could have arrived.
 pub fn Stay.first_arrival(self, left: Day) -> Day? { left - (try @longest) }
 pub fn Stay.last_arrival(self, left: Day) -> Day { left - (@shortest else 0) }
@@ -22,8 +24,8 @@ pub fn Stay.timing(self, arrived: Day, left: Day) -> Timing {
   claim (result == :in_time) == keeps_stay(self, arrived, left)
   claim (result == :too_early) == (@longest is some(longest) and left - arrived > longest)
 
-  if arrived > @last_arrival(left) { return :too_late }
-  if @first_arrival(left) is some(first) and arrived < first { :too_early } else { :in_time }
+  if @first_arrival(left) is some(first) and arrived < first { return :too_early }
+  if arrived > @last_arrival(left) { :too_late } else { :in_time }
 }
 
 // As in "30 to 90 days".

@@ -5,7 +5,7 @@ import ./ceiling { Cattle, Fact, ceiling, marks_chains, weighted }
 import ./chains { ends_chain, find_chained }
 import ./fences { fence_limit }
 import ./flows { Network, Supply }
-import ./histories { head_counts, is_history }
+import ./histories { head_counts, is_history, marked_total }
 import ./ledger { Ledger }
 import ./stops { Timetable }
 import ./supply { bottlenecks, stop_network }
@@ -95,8 +95,8 @@ pub fn Tracer.find(self, target: Target) -> Finding {
   var least = -@signed_limit(target, -1, bottlenecks(@timetable.stops, others[0], :other))
 
   // The stays give limits of their own, and the tighter is taken, so they can never widen a bound.
-  if @limit_by_stays(is_chosen, grazed, :grazed) is some(limit) { most = min(most, limit) }
-  if @limit_by_stays(is_chosen, others, :other) is some(limit) {
+  if @limit_by_stays(target, grazed, :grazed) is some(limit) { most = min(most, limit) }
+  if @limit_by_stays(target, others, :other) is some(limit) {
     least = max(least, rough.head - limit)
   }
 
@@ -104,8 +104,27 @@ pub fn Tracer.find(self, target: Target) -> Finding {
   Finding { bounds: Bounds(least.clamp(0, most), most, rough.head), grazed, others }
 }
 
-fn Tracer.limit_by_stays(self, is_chosen: [Bool], supplies: [Supply], cattle: Cattle) -> Int? {
+// An upper limit on the cattle of one kind in the target, if there are stays.
+fn Tracer.limit_by_stays(self, target: Target, supplies: [Supply], cattle: Cattle) -> Int? {
+  spec head = total_in(@ledger, target, head_counts(@ledger.loads))
+  claim every grazed: List<Int> {
+    if result is some(limit) and is_history(@ledger, grazed) {
+      count = total_in(@ledger, target, grazed)
+      (if cattle == :grazed { count } else { head - count }) <= limit
+    }
+  }
+
   supply = try supplies.get(1)
+  is_chosen = List.filled_by(@ledger.loads.size, i => includes(@ledger, target, i))
+  prove every counts: List<Int> {
+    if counts.size == is_chosen.size {
+      marked_total(is_chosen, counts) == total_in(@ledger, target, counts)
+    }
+  } by {
+    marks_count_target(@ledger, target, is_chosen, counts)
+  }
+
+  proof marks_count_target(@ledger, target, is_chosen, head_counts(@ledger.loads))
   fence_limit(@ledger, @is_chained, is_chosen, loads_with_room(@ledger, supply), cattle)
 }
 
@@ -218,6 +237,17 @@ proof fn goal_counts_target(ledger: Ledger, target: Target, sign: Int, goal: [In
   last = goal.size - 1
   if last >= 0 {
     goal_counts_target(ledger, target, sign, goal[..last], counts[..last])
+  }
+}
+
+proof fn marks_count_target(ledger: Ledger, target: Target, marks: [Bool], counts: [Int]) {
+  require counts.size <= marks.size == ledger.loads.size
+  require every i in 0..marks.size { marks[i] == is_part_of(ledger, target, i) }
+  claim marked_total(marks, counts) == total_in(ledger, target, counts)
+  decreases counts.size
+
+  if counts.size > 0 {
+    marks_count_target(ledger, target, marks, counts[..counts.size - 1])
   }
 }
 
