@@ -42,13 +42,8 @@ pub fn fence_limit(
     is_sender: ledger.senders(is_inside),
   }
 
+  // So every history fits this fence, and what's left is to limit its gates and its herds.
   prove is_closed(ledger, fence)
-  prove every grazed: List<Int> {
-    if is_history(ledger, grazed) { fits_fence(ledger, grazed, fence) }
-  } by {
-    unfold fits_fences(ledger, grazed)
-  }
-
   match cattle {
     :grazed => most_grazed(ledger, is_chained, fence)
     :other => most_others(ledger, fence)

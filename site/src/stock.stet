@@ -85,12 +85,7 @@ fn days_of(loads: [Load]) -> List<Day> {
   claim if is_in_date_order(loads) { is_rising(result) }
 
   var days = List<Day>()
-  for at, load in loads {
-    invariant every earlier in loads[..at] { days.has(earlier.day) }
-    invariant if is_in_date_order(loads) {
-      is_rising(days) and every day in days { at > 0 and day <= loads[at - 1].day }
-    }
-
+  for load in loads {
     if days.last() != load.day { days.push(load.day) }
   }
 

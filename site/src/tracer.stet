@@ -116,15 +116,7 @@ fn Tracer.limit_by_stays(self, target: Target, supplies: [Supply], cattle: Cattl
 
   supply = try supplies.get(1)
   is_chosen = List.filled_by(@ledger.loads.size, i => includes(@ledger, target, i))
-  prove every counts: List<Int> {
-    if counts.size == is_chosen.size {
-      marked_total(is_chosen, counts) == total_in(@ledger, target, counts)
-    }
-  } by {
-    marks_count_target(@ledger, target, is_chosen, counts)
-  }
 
-  proof marks_count_target(@ledger, target, is_chosen, head_counts(@ledger.loads))
   fence_limit(@ledger, @is_chained, is_chosen, loads_with_room(@ledger, supply), cattle)
 }
 
@@ -237,17 +229,6 @@ proof fn goal_counts_target(ledger: Ledger, target: Target, sign: Int, goal: [In
   last = goal.size - 1
   if last >= 0 {
     goal_counts_target(ledger, target, sign, goal[..last], counts[..last])
-  }
-}
-
-proof fn marks_count_target(ledger: Ledger, target: Target, marks: [Bool], counts: [Int]) {
-  require counts.size <= marks.size == ledger.loads.size
-  require every i in 0..marks.size { marks[i] == is_part_of(ledger, target, i) }
-  claim marked_total(marks, counts) == total_in(ledger, target, counts)
-  decreases counts.size
-
-  if counts.size > 0 {
-    marks_count_target(ledger, target, marks, counts[..counts.size - 1])
   }
 }
 

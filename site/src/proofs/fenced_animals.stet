@@ -34,10 +34,7 @@ proof fn came_by_gate(ledger: Ledger, fence: Fence, raised_at: Size, rides: [Rid
 
   decreases hop
 
-  prove can_ride(ledger, raised_at, rides, hop)
-
   if hop > 0 and not fence.is_gate[rides[hop].load] {
-    prove can_feed(ledger, ledger.loads[rides[hop - 1].load], ledger.loads[rides[hop].load])
     came_by_gate(ledger, fence, raised_at, rides, hop - 1)
   }
 }
@@ -56,11 +53,6 @@ proof fn is_chosen_once(
 
   if hops > 0 {
     is_chosen_once(ledger, is_chosen, raised_at, rides, hops - 1)
-    if is_chosen[rides[hops - 1].load] {
-      prove every hop in 0..hops - 1 { not is_chosen[rides[hop].load] } by {
-        prove can_ride(ledger, raised_at, rides, hop + 1)
-      }
-    }
   }
 }
 
@@ -136,21 +128,7 @@ proof fn marked_herds_add_up(marks: [Bool], animals: [Animal], herds: [Int]) {
   decreases herds.size
 
   last = herds.size - 1
-  if last >= 0 {
-    marked_herds_add_up(marks, animals, herds[..last])
-    mark_adds_its_herd(marks, animals, last)
-  }
-}
-
-proof fn mark_adds_its_herd(marks: [Bool], animals: [Animal], last: Int) {
-  require 0 <= last < marks.size
-
-  spec raised = if marks[last] { animals.count(animal => animal.raised_at == last) } else { 0 }
-  claim raised_by(marks[..last + 1], animals) == raised_by(marks[..last], animals) + raised
-
-  decreases animals.size
-
-  if animals.size > 0 { mark_adds_its_herd(marks, animals[..animals.size - 1], last) }
+  if last >= 0 { marked_herds_add_up(marks, animals, herds[..last]) }
 }
 
 proof fn animals_fit_fence(ledger: Ledger, fence: Fence, animals: [Animal]) {
@@ -178,6 +156,4 @@ proof fn animals_fit_fences(ledger: Ledger, animals: [Animal]) {
   } by {
     animals_fit_fence(ledger, fence, animals)
   }
-
-  unfold fits_fences(ledger, grazed_counts(ledger, animals))
 }

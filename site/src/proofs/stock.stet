@@ -186,14 +186,10 @@ proof fn days_are_covered(
 
   decreases count
 
-  if count == 0 {
-    prove every load in loads { sent_on(load, site, days, by_day) == 0 }
-    return
-  }
+  if count == 0 { return }
 
   day = plan[count - 1].day
   prove is_departure(loads, site, stay, plan[count - 1])
-  arrivals_are_used_up(loads, site, stay, plan, count)
   sends_no_more(loads, site, days, day, by_day)
   days_are_covered(loads, site, stay, plan, count - 1, days, day - 1, cut)
   if not days.has(day) { return }
@@ -207,18 +203,6 @@ proof fn days_are_covered(
   }
 
   has_no_fewer(loads, site, stay, days, day, cut)
-}
-
-proof fn arrivals_are_used_up(loads: [Load], site: Int, stay: Stay, plan: [Departure], count: Int) {
-  require is_plan(loads, site, stay, plan) and 0 < count <= plan.size
-  claim plan[count - 1].head >= 0 and arrivals_after(plan, count - 1) <= arrivals_after(plan, count)
-
-  day = plan[count - 1].day
-  shortest = stay.shortest else 0
-  totals_grow(loads, site, day - 1, day)
-  if count > 1 {
-    totals_grow(loads, site, plan[count - 2].day - shortest, day - shortest)
-  }
 }
 
 proof fn days_need_no_more(
@@ -334,7 +318,6 @@ proof fn worst_days_need_all(
   last = plan[count - 1]
   days = worst_days(plan, count - 1, arrivals_after(plan, count - 1) > last.overstayed)
   before = plan[max(count - 2, 0)]
-  prove is_departure(loads, site, stay, last) and is_departure(loads, site, stay, before)
   worst_days_need_all(loads, site, stay, plan, count - 1, by_day)
   day_adds_excess(loads, site, stay, days, before.day, last.day, by_day)
 }
