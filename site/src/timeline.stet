@@ -16,6 +16,7 @@ const top = 26
 const bottom = 56  // This leaves room for the zoom buttons.
 const lane_height = 45
 const heading_height = 20
+const stay_height = 13
 const label_width = 92
 const label_rise = 25
 const arrow_spacing = 8
@@ -58,7 +59,7 @@ pub fn Timeline.new(tracer: Tracer, trail: Trail, steps: [Step], frame: Frame = 
     (Set.of(hops.keys()), Set.of(received))
   }
 
-  lanes = lay_lanes(hops, sites)
+  lanes = lay_lanes(ledger, hops, sites)
   var arrows = List<Arrow>()
   for position in received.filter(it => positions.has(it)) {
     load = ledger.loads[position]
@@ -155,13 +156,14 @@ fn what_fits(ledger: Ledger, buyer: Size, wanted: [Size]) -> (Set<Size>, Set<Siz
   (sites, positions)
 }
 
-fn lay_lanes(hops: Map<Size, Int>, shown: Set<Size>) -> List<Lane> {
+fn lay_lanes(ledger: Ledger, hops: Map<Size, Int>, shown: Set<Size>) -> List<Lane> {
   var lanes = List<Lane>(), y = top - heading_height
   for (site, count) in hops.map((site, count) => (site, count)).sorted_by(entry => entry.1) {
     if not shown.has(site) { continue }
     begins_group = lanes.last() is some(above) and above.hops != count
     y += lane_height + (if begins_group { heading_height } else { 0 })
     lanes.push(Lane { site, hops: count, y, begins_group })
+    if ledger.sites[site].stay.is_given() { y += stay_height }
   }
 
   lanes
