@@ -27,14 +27,32 @@ def records():
     return {"places": places, "shipments": shipments}
 
 
+def records_with_stays():
+    """Every hop takes 20 days, which the first ranch of every other chain doesn't allow."""
+    found = records()
+    for place in found["places"]:
+        if "own_herd" not in place:
+            continue
+        place.update(shortest_stay=10, longest_stay=20)
+        if place["name"][0] == "A" and int(place["name"][1:]) % 2:
+            place.update(own_herd=30, longest_stay=19)
+    return found
+
+
+SEEDS = {
+    "/plain": (records(), 12_500, 15_000),
+    "/stays": (records_with_stays(), 6_250, 7_500),
+}
+
+
 class Handler(http.server.SimpleHTTPRequestHandler):
     def __init__(self, *args):
         super().__init__(*args, directory=os.environ["SITE"])
 
     def do_GET(self):
-        if self.path != "/seed":
+        if self.path not in SEEDS:
             return super().do_GET()
-        saved = json.dumps(json.dumps(records()))
+        saved = json.dumps(json.dumps(SEEDS[self.path][0]))
         script = f"localStorage.setItem('ranch-records', {saved}); location.replace('/')"
         self.send_response(200)
         self.send_header("Content-Type", "text/html")
@@ -53,14 +71,17 @@ if not chromium:
 
 server = http.server.ThreadingHTTPServer(("127.0.0.1", 0), Handler)
 threading.Thread(target=server.serve_forever, daemon=True).start()
-with tempfile.TemporaryDirectory(ignore_cleanup_errors=True) as profile:
-    flags = ["--headless", "--dump-dom", "--virtual-time-budget=20000", f"--user-data-dir={profile}"]
-    if os.geteuid() == 0:
-        flags.append("--no-sandbox")  # Chromium's own sandbox can't be used by root.
-    address = f"http://127.0.0.1:{server.server_port}/seed"
-    page = subprocess.run([chromium, *flags, address], capture_output=True, timeout=180)
+flags = ["--headless", "--dump-dom", "--virtual-time-budget=20000"]
+if os.geteuid() == 0:
+    flags.append("--no-sandbox")  # Chromium's own sandbox can't be used by root.
 
-shown = page.stdout.decode()
-expected = "At least 12,500 of these 17,500 head grazed on cleared land, and up to 15,000 could have."
-if expected not in shown:
-    sys.exit(f"The page didn't say: {expected}\nIt ended with: {shown[-1000:]}")
+for path, (_, least, most) in SEEDS.items():
+    with tempfile.TemporaryDirectory(ignore_cleanup_errors=True) as profile:
+        address = f"http://127.0.0.1:{server.server_port}{path}"
+        command = [chromium, *flags, f"--user-data-dir={profile}", address]
+        shown = subprocess.run(command, capture_output=True, timeout=180).stdout.decode()
+
+    total = f"At least {least:,} of these 17,500 head grazed on cleared land, and up to {most:,} could have."
+    for expected in [total, "500 deliveries"]:
+        if expected not in shown:
+            sys.exit(f"The page didn't say: {expected}\nIt ended with: {shown[-1000:]}")
