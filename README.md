@@ -37,24 +37,27 @@ experimental.
 - **Start with no records** and **Go back to the sample** ask first, unless the records are empty or
   the unchanged sample. They ask again if another tab changes the records meanwhile.
 - **The findings** end with a column `warning`, which names the reported ranches that lie behind a
-  shipment: its sender, and any from which shipments lead to it in date order, cleared or not. They
-  come in the order of the places, three at most: `Counts don't add up at A; B; C; and 2 more`.
+  shipment: its sender, and any from which shipments lead to it in date order and within the stays,
+  cleared or not. They come in the order of the places, three at most: `Counts don't add up at A; B;
+  C; and 2 more`.
 - **Names and IDs** are the same if they differ only in case, in the kind or width of a space, or in
   characters that print nothing: controls, and those that Unicode calls ignorable. Accents count,
   except in a search. If saved records have such twins, the later gets " (2)" or the next free
   number, and a place keeps its shipments. A saved name that shows nothing gets a number too. The
   page lists what it renamed, until the records are next saved. A sheet with twins loads nothing.
 
-It takes up to 2,000 places and 2,000 shipments, of up to a million head each. With 2,000 tangled
-shipments, a step took about a second and the table of all their bounds about ten. Very long chains
-are much slower: one of 2,000 hops took 8 to 16 seconds to open, and 1,000 plants behind 1,000 hops
-took 85.
+It takes up to 2,000 places and 2,000 shipments, of up to a million head each. With stays on 2,000
+tangled shipments, a step back took under two seconds, and the table of all their bounds four to
+seven. Ranking a list takes the bounds of all that's in it, so opening a buyer took three seconds
+with 900 deliveries, and seven with 1,999. Very long chains are slower to open: one of 2,000 hops
+took 10 seconds, and 1,000 deliveries or plants behind 1,000 hops took 16 to 20.
 
 ## Stays
 
-- A ranch may give a **shortest stay**, a **longest stay** or both, in whole days from 0 to 3,650.
-  A blank is no limit. They're in its form, and in the places sheet's optional last columns,
-  `shortest_stay` and `longest_stay`. A shortest above the longest, or a stay on a plant, is refused.
+- A ranch may give a **shortest stay**, a **longest stay** or both, in whole days from 0 to 3,650. A
+  blank is no limit. They're in its form, and in the places sheet's optional last columns,
+  `shortest_stay` and `longest_stay`. A shortest above the longest, or a stay on a plant, is
+  refused.
 - An animal that came by shipment can leave only that many days later, both ends included, or else
   never. Each visit counts separately. A ranch's own animals may first leave at any time. A chain,
   a step back and the findings' warning all obey the stays.
@@ -66,17 +69,36 @@ took 85.
   keeping the stays and overloading no truck. A lower bound is at least the head count less the
   others that could be brought likewise from the own herds. Stays that get no ranch reported never
   widen a bound. An explanation never names a source that the stays rule out.
+- The timeline shows the stays that are kept. It fades the dates that are too early or too late for
+  every shipment that still matters, and half fades the last days of a shortest stay, when it's too
+  late to arrive but a clearing still counts. An arrow that reaches the buyer only by another trail
+  is dimmed, and clicking it changes to that trail.
+
+**The limits:**
+
+- With stays, a bound needn't be exact. It's the tighter of two: one from the head counts, and one
+  from the stays that doesn't ask what filled the rest of each truck. So if a stay rules out one
+  source, and another's cattle were all needed for an earlier truck, the link may still be shown as
+  possible. A certain link may be too.
+- An example is given only if its cattle keep the stays and every other truck can still be filled.
+  Otherwise the bound has none, even if it's exact. That's likely for a busy buyer's total.
+- Own cattle that start a circle come back as arrivals, so with a longest stay, one circle's order
+  can matter to the next. Circles are judged in date order, and each keeps the first order that's
+  found, sparing own herds if it can. So a later circle may be reported though another order of an
+  earlier one would have saved it. The limit of ten trucks, below, applies too.
+- With no stay kept, bounds are as they were. So after a round trip within one day, they can be
+  wider than the number of animals that could be brought.
 
 ## What the brief left open
 
 - **How large is a herd?** An indirect lower bound needs that, so a ranch may state its *own herd*:
   the cattle that were there at the start, plus all those born since. If it's blank, the ranch could
   have filled any truck with its own.
-- **What if the counts don't add up?** A ranch that has shipped more than it had by the end of some
-  day is reported, and its herd is treated as unknown. So is every ranch in a circle of one day's
-  shipments, unless an order is found in which their herds could fill the trucks. Every order is
-  tried for up to ten trucks. In a larger circle the search may give up, and drop good counts.
-  A count that nothing contradicts is trusted, so one that's too low can make a link look certain.
+- **What if the counts don't add up?** A ranch that's short, as above, is reported, and its herd is
+  treated as unknown. So is every ranch in a circle of one day's shipments, unless an order is found
+  in which their herds could fill the trucks. Every order is tried for up to ten trucks. In a larger
+  circle the search may give up, and drop good counts. A count that nothing contradicts is trusted,
+  so one that's too low can make a link look certain.
 - **What about the same day?** Either order is allowed for. Cattle can leave on the day that they
   arrive, and leaving on the clearing day makes a link possible, but doesn't make it certain.
   A buyer's card counts such a delivery on a line of its own, "Direct or indirect".
@@ -97,7 +119,8 @@ one.
 **Proved,** for every call that returns:
 
 - Records that are read from CSV or edited have no two places of one name, and each shipment goes
-  from a ranch to another known place. Checking them changes nothing but the spelling of names.
+  from a ranch to another known place. Only a ranch has stays, from 0 to 3,650 days, and its
+  shortest isn't above its longest. Checking records changes nothing but the spelling of names.
 - If saved records open, then every row is kept, nothing changes but names and IDs, and each place
   keeps the shipments that had its exact name. That they do open, with the right names and the same
   bounds, is only tested.
@@ -108,47 +131,55 @@ one.
   tested.
 - The bounds are worked out from the records' own places and clearing dates, and from their
   shipments, each once and in date order.
-- A ranch is listed as short exactly when it had shipped more than it had by the end of some day,
-  with the first such day and the number that was missing. Its count is dropped if it's listed so,
-  or in a circle, and is otherwise kept. Finding those circles is only tested.
-- A row of the findings has a warning exactly when a reported ranch lies behind it. The warning's
-  words and names, and writing the file, are only tested.
-- A link is reported only if there's a chain whose shipments run in date order, and whose first left
-  a ranch on or after its clearing day.
+- A ranch is listed as short exactly when, on some set of days, it shipped more than its own herd
+  plus every arrival that could have left on one of them. It's listed with the first day by which
+  that's so, and the largest such lack. That this is the fewest head missing is Hall's theorem,
+  which is only tested here, by seating each animal. Its count and stays are dropped if it's listed
+  so, or in a circle, and are otherwise kept as written. Finding those circles is only tested.
+- A row of the findings has a warning exactly when a reported ranch lies behind it, by a chain that
+  obeys the kept stays. The warning's words and names, and writing the file, are only tested.
+- A link is reported only if there's a chain whose shipments run in date order and obey the kept
+  stays, and whose first left a ranch on or after its clearing day.
 - Bounds are whole animals, the lower is never above the upper, and neither exceeds the shipment.
-- Whatever could have happened, the number that grazed on cleared land is within the bounds. That
-  holds for a shipment's row, and for each figure on a buyer's card.
+- Whatever could have happened within the kept herds and stays, the number that grazed on cleared
+  land is within the bounds. That holds for a shipment's row, and for each figure on a buyer's card.
 - A possible link is never labeled as certain: a link is certain only if all that could have
   happened has such an animal, and is ruled out only if none of it has. This supposes that the
-  records are complete, and that no herd count that's kept is too low.
+  records are complete, that no herd count that's kept is too low, and that the kept stays are true.
 - A direct link is certain only if a delivery left a ranch after its clearing day, and an indirect
   one only if a delivery left a ranch whose forest stood all that day.
 - When text files are chosen together, there are as many complaints as files that weren't used.
   Which sheet a file is taken for is only tested.
 - Each plant is ranked once, with its own figures, by its lower bound and then its upper.
-- A trail is connected and in date order, so a hop never widens its dates.
+- A trail is connected and in date order, and a step back is taken only within the ranch's stays.
+- The step-back list has each shipment that can be followed, once, with its own bounds, by lower
+  bound, then upper, then date.
 
 **Only tested:**
 
 - That animals.stet leaves out nothing real. It has to accept random seasons in which every animal
   is watched. Their records go through CSV, and must raise no warning and give bounds that hold the
   true counts.
-- That the counts that are kept could fill every truck in some order. Otherwise nothing could have
-  happened, and the proofs about bounds would say nothing. In small worlds, every order is tried.
+- That the counts and stays that are kept could fill every truck in some order. Otherwise nothing
+  could have happened, and the proofs about bounds would say nothing. In small worlds, every order
+  is tried.
 - That the bounds are tight, since the proofs would allow looser ones, and even calling no link
-  certain. On thousands of small worlds they equal the extremes of a separate model, which plays out
-  every loading of every truck. That covers shipments, and all the figures of two buyers that
-  share suppliers. Where cattle go round within one day, only the bounds' safety is tested.
-- The explanations. In those worlds, the ranches that an example names could all have supplied that
-  many at once.
-- The date windows of the ranches beyond the trail, against a list of every way to step back.
+  certain. On thousands of small worlds without stays they equal the extremes of a separate model,
+  which plays out every loading of every truck. That covers shipments, and all the figures of two
+  buyers that share suppliers. Where cattle go round within one day, only the bounds' safety is
+  tested.
+- That with stays the bounds are no wider than the animals that could be brought, which the model
+  finds by trying every journey, and that adding a stay widens none unless a ranch gets reported.
+- The explanations. In those worlds, with stays or without, the ranches that an example names could
+  all have supplied that many at once.
+- The dates that fade on the timeline, against a list of every way to step back.
 - Reading CSV, editing and saving the records, which spellings count as one name, and that good
   records are accepted.
 - All that the page draws and says. Page tests compare it with answers that were worked out by hand.
 
 **Checked as it runs:** that a shipment's places are found, that an example adds up to its bound,
-and the sums and indexes that aren't proved safe. If one of those failed, there would be no answer,
-and not a wrong one.
+that a linked shipment has a chain to draw, and the sums and indexes that aren't proved safe. If one
+of those failed, there would be no answer, and not a wrong one.
 
 ## The code
 
@@ -158,13 +189,15 @@ The rules are in site/src, and the views are in site/src/views.
 |-|-|
 | records, sheets, changes, ledger | The records, their CSV and their edits |
 | twins | Opening saved records whose names look the same |
+| stays, stock | A ranch's stays, and whether it could fill its trucks within them |
 | circles | Whether a day's trucks can go round in some order. It isn't proved |
 | rows, animals, histories | What the claims are judged by. Their longer proofs are in site/src/proofs |
 | chains | What counts as a chain, and finding them |
 | behind | Which ranches lie behind a shipment, for its warning |
-| stops, supply | A maximum flow that finds the herds that limit a shipment. It isn't proved |
-| ceiling, tracer, bounds | Proved bounds, which are true whatever that search proposes |
-| trail, upstream | Stepping back |
+| flows, stops, supply, transfers | Maximum flows that find what limits a shipment, by the herds and by the stays. They aren't proved |
+| ceiling, fences, tracer, bounds | Proved bounds, which are true whatever those searches propose |
+| examples | Whether a search's answer can be given as an example |
+| trail, steps, upstream | Stepping back |
 | buyers, reasons, report, lesson, axis, timeline | What the views show |
 | workspace, explorer | The page's state |
 
