@@ -38,8 +38,8 @@ experimental.
   the unchanged sample. They ask again if another tab changes the records meanwhile.
 - **The findings** end with a column `warning`, which names the reported ranches that lie behind a
   shipment: its sender, and any from which shipments lead to it in date order and within the stays,
-  cleared or not. They come in the order of the places, three at most: `Counts don't add up at A; B;
-  C; and 2 more`.
+  cleared or not. They come in the order of the places, three at most:
+  `Counts don't add up at A; B; C; and 2 more`.
 - **Names and IDs** are the same if they differ only in case, in the kind or width of a space, or in
   characters that print nothing: controls, and those that Unicode calls ignorable. Accents count,
   except in a search. If saved records have such twins, the later gets " (2)" or the next free

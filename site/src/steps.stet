@@ -26,6 +26,11 @@ pub fn rank_steps(tracer: Tracer, trail: Trail) -> List<Step> {
 
   var steps = List<Step>()
   for position, load in tracer.ledger.loads {
+    invariant every i, other in ledger.loads {
+      steps.count(step => step.position == i)
+        == (if i < position and trail.can_follow(ledger, other) { 1 } else { 0 })
+    }
+
     if trail.can_follow(tracer.ledger, load) {
       steps.push(Step { position, bounds: tracer.find(:load(position)).bounds })
     }
