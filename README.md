@@ -52,12 +52,25 @@ seven. Ranking a list takes the bounds of all that's in it, so opening a buyer t
 with 900 deliveries, and seven with 1,999. Very long chains are slower to open: one of 2,000 hops
 took 10 seconds, and 1,000 deliveries or plants behind 1,000 hops took 16 to 20.
 
+## Clearing dates
+
+- A clearing date is a day, a month or a year: `2024-02-18`, `2024-02` or `2024`, in the places sheet
+  and in the ranch's form. A shipment needs a full date.
+- It keeps the form that it was given in. The Places table and the timeline show "Feb 2024" or
+  "2024", and an explanation says "cleared in Feb 2024", with no count of days.
+- A month or a year counts from its first day, so no link is missed. That's where it sorts, and where
+  it starts on the timeline.
+- **Leaving within that month or year makes a link possible, but doesn't make it certain,** just as
+  on a clearing day. The forest may have stood until the last day, and the brief says that a possible
+  link is never labeled as certain. So upper bounds go by the first day, and lower bounds by the
+  last. A buyer's card counts such a delivery as "Direct or indirect".
+
 ## Stays
 
 - A ranch may give a **shortest stay**, a **longest stay** or both, in whole days from 0 to 3,650. A
   blank is no limit. They're in its form, and in the places sheet's optional last columns,
   `shortest_stay` and `longest_stay`. A shortest above the longest, or a stay on a plant, is
-  refused.
+  refused. A misspelled stay column is ignored without a word, so its stays are taken as blank.
 - An animal that came by shipment can leave only that many days later, both ends included, or else
   never. Each visit counts separately. A ranch's own animals may first leave at any time. A chain,
   a step back and the findings' warning all obey the stays.
