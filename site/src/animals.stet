@@ -2,8 +2,8 @@
 // no balances or chains in it. Nothing in this file runs on the page.
 import ./chains { can_feed, chain_goes_on, ends_chain }
 import ./histories {
-  Fence, are_apart, are_counted, fits_fence, fits_fences, fits_herd, fits_load, head_counts,
-  herd_counts, is_all_forest, is_closed, is_history, marked_total, net_gain,
+  Fence, are_apart, are_counted, fits_fence, fits_fences, fits_herd, fits_herd_since, fits_load,
+  head_counts, herd_counts, is_all_forest, is_closed, is_history, marked_total, net_gain,
 }
 import ./ledger { Ledger, Load }
 import ./rows { keeps_stay }
@@ -38,8 +38,8 @@ spec fn is_journey(ledger: Ledger, raised_at: Size, rides: [Ride]) -> Bool {
 }
 
 // An animal leaves from where it is, and within the stay there if it came by shipment. It has
-// grazed if it had already, or if that ranch was cleared before it left. On the clearing day
-// itself, either may have come first.
+// grazed if it had already, or if that ranch was cleared before it left. Within the clearing's
+// day, month or year, either may have come first.
 spec fn can_ride(ledger: Ledger, raised_at: Size, rides: [Ride], hop: Int) -> Bool {
   require 0 <= hop < rides.size and every ride in rides { ride.load < ledger.loads.size }
 
@@ -53,8 +53,8 @@ spec fn can_ride(ledger: Ledger, raised_at: Size, rides: [Ride], hop: Int) -> Bo
 
   if not is_there { return false }
   if hop > 0 and rides[hop - 1].has_grazed { return rides[hop].has_grazed }
-  cleared_on = ledger.sites[load.from].cleared_on else return not rides[hop].has_grazed
-  cleared_on == load.day or rides[hop].has_grazed == (cleared_on < load.day)
+  period = ledger.sites[load.from].cleared_on else return not rides[hop].has_grazed
+  period.first <= load.day <= period.last or rides[hop].has_grazed == (period.last < load.day)
 }
 
 spec fn all_rides(animals: [Animal]) -> [Ride] { animals.flat_map(animal => animal.rides) }

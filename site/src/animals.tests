@@ -1,6 +1,7 @@
 import random
 import ./buyers { rank_buyers }
-import ./helpers { cleared, is_explained, january, ledger_of, plant, ranch, staying }
+import ./cases { in_2024 }
+import ./helpers { cleared, cleared_in, is_explained, january, ledger_of, plant, ranch, staying }
 import ./records { Records, Shipment }
 import ./report { report_row }
 import ./sheets { Sheets }
@@ -29,6 +30,13 @@ test "only on the clearing day is it open whether an animal had grazed" {
   ledger = one_in_one_out(day, 7)
   claim could_have_happened(ledger, [animal(0, [(0, true), (1, true)])]) == (day >= 5)
   claim could_have_happened(ledger, [animal(0, [(0, false), (1, false)])]) == (day <= 5)
+}
+
+test "it's open all through a clearing's month" {
+  date = each("01-31", "02-01", "02-29", "03-01")
+  ledger = Ledger(in_2024([cleared_in("Y", "2024-02")], [(date, "Y", "P", 1)]))
+  claim could_have_happened(ledger, [animal(2, [(0, true)])]) == (date != "01-31")
+  claim could_have_happened(ledger, [animal(2, [(0, false)])]) == (date != "03-01")
 }
 
 test "an animal that came by shipment keeps the stay, and one that was raised there needn't" {
@@ -81,7 +89,9 @@ fn Season.add_calf(edit self, place: Size) {
 }
 
 fn Season.clear(edit self, place: Size) {
-  if @records.places[place].cleared_on is none { @records.places[place].cleared_on = january(@day) }
+  if @records.places[place].cleared_on is none {
+    @records.places[place].cleared_on = :day(january(@day))
+  }
 }
 
 fn Season.ship(edit self, from: Size, to: Size, edit rng: random.Rng) {

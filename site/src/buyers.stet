@@ -31,14 +31,16 @@ pub fn rank_buyers(tracer: Tracer) -> List<Buyer> {
   // A buyer is only said to be certainly linked by a route if some delivery surely came by it.
   claim every buyer in result {
     buyer.direct.link() != :certain or any load in ledger.loads {
-      load.to == buyer.site and ledger.sites[load.from].cleared_on is some(day) and day < load.day
+      load.to == buyer.site
+        and ledger.sites[load.from].cleared_on is some(period)
+        and period.last < load.day
     }
   }
 
   claim every buyer in result {
     buyer.indirect.link() != :certain or any load in ledger.loads {
       load.to == buyer.site
-        and (if ledger.sites[load.from].cleared_on is some(day) { load.day < day })
+        and (if ledger.sites[load.from].cleared_on is some(period) { load.day < period.first })
     }
   }
 

@@ -37,9 +37,8 @@ test "a small certain link ranks above a large possible one" {
   expect rank_buyers(Tracer(ledger)).map(buyer => buyer.name) == ["R", "Q", "P"]
 }
 
-fn days_since_clearing(records: Records, shipment: Shipment) -> Int? {
-  cleared_on = try records.places.first_where(place => place.name == shipment.from)?.cleared_on
-  shipment.date.day_number() - cleared_on.day_number()
+fn when_it_left(records: Records, shipment: Shipment) -> model.Era {
+  model.era(model.place_called(records, shipment.from), shipment.date)
 }
 
 // Returns the buyers, once each figure on their cards has been compared with the model.
@@ -51,8 +50,8 @@ fn checked_buyers(records: Records) -> List<Buyer> {
   shipments = records.shipments
   for buyer in buyers {
     all = List.filled_by(shipments.size, row => row).filter(row => shipments[row].to == buyer.name)
-    direct = all.filter(row => days_since_clearing(records, shipments[row]) is some(n) and n > 0)
-    either = all.filter(row => days_since_clearing(records, shipments[row]) == 0)
+    direct = all.filter(row => when_it_left(records, shipments[row]) == :cleared)
+    either = all.filter(row => when_it_left(records, shipments[row]) == :either)
     indirect = all.filter(row => not direct.has(row) and not either.has(row))
     for (bounds, rows) in [
       (buyer.total, all),
@@ -77,6 +76,14 @@ test "each buyer's total, direct and indirect bounds are the model's extremes" (
   trips: List<Trip>,
 ) {
   _ = checked_buyers(model.small_world(ranches, trips))
+}
+
+test "the cards match the model where a clearing is only known to a month or a year" {
+  set_time_limit(120s)
+  var rng = random.new(43)
+  for _ in 0..3000 {
+    _ = checked_buyers(model.with_periods(model.downhill_world(edit rng), edit rng))
+  }
 }
 
 test "the cards match the model where two buyers share their suppliers" {

@@ -1,9 +1,8 @@
 // Records with stays that several tests use. Their shipments are in 2024, a leap year.
-import time
-import ./helpers { plant, ranch, shipment_on, staying }
+import ./helpers { cleared_in, plant, ranch, shipment_on, staying }
 import ./records { Days, Place, Records }
 
-pub fn long_cleared(name: Str) -> Place { Place { name, cleared_on: time.Date.of(2023, 1, 1) } }
+pub fn long_cleared(name: Str) -> Place { cleared_in(name, "2023-01-01") }
 
 // The plant P and the cleared ranch X come first among the places. The IDs are S1, S2 and so on.
 pub fn in_2024(ranches: [Place], rows: [(Str, Str, Str, Int)]) -> Records {

@@ -11,7 +11,9 @@ import ./ledger { Day, Ledger, Load, net_arrivals }
 pub type Cattle = grazed | other
 
 // By the end of this day, this ranch hadn't sent on more of such cattle than it had.
-pub data Fact { site: Size, day: Day, cattle: Cattle }
+// A fact about the others may start from the end of an earlier day, when they were at most its
+// whole herd.
+pub data Fact { site: Size, day: Day, cattle: Cattle, since: Day? = none }
 
 pub spec fn weighted(weights: [Int], counts: [Int]) -> Int {
   require counts.size == weights.size
@@ -55,7 +57,7 @@ fn add_fact(ledger: Ledger, fact: Fact, edit weights: List<Int>) -> Int {
     }
   }
 
-  Fact { site, day, cattle } = fact
+  Fact { site, day, cattle, since } = fact
   match cattle {
     :grazed => {
       if ledger.may_be_after_clearing(site, day) { return 0 }
@@ -66,6 +68,10 @@ fn add_fact(ledger: Ledger, fact: Fact, edit weights: List<Int>) -> Int {
       if ledger.is_after_clearing(site, day) { return 0 }
       own_herd = ledger.sites[site].own_herd else return 0
       weights = shifted(weights, ledger.loads, site, day, -1)
+      if since is some(start) and start <= day {
+        weights = shifted(weights, ledger.loads, site, start, 1)
+      }
+
       own_herd + net_arrivals(ledger.loads, site, day)
     }
   }

@@ -20,6 +20,12 @@ test "a fact about the ranch that a load left tightens its limits" {
   expect limit([0, -1], [Fact { site: 1, day: day(3), cattle: :other }]) == -25
 }
 
+test "a fact about the others can start from the whole herd of an earlier day" {
+  expect [1, 2, 4].map(
+    since => limit([0, -1], [Fact { site: 1, day: day(3), cattle: :other, since: day(since) }])
+  ) == [-25, 5, -25]
+}
+
 test "a fact about a ranch that has been cleared is ignored" {
   expect limit([1, 0], [Fact { site: 0, day: day(2), cattle: :grazed }]) == 30
 }

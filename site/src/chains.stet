@@ -15,16 +15,14 @@ pub fn feeds(ledger: Ledger, load: Load, next: Load) -> Bool {
   load.to == next.from and ledger.sites[next.from].stay.timing(load.day, next.day) == :in_time
 }
 
-// A chain counts only if it starts on a ranch that had been cleared, runs in date order and
+// A chain counts only if it starts on a ranch that may have been cleared, runs in date order and
 // keeps every stay.
 spec fn ends_chain_within(ledger: Ledger, last: Int, hops: Int) -> Bool {
   require 0 <= last < ledger.loads.size
   decreases max(hops, 0)
 
   load = ledger.loads[last]
-  if ledger.sites[load.from].cleared_on is some(cleared_on) and cleared_on <= load.day {
-    return true
-  }
+  if ledger.sites[load.from].cleared_on is some(period) and period.first <= load.day { return true }
 
   hops > 0
     and (any i, earlier in ledger.loads {

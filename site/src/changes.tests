@@ -1,6 +1,5 @@
 import random
-import time
-import ./helpers { all_bounds, look_alikes, plant, ranch, records_of, shipment_on }
+import ./helpers { cleared_in, all_bounds, look_alikes, plant, ranch, records_of, shipment_on }
 import ./ledger { Ledger }
 import ./model
 import ./tracer { Tracer }
@@ -25,7 +24,7 @@ test "a place's shipments follow it when it's renamed, and go when it's removed"
 test "renaming Boa leaves Boa Vista its shipment" {
   boa = ranch("Boa", none)
   records = Records {
-    places: [boa, Place { name: "Boa Vista", cleared_on: time.Date.of(2024, 1, 10) }, plant("P")],
+    places: [boa, cleared_in("Boa Vista", "2024-01-10"), plant("P")],
     shipments: [
       shipment_on("2024-02-01", "S1", "Boa", "P", 10),
       shipment_on("2024-02-01", "S2", "Boa Vista", "P", 30),

@@ -52,3 +52,17 @@ pub fn Clearing.label(self) -> Text {
     :year(_) => format_day("%Y", first)
   }
 }
+
+// Older sheets and saved records have only full dates, and those mean what they did.
+pub proof fn full_dates_read_as_before(text: Str) {
+  claim if time.Date.parse(text) is some(date) { Clearing.read(text) == some(Clearing.day(date)) }
+}
+
+pub proof fn keeps_its_form(clearing: Clearing) {
+  claim Clearing.read("{clearing}") == some(clearing)
+}
+
+// So nothing is accepted but the three forms.
+pub proof fn is_written_as_given(text: Str) {
+  claim if Clearing.read(text) is some(clearing) { "{clearing}" == text }
+}

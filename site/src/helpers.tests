@@ -3,6 +3,7 @@ import time
 import unicode
 import ./bounds { Bounds }
 import ./buyers { rank_buyers }
+import ./clearing { Clearing }
 import ./examples { find_example }
 import ./ledger { Day, Ledger }
 import ./records { Days, Herd, Place, Records, Shipment }
@@ -12,7 +13,12 @@ pub fn january(day: Int) -> time.Date { time.Date.of(2025, 1, day) else panic("n
 pub fn day(of_january: Int) -> Day { january(of_january).day_number() }
 
 pub fn ranch(name: Str, own_herd: Herd?) -> Place { Place { name, own_herd } }
-pub fn cleared(name: Str, day: Int) -> Place { Place { name, cleared_on: january(day) } }
+pub fn cleared(name: Str, day: Int) -> Place { Place { name, cleared_on: :day(january(day)) } }
+
+pub fn cleared_in(name: Str, date: Str) -> Place {
+  Place { name, cleared_on: Clearing.read(date) else panic("not a clearing date") }
+}
+
 pub fn plant(name: Str) -> Place { Place { name, kind: :plant } }
 
 pub fn staying(place: Place, shortest_stay: Days?, longest_stay: Days?) -> Place {

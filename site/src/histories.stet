@@ -10,6 +10,11 @@ pub spec fn is_history(ledger: Ledger, grazed: [Int]) -> Bool {
     and (every site in 0..ledger.sites.size {
       every day: Int { fits_herd(ledger, grazed, site, day) }
     })
+    and (every site in 0..ledger.sites.size {
+      every since: Int {
+        every day: Int { fits_herd_since(ledger, grazed, site, since, day) }
+      }
+    })
     and fits_fences(ledger, grazed)
 }
 
@@ -19,23 +24,42 @@ pub spec fn fits_load(ledger: Ledger, i: Int, grazed: Int) -> Bool {
 
   load = ledger.loads[i]
   0 <= grazed <= load.head
-    and (if ledger.sites[load.from].cleared_on is some(day) and day < load.day {
+    and (if ledger.sites[load.from].cleared_on is some(period) and period.last < load.day {
       grazed == load.head
     })
     and (if grazed > 0 { ends_chain(ledger, i) })
 }
 
-// Until it's cleared, a ranch can't send on more grazed cattle than it has received. Nor can it
-// send on more of the others than it has received or raised. It may send fewer, since animals die.
+// While its forest surely stands, a ranch can't send on more grazed cattle than it has received.
+// Nor can it send on more of the others than it has received or raised. It may send fewer, since
+// animals die.
 pub spec fn fits_herd(ledger: Ledger, grazed: [Int], site: Int, day: Int) -> Bool {
   require grazed.size == ledger.loads.size and 0 <= site < ledger.sites.size
 
   ranch = ledger.sites[site]
   net_grazed = net_gain(ledger.loads, grazed, site, day)
   net_others = net_gain(ledger.loads, head_counts(ledger.loads), site, day) - net_grazed
-  if ranch.cleared_on is some(cleared_on) and cleared_on < day { return true }
-  (net_grazed >= 0 or ranch.cleared_on is some(cleared_on) and cleared_on == day)
+  if ranch.cleared_on is some(period) and period.last < day { return true }
+  (net_grazed >= 0 or ranch.cleared_on is some(period) and period.first <= day)
     and (if ranch.own_herd is some(own_herd) { own_herd + net_others >= 0 })
+}
+
+// Whenever a ranch was cleared, the others that it sends on after some day were in its herd at the
+// end of that day, or came later.
+pub spec fn fits_herd_since(
+  ledger: Ledger,
+  grazed: [Int],
+  site: Int,
+  since: Int,
+  day: Int,
+) -> Bool {
+  require grazed.size == ledger.loads.size and 0 <= site < ledger.sites.size
+
+  loads = ledger.loads
+  net_others = net_gain(loads, head_counts(loads), site, day) - net_gain(loads, grazed, site, day)
+  if since <= day and ledger.sites[site].own_herd is some(own_herd) {
+    own_herd + net_others + net_gain(loads, grazed, site, since) >= 0
+  }
 }
 
 pub spec fn head_counts(loads: [Load]) -> [Int] { loads.map(load => Int(load.head)) }
@@ -127,7 +151,9 @@ pub spec fn is_all_forest(ledger: Ledger, is_inside: [Bool]) -> Bool {
   require is_inside.size == ledger.loads.size
 
   every i, load in ledger.loads {
-    if is_inside[i] and ledger.sites[load.from].cleared_on is some(day) { load.day < day }
+    if is_inside[i] and ledger.sites[load.from].cleared_on is some(period) {
+      load.day < period.first
+    }
   }
 }
 

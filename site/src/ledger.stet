@@ -1,8 +1,10 @@
 // The records in the form that the rules work on. Places and shipments are known by their
 // positions, dates are day numbers, and shipments are in date order.
+import time
 import ./circles { Gridlock, find_gridlocks }
+import ./clearing { Clearing }
 import ./records { Head, Herd, Kind, Place, Records, is_well_formed }
-import ./rows { Row, is_miscounted, outflow, shipment_row, stated_stay, uncovered }
+import ./rows { Row, falls_within, is_miscounted, outflow, shipment_row, stated_stay, uncovered }
 import ./stays { Stay, stay_at }
 import ./stock { excess, first_shortfall, is_first_shortfall, never_runs_short, ready_on, sent_on }
 
@@ -10,9 +12,12 @@ part proofs/ledger
 
 pub type Day = Int
 
+// The first and last days on which a ranch's forest could have fallen.
+pub data Period { first: Day, last: Day, given: Clearing } where first <= last
+
 // `own_herd` is none if the herd wasn't counted, or if the shipments put the count in doubt. In
 // that case the stay is dropped too.
-pub data Site { name: Text, kind: Kind, own_herd: Herd?, cleared_on: Day?, stay: Stay }
+pub data Site { name: Text, kind: Kind, own_herd: Herd?, cleared_on: Period?, stay: Stay }
 pub data Load { id: Text, day: Day, from: Size, to: Size, head: Head }
 
 // The first day by which a ranch had shipped more cattle than the records gave it, within its
@@ -34,7 +39,8 @@ pub fn Ledger.new(records: Records) -> Ledger {
   claim every i, place in records.places {
     site = result.sites[i]
     (site.name, site.kind) == (place.name, place.kind)
-      and site.cleared_on == place.cleared_on.map(date => Int(date.day_number()))
+      and site.cleared_on?.given == place.cleared_on
+      and (if site.cleared_on is some(period) { has_the_days_given(period) })
   }
 
   // The loads are the shipments, each once.
@@ -63,7 +69,7 @@ pub fn Ledger.new(records: Records) -> Ledger {
     name: place.name,
     kind: place.kind,
     own_herd: place.own_herd,
-    cleared_on: place.cleared_on.map(date => Int(date.day_number())),
+    cleared_on: place.cleared_on.map(period_of),
     stay: stay_at(place),
   })
 
@@ -94,6 +100,12 @@ pub fn Ledger.new(records: Records) -> Ledger {
   }
 
   Ledger { sites, loads, shortfalls, gridlocks }
+}
+
+fn period_of(given: Clearing) -> Period {
+  claim result.given == given and has_the_days_given(result)
+
+  Period { first: given.first_date().day_number(), last: given.last_date().day_number(), given }
 }
 
 // Either could be what's wrong, and could make a possible link look certain, so neither is used.
@@ -164,14 +176,14 @@ pub fn net_arrivals(loads: [Load], site: Int, day: Day) -> Int {
   loads.sum(load => load.direction(site, day) * load.head)
 }
 
-// Every animal in a load that left a ranch after its clearing day has been on cleared land.
+// Every animal in a load that left a ranch after its clearing's last day has been on cleared land.
 pub fn Ledger.is_after_clearing(self, site: Size, day: Day) -> Bool {
-  @sites[site].cleared_on is some(cleared_on) and cleared_on < day
+  @sites[site].cleared_on is some(period) and period.last < day
 }
 
-// The records have no times, so a load that left on the clearing day may have gone before or after.
+// A load that left within the clearing's day, month or year may have gone before or after.
 pub fn Ledger.may_be_after_clearing(self, site: Size, day: Day) -> Bool {
-  @sites[site].cleared_on is some(cleared_on) and cleared_on <= day
+  @sites[site].cleared_on is some(period) and period.first <= day
 }
 
 pub fn Ledger.has_stays(self) -> Bool { @sites.any(site => site.stay.is_given()) }
@@ -216,6 +228,12 @@ pub fn Ledger.senders(self, marks: [Bool]) -> List<Bool> {
 pub spec fn is_in_date_order(loads: [Load]) -> Bool {
   every later in 0..loads.size {
     every earlier in 0..later { loads[earlier].day <= loads[later].day }
+  }
+}
+
+spec fn has_the_days_given(period: Period) -> Bool {
+  every date: time.Date {
+    (period.first <= date.day_number() <= period.last) == falls_within(date, period.given)
   }
 }
 

@@ -21,7 +21,7 @@ pub fn Lesson.bounds(self) -> Bounds {
   places: List<Place> = [
     Place { name: "plant", kind: :plant },
     Place { name: "ranch", own_herd: @own_herd },
-    Place { name: "cleared", cleared_on: date_of(0) },
+    Place { name: "cleared", cleared_on: :day(date_of(0)) },
   ]
 
   sold_on = date_of(if @is_sold_first { 1 } else { 3 })

@@ -2,6 +2,7 @@
 // happened: each order of a day's events, and each choice of cattle for each truck.
 import random
 import time
+import ./clearing { Clearing }
 import ./helpers { january, plant, records_of }
 import ./ledger { Ledger }
 import ./records { Place, Records, Shipment }
@@ -23,7 +24,7 @@ pub fn small_world(ranches: [Ranch; 4], trips: [Trip]) -> Records {
   places = List.filled_by(4, i => Place {
     name: names[i],
     own_herd: ranches[i].own_herd.map(herd => herd * 2),
-    cleared_on: ranches[i].cleared_on.map(day => january(day + 1)),
+    cleared_on: ranches[i].cleared_on.map(day => Clearing.day(january(day + 1))),
   })
 
   var rows = List<(Int, Str, Str, Int)>()
@@ -142,6 +143,42 @@ pub fn staying_worlds(edit rng: random.Rng) -> List<Records> {
   worlds.map(world => with_stays(world, edit rng))
 }
 
+// The same world, moved so that a year ends in or near it. Most of its clearing dates are then cut
+// down to their months or years.
+pub fn with_periods(take records: Records, edit rng: random.Rng) -> Records {
+  shift = -rng.below(6)
+  for edit shipment in records.shipments { shipment.date = moved(shipment.date, shift) }
+  for edit place in records.places {
+    some(:day(given)) = place.cleared_on else continue
+    date = moved(given, shift)
+    place.cleared_on = match rng.below(5) {
+      0 => :day(date)
+      1 | 2 => :month(date.year_month())
+      else => :year(date.year)
+    }
+  }
+
+  records
+}
+
+fn moved(date: time.Date, days: Int) -> time.Date {
+  date.plus_days(days) else panic("it's near 2025")
+}
+
+// The forest fell at some moment of the day, month or year that's given, and nobody knows which.
+pub type Era = forest | either | cleared
+
+pub fn era(place: Place, date: time.Date) -> Era {
+  clearing = place.cleared_on else return :forest
+  (now, given): ((Int, Int, Int), (Int, Int, Int)) = match clearing {
+    :day(it) => ((date.year, date.month, date.day), (it.year, it.month, it.day))
+    :month(it) => ((date.year, date.month, 0), (it.year, it.month, 0))
+    :year(year) => ((date.year, 0, 0), (year, 0, 0))
+  }
+
+  if now < given { :forest } else if now == given { :either } else { :cleared }
+}
+
 pub fn is_within_stay(place: Place, arrived: time.Date, left: time.Date) -> Bool {
   days = left.day_number() - arrived.day_number()
   days >= (place.shortest_stay else 0)
@@ -251,10 +288,10 @@ fn next_worlds(records: Records, world: World) -> List<World> {
   today = pending.map(i => records.shipments[i].date).min() else return []
   var worlds = List<World>()
   for i, place in records.places {
-    if place.cleared_on is some(date) and date <= today and not world.is_cleared[i] {
+    if era(place, today) != :forest and not world.is_cleared[i] {
       var next = copy world
       next.is_cleared[i] = true
-      if date < today { return [next] }
+      if era(place, today) == :cleared { return [next] }
       worlds.push(next)
     }
   }
@@ -410,13 +447,13 @@ pub fn most_brought(records: Records, rows: [Size], is_grazed: Bool) -> Int {
     first = shipments[journey[0]]
     site = names.find(first.from) else panic("it's a small world")
     place = records.places[site]
-    if is_grazed and place.cleared_on is some(date) and date <= first.date {
+    if is_grazed and era(place, first.date) != :forest {
       journeys.push(journey)
       continue
     }
 
     if not is_grazed {
-      if place.cleared_on is some(date) and date < first.date { continue }
+      if era(place, first.date) == :cleared { continue }
       journeys.push(journey + [shipments.size + site])
     }
 

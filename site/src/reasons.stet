@@ -1,6 +1,5 @@
 // Puts a finding into words.
 import ./bounds { Bounds }
-import ./calendar { day_text }
 import ./ceiling { Cattle }
 import ./examples { find_example }
 import ./flows { Origin }
@@ -37,19 +36,25 @@ pub fn buyer_reasons(tracer: Tracer, buyer: Size, finding: Finding) -> List<Reas
 
 fn clearing_reason(ledger: Ledger, load: Load) -> Reason? {
   ranch = ledger.sites[load.from]
-  cleared_on = try ranch.cleared_on
-  gap = (load.day - cleared_on).abs().with_noun("day", "days")
-  timing = if load.day == cleared_on {
-    "They left the same day, and the records don't say which came first."
-  } else if load.day > cleared_on {
-    "They left {gap} later."
+  period = try ranch.cleared_on
+  days = (load.day - period.first).abs().with_noun("day", "days")
+  (preposition, unit, gap): (Str, Str, Text) = match period.given {
+    :day(_) => ("on", "day", "{days} ")
+    :month(_) => ("in", "month", "")
+    :year(_) => ("in", "year", "")
+  }
+
+  timing = if load.day > period.last {
+    "They left {gap}later."
+  } else if load.day < period.first {
+    "They had left {gap}earlier, so that doesn't count."
   } else {
-    "They had left {gap} earlier, so that doesn't count."
+    "They left the same {unit}, and the records don't say which came first."
   }
 
   Reason {
     question: "Were they there after the clearing?",
-    answer: "{ranch.name} was cleared on {day_text(cleared_on)}. {timing}",
+    answer: "{ranch.name} was cleared {preposition} {period.given.label()}. {timing}",
   }
 }
 

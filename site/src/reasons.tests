@@ -1,6 +1,6 @@
 import random
 import ./cases { fattener, in_2024, long_cleared }
-import ./helpers { cleared, is_explained, ledger_of, plant, ranch, staying }
+import ./helpers { cleared, cleared_in, is_explained, ledger_of, plant, ranch, staying }
 import ./model { Lot, Ranch, Trip }
 import ./records { Place, Records }
 
@@ -25,6 +25,22 @@ test "leaving on the clearing day is explained as a doubt" {
     "All 3 could have stayed off cleared land: for example, 3 raised at X (whose herd size is unknown).",
     "That many could have come from cleared land in time: for example, 3 from X.",
   ]
+}
+
+test "a month or a year is explained with no count of days" {
+  unsure = "and the records don't say which came first."
+  for (cleared_on, left, answer) in [
+    ("2024-02", "01-31", "in Feb 2024. They had left earlier, so that doesn't count."),
+    ("2024-02", "02-01", "in Feb 2024. They left the same month, {unsure}"),
+    ("2024-02", "02-29", "in Feb 2024. They left the same month, {unsure}"),
+    ("2024-02", "03-01", "in Feb 2024. They left later."),
+    ("2024", "12-31", "in 2024. They left the same year, {unsure}"),
+    ("2023", "01-01", "in 2023. They left later."),
+    ("2024-02-01", "01-31", "on 1 Feb 2024. They had left 1 day earlier, so that doesn't count."),
+  ] {
+    tracer = Tracer(Ledger(in_2024([cleared_in("Y", cleared_on)], [(left, "Y", "P", 3)])))
+    expect load_reasons(tracer, 0, tracer.find(:load(0)))[0].answer == "Y was cleared {answer}"
+  }
 }
 
 test "a ranch with no other cattle is explained" {
@@ -151,6 +167,16 @@ test "the examples are true of busy worlds" {
   set_time_limit(120s)
   var rng = random.new(17)
   for _ in 0..2000 { expect_true_reasons(model.busy_world(edit rng)) }
+}
+
+test "the examples are true where a clearing is only known to a month or a year" {
+  set_time_limit(240s)
+  var rng = random.new(53)
+  for _ in 0..1000 {
+    records = model.with_periods(model.downhill_world(edit rng), edit rng)
+    expect_true_reasons(records)
+    expect_true_reasons(model.as_trusted(model.with_stays(records, edit rng)))
+  }
 }
 
 fn delivery_answers(records: Records) -> List<Text> {

@@ -3,6 +3,7 @@ import fields
 import json { Json }
 import time
 import unicode
+import ./clearing { Clearing }
 
 // The work grows at least with the square of the shipments, so more would freeze the page.
 pub const max_rows = 2000
@@ -20,7 +21,7 @@ pub data Place {
   name: Text,
   kind: Kind = :ranch,
   own_herd: Herd? = none,
-  cleared_on: time.Date? = none,
+  cleared_on: Clearing? = none,
   shortest_stay: Days? = none,
   longest_stay: Days? = none,
 }

@@ -32,7 +32,7 @@ test "a shipment can't be counted twice" {
 test "each place has a name of its own, and a plant has no pasture" {
   expect refusal(records_of([ranch(" ", 1)], [])) == "A place needs a name."
   expect refusal(records_of([ranch("A", 1), plant("a")], [])) == "There's already a place called a."
-  expect refusal(records_of([Place { ..plant("P"), cleared_on: january(1) }], []))
+  expect refusal(records_of([Place { ..plant("P"), cleared_on: :day(january(1)) }], []))
     == "P is a plant, so it can't have a herd or a clearing date."
 }
 

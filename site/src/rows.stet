@@ -1,5 +1,7 @@
 // What the records say, read straight from their rows. Nothing in this file runs: it's what the
 // ledger is judged by.
+import time
+import ./clearing { Clearing }
 import ./records { Place, Records, Shipment }
 import ./stays { Stay }
 
@@ -9,6 +11,15 @@ pub spec data Row { id: Str, day: Int, from: Str, to: Str, head: Int }
 pub spec fn shipment_row(shipment: Shipment) -> Row {
   Shipment { id, date, from, to, head } = shipment
   Row { id, day: date.day_number(), from, to, head }
+}
+
+// Whether a ranch with this clearing date could have been cleared on that day.
+pub spec fn falls_within(date: time.Date, clearing: Clearing) -> Bool {
+  match clearing {
+    :day(day) => date == day
+    :month(month) => date.year == month.year and date.month == month.month
+    :year(year) => date.year == year
+  }
 }
 
 // Whether an animal that arrived at a ranch on one day may leave it on another.

@@ -2,6 +2,7 @@
 import csv
 import time
 import unicode
+import ./clearing { Clearing, clearing_forms }
 import ./records {
   Checker, Days, Head, Herd, Kind, Place, Records, Refusal, Shipment, has_no_twins, is_well_formed,
   refuse,
@@ -129,13 +130,13 @@ fn add_row(sheet: Sheet, row: csv.Reader, edit checker: Checker) {
 }
 
 fn read_place(row: csv.Reader) -> Place {
-  (herd, date) = (cell(row, "own_herd"), cell(row, "cleared_on"))
+  herd = cell(row, "own_herd")
   Place {
     name: cell(row, "name"),
     kind: Kind.from_name(cell(row, "kind").lower_ascii())
       else refuse("The kind must be ranch or plant."),
     own_herd: if herd.is_empty() { none } else { read_herd(herd) },
-    cleared_on: if date.is_empty() { none } else { read_date(date) },
+    cleared_on: read_clearing(cell(row, "cleared_on")),
     shortest_stay: read_stay("shortest", row.get("shortest_stay") else ""),
     longest_stay: read_stay("longest", row.get("longest_stay") else ""),
   }
@@ -157,6 +158,12 @@ fn cell(row: csv.Reader, column: Str) -> Text {
 
 fn read_date(text: Str) -> time.Date {
   time.Date.parse(text) else refuse("“{text}” isn't a date such as 2025-03-31.")
+}
+
+pub fn read_clearing(typed: Str) -> Clearing? {
+  text = unicode.trim(typed)
+  if text.is_empty() { return none }
+  Clearing.read(text) else refuse("“{text}” isn't a clearing date such as {clearing_forms}.")
 }
 
 pub fn read_head(text: Str) -> Head {

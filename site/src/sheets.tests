@@ -1,4 +1,4 @@
-import ./helpers { cleared, plant, ranch, records_of, staying }
+import ./helpers { cleared, cleared_in, plant, ranch, records_of, staying }
 import ./sample { sample_records }
 
 const two_places = "name,kind,own_herd,cleared_on\nA,ranch,,\nP,plant,,\n"
@@ -97,6 +97,31 @@ test "a name with line breaks and other separators in it can be loaded again" {
 const with_stays = "name,kind,own_herd,cleared_on,shortest_stay,longest_stay"
 
 fn only_place(places: Str) -> Place { Sheets { places, shipments: "" }.records().places[0] }
+
+test "a clearing date is loaded and downloaded in the form that it was given" {
+  date = each("2024-02-01", "2024-02", "2024")
+  place = only_place("{Sheet.places.header}\nX,ranch,, {date} ")
+  expect place == cleared_in("X", date)
+  expect Sheets(Records { places: [place] }).places.lines()[1] == "X,ranch,,{date},,"
+}
+
+test "a bad clearing date loads nothing, and its row is named" {
+  date = each("2024-13", "2024-00", "2024-2", "24", "02/2024", "2023/2024")
+  expect problems("{two_places}X,ranch,,{date}", "")
+    == ["Places, row 4: “{date}” isn't a clearing date such as 2025-03-31, 2025-03 or 2025."]
+}
+
+test "a plant can't have a clearing year, and a shipment needs a full date" {
+  expect problems("{Sheet.places.header}\nP,plant,,2024", "")
+    == ["Places, row 2: P is a plant, so it can't have a herd or a clearing date."]
+  date = each("2024-03", "2024")
+  expect problems(two_places, "id,date,from,to,head\nS1,{date},A,P,5")
+    == ["Shipments, row 2: “{date}” isn't a date such as 2025-03-31."]
+}
+
+test "a misspelled stay column is ignored" {
+  expect only_place("{Sheet.places.header},longst_stay\nF,ranch,,,90") == ranch("F", none)
+}
 
 test "a sheet may have both stays, either or neither" {
   (older, f) = (Sheet.places.header, ranch("F", none))

@@ -3,7 +3,7 @@
 // This takes no notice of the stays, which are left to transfers.stet.
 import ./ceiling { Cattle, Fact }
 import ./flows { Network, Supply, Way }
-import ./ledger { Ledger }
+import ./ledger { Day, Ledger }
 import ./stops { Stop, Timetable }
 
 pub fn stop_network(ledger: Ledger, timetable: Timetable, cattle: Cattle) -> Network {
@@ -54,18 +54,22 @@ fn waits(ledger: Ledger, stops: [Stop], cattle: Cattle) -> List<Way> {
 
 // A stop has room if more cattle could get from it to the goal. Where a ranch's run of such stops
 // ends, it ran out of these cattle. Where a run begins, they already made up its whole herd.
+//
+// A run of others gives one fact for both its ends. By itself, its beginning would be a fact about
+// grazed cattle, which needn't hold within the month or year of a clearing.
 pub fn bottlenecks(stops: [Stop], supply: Supply, cattle: Cattle) -> List<Fact> {
-  rest: Cattle = if cattle == :grazed { :other } else { :grazed }
-  var facts = List<Fact>()
+  var facts = List<Fact>(), run_starts = Map<Size, Day>()
   for i, stop in stops {
     has_room = supply.has_room[i]
     next_has_room = stop.next is some(next) and supply.has_room[next]
-    if has_room != next_has_room {
-      facts.push(Fact {
-        site: stop.site,
-        day: stop.day,
-        cattle: if has_room { cattle } else { rest },
-      })
+    if has_room == next_has_room { continue }
+    Stop { site, day, .. } = stop
+    if has_room {
+      facts.push(Fact { site, day, cattle, since: run_starts.get(site) })
+    } else if cattle == :grazed {
+      facts.push(Fact { site, day, cattle: :other })
+    } else {
+      run_starts[site] = day
     }
   }
 

@@ -11,8 +11,8 @@ import ./stops { Timetable }
 import ./supply { bottlenecks, stop_network }
 import ./transfers { loads_with_room, transfer_network }
 
-// A delivery is direct if it came straight from a cleared ranch. One that left on the clearing day
-// could be either.
+// A delivery is direct if it came straight from a cleared ranch. One that left within the
+// clearing's day, month or year could be either.
 pub type Target = load(Size) | deliveries(Size) | direct(Size) | indirect(Size) | either(Size)
 
 // There's a supply from each of the tracer's networks.
@@ -130,7 +130,9 @@ fn includes(ledger: Ledger, target: Target, i: Size) -> Bool {
     :deliveries(site) => load.to == site
     :direct(site) => load.to == site and ledger.is_after_clearing(load.from, load.day)
     :indirect(site) => load.to == site and not ledger.may_be_after_clearing(load.from, load.day)
-    :either(site) => load.to == site and ledger.sites[load.from].cleared_on == load.day
+    :either(site) => load.to == site
+      and ledger.may_be_after_clearing(load.from, load.day)
+      and not ledger.is_after_clearing(load.from, load.day)
   }
 }
 
@@ -188,9 +190,9 @@ spec fn is_part_of(ledger: Ledger, target: Target, i: Int) -> Bool {
   match target {
     :load(position) => i == position
     :deliveries(site) => load.to == site
-    :direct(site) => load.to == site and cleared_on is some(day) and day < load.day
-    :indirect(site) => load.to == site and not (cleared_on is some(day) and day <= load.day)
-    :either(site) => load.to == site and cleared_on is some(day) and day == load.day
+    :direct(site) => load.to == site and cleared_on is some(it) and it.last < load.day
+    :indirect(site) => load.to == site and not (cleared_on is some(it) and it.first <= load.day)
+    :either(site) => load.to == site and cleared_on is some(it) and it.first <= load.day <= it.last
   }
 }
 

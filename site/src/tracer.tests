@@ -1,10 +1,10 @@
 import random
 import ./cases { fattener, four_deliveries, homecoming, in_2024 }
 import ./helpers {
-  all_bounds, cleared, is_explained, ledger_of, plant, ranch, staying, without_stays,
+  all_bounds, cleared, cleared_in, is_explained, ledger_of, plant, ranch, staying, without_stays,
 }
 import ./model { Ranch, Trip }
-import ./records { Herd, Records }
+import ./records { Herd, Place, Records }
 
 const buyer = 4
 
@@ -96,6 +96,16 @@ test "the bounds match the model in busy worlds" {
   for _ in 0..1500 { expect_to_match_model(model.busy_world(edit rng)) }
 }
 
+test "the bounds match the model where a clearing is only known to a month or a year" (
+  ranches: [Ranch; 4],
+  trips: List<Trip>,
+  seed: u64,
+) {
+  set_time_limit(5m)
+  var rng = random.new(seed)
+  expect_to_match_model(model.with_periods(model.small_world(ranches, trips), edit rng))
+}
+
 fn total(records: Records) -> Text {
   bounds = Tracer(Ledger(records)).find(:deliveries(0)).bounds
   "{bounds.link().label}, {bounds.share()}"
@@ -103,6 +113,28 @@ fn total(records: Records) -> Text {
 
 fn spans(records: Records) -> List<Text> {
   all_bounds(records)[..records.shipments.size].map(bounds => bounds.span())
+}
+
+test "a load that left within a clearing's month or year is possible, and not certain" {
+  rows = ["01-31", "02-01", "02-15", "02-29", "03-01", "12-31"].map(date => (date, "Y", "P", 10))
+  for (date, expected) in [
+    ("2024-02", "0 0–10 0–10 0–10 10 10"),
+    ("2024", "0–10 0–10 0–10 0–10 0–10 0–10"),
+    ("2023", "10 10 10 10 10 10"),
+    ("2025", "0 0 0 0 0 0"),
+  ] {
+    expect spans(in_2024([cleared_in("Y", date)], rows)).join(" ") == expected
+  }
+}
+
+// Whether or not Y's own ten had grazed when they left, they were gone.
+test "within a clearing's month, the head counts can still make a link certain" {
+  records = in_2024(
+    [Place { ..cleared_in("Y", "2024-02"), own_herd: 10 }, ranch("B", none)],
+    [("02-05", "Y", "B", 10), ("02-10", "X", "Y", 10), ("02-15", "Y", "P", 10)],
+  )
+
+  expect spans(records) == ["0–10", "10", "10"]
 }
 
 test "a delivery is linked only within the stays, both of whose ends count" {
@@ -183,6 +215,16 @@ test "that's so wherever the clearings are" (ranches: [Ranch; 4], trips: List<Tr
   set_time_limit(5m)
   var rng = random.new(seed)
   expect_to_keep_stays(model.with_stays(model.small_world(ranches, trips), edit rng))
+}
+
+test "that's so where a clearing is only known to a month or a year" {
+  set_time_limit(240s)
+  var rng = random.new(47)
+  for _ in 0..150 {
+    for records in model.staying_worlds(edit rng) {
+      expect_to_keep_stays(model.with_periods(records, edit rng))
+    }
+  }
 }
 
 test "no stay widens a bound, alone or with others, unless it gets a ranch reported" {

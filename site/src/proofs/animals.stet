@@ -6,7 +6,7 @@ part of animals
 spec fn is_fair_ride(ledger: Ledger, ride: Ride) -> Bool {
   load = ledger.loads.get(ride.load) else return false
   if ride.has_grazed { return ends_chain(ledger, ride.load) }
-  if ledger.sites[load.from].cleared_on is some(cleared_on) { cleared_on >= load.day }
+  if ledger.sites[load.from].cleared_on is some(period) { period.last >= load.day }
 }
 
 proof fn ride_is_fair(ledger: Ledger, raised_at: Size, rides: [Ride], hop: Int) {
@@ -49,15 +49,15 @@ spec fn net_riders(loads: [Load], rides: [Ride], has_grazed: Bool, site: Int, da
 spec fn rides_fit_herd(ledger: Ledger, rides: [Ride], raised: Int, site: Int, day: Int) -> Bool {
   require 0 <= site < ledger.sites.size
 
-  (ledger.sites[site].cleared_on is some(cleared_on) and cleared_on == day
+  (ledger.sites[site].cleared_on is some(period) and period.first <= day
       or net_riders(ledger.loads, rides, true, site, day) >= 0)
     and raised + net_riders(ledger.loads, rides, false, site, day) >= 0
 }
 
-// The site's forest was still standing when that day began.
+// The site's forest may still have been standing when that day began.
 spec fn is_standing(ledger: Ledger, site: Int, day: Int) -> Bool {
   0 <= site < ledger.sites.size
-    and if ledger.sites[site].cleared_on is some(cleared_on) { cleared_on >= day }
+    and if ledger.sites[site].cleared_on is some(period) { period.last >= day }
 }
 
 // An animal that has just come to the site is one to spare, and that covers it when it leaves.
@@ -76,7 +76,7 @@ proof fn journey_fits_herd(
   claim rides_fit_herd(ledger, rides[..hops], raised, site, day)
   claim if hops > 0 and change_at(ledger.loads, rides[hops - 1], site, day) == 1 {
     if rides[hops - 1].has_grazed {
-      ledger.sites[site].cleared_on is some(cleared_on) and cleared_on == day
+      ledger.sites[site].cleared_on is some(period) and period.first <= day
         or net_riders(ledger.loads, rides[..hops], true, site, day) >= 1
     } else {
       raised + net_riders(ledger.loads, rides[..hops], false, site, day) >= 1

@@ -1,7 +1,6 @@
-// One site on the timeline. A ranch is a strip of forest, which turns to stumps on its clearing
-// day.
+// One site on the timeline. A ranch is a strip of forest, which turns to stumps on its
+// clearing's first day.
 import ../axis { Axis }
-import ../calendar { day_text }
 import ../ledger { Day, Site }
 import ../timeline { Lane }
 import ../upstream { Gap }
@@ -28,7 +27,7 @@ pub view ChartLane(lane: Lane, scale: Axis, deadline: Day?, gaps: [Gap]) {
     if site.kind == :plant {
       <rect class="plant" x={left} y="-18" width={right - left} height="18" rx="3"/>
     } else {
-      cleared_x = site.cleared_on.map(day => scale.x(day)) else right
+      cleared_x = site.cleared_on.map(period => scale.x(period.first)) else right
       <rect class="forest" x={left} y="-18" width={cleared_x - left} height="18"/>
       <rect class="stumps" x={cleared_x} y="-18" width={right - cleared_x} height="18"/>
 
@@ -77,7 +76,7 @@ table group_title(hops: Int) -> Text {
 
 fn detail(site: Site) -> Text {
   if site.kind == :plant { return "meatpacking plant" }
-  if site.cleared_on is some(day) { return "cleared {day_text(day)}" }
+  if site.cleared_on is some(period) { return "cleared {period.given.label()}" }
   site.own_herd.map(herd => "own herd of {herd.with_commas()}") else "herd size unknown"
 }
 

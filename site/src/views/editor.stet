@@ -8,8 +8,9 @@ import widgets/combobox
 import widgets/dialog
 import widgets/toasts
 import ../changes { Change, unused_id }
+import ../clearing { clearing_forms }
 import ../records { Kind, Place, Shipment, as_seen, refuse }
-import ../sheets { read_head, read_herd, read_stay }
+import ../sheets { read_clearing, read_head, read_herd, read_stay }
 import ../workspace
 
 // Each case holds the row as it was when the dialog opened, or none for a new row.
@@ -57,14 +58,14 @@ view PlaceForm(original: Place?) {
   var name: Text = original?.name else ""
   var kind = original?.kind else Kind.ranch
   var own_herd = (original?.own_herd).map(herd => "{herd}") else ""
-  var cleared_on: time.Date? = original?.cleared_on
+  var cleared_on = (original?.cleared_on).map(date => "{date}") else ""
   var shortest_stay = (original?.shortest_stay).map(days => "{days}") else ""
   var longest_stay = (original?.longest_stay).map(days => "{days}") else ""
 
   fn save() {
     var place = Place { name: unicode.trim(@name), kind: @kind }
     if @kind == :ranch {
-      place.cleared_on = @cleared_on
+      place.cleared_on = read_clearing(@cleared_on)
       if not @own_herd.is_blank() { place.own_herd = read_herd(@own_herd.trim()) }
       place.shortest_stay = read_stay("shortest", @shortest_stay)
       place.longest_stay = read_stay("longest", @longest_stay)
@@ -105,8 +106,10 @@ view PlaceForm(original: Place?) {
         </small>
       </label>
       <label>
-        "Cleared on" <input id="cleared-on" type="date" value={edit @cleared_on}/>
-        <small>"Leave it blank if no forest was cleared."</small>
+        "Cleared on" <input id="cleared-on" value={edit @cleared_on}/>
+        <small>
+          "A day, a month or a year, such as {clearing_forms}. Leave it blank if no forest was cleared."
+        </small>
       </label>
       <div class="stays">
         <label>

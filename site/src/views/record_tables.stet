@@ -1,5 +1,6 @@
 import browser { document }
 import fields
+import time
 import extra/data_table { DataTable, FilterOption, Query, column }
 import ../bounds { Link }
 import ../calendar { day_text }
@@ -20,8 +21,19 @@ fn listed_shipment(row: ReportRow) -> Listed<ReportRow> {
   Listed { row, seen }
 }
 
-fn listed_place(row: Place) -> Listed<Place> {
-  Listed { row, seen: Place { ..row, name: as_seen(row.name) } }
+// The table takes a clearing date as text, such as 2024-02, which sorts by its first day. The last
+// two fields let a search find it as it's shown, and a full date as it finds any other.
+data ListedPlace { row: Place, seen: Place, cleared_label: Text?, cleared_day: time.Date? }
+
+ListedPlace is fields.Fields
+
+fn listed_place(row: Place) -> ListedPlace {
+  ListedPlace {
+    row,
+    seen: Place { ..row, name: as_seen(row.name) },
+    cleared_label: row.cleared_on?.label(),
+    cleared_day: if row.cleared_on is some(:day(date)) { date } else { none },
+  }
 }
 
 fn seen_query(query: Query) -> Query { Query { ..query, search: as_seen(query.search) } }
@@ -92,7 +104,7 @@ pub view PlaceTable() {
   live columns = [
     column("row.name", "Name", also_shows: ["seen.name"]),
     column("row.kind", "Kind", filter: true),
-    column("row.cleared_on", "Cleared on"),
+    column("row.cleared_on", "Cleared on", also_shows: ["cleared_label", "cleared_day"]),
     column("row.own_herd", "Own herd", numeric: true),
     column("row.shortest_stay", "Shortest stay (days)", numeric: true),
     column("row.longest_stay", "Longest stay (days)", numeric: true),
@@ -124,7 +136,7 @@ pub view PlaceTable() {
     view cell(listed, field) {
       place = listed.row
       match field {
-        "row.cleared_on" => if place.cleared_on is some(date) { "{day_text(date.day_number())}" }
+        "row.cleared_on" => if listed.cleared_label is some(label) { "{label}" }
         "row.own_herd" if place.kind == :ranch and place.own_herd is none => <span class="muted">
           "unknown"
         </span>

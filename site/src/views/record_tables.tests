@@ -1,5 +1,5 @@
 import test_tabs { BrowserTab, css, open_tab, wait }
-import ../helpers { plant, ranch, records_of, shipment_on }
+import ../helpers { cleared_in, plant, ranch, records_of, shipment_on }
 import ../page_steps { open_saved, open_screen }
 import ../records { Records }
 
@@ -16,6 +16,52 @@ test "the tables have each shipment with its bounds, and each place" {
   open_screen(tab, "Places")
   expect tab.texts(css("tr", showing: "Terra Nova")) == ["Terra Nova Ranch 20 May 2025 260"]
   expect tab.texts(css("tr", showing: "Ponte Velha")) == ["Ponte Velha Ranch unknown"]
+}
+
+fn open_clearings(dates: [(Str, Str)]) -> BrowserTab {
+  places = [ranch("Uncleared", none)] + dates.map(((name, date)) => cleared_in(name, date))
+  tab = open_saved(Records { places })
+  open_screen(tab, "Places")
+  tab
+}
+
+test "a clearing date is shown as it was given, and sorts by its first day" {
+  set_time_limit(120s)
+  tab = open_clearings([("A", "2024-02"), ("B", "2024-01-15"), ("C", "2024"), ("D", "2023-12-31")])
+  tab.click("Cleared on")
+  expect tab.texts(css("tbody td:nth-child(1)")) == ["D", "C", "B", "A", "Uncleared"]
+  expect tab.texts(css("tbody td:nth-child(3)"))
+    == ["31 Dec 2023", "2024", "15 Jan 2024", "Feb 2024", ""]
+  tab.click("Cleared on")
+  expect tab.texts(css("tbody td:nth-child(1)")) == ["A", "B", "C", "D", "Uncleared"]
+}
+
+test "a month sorts before its own later days, and after those of the month before" {
+  set_time_limit(120s)
+  tab = open_clearings([
+    ("A", "2024-10-02"), ("B", "2024-10"), ("C", "2024-09-30"), ("D", "2024-01-02"), ("E", "2024"),
+    ("F", "0999"),
+  ])
+
+  tab.click("Cleared on")
+  expect tab.texts(css("tbody td:nth-child(1)")) == ["F", "E", "D", "C", "B", "A", "Uncleared"]
+}
+
+test "a search finds a clearing date as it's written or shown, and no day that wasn't given" {
+  set_time_limit(120s)
+  tab = open_clearings([("X", "2024-02"), ("Y", "2024-02-18"), ("Z", "2024")])
+  for (typed, names) in [
+    ("Feb 2024", "X Y"), ("2024-02", "X Y"), ("2024", "X Y Z"), ("18 Feb 2024", "Y"),
+    ("Feb 18, 2024", "Y"), ("2024-02-18", "Y"),
+  ] {
+    tab.type(css("input[type=search]"), typed)
+    expect tab.texts(css("tbody td:nth-child(1)")).join(" ") == names
+  }
+
+  for typed in ["Jan", "2024-02-01"] {
+    tab.type(css("input[type=search]"), typed)
+    expect tab.count(css("tbody button.icon")) == 0
+  }
 }
 
 test "the table follows an edit" {

@@ -1,8 +1,7 @@
 import json
 import test_tabs { css, open_tab }
-import time
 import ../cases { fattener }
-import ../helpers { cleared, plant, ranch, records_of, shipment_on }
+import ../helpers { cleared_in, cleared, plant, ranch, records_of, shipment_on }
 import ../page_steps { buyer_totals, choose_from_menu, open_saved, open_screen, step_back }
 import ../records { Place, Records }
 
@@ -47,7 +46,7 @@ test "twins that were saved open as two places, and the page says what it rename
   twin = "Santa\u{a0}Luzia"
   tab = open_saved(Records {
     places: [
-      Place { name: "X", cleared_on: time.Date.of(2024, 1, 10) },
+      cleared_in("X", "2024-01-10"),
       ranch("Santa Luzia", none),
       plant("P"),
       ranch(twin, none),
