@@ -52,6 +52,57 @@ test "a changed stay can be undone and redone, and outlasts a reload and a downl
   expect buyer_totals(tab) == ["0–30 of 40 head"]
 }
 
+fn save_place(tab: BrowserTab, name: Str, field: Str, text: Str) {
+  open_screen(tab, "Places")
+  tab.click("Edit {name}")
+  tab.type(css(field), text)
+  tab.click("Save")
+}
+
+fn clearing_in_form(tab: BrowserTab, name: Str) -> Text {
+  open_screen(tab, "Places")
+  tab.click("Edit {name}")
+  date = tab.value(css("#cleared-on"))
+  tab.click("Cancel")
+  date
+}
+
+fn download(tab: BrowserTab, what: Str) -> Text {
+  choose_from_menu(tab, "Download {what}")
+  tab.downloads().last()?.body.utf8_lossy() else panic("nothing was downloaded")
+}
+
+test "a clearing's month outlasts edits, Undo, a reload, and downloading and loading" {
+  set_time_limit(240s)
+  tab = open_tab("/")
+  findings = download(tab, "findings")
+  for (name, month) in [("Fim da Linha", "02"), ("Terra Nova", "05"), ("Sol Poente", "08")] {
+    save_place(tab, name, "#cleared-on", "2025-{month}")
+  }
+
+  expect findings.lines().size == 31 and download(tab, "findings") == findings
+  expect buyer_totals(tab)[0] == before and tab.texts(css(".buyer .link-badge"))[0] == "Certain"
+  for (button, date) in [("Undo", "2025-08-15"), ("Redo", "2025-08")] {
+    tab.click(button)
+    expect clearing_in_form(tab, "Sol Poente") == date
+  }
+
+  save_place(tab, "Fim da Linha", "#own-herd", "500")
+  tab.reload()
+  expect clearing_in_form(tab, "Fim da Linha") == "2025-02"
+  (places, shipments) = (download(tab, "places"), download(tab, "shipments"))
+  expect places.lines().has("Fim da Linha,ranch,500,2025-02,,")
+
+  tab.add_file("places.csv", "text/csv", places.bytes)
+  tab.add_file("shipments.csv", "text/csv", shipments.bytes)
+  choose_from_menu(tab, "Start with no records")
+  tab.click("Remove")
+  tab.click("Load records")
+  tab.drop_files(css(".drop"), ["places.csv", "shipments.csv"])
+  tab.click("Load")
+  expect clearing_in_form(tab, "Fim da Linha") == "2025-02" and download(tab, "places") == places
+}
+
 test "Undo can't erase another tab's change" {
   set_time_limit(120s)
   (first, second) = (open_tab("/"), open_tab("/"))

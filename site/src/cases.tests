@@ -1,4 +1,4 @@
-// Records with stays that several tests use. Their shipments are in 2024, a leap year.
+// Records that several tests use. Their shipments are in 2024, a leap year.
 import ./helpers { cleared_in, plant, ranch, shipment_on, staying }
 import ./records { Days, Place, Records }
 
@@ -43,6 +43,20 @@ pub fn homecoming(delivered_on: Str) -> Records {
   in_2024(
     [staying(ranch("A", 10), 20, 30)],
     [("01-01", "A", "X", 10), ("07-01", "X", "A", 10), (delivered_on, "A", "P", 10)],
+  )
+}
+
+// X was cleared in this month or year, or on this day.
+pub fn with_x_cleared(date: Str, take records: Records) -> Records {
+  records.places[1] = cleared_in("X", date)
+  records
+}
+
+// X was cleared in February. It sends 30 to F, which has 10 of its own and delivers 35.
+pub fn february_clearing(sent_on: Str) -> Records {
+  with_x_cleared(
+    "2024-02",
+    in_2024([ranch("F", 10)], [(sent_on, "X", "F", 30), ("04-01", "F", "P", 35)]),
   )
 }
 

@@ -1,7 +1,9 @@
 import json
 import test_tabs { BrowserTab, css, open_tab, role }
-import ../helpers { cleared, plant, records_of }
-import ../records { Place }
+import ../cases { february_clearing, in_2024, with_x_cleared }
+import ../helpers { cleared, cleared_in, plant, ranch, records_of, shipment_on, staying }
+import ../page_steps { open_saved }
+import ../records { Place, Records }
 
 with test_tabs
 
@@ -40,4 +42,51 @@ test "a delivery on its ranch's clearing day isn't called certainly direct" {
   tab.store(:local, "ranch-records", json.encode(records))
   expect tab.texts(css(".buyer .route"))
     == ["Direct: none", "Indirect: none", "Direct or indirect: certain, 10"]
+}
+
+fn card(tab: BrowserTab) -> Text {
+  (tab.texts(css(".buyer .link-badge")) + tab.texts(css(".buyer .total"))).join(", ")
+}
+
+test "a clearing's month counts from its first day, and is certain after its last" {
+  set_time_limit(120s)
+  for (sent_on, expected) in [
+    ("01-31", "No link, 0 of 35 head"),
+    ("02-01", "Possible, 0–30 of 35 head"),
+    ("02-29", "Possible, 0–30 of 35 head"),
+    ("03-01", "Certain, 25–30 of 35 head"),
+  ] {
+    expect card(open_saved(february_clearing(sent_on))) == expected
+  }
+}
+
+test "a delivery is direct after a clearing's year, and could be either within it" {
+  set_time_limit(120s)
+  var records = Records {
+    places: [cleared_in("X", "2023"), plant("P")],
+    shipments: [
+      shipment_on("2022-12-31", "S1", "X", "P", 20),
+      shipment_on("2024-01-01", "S2", "X", "P", 40),
+    ],
+  }
+
+  tab = open_saved(records)
+  expect tab.texts(css(".step .link-badge")) == ["Certain", "No link"]
+  expect tab.texts(css(".step .count")) == ["40 of 40", "0 of 20"]
+  expect card(tab) == "Certain, 40 of 60 head"
+  expect tab.texts(css(".buyer .route")) == ["Direct: certain, 40", "Indirect: none"]
+
+  records.shipments.push(shipment_on("2023-12-31", "S3", "X", "P", 7))
+  expect open_saved(records).texts(css(".buyer .route"))
+    == ["Direct: certain, 40", "Indirect: none", "Direct or indirect: possible, 0–7"]
+}
+
+test "stays can make a link to a clearing's year certain" {
+  set_time_limit(120s)
+  records = in_2024(
+    [staying(ranch("F", 5), 60, 120), ranch("C", none)],
+    [("01-01", "C", "F", 50), ("04-01", "X", "F", 40), ("07-01", "F", "P", 30)],
+  )
+
+  expect card(open_saved(with_x_cleared("2023", records))) == "Certain, 25–30 of 30 head"
 }

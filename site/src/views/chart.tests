@@ -1,5 +1,5 @@
 import test_tabs { css, open_tab }
-import ../cases { busy_buyer, fattener }
+import ../cases { busy_buyer, fattener, with_x_cleared }
 import ../page_steps { choose_buyer, open_saved, step_back }
 
 with test_tabs
@@ -77,6 +77,16 @@ test "the timeline shows a ranch's stays, and fades what they rule out" {
 
   for id in ["S1", "S3"] { tab.click(css("[data-load={id}] text")) }
   expect tab.texts(css(".hop strong")) == ["P", "F"]
+}
+
+// The scale is as above, so 1 January is at 210 and 1 February at 335.
+test "a month or a year starts on the timeline at its first day" {
+  set_time_limit(120s)
+  for (date, label, x) in [("2024-02", "Feb 2024", "335"), ("2024", "2024", "210")] {
+    tab = open_saved(with_x_cleared(date, fattener(30)))
+    expect tab.texts(css("[data-site=X] .detail")) == ["cleared {label}"]
+    expect tab.attribute(css("[data-site=X] .stumps"), "x") == x
+  }
 }
 
 test "a busy buyer's timeline has the first few deliveries, each with its chain" {

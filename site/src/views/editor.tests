@@ -26,6 +26,28 @@ test "a clearing date counts only the loads that left after it" {
   expect buyer_totals(tab)[0] == "320–430 of 680 head"
 }
 
+test "a ranch's form gives the three forms of a clearing date, and refuses any other" {
+  set_time_limit(120s)
+  forms = "such as 2025-03-31, 2025-03 or 2025."
+  tab = open_tab("/")
+  open_screen(tab, "Places")
+  tab.click("Edit Buriti")
+  expect tab.has_text(css("#cleared-on + small"), forms)
+  for date in ["2024-13", "2024-00", "2024-2", "24", "02/2024", "2023/2024", "2025-02-30"] {
+    tab.type(css("#cleared-on"), date)
+    tab.click("Save")
+    expect tab.texts(css("dialog .alert")) == ["“{date}” isn't a clearing date {forms}"]
+  }
+
+  for (typed, kept, row) in [(" 2023 ", "2023", "Ranch 2023 90"), (" ", "", "Ranch 90")] {
+    tab.type(css("#cleared-on"), typed)
+    tab.click("Save")
+    expect tab.texts(css("tr", showing: "Buriti")) == ["Buriti {row}"]
+    tab.click("Edit Buriti")
+    expect tab.value(css("#cleared-on")) == kept
+  }
+}
+
 test "moving a shipment too late takes it off the trail" {
   set_time_limit(120s)
   tab = open_tab("/")

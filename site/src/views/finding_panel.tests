@@ -1,5 +1,5 @@
 import test_tabs { css, open_tab }
-import ../cases { busy_buyer, fattener, four_deliveries }
+import ../cases { busy_buyer, fattener, february_clearing, four_deliveries }
 import ../helpers { plant, ranch, shipment_on, staying }
 import ../records { Records }
 import ../page_steps { choose_buyer, herd_marks, open_saved, step_back }
@@ -82,6 +82,15 @@ test "a delivery that the stays rule out says so" {
   step_back(tab, "31 May")
   expect tab.has_text(css(".reason"), "in date order and within the stays.")
   expect tab.is_visible("The trail ends here. No other shipment arrived on those dates.")
+}
+
+test "a trail that ends at a clearing's month gives no count of days" {
+  set_time_limit(120s)
+  tab = open_saved(february_clearing("03-01"))
+  expect tab.texts(css("[data-site=X] .detail")) == ["cleared Feb 2024"]
+  step_back(tab, "1 Apr")
+  step_back(tab, "1 Mar")
+  expect tab.texts(css(".reason")) == ["X was cleared in Feb 2024. They left later."]
 }
 
 test "a stay may reach back before the first year" {

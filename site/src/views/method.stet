@@ -1,3 +1,4 @@
+import ../clearing { clearing_forms }
 import ../lesson { Lesson }
 import ../reasons { verdict }
 import ./marks { Herd, LinkBadge }
@@ -77,6 +78,17 @@ view Rules() {
       "Things that happened on one day could have happened in either order, and the bounds allow for both."
     </li>
     <li>"A ranch whose herd size is unknown could have filled any truck with its own cattle."</li>
+  </ul>
+  <h2>"Clearing dates"</h2>
+  <ul>
+    <li>
+      "A clearing date can be a day, a month or a year, such as {clearing_forms}. "
+      "A month or a year counts from its first day, so that no link is missed."
+    </li>
+    <li>
+      "Cattle that left within that month or year may have gone before the forest fell. "
+      "So that alone makes a link possible, and not certain."
+    </li>
   </ul>
   <h2>"Stays"</h2>
   <ul>

@@ -21,3 +21,13 @@ test "the page warns of what a wrong stay can do" with test_tabs {
     "A wrong stay that nothing contradicts can hide a link, or make one look certain."
   )
 }
+
+test "the page gives the three forms of a clearing date, and how they count" with test_tabs {
+  tab = open_tab("/")
+  open_screen(tab, "How it works")
+  expect tab.has_text(
+    css(".method"),
+    "a day, a month or a year, such as 2025-03-31, 2025-03 or 2025.",
+  )
+  expect tab.has_text(css(".method"), "that alone makes a link possible, and not certain.")
+}
