@@ -84,5 +84,13 @@ pub proof fn what_happened_is_a_history(ledger: Ledger, animals: [Animal]) {
     animals_fit_herd(ledger, animals, site, day)
   }
 
+  prove every site in 0..ledger.sites.size {
+    every since: Int {
+      every day: Int { fits_herd_since(ledger, grazed, site, since, day) }
+    }
+  } by {
+    animals_fit_herd_since(ledger, animals, site, since, day)
+  }
+
   animals_fit_fences(ledger, animals)
 }

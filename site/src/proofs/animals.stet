@@ -170,3 +170,77 @@ proof fn animals_fit_herd(ledger: Ledger, animals: [Animal], site: Int, day: Int
     rides_add_up(ledger.loads, all_rides(animals), grazed, head_counts(ledger.loads), site, day)
   }
 }
+
+// This is what `fits_herd_since` adds to the own herd, for some rides.
+spec fn others_since(loads: [Load], rides: [Ride], site: Int, since: Int, day: Int) -> Int {
+  net_riders(loads, rides, false, site, day) + net_riders(loads, rides, true, site, since)
+}
+
+// An animal is one to spare if it came without having grazed, or was there by the earlier day.
+proof fn journey_fits_herd_since(
+  ledger: Ledger,
+  raised_at: Size,
+  rides: [Ride],
+  hops: Int,
+  site: Int,
+  since: Int,
+  day: Int,
+) {
+  require is_journey(ledger, raised_at, rides) and 0 <= hops <= rides.size and since <= day
+
+  spec spare = (if raised_at == site { 1 } else { 0 })
+    + others_since(ledger.loads, rides[..hops], site, since, day)
+  claim spare >= 0
+  claim if hops > 0 {
+    last = rides[hops - 1]
+    if change_at(ledger.loads, last, site, if last.has_grazed { since } else { day }) == 1 {
+      spare >= 1
+    }
+  }
+
+  decreases hops
+
+  if hops > 0 {
+    journey_fits_herd_since(ledger, raised_at, rides, hops - 1, site, since, day)
+  }
+}
+
+proof fn journeys_fit_herd_since(
+  ledger: Ledger,
+  animals: [Animal],
+  site: Int,
+  since: Int,
+  day: Int,
+) {
+  require every animal in animals { is_journey(ledger, animal.raised_at, animal.rides) }
+  require since <= day
+  claim animals.count(animal => animal.raised_at == site)
+      + others_since(ledger.loads, all_rides(animals), site, since, day)
+    >= 0
+  decreases animals.size
+
+  if animals.last() is some(last) {
+    journeys_fit_herd_since(ledger, animals[..animals.size - 1], site, since, day)
+    journey_fits_herd_since(ledger, last.raised_at, last.rides, last.rides.size, site, since, day)
+  }
+}
+
+proof fn animals_fit_herd_since(
+  ledger: Ledger,
+  animals: [Animal],
+  site: Int,
+  since: Int,
+  day: Int,
+) {
+  require could_have_happened(ledger, animals)
+  require 0 <= site < ledger.sites.size
+
+  spec grazed = grazed_counts(ledger, animals)
+  claim fits_herd_since(ledger, grazed, site, since, day)
+
+  if since <= day {
+    journeys_fit_herd_since(ledger, animals, site, since, day)
+    rides_add_up(ledger.loads, all_rides(animals), grazed, head_counts(ledger.loads), site, since)
+    rides_add_up(ledger.loads, all_rides(animals), grazed, head_counts(ledger.loads), site, day)
+  }
+}
