@@ -39,9 +39,19 @@ def records_with_stays():
     return found
 
 
+def records_with_years():
+    """Chains leave daily from 1 January 2024, and only the last 134 surely did after the clearing."""
+    found = records()
+    for place in found["places"]:
+        if "cleared_on" in place:
+            place["cleared_on"] = "2024"
+    return found
+
+
 SEEDS = {
     "/plain": (records(), 12_500, 15_000),
     "/stays": (records_with_stays(), 6_250, 7_500),
+    "/years": (records_with_years(), 3_350, 15_000),
 }
 
 

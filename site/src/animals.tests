@@ -1,11 +1,14 @@
 import random
+import time
 import ./buyers { rank_buyers }
 import ./cases { in_2024 }
+import ./clearing { Clearing }
 import ./helpers { cleared, cleared_in, is_explained, january, ledger_of, plant, ranch, staying }
+import ./model
 import ./records { Records, Shipment }
 import ./report { report_row }
 import ./sheets { Sheets }
-import ./tracer { Tracer }
+import ./tracer { Target, Tracer }
 
 fn animal(raised_at: Size, rides: [(Size, Bool)]) -> Animal {
   Animal { raised_at, rides: rides.map(((load, has_grazed)) => Ride { load, has_grazed }) }
@@ -176,6 +179,35 @@ test "in a whole season, only a round trip leaves a bound unexplained" (seed: u6
   for position, is_after_round_trip in tracer.is_after_round_trip {
     finding = tracer.find(:load(position))
     expect is_after_round_trip or finding.bounds.most == 0 or is_explained(tracer.ledger, finding)
+  }
+}
+
+fn cleared_exactly(take records: Records, on: fn(Clearing) -> time.Date) -> Tracer {
+  for edit place in records.places {
+    if place.cleared_on is some(given) { place.cleared_on = :day(on(given)) }
+  }
+
+  Tracer(Ledger(records))
+}
+
+test "a month or a year has the lower bound of its last day, and the upper bound of its first" (
+  seed: u64,
+) {
+  set_time_limit(5m)
+  var rng = random.new(seed)
+  records = model.with_periods(either_season(seed).records, edit rng)
+  tracer = Tracer(Ledger(records))
+  earliest = cleared_exactly(records, given => given.first_date())
+  latest = cleared_exactly(records, given => given.last_date())
+  loads = List.filled_by(records.shipments.size, i => Target.load(i))
+  for target in loads + [:deliveries(ranch_count), :deliveries(ranch_count + 1)] {
+    bounds = tracer.find(target).bounds
+    expect bounds.most == earliest.find(target).bounds.most
+
+    // With stays a bound needn't be exact. A load that has a chain only by a month or a year can
+    // loosen it, and tracer.tests checks how far.
+    least = latest.find(target).bounds.least
+    expect if tracer.ledger.has_stays() { bounds.least <= least } else { bounds.least == least }
   }
 }
 
