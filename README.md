@@ -63,7 +63,9 @@ took 10 seconds, and 1,000 deliveries or plants behind 1,000 hops took 16 to 20.
 - **Leaving within that month or year makes a link possible, but doesn't make it certain,** just as
   on a clearing day. The forest may have stood until the last day, and the brief says that a possible
   link is never labeled as certain. So upper bounds go by the first day, and lower bounds by the
-  last. A buyer's card counts such a delivery as "Direct or indirect".
+  last. A buyer's card counts such a delivery as "Direct or indirect". With stays, a lower bound can
+  be below what the last day, written in full, would give.
+- A tab that still runs an older page can't read records that have a month or a year, and says so.
 
 ## Stays
 
@@ -134,6 +136,9 @@ one.
 - Records that are read from CSV or edited have no two places of one name, and each shipment goes
   from a ranch to another known place. Only a ranch has stays, from 0 to 3,650 days, and its
   shortest isn't above its longest. Checking records changes nothing but the spelling of names.
+- A clearing date is written back just as it was given, and reads back in the same form. A full date
+  reads as it always did. That the form, the sheets and the saved records use that text, and how it's
+  shown and sorted, is only tested.
 - If saved records open, then every row is kept, nothing changes but names and IDs, and each place
   keeps the shipments that had its exact name. That they do open, with the right names and the same
   bounds, is only tested.
@@ -143,7 +148,8 @@ one.
   were given. That a form passes the right rows, and that a renaming changes no bound, is only
   tested.
 - The bounds are worked out from the records' own places and clearing dates, and from their
-  shipments, each once and in date order.
+  shipments, each once and in date order. A clearing could have been on any day of the month or year
+  that's given, and on no other.
 - A ranch is listed as short exactly when, on some set of days, it shipped more than its own herd
   plus every arrival that could have left on one of them. It's listed with the first day by which
   that's so, and the largest such lack. That this is the fewest head missing is Hall's theorem,
@@ -152,15 +158,15 @@ one.
 - A row of the findings has a warning exactly when a reported ranch lies behind it, by a chain that
   obeys the kept stays. The warning's words and names, and writing the file, are only tested.
 - A link is reported only if there's a chain whose shipments run in date order and obey the kept
-  stays, and whose first left a ranch on or after its clearing day.
+  stays, and whose first left a ranch on or after the first day of its clearing date.
 - Bounds are whole animals, the lower is never above the upper, and neither exceeds the shipment.
 - Whatever could have happened within the kept herds and stays, the number that grazed on cleared
   land is within the bounds. That holds for a shipment's row, and for each figure on a buyer's card.
 - A possible link is never labeled as certain: a link is certain only if all that could have
   happened has such an animal, and is ruled out only if none of it has. This supposes that the
   records are complete, that no herd count that's kept is too low, and that the kept stays are true.
-- A direct link is certain only if a delivery left a ranch after its clearing day, and an indirect
-  one only if a delivery left a ranch whose forest stood all that day.
+- A direct link is certain only if a delivery left a ranch after its clearing's day, month or year,
+  and an indirect one only if a delivery left a ranch whose forest surely stood all that day.
 - When text files are chosen together, there are as many complaints as files that weren't used.
   Which sheet a file is taken for is only tested.
 - Each plant is ranked once, with its own figures, by its lower bound and then its upper.
@@ -179,8 +185,8 @@ one.
 - That the bounds are tight, since the proofs would allow looser ones, and even calling no link
   certain. On thousands of small worlds without stays they equal the extremes of a separate model,
   which plays out every loading of every truck. That covers shipments, and all the figures of two
-  buyers that share suppliers. Where cattle go round within one day, only the bounds' safety is
-  tested.
+  buyers that share suppliers, with clearing dates of all three forms. Where cattle go round within
+  one day, only the bounds' safety is tested.
 - That with stays the bounds are no wider than the animals that could be brought, which the model
   finds by trying every journey, and that adding a stay widens none unless a ranch gets reported.
 - The explanations. In those worlds, with stays or without, the ranches that an example names could
@@ -201,6 +207,7 @@ The rules are in site/src, and the views are in site/src/views.
 | Files | Job |
 |-|-|
 | records, sheets, changes, ledger | The records, their CSV and their edits |
+| clearing | A clearing date's three forms |
 | twins | Opening saved records whose names look the same |
 | stays, stock | A ranch's stays, and whether it could fill its trucks within them |
 | circles | Whether a day's trucks can go round in some order. It isn't proved |
