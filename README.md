@@ -126,53 +126,70 @@ took 10 seconds, and 1,000 deliveries or plants behind 1,000 hops took 16 to 20.
 
 ## The rules, and how they're checked
 
-The proofs are only as right as two short files. site/src/rows.stet says what the records say, and
-site/src/animals.stet says what *could have happened*, one animal at a time. The proofs about bounds
-go by way of *histories*, which only count heads, and all that could have happened is proved to be
-one.
+A *kept* herd count or stay is one that the page uses. It keeps them all, except at a ranch that it
+reports because its counts don't add up.
 
-**Proved,** for every call that returns:
+The proofs take the records as true: that no shipment or clearing is missing or misdated, that no kept
+herd count is too low, and that the kept stays are right. They cover the answers that are worked out,
+and not how the page shows them or a file gives them. They don't promise that an answer comes.
 
-- Records that are read from CSV or edited have no two places of one name, and each shipment goes
-  from a ranch to another known place. Only a ranch has stays, from 0 to 3,650 days, and its
-  shortest isn't above its longest. Checking records changes nothing but the spelling of names.
-- A clearing date is written back just as it was given, and reads back in the same form. A full date
-  reads as it always did. That the form, the sheets and the saved records use that text, and how it's
-  shown and sorted, is only tested.
-- If saved records open, then every row is kept, nothing changes but names and IDs, and each place
-  keeps the shipments that had its exact name. That they do open, with the right names and the same
-  bounds, is only tested.
-- An edit keeps every place, and every shipment's ID, date, head count and two ends, apart from the
-  rows that it deletes, or was told to replace just as they stand. A renamed place keeps its own
-  shipments, and gets no other's. The only new shipments are those written, with the ends that they
-  were given. That a form passes the right rows, and that a renaming changes no bound, is only
-  tested.
-- The bounds are worked out from the records' own places and clearing dates, and from their
-  shipments, each once and in date order. A clearing could have been on any day of the month or year
-  that's given, and on no other.
-- A ranch is listed as short exactly when, on some set of days, it shipped more than its own herd
-  plus every arrival that could have left on one of them. It's listed with the first day by which
-  that's so, and the largest such lack. That this is the fewest head missing is Hall's theorem,
-  which is only tested here, by seating each animal. Its count and stays are dropped if it's listed
-  so, or in a circle, and are otherwise kept as written. Finding those circles is only tested.
-- A row of the findings has a warning exactly when a reported ranch lies behind it, by a chain that
-  obeys the kept stays. The warning's words and names, and writing the file, are only tested.
-- A link is reported only if there's a chain whose shipments run in date order and obey the kept
-  stays, and whose first left a ranch on or after the first day of its clearing date.
+**Proved about the bounds:**
+
 - Bounds are whole animals, the lower is never above the upper, and neither exceeds the shipment.
-- Whatever could have happened within the kept herds and stays, the number that grazed on cleared
-  land is within the bounds. That holds for a shipment's row, and for each figure on a buyer's card.
-- A possible link is never labeled as certain: a link is certain only if all that could have
-  happened has such an animal, and is ruled out only if none of it has. This supposes that the
-  records are complete, that no herd count that's kept is too low, and that the kept stays are true.
-- A direct link is certain only if a delivery left a ranch after its clearing's day, month or year,
-  and an indirect one only if a delivery left a ranch whose forest surely stood all that day.
+- However the trucks were loaded, within the kept herds and stays, the number that grazed on cleared
+  land is within the bounds. That holds for each shipment, and for each figure on a buyer's card.
+- A possible link is never labeled as certain. "Certain" means that every such loading has a grazed
+  animal, and "No link" that none has. "Possible" promises neither, and may really be one of those.
+- A link is reported only if a chain of shipments leads there in date order and within the kept stays.
+  Its first shipment left a ranch on or after the first day of that ranch's clearing date.
+- A buyer's card counts each delivery on one line, by the ranch that sent it. It's "Direct" if it left
+  after that ranch's clearing day, month or year, "Direct or indirect" if it left within it, and
+  otherwise "Indirect". Each line speaks only for its own deliveries. So "Direct: none" doesn't rule
+  out a direct link if the card also has "Direct or indirect", and "Indirect: none" says nothing about
+  where the other lines' cattle had been before.
+- The bounds are worked out from the records' own places and shipments, with each shipment counted
+  once. They allow for a clearing on any day of the month or year that's given.
+
+**Proved about the warnings:**
+
+- A ranch with a herd count is listed as short exactly when, on some choice of days, it shipped more
+  than its own herd plus all the arrivals that could have left on those days. The list gives the first
+  day by which that's so, and the largest such lack by then. That this is the fewest head missing is
+  only tested.
+- A ranch loses its count and stays exactly when it's listed as short or in a stuck circle. Finding
+  those circles is only tested.
+- A row of the findings has a warning exactly when a reported ranch sent that shipment, or lies behind
+  it by a chain within the kept stays. Which ranches the warning names is only tested.
+
+**Proved about stepping back:**
+
+- Each plant is ranked once, with its own figures, by lower bound and then upper, highest first.
+- A trail is connected and in date order, and a step back is taken only within the kept stays.
+- The step-back list has each shipment that can be followed, once, with its own bounds. It's ranked as
+  the plants are, with ties in date order.
+
+**Proved about the records:**
+
+- After a load or an edit, no two places have one name, and each shipment goes from a ranch to another
+  known place. Only a ranch has stays, from 0 to 3,650 days, and its shortest isn't above its longest.
+  Checking those rules changes nothing but how a shipment spells its places' names.
+- A clearing date is written back just as it was given, and reads back in the same form. A full date
+  reads as it always did. That it keeps its form through edits, the sheets and a reload is only tested.
+- If saved records open, every row is kept, nothing changes but names and IDs, and each place keeps
+  the shipments that had its exact name. That they do open, with the right names and the same bounds,
+  is only tested.
+- An edit loses or changes only the row that it's given, and a deleted place's shipments. A renamed
+  place keeps its own shipments, and gets no other's. The only new shipment is the one that was
+  written. That a form gives the right row, and that a renaming changes no bound, is only tested.
+- Save never overwrites a row that differs from the one that the form opened with. Noticing another
+  tab's save is only tested. Delete and Load have no such check, so either can erase what another tab
+  has just saved (see REVIEWS.md).
 - When text files are chosen together, there are as many complaints as files that weren't used.
   Which sheet a file is taken for is only tested.
-- Each plant is ranked once, with its own figures, by its lower bound and then its upper.
-- A trail is connected and in date order, and a step back is taken only within the ranch's stays.
-- The step-back list has each shipment that can be followed, once, with its own bounds, by lower
-  bound, then upper, then date.
+
+A proof is only as right as its definitions, which are in site/src. rows.stet says what the records
+say, and animals.stet what *could have happened*, one animal at a time. chains.stet defines a chain,
+behind.stet what lies behind a shipment, and tracer.stet the lines of a card.
 
 **Only tested:**
 
@@ -182,13 +199,15 @@ one.
 - That the counts and stays that are kept could fill every truck in some order. Otherwise nothing
   could have happened, and the proofs about bounds would say nothing. In small worlds, every order
   is tried.
-- That the bounds are tight, since the proofs would allow looser ones, and even calling no link
-  certain. On thousands of small worlds without stays they equal the extremes of a separate model,
-  which plays out every loading of every truck. That covers shipments, and all the figures of two
-  buyers that share suppliers, with clearing dates of all three forms. Where cattle go round within
-  one day, only the bounds' safety is tested.
+- That the bounds are tight. The proofs would allow looser ones, even if nothing were ever "Certain".
+  On thousands of small worlds without stays they equal the extremes of a separate model, which plays
+  out every loading of every truck. That covers shipments, and all the figures of two buyers that share
+  suppliers, with clearing dates of all three forms. Where cattle go round within one day, only the
+  bounds' safety is tested.
 - That with stays the bounds are no wider than the animals that could be brought, which the model
-  finds by trying every journey, and that adding a stay widens none unless a ranch gets reported.
+  finds by trying every journey, and that adding a stay widens none unless a ranch gets reported. A
+  buyer's total can still be looser than its deliveries' bounds added up, and can even be "Possible"
+  when each delivery is "No link".
 - The explanations. In those worlds, with stays or without, the ranches that an example names could
   all have supplied that many at once.
 - The dates that fade on the timeline, against a list of every way to step back.
