@@ -74,3 +74,66 @@ These are as you've already settled, and can still mislead with no warning: a he
 (days)", as the Places table has it, which is ignored. The circle search gave up on one of five valid
 days of 800 trucks, and on none of 400 or fewer. A same-day round trip gave "Possible, 0–10" for ten
 grazed cattle.
+
+## 8 January 2027, a second review, at e654927
+
+I found two more bugs, and neither needs a second tab. I found no panic. The code hasn't changed since
+the review above, so its two bugs stand, and I didn't repeat its checks of the bounds.
+
+**What I tried,** all in the built page in Chromium:
+
+- About 2,400 random steps back, edits, deletions, loads, Undos and saves by another tab. At about
+  1,500 points I compared the cards, the panel and the timeline with a freshly opened tab's. None
+  differed.
+- The forms, key by key: impossible dates, years of two and six digits, a name that begins another's,
+  and a double click on Save and Delete.
+- 41 pairs of files: other encodings and line endings, extra, repeated and reordered columns, stray
+  quotes, and odd numbers and years.
+- The tables' search, sorting, filters and pages, also across an edit, and a list of 1,000 deliveries.
+- Blocked storage, a save that's cut short, a frozen tab, and coming Back after another tab's edit.
+- The Shipments table and the findings for 14 shapes of about 2,000 shipments, and a change during a
+  download. Twelve shapes took 1 to 16 s for each. The two long chains are below.
+
+### Bugs
+
+**1. Findings that are asked for after a change can be those from before it.**
+
+- *Input.* Take records whose findings need a few seconds. For example, C was cleared in `2019`, and
+  sends A 900 on 1 January 2020. A and B, with own herds of 100, pass 900 back and forth, a load a day,
+  1,996 times, and then A sends the plant P 900. X sends the plant Q 40 on 1 March 2024. Give X the
+  clearing date `2023`, and Undo. Choose Download findings. While it's working, click Redo, so that Q
+  is "Certain, 40 of 40 head", and choose Download findings again.
+- *Right answer.* A file in which X's delivery is `40,40,Certain`, as the page showed when she last
+  asked. Failing that, word that the file is out of date, or that her request wasn't taken.
+- *What it did.* One file came, a second after her second request, with `X,Q,40,0,0,No link,` and a
+  blank warning. No other came, and the page said nothing. So the file that she passes on clears a
+  buyer that's certainly linked.
+- *Also* with 2,000 random shipments among ten ranches, and with a form's Save in place of Redo. She
+  had four or five seconds in which to do it.
+
+**2. Undo stops after 100 changes, though the page promises it until she leaves.**
+
+- *Input.* With records of her own, choose Go back to the sample. It says "You can undo that until you
+  leave the page", so click Remove. Save 100 changes to Buriti's own herd. Without leaving the page or
+  opening another tab, click Undo for as long as it's enabled.
+- *Right answer.* Her records come back at the 101st click. README.md too says that "Undo works until
+  you leave the page, or another tab changes them", and nothing that she can read gives a limit.
+- *What it did.* Undo was disabled after 100 clicks, on the unchanged sample. Her records were gone.
+
+### For the owner to decide
+
+1. **Two ditto marks can swallow a shipment.** Paste a sheet, split by tabs, with an extra last column
+   `source`. It has `permit` for S1, and a lone `"` for S2 and S3. S3, which is 30 head from cleared
+   land to P, becomes part of S2's ignored cell, and P is "No link, 0 of 20 head". That's how CSV
+   quotes work, and the only sign is "Loaded 3 places and 2 shipments." Should a cell that runs over
+   several lines be queried?
+2. **A sheet takes any year of four digits.** A load from cleared land dated `0024-03-01` or
+   `2204-03-01`, for `2024-03-01`, turned "Certain, 25–30 of 35" into "No link" with no warning. The
+   shipment's form won't save the year 0025. Should a sheet's far-off dates be queried too?
+3. **Some files with the right heading are said to lack it.** One whose lines end in CR alone, as an
+   old Mac's do, or which repeats a column's name, gets "doesn't begin with the heading row of either
+   sheet". Nothing is lost, but she can't tell what to mend.
+4. **A very long chain takes over a minute to list.** One of 1,999 hops, with 5,000 head a load and own
+   herds of 1, opened in 7 s. Its Shipments table took 73 s, and its findings 68 s. With stays, on a
+   busier machine, each took about 90 s. README.md gives only the time to open such a chain. I doubt
+   that real records have one.
