@@ -2,7 +2,7 @@ import json
 import test_tabs { BrowserTab, css, open_tab }
 import ./cases { four_deliveries }
 import ./helpers { plant }
-import ./page_steps { buyer_totals, choose_from_menu, open_saved, open_screen }
+import ./page_steps { buyer_totals, choose_from_menu, open_saved, open_screen, save_place }
 import ./sample { sample_records }
 
 with test_tabs
@@ -50,13 +50,6 @@ test "a changed stay can be undone and redone, and outlasts a reload and a downl
   tab.drop_files(css(".drop"), ["places.csv", "shipments.csv"])
   tab.click("Load")
   expect buyer_totals(tab) == ["0–30 of 40 head"]
-}
-
-fn save_place(tab: BrowserTab, name: Str, field: Str, text: Str) {
-  open_screen(tab, "Places")
-  tab.click("Edit {name}")
-  tab.type(css(field), text)
-  tab.click("Save")
 }
 
 fn clearing_in_form(tab: BrowserTab, name: Str) -> Text {

@@ -20,6 +20,13 @@ pub fn choose_buyer(tab: BrowserTab, name: Str) { tab.click(css(".buyer", showin
 pub fn step_back(tab: BrowserTab, date: Str) { tab.click(css(".step", showing: date)) }
 pub fn open_screen(tab: BrowserTab, title: Str) { tab.click(role(:tab, title)) }
 
+pub fn save_place(tab: BrowserTab, name: Str, field: Str, text: Str) {
+  open_screen(tab, "Places")
+  tab.click("Edit {name}")
+  tab.type(css(field), text)
+  tab.click("Save")
+}
+
 pub fn buyer_totals(tab: BrowserTab) -> List<Text> {
   open_screen(tab, "Trace")
   tab.texts(css(".buyer .total"))

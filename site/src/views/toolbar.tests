@@ -1,7 +1,8 @@
 import json
-import test_tabs { css, open_tab, role }
-import ../helpers { plant, ranch, shipment_on }
-import ../page_steps { buyer_totals, choose_from_menu, open_saved, open_screen }
+import test_tabs { css, open_tab, role, wait }
+import ../helpers { cleared_in, plant, ranch, shipment_on }
+import ../records { Shipment }
+import ../page_steps { buyer_totals, choose_from_menu, open_saved, open_screen, save_place }
 
 with test_tabs
 
@@ -67,6 +68,50 @@ test "the findings warn of a miscounted ranch behind a shipment" {
     "S3,2024-02-01,A,B,200,0,0,No link,Counts don't add up at A",
     "S4,{last_date},B,P,200,0,0,No link,Counts don't add up at A",
   ]
+}
+
+// A and B pass 900 head back and forth, a load a day, which makes the findings slow.
+fn slow_records(passes: Int) -> Records {
+  var shipments: List<Shipment> = [shipment_on("2020-01-01", "In", "C", "A", 900)]
+  for i in 0..=passes {
+    (from, to) = if i == passes { ("A", "P") } else if i % 2 == 0 { ("A", "B") } else { ("B", "A") }
+    date = shipments[i].date.plus_days(1) else panic("no such day")
+    shipments.push(Shipment { id: "S{i}", date, from, to, head: 900 })
+  }
+
+  Records {
+    places: [
+      ranch("X", none), cleared_in("C", "2019"), ranch("A", 100), ranch("B", 100), plant("P"),
+      plant("Q"),
+    ],
+    shipments: shipments + [shipment_on("2024-03-01", "Last", "X", "Q", 40)],
+  }
+}
+
+test "one file of findings comes, with the answers to a change that was made meanwhile" {
+  set_time_limit(240s)
+  (change, asks_again, answer) = each(
+    ("Redo", true, "40,40,Certain"),
+    ("Redo", false, "40,40,Certain"),
+    ("another tab", true, "40,40,Certain"),
+    ("another tab", false, "40,40,Certain"),
+    ("none", true, "0,0,No link"),
+  )
+
+  tab = open_saved(slow_records(96))
+  save_place(tab, "X", "#cleared-on", "2023")
+  tab.click("Undo")
+  choose_from_menu(tab, "Download findings")
+  expect tab.is_visible("Working out the findings…")
+  if change == "Redo" { tab.click("Redo") }
+  if change == "another tab" { save_place(open_tab("/"), "X", "#cleared-on", "2023") }
+  if asks_again { choose_from_menu(tab, "Download findings") }
+  expect tab.downloads().is_empty()
+  wait(1s)
+  files = tab.downloads().map(file => file.body.utf8_lossy())
+  expect files.size == 1
+  expect files[0].lines().last() == "Last,2024-03-01,X,Q,40,{answer},"
+  expect not tab.is_visible("Working out the findings…")
 }
 
 test "starting over asks first, and a no changes nothing" {
