@@ -1,8 +1,11 @@
 import json
-import test_tabs { css, open_tab, role, wait }
+import test_tabs { BrowserTab, css, open_tab, role, wait }
 import ../helpers { cleared_in, plant, ranch, shipment_on }
-import ../records { Shipment }
+import ../ledger { Ledger }
 import ../page_steps { buyer_totals, choose_from_menu, open_saved, open_screen, save_place }
+import ../records { Shipment }
+import ../report { file_row }
+import ../tracer { Tracer }
 
 with test_tabs
 
@@ -112,6 +115,50 @@ test "one file of findings comes, with the answers to a change that was made mea
   expect files.size == 1
   expect files[0].lines().last() == "Last,2024-03-01,X,Q,40,{answer},"
   expect not tab.is_visible("Working out the findings…")
+}
+
+// Each version has another head count in every row, and another own herd.
+fn version(number: Int, size: Int) -> Records {
+  Records {
+    places: [ranch("X", 100_000 + number), plant("P")],
+    shipments: List.filled_by(size, i => shipment_on("2024-02-01", "S{i}", "X", "P", number)),
+  }
+}
+
+fn file_for_saved_records(tab: BrowserTab, what: Str) -> Text {
+  records = json.decode<Records>(tab.stored(:local, "ranch-records") else "")
+  tracer = Tracer(Ledger(records))
+  "\u{feff}" + match what {
+    "places" => Sheets(records).places
+    "shipments" => Sheets(records).shipments
+    else => report_csv(List.filled_by(records.shipments.size, i => file_row(tracer, i)))
+  }
+}
+
+test "each download comes once, and matches the records then, whenever they were changed" {
+  set_time_limit(240s)
+  (what, size) = each(("places", 3), ("shipments", 3), ("findings", 3), ("findings", 80))
+  is_heard = each(true, false)
+  tab = open_saved(version(1, size))
+  var number = 1
+
+  // Each bit says whether there's a change at one moment: before she asks, or in one of the pauses.
+  for moments in 0..8 {
+    for moment in 0..10 {
+      if (moments >> moment) % 2 == 1 {
+        number += 1
+        tab.store(:local, "ranch-records", json.encode(version(number, size)), is_heard: is_heard)
+      }
+
+      if moment == 0 { choose_from_menu(tab, "Download {what}") } else { wait(1ms) }
+      if tab.downloads().size > moments { break }
+    }
+
+    wait(1s)
+    files = tab.downloads().map(file => file.body.utf8_lossy())
+    expect files.size == moments + 1
+    expect files[moments] == file_for_saved_records(tab, what)
+  }
 }
 
 test "starting over asks first, and a no changes nothing" {
