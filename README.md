@@ -40,6 +40,8 @@ experimental.
   shipment: its sender, and any from which shipments lead to it in date order and within the stays,
   cleared or not. They come in the order of the places, three at most:
   `Counts don't add up at A; B; C; and 2 more`.
+  The file matches the records as they are when it comes. If they change while it's being worked out,
+  here or in another tab, the work starts again. One file comes, even if you ask again meanwhile.
 - **Names and IDs** are the same if they differ only in case, in the kind or width of a space, or in
   characters that print nothing: controls, and those that Unicode calls ignorable. Accents count,
   except in a search. If saved records have such twins, the later gets " (2)" or the next free

@@ -44,13 +44,18 @@ pub fn bounds_of(position: Size) -> Bounds { @tracer.find(:load(position)).bound
 pub fn full_report() -> List<ReportRow> { await for_each_load(report_row) }
 pub fn file_rows() -> List<FileRow> { await for_each_load(file_row) }
 
-// This can take seconds, so it pauses now and then to let the page answer.
+// This can take seconds, so it pauses now and then to let the page answer. It starts again if the
+// records change meanwhile, so the rows are those of the records as they are when it returns.
 fn for_each_load<Row: Owned>(make_row: fn(Tracer, Size) -> Row) -> List<Row> {
-  snapshot = copy @tracer
-  var rows = List<Row>()
-  for position in 0..snapshot.ledger.loads.size {
-    rows.push(make_row(snapshot, position))
-    if rows.size % rows_between_pauses == 0 { await sleep(1ms) }
+  var source = newest_records(), rows = List<Row>()
+  while rows.size < @ledger.loads.size {
+    rows.push(make_row(@tracer, rows.size))
+    if rows.size % rows_between_pauses != 0 { continue }
+    await sleep(1ms)
+    if newest_records() != source {
+      source = @records
+      rows.clear()
+    }
   }
 
   rows

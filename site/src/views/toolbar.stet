@@ -45,10 +45,10 @@ view MoreMenu() {
   <Menu class="ghost">
     view label() { "More" <Icon name={icons.chevron_down}/> }
     <MenuItem on.click={download_findings()}>"Download findings"</MenuItem>
-    <MenuItem on.click={download("places.csv", Sheets(workspace.records).places)}>
+    <MenuItem on.click={download("places.csv", Sheets(workspace.newest_records()).places)}>
       "Download places"
     </MenuItem>
-    <MenuItem on.click={download("shipments.csv", Sheets(workspace.records).shipments)}>
+    <MenuItem on.click={download("shipments.csv", Sheets(workspace.newest_records()).shipments)}>
       "Download shipments"
     </MenuItem>
     <hr/>
@@ -57,6 +57,7 @@ view MoreMenu() {
   </Menu>
 }
 
+// The file follows any change that's made meanwhile, so it answers a second request too.
 action download_findings() {
   skip if running
 
