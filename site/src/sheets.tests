@@ -94,6 +94,27 @@ test "a name with line breaks and other separators in it can be loaded again" {
   expect Sheets(records).records() == records
 }
 
+const runs_over =
+  "A cell runs over more than one line. Look for a line break or a stray quotation mark."
+
+test "a note of two lines loads nothing, even in a column that's ignored" {
+  line_break = each("\n", "\r\n", "\r")
+  expect problems(
+    "{Sheet.places.header},note\nX,ranch,,,\"Sold{line_break}in May\"\nP,plant,,,",
+    "",
+  ) == ["Places, row 2: {runs_over}"]
+}
+
+test "a quoted name on one line still loads" {
+  (end, name) = (each("\n", "\r\n"), `"X, the ""Old"" Farm"`)
+  sheets = Sheets {
+    places: "{Sheet.places.header}{end}{name},ranch,,{end}P,plant,,{end}",
+    shipments: "{Sheet.shipments.header}{end}S1,2024-03-01,{name},P,10{end}",
+  }
+
+  expect sheets.records().shipments.map(row => row.from) == [`X, the "Old" Farm`]
+}
+
 const with_stays = "name,kind,own_herd,cleared_on,shortest_stay,longest_stay"
 
 fn only_place(places: Str) -> Place { Sheets { places, shipments: "" }.records().places[0] }

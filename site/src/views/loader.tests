@@ -1,5 +1,7 @@
 import test_tabs { BrowserTab, css, open_tab }
-import ../page_steps { buyer_totals, step_back }
+import ../helpers { cleared_in, plant, shipment_on }
+import ../page_steps { buyer_totals, choose_from_menu, open_saved, step_back }
+import ../records { Records }
 
 with test_tabs
 
@@ -101,4 +103,71 @@ test "two places that look the same load nothing" {
   expect tab.screen().contains("Places, row 5: There's already a place called")
   tab.click("Cancel")
   expect buyer_totals(tab).size == 4
+}
+
+fn paste_sheets(tab: BrowserTab, places_sheet: Str, shipments_sheet: Str) {
+  tab.click("Load records")
+  for (box, text) in [("Places sheet", places_sheet), ("Shipments sheet", shipments_sheet)] {
+    tab.type(box, "")
+    tab.paste(box, text)
+  }
+
+  tab.click("Load")
+}
+
+const cleared_x = "name,kind,own_herd,cleared_on\nX,ranch,,2023\nC,ranch,,\nP,plant,,\n"
+
+const runs_over =
+  "A cell runs over more than one line. Look for a line break or a stray quotation mark."
+
+fn with_source(source: Str) -> Text {
+  """
+    id,date,from,to,head,source
+    S1,2024-03-01,C,P,10,permit
+    S2,2024-03-02,C,P,10,{source}
+    S3,2024-03-03,X,P,30,{source}
+    """.replace(",", "\t")
+}
+
+test "ditto marks load nothing, and the row of the first is named" {
+  set_time_limit(120s)
+  as_ids = """
+    id,date,from,to,head
+    S1,2024-03-01,C,P,10
+    ",2024-03-02,C,P,10
+    ",2024-03-03,X,P,30
+    """.replace(",", "\t")
+
+  tab = open_tab("/")
+  for sheet in [with_source("\""), as_ids] {
+    paste_sheets(tab, cleared_x, sheet)
+    expect tab.texts(css(".problems p")) == ["Shipments, row 3: {runs_over}"]
+    tab.click("Cancel")
+    expect buyer_totals(tab).size == 4
+  }
+
+  paste_sheets(tab, cleared_x, with_source("permit"))
+  expect buyer_totals(tab) == ["30 of 50 head"]
+  expect tab.texts(css(".buyer .link-badge")) == ["Certain"]
+}
+
+test "saved records with a line break in a name open, and their sheets load again" {
+  set_time_limit(120s)
+  tab = open_saved(Records {
+    places: [cleared_in("X\nY", "2023"), plant("P")],
+    shipments: [shipment_on("2024-03-01", "S\n1", "X\nY", "P", 10)],
+  })
+
+  expect tab.count(css(".alert")) == 0 and buyer_totals(tab) == ["10 of 10 head"]
+  for sheet in ["places", "shipments"] { choose_from_menu(tab, "Download {sheet}") }
+  for file in tab.downloads() { tab.add_file(file.name, "text/csv", file.body) }
+  tab.click("Load records")
+  if each(true, false) {
+    tab.drop_files(css(".drop"), ["places.csv", "shipments.csv"])
+  }
+
+  tab.click("Load")
+  expect tab.is_visible("Loaded 2 places and 1 shipment.")
+  expect buyer_totals(tab) == ["10 of 10 head"]
+  expect tab.texts(css(".buyer .link-badge")) == ["Certain"]
 }
