@@ -34,6 +34,11 @@ experimental.
       Santa Luzia,ranch,40,                  S2,2025-07-03,Santa Luzia,Jaburu Meats,130
       Jaburu Meats,plant,,
 
+- **A cell can't run over more than one line,** even in a column that's ignored, since a stray `"`,
+  such as a ditto mark, would swallow the rows below it. Nothing loads, and the page names the row
+  where the first such cell begins. This refuses real two-line notes too. Saved records with a line
+  break in a name or an ID still open. The sheets that the page writes, for a download or for Load's
+  boxes, have a space in its place, which is the same name.
 - **Start with no records** and **Go back to the sample** ask first, unless the records are empty or
   the unchanged sample. They ask again if another tab changes the records meanwhile.
 - **The findings** end with a column `warning`, which names the reported ranches that lie behind a

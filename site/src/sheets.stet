@@ -13,6 +13,9 @@ pub table Sheet | title: Str  | header: Str                     | optional: Str 
   shipments     | "Shipments" | "id,date,from,to,head"          | ""
 }
 
+// These are the ones that csv.guess_separator chooses from.
+const separators: List<csv.Separator> = [',', ';', '\t', '|']
+
 pub data Sheets { places: Text, shipments: Text }
 pub data Unreadable { problems: List<Text> }
 
@@ -23,14 +26,22 @@ pub fn Sheets.new(records: Records) -> Sheets {
     cleared_on = place.cleared_on.map(date => "{date}") else ""
     shortest = place.shortest_stay.map(days => "{days}") else ""
     longest = place.longest_stay.map(days => "{days}") else ""
-    places.write_row([place.name, place.kind.name, own_herd, cleared_on, shortest, longest])
+    name = on_one_line(place.name)
+    places.write_row([name, place.kind.name, own_herd, cleared_on, shortest, longest])
   }
 
   for row in records.shipments {
-    shipments.write_row([row.id, "{row.date}", row.from, row.to, "{row.head}"])
+    (id, from, to) = (on_one_line(row.id), on_one_line(row.from), on_one_line(row.to))
+    shipments.write_row([id, "{row.date}", from, to, "{row.head}"])
   }
 
   Sheets { places: places.take_text(), shipments: shipments.take_text() }
+}
+
+// Saved records may have a line break in a name or an ID, but a sheet can't. With a space in its
+// place, it's still the same name.
+fn on_one_line(name: Str) -> Text {
+  name.replace("\r\n", " ").replace("\r", " ").replace("\n", " ")
 }
 
 fn writer(sheet: Sheet) -> csv.Writer {
@@ -97,6 +108,7 @@ fn open(text: Str) -> csv.Reader {
 
 fn read_rows(sheet: Sheet, text: Str, edit checker: Checker) {
   if text.is_blank() { return }
+  check_one_row_per_line(sheet, text)
   var problems = List<Text>()
   {
     var reader = open(text)
@@ -111,6 +123,23 @@ fn read_rows(sheet: Sheet, text: Str, edit checker: Checker) {
   }
 
   if not problems.is_empty() { fail Unreadable { problems } }
+}
+
+// A stray quotation mark, such as a ditto mark, opens a cell that swallows the rows below it. Only
+// the first is named, since the rows after it can't be counted.
+fn check_one_row_per_line(sheet: Sheet, text: Str) {
+  // To the reader, a CR alone ends no row, though she sees a new line there.
+  index = text.lines().find_where(line => leaves_a_cell_open(line.cut('\r').0)) else return
+  reason = "A cell runs over more than one line. Look for a line break or a stray quotation mark."
+  fail Unreadable { problems: ["{sheet.title}, row {index + 1}: {reason}"] }
+}
+
+// An open cell can mislead the guess at the separator, so each is tried.
+fn leaves_a_cell_open(line: Str) -> Bool {
+  separators.any(separator => {
+    _ = csv.rows(line, separator) catch e { return e.kind == :unclosed_quote }
+    false
+  })
 }
 
 // Only the stays may be left out. If a misspelled cleared_on were taken as blank, it would hide

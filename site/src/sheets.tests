@@ -1,4 +1,5 @@
 import ./helpers { cleared, cleared_in, plant, ranch, records_of, staying }
+import ./records { key_of }
 import ./sample { sample_records }
 
 const two_places = "name,kind,own_herd,cleared_on\nA,ranch,,\nP,plant,,\n"
@@ -18,24 +19,33 @@ test "what's written reads back the same" {
   expect Sheets(records).records() == records
 }
 
-test "any rows that are accepted can be downloaded, and load again unchanged" (
+fn one_delivery(place: Place, name: Str, shipment: Shipment, id: Str) -> Records {
+  Records {
+    places: [Place { ..place, name, kind: :ranch }, plant("The plant")],
+    shipments: [Shipment { ..shipment, id, from: name, to: "The plant" }],
+  }
+}
+
+fn with_spaces_for_breaks(text: Str) -> Text {
+  text.replace("\r\n", "\n")
+    .char_list()
+    .map(c => if c is '\r' | '\n' { " " } else { "{c}" })
+    .join("")
+}
+
+test "any rows that are accepted can be downloaded, and load again unchanged but for line breaks" (
   typed: Place,
   shipment: Shipment,
 ) {
-  place = Place { ..typed, name: unicode.trim(typed.name), kind: :ranch }
-  records = Records {
-    places: [place, plant("The plant")],
-    shipments: [
-      Shipment { ..shipment, id: unicode.trim(shipment.id), from: place.name, to: "The plant" },
-    ],
-  }
-
+  (name, id) = (unicode.trim(typed.name), unicode.trim(shipment.id))
+  records = one_delivery(typed, name, shipment, id)
   _ = records.checked() catch _ {
     expect Sheets(records).records() fails Unreadable { .. }
     return
   }
 
-  expect Sheets(records).records() == records
+  expect Sheets(records).records()
+    == one_delivery(typed, with_spaces_for_breaks(name), shipment, with_spaces_for_breaks(id))
 }
 
 test "a spreadsheet's own habits are accepted" {
@@ -88,10 +98,21 @@ test "a file that can only be read as one sheet is known as that, whatever else 
   }
 }
 
+fn through(name: Str) -> Records {
+  records_of(
+    [ranch("A", none), ranch(name, none), plant("P")],
+    [(3, "A", name, 12), (4, name, "P", 12)],
+  )
+}
+
 test "a name with line breaks and other separators in it can be loaded again" {
-  name = each("a\t\n\t\n\ta", "Lot 1;\nLot 2;\nLot 3; east")
-  records = records_of([ranch(name, none), plant("P")], [(4, name, "P", 12)])
-  expect Sheets(records).records() == records
+  (name, loaded) = each(
+    ("a\t\n\t\n\ta", "a\t \t \ta"),
+    ("Lot 1;\nLot 2;\nLot 3; east", "Lot 1; Lot 2; Lot 3; east"),
+    ("X\r\nY\rZ\n=1", "X Y Z =1"),
+  )
+
+  expect Sheets(through(name)).records() == through(loaded) and key_of(loaded) == key_of(name)
 }
 
 const runs_over =
@@ -166,6 +187,8 @@ test "no row is lost, whatever quotes are typed, and a cell that spills is named
       }
 
       if first_spill is some(number) {
+        // As a file, it has to get as far as that complaint.
+        if slips[0] is none { expect recognize(text) == sheet }
         expect problems(sheets.places, sheets.shipments)
           == ["{sheet.title}, row {number}: {runs_over}"]
       }
