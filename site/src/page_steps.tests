@@ -27,9 +27,23 @@ pub fn save_place(tab: BrowserTab, name: Str, field: Str, text: Str) {
   tab.click("Save")
 }
 
+pub fn rename_place(tab: BrowserTab, name: Str, new_name: Str) {
+  open_screen(tab, "Places")
+  tab.click("Edit {name}")
+  tab.type("Name", new_name)
+  tab.click("Save")
+}
+
 pub fn buyer_totals(tab: BrowserTab) -> List<Text> {
   open_screen(tab, "Trace")
   tab.texts(css(".buyer .total"))
+}
+
+// As in "Certain, 250 of 250 head".
+pub fn buyer_card(tab: BrowserTab, name: Str) -> Text {
+  totals = buyer_totals(tab)
+  at = tab.texts(css(".buyer")).find_where(card => card.starts_with(name)) else panic("no such card")
+  "{tab.texts(css(".buyer .link-badge"))[at]}, {totals[at]}"
 }
 
 // How many animals are drawn as certain, as possible and as unlinked.

@@ -1,7 +1,11 @@
 import test_tabs { BrowserTab, css, open_tab }
 import ../helpers { cleared_in, plant, shipment_on }
-import ../page_steps { buyer_totals, choose_from_menu, open_saved, step_back }
+import ../page_steps {
+  buyer_card, buyer_totals, choose_from_menu, open_saved, rename_place, save_place, step_back,
+}
 import ../records { Records }
+import ../sample { sample_records }
+import ../sheets { Sheets }
 
 with test_tabs
 
@@ -170,4 +174,45 @@ test "saved records with a line break in a name open, and their sheets load agai
   expect tab.is_visible("Loaded 2 places and 1 shipment.")
   expect buyer_totals(tab) == ["10 of 10 head"]
   expect tab.texts(css(".buyer .link-badge")) == ["Certain"]
+}
+
+const is_stale =
+  "Another tab has changed the records since this dialog opened. Cancel, and open it again."
+
+fn load_shipments_file(tab: BrowserTab) {
+  tab.drop_files(css(".drop"), ["shipments.csv"])
+  tab.click("Load")
+}
+
+test "loading one sheet doesn't erase what another tab has saved in the other" {
+  set_time_limit(120s)
+  (first, second) = (open_tab("/"), open_tab("/"))
+  sheets = Sheets(sample_records())
+  first.add_file("shipments.csv", "text/csv", sheets.shipments.bytes)
+  first.click("Load records")
+  save_place(second, "Morro Alto", "#cleared-on", "2024")
+  load_shipments_file(first)
+  expect first.texts(css("dialog .problems p")) == [is_stale]
+  expect first.value("Places sheet") == sheets.places
+  expect first.value("Shipments sheet") == sheets.shipments
+
+  first.click("Cancel")
+  first.click("Load records")
+  load_shipments_file(first)
+  expect first.is_visible("Loaded 18 places and 30 shipments.")
+  for tab in [first, second] {
+    expect buyer_card(tab, "Curió Foods") == "Certain, 250 of 250 head"
+  }
+}
+
+test "she's told of another tab's change first, since it may be why a row is refused" {
+  set_time_limit(120s)
+  (first, second) = (open_tab("/"), open_tab("/"))
+  sheet = "id,date,from,to,head\nS1,2025-03-01,Buriti Novo,Curió Foods,5"
+  first.add_file("shipments.csv", "text/csv", sheet.bytes)
+  first.click("Load records")
+  rename_place(second, "Buriti", "Buriti Novo")
+  load_shipments_file(first)
+  expect first.texts(css("dialog .problems p")) == [is_stale]
+  expect first.value("Shipments sheet") == sheet
 }
