@@ -3,6 +3,7 @@ import test_tabs { BrowserTab, css, open_tab }
 import ./cases { four_deliveries }
 import ./helpers { plant }
 import ./page_steps { buyer_totals, choose_from_menu, open_saved, open_screen, save_place }
+import ./records { Records }
 import ./sample { sample_records }
 
 with test_tabs
@@ -125,6 +126,27 @@ test "a form that was left open can't erase another tab's change to its row" {
     "Palmeiral has been changed or deleted in another tab.",
   )
   expect first.value(css("#own-herd")) == "210"
+}
+
+test "no dialog replaces records that another tab has saved while it was open" {
+  set_time_limit(240s)
+  is_heard = each(true, false)
+  hers = four_deliveries(30, 90)
+  tab = open_saved(hers)
+  for theirs in [
+    four_deliveries(30, 91),
+    Records { ..hers, shipments: hers.shipments[1..] },
+    sample_records(),
+  ] {
+    for opener in ["Load records", "Start with no records", "Go back to the sample"] {
+      tab.store(:local, "ranch-records", json.encode(hers))
+      if opener == "Load records" { tab.click(opener) } else { choose_from_menu(tab, opener) }
+      tab.store(:local, "ranch-records", json.encode(theirs), is_heard: is_heard)
+      tab.click(if opener == "Load records" { "Load" } else { "Remove" })
+      expect tab.stored(:local, "ranch-records") == json.encode(theirs)
+      if tab.count(css("dialog")) > 0 { tab.click("Cancel") }
+    }
+  }
 }
 
 test "no step erases a change that this tab hasn't heard of yet" {

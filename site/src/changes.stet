@@ -3,14 +3,13 @@ import ./records {
   Place, Records, Shipment, has_no_twins, is_well_formed, key_of, refuse, says_the_same,
 }
 
-// `replacing` is the row as the researcher saw it when she began to edit, and is none for a new
-// row.
+// `replacing` is what the researcher saw when her dialog opened, and is none for a new row.
 pub type Change =
   | put_place(place: Place, replacing: Place?)
   | remove_place(name: Text)
   | put_shipment(shipment: Shipment, replacing: Shipment?)
   | remove_shipment(id: Text)
-  | replace_all(Records)
+  | replace_all(others: Records, replacing: Records)
 
 // Fails with a Refusal if the records would no longer make sense.
 pub fn changed(take records: Records, change: Change) -> Records {
@@ -26,6 +25,9 @@ pub fn changed(take records: Records, change: Change) -> Records {
       result.shipments.any(it => is_kept_as(change, row, it)) or gives_up_shipment(change, row)
     }
   }
+
+  // Nor does she bring back a row that another tab has deleted.
+  claim if succeeds and change is :replace_all(_, replacing) { old records == replacing }
 
   // What she has just written is there, and nothing else is new.
   claim if succeeds {
@@ -54,7 +56,7 @@ pub fn changed(take records: Records, change: Change) -> Records {
       records.shipments[position] = shipment
     }
     :remove_shipment(id) => records.shipments.retain(shipment => shipment.id != id)
-    :replace_all(others) => records = others
+    :replace_all(others, _) => records = others
   }
 
   records.checked()
@@ -76,7 +78,7 @@ spec fn is_same_place(change: Change, before: Str, after: Str) -> Bool {
 spec fn written_shipments(change: Change) -> [Shipment] {
   match change {
     :put_shipment(shipment, _) => [shipment]
-    :replace_all(others) => others.shipments
+    :replace_all(others, _) => others.shipments
     :put_place(_, _) | :remove_place(_) | :remove_shipment(_) => []
   }
 }
@@ -86,7 +88,7 @@ spec fn gives_up_place(change: Change, place: Place) -> Bool {
     :put_place(_, replacing) => replacing == place
     :remove_place(name) => place.name == name
     :put_shipment(_, _) | :remove_shipment(_) => false
-    :replace_all(_) => true
+    :replace_all(_, replacing) => replacing.places.has(place)
   }
 }
 
@@ -96,7 +98,7 @@ spec fn gives_up_shipment(change: Change, shipment: Shipment) -> Bool {
     :remove_place(name) => shipment.from == name or shipment.to == name
     :put_shipment(_, replacing) => replacing == shipment
     :remove_shipment(id) => shipment.id == id
-    :replace_all(_) => true
+    :replace_all(_, replacing) => replacing.shipments.has(shipment)
   }
 }
 

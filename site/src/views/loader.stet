@@ -8,7 +8,8 @@ import ../workspace
 const max_problems = 5
 
 pub view Loader(on.close) {
-  var draft = Sheets(workspace.records)
+  var opened_with = workspace.records
+  var draft = Sheets(@opened_with)
   var files_read = Map<Sheet, Text>()
   var problems = List<Text>()
 
@@ -39,7 +40,7 @@ pub view Loader(on.close) {
       return
     }
 
-    workspace.replace_all(records)
+    workspace.replace_all(records, @opened_with)
     toasts.show("Loaded {records.size_text()}.")
     on.close()
   }

@@ -78,7 +78,7 @@ action start_over(records: Records) {
     if workspace.newest_records() == at_stake { break }
   }
 
-  workspace.replace_all(records)
+  workspace.replace_all(records, workspace.records)
   toasts.show("The records were replaced. You can undo that until you leave the page.")
 }
 
