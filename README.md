@@ -27,7 +27,8 @@ experimental.
   After Save, the focus returns to the row's Edit button once the table is ready, if the row is
   still shown and you haven't moved the focus elsewhere.
 - **Load records** takes two CSV sheets, as one file each or as pasted text. One bad row loads
-  nothing. **More** downloads the sheets and the findings.
+  nothing. If another tab has changed the records since the dialog opened, Load is refused, whichever
+  sheets you gave, and the boxes keep their text. **More** downloads the sheets and the findings.
 
       name,kind,own_herd,cleared_on          id,date,from,to,head
       Fim da Linha,ranch,400,2025-02-18      S1,2025-03-12,Fim da Linha,Santa Luzia,160
@@ -40,7 +41,8 @@ experimental.
   break in a name or an ID still open. The sheets that the page writes, for a download or for Load's
   boxes, have a space in its place, which is the same name.
 - **Start with no records** and **Go back to the sample** ask first, unless the records are empty or
-  the unchanged sample. They ask again if another tab changes the records meanwhile.
+  the unchanged sample. They ask again if they would erase what another tab has saved meanwhile, even
+  if that's the sample.
 - **The findings** end with a column `warning`, which names the reported ranches that lie behind a
   shipment: its sender, and any from which shipments lead to it in date order and within the stays,
   cleared or not. They come in the order of the places, three at most:
@@ -188,9 +190,9 @@ and not how the page shows them or a file gives them. They don't promise that an
 - An edit loses or changes only the row that it's given, and a deleted place's shipments. A renamed
   place keeps its own shipments, and gets no other's. The only new shipment is the one that was
   written. That a form gives the right row, and that a renaming changes no bound, is only tested.
-- Save never overwrites a row that differs from the one that the form opened with. Noticing another
-  tab's save is only tested. Delete and Load have no such check, so either can erase what another tab
-  has just saved (see REVIEWS.md).
+- Save never overwrites a row that differs from the one that the form opened with. Load replaces the
+  records only if they're those that its dialog opened with. Noticing another tab's save is only
+  tested. Delete has no such check, so it can erase what another tab has just saved (see REVIEWS.md).
 - When text files are chosen together, there are as many complaints as files that weren't used.
   Which sheet a file is taken for is only tested.
 

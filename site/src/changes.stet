@@ -56,7 +56,10 @@ pub fn changed(take records: Records, change: Change) -> Records {
       records.shipments[position] = shipment
     }
     :remove_shipment(id) => records.shipments.retain(shipment => shipment.id != id)
-    :replace_all(others, _) => records = others
+    :replace_all(others, seen) => {
+      check_unchanged(records, seen)
+      records = others
+    }
   }
 
   records.checked()
@@ -109,6 +112,11 @@ fn replace_place(edit records: Records, seen: Place, place: Place) {
     if shipment.from == seen.name { shipment.from = place.name }
     if shipment.to == seen.name { shipment.to = place.name }
   }
+}
+
+pub fn check_unchanged(records: Records, seen: Records) {
+  if records == seen { return }
+  refuse("Another tab has changed the records since this dialog opened. Cancel, and open it again.")
 }
 
 fn refuse_as_stale(what: Str) -> never {

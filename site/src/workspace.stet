@@ -75,10 +75,6 @@ pub fn apply(change: Change) {
   @saved.set(next)
 }
 
-pub fn replace_all(checked: Records, replacing: Records) {
-  apply(:replace_all(checked, replacing)) catch _ { panic("these records were checked") }
-}
-
 pub fn undo_change() {
   @saved.read_again()
   var current = copy @records

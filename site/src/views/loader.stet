@@ -2,7 +2,9 @@
 import uploads
 import widgets/dialog
 import widgets/toasts
-import ../sheets { Sheet, Sheets, TextFile, sort_files }
+import ../changes { check_unchanged }
+import ../records { Refusal }
+import ../sheets { Sheet, Sheets, TextFile, Unreadable, sort_files }
 import ../workspace
 
 const max_problems = 5
@@ -35,19 +37,26 @@ pub view Loader(on.close) {
   }
 
   fn load() {
-    records = @draft.records() catch e {
-      @problems = e.problems
-      return
-    }
-
-    workspace.replace_all(records, @opened_with)
+    // This comes first, since a row may be refused only because the other box is out of date.
+    check_unchanged(workspace.newest_records(), @opened_with)
+    records = @draft.records()
+    workspace.apply(:replace_all(records, @opened_with))
     toasts.show("Loaded {records.size_text()}.")
     on.close()
   }
 
+  fn submit() {
+    load() catch e {
+      @problems = match e {
+        Refusal(refusal) => [refusal.reason]
+        Unreadable(unreadable) => unreadable.problems
+      }
+    }
+  }
+
   <dialog.AlertDialog class="loader" aria-label="Load your own records" on.close={on.close()}>
     <uploads.DropZone on.files={read_files(value)}>
-      <form on.submit={load()}>
+      <form on.submit={submit()}>
         <h2>"Load your own records"</h2>
         <div class="row drop">
           <uploads.FileButton accept=".csv,.tsv,.txt" on.files={read_files(value)}>

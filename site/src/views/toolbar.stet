@@ -70,15 +70,18 @@ fn download(name: Str, text: Str) { Files.download(File(["\u{feff}{text}"], name
 action start_over(records: Records) {
   skip if running
 
-  // She's asked again if another tab changes the records while she's making up her mind.
-  loop {
-    at_stake = workspace.newest_records()
-    if at_stake == Records {} or at_stake == sample_records() { break }
+  var at_stake = workspace.newest_records()
+  var must_ask = at_stake != sample_records()
+  while must_ask and at_stake != Records {} {
     if not await agrees_to_lose(at_stake) { return }
-    if workspace.newest_records() == at_stake { break }
+
+    // She's asked again if another tab has saved something else while she was making up her mind.
+    newest = workspace.newest_records()
+    must_ask = newest != at_stake and newest != records
+    at_stake = newest
   }
 
-  workspace.replace_all(records, workspace.records)
+  workspace.apply(:replace_all(records, at_stake)) catch _ { panic("the records were just read") }
   toasts.show("The records were replaced. You can undo that until you leave the page.")
 }
 
