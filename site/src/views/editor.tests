@@ -1,5 +1,5 @@
-import test_tabs { css, open_tab }
-import ../page_steps { buyer_totals, open_screen, step_back }
+import test_tabs { BrowserTab, css, open_tab }
+import ../page_steps { buyer_card, buyer_totals, open_screen, rename_place, save_place, step_back }
 
 with test_tabs
 
@@ -105,6 +105,78 @@ test "deleting the ranch that the trail is at goes back to the buyer" {
   expect tab.is_visible("Deleted Santa Luzia and 5 shipments.")
   expect tab.texts(css(".hop strong")) == ["Jaburu Meats"]
   expect buyer_totals(tab)[2] == "0–60 of 390 head"
+}
+
+fn add_from_terra_nova(tab: BrowserTab, id: Str, to: Str) {
+  open_screen(tab, "Shipments")
+  tab.click("Add a shipment")
+  for (field, text) in [
+    ("Shipment ID", id),
+    ("Shipped on", "2025-12-01"),
+    ("Sent from", "Terra Nova"),
+    ("Sent to", to),
+    ("Head count", "20"),
+  ] {
+    tab.type(field, text)
+  }
+
+  tab.click("Save")
+}
+
+const is_stale = "changed or deleted in another tab. Cancel, and look at it again."
+
+test "Delete doesn't remove a shipment that another tab has put under the same ID" {
+  set_time_limit(120s)
+  (first, second) = (open_tab("/"), open_tab("/"))
+  for tab in [first, second] {
+    open_screen(tab, "Shipments")
+    tab.type(css("input[type=search]"), "S30")
+    tab.click("Edit S30")
+  }
+
+  second.click("Delete")
+  add_from_terra_nova(second, "S30", "Curió Foods")
+  first.click("Delete")
+  expect first.texts(css("dialog .alert")) == ["S30 has been {is_stale}"]
+  first.click("Cancel")
+  for tab in [first, second] {
+    expect buyer_card(tab, "Curió Foods") == "Certain, 20 of 270 head"
+  }
+}
+
+fn open_buriti() -> BrowserTab {
+  tab = open_tab("/")
+  open_screen(tab, "Places")
+  tab.click("Edit Buriti")
+  tab
+}
+
+test "Delete is refused if another tab has renamed the place, or given it a shipment" {
+  set_time_limit(120s)
+  (first, second) = (open_buriti(), open_tab("/"))
+  complaint = if each(true, false) {
+    rename_place(second, "Buriti", "Buriti Novo")
+    "Buriti has been {is_stale}"
+  } else {
+    add_from_terra_nova(second, "S31", "Buriti")
+    "A shipment to or from Buriti has been added, {is_stale}"
+  }
+
+  theirs = second.stored(:local, "ranch-records")
+  first.click("Delete")
+  expect first.texts(css("dialog .alert")) == [complaint]
+  expect theirs is not none and first.stored(:local, "ranch-records") == theirs
+}
+
+test "another tab's change elsewhere doesn't stop Delete, and is kept" {
+  set_time_limit(120s)
+  (first, second) = (open_buriti(), open_tab("/"))
+  save_place(second, "Morro Alto", "#cleared-on", "2024")
+  first.click("Delete")
+  expect first.is_visible("Deleted Buriti and 3 shipments.")
+  expect not second.is_visible("Edit Buriti")
+  first.click("Edit Morro Alto")
+  expect first.value(css("#cleared-on")) == "2024"
 }
 
 test "a stray click beside a form doesn't throw away what was typed" {
