@@ -3,12 +3,13 @@ import ./records {
   Place, Records, Shipment, has_no_twins, is_well_formed, key_of, refuse, says_the_same,
 }
 
-// `replacing` is what the researcher saw when her dialog opened, and is none for a new row.
+// `replacing` is what the researcher saw when her dialog opened, and is none for a new row. A
+// removal holds the rows as she saw them too.
 pub type Change =
   | put_place(place: Place, replacing: Place?)
-  | remove_place(name: Text)
+  | remove_place(place: Place, shipments: List<Shipment>)
   | put_shipment(shipment: Shipment, replacing: Shipment?)
-  | remove_shipment(id: Text)
+  | remove_shipment(Shipment)
   | replace_all(others: Records, replacing: Records)
 
 // Fails with a Refusal if the records would no longer make sense.
@@ -29,6 +30,12 @@ pub fn changed(take records: Records, change: Change) -> Records {
   // Nor does she bring back a row that another tab has deleted.
   claim if succeeds and change is :replace_all(_, replacing) { old records == replacing }
 
+  // She's never told that she has deleted a row that had already changed or gone.
+  claim if succeeds and change is :remove_shipment(seen) { old records.shipments.has(seen) }
+  claim if succeeds and change is :remove_place(seen, shipments) {
+    old records.places.has(seen) and (every row in shipments { old records.shipments.has(row) })
+  }
+
   // What she has just written is there, and nothing else is new.
   claim if succeeds {
     every written in written_shipments(change) {
@@ -46,7 +53,8 @@ pub fn changed(take records: Records, change: Change) -> Records {
   match change {
     :put_place(place, none) => records.places.push(place)
     :put_place(place, some(seen)) => replace_place(edit records, seen, place)
-    :remove_place(name) => {
+    :remove_place(seen, _) => {
+      name = seen.name
       records.places.retain(place => place.name != name)
       records.shipments.retain(shipment => shipment.from != name and shipment.to != name)
     }
@@ -55,7 +63,7 @@ pub fn changed(take records: Records, change: Change) -> Records {
       position = records.shipments.find(seen) else refuse_as_stale(seen.id)
       records.shipments[position] = shipment
     }
-    :remove_shipment(id) => records.shipments.retain(shipment => shipment.id != id)
+    :remove_shipment(seen) => records.shipments.retain(shipment => shipment.id != seen.id)
     :replace_all(others, seen) => {
       check_unchanged(records, seen)
       records = others
@@ -82,14 +90,14 @@ spec fn written_shipments(change: Change) -> [Shipment] {
   match change {
     :put_shipment(shipment, _) => [shipment]
     :replace_all(others, _) => others.shipments
-    :put_place(_, _) | :remove_place(_) | :remove_shipment(_) => []
+    :put_place(_, _) | :remove_place(_, _) | :remove_shipment(_) => []
   }
 }
 
 spec fn gives_up_place(change: Change, place: Place) -> Bool {
   match change {
     :put_place(_, replacing) => replacing == place
-    :remove_place(name) => place.name == name
+    :remove_place(seen, _) => seen == place
     :put_shipment(_, _) | :remove_shipment(_) => false
     :replace_all(_, replacing) => replacing.places.has(place)
   }
@@ -98,9 +106,9 @@ spec fn gives_up_place(change: Change, place: Place) -> Bool {
 spec fn gives_up_shipment(change: Change, shipment: Shipment) -> Bool {
   match change {
     :put_place(_, _) => false
-    :remove_place(name) => shipment.from == name or shipment.to == name
+    :remove_place(_, seen) => seen.has(shipment)
     :put_shipment(_, replacing) => replacing == shipment
-    :remove_shipment(id) => shipment.id == id
+    :remove_shipment(seen) => seen == shipment
     :replace_all(_, replacing) => replacing.shipments.has(shipment)
   }
 }
@@ -121,6 +129,10 @@ pub fn check_unchanged(records: Records, seen: Records) {
 
 fn refuse_as_stale(what: Str) -> never {
   refuse("{what} has been changed or deleted in another tab. Cancel, and look at it again.")
+}
+
+pub fn shipments_of(records: Records, place: Place) -> List<Shipment> {
+  records.shipments.filter(shipment => shipment.from == place.name or shipment.to == place.name)
 }
 
 pub fn unused_id(records: Records) -> Text {

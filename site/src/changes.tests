@@ -18,7 +18,7 @@ fn routes(change: Change) -> Text {
 
 test "a place's shipments follow it when it's renamed, and go when it's removed" {
   expect routes(:put_place(ranch("Z", 5), ranch("B", 5))) == "AZ ZP AP"
-  expect routes(:remove_place("B")) == "AP"
+  expect routes(:remove_place(ranch("B", 5), example().shipments[..2])) == "AP"
 }
 
 test "renaming Boa leaves Boa Vista its shipment" {
@@ -72,6 +72,47 @@ test "a change that would spoil the records is refused" {
     ..example().shipments[0],
     head: 4,
   })) == "S0 {is_stale}"
+}
+
+test "Delete is refused exactly when another tab has changed one of the rows that it would take" {
+  seen = example()
+  [a, b, p] = seen.places else panic("there are three")
+  [s0, s1, s2] = seen.shipments else panic("there are three")
+  deletions: List<(Text, Change)> = [
+    ("A", :remove_place(a, shipments_of(seen, a))),
+    ("B", :remove_place(b, shipments_of(seen, b))),
+    ("P", :remove_place(p, shipments_of(seen, p))),
+    ("S0", :remove_shipment(s0)),
+    ("S1", :remove_shipment(s1)),
+    ("S2", :remove_shipment(s2)),
+  ]
+
+  // Each of the other tab's changes, with the deletions that it stops.
+  cases: List<(Change, Text)> = [
+    (:put_place(ranch("Z", 5), none), ""),
+    (:put_place(ranch("B", 6), b), "B"),
+    (:put_place(ranch("Z", 5), b), "A B P S0 S1"),
+    (:remove_place(a, [s0, s2]), "A B P S0 S2"),
+    (:put_shipment(Shipment { ..s0, id: "S9" }, none), "A B"),
+    (:put_shipment(Shipment { ..s1, head: 2 }, s1), "B P S1"),
+    (:put_shipment(Shipment { ..s2, from: "B" }, s2), "A B P S2"),
+    (:remove_shipment(s2), "A P S2"),
+    (:replace_all(Records { places: [p, b, a], shipments: [s2, s1, s0] }, seen), ""),
+  ]
+
+  for (theirs, stopped) in cases {
+    newest = changed(seen, theirs)
+    var refused = List<Text>()
+    for (what, deletion) in deletions {
+      _ = changed(newest, deletion) catch e {
+        expect e.reason.ends_with("in another tab. Cancel, and look at it again.")
+        refused.push(what)
+        continue
+      }
+    }
+
+    expect refused.join(" ") == stopped
+  }
 }
 
 test "a new shipment is offered an ID that's free" {

@@ -42,7 +42,8 @@ pub fn buyer_totals(tab: BrowserTab) -> List<Text> {
 // As in "Certain, 250 of 250 head".
 pub fn buyer_card(tab: BrowserTab, name: Str) -> Text {
   totals = buyer_totals(tab)
-  at = tab.texts(css(".buyer")).find_where(card => card.starts_with(name)) else panic("no such card")
+  at = tab.texts(css(".buyer")).find_where(card => card.starts_with(name))
+    else panic("no such card")
   "{tab.texts(css(".buyer .link-badge"))[at]}, {totals[at]}"
 }
 

@@ -7,21 +7,23 @@ import unicode
 import widgets/combobox
 import widgets/dialog
 import widgets/toasts
-import ../changes { Change, unused_id }
+import ../changes { Change, shipments_of, unused_id }
 import ../clearing { clearing_forms }
 import ../records { Kind, Place, Shipment, as_seen, refuse }
 import ../sheets { read_clearing, read_head, read_herd, read_stay }
 import ../workspace
 
-// Each case holds the row as it was when the dialog opened, or none for a new row.
-type Subject = place(Place?) | shipment(Shipment?)
+// Each case holds the row as it was when the dialog opened, or none for a new row. A place comes
+// with the shipments that it had then.
+type Subject = place(Place?, List<Shipment>) | shipment(Shipment?)
 
 var subject: Subject? = none
 var problem = ""
 var saved_as: Text? = none
 
 pub fn edit_place(name: Str?) {
-  @subject = :place(workspace.records.places.first_where(place => place.name == name))
+  found = workspace.records.places.first_where(place => place.name == name)
+  @subject = :place(found, found.map(place => shipments_of(workspace.records, place)) else [])
 }
 
 pub fn edit_shipment(id: Str?) {
@@ -48,13 +50,13 @@ fn finish(change: Change, notice: Str) {
 
 pub view Editor() {
   match @subject {
-    some(:place(place)) => <PlaceForm original={place}/>
+    some(:place(place, shipments)) => <PlaceForm original={place} shipments={shipments}/>
     some(:shipment(shipment)) => <ShipmentForm original={shipment}/>
     none => {}
   }
 }
 
-view PlaceForm(original: Place?) {
+view PlaceForm(original: Place?, shipments: [Shipment]) {
   var name: Text = original?.name else ""
   var kind = original?.kind else Kind.ranch
   var own_herd = (original?.own_herd).map(herd => "{herd}") else ""
@@ -77,10 +79,9 @@ view PlaceForm(original: Place?) {
 
   fn delete() {
     place = original else return
-    count = workspace.records.shipments.count(it => it.from == place.name or it.to == place.name)
     finish(
-      :remove_place(place.name),
-      "Deleted {place.name} and {count.with_noun("shipment", "shipments")}.",
+      :remove_place(place, shipments),
+      "Deleted {place.name} and {shipments.size.with_noun("shipment", "shipments")}.",
     )
   }
 
@@ -150,7 +151,7 @@ view ShipmentForm(original: Shipment?) {
 
   fn delete() {
     shipment = original else return
-    finish(:remove_shipment(shipment.id), "Deleted {shipment.id}.")
+    finish(:remove_shipment(shipment), "Deleted {shipment.id}.")
   }
 
   <Frame
