@@ -21,11 +21,14 @@ experimental.
   six of that list, each linked one with a chain back to a cleared ranch as far as there's room. It
   says what it left out.
 - **Shipments** and **Places** list the records. Edit one and the bounds follow. The records are
-  kept in the browser. Undo works until you leave the page, or another tab changes them. A form
-  can't be saved if another tab has changed its row meanwhile. Escape or a reload discards an open
-  form. No earlier copies are kept, and a browser that's killed can lose its last minute.
+  kept in the browser. Undo works until you leave the page, or another tab changes them. Escape or a
+  reload discards an open form. No earlier copies are kept, and a browser that's killed can lose its
+  last minute.
   After Save, the focus returns to the row's Edit button once the table is ready, if the row is
   still shown and you haven't moved the focus elsewhere.
+- **Save and Delete** are refused if another tab has changed or deleted the form's row since it opened.
+  Deleting a place is also refused if one of its shipments has been added, changed or deleted. Renaming
+  the place at a shipment's other end changes that shipment. Other changes stop neither.
 - **Load records** takes two CSV sheets, as one file each or as pasted text. One bad row loads
   nothing. If another tab has changed the records since the dialog opened, Load is refused, whichever
   sheets you gave, and the boxes keep their text. **More** downloads the sheets and the findings.
@@ -190,9 +193,10 @@ and not how the page shows them or a file gives them. They don't promise that an
 - An edit loses or changes only the row that it's given, and a deleted place's shipments. A renamed
   place keeps its own shipments, and gets no other's. The only new shipment is the one that was
   written. That a form gives the right row, and that a renaming changes no bound, is only tested.
-- Save never overwrites a row that differs from the one that the form opened with. Load replaces the
-  records only if they're those that its dialog opened with. Noticing another tab's save is only
-  tested. Delete has no such check, so it can erase what another tab has just saved (see REVIEWS.md).
+- Save never overwrites a row that differs from the one that the form opened with. Delete takes only
+  rows that are as they were then, and is refused if one of those has changed or gone. Load replaces the
+  records only if they're those that its dialog opened with. That a dialog remembers the right rows,
+  that it notices another tab's save, and that other changes don't stop Save or Delete, is only tested.
 - When text files are chosen together, there are as many complaints as files that weren't used.
   Which sheet a file is taken for is only tested.
 

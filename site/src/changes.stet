@@ -53,17 +53,16 @@ pub fn changed(take records: Records, change: Change) -> Records {
   match change {
     :put_place(place, none) => records.places.push(place)
     :put_place(place, some(seen)) => replace_place(edit records, seen, place)
-    :remove_place(seen, _) => {
-      name = seen.name
-      records.places.retain(place => place.name != name)
-      records.shipments.retain(shipment => shipment.from != name and shipment.to != name)
-    }
+    :remove_place(seen, shipments) => remove_place(edit records, seen, shipments)
     :put_shipment(shipment, none) => records.shipments.push(shipment)
     :put_shipment(shipment, some(seen)) => {
       position = records.shipments.find(seen) else refuse_as_stale(seen.id)
       records.shipments[position] = shipment
     }
-    :remove_shipment(seen) => records.shipments.retain(shipment => shipment.id != seen.id)
+    :remove_shipment(seen) => {
+      if not records.shipments.has(seen) { refuse_as_stale(seen.id) }
+      records.shipments.retain(shipment => shipment != seen)
+    }
     :replace_all(others, seen) => {
       check_unchanged(records, seen)
       records = others
@@ -122,13 +121,27 @@ fn replace_place(edit records: Records, seen: Place, place: Place) {
   }
 }
 
+fn remove_place(edit records: Records, seen: Place, seen_shipments: [Shipment]) {
+  if not records.places.has(seen) { refuse_as_stale(seen.name) }
+
+  // Their order doesn't matter, and a load may have changed it.
+  shipments = shipments_of(records, seen)
+  if not (shipments.all(it => seen_shipments.has(it))
+      and seen_shipments.all(it => shipments.has(it))) {
+    refuse_as_stale("A shipment to or from {seen.name}", how: "added, changed or deleted")
+  }
+
+  records.places.retain(place => place != seen)
+  records.shipments.retain(shipment => not shipments.has(shipment))
+}
+
 pub fn check_unchanged(records: Records, seen: Records) {
   if records == seen { return }
   refuse("Another tab has changed the records since this dialog opened. Cancel, and open it again.")
 }
 
-fn refuse_as_stale(what: Str) -> never {
-  refuse("{what} has been changed or deleted in another tab. Cancel, and look at it again.")
+fn refuse_as_stale(what: Str, how: Str = "changed or deleted") -> never {
+  refuse("{what} has been {how} in another tab. Cancel, and look at it again.")
 }
 
 pub fn shipments_of(records: Records, place: Place) -> List<Shipment> {
