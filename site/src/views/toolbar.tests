@@ -1,5 +1,6 @@
 import json
 import test_tabs { BrowserTab, css, open_tab, role, wait }
+import ../cases { in_2024 }
 import ../helpers { cleared_in, plant, ranch, shipment_on }
 import ../ledger { Ledger }
 import ../page_steps { buyer_totals, choose_from_menu, open_saved, open_screen, save_place }
@@ -227,4 +228,32 @@ test "a yes doesn't cover what another tab has saved since the question" {
   expect tab.has_text(css("dialog"), "Remove 1 place and 0 shipments?")
   tab.click("Cancel")
   expect tab.stored(:local, "ranch-records") == theirs
+}
+
+// Leaves the sample open, and gives what the page has said of Undo on the way.
+fn go_back_to_the_sample(tab: BrowserTab) -> List<Text> {
+  tab.click("Load records")
+  loader = tab.texts(css("dialog footer small"))
+  tab.click("Cancel")
+  choose_from_menu(tab, "Go back to the sample")
+  question = tab.texts(css("dialog"))
+  tab.click("Remove")
+  loader + question + tab.texts(css(".toast"))
+}
+
+fn three_deliveries() -> Records {
+  in_2024(
+    [ranch("C", none)],
+    [("03-01", "C", "P", 10), ("03-02", "C", "P", 10), ("03-03", "X", "P", 30)],
+  )
+}
+
+test "each promise of Undo says how far it goes, and when it ends" {
+  set_time_limit(120s)
+  promises = go_back_to_the_sample(open_saved(three_deliveries()))
+  expect promises.size == 3
+  for promise in promises {
+    expect promise.contains("100 changes at most")
+    expect promise.contains("ends when you leave the page or another tab changes the records")
+  }
 }
