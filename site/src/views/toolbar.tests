@@ -3,7 +3,9 @@ import test_tabs { BrowserTab, css, open_tab, role, wait }
 import ../cases { in_2024 }
 import ../helpers { cleared_in, plant, ranch, shipment_on }
 import ../ledger { Ledger }
-import ../page_steps { buyer_totals, choose_from_menu, open_saved, open_screen, save_place }
+import ../page_steps {
+  buyer_card, buyer_totals, choose_from_menu, open_saved, open_screen, save_place,
+}
 import ../records { Shipment }
 import ../report { file_row }
 import ../tracer { Tracer }
@@ -256,4 +258,23 @@ test "each promise of Undo says how far it goes, and when it ends" {
     expect promise.contains("100 changes at most")
     expect promise.contains("ends when you leave the page or another tab changes the records")
   }
+}
+
+test "Undo goes back as many changes as the page has promised" {
+  set_time_limit(600s)
+  tab = open_saved(three_deliveries())
+  limits = go_back_to_the_sample(tab)
+    .map(promise => promise.cut_text(" changes at most").0.cut_last(' ').1?.to_int())
+
+  limit = limits[0] else panic("no limit is given")
+  expect limits.all(it => it == limit)
+  open_screen(tab, "Places")
+  for herd in 1..limit {
+    tab.click("Edit Buriti")
+    tab.type(css("#own-herd"), "{herd}")
+    tab.click("Save")
+  }
+
+  for _ in 0..limit { tab.click("Undo") }
+  expect buyer_card(tab, "P") == "Certain, 30 of 50 head"
 }
