@@ -21,9 +21,9 @@ experimental.
   six of that list, each linked one with a chain back to a cleared ranch as far as there's room. It
   says what it left out.
 - **Shipments** and **Places** list the records. Edit one and the bounds follow. The records are
-  kept in the browser. Undo works until you leave the page, or another tab changes them. Escape or a
-  reload discards an open form. No earlier copies are kept, and a browser that's killed can lose its
-  last minute.
+  kept in the browser. Undo goes back 100 changes at most, and ends when you leave the page or another
+  tab changes the records. Escape or a reload discards an open form. No earlier copies are kept, and
+  a browser that's killed can lose its last minute.
   After Save, the focus returns to the row's Edit button once the table is ready, if the row is
   still shown and you haven't moved the focus elsewhere.
 - **Save and Delete** are refused if another tab has changed or deleted the form's row since it opened.

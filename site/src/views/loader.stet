@@ -75,7 +75,7 @@ pub view Loader(on.close) {
         if not @problems.is_empty() { <Problems problems={@problems}/> }
         <footer>
           <small class="muted apart">
-            "These replace the open records. You can undo that until you leave the page."
+            "These replace the open records. {workspace.undo_promise}"
           </small>
           <button type="button" on.click={on.close()}>"Cancel"</button>
           <button class="primary" disabled={read_files.running}>"Load"</button>

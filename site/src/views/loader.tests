@@ -18,7 +18,7 @@ test "two dropped files replace the records, even in the middle of a trail" {
   step_back(tab, "3 Jul")
   tab.click("Load records")
   expect tab.is_visible(
-    "These replace the open records. You can undo that until you leave the page."
+    "These replace the open records. You can undo that. Undo goes back 100 changes at most, and ends when you leave the page or another tab changes the records."
   )
   tab.add_file("a.csv", "text/csv", shipments.bytes)
   tab.add_file("b.csv", "text/csv", places.bytes)

@@ -82,13 +82,13 @@ action start_over(records: Records) {
   }
 
   workspace.apply(:replace_all(records, at_stake)) catch _ { panic("the records were just read") }
-  toasts.show("The records were replaced. You can undo that until you leave the page.")
+  toasts.show("The records were replaced. {workspace.undo_promise}")
 }
 
 fn agrees_to_lose(records: Records) -> Bool {
   await dialog.confirm(
     "Remove {records.size_text()}?",
-    detail: "You can undo that until you leave the page. To keep them, download both sheets first.",
+    detail: "{workspace.undo_promise} To keep them, download both sheets first.",
     accept: "Remove",
     is_destructive: true,
   )
