@@ -77,7 +77,8 @@ test "the findings warn of a miscounted ranch behind a shipment" {
 }
 
 // A and B pass 900 head back and forth, a load a day, which makes the findings slow.
-fn slow_records(passes: Int) -> Records {
+fn slow_records() -> Records {
+  passes = 1996
   var shipments: List<Shipment> = [shipment_on("2020-01-01", "In", "C", "A", 900)]
   for i in 0..=passes {
     (from, to) = if i == passes { ("A", "P") } else if i % 2 == 0 { ("A", "B") } else { ("B", "A") }
@@ -90,12 +91,12 @@ fn slow_records(passes: Int) -> Records {
       ranch("X", none), cleared_in("C", "2019"), ranch("A", 100), ranch("B", 100), plant("P"),
       plant("Q"),
     ],
-    shipments: shipments + [shipment_on("2024-03-01", "Last", "X", "Q", 40)],
+    shipments: shipments + [shipment_on("2024-03-01", "Out", "X", "Q", 40)],
   }
 }
 
 test "one file of findings comes, with the answers to a change that was made meanwhile" {
-  set_time_limit(240s)
+  set_time_limit(600s)
   (change, asks_again, answer) = each(
     ("Redo", true, "40,40,Certain"),
     ("Redo", false, "40,40,Certain"),
@@ -104,7 +105,7 @@ test "one file of findings comes, with the answers to a change that was made mea
     ("none", true, "0,0,No link"),
   )
 
-  tab = open_saved(slow_records(96))
+  tab = open_saved(slow_records())
   save_place(tab, "X", "#cleared-on", "2023")
   tab.click("Undo")
   choose_from_menu(tab, "Download findings")
@@ -116,7 +117,8 @@ test "one file of findings comes, with the answers to a change that was made mea
   wait(1s)
   files = tab.downloads().map(file => file.body.utf8_lossy())
   expect files.size == 1
-  expect files[0].lines().last() == "Last,2024-03-01,X,Q,40,{answer},"
+  expect files[0].lines().filter(row => row.starts_with("Out,"))
+    == ["Out,2024-03-01,X,Q,40,{answer},"]
   expect not tab.is_visible("Working out the findings…")
 }
 
