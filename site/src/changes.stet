@@ -105,7 +105,8 @@ spec fn gives_up_place(change: Change, place: Place) -> Bool {
 spec fn gives_up_shipment(change: Change, shipment: Shipment) -> Bool {
   match change {
     :put_place(_, _) => false
-    :remove_place(_, seen) => seen.has(shipment)
+    :remove_place(place, seen) =>
+      (shipment.from == place.name or shipment.to == place.name) and seen.has(shipment)
     :put_shipment(_, replacing) => replacing == shipment
     :remove_shipment(seen) => seen == shipment
     :replace_all(_, replacing) => replacing.shipments.has(shipment)
