@@ -28,7 +28,7 @@ experimental.
   still shown and you haven't moved the focus elsewhere.
 - **Save and Delete** are refused if another tab has changed or deleted the form's row since it opened.
   Deleting a place is also refused if one of its shipments has been added, changed or deleted. Renaming
-  the place at a shipment's other end changes that shipment. Other changes stop neither.
+  the place at a shipment's other end changes that shipment. Other changes don't stop Delete.
 - **Load records** takes two CSV sheets, as one file each or as pasted text. One bad row loads
   nothing. If another tab has changed the records since the dialog opened, Load is refused, whichever
   sheets you gave, and the boxes keep their text. **More** downloads the sheets and the findings.
@@ -43,6 +43,8 @@ experimental.
   where the first such cell begins. This refuses real two-line notes too. Saved records with a line
   break in a name or an ID still open. The sheets that the page writes, for a download or for Load's
   boxes, have a space in its place, which is the same name.
+- A file whose lines end in CR alone, or that repeats a column, is refused. Any four-digit year is
+  taken as written, even `0000` or `2204`, so a mistyped one can hide a link without a warning.
 - **Start with no records** and **Go back to the sample** ask first, unless the records are empty or
   the unchanged sample. They ask again if they would erase what another tab has saved meanwhile, even
   if that's the sample.
@@ -62,7 +64,8 @@ It takes up to 2,000 places and 2,000 shipments, of up to a million head each. W
 tangled shipments, a step back took under two seconds, and the table of all their bounds four to
 seven. Ranking a list takes the bounds of all that's in it, so opening a buyer took three seconds
 with 900 deliveries, and seven with 1,999. Very long chains are slower to open: one of 2,000 hops
-took 10 seconds, and 1,000 deliveries or plants behind 1,000 hops took 16 to 20.
+took 10 seconds, and 1,000 deliveries or plants behind 1,000 hops took 16 to 20. A very long
+chain's Shipments table and findings can each take over a minute.
 
 ## Clearing dates
 
@@ -196,7 +199,7 @@ and not how the page shows them or a file gives them. They don't promise that an
 - Save never overwrites a row that differs from the one that the form opened with. Delete takes only
   rows that are as they were then, and is refused if one of those has changed or gone. Load replaces the
   records only if they're those that its dialog opened with. That a dialog remembers the right rows,
-  that it notices another tab's save, and that other changes don't stop Save or Delete, is only tested.
+  that it notices another tab's save, and that other changes don't stop Delete, is only tested.
 - When text files are chosen together, there are as many complaints as files that weren't used.
   Which sheet a file is taken for is only tested.
 
@@ -224,6 +227,10 @@ behind.stet what lies behind a shipment, and tracer.stet the lines of a card.
 - The explanations. In those worlds, with stays or without, the ranches that an example names could
   all have supplied that many at once.
 - The dates that fade on the timeline, against a list of every way to step back.
+- That a findings file matches the records as they are when it comes, whenever they were changed.
+- That no row of a sheet is dropped without a word, whatever quotes are typed in it, and that the
+  sheets that the page downloads load again.
+- That Undo goes as far back as the page says.
 - Reading CSV, editing and saving the records, which spellings count as one name, and that good
   records are accepted.
 - All that the page draws and says. Page tests compare it with answers that were worked out by hand.

@@ -1,5 +1,8 @@
 # Reviews
 
+The four bugs below have since been fixed, and the owner has answered the questions. README.md gives
+the rules as they are now.
+
 ## 8 January 2027, at c022869
 
 I found two bugs, and both need two tabs. I found no unsafe bound and no panic.

@@ -72,6 +72,22 @@ test "a row with too few cells is refused" {
   expect problems(two_places, "id,date,from,to,head\nS1,2025-02-01,A").size == 1
 }
 
+test "a sheet with CR line endings alone, or a repeated column, is refused" {
+  expect problems(two_places.replace("\n", "\r"), "").size == 1
+  expect problems("{Sheet.places.header},note,note\nA,ranch,,,,", "").size == 1
+}
+
+test "any four-digit year is taken as written" {
+  year = each("0000", "2204")
+  records = Sheets {
+    places: "{two_places}X,ranch,,{year}",
+    shipments: "{Sheet.shipments.header}\nS1,{year}-03-01,X,P,5",
+  }.records()
+
+  expect records.places[2] == cleared_in("X", year)
+  expect "{records.shipments[0].date}" == "{year}-03-01"
+}
+
 test "a file is known by its heading" {
   expect recognize(two_places) == :places
   expect recognize("ID;Date;From;To;Head\n") == :shipments
