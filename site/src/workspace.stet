@@ -15,8 +15,7 @@ import ./twins { tell_twins_apart }
 const rows_between_pauses = 40
 const max_undo_steps = 100
 
-pub const undo_promise =
-  "You can undo that. Undo goes back {max_undo_steps} changes at most, and ends when you leave the page or another tab changes the records."
+pub const undo_promise = "You can undo that. Undo goes back {max_undo_steps} changes at most, and ends when you leave the page or another tab changes the records."
 
 var history = undo.History<Records>.new(max_steps: max_undo_steps)
 
