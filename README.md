@@ -43,6 +43,7 @@ experimental.
   where the first such cell begins. This refuses real two-line notes too. Saved records with a line
   break in a name or an ID still open. The sheets that the page writes, for a download or for Load's
   boxes, have a space in its place, which is the same name.
+- A file whose heading row has an unclosed quotation mark is turned away as having no heading row.
 - A file whose lines end in CR alone, or that repeats a column, is refused. Any four-digit year is
   taken as written, even `0000` or `2204`, so a mistyped one can hide a link without a warning.
 - **Start with no records** and **Go back to the sample** ask first, unless the records are empty or
