@@ -1,8 +1,11 @@
-import json
 import test_tabs { BrowserTab, css, open_tab }
 import ./cases { four_deliveries }
 import ./helpers { plant }
-import ./page_steps { buyer_totals, choose_from_menu, open_saved, open_screen, save_place }
+import ./messages { stale_row }
+import ./page_steps {
+  buyer_totals, choose_from_menu, open_saved, open_saved_json, open_screen, save_in_another_tab,
+  save_place, saved_records,
+}
 import ./records { Records }
 import ./sample { sample_records }
 
@@ -121,10 +124,7 @@ test "a form that was left open can't erase another tab's change to its row" {
   first.type(css("#own-herd"), "210")
   first.click("Save")
   expect buyer_totals(second)[0] == "320–430 of 680 head"
-  expect first.has_text(
-    css("dialog .alert"),
-    "Palmeiral has been changed or deleted in another tab.",
-  )
+  expect first.texts(css("dialog .alert")) == [stale_row("Palmeiral")]
   expect first.value(css("#own-herd")) == "210"
 }
 
@@ -139,11 +139,11 @@ test "no dialog replaces records that another tab has saved while it was open" {
     sample_records(),
   ] {
     for opener in ["Load records", "Start with no records", "Go back to the sample"] {
-      tab.store(:local, "ranch-records", json.encode(hers))
+      save_in_another_tab(tab, hers)
       if opener == "Load records" { tab.click(opener) } else { choose_from_menu(tab, opener) }
-      tab.store(:local, "ranch-records", json.encode(theirs), is_heard: is_heard)
+      save_in_another_tab(tab, theirs, is_heard: is_heard)
       tab.click(if opener == "Load records" { "Load" } else { "Remove" })
-      expect tab.stored(:local, "ranch-records") == json.encode(theirs)
+      expect saved_records(tab) == theirs
       if tab.count(css("dialog")) > 0 { tab.click("Cancel") }
     }
   }
@@ -158,7 +158,7 @@ test "no step erases a change that this tab hasn't heard of yet" {
 
   var theirs = sample_records()
   theirs.places.push(plant("Their plant"))
-  tab.store(:local, "ranch-records", json.encode(theirs), is_heard: false)
+  save_in_another_tab(tab, theirs, is_heard: false)
   tab.click(step)
   tab.reload()
   expect buyer_totals(tab).size == 5
@@ -167,7 +167,7 @@ test "no step erases a change that this tab hasn't heard of yet" {
 test "with no room to save, the page says so, and keeps each change while it's open" {
   set_time_limit(120s)
   tab = open_tab("/")
-  tab.store(:local, "ranch-records", json.encode(sample_records()))
+  save_in_another_tab(tab, sample_records())
   tab.set_storage_full(true)
   delete_a_delivery(tab)
   expect tab.screen().contains("Your changes couldn't be saved on this device.")
@@ -180,21 +180,17 @@ test "with no room to save, the page says so, and keeps each change while it's o
 
 test "saved records that make no sense are set aside, with a warning" {
   set_time_limit(120s)
-  tab = open_tab("/")
   shipment = `{"id":"S1","date":"2025-01-01","from":"A","to":"B","head":1}`
-  tab.store(:local, "ranch-records", `{"places":[],"shipments":[` + shipment + `]}`)
-  tab.reload()
+  tab = open_saved_json(`{"places":[],"shipments":[` + shipment + `]}`)
   expect tab.has_text(css(".alert"), "couldn't be read")
   expect buyer_totals(tab)[0] == before
 }
 
 test "records that were saved before there were stays still open" {
   set_time_limit(120s)
-  tab = open_tab("/")
   places = `{"name":"X","kind":"ranch","own_herd":null,"cleared_on":"2023-01-01"},{"name":"P","kind":"plant"}`
   shipment = `{"id":"S1","date":"2025-01-01","from":"X","to":"P","head":7}`
-  tab.store(:local, "ranch-records", `{"places":[` + places + `],"shipments":[` + shipment + `]}`)
-  tab.reload()
+  tab = open_saved_json(`{"places":[` + places + `],"shipments":[` + shipment + `]}`)
   expect tab.count(css(".alert")) == 0 and buyer_totals(tab) == ["7 of 7 head"]
 }
 

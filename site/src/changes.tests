@@ -1,6 +1,7 @@
 import random
 import ./helpers { cleared_in, all_bounds, look_alikes, plant, ranch, records_of, shipment_on }
 import ./ledger { Ledger }
+import ./messages { stale_row }
 import ./model
 import ./tracer { Tracer }
 
@@ -57,21 +58,19 @@ test "renaming any place changes nothing but that name, and no bound" (seed: u64
   }
 }
 
-const is_stale = "has been changed or deleted in another tab. Cancel, and look at it again."
-
 test "a change that would spoil the records is refused" {
   expect routes(:put_place(ranch("A", 5), ranch("B", 5))) == "There's already a place called A."
   expect routes(:put_place(plant("B"), ranch("B", 5))) == "S1 can't leave B, which is a plant."
-  expect routes(:put_place(ranch("Z", 5), ranch("Z", 5))) == "Z {is_stale}"
+  expect routes(:put_place(ranch("Z", 5), ranch("Z", 5))) == stale_row("Z")
   expect routes(:put_shipment(example().shipments[0], Shipment {
     ..example().shipments[0],
     id: "S9",
-  })) == "S9 {is_stale}"
+  })) == stale_row("S9")
 
   expect routes(:put_shipment(example().shipments[0], Shipment {
     ..example().shipments[0],
     head: 4,
-  })) == "S0 {is_stale}"
+  })) == stale_row("S0")
 }
 
 test "Delete is refused exactly when another tab has changed one of the rows that it would take" {

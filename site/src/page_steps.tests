@@ -3,12 +3,26 @@ import json
 import test_tabs { BrowserTab, css, open_tab, role }
 import ./records { Records }
 
+// This is spelled out apart from the page's own, so that a change of key can't go unnoticed.
+const storage_key = "ranch-records"
+
 // Opens the page as it would be on a later visit, with these records saved.
-pub fn open_saved(records: Records) -> BrowserTab {
+pub fn open_saved(records: Records) -> BrowserTab { open_saved_json(json.encode(records)) }
+
+pub fn open_saved_json(text: Str) -> BrowserTab {
   tab = open_tab("/")
-  tab.store(:local, "ranch-records", json.encode(records))
+  tab.store(:local, storage_key, text)
   tab.reload()
   tab
+}
+
+// Word of another tab's save takes a moment to come, and until then it isn't heard.
+pub fn save_in_another_tab(tab: BrowserTab, records: Records, is_heard: Bool = true) {
+  tab.store(:local, storage_key, json.encode(records), is_heard: is_heard)
+}
+
+pub fn saved_records(tab: BrowserTab) -> Records {
+  json.decode<Records>(tab.stored(:local, storage_key) else panic("nothing is saved"))
 }
 
 pub fn choose_from_menu(tab: BrowserTab, item: Str) {

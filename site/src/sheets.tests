@@ -1,4 +1,5 @@
 import ./helpers { cleared, cleared_in, plant, ranch, records_of, staying }
+import ./messages { runs_over }
 import ./records { key_of }
 import ./sample { sample_records }
 
@@ -130,9 +131,6 @@ test "a name with line breaks and other separators in it can be loaded again" {
 
   expect Sheets(through(name)).records() == through(loaded) and key_of(loaded) == key_of(name)
 }
-
-const runs_over =
-  "A cell runs over more than one line. Look for a line break or a stray quotation mark."
 
 test "a note of two lines loads nothing, even in a column that's ignored" {
   line_break = each("\n", "\r\n", "\r")

@@ -1,8 +1,7 @@
-import json
 import test_tabs { BrowserTab, css, open_tab, role }
 import ../cases { february_clearing, in_2024, with_x_cleared }
 import ../helpers { cleared, cleared_in, plant, ranch, records_of, shipment_on, staying }
-import ../page_steps { open_saved }
+import ../page_steps { open_saved, save_in_another_tab }
 import ../records { Place, Records }
 
 with test_tabs
@@ -39,7 +38,7 @@ test "a delivery on its ranch's clearing day isn't called certainly direct" {
   )
 
   tab = open_tab("/")
-  tab.store(:local, "ranch-records", json.encode(records))
+  save_in_another_tab(tab, records)
   expect tab.texts(css(".buyer .route"))
     == ["Direct: none", "Indirect: none", "Direct or indirect: certain, 10"]
 }

@@ -1,5 +1,8 @@
 import test_tabs { BrowserTab, css, open_tab }
-import ../page_steps { buyer_card, buyer_totals, open_screen, rename_place, save_place, step_back }
+import ../messages { stale_row, stale_shipments }
+import ../page_steps {
+  buyer_card, buyer_totals, open_screen, rename_place, save_place, saved_records, step_back,
+}
 
 with test_tabs
 
@@ -123,8 +126,6 @@ fn add_from_terra_nova(tab: BrowserTab, id: Str, to: Str) {
   tab.click("Save")
 }
 
-const is_stale = "changed or deleted in another tab. Cancel, and look at it again."
-
 test "Delete doesn't remove a shipment that another tab has put under the same ID" {
   set_time_limit(120s)
   (first, second) = (open_tab("/"), open_tab("/"))
@@ -137,7 +138,7 @@ test "Delete doesn't remove a shipment that another tab has put under the same I
   second.click("Delete")
   add_from_terra_nova(second, "S30", "Curió Foods")
   first.click("Delete")
-  expect first.texts(css("dialog .alert")) == ["S30 has been {is_stale}"]
+  expect first.texts(css("dialog .alert")) == [stale_row("S30")]
   first.click("Cancel")
   for tab in [first, second] {
     expect buyer_card(tab, "Curió Foods") == "Certain, 20 of 270 head"
@@ -156,16 +157,16 @@ test "Delete is refused if another tab has renamed the place, or given it a ship
   (first, second) = (open_buriti(), open_tab("/"))
   complaint = if each(true, false) {
     rename_place(second, "Buriti", "Buriti Novo")
-    "Buriti has been {is_stale}"
+    stale_row("Buriti")
   } else {
     add_from_terra_nova(second, "S31", "Buriti")
-    "A shipment to or from Buriti has been added, {is_stale}"
+    stale_shipments("Buriti")
   }
 
-  theirs = second.stored(:local, "ranch-records")
+  theirs = saved_records(second)
   first.click("Delete")
   expect first.texts(css("dialog .alert")) == [complaint]
-  expect theirs is not none and first.stored(:local, "ranch-records") == theirs
+  expect saved_records(first) == theirs
 }
 
 test "another tab's change elsewhere doesn't stop Delete, and is kept" {

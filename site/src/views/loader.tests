@@ -1,5 +1,6 @@
 import test_tabs { BrowserTab, css, open_tab }
 import ../helpers { cleared_in, plant, shipment_on }
+import ../messages { runs_over, stale_records }
 import ../page_steps {
   buyer_card, buyer_totals, choose_from_menu, open_saved, rename_place, save_place, step_back,
 }
@@ -121,9 +122,6 @@ fn paste_sheets(tab: BrowserTab, places_sheet: Str, shipments_sheet: Str) {
 
 const cleared_x = "name,kind,own_herd,cleared_on\nX,ranch,,2023\nC,ranch,,\nP,plant,,\n"
 
-const runs_over =
-  "A cell runs over more than one line. Look for a line break or a stray quotation mark."
-
 fn with_source(source: Str) -> Text {
   """
     id,date,from,to,head,source
@@ -176,9 +174,6 @@ test "saved records with a line break in a name open, and their sheets load agai
   expect tab.texts(css(".buyer .link-badge")) == ["Certain"]
 }
 
-const is_stale =
-  "Another tab has changed the records since this dialog opened. Cancel, and open it again."
-
 fn load_shipments_file(tab: BrowserTab) {
   tab.drop_files(css(".drop"), ["shipments.csv"])
   tab.click("Load")
@@ -192,7 +187,7 @@ test "loading one sheet doesn't erase what another tab has saved in the other" {
   first.click("Load records")
   save_place(second, "Morro Alto", "#cleared-on", "2024")
   load_shipments_file(first)
-  expect first.texts(css("dialog .problems p")) == [is_stale]
+  expect first.texts(css("dialog .problems p")) == [stale_records]
   expect first.value("Places sheet") == sheets.places
   expect first.value("Shipments sheet") == sheets.shipments
 
@@ -213,6 +208,6 @@ test "she's told of another tab's change first, since it may be why a row is ref
   first.click("Load records")
   rename_place(second, "Buriti", "Buriti Novo")
   load_shipments_file(first)
-  expect first.texts(css("dialog .problems p")) == [is_stale]
+  expect first.texts(css("dialog .problems p")) == [stale_records]
   expect first.value("Shipments sheet") == sheet
 }

@@ -1,10 +1,10 @@
-import json
 import test_tabs { BrowserTab, css, open_tab, role, wait }
 import ../cases { in_2024 }
 import ../helpers { cleared_in, plant, ranch, shipment_on }
 import ../ledger { Ledger }
 import ../page_steps {
-  buyer_card, buyer_totals, choose_from_menu, open_saved, open_screen, save_place,
+  buyer_card, buyer_totals, choose_from_menu, open_saved, open_screen, save_in_another_tab,
+  save_place, saved_records,
 }
 import ../records { Shipment }
 import ../report { file_row }
@@ -131,7 +131,7 @@ fn version(number: Int, size: Int) -> Records {
 }
 
 fn file_for_saved_records(tab: BrowserTab, what: Str) -> Text {
-  records = json.decode<Records>(tab.stored(:local, "ranch-records") else "")
+  records = saved_records(tab)
   tracer = Tracer(Ledger(records))
   "\u{feff}" + match what {
     "places" => Sheets(records).places
@@ -152,7 +152,7 @@ test "each download comes once, and matches the records then, whenever they were
     for moment in 0..10 {
       if (moments >> moment) % 2 == 1 {
         number += 1
-        tab.store(:local, "ranch-records", json.encode(version(number, size)), is_heard: is_heard)
+        save_in_another_tab(tab, version(number, size), is_heard: is_heard)
       }
 
       if moment == 0 { choose_from_menu(tab, "Download {what}") } else { wait(1ms) }
@@ -184,7 +184,7 @@ test "starting over asks first, and a no changes nothing" {
   tab.click("Remove")
   expect buyer_totals(tab).size == buyers
   tab.click("Undo")
-  expect tab.stored(:local, "ranch-records") == json.encode(miscounted())
+  expect saved_records(tab) == miscounted()
 }
 
 test "nothing is asked about the unchanged sample, or about no records" {
@@ -208,30 +208,30 @@ fn own_records() -> List<Records> {
 
 test "no item of the menu loses her work at one click, even work from another tab" {
   set_time_limit(240s)
-  saved = json.encode(own_records()[each(0..3)])
+  hers = own_records()[each(0..3)]
   tab = open_tab("/")
   tab.click("More")
   items = tab.texts(role(:menuitem))
   expect items.size >= 5
   for item in items {
-    tab.store(:local, "ranch-records", json.encode(Records {}))
+    save_in_another_tab(tab, Records {})
     tab.reload()
-    tab.store(:local, "ranch-records", saved, is_heard: false)
+    save_in_another_tab(tab, hers, is_heard: false)
     choose_from_menu(tab, item)
-    expect tab.stored(:local, "ranch-records") == saved
+    expect saved_records(tab) == hers
   }
 }
 
 test "a yes doesn't cover what another tab has saved since the question" {
   set_time_limit(120s)
-  theirs = json.encode(Records { places: [plant("Their plant")] })
+  theirs = Records { places: [plant("Their plant")] }
   tab = open_saved(miscounted())
   choose_from_menu(tab, "Start with no records")
-  tab.store(:local, "ranch-records", theirs, is_heard: each(true, false))
+  save_in_another_tab(tab, theirs, is_heard: each(true, false))
   tab.click("Remove")
   expect tab.has_text(css("dialog"), "Remove 1 place and 0 shipments?")
   tab.click("Cancel")
-  expect tab.stored(:local, "ranch-records") == theirs
+  expect saved_records(tab) == theirs
 }
 
 // Leaves the sample open, and gives what the page has said of Undo on the way.

@@ -1,8 +1,9 @@
-import json
 import test_tabs { css, open_tab }
 import ../cases { fattener }
 import ../helpers { cleared_in, cleared, plant, ranch, records_of, shipment_on }
-import ../page_steps { buyer_totals, choose_from_menu, open_saved, open_screen, step_back }
+import ../page_steps {
+  buyer_totals, choose_from_menu, open_saved, open_screen, save_in_another_tab, step_back,
+}
 import ../records { Place, Records }
 
 test "a herd count that's too small is reported, and makes nothing more certain" with test_tabs {
@@ -29,7 +30,7 @@ test "a swap between empty ranches is reported, and makes no link certain" with 
   )
 
   tab = open_tab("/")
-  tab.store(:local, "ranch-records", json.encode(records))
+  save_in_another_tab(tab, records)
   expect tab.texts(css(".buyer .link-badge")) == ["Possible"]
   expect tab.texts(css(".alert strong")) == ["The head counts don't add up at 2 ranches."]
   expect tab.texts(css(".shortfalls button")) == ["A", "B"]
