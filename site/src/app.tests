@@ -3,8 +3,9 @@ import ./cases { four_deliveries }
 import ./helpers { plant }
 import ./messages { stale_row }
 import ./page_steps {
-  buyer_totals, choose_from_menu, open_saved, open_saved_json, open_screen, save_in_another_tab,
-  save_place, saved_records,
+  buyer_totals, choose_from_menu, cleared_on_field, download_and_load_again, download_file,
+  open_saved, open_saved_json, open_screen, own_herd_field, save_edit, save_in_another_tab,
+  saved_records,
 }
 import ./records { Records }
 import ./sample { sample_records }
@@ -46,58 +47,43 @@ test "a changed stay can be undone and redone, and outlasts a reload and a downl
 
   tab.reload()
   expect buyer_totals(tab) == ["0–30 of 40 head"]
-  for sheet in ["places", "shipments"] { choose_from_menu(tab, "Download {sheet}") }
-  for file in tab.downloads() { tab.add_file(file.name, "text/csv", file.body) }
-  choose_from_menu(tab, "Start with no records")
-  tab.click("Remove")
-  tab.click("Load records")
-  tab.drop_files(css(".drop"), ["places.csv", "shipments.csv"])
-  tab.click("Load")
+  download_and_load_again(tab)
   expect buyer_totals(tab) == ["0–30 of 40 head"]
 }
 
 fn clearing_in_form(tab: BrowserTab, name: Str) -> Text {
   open_screen(tab, "Places")
   tab.click("Edit {name}")
-  date = tab.value(css("#cleared-on"))
+  date = tab.value(cleared_on_field())
   tab.click("Cancel")
   date
-}
-
-fn download(tab: BrowserTab, what: Str) -> Text {
-  choose_from_menu(tab, "Download {what}")
-  tab.downloads().last()?.body.utf8_lossy() else panic("nothing was downloaded")
 }
 
 test "a clearing's month outlasts edits, Undo, a reload, and downloading and loading" {
   set_time_limit(240s)
   tab = open_tab("/")
-  findings = download(tab, "findings")
+  findings = download_file(tab, "findings")
+  open_screen(tab, "Places")
   for (name, month) in [("Fim da Linha", "02"), ("Terra Nova", "05"), ("Sol Poente", "08")] {
-    save_place(tab, name, "#cleared-on", "2025-{month}")
+    save_edit(tab, name, cleared_on_field(), "2025-{month}")
   }
 
-  expect findings.lines().size == 31 and download(tab, "findings") == findings
+  expect findings.lines().size == 31 and download_file(tab, "findings") == findings
   expect buyer_totals(tab)[0] == before and tab.texts(css(".buyer .link-badge"))[0] == "Certain"
   for (button, date) in [("Undo", "2025-08-15"), ("Redo", "2025-08")] {
     tab.click(button)
     expect clearing_in_form(tab, "Sol Poente") == date
   }
 
-  save_place(tab, "Fim da Linha", "#own-herd", "500")
+  save_edit(tab, "Fim da Linha", own_herd_field(), "500")
   tab.reload()
   expect clearing_in_form(tab, "Fim da Linha") == "2025-02"
-  (places, shipments) = (download(tab, "places"), download(tab, "shipments"))
+  places = download_file(tab, "places")
   expect places.lines().has("Fim da Linha,ranch,500,2025-02,,")
 
-  tab.add_file("places.csv", "text/csv", places.bytes)
-  tab.add_file("shipments.csv", "text/csv", shipments.bytes)
-  choose_from_menu(tab, "Start with no records")
-  tab.click("Remove")
-  tab.click("Load records")
-  tab.drop_files(css(".drop"), ["places.csv", "shipments.csv"])
-  tab.click("Load")
-  expect clearing_in_form(tab, "Fim da Linha") == "2025-02" and download(tab, "places") == places
+  download_and_load_again(tab)
+  expect clearing_in_form(tab, "Fim da Linha") == "2025-02"
+    and download_file(tab, "places") == places
 }
 
 test "Undo can't erase another tab's change" {
@@ -119,13 +105,13 @@ test "a form that was left open can't erase another tab's change to its row" {
     tab.click("Edit Palmeiral")
   }
 
-  second.type(css("#cleared-on"), "2025-06-01")
+  second.type(cleared_on_field(), "2025-06-01")
   second.click("Save")
-  first.type(css("#own-herd"), "210")
+  first.type(own_herd_field(), "210")
   first.click("Save")
   expect buyer_totals(second)[0] == "320–430 of 680 head"
   expect first.texts(css("dialog .alert")) == [stale_row("Palmeiral")]
-  expect first.value(css("#own-herd")) == "210"
+  expect first.value(own_herd_field()) == "210"
 }
 
 test "no dialog replaces records that another tab has saved while it was open" {

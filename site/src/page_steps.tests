@@ -34,18 +34,44 @@ pub fn choose_buyer(tab: BrowserTab, name: Str) { tab.click(css(".buyer", showin
 pub fn step_back(tab: BrowserTab, date: Str) { tab.click(css(".step", showing: date)) }
 pub fn open_screen(tab: BrowserTab, title: Str) { tab.click(role(:tab, title)) }
 
-pub fn save_place(tab: BrowserTab, name: Str, field: Str, text: Str) {
-  open_screen(tab, "Places")
-  tab.click("Edit {name}")
-  tab.type(css(field), text)
+// Changes one field in the form that "Edit {what}" opens, on the screen that's showing.
+pub fn save_edit(tab: BrowserTab, what: Str, field: Str, text: Str) {
+  tab.click("Edit {what}")
+  tab.type(field, text)
   tab.click("Save")
 }
 
-pub fn rename_place(tab: BrowserTab, name: Str, new_name: Str) {
-  open_screen(tab, "Places")
-  tab.click("Edit {name}")
-  tab.type("Name", new_name)
-  tab.click("Save")
+// These two fields' labels take in their hints, so they're found by their IDs.
+pub fn own_herd_field() -> Text { css("#own-herd") }
+pub fn cleared_on_field() -> Text { css("#cleared-on") }
+
+// `what` is "findings", "places" or "shipments".
+pub fn download_file(tab: BrowserTab, what: Str) -> Text {
+  earlier = tab.downloads().size
+  choose_from_menu(tab, "Download {what}")
+  files = tab.downloads()
+  expect files.size == earlier + 1 and files[earlier].name == "{what}.csv"
+  files[earlier].body.utf8_lossy()
+}
+
+// Drops files, each a name and its text, on the open dialog of Load records.
+pub fn drop_csv(tab: BrowserTab, files: [(Str, Str)]) {
+  for (name, text) in files { tab.add_file(name, "text/csv", text.bytes) }
+  tab.drop_files(css(".drop"), files.map(((name, _)) => name))
+}
+
+pub fn load_files(tab: BrowserTab, places: Str, shipments: Str) {
+  tab.click("Load records")
+  drop_csv(tab, [("places.csv", places), ("shipments.csv", shipments)])
+  tab.click("Load")
+}
+
+// The records are removed in between, so whatever is there afterward came from the files.
+pub fn download_and_load_again(tab: BrowserTab) {
+  (places, shipments) = (download_file(tab, "places"), download_file(tab, "shipments"))
+  choose_from_menu(tab, "Start with no records")
+  tab.click("Remove")
+  load_files(tab, places, shipments)
 }
 
 pub fn buyer_totals(tab: BrowserTab) -> List<Text> {

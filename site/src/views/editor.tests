@@ -1,7 +1,8 @@
 import test_tabs { BrowserTab, css, open_tab }
 import ../messages { stale_row, stale_shipments }
 import ../page_steps {
-  buyer_card, buyer_totals, open_screen, rename_place, save_place, saved_records, step_back,
+  buyer_card, buyer_totals, cleared_on_field, open_screen, own_herd_field, save_edit, saved_records,
+  step_back,
 }
 
 with test_tabs
@@ -11,8 +12,8 @@ test "forgetting a herd's size turns a certain link into a possible one" {
   tab = open_tab("/")
   step_back(tab, "3 Jul")
   tab.click("Edit the ranch")
-  expect tab.value(css("#own-herd")) == "40"
-  tab.type(css("#own-herd"), "")
+  expect tab.value(own_herd_field()) == "40"
+  tab.type(own_herd_field(), "")
   tab.click("Save")
   expect tab.texts(css(".summary .link-badge")) == ["Possible"]
   expect tab.texts(css(".hop strong")) == ["Jaburu Meats", "Santa Luzia"]
@@ -23,9 +24,7 @@ test "a clearing date counts only the loads that left after it" {
   set_time_limit(120s)
   tab = open_tab("/")
   open_screen(tab, "Places")
-  tab.click("Edit Palmeiral")
-  tab.type(css("#cleared-on"), "2025-06-01")
-  tab.click("Save")
+  save_edit(tab, "Palmeiral", cleared_on_field(), "2025-06-01")
   expect buyer_totals(tab)[0] == "320–430 of 680 head"
 }
 
@@ -37,17 +36,17 @@ test "a ranch's form gives the three forms of a clearing date, and refuses any o
   tab.click("Edit Buriti")
   expect tab.has_text(css("#cleared-on + small"), forms)
   for date in ["2024-13", "2024-00", "2024-2", "24", "02/2024", "2023/2024", "2025-02-30"] {
-    tab.type(css("#cleared-on"), date)
+    tab.type(cleared_on_field(), date)
     tab.click("Save")
     expect tab.texts(css("dialog .alert")) == ["“{date}” isn't a clearing date {forms}"]
   }
 
   for (typed, kept, row) in [(" 2023 ", "2023", "Ranch 2023 90"), (" ", "", "Ranch 90")] {
-    tab.type(css("#cleared-on"), typed)
+    tab.type(cleared_on_field(), typed)
     tab.click("Save")
     expect tab.texts(css("tr", showing: "Buriti")) == ["Buriti {row}"]
     tab.click("Edit Buriti")
-    expect tab.value(css("#cleared-on")) == kept
+    expect tab.value(cleared_on_field()) == kept
   }
 }
 
@@ -56,9 +55,7 @@ test "moving a shipment too late takes it off the trail" {
   tab = open_tab("/")
   step_back(tab, "3 Jul")
   step_back(tab, "5 May")
-  tab.click("Edit the shipment")
-  tab.type("Shipped on", "2025-07-04")
-  tab.click("Save")
+  save_edit(tab, "the shipment", "Shipped on", "2025-07-04")
   expect tab.texts(css(".hop strong")) == ["Jaburu Meats", "Santa Luzia"]
   expect tab.texts(css(".summary .link-badge")) == ["No link"]
 }
@@ -88,13 +85,11 @@ test "a form that's abandoned changes nothing, and leaves nothing in the next" {
   set_time_limit(120s)
   tab = open_tab("/")
   open_screen(tab, "Places")
-  tab.click("Edit Santa Luzia")
-  tab.type(css("#own-herd"), "lots")
-  tab.click("Save")
+  save_edit(tab, "Santa Luzia", own_herd_field(), "lots")
   expect tab.count(css("dialog .alert")) == 1
   tab.press("escape")
   tab.click("Add a place")
-  expect tab.value(css("#own-herd")) == "" and tab.count(css("dialog .alert")) == 0
+  expect tab.value(own_herd_field()) == "" and tab.count(css("dialog .alert")) == 0
   tab.click("Cancel")
   expect buyer_totals(tab)[0] == "200–310 of 680 head"
 }
@@ -156,7 +151,8 @@ test "Delete is refused if another tab has renamed the place, or given it a ship
   set_time_limit(120s)
   (first, second) = (open_buriti(), open_tab("/"))
   complaint = if each(true, false) {
-    rename_place(second, "Buriti", "Buriti Novo")
+    open_screen(second, "Places")
+    save_edit(second, "Buriti", "Name", "Buriti Novo")
     stale_row("Buriti")
   } else {
     add_from_terra_nova(second, "S31", "Buriti")
@@ -172,12 +168,13 @@ test "Delete is refused if another tab has renamed the place, or given it a ship
 test "another tab's change elsewhere doesn't stop Delete, and is kept" {
   set_time_limit(120s)
   (first, second) = (open_buriti(), open_tab("/"))
-  save_place(second, "Morro Alto", "#cleared-on", "2024")
+  open_screen(second, "Places")
+  save_edit(second, "Morro Alto", cleared_on_field(), "2024")
   first.click("Delete")
   expect first.is_visible("Deleted Buriti and 3 shipments.")
   expect not second.is_visible("Edit Buriti")
   first.click("Edit Morro Alto")
-  expect first.value(css("#cleared-on")) == "2024"
+  expect first.value(cleared_on_field()) == "2024"
 }
 
 test "a stray click beside a form doesn't throw away what was typed" {

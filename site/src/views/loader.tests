@@ -2,7 +2,8 @@ import test_tabs { BrowserTab, css, open_tab }
 import ../helpers { cleared_in, plant, shipment_on }
 import ../messages { runs_over, stale_records }
 import ../page_steps {
-  buyer_card, buyer_totals, choose_from_menu, open_saved, rename_place, save_place, step_back,
+  buyer_card, buyer_totals, cleared_on_field, download_and_load_again, drop_csv, load_files,
+  open_saved, open_screen, save_edit, step_back,
 }
 import ../records { Records }
 import ../sample { sample_records }
@@ -63,9 +64,8 @@ test "a second file of shipments doesn't silently take the place of the first" {
   set_time_limit(120s)
   tab = open_tab("/")
   tab.click("Load records")
-  tab.add_file("2024.csv", "text/csv", shipments.bytes)
-  tab.add_file("2025.csv", "text/csv", "id,date,from,to,head\n3,2025-03-01,A,P,5\n".bytes)
-  tab.drop_files(css(".drop"), ["2024.csv", "2025.csv"])
+  later = "id,date,from,to,head\n3,2025-03-01,A,P,5\n"
+  drop_csv(tab, [("2024.csv", shipments), ("2025.csv", later)])
   expect tab.texts(css(".problems p"))
     == ["2025.csv was left out, since 2024.csv is the same sheet. Put their rows in one file."]
   expect tab.value("Shipments sheet") == shipments
@@ -84,11 +84,7 @@ const three_places =
 
 fn load_chain(tab: BrowserTab, places_sheet: Str, spelling: Str) {
   chain = "id,date,from,to,head\nS1,2024-02-01,X,Santa Luzia,30\nS2,2024-03-01,{spelling},P,30"
-  tab.add_file("places.csv", "text/csv", places_sheet.bytes)
-  tab.add_file("shipments.csv", "text/csv", chain.bytes)
-  tab.click("Load records")
-  tab.drop_files(css(".drop"), ["places.csv", "shipments.csv"])
-  tab.click("Load")
+  load_files(tab, places_sheet, chain)
 }
 
 test "a name that looks the same is the same ranch" {
@@ -161,21 +157,21 @@ test "saved records with a line break in a name open, and their sheets load agai
   })
 
   expect tab.count(css(".alert")) == 0 and buyer_totals(tab) == ["10 of 10 head"]
-  for sheet in ["places", "shipments"] { choose_from_menu(tab, "Download {sheet}") }
-  for file in tab.downloads() { tab.add_file(file.name, "text/csv", file.body) }
-  tab.click("Load records")
   if each(true, false) {
-    tab.drop_files(css(".drop"), ["places.csv", "shipments.csv"])
+    download_and_load_again(tab)
+  } else {
+    // The dialog's boxes start with the same sheets.
+    tab.click("Load records")
+    tab.click("Load")
   }
 
-  tab.click("Load")
   expect tab.is_visible("Loaded 2 places and 1 shipment.")
   expect buyer_totals(tab) == ["10 of 10 head"]
   expect tab.texts(css(".buyer .link-badge")) == ["Certain"]
 }
 
-fn load_shipments_file(tab: BrowserTab) {
-  tab.drop_files(css(".drop"), ["shipments.csv"])
+fn load_shipments_file(tab: BrowserTab, sheet: Str) {
+  drop_csv(tab, [("shipments.csv", sheet)])
   tab.click("Load")
 }
 
@@ -183,17 +179,17 @@ test "loading one sheet doesn't erase what another tab has saved in the other" {
   set_time_limit(120s)
   (first, second) = (open_tab("/"), open_tab("/"))
   sheets = Sheets(sample_records())
-  first.add_file("shipments.csv", "text/csv", sheets.shipments.bytes)
   first.click("Load records")
-  save_place(second, "Morro Alto", "#cleared-on", "2024")
-  load_shipments_file(first)
+  open_screen(second, "Places")
+  save_edit(second, "Morro Alto", cleared_on_field(), "2024")
+  load_shipments_file(first, sheets.shipments)
   expect first.texts(css("dialog .problems p")) == [stale_records]
   expect first.value("Places sheet") == sheets.places
   expect first.value("Shipments sheet") == sheets.shipments
 
   first.click("Cancel")
   first.click("Load records")
-  load_shipments_file(first)
+  load_shipments_file(first, sheets.shipments)
   expect first.is_visible("Loaded 18 places and 30 shipments.")
   for tab in [first, second] {
     expect buyer_card(tab, "Curió Foods") == "Certain, 250 of 250 head"
@@ -204,10 +200,10 @@ test "she's told of another tab's change first, since it may be why a row is ref
   set_time_limit(120s)
   (first, second) = (open_tab("/"), open_tab("/"))
   sheet = "id,date,from,to,head\nS1,2025-03-01,Buriti Novo,Curió Foods,5"
-  first.add_file("shipments.csv", "text/csv", sheet.bytes)
   first.click("Load records")
-  rename_place(second, "Buriti", "Buriti Novo")
-  load_shipments_file(first)
+  open_screen(second, "Places")
+  save_edit(second, "Buriti", "Name", "Buriti Novo")
+  load_shipments_file(first, sheet)
   expect first.texts(css("dialog .problems p")) == [stale_records]
   expect first.value("Shipments sheet") == sheet
 }

@@ -1,6 +1,6 @@
 import test_tabs { BrowserTab, css, open_tab, wait }
 import ../helpers { cleared_in, plant, ranch, records_of, shipment_on }
-import ../page_steps { open_saved, open_screen }
+import ../page_steps { open_saved, open_screen, save_edit }
 import ../records { Records }
 
 with test_tabs
@@ -68,9 +68,7 @@ test "the table follows an edit" {
   set_time_limit(120s)
   tab = open_tab("/")
   open_screen(tab, "Shipments")
-  tab.click("Edit S07")
-  tab.type("Head count", "140")
-  tab.click("Save")
+  save_edit(tab, "S07", "Head count", "140")
   expect tab.texts(css("tbody tr"))[6]
     == "S07 5 May 2025 Três Irmãos Santa Luzia 140 110 140 Certain"
 }
@@ -120,12 +118,6 @@ fn open_table(size: Int) -> BrowserTab {
   open_screen(tab, "Shipments")
   wait(1s)
   tab
-}
-
-fn save_edit(tab: BrowserTab, what: Str, field: Str, text: Str) {
-  tab.click("Edit {what}")
-  tab.type(field, text)
-  tab.click("Save")
 }
 
 test "the focus comes back to a row of a long table" {

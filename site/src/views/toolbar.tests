@@ -3,8 +3,8 @@ import ../cases { in_2024 }
 import ../helpers { cleared_in, plant, ranch, shipment_on }
 import ../ledger { Ledger }
 import ../page_steps {
-  buyer_card, buyer_totals, choose_from_menu, open_saved, open_screen, save_in_another_tab,
-  save_place, saved_records,
+  buyer_card, buyer_totals, choose_from_menu, cleared_on_field, download_file, open_saved,
+  open_screen, own_herd_field, save_edit, save_in_another_tab, saved_records,
 }
 import ../records { Shipment }
 import ../report { file_row }
@@ -15,25 +15,18 @@ with test_tabs
 test "the findings and both sheets can be downloaded" {
   set_time_limit(120s)
   tab = open_tab("/")
-  for what in ["findings", "places", "shipments"] {
-    tab.click("More")
-    tab.click("Download {what}")
-  }
-
-  texts = tab.downloads().map(file => file.body.utf8_lossy())
-  files = texts.map(text => text.lines())
-  expect files.map(lines => lines.size) == [31, 19, 31]
-  expect files[0][14] == "S14,2025-07-03,Santa Luzia,Jaburu Meats,130,40,130,Certain,"
-  expect files[0][23] == "S23,2025-10-08,Bela Vista,Jaburu Meats,180,0,60,Possible,"
-  expect files[1][5] == "Fim da Linha,ranch,400,2025-02-18,,"
-  expect files[2][1] == "S01,2025-01-20,Fim da Linha,Água Fria,50"
+  files = ["findings", "places", "shipments"].map(what => download_file(tab, what))
+  expect files.map(text => text.lines().size) == [31, 19, 31]
+  expect files[0].lines()[14] == "S14,2025-07-03,Santa Luzia,Jaburu Meats,130,40,130,Certain,"
+  expect files[0].lines()[23] == "S23,2025-10-08,Bela Vista,Jaburu Meats,180,0,60,Possible,"
+  expect files[1].lines()[5] == "Fim da Linha,ranch,400,2025-02-18,,"
+  expect files[2].lines()[1] == "S01,2025-01-20,Fim da Linha,Água Fria,50"
 }
 
 test "someone can start from nothing, and go back to the sample" {
   set_time_limit(120s)
   tab = open_tab("/")
-  tab.click("More")
-  tab.click("Start with no records")
+  choose_from_menu(tab, "Start with no records")
   open_screen(tab, "Shipments")
   expect tab.is_visible("There are no shipments yet.")
   open_screen(tab, "Trace")
@@ -43,8 +36,7 @@ test "someone can start from nothing, and go back to the sample" {
   tab.click("Save")
   expect tab.is_visible("No shipment to P is recorded yet.")
   expect tab.count(css(".tick")) == 0
-  tab.click("More")
-  tab.click("Go back to the sample")
+  choose_from_menu(tab, "Go back to the sample")
   tab.click("Remove")
   expect buyer_totals(tab).size == 4 and tab.count(css(".tick")) == 11
 }
@@ -66,8 +58,7 @@ test "the findings warn of a miscounted ranch behind a shipment" {
   set_time_limit(120s)
   last_date = each("2024-03-01", "2024-02-01")
   tab = open_saved(miscounted(last_date))
-  choose_from_menu(tab, "Download findings")
-  expect tab.downloads()[0].body.utf8_lossy().lines() == [
+  expect download_file(tab, "findings").lines() == [
     "id,date,from,to,head,grazed_at_least,grazed_at_most,link,warning",
     "S1,2024-01-15,B,P,20,0,0,No link,",
     "S2,2024-01-20,C,A,5,0,0,No link,",
@@ -95,6 +86,11 @@ fn slow_records() -> Records {
   }
 }
 
+fn clear_x_in_2023(tab: BrowserTab) {
+  open_screen(tab, "Places")
+  save_edit(tab, "X", cleared_on_field(), "2023")
+}
+
 test "one file of findings comes, with the answers to a change that was made meanwhile" {
   set_time_limit(600s)
   (change, asks_again, answer) = each(
@@ -106,12 +102,12 @@ test "one file of findings comes, with the answers to a change that was made mea
   )
 
   tab = open_saved(slow_records())
-  save_place(tab, "X", "#cleared-on", "2023")
+  clear_x_in_2023(tab)
   tab.click("Undo")
   choose_from_menu(tab, "Download findings")
   expect tab.is_visible("Working out the findings…")
   if change == "Redo" { tab.click("Redo") }
-  if change == "another tab" { save_place(open_tab("/"), "X", "#cleared-on", "2023") }
+  if change == "another tab" { clear_x_in_2023(open_tab("/")) }
   if asks_again { choose_from_menu(tab, "Download findings") }
   expect tab.downloads().is_empty()
   wait(1s)
@@ -271,11 +267,7 @@ test "Undo goes back as many changes as the page has promised" {
   limit = limits[0] else panic("no limit is given")
   expect limits.all(it => it == limit)
   open_screen(tab, "Places")
-  for herd in 1..limit {
-    tab.click("Edit Buriti")
-    tab.type(css("#own-herd"), "{herd}")
-    tab.click("Save")
-  }
+  for herd in 1..limit { save_edit(tab, "Buriti", own_herd_field(), "{herd}") }
 
   for _ in 0..limit { tab.click("Undo") }
   expect buyer_card(tab, "P") == "Certain, 30 of 50 head"

@@ -2,7 +2,8 @@ import test_tabs { css, open_tab }
 import ../cases { fattener }
 import ../helpers { cleared_in, cleared, plant, ranch, records_of, shipment_on }
 import ../page_steps {
-  buyer_totals, choose_from_menu, open_saved, open_screen, save_in_another_tab, step_back,
+  buyer_totals, download_and_load_again, download_file, open_saved, open_screen, own_herd_field,
+  save_edit, save_in_another_tab, step_back,
 }
 import ../records { Place, Records }
 
@@ -11,9 +12,7 @@ test "a herd count that's too small is reported, and makes nothing more certain"
   tab = open_tab("/")
   expect tab.count(css(".alert")) == 0
   step_back(tab, "3 Jul")
-  tab.click("Edit the ranch")
-  tab.type(css("#own-herd"), "5")
-  tab.click("Save")
+  save_edit(tab, "the ranch", own_herd_field(), "5")
 
   // It took in 20, 150 and 100, and sent out 130 and 160.
   expect tab.texts(css(".shortfalls li"))
@@ -37,7 +36,7 @@ test "a swap between empty ranches is reported, and makes no link certain" with 
   expect tab.has_text(css(".shortfalls"), "A and B sent cattle round in a circle on 1 Jan 2025,")
 
   tab.click(css(".shortfalls button", text: "B"))
-  tab.type(css("#own-herd"), "10")
+  tab.type(own_herd_field(), "10")
   tab.click("Save")
   expect tab.count(css(".alert")) == 0 and tab.texts(css(".buyer .link-badge")) == ["Certain"]
 }
@@ -64,17 +63,11 @@ test "twins that were saved open as two places, and the page says what it rename
     and tab.texts(css(".buyer .link-badge")) == ["No link"]
 
   open_screen(tab, "Shipments")
-  tab.click("Edit S2")
-  tab.type("Head count", "25")
-  tab.click("Save")
+  save_edit(tab, "S2", "Head count", "25")
   tab.reload()
   expect tab.count(css(".alert")) == 0
 
-  for sheet in ["places", "shipments"] { choose_from_menu(tab, "Download {sheet}") }
-  for file in tab.downloads() { tab.add_file(file.name, "text/csv", file.body) }
-  tab.click("Load records")
-  tab.drop_files(css(".drop"), ["places.csv", "shipments.csv"])
-  tab.click("Load")
+  download_and_load_again(tab)
   expect tab.is_visible("Loaded 4 places and 2 shipments.")
   open_screen(tab, "Shipments")
   expect tab.texts(css("tbody tr")) == [
@@ -102,12 +95,10 @@ test "a ranch that its stays leave short is reported, and its record keeps them"
   step_back(tab, "1 Jul")
   expect tab.count(css(".step")) == 3
 
-  for what in ["findings", "places"] { choose_from_menu(tab, "Download {what}") }
-  files = tab.downloads().map(file => file.body.utf8_lossy())
-  expect files[0].lines().filter(line => line.contains("Counts"))
+  expect download_file(tab, "findings").lines().filter(line => line.contains("Counts"))
     == ["S4,2024-07-01,F,P,46,0,40,Possible,Counts don't add up at F"]
-  expect files[1].lines()[3] == "F,ranch,5,,60,120"
+  expect download_file(tab, "places").lines()[3] == "F,ranch,5,,60,120"
   tab.click("Edit the ranch")
-  expect tab.value(css("#own-herd")) == "5"
+  expect tab.value(own_herd_field()) == "5"
   expect tab.value("Shortest stay") == "60" and tab.value("Longest stay") == "120"
 }
