@@ -3,7 +3,7 @@ import ./cases { four_deliveries }
 import ./helpers { plant }
 import ./messages { stale_row }
 import ./page_steps {
-  buyer_totals, choose_from_menu, cleared_on_field, download_and_load_again, download_file,
+  buyer_cards, choose_from_menu, cleared_on_field, download_and_load_again, download_file,
   open_saved, open_saved_json, open_screen, own_herd_field, save_edit, save_in_another_tab,
   saved_records,
 }
@@ -12,8 +12,8 @@ import ./sample { sample_records }
 
 with test_tabs
 
-const before = "200–310 of 680 head"
-const after = "200–310 of 590 head"
+const before = "Jaburu Meats: Certain, 200–310 of 680 head"
+const after = "Jaburu Meats: Certain, 200–310 of 590 head"
 
 fn delete_a_delivery(tab: BrowserTab) {
   open_screen(tab, "Shipments")
@@ -26,12 +26,12 @@ test "a change can be undone and redone, and outlasts a reload" {
   tab = open_tab("/")
   expect tab.is_disabled("Undo") and tab.is_disabled("Redo")
   delete_a_delivery(tab)
-  expect buyer_totals(tab)[0] == after
+  expect buyer_cards(tab)[0] == after
   tab.click("Undo")
-  expect buyer_totals(tab)[0] == before
+  expect buyer_cards(tab)[0] == before
   tab.press("ctrl+shift+z")
   tab.reload()
-  expect buyer_totals(tab)[0] == after
+  expect buyer_cards(tab)[0] == after
 }
 
 test "a changed stay can be undone and redone, and outlasts a reload and a download" {
@@ -42,13 +42,13 @@ test "a changed stay can be undone and redone, and outlasts a reload and a downl
   tab.type("Longest stay", "91")
   for (button, most) in [("Save", 30), ("Undo", 20), ("Redo", 30)] {
     tab.click(button)
-    expect buyer_totals(tab) == ["0–{most} of 40 head"]
+    expect buyer_cards(tab) == ["P: Possible, 0–{most} of 40 head"]
   }
 
   tab.reload()
-  expect buyer_totals(tab) == ["0–30 of 40 head"]
+  expect buyer_cards(tab) == ["P: Possible, 0–30 of 40 head"]
   download_and_load_again(tab)
-  expect buyer_totals(tab) == ["0–30 of 40 head"]
+  expect buyer_cards(tab) == ["P: Possible, 0–30 of 40 head"]
 }
 
 fn clearing_in_form(tab: BrowserTab, name: Str) -> Text {
@@ -69,7 +69,7 @@ test "a clearing's month outlasts edits, Undo, a reload, and downloading and loa
   }
 
   expect findings.lines().size == 31 and download_file(tab, "findings") == findings
-  expect buyer_totals(tab)[0] == before and tab.texts(css(".buyer .link-badge"))[0] == "Certain"
+  expect buyer_cards(tab)[0] == before
   for (button, date) in [("Undo", "2025-08-15"), ("Redo", "2025-08")] {
     tab.click(button)
     expect clearing_in_form(tab, "Sol Poente") == date
@@ -90,7 +90,7 @@ test "Undo can't erase another tab's change" {
   set_time_limit(120s)
   (first, second) = (open_tab("/"), open_tab("/"))
   delete_a_delivery(first)
-  expect buyer_totals(second)[0] == after
+  expect buyer_cards(second)[0] == after
   open_screen(second, "Shipments")
   second.click("Edit S01")
   second.click("Delete")
@@ -109,7 +109,7 @@ test "a form that was left open can't erase another tab's change to its row" {
   second.click("Save")
   first.type(own_herd_field(), "210")
   first.click("Save")
-  expect buyer_totals(second)[0] == "320–430 of 680 head"
+  expect buyer_cards(second)[0] == "Jaburu Meats: Certain, 320–430 of 680 head"
   expect first.texts(css("dialog .alert")) == [stale_row("Palmeiral")]
   expect first.value(own_herd_field()) == "210"
 }
@@ -147,7 +147,7 @@ test "no step erases a change that this tab hasn't heard of yet" {
   save_in_another_tab(tab, theirs, is_heard: false)
   tab.click(step)
   tab.reload()
-  expect buyer_totals(tab).size == 5
+  expect buyer_cards(tab).size == 5
 }
 
 test "with no room to save, the page says so, and keeps each change while it's open" {
@@ -159,9 +159,9 @@ test "with no room to save, the page says so, and keeps each change while it's o
   expect tab.screen().contains("Your changes couldn't be saved on this device.")
   tab.click("Edit S01")
   tab.click("Delete")
-  expect buyer_totals(tab)[0] == after
+  expect buyer_cards(tab)[0] == after
   tab.click("Undo")
-  expect buyer_totals(tab)[0] == after
+  expect buyer_cards(tab)[0] == after
 }
 
 test "saved records that make no sense are set aside, with a warning" {
@@ -169,7 +169,7 @@ test "saved records that make no sense are set aside, with a warning" {
   shipment = `{"id":"S1","date":"2025-01-01","from":"A","to":"B","head":1}`
   tab = open_saved_json(`{"places":[],"shipments":[` + shipment + `]}`)
   expect tab.has_text(css(".alert"), "couldn't be read")
-  expect buyer_totals(tab)[0] == before
+  expect buyer_cards(tab)[0] == before
 }
 
 test "records that were saved before there were stays still open" {
@@ -177,7 +177,7 @@ test "records that were saved before there were stays still open" {
   places = `{"name":"X","kind":"ranch","own_herd":null,"cleared_on":"2023-01-01"},{"name":"P","kind":"plant"}`
   shipment = `{"id":"S1","date":"2025-01-01","from":"X","to":"P","head":7}`
   tab = open_saved_json(`{"places":[` + places + `],"shipments":[` + shipment + `]}`)
-  expect tab.count(css(".alert")) == 0 and buyer_totals(tab) == ["7 of 7 head"]
+  expect tab.count(css(".alert")) == 0 and buyer_cards(tab) == ["P: Certain, 7 of 7 head"]
 }
 
 test "every screen fits a phone, where the timeline is drawn narrower" {

@@ -74,18 +74,18 @@ pub fn download_and_load_again(tab: BrowserTab) {
   load_files(tab, places, shipments)
 }
 
-pub fn buyer_totals(tab: BrowserTab) -> List<Text> {
+// The buyers' cards in their order, as in "Curió Foods: Certain, 250 of 250 head".
+pub fn buyer_cards(tab: BrowserTab) -> List<Text> {
   open_screen(tab, "Trace")
-  tab.texts(css(".buyer .total"))
+  names = tab.texts(css(".buyer .name"))
+  links = tab.texts(css(".buyer .link-badge"))
+  totals = tab.texts(css(".buyer .total"))
+  expect links.size == names.size and totals.size == names.size
+  List.filled_by(names.size, i => "{names[i]}: {links[i]}, {totals[i]}")
 }
 
-// As in "Certain, 250 of 250 head".
-pub fn buyer_card(tab: BrowserTab, name: Str) -> Text {
-  totals = buyer_totals(tab)
-  at = tab.texts(css(".buyer")).find_where(card => card.starts_with(name))
-    else panic("no such card")
-  "{tab.texts(css(".buyer .link-badge"))[at]}, {totals[at]}"
-}
+// The lines at the foot of each card in turn, as in "Direct: none".
+pub fn card_routes(tab: BrowserTab) -> List<Text> { tab.texts(css(".buyer .route")) }
 
 // How many animals are drawn as certain, as possible and as unlinked.
 pub fn herd_marks(tab: BrowserTab) -> List<Int> {

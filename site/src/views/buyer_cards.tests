@@ -1,7 +1,7 @@
-import test_tabs { BrowserTab, css, open_tab, role }
+import test_tabs { css, open_tab }
 import ../cases { february_clearing, in_2024, with_x_cleared }
 import ../helpers { cleared, cleared_in, plant, ranch, records_of, shipment_on, staying }
-import ../page_steps { open_saved, save_in_another_tab }
+import ../page_steps { buyer_cards, card_routes, open_saved, save_in_another_tab }
 import ../records { Place, Records }
 
 with test_tabs
@@ -10,12 +10,13 @@ with test_tabs
 // At most it had 250 that hadn't, and Bela Vista had 60.
 test "the buyers are ranked, each with its bounds" {
   tab = open_tab("/")
-  expect tab.texts(css(".buyer .name"))
-    == ["Jaburu Meats", "Tucano Beef", "Seriema Packing", "Curió Foods"]
-  expect tab.texts(css(".buyer .link-badge")) == ["Certain", "Certain", "Possible", "No link"]
-  expect tab.texts(css(".buyer .total"))
-    == ["200–310 of 680 head", "45–110 of 285 head", "0–120 of 210 head", "0 of 250 head"]
-  expect tab.texts(css(".buyer .route"))[..4] == [
+  expect buyer_cards(tab) == [
+    "Jaburu Meats: Certain, 200–310 of 680 head",
+    "Tucano Beef: Certain, 45–110 of 285 head",
+    "Seriema Packing: Possible, 0–120 of 210 head",
+    "Curió Foods: No link, 0 of 250 head",
+  ]
+  expect card_routes(tab)[..4] == [
     "Direct: none",
     "Indirect: certain, 200–310",
     "Direct: certain, 45",
@@ -39,12 +40,7 @@ test "a delivery on its ranch's clearing day isn't called certainly direct" {
 
   tab = open_tab("/")
   save_in_another_tab(tab, records)
-  expect tab.texts(css(".buyer .route"))
-    == ["Direct: none", "Indirect: none", "Direct or indirect: certain, 10"]
-}
-
-fn card(tab: BrowserTab) -> Text {
-  (tab.texts(css(".buyer .link-badge")) + tab.texts(css(".buyer .total"))).join(", ")
+  expect card_routes(tab) == ["Direct: none", "Indirect: none", "Direct or indirect: certain, 10"]
 }
 
 test "a clearing's month counts from its first day, and is certain after its last" {
@@ -55,7 +51,7 @@ test "a clearing's month counts from its first day, and is certain after its las
     ("02-29", "Possible, 0–30 of 35 head"),
     ("03-01", "Certain, 25–30 of 35 head"),
   ] {
-    expect card(open_saved(february_clearing(sent_on))) == expected
+    expect buyer_cards(open_saved(february_clearing(sent_on))) == ["P: {expected}"]
   }
 }
 
@@ -72,11 +68,11 @@ test "a delivery is direct after a clearing's year, and could be either within i
   tab = open_saved(records)
   expect tab.texts(css(".step .link-badge")) == ["Certain", "No link"]
   expect tab.texts(css(".step .count")) == ["40 of 40", "0 of 20"]
-  expect card(tab) == "Certain, 40 of 60 head"
-  expect tab.texts(css(".buyer .route")) == ["Direct: certain, 40", "Indirect: none"]
+  expect buyer_cards(tab) == ["P: Certain, 40 of 60 head"]
+  expect card_routes(tab) == ["Direct: certain, 40", "Indirect: none"]
 
   records.shipments.push(shipment_on("2023-12-31", "S3", "X", "P", 7))
-  expect open_saved(records).texts(css(".buyer .route"))
+  expect card_routes(open_saved(records))
     == ["Direct: certain, 40", "Indirect: none", "Direct or indirect: possible, 0–7"]
 }
 
@@ -87,5 +83,6 @@ test "stays can make a link to a clearing's year certain" {
     [("01-01", "C", "F", 50), ("04-01", "X", "F", 40), ("07-01", "F", "P", 30)],
   )
 
-  expect card(open_saved(with_x_cleared("2023", records))) == "Certain, 25–30 of 30 head"
+  expect buyer_cards(open_saved(with_x_cleared("2023", records)))
+    == ["P: Certain, 25–30 of 30 head"]
 }

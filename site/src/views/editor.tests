@@ -1,8 +1,7 @@
 import test_tabs { BrowserTab, css, open_tab }
 import ../messages { stale_row, stale_shipments }
 import ../page_steps {
-  buyer_card, buyer_totals, cleared_on_field, open_screen, own_herd_field, save_edit, saved_records,
-  step_back,
+  buyer_cards, cleared_on_field, open_screen, own_herd_field, save_edit, saved_records, step_back,
 }
 
 with test_tabs
@@ -17,7 +16,7 @@ test "forgetting a herd's size turns a certain link into a possible one" {
   tab.click("Save")
   expect tab.texts(css(".summary .link-badge")) == ["Possible"]
   expect tab.texts(css(".hop strong")) == ["Jaburu Meats", "Santa Luzia"]
-  expect buyer_totals(tab)[1] == "0–310 of 680 head"
+  expect buyer_cards(tab)[1] == "Jaburu Meats: Possible, 0–310 of 680 head"
 }
 
 test "a clearing date counts only the loads that left after it" {
@@ -25,7 +24,7 @@ test "a clearing date counts only the loads that left after it" {
   tab = open_tab("/")
   open_screen(tab, "Places")
   save_edit(tab, "Palmeiral", cleared_on_field(), "2025-06-01")
-  expect buyer_totals(tab)[0] == "320–430 of 680 head"
+  expect buyer_cards(tab)[0] == "Jaburu Meats: Certain, 320–430 of 680 head"
 }
 
 test "a ranch's form gives the three forms of a clearing date, and refuses any other" {
@@ -78,7 +77,7 @@ test "a new shipment is refused until it's right" {
   }
 
   tab.click("Save")
-  expect buyer_totals(tab)[0] == "205–315 of 685 head"
+  expect buyer_cards(tab)[0] == "Jaburu Meats: Certain, 205–315 of 685 head"
 }
 
 test "a form that's abandoned changes nothing, and leaves nothing in the next" {
@@ -91,7 +90,7 @@ test "a form that's abandoned changes nothing, and leaves nothing in the next" {
   tab.click("Add a place")
   expect tab.value(own_herd_field()) == "" and tab.count(css("dialog .alert")) == 0
   tab.click("Cancel")
-  expect buyer_totals(tab)[0] == "200–310 of 680 head"
+  expect buyer_cards(tab)[0] == "Jaburu Meats: Certain, 200–310 of 680 head"
 }
 
 test "deleting the ranch that the trail is at goes back to the buyer" {
@@ -102,7 +101,7 @@ test "deleting the ranch that the trail is at goes back to the buyer" {
   tab.click("Delete")
   expect tab.is_visible("Deleted Santa Luzia and 5 shipments.")
   expect tab.texts(css(".hop strong")) == ["Jaburu Meats"]
-  expect buyer_totals(tab)[2] == "0–60 of 390 head"
+  expect buyer_cards(tab)[2] == "Jaburu Meats: Possible, 0–60 of 390 head"
 }
 
 fn add_from_terra_nova(tab: BrowserTab, id: Str, to: Str) {
@@ -136,7 +135,7 @@ test "Delete doesn't remove a shipment that another tab has put under the same I
   expect first.texts(css("dialog .alert")) == [stale_row("S30")]
   first.click("Cancel")
   for tab in [first, second] {
-    expect buyer_card(tab, "Curió Foods") == "Certain, 20 of 270 head"
+    expect buyer_cards(tab).has("Curió Foods: Certain, 20 of 270 head")
   }
 }
 

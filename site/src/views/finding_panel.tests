@@ -2,7 +2,7 @@ import test_tabs { css, open_tab }
 import ../cases { busy_buyer, fattener, february_clearing, four_deliveries }
 import ../helpers { plant, ranch, shipment_on, staying }
 import ../records { Records }
-import ../page_steps { choose_buyer, herd_marks, open_saved, step_back }
+import ../page_steps { buyer_cards, choose_buyer, herd_marks, open_saved, step_back }
 
 with test_tabs
 
@@ -107,8 +107,7 @@ test "a stay may reach back before the first year" {
 test "a busy buyer's list gives its count, and starts with the certain link" {
   set_time_limit(120s)
   tab = open_saved(busy_buyer())
-  expect tab.texts(css(".buyer .total")) == ["30–780 of 1,530 head"]
-  expect tab.texts(css(".buyer .link-badge")) == ["Certain"]
+  expect buyer_cards(tab) == ["P: Certain, 30–780 of 1,530 head"]
   expect tab.texts(css(".step-count")) == ["151 deliveries, the most surely linked first"]
   expect tab.texts(css(".step strong"))[..3] == ["F", "R1", "R2"]
 }

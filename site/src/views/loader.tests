@@ -2,8 +2,8 @@ import test_tabs { BrowserTab, css, open_tab }
 import ../helpers { cleared_in, plant, shipment_on }
 import ../messages { runs_over, stale_records }
 import ../page_steps {
-  buyer_card, buyer_totals, cleared_on_field, download_and_load_again, drop_csv, load_files,
-  open_saved, open_screen, save_edit, step_back,
+  buyer_cards, cleared_on_field, download_and_load_again, drop_csv, load_files, open_saved,
+  open_screen, save_edit, step_back,
 }
 import ../records { Records }
 import ../sample { sample_records }
@@ -27,10 +27,10 @@ test "two dropped files replace the records, even in the middle of a trail" {
   tab.drop_files("Places sheet", ["a.csv", "b.csv"])
   tab.click("Load")
   expect tab.is_visible("Loaded 3 places and 2 shipments.")
-  expect buyer_totals(tab) == ["25–30 of 35 head"]
+  expect buyer_cards(tab) == ["P: Certain, 25–30 of 35 head"]
   expect tab.texts(css(".hop strong")) == ["P"]
   tab.click("Undo")
-  expect buyer_totals(tab).size == 4
+  expect buyer_cards(tab).size == 4
 }
 
 test "a bad row loads nothing, and the text stays to be mended" {
@@ -44,7 +44,7 @@ test "a bad row loads nothing, and the text stays to be mended" {
     == ["Shipments, row 4: “soon” isn't a date such as 2025-03-31."]
   expect tab.value("Places sheet") == places
   tab.click("Cancel")
-  expect buyer_totals(tab).size == 4
+  expect buyer_cards(tab).size == 4
 }
 
 test "a file that's neither sheet is turned away" {
@@ -92,8 +92,7 @@ test "a name that looks the same is the same ranch" {
   tab = open_tab("/")
   load_chain(tab, three_places, odd_spellings[each(0..5)])
   expect tab.texts(css(".problems p")) == []
-  expect buyer_totals(tab) == ["0–30 of 30 head"]
-  expect tab.texts(css(".buyer .link-badge")) == ["Possible"]
+  expect buyer_cards(tab) == ["P: Possible, 0–30 of 30 head"]
 }
 
 test "two places that look the same load nothing" {
@@ -103,7 +102,7 @@ test "two places that look the same load nothing" {
   load_chain(tab, "{three_places}{spelling},ranch,,", spelling)
   expect tab.screen().contains("Places, row 5: There's already a place called")
   tab.click("Cancel")
-  expect buyer_totals(tab).size == 4
+  expect buyer_cards(tab).size == 4
 }
 
 fn paste_sheets(tab: BrowserTab, places_sheet: Str, shipments_sheet: Str) {
@@ -141,12 +140,11 @@ test "ditto marks load nothing, and the row of the first is named" {
     paste_sheets(tab, cleared_x, sheet)
     expect tab.texts(css(".problems p")) == ["Shipments, row 3: {runs_over}"]
     tab.click("Cancel")
-    expect buyer_totals(tab).size == 4
+    expect buyer_cards(tab).size == 4
   }
 
   paste_sheets(tab, cleared_x, with_source("permit"))
-  expect buyer_totals(tab) == ["30 of 50 head"]
-  expect tab.texts(css(".buyer .link-badge")) == ["Certain"]
+  expect buyer_cards(tab) == ["P: Certain, 30 of 50 head"]
 }
 
 test "saved records with a line break in a name open, and their sheets load again" {
@@ -156,7 +154,7 @@ test "saved records with a line break in a name open, and their sheets load agai
     shipments: [shipment_on("2024-03-01", "S\n1", "X\nY", "P", 10)],
   })
 
-  expect tab.count(css(".alert")) == 0 and buyer_totals(tab) == ["10 of 10 head"]
+  expect tab.count(css(".alert")) == 0 and buyer_cards(tab) == ["P: Certain, 10 of 10 head"]
   if each(true, false) {
     download_and_load_again(tab)
   } else {
@@ -166,8 +164,7 @@ test "saved records with a line break in a name open, and their sheets load agai
   }
 
   expect tab.is_visible("Loaded 2 places and 1 shipment.")
-  expect buyer_totals(tab) == ["10 of 10 head"]
-  expect tab.texts(css(".buyer .link-badge")) == ["Certain"]
+  expect buyer_cards(tab) == ["P: Certain, 10 of 10 head"]
 }
 
 fn load_shipments_file(tab: BrowserTab, sheet: Str) {
@@ -192,7 +189,7 @@ test "loading one sheet doesn't erase what another tab has saved in the other" {
   load_shipments_file(first, sheets.shipments)
   expect first.is_visible("Loaded 18 places and 30 shipments.")
   for tab in [first, second] {
-    expect buyer_card(tab, "Curió Foods") == "Certain, 250 of 250 head"
+    expect buyer_cards(tab).has("Curió Foods: Certain, 250 of 250 head")
   }
 }
 

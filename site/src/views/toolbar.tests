@@ -3,8 +3,8 @@ import ../cases { in_2024 }
 import ../helpers { cleared_in, plant, ranch, shipment_on }
 import ../ledger { Ledger }
 import ../page_steps {
-  buyer_card, buyer_totals, choose_from_menu, cleared_on_field, download_file, open_saved,
-  open_screen, own_herd_field, save_edit, save_in_another_tab, saved_records,
+  buyer_cards, choose_from_menu, cleared_on_field, download_file, open_saved, open_screen,
+  own_herd_field, save_edit, save_in_another_tab, saved_records,
 }
 import ../records { Shipment }
 import ../report { file_row }
@@ -38,7 +38,7 @@ test "someone can start from nothing, and go back to the sample" {
   expect tab.count(css(".tick")) == 0
   choose_from_menu(tab, "Go back to the sample")
   tab.click("Remove")
-  expect buyer_totals(tab).size == 4 and tab.count(css(".tick")) == 11
+  expect buyer_cards(tab).size == 4 and tab.count(css(".tick")) == 11
 }
 
 // A has 15 head, and ships 200.
@@ -175,10 +175,10 @@ test "starting over asks first, and a no changes nothing" {
   }
 
   tab.reload()
-  expect buyer_totals(tab) == ["0 of 220 head"]
+  expect buyer_cards(tab) == ["P: No link, 0 of 220 head"]
   choose_from_menu(tab, item)
   tab.click("Remove")
-  expect buyer_totals(tab).size == buyers
+  expect buyer_cards(tab).size == buyers
   tab.click("Undo")
   expect saved_records(tab) == miscounted()
 }
@@ -190,7 +190,7 @@ test "nothing is asked about the unchanged sample, or about no records" {
   tab = open_tab("/")
   for (item, buyers) in [clear, clear, restore, restore, clear] {
     choose_from_menu(tab, item)
-    expect tab.count(css("dialog")) == 0 and buyer_totals(tab).size == buyers
+    expect tab.count(css("dialog")) == 0 and buyer_cards(tab).size == buyers
   }
 }
 
@@ -270,5 +270,5 @@ test "Undo goes back as many changes as the page has promised" {
   for herd in 1..limit { save_edit(tab, "Buriti", own_herd_field(), "{herd}") }
 
   for _ in 0..limit { tab.click("Undo") }
-  expect buyer_card(tab, "P") == "Certain, 30 of 50 head"
+  expect buyer_cards(tab) == ["P: Certain, 30 of 50 head"]
 }

@@ -2,7 +2,7 @@ import test_tabs { css, open_tab }
 import ../cases { fattener }
 import ../helpers { cleared_in, cleared, plant, ranch, records_of, shipment_on }
 import ../page_steps {
-  buyer_totals, download_and_load_again, download_file, open_saved, open_screen, own_herd_field,
+  buyer_cards, download_and_load_again, download_file, open_saved, open_screen, own_herd_field,
   save_edit, save_in_another_tab, step_back,
 }
 import ../records { Place, Records }
@@ -30,7 +30,7 @@ test "a swap between empty ranches is reported, and makes no link certain" with 
 
   tab = open_tab("/")
   save_in_another_tab(tab, records)
-  expect tab.texts(css(".buyer .link-badge")) == ["Possible"]
+  expect buyer_cards(tab) == ["P: Possible, 0–10 of 10 head"]
   expect tab.texts(css(".alert strong")) == ["The head counts don't add up at 2 ranches."]
   expect tab.texts(css(".shortfalls button")) == ["A", "B"]
   expect tab.has_text(css(".shortfalls"), "A and B sent cattle round in a circle on 1 Jan 2025,")
@@ -38,7 +38,7 @@ test "a swap between empty ranches is reported, and makes no link certain" with 
   tab.click(css(".shortfalls button", text: "B"))
   tab.type(own_herd_field(), "10")
   tab.click("Save")
-  expect tab.count(css(".alert")) == 0 and tab.texts(css(".buyer .link-badge")) == ["Certain"]
+  expect tab.count(css(".alert")) == 0 and buyer_cards(tab) == ["P: Certain, 10 of 10 head"]
 }
 
 test "twins that were saved open as two places, and the page says what it renamed" with test_tabs {
@@ -59,8 +59,7 @@ test "twins that were saved open as two places, and the page says what it rename
 
   expect tab.texts(css(".renamings li"))
     == ["A place called “Santa Luzia” is now “Santa Luzia (2)”."]
-  expect buyer_totals(tab) == ["0 of 30 head"]
-    and tab.texts(css(".buyer .link-badge")) == ["No link"]
+  expect buyer_cards(tab) == ["P: No link, 0 of 30 head"]
 
   open_screen(tab, "Shipments")
   save_edit(tab, "S2", "Head count", "25")
@@ -82,7 +81,7 @@ test "shipments that were saved with twin IDs are both kept" with test_tabs {
   records.shipments[1].id = "S\u{ad}0"
   tab = open_saved(records)
   expect tab.texts(css(".renamings li")) == ["A shipment called “S\u{ad}0” is now “S\u{ad}0 (2)”."]
-  expect buyer_totals(tab) == ["30 of 40 head"]
+  expect buyer_cards(tab) == ["P: Certain, 30 of 40 head"]
 }
 
 test "a ranch that its stays leave short is reported, and its record keeps them" with test_tabs {
@@ -91,7 +90,7 @@ test "a ranch that its stays leave short is reported, and its record keeps them"
   expect tab.texts(css(".shortfalls li"))
     == ["F was 1 head short by 1 Jul 2024, given its stays of 60 to 120 days."]
   expect tab.has_text(css(".alert"), "Its ranch's stays aren't used either.")
-  expect buyer_totals(tab) == ["0–40 of 46 head"]
+  expect buyer_cards(tab) == ["P: Possible, 0–40 of 46 head"]
   step_back(tab, "1 Jul")
   expect tab.count(css(".step")) == 3
 
