@@ -1,5 +1,6 @@
 import test_tabs { css, open_tab }
-import ../cases { busy_buyer, fattener, with_x_cleared }
+import ../cases { busy_buyer, fattener, in_2024, with_x_cleared }
+import ../helpers { ranch }
 import ../page_steps { choose_buyer, open_saved, step_back }
 
 with test_tabs
@@ -103,4 +104,18 @@ test "a busy buyer's timeline has the first few deliveries, each with its chain"
       + "The timeline leaves out 290 shipments and 145 ranches. "
       + "The bounds count them all, and stepping back brings others into view.",
   ]
+}
+
+test "the timeline shortens a name of over 18 characters, and the list doesn't" {
+  set_time_limit(120s)
+  (rita, maria) = ("Fazenda Santa Rita", "Fazenda Santa Maria")
+  tab = open_saved(
+    in_2024(
+      [ranch(rita, none), ranch(maria, none)],
+      [("03-01", rita, "P", 10), ("03-01", maria, "P", 10)],
+    )
+  )
+
+  expect tab.texts(css(".lane-name")) == ["P", rita, "Fazenda Santa Mar…"]
+  expect tab.texts(css(".step strong")) == [rita, maria]
 }

@@ -1,7 +1,10 @@
 import test_tabs { BrowserTab, css, open_tab }
+import ../cases { in_2024, with_x_cleared }
+import ../helpers { cleared_in, staying }
 import ../messages { stale_row, stale_shipments }
 import ../page_steps {
-  buyer_cards, cleared_on_field, open_screen, own_herd_field, save_edit, saved_records, step_back,
+  buyer_cards, cleared_on_field, download_file, open_saved, open_screen, own_herd_field, save_edit,
+  saved_records, step_back,
 }
 
 with test_tabs
@@ -211,4 +214,23 @@ test "a ranch's form refuses bad stays, and good ones reach the table" {
   expect tab.texts(css("tr", showing: "Buriti")) == ["Buriti Ranch 90 0 365"]
   tab.click("Edit Buriti")
   expect tab.value("Shortest stay") == "0" and tab.value("Longest stay") == "365"
+}
+
+test "a ranch that's made a plant loses its herd, clearing and stays, until that's undone" {
+  set_time_limit(120s)
+  f = staying(Place { ..cleared_in("F", "2022"), own_herd: 5 }, 10, 20)
+  tab = open_saved(with_x_cleared("2023", in_2024([f], [("03-01", "X", "F", 30)])))
+  open_screen(tab, "Places")
+  save_edit(tab, "F", css("dialog select"), "Meatpacking plant")
+  expect buyer_cards(tab).has("F: Certain, 30 of 30 head")
+  expect download_file(tab, "places").lines()[3] == "F,plant,,,,"
+  tab.press("ctrl+z")
+  expect download_file(tab, "places").lines()[3] == "F,ranch,5,2022,10,20"
+}
+
+test "saving a form unchanged leaves nothing to undo" {
+  set_time_limit(120s)
+  tab = open_buriti()
+  tab.click("Save")
+  expect tab.is_visible("Saved Buriti.") and tab.is_disabled("Undo")
 }

@@ -1,5 +1,7 @@
 import test_tabs { css, open_tab }
-import ../cases { busy_buyer, fattener, february_clearing, four_deliveries }
+import ../cases {
+  busy_buyer, fattener, february_clearing, four_deliveries, in_2024, with_x_cleared,
+}
 import ../helpers { plant, ranch, shipment_on, staying }
 import ../records { Records }
 import ../page_steps { buyer_cards, choose_buyer, herd_marks, open_saved, step_back }
@@ -110,4 +112,16 @@ test "a busy buyer's list gives its count, and starts with the certain link" {
   expect buyer_cards(tab) == ["P: Certain, 30–780 of 1,530 head"]
   expect tab.texts(css(".step-count")) == ["151 deliveries, the most surely linked first"]
   expect tab.texts(css(".step strong"))[..3] == ["F", "R1", "R2"]
+}
+
+test "up to 200 head are drawn as faces, up to 800 as dots, and more as a bar" {
+  set_time_limit(120s)
+  for (head, faces, dots, bars) in [
+    (200, 200, 0, 0), (201, 0, 201, 0), (800, 0, 800, 0), (801, 0, 0, 1),
+  ] {
+    tab = open_saved(with_x_cleared("2023", in_2024([], [("03-01", "X", "P", head)])))
+    expect tab.count(css(".summary .herd.faces span")) == faces
+    expect tab.count(css(".summary .herd:not(.faces) span")) == dots
+    expect tab.count(css(".summary .range-bar")) == bars
+  }
 }

@@ -2,8 +2,8 @@ import test_tabs { BrowserTab, css, open_tab }
 import ../helpers { cleared_in, plant, shipment_on }
 import ../messages { runs_over, stale_records }
 import ../page_steps {
-  buyer_cards, cleared_on_field, download_and_load_again, drop_csv, load_files, open_saved,
-  open_screen, save_edit, step_back,
+  buyer_cards, card_routes, cleared_on_field, download_and_load_again, download_file, drop_csv,
+  load_files, open_saved, open_screen, save_edit, step_back,
 }
 import ../records { Records }
 import ../sample { sample_records }
@@ -115,7 +115,104 @@ fn paste_sheets(tab: BrowserTab, places_sheet: Str, shipments_sheet: Str) {
   tab.click("Load")
 }
 
+test "README.md's example gives the answer that it shows" {
+  set_time_limit(120s)
+  ranches_and_plant = """
+    name,kind,own_herd,cleared_on
+    Fim da Linha,ranch,400,2025-02-18
+    Santa Luzia,ranch,40,
+    Jaburu Meats,plant,,
+    """
+
+  two_hops = """
+    id,date,from,to,head
+    S1,2025-03-12,Fim da Linha,Santa Luzia,160
+    S2,2025-07-03,Santa Luzia,Jaburu Meats,130
+    """
+
+  tab = open_tab("/")
+  paste_sheets(tab, ranches_and_plant, two_hops)
+  expect buyer_cards(tab) == ["Jaburu Meats: Certain, 90–130 of 130 head"]
+  expect card_routes(tab) == ["Direct: none", "Indirect: certain, 90–130"]
+
+  step_back(tab, "3 Jul")
+  expect tab.texts(css(".reason"))[0]
+    == "No more than 40 could have stayed off cleared land: for example, 40 raised at Santa Luzia."
+  step_back(tab, "12 Mar")
+  expect tab.texts(css(".reason"))
+    == ["Fim da Linha was cleared on 18 Feb 2025. They left 22 days later."]
+  expect download_file(tab, "findings").lines() == [
+    "id,date,from,to,head,grazed_at_least,grazed_at_most,link,warning",
+    "S1,2025-03-12,Fim da Linha,Santa Luzia,160,160,160,Certain,",
+    "S2,2025-07-03,Santa Luzia,Jaburu Meats,130,90,130,Certain,",
+  ]
+}
+
+test "the dialog names each sheet's columns" {
+  set_time_limit(120s)
+  tab = open_tab("/")
+  tab.click("Load records")
+  expect tab.texts(css("textarea + small")) == [
+    "Columns: name, kind, own_herd, cleared_on. Optional: shortest_stay, longest_stay",
+    "Columns: id, date, from, to, head",
+  ]
+}
+
+fn sheet_of_ranches(count: Int) -> Text {
+  "name,kind,own_herd,cleared_on\n" + List.filled_by(count, i => "R{i},ranch,,\n").join("")
+}
+
+test "there's room for 2,000 places, and a sheet with one more loads nothing" {
+  set_time_limit(120s)
+  tab = open_tab("/")
+  paste_sheets(tab, sheet_of_ranches(2001), "")
+  expect tab.texts(css(".problems p")) == ["Places, row 2002: There can be at most 2000 places."]
+  tab.click("Cancel")
+  expect buyer_cards(tab).size == 4
+
+  paste_sheets(tab, sheet_of_ranches(2000), "")
+  expect tab.is_visible("Loaded 2,000 places and 0 shipments.")
+}
+
 const cleared_x = "name,kind,own_herd,cleared_on\nX,ranch,,2023\nC,ranch,,\nP,plant,,\n"
+
+test "five bad rows are named, and the rest are counted" {
+  set_time_limit(120s)
+  rows = List.filled_by(7, i => "S{i + 1},2024-03-01,X,P,0\n").join("")
+  tab = open_tab("/")
+  paste_sheets(tab, cleared_x, "id,date,from,to,head\n{rows}")
+  reason = "The head count must be a whole number from 1 to 1000000."
+  expect tab.texts(css(".problems p"))
+    == List.filled_by(5, i => "Shipments, row {i + 2}: {reason}") + ["And 2 more."]
+}
+
+test "sheets may be split by bars, with their columns in any order" {
+  set_time_limit(120s)
+  tab = open_tab("/")
+  paste_sheets(
+    tab,
+    "kind|Name|cleared on|own_herd\nranch|X|2023|\nplant|P||",
+    "head|to|from|date|id\n10|P|X|2024-03-01|S1",
+  )
+
+  expect buyer_cards(tab) == ["P: Certain, 10 of 10 head"]
+}
+
+test "a heading with an open quote is turned away as a file, and named as row 1 if it's pasted" {
+  set_time_limit(120s)
+  sheet = "id,date,from,to,head,\"\nS1,2024-03-01,X,P,10,"
+  tab = open_tab("/")
+  tab.click("Load records")
+  drop_csv(tab, [("shipments.csv", sheet)])
+  expect tab.texts(css(".problems p"))
+    == ["shipments.csv doesn't begin with the heading row of either sheet."]
+  tab.click("Cancel")
+
+  paste_sheets(tab, cleared_x, sheet)
+  expect tab.texts(css(".problems p")) == ["Shipments, row 1: {runs_over}"]
+  tab.click("Cancel")
+  expect buyer_cards(tab).size == 4
+}
 
 fn with_source(source: Str) -> Text {
   """

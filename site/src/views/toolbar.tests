@@ -1,5 +1,5 @@
 import test_tabs { BrowserTab, css, open_tab, role, wait }
-import ../cases { in_2024 }
+import ../cases { in_2024, with_x_cleared }
 import ../helpers { cleared_in, plant, ranch, shipment_on }
 import ../ledger { Ledger }
 import ../page_steps {
@@ -228,6 +228,18 @@ test "a yes doesn't cover what another tab has saved since the question" {
   expect tab.has_text(css("dialog"), "Remove 1 place and 0 shipments?")
   tab.click("Cancel")
   expect saved_records(tab) == theirs
+}
+
+test "she isn't asked again if another tab has done what she agreed to" {
+  set_time_limit(120s)
+  (item, left) =
+    each(("Start with no records", Records {}), ("Go back to the sample", sample_records()))
+  first = open_saved(with_x_cleared("2023", in_2024([], [("03-01", "X", "P", 10)])))
+  second = open_tab("/")
+  for tab in [first, second] { choose_from_menu(tab, item) }
+  for tab in [second, first] { tab.click("Remove") }
+  expect first.count(css("dialog")) == 0 and saved_records(first) == left
+  expect buyer_cards(first).size == left.places.count(place => place.kind == :plant)
 }
 
 // Leaves the sample open, and gives what the page has said of Undo on the way.

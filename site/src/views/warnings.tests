@@ -1,6 +1,6 @@
 import test_tabs { css, open_tab }
-import ../cases { fattener }
-import ../helpers { cleared_in, cleared, plant, ranch, records_of, shipment_on }
+import ../cases { fattener, in_2024 }
+import ../helpers { cleared_in, cleared, plant, ranch, records_of, shipment_on, staying }
 import ../page_steps {
   buyer_cards, download_and_load_again, download_file, open_saved, open_screen, own_herd_field,
   save_edit, save_in_another_tab, step_back,
@@ -100,4 +100,21 @@ test "a ranch that its stays leave short is reported, and its record keeps them"
   tab.click("Edit the ranch")
   expect tab.value(own_herd_field()) == "5"
   expect tab.value("Shortest stay") == "60" and tab.value("Longest stay") == "120"
+}
+
+// A's own ten have to start the swap, so they come back as arrivals, which must leave by 6 January.
+fn swap_and_deliver(date: Str) -> Records {
+  in_2024(
+    [staying(ranch("A", 10), none, 5), ranch("B", 0)],
+    [("01-01", "A", "B", 10), ("01-01", "B", "A", 10), (date, "A", "P", 1)],
+  )
+}
+
+test "a circle that's stuck because of a stay says so" with test_tabs {
+  set_time_limit(120s)
+  expect open_saved(swap_and_deliver("01-07")).texts(css(".shortfalls li")) == [
+    "A and B sent cattle round in a circle on 1 Jan 2024, "
+      + "and no order of the trucks was found that their herds could have filled within their stays.",
+  ]
+  expect open_saved(swap_and_deliver("01-06")).count(css(".alert")) == 0
 }
