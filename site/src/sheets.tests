@@ -270,3 +270,21 @@ test "a bad stay loads nothing, and its row is named" {
     expect problems("{with_stays}\nA,ranch,,,,\n{row}", "") == ["Places, row 3: {reason}"]
   }
 }
+
+// What becomes of a cell as an own herd, a clearing date, a shortest stay and a longest stay.
+fn as_each_field(cell: Str) -> Text {
+  ["{cell},,,", ",{cell},,", ",,{cell},", ",,,{cell}"]
+    .map(cells => {
+      place = only_place("{with_stays}\nF,ranch,{cells}") catch _ { return "refused" }
+      if place == ranch("F", none) { "blank" } else { "read" }
+    })
+    .join(" ")
+}
+
+test "each of a ranch's cells has its own way with spaces, and with a formula's escape" {
+  expect as_each_field("\u{a0}2024 ") == "read read read read"
+  expect as_each_field("\u{a0}") == "blank blank blank blank"
+  expect as_each_field("\u{200b}") == "refused refused refused refused"
+  expect as_each_field("'+2024") == "read refused refused refused"
+  expect as_each_field("'\t2024") == "refused read refused refused"
+}

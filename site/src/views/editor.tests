@@ -234,3 +234,31 @@ test "saving a form unchanged leaves nothing to undo" {
   tab.click("Save")
   expect tab.is_visible("Saved Buriti.") and tab.is_disabled("Undo")
 }
+
+// Says whether the open form takes this text, and leaves it closed.
+fn is_taken(tab: BrowserTab, field: Str, text: Str) -> Bool {
+  tab.type(field, text)
+  tab.click("Save")
+  if tab.count(css("dialog .alert")) == 0 { return true }
+  tab.click("Cancel")
+  false
+}
+
+test "each of the forms' fields has its own way with spaces" {
+  set_time_limit(120s)
+  tab = open_saved(in_2024([], [("03-01", "X", "P", 10)]))
+  texts = [" 2024 ", "\u{a0}2024", "\u{a0}", "\u{200b}"]
+  for (screen, row, field, expected) in [
+    ("Places", "X", own_herd_field(), [true, false, true, true]),
+    ("Places", "X", cleared_on_field(), [true, true, true, false]),
+    ("Places", "X", "Shortest stay", [true, true, true, false]),
+    ("Places", "X", "Longest stay", [true, true, true, false]),
+    ("Shipments", "S1", "Head count", [true, false, false, false]),
+  ] {
+    open_screen(tab, screen)
+    for i, text in texts {
+      tab.click("Edit {row}")
+      expect is_taken(tab, field, text) == expected[i]
+    }
+  }
+}
