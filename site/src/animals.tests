@@ -4,7 +4,7 @@ import ./buyers { rank_buyers }
 import ./cases { in_2024 }
 import ./clearing { Clearing }
 import ./helpers { cleared, cleared_in, is_explained, january, ledger_of, plant, ranch, staying }
-import ./model
+import ./model/worlds { with_periods }
 import ./records { Records, Shipment }
 import ./report { report_row }
 import ./sheets { Sheets }
@@ -195,7 +195,7 @@ test "a month or a year has the lower bound of its last day, and the upper bound
 ) {
   set_time_limit(5m)
   var rng = random.new(seed)
-  records = model.with_periods(either_season(seed).records, edit rng)
+  records = with_periods(either_season(seed).records, edit rng)
   tracer = Tracer(Ledger(records))
   earliest = cleared_exactly(records, given => given.first_date())
   latest = cleared_exactly(records, given => given.last_date())

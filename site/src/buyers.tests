@@ -1,7 +1,10 @@
 import random
 import ./helpers { cleared, ledger_of, plant, ranch }
 import ./ledger { Ledger }
-import ./model { Ranch, Trip }
+import ./model/ground_rules { Era, era, place_called }
+import ./model/plays { all_histories }
+import ./model/truck_orders { has_round_trip_in_a_day }
+import ./model/worlds { Ranch, Trip, downhill_world, ranch_count, small_world, with_periods }
 import ./records { Records, Shipment }
 
 fn cards(ledger: Ledger) -> List<Text> {
@@ -37,13 +40,13 @@ test "a small certain link ranks above a large possible one" {
   expect rank_buyers(Tracer(ledger)).map(buyer => buyer.name) == ["R", "Q", "P"]
 }
 
-fn when_it_left(records: Records, shipment: Shipment) -> model.Era {
-  model.era(model.place_called(records, shipment.from), shipment.date)
+fn when_it_left(records: Records, shipment: Shipment) -> Era {
+  era(place_called(records, shipment.from), shipment.date)
 }
 
 // Returns the buyers, once each figure on their cards has been compared with the model.
 fn checked_buyers(records: Records) -> List<Buyer> {
-  histories = model.all_histories(records)
+  histories = all_histories(records)
   buyers = rank_buyers(Tracer(Ledger(records)))
   expect buyers.map(buyer => buyer.name).sorted() == ["P", "Q"]
 
@@ -62,7 +65,7 @@ fn checked_buyers(records: Records) -> List<Buyer> {
       counts = histories.map(history => rows.sum(row => history[row]))
       expect bounds.head == rows.sum(row => shipments[row].head)
       expect counts.all(count => bounds.least <= count <= bounds.most)
-      if not model.has_round_trip_in_a_day(records) {
+      if not has_round_trip_in_a_day(records) {
         expect counts.min() == bounds.least and counts.max() == bounds.most
       }
     }
@@ -72,17 +75,17 @@ fn checked_buyers(records: Records) -> List<Buyer> {
 }
 
 test "each buyer's total, direct and indirect bounds are the model's extremes" (
-  ranches: [Ranch; 4],
+  ranches: [Ranch; ranch_count],
   trips: List<Trip>,
 ) {
-  _ = checked_buyers(model.small_world(ranches, trips))
+  _ = checked_buyers(small_world(ranches, trips))
 }
 
 test "the cards match the model where a clearing is only known to a month or a year" {
   set_time_limit(120s)
   var rng = random.new(43)
   for _ in 0..3000 {
-    _ = checked_buyers(model.with_periods(model.downhill_world(edit rng), edit rng))
+    _ = checked_buyers(with_periods(downhill_world(edit rng), edit rng))
   }
 }
 
@@ -90,7 +93,7 @@ test "the cards match the model where two buyers share their suppliers" {
   set_time_limit(120s)
   var rng = random.new(11), both_linked = 0, labels = Set<Text>(), either_labels = Set<Text>()
   for _ in 0..5000 {
-    buyers = checked_buyers(model.downhill_world(edit rng))
+    buyers = checked_buyers(downhill_world(edit rng))
     if buyers.all(buyer => buyer.indirect.most > 0) { both_linked += 1 }
     for buyer in buyers {
       labels.add("{buyer.direct.link().name} {buyer.indirect.link().name}")

@@ -2,7 +2,7 @@ import random
 import ./helpers { cleared_in, all_bounds, look_alikes, plant, ranch, records_of, shipment_on }
 import ./ledger { Ledger }
 import ./messages { stale_row }
-import ./model
+import ./model/worlds { busy_world, downhill_world, relabeled }
 import ./tracer { Tracer }
 
 fn example() -> Records {
@@ -41,19 +41,15 @@ test "renaming any place changes nothing but that name, and no bound" (seed: u64
   var rng = random.new(seed)
   var names: List<Text> = ["Boa", "Boá", "Boa Vista", "BoaVista", "Vista", "Boa (2)", "Vista Boa"]
   rng.shuffle(edit names)
-  world = if rng.below(2) == 0 {
-    model.busy_world(edit rng)
-  } else {
-    model.downhill_world(edit rng)
-  }
+  world = if rng.below(2) == 0 { busy_world(edit rng) } else { downhill_world(edit rng) }
 
   ids = world.shipments.map(shipment => shipment.id)
-  before = model.relabeled(world, names, ids)
+  before = relabeled(world, names, ids)
   for i, place in before.places {
     var new_names = copy names
     new_names[i] = if rng.below(2) == 0 { names[6] } else { place.name.upper_ascii() }
     after = changed(before, :put_place(Place { ..place, name: new_names[i] }, place))
-    expect after == model.relabeled(world, new_names, ids)
+    expect after == relabeled(world, new_names, ids)
     expect all_bounds(after) == all_bounds(before)
   }
 }

@@ -2,7 +2,9 @@ import random
 import ./calendar { day_text }
 import ./cases { fattener, homecoming }
 import ./helpers { cleared, day, ledger_of, plant, ranch, records_of, without_stays }
-import ./model
+import ./model/ground_rules { as_trusted, is_within_stay }
+import ./model/truck_orders { can_be_shipped, has_round_trip_in_a_day }
+import ./model/worlds { busy_world, circling_world, staying_worlds }
 import ./records { Shipment }
 
 test "loads are in date order, however the records were written" {
@@ -34,9 +36,9 @@ test "the clearing day itself may be after the clearing, but isn't surely so" {
 }
 
 fn expect_to_trust_just_what_fits(records: Records) {
-  trusted = model.as_trusted(records)
-  expect model.can_be_shipped(trusted)
-  if model.can_be_shipped(records) {
+  trusted = as_trusted(records)
+  expect can_be_shipped(trusted)
+  if can_be_shipped(records) {
     expect trusted == records
     return
   }
@@ -45,7 +47,7 @@ fn expect_to_trust_just_what_fits(records: Records) {
   for i, place in trusted.places {
     var recounted = copy records
     recounted.places[i].own_herd = none
-    expect place.own_herd is none or not model.can_be_shipped(recounted)
+    expect place.own_herd is none or not can_be_shipped(recounted)
   }
 }
 
@@ -53,8 +55,8 @@ test "the counts that are kept could fill every truck, and counts that could are
   set_time_limit(120s)
   var rng = random.new(19)
   for _ in 0..3000 {
-    expect_to_trust_just_what_fits(model.circling_world(edit rng))
-    expect_to_trust_just_what_fits(model.busy_world(edit rng))
+    expect_to_trust_just_what_fits(circling_world(edit rng))
+    expect_to_trust_just_what_fits(busy_world(edit rng))
   }
 }
 
@@ -62,17 +64,17 @@ test "with stays, what's kept could fill every truck, and only a second circle i
   set_time_limit(120s)
   var rng = random.new(29), stuck_by_stays = 0, wrongly_reported = 0
   for _ in 0..2000 {
-    for records in model.staying_worlds(edit rng) {
-      trusted = model.as_trusted(records)
-      expect model.can_be_shipped(trusted)
+    for records in staying_worlds(edit rng) {
+      trusted = as_trusted(records)
+      expect can_be_shipped(trusted)
       if trusted == records { continue }
       ledger = Ledger(records)
-      if model.can_be_shipped(records) {
+      if can_be_shipped(records) {
         expect ledger.shortfalls.is_empty()
         earlier = records.shipments.filter(it => it.date.day_number() < ledger.gridlocks[0].day)
-        expect model.has_round_trip_in_a_day(Records { ..records, shipments: earlier })
+        expect has_round_trip_in_a_day(Records { ..records, shipments: earlier })
         wrongly_reported += 1
-      } else if ledger.shortfalls.is_empty() and model.can_be_shipped(without_stays(records)) {
+      } else if ledger.shortfalls.is_empty() and can_be_shipped(without_stays(records)) {
         stuck_by_stays += 1
       }
     }
@@ -103,9 +105,7 @@ fn finds_animal(
   edit tried: Set<Size>,
 ) -> Bool {
   for i, animal in animals {
-    if animal is some(arrival) and not model.is_within_stay(place, arrival.date, seat.date) {
-      continue
-    }
+    if animal is some(arrival) and not is_within_stay(place, arrival.date, seat.date) { continue }
 
     if not tried.add(i) { continue }
     given_up = copy seats[i]

@@ -1,7 +1,13 @@
 import random
 import ./cases { fattener, in_2024, long_cleared }
 import ./helpers { cleared, cleared_in, is_explained, ledger_of, plant, ranch, staying }
-import ./model { Lot, Ranch, Trip }
+import ./model/ground_rules { as_trusted }
+import ./model/plays { Lot, all_plays }
+import ./model/truck_orders { has_round_trip_in_a_day }
+import ./model/worlds {
+  Ranch, Trip, busy_world, downhill_world, plant_p, ranch_count, small_world, staying_worlds,
+  with_periods, with_stays,
+}
 import ./records { Place, Records }
 
 fn last_answers(rows: [(Int, Str, Str, Int)]) -> List<Text> {
@@ -86,9 +92,9 @@ expect listed(["a", "b", "c", "d"]) == "a, b, c and d"
 expect listed(["a", "b", "c", "d", "e"]) == "a, b, c and the rest elsewhere"
 
 // Reads "for example, 2 from A and 1 from C" as [2, 0, 1, 0], where `link` is "from".
-fn named_in(answer: Str, link: Str) -> [Int; 4]? {
+fn named_in(answer: Str, link: Str) -> [Int; ranch_count]? {
   example = try answer.cut_text("for example, ").1
-  var counts = [0; 4]
+  var counts = [0; ranch_count]
   for ranch, name in ["A", "B", "C", "D"] {
     (before, some(_)) = example.cut_text(" {link} {name}") else continue
     counts[ranch] = before.split(' ').list().last()?.to_int() else panic("a number comes first")
@@ -110,7 +116,7 @@ fn expect_true_examples(records: Records, reasons: [Reason], outcomes: [Lot]) {
       expect reason.answer.contains(" {named.sum()} could have stayed off")
     } else {
       expect not reason.answer.contains("for example")
-      expect reason.answer != round_trip or model.has_round_trip_in_a_day(records)
+      expect reason.answer != round_trip or has_round_trip_in_a_day(records)
     }
   }
 }
@@ -127,7 +133,7 @@ fn outcomes(plays: [List<Lot>], is_chosen: [Bool]) -> List<Lot> {
 }
 
 fn expect_true_reasons(records: Records) {
-  plays = model.all_plays(records)
+  plays = all_plays(records)
   tracer = Tracer(Ledger(records))
   for position, load in tracer.ledger.loads {
     reasons = load_reasons(tracer, position, tracer.find(:load(position)))
@@ -150,32 +156,32 @@ fn expect_true_reasons(records: Records) {
 }
 
 test "the ranches that an example names could all have supplied that many at once" (
-  ranches: [Ranch; 4],
+  ranches: [Ranch; ranch_count],
   trips: List<Trip>,
 ) {
   set_time_limit(5m)
-  expect_true_reasons(model.small_world(ranches, trips))
+  expect_true_reasons(small_world(ranches, trips))
 }
 
 test "the examples are true of long chains" {
   set_time_limit(120s)
   var rng = random.new(13)
-  for _ in 0..2000 { expect_true_reasons(model.downhill_world(edit rng)) }
+  for _ in 0..2000 { expect_true_reasons(downhill_world(edit rng)) }
 }
 
 test "the examples are true of busy worlds" {
   set_time_limit(120s)
   var rng = random.new(17)
-  for _ in 0..2000 { expect_true_reasons(model.busy_world(edit rng)) }
+  for _ in 0..2000 { expect_true_reasons(busy_world(edit rng)) }
 }
 
 test "the examples are true where a clearing is only known to a month or a year" {
   set_time_limit(240s)
   var rng = random.new(53)
   for _ in 0..1000 {
-    records = model.with_periods(model.downhill_world(edit rng), edit rng)
+    records = with_periods(downhill_world(edit rng), edit rng)
     expect_true_reasons(records)
-    expect_true_reasons(model.as_trusted(model.with_stays(records, edit rng)))
+    expect_true_reasons(as_trusted(with_stays(records, edit rng)))
   }
 }
 
@@ -211,11 +217,11 @@ test "the examples are true of worlds with stays, and most bounds have one" {
   set_time_limit(240s)
   var rng = random.new(41), linked = 0, explained = 0
   for _ in 0..1000 {
-    records = model.as_trusted(model.with_stays(model.downhill_world(edit rng), edit rng))
+    records = as_trusted(with_stays(downhill_world(edit rng), edit rng))
     expect_true_reasons(records)
 
     tracer = Tracer(Ledger(records))
-    finding = tracer.find(:indirect(4))
+    finding = tracer.find(:indirect(plant_p))
     if finding.bounds.most == 0 { continue }
     linked += 1
     if is_explained(tracer.ledger, finding) { explained += 1 }
@@ -223,6 +229,6 @@ test "the examples are true of worlds with stays, and most bounds have one" {
 
   expect linked >= 100 and explained * 10 >= linked * 9
   for _ in 0..200 {
-    for records in model.staying_worlds(edit rng) { expect_true_reasons(model.as_trusted(records)) }
+    for records in staying_worlds(edit rng) { expect_true_reasons(as_trusted(records)) }
   }
 }

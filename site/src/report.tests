@@ -2,7 +2,10 @@ import random
 import ./cases { in_2024 }
 import ./helpers { plant, ranch, shipment_on, staying }
 import ./ledger { Ledger }
-import ./model { Ranch, Trip }
+import ./model/ground_rules { as_trusted, is_within_stay, place_called }
+import ./model/worlds {
+  Ranch, Trip, busy_world, circling_world, downhill_world, ranch_count, small_world, with_stays,
+}
 import ./records { Records, Shipment }
 
 // Each shipment's warning by its ID, as it's read back from the file.
@@ -48,15 +51,13 @@ test "a reported ranch lies behind a shipment only by a chain that keeps the sta
 
 // The rule, worked out slowly from the rows.
 fn expected_warning(records: Records, last: Shipment) -> Text {
-  kept = model.as_trusted(records)
+  kept = as_trusted(records)
   var leading: List<Shipment> = [last]
   for _ in records.shipments {
     leading = records.shipments.filter(it => {
-      place = model.place_called(kept, it.to)
+      place = place_called(kept, it.to)
       it == last
-        or leading.any(
-          next => it.to == next.from and model.is_within_stay(place, it.date, next.date)
-        )
+        or leading.any(next => it.to == next.from and is_within_stay(place, it.date, next.date))
     })
   }
 
@@ -73,18 +74,18 @@ fn expected_warning(records: Records, last: Shipment) -> Text {
 }
 
 test "each row warns of just the reported ranches that lie behind it" (
-  ranches: [Ranch; 4],
+  ranches: [Ranch; ranch_count],
   trips: List<Trip>,
   seed: u64,
 ) {
   var rng = random.new(seed)
   for world in [
-    model.small_world(ranches, trips),
-    model.busy_world(edit rng),
-    model.downhill_world(edit rng),
-    model.circling_world(edit rng),
+    small_world(ranches, trips),
+    busy_world(edit rng),
+    downhill_world(edit rng),
+    circling_world(edit rng),
   ] {
-    for records in [world, model.with_stays(world, edit rng)] {
+    for records in [world, with_stays(world, edit rng)] {
       expect warnings(records)
         == Map.of(records.shipments, it => (it.id, expected_warning(records, it)))
     }

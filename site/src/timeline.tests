@@ -1,6 +1,8 @@
 import random
 import ./helpers { cleared, ledger_of, plant, ranch, staying }
-import ./model { Ranch, Trip }
+import ./model/worlds {
+  Ranch, Trip, busy_world, downhill_world, plant_p, ranch_count, small_world, staying_worlds,
+}
 import ./records { Place }
 import ./steps { rank_steps }
 import ./upstream { retrace, route_to }
@@ -85,8 +87,7 @@ test "a chain that's too long to draw doesn't crowd out one that fits" {
 
 test "each linked load has a chain to draw, which keeps the stays" (seed: u64) {
   var rng = random.new(seed)
-  for records in model.staying_worlds(edit rng)
-      + [model.busy_world(edit rng), model.downhill_world(edit rng)] {
+  for records in staying_worlds(edit rng) + [busy_world(edit rng), downhill_world(edit rng)] {
     tracer = Tracer(Ledger(records))
     ledger = tracer.ledger
     for position in 0..ledger.loads.size {
@@ -100,12 +101,15 @@ test "each linked load has a chain to draw, which keeps the stays" (seed: u64) {
   }
 }
 
-test "while everything fits, stepping back moves nothing" (ranches: [Ranch; 4], trips: List<Trip>) {
-  ledger = Ledger(model.small_world(ranches, trips))
-  at_buyer = laid_out(ledger, Trail(4))
+test "while everything fits, stepping back moves nothing" (
+  ranches: [Ranch; ranch_count],
+  trips: List<Trip>,
+) {
+  ledger = Ledger(small_world(ranches, trips))
+  at_buyer = laid_out(ledger, Trail(plant_p))
   expect at_buyer.hidden_loads == 0
   for position in 0..ledger.loads.size {
-    trail = route_to(ledger, Trail(4), position) else continue
+    trail = route_to(ledger, Trail(plant_p), position) else continue
     expect laid_out(ledger, trail) == at_buyer
   }
 }

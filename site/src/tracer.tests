@@ -3,7 +3,14 @@ import ./cases { fattener, four_deliveries, homecoming, in_2024 }
 import ./helpers {
   all_bounds, cleared, cleared_in, is_explained, ledger_of, plant, ranch, staying, without_stays,
 }
-import ./model { Ranch, Trip }
+import ./model/ground_rules { as_trusted }
+import ./model/journeys { most_brought }
+import ./model/plays { all_histories }
+import ./model/truck_orders { has_round_trip_in_a_day }
+import ./model/worlds {
+  Ranch, Trip, busy_world, plant_p, plant_q, ranch_count, small_world, staying_worlds, with_periods,
+  with_stays,
+}
 import ./records { Herd, Place, Records }
 
 const buyer = 4
@@ -63,13 +70,13 @@ test "direct and indirect deliveries are told apart" {
 test "a buyer with no deliveries has no link" { expect span(0, [], :deliveries(buyer)) == (0, 0) }
 
 fn expect_to_match_model(records: Records) {
-  histories = model.all_histories(records)
-  is_exact = not model.has_round_trip_in_a_day(records)
+  histories = all_histories(records)
+  is_exact = not has_round_trip_in_a_day(records)
   tracer = Tracer(Ledger(records))
   loads = tracer.ledger.loads
   var questions =
     List.filled_by(loads.size, i => (Target.load(i), loads.filter(it => it == loads[i])))
-  questions.push((:deliveries(buyer), loads.filter(load => load.to == buyer)))
+  questions.push((:deliveries(plant_p), loads.filter(load => load.to == plant_p)))
 
   for (target, chosen) in questions {
     rows = chosen.filter_map(load => records.shipments.find_where(row => row.id == load.id))
@@ -84,26 +91,26 @@ fn expect_to_match_model(records: Records) {
 }
 
 test "the bounds are the extremes of all that could have happened" (
-  ranches: [Ranch; 4],
+  ranches: [Ranch; ranch_count],
   trips: List<Trip>,
 ) {
-  expect_to_match_model(model.small_world(ranches, trips))
+  expect_to_match_model(small_world(ranches, trips))
 }
 
 test "the bounds match the model in busy worlds" {
   set_time_limit(120s)
   var rng = random.new(7)
-  for _ in 0..1500 { expect_to_match_model(model.busy_world(edit rng)) }
+  for _ in 0..1500 { expect_to_match_model(busy_world(edit rng)) }
 }
 
 test "the bounds match the model where a clearing is only known to a month or a year" (
-  ranches: [Ranch; 4],
+  ranches: [Ranch; ranch_count],
   trips: List<Trip>,
   seed: u64,
 ) {
   set_time_limit(5m)
   var rng = random.new(seed)
-  expect_to_match_model(model.with_periods(model.small_world(ranches, trips), edit rng))
+  expect_to_match_model(with_periods(small_world(ranches, trips), edit rng))
 }
 
 fn total(records: Records) -> Text {
@@ -173,7 +180,7 @@ test "own cattle that have left are gone, and come back as arrivals" {
 
 fn all_targets(records: Records) -> List<Target> {
   var targets = List.filled_by(records.shipments.size, i => Target.load(i))
-  for site in [4, 5] {
+  for site in [plant_p, plant_q] {
     targets += [:deliveries(site), :direct(site), :indirect(site), :either(site)]
   }
 
@@ -186,8 +193,8 @@ fn bounds_by_target(records: Records) -> List<Bounds> {
 }
 
 fn expect_to_keep_stays(records: Records) {
-  kept = model.as_trusted(records)
-  histories = model.all_histories(kept)
+  kept = as_trusted(records)
+  histories = all_histories(kept)
   tracer = Tracer(Ledger(records))
   loads = tracer.ledger.loads
   for target in all_targets(records) {
@@ -198,8 +205,8 @@ fn expect_to_keep_stays(records: Records) {
     bounds = tracer.find(target).bounds
     expect histories.all(history => bounds.least <= rows.sum(row => history[row]) <= bounds.most)
     if not tracer.ledger.has_stays() { continue }
-    expect bounds.most <= model.most_brought(kept, rows, true)
-    expect bounds.least >= bounds.head - model.most_brought(kept, rows, false)
+    expect bounds.most <= most_brought(kept, rows, true)
+    expect bounds.least >= bounds.head - most_brought(kept, rows, false)
   }
 }
 
@@ -207,22 +214,26 @@ test "with stays, the bounds hold all that could have happened, and no more than
   set_time_limit(240s)
   var rng = random.new(31)
   for _ in 0..300 {
-    for records in model.staying_worlds(edit rng) { expect_to_keep_stays(records) }
+    for records in staying_worlds(edit rng) { expect_to_keep_stays(records) }
   }
 }
 
-test "that's so wherever the clearings are" (ranches: [Ranch; 4], trips: List<Trip>, seed: u64) {
+test "with stays, the bounds fit the model wherever the clearings are" (
+  ranches: [Ranch; ranch_count],
+  trips: List<Trip>,
+  seed: u64,
+) {
   set_time_limit(5m)
   var rng = random.new(seed)
-  expect_to_keep_stays(model.with_stays(model.small_world(ranches, trips), edit rng))
+  expect_to_keep_stays(with_stays(small_world(ranches, trips), edit rng))
 }
 
-test "that's so where a clearing is only known to a month or a year" {
+test "with stays, the bounds fit the model where a clearing is only known to a month or a year" {
   set_time_limit(240s)
   var rng = random.new(47)
   for _ in 0..150 {
-    for records in model.staying_worlds(edit rng) {
-      expect_to_keep_stays(model.with_periods(records, edit rng))
+    for records in staying_worlds(edit rng) {
+      expect_to_keep_stays(with_periods(records, edit rng))
     }
   }
 }
@@ -231,9 +242,9 @@ test "no stay widens a bound, alone or with others, unless it gets a ranch repor
   set_time_limit(120s)
   var rng = random.new(37), narrowed = 0
   for _ in 0..1000 {
-    for records in model.staying_worlds(edit rng) {
+    for records in staying_worlds(edit rng) {
       var looser = copy records
-      edit place = looser.places[rng.below(4)]
+      edit place = looser.places[rng.below(ranch_count)]
       if rng.below(2) == 0 { place.shortest_stay = none } else { place.longest_stay = none }
 
       for before in [looser, without_stays(records)] {

@@ -1,6 +1,6 @@
 import random
 import ./helpers { all_bounds, plant, ranch, records_of }
-import ./model
+import ./model/worlds { downhill_world, relabeled }
 import ./records { Refusal }
 import ./sheets { Sheets }
 
@@ -51,13 +51,13 @@ test "saved twins open with every row and bound as before, and can be downloaded
   var rng = random.new(seed), names = copy spellings, ids = copy spellings
   rng.shuffle(edit names)
   rng.shuffle(edit ids)
-  plain = model.downhill_world(edit rng)
-  saved = model.relabeled(plain, names, ids)
+  plain = downhill_world(edit rng)
+  saved = relabeled(plain, names, ids)
 
   opened = tell_twins_apart(saved)
   new_names = opened.records.places.map(place => place.name)
   new_ids = opened.records.shipments.map(shipment => shipment.id)
-  expect opened.records == model.relabeled(plain, new_names, new_ids)
+  expect opened.records == relabeled(plain, new_names, new_ids)
   expect all_bounds(opened.records) == all_bounds(saved)
   expect opened.renamed_places == expect_only_twins_to_change(names, new_names)
   expect opened.renamed_shipments == expect_only_twins_to_change(ids, new_ids)

@@ -1,7 +1,10 @@
 import random
 import ./helpers { day, ledger_of, plant, ranch }
 import ./ledger { Load }
-import ./model { Ranch, Trip }
+import ./model/worlds {
+  Ranch, Trip, busy_world, downhill_world, plant_p, plant_q, ranch_count, small_world,
+  staying_worlds,
+}
 
 const buyer = 3
 
@@ -39,11 +42,11 @@ test "a route keeps as much of the trail as it can" {
 }
 
 test "every route ends at its load, and no hop on it widens any ranch's dates" (
-  ranches: [Ranch; 4],
+  ranches: [Ranch; ranch_count],
   trips: List<Trip>,
 ) {
-  ledger = Ledger(model.small_world(ranches, trips))
-  start = Trail(each(4, 5))
+  ledger = Ledger(small_world(ranches, trips))
+  start = Trail(each(plant_p, plant_q))
   for position, _ in find_leads(ledger, start) {
     route = route_to(ledger, start, position) else panic("a lead has a route")
     expect route.loads.last() == ledger.loads[position]
@@ -121,7 +124,7 @@ test "the dates and loads that still matter are those of the walks that go furth
   seed: u64,
 ) {
   var rng = random.new(seed)
-  expect_to_match_walks(Ledger(model.busy_world(edit rng)), 4)
-  expect_to_match_walks(Ledger(model.downhill_world(edit rng)), 5)
-  for records in model.staying_worlds(edit rng) { expect_to_match_walks(Ledger(records), 4) }
+  expect_to_match_walks(Ledger(busy_world(edit rng)), plant_p)
+  expect_to_match_walks(Ledger(downhill_world(edit rng)), plant_q)
+  for records in staying_worlds(edit rng) { expect_to_match_walks(Ledger(records), plant_p) }
 }
