@@ -1,11 +1,10 @@
 import random
 import ./helpers { cleared, ledger_of, plant, ranch }
 import ./ledger { Ledger }
-import ./model/ground_rules { Era, era, place_called }
-import ./model/plays { all_histories }
-import ./model/truck_orders { has_round_trip_in_a_day }
+import ./model/comparison { expect_to_fit_model }
 import ./model/worlds { Ranch, Trip, downhill_world, ranch_count, small_world, with_periods }
-import ./records { Records, Shipment }
+import ./records { Records }
+import ./tracer { Target }
 
 fn cards(ledger: Ledger) -> List<Text> {
   rank_buyers(Tracer(ledger))
@@ -40,37 +39,22 @@ test "a small certain link ranks above a large possible one" {
   expect rank_buyers(Tracer(ledger)).map(buyer => buyer.name) == ["R", "Q", "P"]
 }
 
-fn when_it_left(records: Records, shipment: Shipment) -> Era {
-  era(place_called(records, shipment.from), shipment.date)
+fn figures_on(card: Buyer) -> List<(Target, Bounds)> {
+  [
+    (:deliveries(card.site), card.total),
+    (:direct(card.site), card.direct),
+    (:indirect(card.site), card.indirect),
+    (:either(card.site), card.either),
+  ]
 }
 
 // Returns the buyers, once each figure on their cards has been compared with the model.
 fn checked_buyers(records: Records) -> List<Buyer> {
-  histories = all_histories(records)
-  buyers = rank_buyers(Tracer(Ledger(records)))
+  ledger = Ledger(records)
+  buyers = rank_buyers(Tracer(ledger))
   expect buyers.map(buyer => buyer.name).sorted() == ["P", "Q"]
-
-  shipments = records.shipments
-  for buyer in buyers {
-    all = List.filled_by(shipments.size, row => row).filter(row => shipments[row].to == buyer.name)
-    direct = all.filter(row => when_it_left(records, shipments[row]) == :cleared)
-    either = all.filter(row => when_it_left(records, shipments[row]) == :either)
-    indirect = all.filter(row => not direct.has(row) and not either.has(row))
-    for (bounds, rows) in [
-      (buyer.total, all),
-      (buyer.direct, direct),
-      (buyer.indirect, indirect),
-      (buyer.either, either),
-    ] {
-      counts = histories.map(history => rows.sum(row => history[row]))
-      expect bounds.head == rows.sum(row => shipments[row].head)
-      expect counts.all(count => bounds.least <= count <= bounds.most)
-      if not has_round_trip_in_a_day(records) {
-        expect counts.min() == bounds.least and counts.max() == bounds.most
-      }
-    }
-  }
-
+  expect buyers.all(buyer => records.places[buyer.site].name == buyer.name)
+  expect_to_fit_model(records, ledger, buyers.flat_map(figures_on))
   buyers
 }
 

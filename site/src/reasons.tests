@@ -1,12 +1,13 @@
 import random
 import ./cases { fattener, in_2024, long_cleared }
 import ./helpers { cleared, cleared_in, is_explained, ledger_of, plant, ranch, staying }
+import ./model/comparison { rows_of }
 import ./model/ground_rules { as_trusted }
 import ./model/plays { Lot, all_plays }
 import ./model/truck_orders { has_round_trip_in_a_day }
 import ./model/worlds {
-  Ranch, Trip, busy_world, downhill_world, plant_p, ranch_count, small_world, staying_worlds,
-  with_periods, with_stays,
+  Ranch, Trip, busy_world, downhill_world, plant_p, plant_q, ranch_count, small_world,
+  staying_worlds, with_periods, with_stays,
 }
 import ./records { Place, Records }
 
@@ -121,13 +122,10 @@ fn expect_true_examples(records: Records, reasons: [Reason], outcomes: [Lot]) {
   }
 }
 
-fn outcomes(plays: [List<Lot>], is_chosen: [Bool]) -> List<Lot> {
+fn outcomes(plays: [List<Lot>], rows: [Size]) -> List<Lot> {
   plays.map(play => {
     var all = Lot {}
-    for row, lot in play {
-      if is_chosen[row] { all.add(lot) }
-    }
-
+    for row in rows { all.add(play[row]) }
     all
   })
 }
@@ -135,23 +133,16 @@ fn outcomes(plays: [List<Lot>], is_chosen: [Bool]) -> List<Lot> {
 fn expect_true_reasons(records: Records) {
   plays = all_plays(records)
   tracer = Tracer(Ledger(records))
-  for position, load in tracer.ledger.loads {
+  for position in 0..tracer.ledger.loads.size {
     reasons = load_reasons(tracer, position, tracer.find(:load(position)))
-    expect_true_examples(
-      records,
-      reasons,
-      outcomes(plays, records.shipments.map(it => it.id == load.id)),
-    )
+    rows = rows_of(records, tracer.ledger, :load(position))
+    expect_true_examples(records, reasons, outcomes(plays, rows))
   }
 
-  for site, place in records.places {
-    if place.kind != :plant { continue }
+  for site in [plant_p, plant_q] {
     reasons = buyer_reasons(tracer, site, tracer.find(:deliveries(site)))
-    expect_true_examples(
-      records,
-      reasons,
-      outcomes(plays, records.shipments.map(it => it.to == place.name)),
-    )
+    rows = rows_of(records, tracer.ledger, :deliveries(site))
+    expect_true_examples(records, reasons, outcomes(plays, rows))
   }
 }
 

@@ -3,10 +3,7 @@ import ./cases { fattener, four_deliveries, homecoming, in_2024 }
 import ./helpers {
   all_bounds, cleared, cleared_in, is_explained, ledger_of, plant, ranch, staying, without_stays,
 }
-import ./model/ground_rules { as_trusted }
-import ./model/journeys { most_brought }
-import ./model/plays { all_histories }
-import ./model/truck_orders { has_round_trip_in_a_day }
+import ./model/comparison { all_targets, expect_to_fit_model, promised_tightness }
 import ./model/worlds {
   Ranch, Trip, busy_world, plant_p, plant_q, ranch_count, small_world, staying_worlds, with_periods,
   with_stays,
@@ -69,24 +66,14 @@ test "direct and indirect deliveries are told apart" {
 
 test "a buyer with no deliveries has no link" { expect span(0, [], :deliveries(buyer)) == (0, 0) }
 
-fn expect_to_match_model(records: Records) {
-  histories = all_histories(records)
-  is_exact = not has_round_trip_in_a_day(records)
+fn expect_true_findings(records: Records) {
   tracer = Tracer(Ledger(records))
-  loads = tracer.ledger.loads
-  var questions =
-    List.filled_by(loads.size, i => (Target.load(i), loads.filter(it => it == loads[i])))
-  questions.push((:deliveries(plant_p), loads.filter(load => load.to == plant_p)))
-
-  for (target, chosen) in questions {
-    rows = chosen.filter_map(load => records.shipments.find_where(row => row.id == load.id))
-    counts = histories.map(history => rows.sum(row => history[row]))
-    finding = tracer.find(target)
-    expect counts.all(count => finding.bounds.least <= count <= finding.bounds.most)
-    if is_exact {
-      expect counts.min() == finding.bounds.least and counts.max() == finding.bounds.most
-      expect finding.bounds.most == 0 or is_explained(tracer.ledger, finding)
-    }
+  findings = all_targets(records).map(target => (target, tracer.find(target)))
+  answers = findings.map(((target, finding)) => (target, finding.bounds))
+  expect_to_fit_model(records, tracer.ledger, answers)
+  if promised_tightness(records) != :exact { return }
+  for (_, finding) in findings {
+    expect finding.bounds.most == 0 or is_explained(tracer.ledger, finding)
   }
 }
 
@@ -94,13 +81,13 @@ test "the bounds are the extremes of all that could have happened" (
   ranches: [Ranch; ranch_count],
   trips: List<Trip>,
 ) {
-  expect_to_match_model(small_world(ranches, trips))
+  expect_true_findings(small_world(ranches, trips))
 }
 
 test "the bounds match the model in busy worlds" {
   set_time_limit(120s)
   var rng = random.new(7)
-  for _ in 0..1500 { expect_to_match_model(busy_world(edit rng)) }
+  for _ in 0..1500 { expect_true_findings(busy_world(edit rng)) }
 }
 
 test "the bounds match the model where a clearing is only known to a month or a year" (
@@ -110,7 +97,7 @@ test "the bounds match the model where a clearing is only known to a month or a 
 ) {
   set_time_limit(5m)
   var rng = random.new(seed)
-  expect_to_match_model(with_periods(small_world(ranches, trips), edit rng))
+  expect_true_findings(with_periods(small_world(ranches, trips), edit rng))
 }
 
 fn total(records: Records) -> Text {
@@ -178,43 +165,11 @@ test "own cattle that have left are gone, and come back as arrivals" {
   expect total(homecoming("08-01")) == "Possible, 0–10 of 10"
 }
 
-fn all_targets(records: Records) -> List<Target> {
-  var targets = List.filled_by(records.shipments.size, i => Target.load(i))
-  for site in [plant_p, plant_q] {
-    targets += [:deliveries(site), :direct(site), :indirect(site), :either(site)]
-  }
-
-  targets
-}
-
-fn bounds_by_target(records: Records) -> List<Bounds> {
-  tracer = Tracer(Ledger(records))
-  all_targets(records).map(target => tracer.find(target).bounds)
-}
-
-fn expect_to_keep_stays(records: Records) {
-  kept = as_trusted(records)
-  histories = all_histories(kept)
-  tracer = Tracer(Ledger(records))
-  loads = tracer.ledger.loads
-  for target in all_targets(records) {
-    rows: List<Size> = List
-      .filled_by(loads.size, i => i)
-      .filter(i => includes(tracer.ledger, target, i))
-      .filter_map(i => records.shipments.find_where(row => row.id == loads[i].id))
-    bounds = tracer.find(target).bounds
-    expect histories.all(history => bounds.least <= rows.sum(row => history[row]) <= bounds.most)
-    if not tracer.ledger.has_stays() { continue }
-    expect bounds.most <= most_brought(kept, rows, true)
-    expect bounds.least >= bounds.head - most_brought(kept, rows, false)
-  }
-}
-
 test "with stays, the bounds hold all that could have happened, and no more than could be brought" {
   set_time_limit(240s)
   var rng = random.new(31)
   for _ in 0..300 {
-    for records in staying_worlds(edit rng) { expect_to_keep_stays(records) }
+    for records in staying_worlds(edit rng) { expect_true_findings(records) }
   }
 }
 
@@ -225,7 +180,7 @@ test "with stays, the bounds fit the model wherever the clearings are" (
 ) {
   set_time_limit(5m)
   var rng = random.new(seed)
-  expect_to_keep_stays(with_stays(small_world(ranches, trips), edit rng))
+  expect_true_findings(with_stays(small_world(ranches, trips), edit rng))
 }
 
 test "with stays, the bounds fit the model where a clearing is only known to a month or a year" {
@@ -233,9 +188,14 @@ test "with stays, the bounds fit the model where a clearing is only known to a m
   var rng = random.new(47)
   for _ in 0..150 {
     for records in staying_worlds(edit rng) {
-      expect_to_keep_stays(with_periods(records, edit rng))
+      expect_true_findings(with_periods(records, edit rng))
     }
   }
+}
+
+fn bounds_by_target(records: Records) -> List<Bounds> {
+  tracer = Tracer(Ledger(records))
+  all_targets(records).map(target => tracer.find(target).bounds)
 }
 
 test "no stay widens a bound, alone or with others, unless it gets a ranch reported" {
