@@ -254,7 +254,7 @@ The rules are in site/src, and the views are in site/src/views.
 | rows, animals, histories | What the claims are judged by. Their longer proofs are in site/src/proofs |
 | chains | What counts as a chain, and finding them |
 | behind | Which ranches lie behind a shipment, for its warning |
-| flows, stops, supply, transfers | Maximum flows that find what limits a shipment, by the herds and by the stays. They aren't proved |
+| flows, stops, herd_flows, stay_flows | Maximum flows that find what limits a shipment, by the herds and by the stays. They aren't proved |
 | ceiling, fences, tracer, bounds | Proved bounds, which are true whatever those searches propose |
 | examples | Whether a search's answer can be given as an example |
 | trail, steps, upstream | Stepping back |

@@ -1,8 +1,9 @@
 // What could really have happened, told one animal at a time. This is the brief's own meaning, with
 // no balances or chains in it. Nothing in this file runs on the page.
 import ./chains { can_feed, chain_goes_on, ends_chain }
+import ./fences { Fence }
 import ./histories {
-  Fence, are_apart, are_counted, fits_fence, fits_fences, fits_herd, fits_herd_since, fits_load,
+  are_apart, are_counted, fits_fence, fits_fences, fits_herd, fits_herd_since, fits_load,
   head_counts, herd_counts, is_all_forest, is_closed, is_history, marked_total, net_gain,
 }
 import ./ledger { Ledger, Load }

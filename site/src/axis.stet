@@ -1,7 +1,7 @@
 // The timeline's scale of dates.
 import time
-import ./calendar { date_of, format_day }
-import ./ledger { Day, Ledger }
+import ./calendar { Day, date_of, format_day }
+import ./ledger { Ledger }
 
 // The scale runs from `left` to `right`, with a `margin` before the first load and after the last.
 pub table Frame | width: Int | left: Int | right: Int | margin: Int | max_ticks: Int {

@@ -1,6 +1,9 @@
+// Day numbers, and how they're written.
 import time
 import zone
-import ./ledger { Day }
+
+// A date as a count of days, so that a stay can be added to it.
+pub type Day = Int
 
 pub fn date_of(day: Day) -> time.Date { time.Date.from_day_number(day) }
 

@@ -4,11 +4,11 @@
 // herd is an amount that's never negative, so adding one to the total can only raise it. With the
 // right facts most of the weights cancel, and what's left is easy to limit. The limit is true
 // whichever facts are used, so the search that chooses them needs no proof.
+import ./calendar { Day }
+import ./cattle { Cattle }
 import ./chains { ends_chain }
 import ./histories { head_counts, is_history, net_gain }
-import ./ledger { Day, Ledger, Load, net_arrivals }
-
-pub type Cattle = grazed | other
+import ./ledger { Ledger, Load, net_arrivals }
 
 // By the end of this day, this ranch hadn't sent on more of such cattle than it had.
 // A fact about the others may start from the end of an earlier day, when they were at most its

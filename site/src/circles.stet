@@ -1,7 +1,8 @@
 // When cattle go round between ranches within one day, some truck has to go first. So the herds can
 // be too small for that day's loads, even though every ranch's balance is right by the evening.
 import graph
-import ./ledger { Day, Load, Site }
+import ./calendar { Day }
+import ./ledger { Load, Site }
 import ./stock { Departure, departures_from, own_needed }
 
 // A circle of ranches for whose trucks no order was found. Any of their counts may be too low.

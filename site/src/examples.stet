@@ -1,6 +1,6 @@
 // Chooses a supply that can be given as an example of a bound. One search ignores the stays, and
 // the other what filled the rest of each truck, so either may name a source that's ruled out.
-import ./ceiling { Cattle }
+import ./cattle { Cattle }
 import ./circles { find_gridlocks }
 import ./flows { Supply }
 import ./ledger { Ledger, Load, Site }

@@ -3,15 +3,25 @@
 // Put a fence round any loads. An animal on one of them was raised by one of their senders, or came
 // in by a gate: a load outside that feeds one inside. So the gates and those herds limit what's
 // there. The limit is true wherever the fence is put, so the search that chooses it needs no proof.
-import ./ceiling { Cattle, marks_chains }
+import ./calendar { Day }
+import ./cattle { Cattle }
+import ./ceiling { marks_chains }
 import ./chains { can_feed }
 import ./histories {
-  Fence, are_apart, are_counted, fits_fence, fits_fences, head_counts, herd_counts, is_all_forest,
+  are_apart, are_counted, fits_fence, fits_fences, head_counts, herd_counts, is_all_forest,
   is_closed, is_history, marked_total,
 }
-import ./ledger { Day, Ledger }
+import ./ledger { Ledger }
 import ./rows { keeps_stay }
 import ./stays { Stay }
+
+// The first three have a mark for each load, and the last has one for each site.
+pub data Fence {
+  is_chosen: List<Bool>,
+  is_inside: List<Bool>,
+  is_gate: List<Bool>,
+  is_sender: List<Bool>,
+}
 
 // The most cattle of one kind that the chosen loads can have had, if this fence sets a limit.
 pub fn fence_limit(

@@ -3,9 +3,10 @@ import time
 import unicode
 import ./bounds { Bounds }
 import ./buyers { rank_buyers }
+import ./calendar { Day }
 import ./clearing { Clearing }
 import ./examples { find_example }
-import ./ledger { Day, Ledger }
+import ./ledger { Ledger }
 import ./records { Days, Herd, Place, Records, Shipment }
 import ./tracer { Finding, Tracer }
 

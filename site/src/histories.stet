@@ -2,6 +2,7 @@
 // fit them. A history says how many head in each load had grazed on cleared land. Nothing in this
 // file runs: it's what the claims about bounds are judged by.
 import ./chains { can_feed, ends_chain }
+import ./fences { Fence }
 import ./ledger { Ledger, Load }
 
 pub spec fn is_history(ledger: Ledger, grazed: [Int]) -> Bool {
@@ -76,14 +77,6 @@ pub spec fn net_gain(loads: [Load], counts: [Int], site: Int, day: Int) -> Int {
   if load.day > day { return earlier }
   if load.to == site { return earlier + counts[last] }
   if load.from == site { earlier - counts[last] } else { earlier }
-}
-
-// The first three have a mark for each load, and the last has one for each site.
-pub data Fence {
-  is_chosen: List<Bool>,
-  is_inside: List<Bool>,
-  is_gate: List<Bool>,
-  is_sender: List<Bool>,
 }
 
 // Every way back from the chosen loads that keeps the stays is inside the fence until it meets a

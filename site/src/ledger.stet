@@ -1,6 +1,7 @@
 // The records in the form that the rules work on. Places and shipments are known by their
 // positions, dates are day numbers, and shipments are in date order.
 import time
+import ./calendar { Day }
 import ./circles { Gridlock, find_gridlocks }
 import ./clearing { Clearing }
 import ./records { Head, Herd, Kind, Place, Records, is_well_formed }
@@ -9,8 +10,6 @@ import ./stays { Stay, stay_at }
 import ./stock { excess, first_shortfall, is_first_shortfall, never_runs_short, ready_on, sent_on }
 
 part proofs/ledger
-
-pub type Day = Int
 
 // The first and last days on which a ranch's forest could have fallen.
 pub data Period { first: Day, last: Day, given: Clearing } where first <= last

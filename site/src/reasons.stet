@@ -1,6 +1,6 @@
 // Puts a finding into words.
 import ./bounds { Bounds }
-import ./ceiling { Cattle }
+import ./cattle { Cattle }
 import ./examples { find_example }
 import ./flows { Origin }
 import ./ledger { Ledger, Load }

@@ -1,5 +1,5 @@
 // How many days after arriving at a ranch an animal can be shipped on.
-import ./ledger { Day }
+import ./calendar { Day }
 import ./records { Days, Place }
 import ./rows { keeps_stay }
 

@@ -1,6 +1,7 @@
 // Whether one ranch could have filled its trucks. It does best to send the arrivals that have
 // waited longest, and to keep its own herd for last, since only those can leave at any time.
-import ./ledger { Day, Load, Shortfall, is_in_date_order }
+import ./calendar { Day }
+import ./ledger { Load, Shortfall, is_in_date_order }
 import ./records { Herd }
 import ./rows { keeps_stay }
 import ./stays { Stay }

@@ -1,6 +1,7 @@
 // A stop is a site on a day when cattle came or went. Everything that happens at a site in one day
 // shares a stop, since the records don't say in what order it happened.
-import ./ledger { Day, Ledger }
+import ./calendar { Day }
+import ./ledger { Ledger }
 
 // `herd` is the most cattle that can have stayed on until the site's next stop, if that's known.
 pub data Stop { site: Size, day: Day, herd: Int?, is_first: Bool, next: Size? = none }

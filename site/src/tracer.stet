@@ -1,15 +1,16 @@
 // Works out the bounds for a load, or for all that a buyer took in.
 import ./animals { Animal, could_have_happened, grazed_counts, what_happened_is_a_history }
 import ./bounds { Bounds }
-import ./ceiling { Cattle, Fact, ceiling, marks_chains, weighted }
+import ./cattle { Cattle }
+import ./ceiling { Fact, ceiling, marks_chains, weighted }
 import ./chains { ends_chain, find_chained }
 import ./fences { fence_limit }
 import ./flows { Network, Supply }
+import ./herd_flows { bottlenecks, herd_network }
 import ./histories { head_counts, is_history, marked_total }
 import ./ledger { Ledger }
+import ./stay_flows { loads_with_room, stay_network }
 import ./stops { Timetable }
-import ./supply { bottlenecks, stop_network }
-import ./transfers { loads_with_room, transfer_network }
 
 // A delivery is direct if it came straight from a cleared ranch. One that left within the
 // clearing's day, month or year could be either.
@@ -46,8 +47,8 @@ fn networks(
   is_chained: [Bool],
   cattle: Cattle,
 ) -> List<Network> {
-  var found: List<Network> = [stop_network(ledger, timetable, cattle)]
-  if ledger.has_stays() { found.push(transfer_network(ledger, is_chained, cattle)) }
+  var found: List<Network> = [herd_network(ledger, timetable, cattle)]
+  if ledger.has_stays() { found.push(stay_network(ledger, is_chained, cattle)) }
   found
 }
 

@@ -1,6 +1,7 @@
 // The path that a researcher has taken backward from a buyer.
+import ./calendar { Day }
 import ./chains { can_feed, feeds }
-import ./ledger { Day, Ledger, Load }
+import ./ledger { Ledger, Load }
 
 // The first load is the one that reached the buyer, and each of the rest is one hop further back.
 pub type Trail { pub readonly buyer: Size, pub readonly loads: List<Load> }

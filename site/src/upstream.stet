@@ -1,7 +1,8 @@
 // What lies further back than the end of a trail, and could still reach it in date order and within
 // the stays.
+import ./calendar { Day }
 import ./chains { feeds }
-import ./ledger { Day, Ledger }
+import ./ledger { Ledger }
 import ./trail { Trail }
 
 // A load that leads to the trail. `onward` is the next load on its shortest way there.

@@ -1,7 +1,8 @@
 // One site on the timeline. A ranch is a strip of forest, which turns to stumps on its
 // clearing's first day.
 import ../axis { Axis }
-import ../ledger { Day, Site }
+import ../calendar { Day }
+import ../ledger { Site }
 import ../timeline { Lane }
 import ../upstream { Gap }
 import ../workspace

@@ -8,8 +8,8 @@ test "the supply names where the most cattle of each kind could have come from" 
   )
 
   last_load = [false, false, false, true]
-  grazed = stop_network(ledger, Timetable(ledger), :grazed).find_supply(last_load)
+  grazed = herd_network(ledger, Timetable(ledger), :grazed).find_supply(last_load)
   expect grazed.origins == [Origin { site: 1, head: 30 }, Origin { site: 0, head: 20 }]
-  others = stop_network(ledger, Timetable(ledger), :other).find_supply(last_load)
+  others = herd_network(ledger, Timetable(ledger), :other).find_supply(last_load)
   expect others.origins == [Origin { site: 2, head: 10 }, Origin { site: 3, head: 5 }]
 }

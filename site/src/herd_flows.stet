@@ -1,12 +1,14 @@
 // The ways in which cattle of one kind could have gone through the stops, going by the head counts.
 // The narrowest part of a flow along them names the facts that give ceiling.stet its best limit.
-// This takes no notice of the stays, which are left to transfers.stet.
-import ./ceiling { Cattle, Fact }
+// This takes no notice of the stays, which are left to stay_flows.stet.
+import ./calendar { Day }
+import ./cattle { Cattle }
+import ./ceiling { Fact }
 import ./flows { Network, Supply, Way }
-import ./ledger { Day, Ledger }
+import ./ledger { Ledger }
 import ./stops { Stop, Timetable }
 
-pub fn stop_network(ledger: Ledger, timetable: Timetable, cattle: Cattle) -> Network {
+pub fn herd_network(ledger: Ledger, timetable: Timetable, cattle: Cattle) -> Network {
   Network(
     timetable.stops.size,
     rides(ledger, timetable, cattle) + waits(ledger, timetable.stops, cattle),

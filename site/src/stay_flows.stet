@@ -1,7 +1,7 @@
 // The ways in which cattle of one kind could be brought from load to load, keeping the stays and
 // overloading no truck. The narrowest part of a flow along them gives fences.stet its best fence.
-// Unlike supply.stet, this doesn't ask what filled the rest of each truck.
-import ./ceiling { Cattle }
+// Unlike herd_flows.stet, this doesn't ask what filled the rest of each truck.
+import ./cattle { Cattle }
 import ./flows { Network, Supply, Way }
 import ./ledger { Ledger, Load }
 
@@ -12,7 +12,7 @@ import ./ledger { Ledger, Load }
 // pens. Pen n + k holds the kth arrival, in order of place and then date, and each pen p below n
 // holds pens 2p and 2p + 1. A load's feeders are a run of the arrivals, so a few pens hold just
 // those.
-pub fn transfer_network(ledger: Ledger, is_chained: [Bool], cattle: Cattle) -> Network {
+pub fn stay_network(ledger: Ledger, is_chained: [Bool], cattle: Cattle) -> Network {
   count = ledger.loads.size
   (first_pen, first_herd) = (count, 3 * count)
   arrivals = List.filled_by(count, i => Size(i)).sorted_by(i => ledger.loads[i].to)
