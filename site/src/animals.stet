@@ -4,7 +4,7 @@ import ./chains { can_feed, chain_goes_on, ends_chain }
 import ./fences { Fence }
 import ./histories {
   are_apart, are_counted, fits_fence, fits_fences, fits_herd, fits_herd_since, fits_load,
-  head_counts, herd_counts, is_all_forest, is_closed, is_history, marked_total, net_gain,
+  has_no_gap, head_counts, herd_counts, is_all_forest, is_history, marked_total, net_gain,
 }
 import ./ledger { Ledger, Load }
 import ./rows { keeps_stay }

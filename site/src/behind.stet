@@ -1,6 +1,6 @@
 // The ranches that lie behind a load are its sender, and any from which loads lead to it in date
 // order and within the stays, cleared or not.
-import ./chains { can_feed, feeds }
+import ./chains { Length, can_feed, feeds }
 import ./ledger { Ledger }
 
 part proofs/behind
@@ -8,9 +8,6 @@ part proofs/behind
 pub spec fn lies_behind(ledger: Ledger, site: Int, last: Int) -> Bool {
   any first, load in ledger.loads { load.from == site and leads_to(ledger, first, last) }
 }
-
-// An Int has 64 bits, but one in a spec record has no limit.
-spec data Length { hops: Int }
 
 spec fn leads_to(ledger: Ledger, first: Int, last: Int) -> Bool {
   require 0 <= first < ledger.loads.size
@@ -55,7 +52,7 @@ pub fn find_behind(ledger: Ledger, last: Size) -> List<Bool> {
     waiting += mark_feeders(ledger, edit leads, edit unmarked, next, last)
   }
 
-  proof closed_marks_have_every_lead(ledger, leads, last)
+  proof marks_have_every_lead(ledger, leads, last)
   ledger.senders(leads)
 }
 

@@ -30,8 +30,8 @@ spec fn ends_chain_within(ledger: Ledger, last: Int, hops: Int) -> Bool {
     })
 }
 
-// An Int has 64 bits, but one in a spec record has no limit.
-spec data Length { hops: Int }
+// How long a chain is. An Int has 64 bits, but one in a spec record has no limit.
+pub spec data Length { hops: Int }
 
 pub spec fn ends_chain(ledger: Ledger, last: Int) -> Bool {
   require 0 <= last < ledger.loads.size
@@ -56,7 +56,7 @@ pub fn find_chained(ledger: Ledger) -> List<Bool> {
     if not extend_chains(ledger, edit is_chained) { break }
   }
 
-  proof closed_marks_have_every_chain(ledger, is_chained)
+  proof marks_have_every_chain(ledger, is_chained)
   is_chained
 }
 
@@ -68,7 +68,7 @@ fn extend_chains(ledger: Ledger, edit marks: List<Bool>) -> Bool {
     if (old marks)[i] { marks[i] }
   }
 
-  claim result or is_closed(ledger, marks)
+  claim result or marks_every_fed_load(ledger, marks)
 
   var has_grown = false
   for at, load in ledger.loads {
@@ -123,7 +123,7 @@ spec fn is_fed(ledger: Ledger, marks: [Bool], next: Int) -> Bool {
   any i, load in ledger.loads { marks[i] and can_feed(ledger, load, ledger.loads[next]) }
 }
 
-spec fn is_closed(ledger: Ledger, marks: [Bool]) -> Bool {
+spec fn marks_every_fed_load(ledger: Ledger, marks: [Bool]) -> Bool {
   require marks.size == ledger.loads.size
 
   every i in 0..marks.size { marks[i] or not is_fed(ledger, marks, i) }
@@ -141,9 +141,9 @@ pub proof fn chain_goes_on(ledger: Ledger, last: Int, next: Int) {
   }
 }
 
-proof fn closed_marks_have_every_chain(ledger: Ledger, marks: [Bool]) {
+proof fn marks_have_every_chain(ledger: Ledger, marks: [Bool]) {
   require marks.size == ledger.loads.size
-  require marks_every_start(ledger, marks) and is_closed(ledger, marks)
+  require marks_every_start(ledger, marks) and marks_every_fed_load(ledger, marks)
   claim every i in 0..marks.size {
     if ends_chain(ledger, i) { marks[i] }
   }
@@ -153,18 +153,18 @@ proof fn closed_marks_have_every_chain(ledger: Ledger, marks: [Bool]) {
       if ends_chain_within(ledger, i, length.hops) { marks[i] }
     }
   } by {
-    closed_marks_have_chains_within(ledger, marks, length.hops)
+    marks_have_chains_within(ledger, marks, length.hops)
   }
 }
 
-proof fn closed_marks_have_chains_within(ledger: Ledger, marks: [Bool], hops: Int) {
+proof fn marks_have_chains_within(ledger: Ledger, marks: [Bool], hops: Int) {
   require marks.size == ledger.loads.size
-  require marks_every_start(ledger, marks) and is_closed(ledger, marks)
+  require marks_every_start(ledger, marks) and marks_every_fed_load(ledger, marks)
   claim every i in 0..marks.size {
     if ends_chain_within(ledger, i, hops) { marks[i] }
   }
 
   decreases max(hops, 0)
 
-  if hops > 0 { closed_marks_have_chains_within(ledger, marks, hops - 1) }
+  if hops > 0 { marks_have_chains_within(ledger, marks, hops - 1) }
 }

@@ -8,8 +8,8 @@ import ./cattle { Cattle }
 import ./ceiling { marks_chains }
 import ./chains { can_feed }
 import ./histories {
-  are_apart, are_counted, fits_fence, fits_fences, head_counts, herd_counts, is_all_forest,
-  is_closed, is_history, marked_total,
+  are_apart, are_counted, fits_fence, fits_fences, has_no_gap, head_counts, herd_counts,
+  is_all_forest, is_history, marked_total,
 }
 import ./ledger { Ledger }
 import ./rows { keeps_stay }
@@ -53,7 +53,7 @@ pub fn fence_limit(
   }
 
   // So every history fits this fence, and what's left is to limit its gates and its herds.
-  prove is_closed(ledger, fence)
+  prove has_no_gap(ledger, fence)
   match cattle {
     :grazed => most_grazed(ledger, is_chained, fence)
     :other => most_others(ledger, fence)
@@ -132,7 +132,7 @@ spec fn is_in_order(days: [Int]) -> Bool {
 }
 
 fn most_grazed(ledger: Ledger, is_chained: [Bool], fence: Fence) -> Int? {
-  proved require marks_chains(ledger, is_chained) and is_closed(ledger, fence)
+  proved require marks_chains(ledger, is_chained) and has_no_gap(ledger, fence)
   claim result is none or is_all_forest(ledger, fence.is_inside)
   claim every grazed: List<Int> {
     if result is some(limit) and is_history(ledger, grazed) {
@@ -154,7 +154,7 @@ fn most_grazed(ledger: Ledger, is_chained: [Bool], fence: Fence) -> Int? {
 }
 
 fn most_others(ledger: Ledger, fence: Fence) -> Int? {
-  proved require is_closed(ledger, fence)
+  proved require has_no_gap(ledger, fence)
   spec heads = head_counts(ledger.loads)
   claim result is none or are_counted(ledger, fence.is_sender)
   claim every grazed: List<Int> {

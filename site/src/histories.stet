@@ -81,7 +81,7 @@ pub spec fn net_gain(loads: [Load], counts: [Int], site: Int, day: Int) -> Int {
 
 // Every way back from the chosen loads that keeps the stays is inside the fence until it meets a
 // gate.
-pub spec fn is_closed(ledger: Ledger, fence: Fence) -> Bool {
+pub spec fn has_no_gap(ledger: Ledger, fence: Fence) -> Bool {
   Fence { is_chosen, is_inside, is_gate, is_sender } = fence
   loads = ledger.loads
   is_chosen.size == loads.size
@@ -120,7 +120,7 @@ pub spec fn fits_fences(ledger: Ledger, grazed: [Int]) -> Bool {
   require grazed.size == ledger.loads.size
 
   every fence: Fence {
-    if is_closed(ledger, fence) and are_apart(ledger, fence.is_chosen) {
+    if has_no_gap(ledger, fence) and are_apart(ledger, fence.is_chosen) {
       fits_fence(ledger, grazed, fence)
     }
   }
@@ -129,7 +129,7 @@ pub spec fn fits_fences(ledger: Ledger, grazed: [Int]) -> Bool {
 // The chosen loads' grazed cattle came by the gates, unless a load inside left cleared land. Their
 // others came by the gates too, or were raised inside.
 pub spec fn fits_fence(ledger: Ledger, grazed: [Int], fence: Fence) -> Bool {
-  require grazed.size == ledger.loads.size and is_closed(ledger, fence)
+  require grazed.size == ledger.loads.size and has_no_gap(ledger, fence)
 
   heads = head_counts(ledger.loads)
   spare_grazed = marked_total(fence.is_gate, grazed) - marked_total(fence.is_chosen, grazed)

@@ -88,6 +88,6 @@ pub fn buyer_cards(tab: BrowserTab) -> List<Text> {
 pub fn card_routes(tab: BrowserTab) -> List<Text> { tab.texts(css(".buyer .route")) }
 
 // How many animals are drawn as certain, as possible and as unlinked.
-pub fn herd_marks(tab: BrowserTab) -> List<Int> {
+pub fn animal_marks(tab: BrowserTab) -> List<Int> {
   ["certain", "possible", "unlinked"].map(link => tab.count(css(".herd .is-{link}")))
 }

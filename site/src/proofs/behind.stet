@@ -27,7 +27,7 @@ spec fn has_feeders_marked(ledger: Ledger, marks: [Bool], next: Int) -> Bool {
   every i, load in ledger.loads { marks[i] or not can_feed(ledger, load, ledger.loads[next]) }
 }
 
-spec fn is_closed(ledger: Ledger, marks: [Bool]) -> Bool {
+spec fn marks_every_feeder(ledger: Ledger, marks: [Bool]) -> Bool {
   marks.size == ledger.loads.size
     and (every i in 0..marks.size {
       if marks[i] { has_feeders_marked(ledger, marks, i) }
@@ -46,8 +46,8 @@ proof fn lead_goes_back(ledger: Ledger, first: Int, next: Int, last: Int) {
   }
 }
 
-proof fn closed_marks_have_every_lead(ledger: Ledger, marks: [Bool], last: Int) {
-  require is_closed(ledger, marks) and 0 <= last < marks.size and marks[last]
+proof fn marks_have_every_lead(ledger: Ledger, marks: [Bool], last: Int) {
+  require marks_every_feeder(ledger, marks) and 0 <= last < marks.size and marks[last]
   claim every i in 0..marks.size {
     if leads_to(ledger, i, last) { marks[i] }
   }
@@ -57,19 +57,17 @@ proof fn closed_marks_have_every_lead(ledger: Ledger, marks: [Bool], last: Int) 
       if leads_within(ledger, i, last, length.hops) { marks[i] }
     }
   } by {
-    closed_marks_have_leads_within(ledger, marks, last, length.hops)
+    marks_have_leads_within(ledger, marks, last, length.hops)
   }
 }
 
-proof fn closed_marks_have_leads_within(ledger: Ledger, marks: [Bool], last: Int, hops: Int) {
-  require is_closed(ledger, marks) and 0 <= last < marks.size and marks[last]
+proof fn marks_have_leads_within(ledger: Ledger, marks: [Bool], last: Int, hops: Int) {
+  require marks_every_feeder(ledger, marks) and 0 <= last < marks.size and marks[last]
   claim every i in 0..marks.size {
     if leads_within(ledger, i, last, hops) { marks[i] }
   }
 
   decreases max(hops, 0)
 
-  if hops > 0 {
-    closed_marks_have_leads_within(ledger, marks, last, hops - 1)
-  }
+  if hops > 0 { marks_have_leads_within(ledger, marks, last, hops - 1) }
 }

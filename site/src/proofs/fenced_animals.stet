@@ -14,7 +14,7 @@ spec fn raised_by(marks: [Bool], animals: [Animal]) -> Int {
 
 // These are `fits_fence`'s rules for some rides, by animals of which so many were raised inside.
 spec fn rides_fit_fence(ledger: Ledger, fence: Fence, rides: [Ride], raised: Int) -> Bool {
-  require is_closed(ledger, fence)
+  require has_no_gap(ledger, fence)
 
   riders(fence.is_chosen, rides, false) <= raised + riders(fence.is_gate, rides, false)
     and (if is_all_forest(ledger, fence.is_inside) {
@@ -23,7 +23,7 @@ spec fn rides_fit_fence(ledger: Ledger, fence: Fence, rides: [Ride], raised: Int
 }
 
 proof fn came_by_gate(ledger: Ledger, fence: Fence, raised_at: Size, rides: [Ride], hop: Int) {
-  require is_journey(ledger, raised_at, rides) and is_closed(ledger, fence)
+  require is_journey(ledger, raised_at, rides) and has_no_gap(ledger, fence)
   require 0 <= hop < rides.size
   require fence.is_inside[rides[hop].load] or fence.is_gate[rides[hop].load]
   claim if rides[hop].has_grazed {
@@ -58,7 +58,7 @@ proof fn is_chosen_once(
 
 proof fn journey_fits_fence(ledger: Ledger, fence: Fence, raised_at: Size, rides: [Ride]) {
   require is_journey(ledger, raised_at, rides)
-  require is_closed(ledger, fence) and are_apart(ledger, fence.is_chosen)
+  require has_no_gap(ledger, fence) and are_apart(ledger, fence.is_chosen)
   claim rides_fit_fence(
     ledger,
     fence,
@@ -75,7 +75,7 @@ proof fn journey_fits_fence(ledger: Ledger, fence: Fence, raised_at: Size, rides
 
 proof fn journeys_fit_fence(ledger: Ledger, fence: Fence, animals: [Animal]) {
   require every animal in animals { is_journey(ledger, animal.raised_at, animal.rides) }
-  require is_closed(ledger, fence) and are_apart(ledger, fence.is_chosen)
+  require has_no_gap(ledger, fence) and are_apart(ledger, fence.is_chosen)
   claim rides_fit_fence(ledger, fence, all_rides(animals), raised_by(fence.is_sender, animals))
   decreases animals.size
 
@@ -133,7 +133,7 @@ proof fn marked_herds_add_up(marks: [Bool], animals: [Animal], herds: [Int]) {
 
 proof fn animals_fit_fence(ledger: Ledger, fence: Fence, animals: [Animal]) {
   require could_have_happened(ledger, animals)
-  require is_closed(ledger, fence) and are_apart(ledger, fence.is_chosen)
+  require has_no_gap(ledger, fence) and are_apart(ledger, fence.is_chosen)
   claim fits_fence(ledger, grazed_counts(ledger, animals), fence)
 
   grazed = grazed_counts(ledger, animals)
@@ -150,7 +150,7 @@ proof fn animals_fit_fences(ledger: Ledger, animals: [Animal]) {
   claim fits_fences(ledger, grazed_counts(ledger, animals))
 
   prove every fence: Fence {
-    if is_closed(ledger, fence) and are_apart(ledger, fence.is_chosen) {
+    if has_no_gap(ledger, fence) and are_apart(ledger, fence.is_chosen) {
       fits_fence(ledger, grazed_counts(ledger, animals), fence)
     }
   } by {

@@ -85,7 +85,7 @@ view PlaceForm(original: Place?, shipments: [Shipment]) {
     )
   }
 
-  <Frame
+  <FormDialog
     title={original.map(place => "Edit {place.name}") else "New place"}
     can_delete={original is not none}
     on.save={save() catch e { @problem = e.reason }}
@@ -126,7 +126,7 @@ view PlaceForm(original: Place?, shipments: [Shipment]) {
         </small>
       </div>
     }
-  </Frame>
+  </FormDialog>
 }
 
 view ShipmentForm(original: Shipment?) {
@@ -154,7 +154,7 @@ view ShipmentForm(original: Shipment?) {
     finish(:remove_shipment(shipment), "Deleted {shipment.id}.")
   }
 
-  <Frame
+  <FormDialog
     title={original.map(shipment => "Edit {shipment.id}") else "New shipment"}
     can_delete={original is not none}
     on.save={save() catch e { @problem = e.reason }}
@@ -165,7 +165,7 @@ view ShipmentForm(original: Shipment?) {
     <PlacePicker label="Sent from" name={edit @from} kinds={[Kind.ranch]}/>
     <PlacePicker label="Sent to" name={edit @to} kinds={Kind.all}/>
     <label>"Head count" <input inputmode="numeric" value={edit @head}/></label>
-  </Frame>
+  </FormDialog>
 }
 
 view PlacePicker(label: Str, edit name: Text, kinds: [Kind]) {
@@ -189,7 +189,7 @@ view PlacePicker(label: Str, edit name: Text, kinds: [Kind]) {
   </label>
 }
 
-view Frame(title: Str, can_delete: Bool, on.save, on.delete, children: view()) {
+view FormDialog(title: Str, can_delete: Bool, on.save, on.delete, children: view()) {
   <dialog.AlertDialog aria-label={title} on.close={close()}>
     <form on.submit={on.save()}>
       <h2>{title}</h2>

@@ -8,7 +8,7 @@ import ../steps { Step }
 import ../trail { Trail }
 import ../workspace { name_of }
 import ./editor { edit_place, edit_shipment }
-import ./marks { Herd, LinkBadge, RangeBar }
+import ./marks { AnimalMarks, LinkBadge, RangeBar }
 
 pub view FindingPanel(trail: Trail, steps: [Step]) {
   <aside class="surface finding" aria-label="Finding" tabindex="-1">
@@ -36,7 +36,7 @@ view Summary(label: Str, title: Str, bounds: Bounds) {
     <header><span class="eyebrow">{label}</span><LinkBadge link={bounds.link()}/></header>
     <h2>{title}</h2>
     <p class="verdict">{verdict(bounds)}</p>
-    <Herd bounds={bounds}/>
+    <AnimalMarks bounds={bounds}/>
   </section>
 }
 

@@ -3,8 +3,8 @@ import ../cases {
   busy_buyer, fattener, february_clearing, four_deliveries, in_2024, with_x_cleared,
 }
 import ../helpers { plant, ranch, shipment_on, staying }
+import ../page_steps { animal_marks, buyer_cards, choose_buyer, open_saved, step_back }
 import ../records { Records }
-import ../page_steps { buyer_cards, choose_buyer, herd_marks, open_saved, step_back }
 
 with test_tabs
 
@@ -23,7 +23,7 @@ test "each step back narrows the dates, until the trail ends on cleared land" {
       + "30 raised at Três Irmãos and 20 raised at Ipê Roxo.",
     "That many could have come from cleared land in time: for example, 130 from Fim da Linha.",
   ]
-  expect herd_marks(tab) == [40, 90, 0]
+  expect animal_marks(tab) == [40, 90, 0]
   expect tab.texts(css(".step strong")) == ["Três Irmãos", "Ipê Roxo"]
   expect tab.texts(css(".step-count")) == ["2 arrivals, the most surely linked first"]
   expect tab.texts(css(".too-late")) == ["Too late: 100 from Três Irmãos, 30 Aug 2025"]
@@ -65,7 +65,7 @@ test "a buyer's finding takes in its direct and its indirect supply" {
   choose_buyer(tab, "Tucano Beef")
   expect tab.texts(css(".verdict"))
     == ["At least 45 of these 285 head grazed on cleared land, and up to 110 could have."]
-  expect herd_marks(tab) == [45, 65, 175]
+  expect animal_marks(tab) == [45, 65, 175]
 }
 
 test "a hop has both ends of its dates, and only arrivals between them can be followed" {

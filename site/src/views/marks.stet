@@ -17,9 +17,8 @@ pub view RangeBar(bounds: Bounds) {
 const max_faces = 200
 const max_dots = 800
 
-// There's a mark for each animal, so nothing is rounded. A herd that's too large for that gets a
-// bar.
-pub view Herd(bounds: Bounds) {
+// There's a mark for each animal, so nothing is rounded. Too many for that get a bar.
+pub view AnimalMarks(bounds: Bounds) {
   if bounds.head > max_dots {
     <RangeBar bounds={bounds}/>
     return

@@ -1,7 +1,7 @@
 import ../clearing { clearing_forms }
 import ../lesson { Lesson }
 import ../reasons { verdict }
-import ./marks { Herd, LinkBadge }
+import ./marks { AnimalMarks, LinkBadge }
 
 pub view Method() {
   <div class="method">
@@ -44,7 +44,7 @@ view Experiment() {
       "It sold before it bought"
     </label>
     <p class="verdict" role="status"><LinkBadge link={@bounds.link()}/>" {verdict(@bounds)}"</p>
-    <Herd bounds={@bounds}/>
+    <AnimalMarks bounds={@bounds}/>
   </section>
 }
 
