@@ -12,11 +12,14 @@ import ./tracer { Finding }
 pub fn find_example(ledger: Ledger, finding: Finding, cattle: Cattle) -> Supply? {
   bounds = finding.bounds
   head = if cattle == :grazed { bounds.most } else { bounds.head - bounds.least }
-  supplies = if cattle == :grazed { finding.grazed } else { finding.others }
-  supplies.first_where(
-    supply => supply.head() == head
-      and (not ledger.has_stays() or fits_stays(ledger, supply, cattle))
-  )
+  supplies = try (if cattle == :grazed { finding.grazed } else { finding.others })
+  if is_example(ledger, supplies.by_herds, cattle, head) { return supplies.by_herds }
+  by_stays = try supplies.by_stays
+  if is_example(ledger, by_stays, cattle, head) { by_stays } else { none }
+}
+
+fn is_example(ledger: Ledger, supply: Supply, cattle: Cattle, head: Int) -> Bool {
+  supply.head() == head and (not ledger.has_stays() or fits_stays(ledger, supply, cattle))
 }
 
 // The supply's cattle have to keep the stays by themselves, and so do all the rest without them.

@@ -5,27 +5,27 @@ import ./cattle { Cattle }
 import ./ceiling { Fact, ceiling, marks_chains, weighted }
 import ./chains { ends_chain, find_chained }
 import ./fences { fence_limit }
-import ./flows { Network, Supply }
-import ./herd_flows { bottlenecks, herd_network }
+import ./herd_flows { bottlenecks }
 import ./histories { head_counts, is_history, marked_total }
 import ./ledger { Ledger }
-import ./stay_flows { loads_with_room, stay_network }
+import ./networks { Networks, Supplies }
+import ./stay_flows { loads_with_room }
 import ./stops { Timetable }
 
 // A delivery is direct if it came straight from a cleared ranch. One that left within the
 // clearing's day, month or year could be either.
 pub type Target = load(Size) | deliveries(Size) | direct(Size) | indirect(Size) | either(Size)
 
-// There's a supply from each of the tracer's networks.
-pub data Finding { bounds: Bounds, grazed: List<Supply> = [], others: List<Supply> = [] }
+// There are no supplies if no chain leads to the target, since nothing is searched for then.
+pub data Finding { bounds: Bounds, grazed: Supplies? = none, others: Supplies? = none }
 
 pub type Tracer {
   pub readonly ledger: Ledger,
   pub readonly is_chained: List<Bool>,
   pub readonly is_after_round_trip: List<Bool>,
   timetable: Timetable,
-  grazed_networks: List<Network>,
-  other_networks: List<Network>,
+  grazed_networks: Networks,
+  other_networks: Networks,
 }
   claim marks_chains(@ledger, @is_chained)
 
@@ -35,32 +35,14 @@ pub fn Tracer.new(ledger: Ledger) -> Tracer {
   timetable = Timetable(ledger)
   is_after_round_trip = timetable.after_round_trips()
   is_chained = find_chained(ledger)
-  grazed_networks = networks(ledger, timetable, is_chained, :grazed)
-  other_networks = networks(ledger, timetable, is_chained, :other)
+  grazed_networks = Networks(ledger, timetable, is_chained, :grazed)
+  other_networks = Networks(ledger, timetable, is_chained, :other)
   Tracer { ledger, is_chained, is_after_round_trip, timetable, grazed_networks, other_networks }
-}
-
-// The first goes by the head counts. If there are any stays, a second goes by those.
-fn networks(
-  ledger: Ledger,
-  timetable: Timetable,
-  is_chained: [Bool],
-  cattle: Cattle,
-) -> List<Network> {
-  var found: List<Network> = [herd_network(ledger, timetable, cattle)]
-  if ledger.has_stays() { found.push(stay_network(ledger, is_chained, cattle)) }
-  found
 }
 
 // The loads are judged together, so an animal that could be in any of them is only counted once.
 pub fn Tracer.find(self, target: Target) -> Finding {
-  spec loads = @ledger.loads
-  claim result.bounds.head == total_in(@ledger, target, loads.map(load => Int(load.head)))
-  claim every grazed: List<Int> {
-    if is_history(@ledger, grazed) {
-      result.bounds.least <= total_in(@ledger, target, grazed) <= result.bounds.most
-    }
-  }
+  claim are_bounds_of(@ledger, target, result.bounds)
 
   // That covers whatever the animals really did.
   claim every animals: List<Animal> {
@@ -80,24 +62,18 @@ pub fn Tracer.find(self, target: Target) -> Finding {
     }
   }
 
-  // No link is reported without a chain.
-  claim result.bounds.link() == :unlinked
-    or (any i in 0..loads.size { is_part_of(@ledger, target, i) and ends_chain(@ledger, i) })
-
-  claim are_bounds_of(@ledger, target, result.bounds)
-
-  is_chosen = List.filled_by(@ledger.loads.size, i => includes(@ledger, target, i))
   rough = @rough_bounds(target)
   if rough.most == 0 { return Finding { bounds: rough } }
 
-  grazed = @grazed_networks.map(network => network.find_supply(is_chosen))
-  others = @other_networks.map(network => network.find_supply(is_chosen))
-  var most = @signed_limit(target, 1, bottlenecks(@timetable.stops, grazed[0], :grazed))
-  var least = -@signed_limit(target, -1, bottlenecks(@timetable.stops, others[0], :other))
+  is_chosen = List.filled_by(@ledger.loads.size, i => includes(@ledger, target, i))
+  grazed = @grazed_networks.find_supplies(is_chosen)
+  others = @other_networks.find_supplies(is_chosen)
+  var most = @signed_limit(target, 1, bottlenecks(@timetable.stops, grazed.by_herds, :grazed))
+  var least = -@signed_limit(target, -1, bottlenecks(@timetable.stops, others.by_herds, :other))
 
   // The stays give limits of their own, and the tighter is taken, so they can never widen a bound.
-  if @limit_by_stays(target, grazed, :grazed) is some(limit) { most = min(most, limit) }
-  if @limit_by_stays(target, others, :other) is some(limit) {
+  if @limit_by_stays(target, is_chosen, grazed, :grazed) is some(limit) { most = min(most, limit) }
+  if @limit_by_stays(target, is_chosen, others, :other) is some(limit) {
     least = max(least, rough.head - limit)
   }
 
@@ -106,7 +82,14 @@ pub fn Tracer.find(self, target: Target) -> Finding {
 }
 
 // An upper limit on the cattle of one kind in the target, if there are stays.
-fn Tracer.limit_by_stays(self, target: Target, supplies: [Supply], cattle: Cattle) -> Int? {
+fn Tracer.limit_by_stays(
+  self,
+  target: Target,
+  is_chosen: [Bool],
+  supplies: Supplies,
+  cattle: Cattle,
+) -> Int? {
+  proved require marks_target(@ledger, target, is_chosen)
   spec head = total_in(@ledger, target, head_counts(@ledger.loads))
   claim every grazed: List<Int> {
     if result is some(limit) and is_history(@ledger, grazed) {
@@ -115,10 +98,8 @@ fn Tracer.limit_by_stays(self, target: Target, supplies: [Supply], cattle: Cattl
     }
   }
 
-  supply = try supplies.get(1)
-  is_chosen = List.filled_by(@ledger.loads.size, i => includes(@ledger, target, i))
-
-  fence_limit(@ledger, @is_chained, is_chosen, loads_with_room(@ledger, supply), cattle)
+  is_inside = loads_with_room(@ledger, try supplies.by_stays)
+  fence_limit(@ledger, @is_chained, is_chosen, is_inside, cattle)
 }
 
 fn includes(ledger: Ledger, target: Target, i: Size) -> Bool {
@@ -197,7 +178,13 @@ spec fn is_part_of(ledger: Ledger, target: Target, i: Int) -> Bool {
   }
 }
 
+spec fn marks_target(ledger: Ledger, target: Target, marks: [Bool]) -> Bool {
+  marks.size == ledger.loads.size
+    and (every i in 0..marks.size { marks[i] == is_part_of(ledger, target, i) })
+}
+
 // The bounds are about all the target's cattle, a link has a chain, and no history is outside them.
+// This has a name because the buyers' cards and the step-back list promise it too.
 pub spec fn are_bounds_of(ledger: Ledger, target: Target, bounds: Bounds) -> Bool {
   bounds.head == total_in(ledger, target, head_counts(ledger.loads))
     and (bounds.most == 0
