@@ -1,12 +1,8 @@
 // The records as two CSV sheets, one of places and one of shipments.
 import csv
-import time
 import unicode
-import ./clearing { Clearing, clearing_forms }
-import ./records {
-  Checker, Days, Head, Herd, Kind, Place, Records, Refusal, Shipment, has_no_twins, is_well_formed,
-  refuse,
-}
+import ./entries { read_clearing, read_date, read_head, read_herd, read_kind, read_stay }
+import ./records { Checker, Place, Records, Shipment, has_no_twins, is_well_formed }
 
 pub table Sheet | title: Str  | header: Str                     | optional: Str {
   places        | "Places"    | "name,kind,own_herd,cleared_on" | "shortest_stay longest_stay"
@@ -159,15 +155,13 @@ fn add_row(sheet: Sheet, row: csv.Reader, edit checker: Checker) {
 }
 
 fn read_place(row: csv.Reader) -> Place {
-  herd = cell(row, "own_herd")
   Place {
     name: cell(row, "name"),
-    kind: Kind.from_name(cell(row, "kind").lower_ascii())
-      else refuse("The kind must be ranch or plant."),
-    own_herd: if herd.is_empty() { none } else { read_herd(herd) },
-    cleared_on: read_clearing(cell(row, "cleared_on")),
-    shortest_stay: read_stay("shortest", row.get("shortest_stay") else ""),
-    longest_stay: read_stay("longest", row.get("longest_stay") else ""),
+    kind: read_kind(cell(row, "kind")),
+    own_herd: read_herd(cell(row, "own_herd")),
+    cleared_on: read_clearing(unicode.trim(cell(row, "cleared_on"))),
+    shortest_stay: read_stay("shortest", optional_cell(row, "shortest_stay")),
+    longest_stay: read_stay("longest", optional_cell(row, "longest_stay")),
   }
 }
 
@@ -185,29 +179,4 @@ fn cell(row: csv.Reader, column: Str) -> Text {
   csv.unescape_formula(unicode.trim(row.get(column) else panic("the heading was checked")))
 }
 
-fn read_date(text: Str) -> time.Date {
-  time.Date.parse(text) else refuse("“{text}” isn't a date such as 2025-03-31.")
-}
-
-pub fn read_clearing(typed: Str) -> Clearing? {
-  text = unicode.trim(typed)
-  if text.is_empty() { return none }
-  Clearing.read(text) else refuse("“{text}” isn't a clearing date such as {clearing_forms}.")
-}
-
-pub fn read_head(text: Str) -> Head {
-  if text.to_int() is some(number) and Head.of(number) is some(head) { return head }
-  refuse("The head count must be a whole number from 1 to 1000000.")
-}
-
-pub fn read_herd(text: Str) -> Herd {
-  if text.to_int() is some(number) and Herd.of(number) is some(herd) { return herd }
-  refuse("The own herd must be blank, or a whole number from 0 to 1000000.")
-}
-
-pub fn read_stay(which: Str, typed: Str) -> Days? {
-  text = unicode.trim(typed)
-  if text.is_empty() { return none }
-  if text.to_int() is some(number) and Days.of(number) is some(days) { return days }
-  refuse("The {which} stay must be blank, or a whole number of days from 0 to 3650.")
-}
+fn optional_cell(row: csv.Reader, column: Str) -> Text { unicode.trim(row.get(column) else "") }

@@ -9,8 +9,8 @@ import widgets/dialog
 import widgets/toasts
 import ../changes { Change, shipments_of, unused_id }
 import ../clearing { clearing_forms }
+import ../entries { read_clearing, read_head, read_herd, read_stay }
 import ../records { Kind, Place, Shipment, as_seen, refuse }
-import ../sheets { read_clearing, read_head, read_herd, read_stay }
 import ../workspace
 
 // Each case holds the row as it was when the dialog opened, or none for a new row. A place comes
@@ -48,6 +48,11 @@ fn finish(change: Change, notice: Str) {
   close()
 }
 
+// A count of cattle may have only ASCII spaces round it, though spaces of any kind make a blank.
+fn trim_count(typed: Str) -> Str {
+  if typed.is_blank() { "" } else { typed.trim() }
+}
+
 pub view Editor() {
   match @subject {
     some(:place(place, shipments)) => <PlaceForm original={place} shipments={shipments}/>
@@ -67,10 +72,10 @@ view PlaceForm(original: Place?, shipments: [Shipment]) {
   fn save() {
     var place = Place { name: unicode.trim(@name), kind: @kind }
     if @kind == :ranch {
-      place.cleared_on = read_clearing(@cleared_on)
-      if not @own_herd.is_blank() { place.own_herd = read_herd(@own_herd.trim()) }
-      place.shortest_stay = read_stay("shortest", @shortest_stay)
-      place.longest_stay = read_stay("longest", @longest_stay)
+      place.cleared_on = read_clearing(unicode.trim(@cleared_on))
+      place.own_herd = read_herd(trim_count(@own_herd))
+      place.shortest_stay = read_stay("shortest", unicode.trim(@shortest_stay))
+      place.longest_stay = read_stay("longest", unicode.trim(@longest_stay))
     }
 
     finish(:put_place(place, original), "Saved {place.name}.")
@@ -142,7 +147,7 @@ view ShipmentForm(original: Shipment?) {
       date: @date else refuse("A shipment needs a date."),
       from: @from,
       to: @to,
-      head: read_head(@head.trim()),
+      head: read_head(trim_count(@head)),
     }
 
     finish(:put_shipment(shipment, original), "Saved {shipment.id}.")
