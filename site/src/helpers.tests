@@ -8,6 +8,7 @@ import ./clearing { Clearing }
 import ./examples { find_example }
 import ./ledger { Ledger }
 import ./records { Days, Herd, Place, Records, Shipment }
+import ./sheets { Sheets }
 import ./tracer { Finding, Tracer }
 
 pub fn january(day: Int) -> time.Date { time.Date.of(2025, 1, day) else panic("not in January") }
@@ -46,6 +47,14 @@ pub fn records_of(places: [Place], rows: [(Int, Str, Str, Int)]) -> Records {
 
 pub fn ledger_of(places: [Place], rows: [(Int, Str, Str, Int)]) -> Ledger {
   Ledger(records_of(places, rows))
+}
+
+pub const two_places = "name,kind,own_herd,cleared_on\nA,ranch,,\nP,plant,,\n"
+
+// What Load would say is wrong with these sheets.
+pub fn sheet_problems(places: Str, shipments: Str) -> List<Text> {
+  _ = Sheets { places, shipments }.records() catch e { return e.problems }
+  []
 }
 
 // The bounds of each shipment, and then each figure on the buyers' cards.

@@ -1,14 +1,10 @@
-import ./helpers { cleared, cleared_in, plant, ranch, records_of, staying }
-import ./messages { runs_over }
-import ./records { key_of }
-import ./sample { sample_records }
-
-const two_places = "name,kind,own_herd,cleared_on\nA,ranch,,\nP,plant,,\n"
-
-fn problems(places: Str, shipments: Str) -> List<Text> {
-  _ = Sheets { places, shipments }.records() catch e { return e.problems }
-  []
+import unicode
+import ./helpers {
+  cleared, cleared_in, plant, ranch, records_of, sheet_problems, staying, two_places,
 }
+import ./records { Place, Shipment, key_of }
+import ./sample { sample_records }
+import ./sheet_rows { Unreadable }
 
 test "the sample can be read" {
   expect sample_records().places.size == 18 and sample_records().shipments.size == 30
@@ -56,7 +52,7 @@ test "a spreadsheet's own habits are accepted" {
 
 test "every bad row is reported by its number" {
   rows = "S1,2025-02-30,A,P,5\nS2,2025-02-01,A,P,5\nS3,2025-02-01,A,P,2.5\nS4,2025-02-01,B,P,5\nS5,2025-02-01,A,P,0"
-  expect problems(two_places, "id,date,from,to,head\n{rows}") == [
+  expect sheet_problems(two_places, "id,date,from,to,head\n{rows}") == [
     "Shipments, row 2: “2025-02-30” isn't a date such as 2025-03-31.",
     "Shipments, row 4: The head count must be a whole number from 1 to 1000000.",
     "Shipments, row 5: There's no place called B.",
@@ -65,54 +61,28 @@ test "every bad row is reported by its number" {
 }
 
 test "a missing column isn't taken as blank" {
-  expect problems("name,kind,own_herd,cleared\nA,ranch,,2025-01-01", "")
+  expect sheet_problems("name,kind,own_herd,cleared\nA,ranch,,2025-01-01", "")
     == ["Places: The first row needs to name cleared_on."]
 }
 
 test "a row with too few cells is refused" {
-  expect problems(two_places, "id,date,from,to,head\nS1,2025-02-01,A").size == 1
+  expect sheet_problems(two_places, "id,date,from,to,head\nS1,2025-02-01,A").size == 1
 }
 
 test "a sheet with CR line endings alone, or a repeated column, is refused" {
-  expect problems(two_places.replace("\n", "\r"), "").size == 1
-  expect problems("{Sheet.places.header},note,note\nA,ranch,,,,", "").size == 1
+  expect sheet_problems(two_places.replace("\n", "\r"), "").size == 1
+  expect sheet_problems("{Sheet.places.heading()},note,note\nA,ranch,,,,", "").size == 1
 }
 
 test "any four-digit year is taken as written" {
   year = each("0000", "2204")
   records = Sheets {
     places: "{two_places}X,ranch,,{year}",
-    shipments: "{Sheet.shipments.header}\nS1,{year}-03-01,X,P,5",
+    shipments: "{Sheet.shipments.heading()}\nS1,{year}-03-01,X,P,5",
   }.records()
 
   expect records.places[2] == cleared_in("X", year)
   expect "{records.shipments[0].date}" == "{year}-03-01"
-}
-
-test "a file is known by its heading" {
-  expect recognize(two_places) == :places
-  expect recognize("ID;Date;From;To;Head\n") == :shipments
-  expect recognize("Dear diary") is none and recognize("") is none
-}
-
-test "shipments that note a driver's name and a kind of cattle are still shipments" {
-  expect recognize("id,date,from,to,head,name,kind\n") == :shipments
-}
-
-test "a file that can only be read as one sheet is known as that, whatever else it has" {
-  columns = Sheet.all.flat_map(sheet => sheet.header.split(',').list())
-  chosen = each(1..512)
-  var names = List<Text>()
-  for i, name in columns {
-    if (chosen >> i) % 2 == 1 { names.push(name) }
-  }
-
-  heading = names.join(",")
-  is_places = problems(heading, "").is_empty()
-  is_shipments = problems("", heading).is_empty()
-  if is_places != is_shipments {
-    expect recognize(heading) == (if is_places { Sheet.places } else { Sheet.shipments })
-  }
 }
 
 fn through(name: Str) -> Records {
@@ -132,118 +102,37 @@ test "a name with line breaks and other separators in it can be loaded again" {
   expect Sheets(through(name)).records() == through(loaded) and key_of(loaded) == key_of(name)
 }
 
-test "a note of two lines loads nothing, even in a column that's ignored" {
-  line_break = each("\n", "\r\n", "\r")
-  expect problems(
-    "{Sheet.places.header},note\nX,ranch,,,\"Sold{line_break}in May\"\nP,plant,,,",
-    "",
-  ) == ["Places, row 2: {runs_over}"]
-}
-
-test "a quoted name on one line still loads" {
-  (end, name) = (each("\n", "\r\n"), `"X, the ""Old"" Farm"`)
-  sheets = Sheets {
-    places: "{Sheet.places.header}{end}{name},ranch,,{end}P,plant,,{end}",
-    shipments: "{Sheet.shipments.header}{end}S1,2024-03-01,{name},P,10{end}",
-  }
-
-  expect sheets.records().shipments.map(row => row.from) == [`X, the "Old" Farm`]
-}
-
-table Typed | cell: Str          | spills: Bool {
-  ditto     | "\""               | true
-  unclosed  | "\"see above"      | true
-  two_lines | "\"Sold\nin May\"" | true
-  old_mac   | "\"Sold\rin May\"" | true
-  inches    | "5\" pipe"         | false
-  empty     | "\"\""             | false
-  quoted    | "\"a, \"\"b\"\"\"" | false
-}
-
-// The column is one of six, of which the last is ignored.
-data Slip { column: u8, typed: Typed } where column < 6
-
-test "no row is lost, whatever quotes are typed, and a cell that spills is named by its row" (
-  is_places: Bool,
-  slips: [Slip?; 5],
-  has_gap: Bool,
-) {
-  sheet = if is_places { Sheet.places } else { Sheet.shipments }
-  for separator in [",", ";", "\t"] {
-    for end in ["\n", "\r\n"] {
-      var text = "", first_spill: Int? = none, row = 0
-      for i, slip in slips {
-        line = match (i, sheet) {
-          (0, :places) => "name,kind,own_herd,cleared_on,longest_stay,note"
-          (0, :shipments) => "id,date,from,to,head,note"
-          (_, :places) => "R{i},ranch,,,,"
-          (_, :shipments) => "S{i},2024-03-01,A,P,10,"
-        }
-
-        var cells = line.split(',').list().map(it => "{it}")
-        row += 1
-        if slip is some(it) {
-          cells[it.column] = it.typed.cell
-          if it.typed.spills and first_spill is none { first_spill = row }
-        }
-
-        text.add(cells.join(separator) + end)
-        if has_gap {
-          text.add(end)
-          row += 1
-        }
-      }
-
-      sheets = if is_places {
-        Sheets { places: text, shipments: "" }
-      } else {
-        Sheets { places: two_places, shipments: text }
-      }
-
-      if first_spill is some(number) {
-        // As a file, it has to get as far as that complaint.
-        if slips[0] is none { expect recognize(text) == sheet }
-        expect problems(sheets.places, sheets.shipments)
-          == ["{sheet.title}, row {number}: {runs_over}"]
-      }
-
-      records = sheets.records() catch _ { continue }
-      expect (if is_places { records.places.size } else { records.shipments.size }) == 4
-    }
-  }
-}
-
 const with_stays = "name,kind,own_herd,cleared_on,shortest_stay,longest_stay"
 
 fn only_place(places: Str) -> Place { Sheets { places, shipments: "" }.records().places[0] }
 
 test "a clearing date is loaded and downloaded in the form that it was given" {
   date = each("2024-02-01", "2024-02", "2024")
-  place = only_place("{Sheet.places.header}\nX,ranch,, {date} ")
+  place = only_place("{Sheet.places.heading()}\nX,ranch,, {date} ")
   expect place == cleared_in("X", date)
   expect Sheets(Records { places: [place] }).places.lines()[1] == "X,ranch,,{date},,"
 }
 
 test "a bad clearing date loads nothing, and its row is named" {
   date = each("2024-13", "2024-00", "2024-2", "24", "02/2024", "2023/2024")
-  expect problems("{two_places}X,ranch,,{date}", "")
+  expect sheet_problems("{two_places}X,ranch,,{date}", "")
     == ["Places, row 4: “{date}” isn't a clearing date such as 2025-03-31, 2025-03 or 2025."]
 }
 
 test "a plant can't have a clearing year, and a shipment needs a full date" {
-  expect problems("{Sheet.places.header}\nP,plant,,2024", "")
+  expect sheet_problems("{Sheet.places.heading()}\nP,plant,,2024", "")
     == ["Places, row 2: P is a plant, so it can't have a herd or a clearing date."]
   date = each("2024-03", "2024")
-  expect problems(two_places, "id,date,from,to,head\nS1,{date},A,P,5")
+  expect sheet_problems(two_places, "id,date,from,to,head\nS1,{date},A,P,5")
     == ["Shipments, row 2: “{date}” isn't a date such as 2025-03-31."]
 }
 
 test "a misspelled stay column is ignored" {
-  expect only_place("{Sheet.places.header},longst_stay\nF,ranch,,,90") == ranch("F", none)
+  expect only_place("{Sheet.places.heading()},longst_stay\nF,ranch,,,90") == ranch("F", none)
 }
 
 test "a sheet may have both stays, either or neither" {
-  (older, f) = (Sheet.places.header, ranch("F", none))
+  (older, f) = (Sheet.places.heading(), ranch("F", none))
   expect only_place("{with_stays}\nF,ranch,,,0,0") == staying(f, 0, 0)
   expect only_place("{with_stays}\nF,ranch,,,3650, 3650 ") == staying(f, 3650, 3650)
   expect only_place("{with_stays}\nF,ranch,,, ,") == f
@@ -267,7 +156,7 @@ test "a bad stay loads nothing, and its row is named" {
     ("P,plant,,,0,", "P is a plant, so it can't have a stay."),
     ("P,plant,,,,5", "P is a plant, so it can't have a stay."),
   ] {
-    expect problems("{with_stays}\nA,ranch,,,,\n{row}", "") == ["Places, row 3: {reason}"]
+    expect sheet_problems("{with_stays}\nA,ranch,,,,\n{row}", "") == ["Places, row 3: {reason}"]
   }
 }
 

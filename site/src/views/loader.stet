@@ -3,8 +3,11 @@ import uploads
 import widgets/dialog
 import widgets/toasts
 import ../changes { check_unchanged }
+import ../headings { Sheet }
 import ../records { Refusal }
-import ../sheets { Sheet, Sheets, TextFile, Unreadable, sort_files }
+import ../sheet_files { TextFile, sort_files }
+import ../sheet_rows { Unreadable }
+import ../sheets { Sheets }
 import ../workspace
 
 const max_problems = 5
@@ -92,8 +95,8 @@ view SheetField(sheet: Sheet, edit text: Text, file: Str?) {
     </span>
     <textarea aria-label="{sheet.title} sheet" spellcheck="false" value={edit @text}></textarea>
     <small>
-      "Columns: {sheet.header.replace(",", ", ")}"
-      if not sheet.optional.is_empty() { ". Optional: {sheet.optional.replace(" ", ", ")}" }
+      "Columns: {sheet.required.join(", ")}"
+      if not sheet.optional.is_empty() { ". Optional: {sheet.optional.join(", ")}" }
     </small>
   </label>
 }
