@@ -10,7 +10,7 @@ import ./views/record_tables { PlaceTable, ShipmentTable }
 import ./views/toolbar { Toolbar }
 import ./views/trace { Trace }
 import ./views/warnings { Warnings }
-import ./workspace
+import ./workspace { HistoryStep }
 
 table Screen | title: Str {
   trace      | "Trace"
@@ -19,25 +19,18 @@ table Screen | title: Str {
   method     | "How it works"
 }
 
-type Command = undo | redo
-
 const commands = [
-  shortcuts.Command { id: Command.undo, label: "Undo", keys: "mod+z" },
-  shortcuts.Command { id: Command.redo, label: "Redo", keys: "mod+shift+z" },
+  shortcuts.Command { id: HistoryStep.undo, label: "Undo", keys: "mod+z" },
+  shortcuts.Command { id: HistoryStep.redo, label: "Redo", keys: "mod+shift+z" },
 ]
 
 var screen = Screen.trace
 var listener = shortcuts.Listener()
 
-fn run(command: Command) {
-  match command {
-    :undo => workspace.undo_change()
-    :redo => workspace.redo_change()
-  }
-}
-
 view Page() {
-  <div on.keydown={if @listener.press(event, commands) is some(command) { run(command) }}>
+  <div
+    on.keydown={if @listener.press(event, commands) is some(step) { workspace.step_history(step) }}
+  >
     <Masthead/>
     <main>
       <tabs.Tabs

@@ -64,30 +64,30 @@ fn for_each_load<Row: Owned>(make_row: fn(Tracer, Size) -> Row) -> List<Row> {
   rows
 }
 
-// This includes any save by another tab that hasn't been heard of yet.
+// Word of another tab's save may still be on its way, so every change and every download starts
+// from this, which reads the save again.
 pub fn newest_records() -> Records {
   @saved.read_again()
   @records
 }
 
-// Each change reads the records again first, since word of another tab's save may be on its way.
 pub fn apply(change: Change) {
-  @saved.read_again()
-  next = changed(@records, change)
-  if next != @records { @history.record(@records) }
-  @saved.set(next)
+  before = newest_records()
+  after = changed(before, change)
+  if after != before { @history.record(before) }
+  @saved.set(after)
 }
 
-pub fn undo_change() {
-  @saved.read_again()
-  var current = copy @records
-  if @history.undo(edit current) { @saved.set(current) }
-}
+pub type HistoryStep = undo | redo
 
-pub fn redo_change() {
-  @saved.read_again()
-  var current = copy @records
-  if @history.redo(edit current) { @saved.set(current) }
+pub fn step_history(step: HistoryStep) {
+  var current = newest_records()
+  has_moved = match step {
+    :undo => @history.undo(edit current)
+    :redo => @history.redo(edit current)
+  }
+
+  if has_moved { @saved.set(current) }
 }
 
 fn read_saved(text: Str) -> Records? {

@@ -20,7 +20,7 @@ pub view Toolbar() {
       aria-label="Undo"
       data-tip="Undo"
       disabled={not workspace.can_undo}
-      on.click={workspace.undo_change()}
+      on.click={workspace.step_history(:undo)}
     >
       <Icon name={icons.undo_2}/>
     </button>
@@ -29,7 +29,7 @@ pub view Toolbar() {
       aria-label="Redo"
       data-tip="Redo"
       disabled={not workspace.can_redo}
-      on.click={workspace.redo_change()}
+      on.click={workspace.step_history(:redo)}
     >
       <Icon name={icons.redo_2}/>
     </button>
@@ -67,22 +67,35 @@ action download_findings() {
 // Excel needs the byte-order mark, or it garbles the accents.
 fn download(name: Str, text: Str) { Files.download(File(["\u{feff}{text}"], name)) }
 
-action start_over(records: Records) {
+action start_over(replacement: Records) {
   skip if running
 
-  var at_stake = workspace.newest_records()
-  var must_ask = at_stake != sample_records()
-  while must_ask and at_stake != Records {} {
-    if not await agrees_to_lose(at_stake) { return }
+  given_up = await ask_before_replacing(replacement) else return
+  workspace.apply(:replace_all(replacement, given_up)) catch _ {
+    panic("the records were just read")
+  }
 
-    // She's asked again if another tab has saved something else while she was making up her mind.
+  toasts.show("The records were replaced. {workspace.undo_promise}")
+}
+
+// Gives the newest records once they may be replaced, or none if she says no.
+fn ask_before_replacing(replacement: Records) -> Records? {
+  var at_stake = workspace.newest_records()
+
+  // These hold none of her work, so she isn't asked.
+  if at_stake == Records {} or at_stake == sample_records() { return at_stake }
+
+  while await agrees_to_lose(at_stake) {
     newest = workspace.newest_records()
-    must_ask = newest != at_stake and newest != records
+    if newest == at_stake { return newest }
+
+    // Another tab has saved while she was making up her mind. She's asked again, even about the
+    // sample, unless there's nothing left to lose.
+    if newest == Records {} or newest == replacement { return newest }
     at_stake = newest
   }
 
-  workspace.apply(:replace_all(records, at_stake)) catch _ { panic("the records were just read") }
-  toasts.show("The records were replaced. {workspace.undo_promise}")
+  none
 }
 
 fn agrees_to_lose(records: Records) -> Bool {

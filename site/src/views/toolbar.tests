@@ -242,6 +242,15 @@ test "she isn't asked again if another tab has done what she agreed to" {
   expect buyer_cards(first).size == left.places.count(place => place.kind == :plant)
 }
 
+test "she isn't asked again if another tab has left no records to lose" {
+  set_time_limit(120s)
+  tab = open_saved(miscounted())
+  choose_from_menu(tab, "Go back to the sample")
+  save_in_another_tab(tab, Records {}, is_heard: each(true, false))
+  tab.click("Remove")
+  expect tab.count(css("dialog")) == 0 and saved_records(tab) == sample_records()
+}
+
 // Leaves the sample open, and gives what the page has said of Undo on the way.
 fn go_back_to_the_sample(tab: BrowserTab) -> List<Text> {
   tab.click("Load records")
