@@ -1,6 +1,4 @@
 // The dialog in which a place or a shipment is added, changed or deleted.
-import browser { document }
-import icons { Icon }
 import text_search
 import time
 import unicode
@@ -13,38 +11,42 @@ import ../entries { read_clearing, read_head, read_herd, read_stay }
 import ../records { Kind, Place, Shipment, as_seen, refuse }
 import ../workspace
 
-// Each case holds the row as it was when the dialog opened, or none for a new row. A place comes
-// with the shipments that it had then.
-type Subject = place(Place?, List<Shipment>) | shipment(Shipment?)
+// An open form holds its row as it was when the dialog opened, or none for a new row. A place comes
+// with the shipments that it had then. If the last form was saved, `saved_as` is its name or ID.
+type State = place(Place?, List<Shipment>) | shipment(Shipment?) | closed(saved_as: Text?)
 
-var subject: Subject? = none
+var state = State.closed(none)
 var problem = ""
-var saved_as: Text? = none
 
 pub fn edit_place(name: Str?) {
   found = workspace.records.places.first_where(place => place.name == name)
-  @subject = :place(found, found.map(place => shipments_of(workspace.records, place)) else [])
+  @state = :place(found, found.map(place => shipments_of(workspace.records, place)) else [])
 }
 
 pub fn edit_shipment(id: Str?) {
-  @subject = :shipment(workspace.records.shipments.first_where(shipment => shipment.id == id))
+  @state = :shipment(workspace.records.shipments.first_where(shipment => shipment.id == id))
 }
 
 // Waits for the open form to close, and gives its row's name or ID if it was saved.
 pub fn wait_for_save() -> Text? {
-  @saved_as = none
-  await until @subject is none
-  @saved_as
+  await until @state is :closed(_)
+  if @state is :closed(saved_as) { saved_as } else { none }
 }
 
-fn close() {
-  @subject = none
+fn close(saved_as: Text? = none) {
+  @state = :closed(saved_as)
   @problem = ""
 }
 
-fn finish(change: Change, notice: Str) {
+fn save_row(change: Change, name: Str) {
   workspace.apply(change)
-  toasts.show(notice)
+  toasts.show("Saved {name}.")
+  close(saved_as: name)
+}
+
+fn delete_rows(change: Change, what: Str) {
+  workspace.apply(change)
+  toasts.show("Deleted {what}.")
   close()
 }
 
@@ -54,10 +56,10 @@ fn trim_count(typed: Str) -> Str {
 }
 
 pub view Editor() {
-  match @subject {
-    some(:place(place, shipments)) => <PlaceForm original={place} shipments={shipments}/>
-    some(:shipment(shipment)) => <ShipmentForm original={shipment}/>
-    none => {}
+  match @state {
+    :place(place, shipments) => <PlaceForm original={place} shipments={shipments}/>
+    :shipment(shipment) => <ShipmentForm original={shipment}/>
+    :closed(_) => {}
   }
 }
 
@@ -78,15 +80,14 @@ view PlaceForm(original: Place?, shipments: [Shipment]) {
       place.longest_stay = read_stay("longest", unicode.trim(@longest_stay))
     }
 
-    finish(:put_place(place, original), "Saved {place.name}.")
-    @saved_as = place.name
+    save_row(:put_place(place, original), place.name)
   }
 
   fn delete() {
     place = original else return
-    finish(
+    delete_rows(
       :remove_place(place, shipments),
-      "Deleted {place.name} and {shipments.size.with_noun("shipment", "shipments")}.",
+      "{place.name} and {shipments.size.with_noun("shipment", "shipments")}",
     )
   }
 
@@ -150,13 +151,12 @@ view ShipmentForm(original: Shipment?) {
       head: read_head(trim_count(@head)),
     }
 
-    finish(:put_shipment(shipment, original), "Saved {shipment.id}.")
-    @saved_as = shipment.id
+    save_row(:put_shipment(shipment, original), shipment.id)
   }
 
   fn delete() {
     shipment = original else return
-    finish(:remove_shipment(shipment), "Deleted {shipment.id}.")
+    delete_rows(:remove_shipment(shipment), shipment.id)
   }
 
   <FormDialog
@@ -210,20 +210,3 @@ view FormDialog(title: Str, can_delete: Bool, on.save, on.delete, children: view
     </form>
   </dialog.AlertDialog>
 }
-
-pub view EditButton(what: Str, ...button) {
-  <button class="ghost icon small" aria-label={edit_label(what)} data-tip={edit_label(what)} ...>
-    <Icon name={icons.pencil}/>
-  </button>
-}
-
-// Does nothing if no table shows that row. Window.focus won't act for a button that has gone, as
-// the one that opened the form may have.
-pub fn focus_edit_button(what: Str) {
-  await next_draw()
-  for button in document.query_selector_all("tbody button") {
-    if button.get_attribute("aria-label") == edit_label(what) { button.focus() }
-  }
-}
-
-fn edit_label(what: Str) -> Text { "Edit {what}" }

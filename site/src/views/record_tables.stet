@@ -1,4 +1,3 @@
-import browser { document }
 import fields
 import time
 import extra/data_table { DataTable, FilterOption, Query, column }
@@ -7,7 +6,8 @@ import ../calendar { day_text }
 import ../records { Place, as_seen }
 import ../report { ReportRow }
 import ../workspace
-import ./editor { EditButton, edit_place, edit_shipment, focus_edit_button, wait_for_save }
+import ./edit_button { EditButton, refocus_after_save }
+import ./editor { edit_place, edit_shipment }
 import ./marks { LinkBadge }
 
 // The table's search takes notice of characters that print nothing. So it's given the names as
@@ -72,16 +72,11 @@ pub view ShipmentTable() {
     @rows = (await workspace.full_report()).map(listed_shipment)
   }
 
-  // The dialog can't give the focus back, since a save takes the rows away for a while.
   action edit_row(id: Text) {
     restart if running
 
     edit_shipment(id)
-    saved_id = await wait_for_save() else return
-    await next_draw()
-    left_at = document.active_element
-    await until not @table.is_busy
-    if document.active_element == left_at { await focus_edit_button(saved_id) }
+    await refocus_after_save(() => not @table.is_busy)
   }
 
   <DataTable table={@table} label="Shipments" empty="There are no shipments yet.">
@@ -122,13 +117,11 @@ pub view PlaceTable() {
     on.query: @query = seen_query(value),
   )
 
-  // The dialog can't give the focus back to a renamed place, whose row is a new one.
   action edit_row(name: Text) {
     restart if running
 
     edit_place(name)
-    saved_name = await wait_for_save() else return
-    await focus_edit_button(saved_name)
+    await refocus_after_save(() => not @table.is_busy)
   }
 
   <DataTable table={@table} label="Places" empty="There are no ranches or plants yet.">
