@@ -12,38 +12,42 @@ import ./marks { LinkBadge }
 
 // The table's search takes notice of characters that print nothing. So it's given the names as
 // they're seen, both in each row and in the query.
-data Listed<T> { row: T, seen: T }
+fn seen_query(query: Query) -> Query { Query { ..query, search: as_seen(query.search) } }
 
-Listed<T: fields.Fields> is fields.Fields
+data ListedShipment { row: ReportRow, seen_id: Text, seen_from: Text, seen_to: Text }
 
-fn listed_shipment(row: ReportRow) -> Listed<ReportRow> {
-  seen = ReportRow { ..row, id: as_seen(row.id), from: as_seen(row.from), to: as_seen(row.to) }
-  Listed { row, seen }
+ListedShipment is fields.Fields
+
+fn listed_shipment(row: ReportRow) -> ListedShipment {
+  ListedShipment {
+    row,
+    seen_id: as_seen(row.id),
+    seen_from: as_seen(row.from),
+    seen_to: as_seen(row.to),
+  }
 }
 
 // The table takes a clearing date as text, such as 2024-02, which sorts by its first day. The last
 // two fields let a search find it as it's shown, and a full date as it finds any other.
-data ListedPlace { row: Place, seen: Place, cleared_label: Text?, cleared_day: time.Date? }
+data ListedPlace { row: Place, seen_name: Text, cleared_label: Text?, cleared_day: time.Date? }
 
 ListedPlace is fields.Fields
 
 fn listed_place(row: Place) -> ListedPlace {
   ListedPlace {
     row,
-    seen: Place { ..row, name: as_seen(row.name) },
+    seen_name: as_seen(row.name),
     cleared_label: row.cleared_on?.label(),
     cleared_day: if row.cleared_on is some(:day(date)) { date } else { none },
   }
 }
 
-fn seen_query(query: Query) -> Query { Query { ..query, search: as_seen(query.search) } }
-
 pub view ShipmentTable() {
   live columns = [
-    column("row.id", "ID", also_shows: ["seen.id"]),
+    column("row.id", "ID", also_shows: ["seen_id"]),
     column("row.date", "Date"),
-    column("row.from", "From", filter: true, also_shows: ["seen.from"]),
-    column("row.to", "To", filter: true, also_shows: ["seen.to"]),
+    column("row.from", "From", filter: true, also_shows: ["seen_from"]),
+    column("row.to", "To", filter: true, also_shows: ["seen_to"]),
     column("row.head", "Head", numeric: true),
     column("row.least", "Grazed, at least", numeric: true),
     column("row.most", "Grazed, at most", numeric: true),
@@ -54,7 +58,7 @@ pub view ShipmentTable() {
     data_table.actions_column("Edit"),
   ]
 
-  var rows: List<Listed<ReportRow>>? = none
+  var rows: List<ListedShipment>? = none
   var query = Query {}
   live table = data_table.table(
     @rows,
@@ -97,7 +101,7 @@ pub view ShipmentTable() {
 
 pub view PlaceTable() {
   live columns = [
-    column("row.name", "Name", also_shows: ["seen.name"]),
+    column("row.name", "Name", also_shows: ["seen_name"]),
     column("row.kind", "Kind", filter: true),
     column("row.cleared_on", "Cleared on", also_shows: ["cleared_label", "cleared_day"]),
     column("row.own_herd", "Own herd", numeric: true),
